@@ -1,0 +1,48 @@
+// Finds the settled weight changes in a bagging scale's readings.
+
+// No bagging scale reads a tonne, so a larger number is damage.
+pub type Grams = Int where -1_000_000 <= it <= 1_000_000
+pub type Noise = Int where 0 <= it <= 1000
+
+pub data Reading { at: Moment, grams: Grams }
+
+// The scale has settled once it has stayed within `noise` grams of one reading for `hold`.
+pub data Steadiness { noise: Noise = 5, hold: Duration = 500ms }
+
+// The scale left its settled weight at `began`, and came to rest at `settled`, heavier by `grams`.
+// That is 0 if it was only bumped.
+pub data Change { began: Moment, settled: Moment, grams: Int }
+
+// The scale is zeroed as a sale starts, so that's what it reads until it says otherwise.
+pub fn final_reading(readings: [Reading]) -> Grams { readings.last()?.grams else 0 }
+
+// The readings are in time order. Each stands until the next, and the last stands for good, so a
+// scale may report at a steady rate or only when its weight changes.
+pub fn settled_changes(readings: [Reading], steadiness: Steadiness) -> List<Change> {
+  // No weight is lost, and jitter is never taken for a change.
+  claim (final_reading(readings) - result.sum(change => change.grams)).abs() <= steadiness.noise
+  claim every change in result { change.grams == 0 or change.grams.abs() > steadiness.noise }
+
+  var changes = List<Change>(), level: Grams = 0, moving_since: Moment? = none
+  var run_start = readings.first() else return []
+  for index, reading in readings {
+    is_off_level = (reading.grams - level).abs() > steadiness.noise
+    if is_off_level and moving_since is none { moving_since = reading.at }
+
+    steady_since = run_start.at
+    if readings.get(index + 1) is some(next) {
+      if (next.grams - run_start.grams).abs() <= steadiness.noise { continue }
+      run_start = next
+      if next.at - steady_since < steadiness.hold { continue }
+    }
+
+    // This reading ends a steady run that lasted long enough.
+    began = moving_since else continue
+    grams = if is_off_level { reading.grams - level } else { 0 }
+    changes.push(Change { began, settled: max(began, steady_since), grams })
+    if is_off_level { level = reading.grams }
+    moving_since = none
+  }
+
+  changes
+}
