@@ -1,7 +1,9 @@
 // Finds the settled weight changes in a bagging scale's readings.
 
 // No bagging scale reads a tonne, so a larger number is damage.
-pub type Grams = Int where -1_000_000 <= it <= 1_000_000
+pub const max_grams = 1_000_000
+
+pub type Grams = Int where -max_grams <= it <= max_grams
 pub type Noise = Int where 0 <= it <= 1000
 
 pub data Reading { at: Moment, grams: Grams }
