@@ -1,0 +1,93 @@
+// Gathers the rows of the checkouts' log into sales.
+
+import time
+import ./catalog { Weight }
+import ./rows { Rows }
+import ./scale { Grams, Reading, max_grams }
+
+// Lanes reuse their receipt numbers, so after this much silence the same one is a new sale.
+const longest_silence = 1h
+
+// `weighed` is what the scanner's own scale read, for an item that is sold by weight.
+pub data Scan { at: Moment, sku: Text, weighed: Weight? = none }
+
+// `code` is the lane's own name for the alert, and may be empty.
+pub data Alert { at: Moment, code: Text = "" }
+
+// Each list is in time order. Times are shown at `offset`, which is that of the sale's first row.
+pub data Sale {
+  lane: Text,
+  id: Text,
+  started: Moment,
+  offset: time.Offset = 0,
+  scans: List<Scan> = [],
+  readings: List<Reading> = [],
+  alerts: List<Alert> = [],
+  overrides: List<Moment> = [],
+}
+
+type Event = scan(sku: Text, weighed: Weight?) | reading(Grams) | alert(code: Text) | override
+type Entry { at: Moment, offset: time.Offset, event: Event }
+
+// The rows so far, by lane and sale.
+pub type EventLog { entries: Map<(Text, Text), List<Entry>> = Map() }
+
+pub fn EventLog.new() -> EventLog { EventLog {} }
+
+pub fn new_rows() -> Rows { Rows.new(["time", "lane", "sale", "event", "sku", "grams"]) }
+
+fn event_in(row: Rows) -> Event {
+  match row.text("event") {
+    "scan" => {
+      weighed = row.number("grams", 1, max_grams).map(grams => Weight(grams))
+      :scan(row.required_text("sku"), weighed)
+    }
+    "reading" => {
+      grams = row.number("grams", -max_grams, max_grams) else fail row.bad("grams is blank")
+      :reading(grams)
+    }
+    "alert" => :alert(row.text("code"))
+    "override" => :override
+    else => fail row.bad("event isn't scan, reading, alert or override")
+  }
+}
+
+pub fn EventLog.add_row(edit self, row: Rows) {
+  (stamp, offset) = time.Timestamp.parse_zoned(row.text("time")) catch _ {
+    fail row.bad("time isn't like 2027-01-08T09:30:00.250+11:00")
+  }
+
+  key: (Text, Text) = (row.required_text("lane"), row.required_text("sale"))
+  entry = Entry { at: stamp.moment(), offset, event: event_in(row) }
+  @entries.get_or_insert(key, []).push(entry)
+}
+
+fn Sale.add(edit self, take entry: Entry) {
+  at = entry.at
+  match take entry.event {
+    :scan(sku, weighed) => @scans.push(Scan { at, sku, weighed })
+    :reading(grams) => @readings.push(Reading { at, grams })
+    :alert(code) => @alerts.push(Alert { at, code })
+    :override => @overrides.push(at)
+  }
+}
+
+// Returns the sales in the order that they started. Rows with the same time keep the log's order.
+pub fn EventLog.into_sales(take self) -> List<Sale> {
+  var sales = List<Sale>()
+  for (lane, id), edit entries in @entries {
+    entries.sort_by(entry => entry.at)
+    var previous: Moment? = none
+    for entry in replace(edit entries, []) {
+      if not (previous is some(at) and entry.at - at <= longest_silence) {
+        sales.push(Sale { lane, id, started: entry.at, offset: entry.offset })
+      }
+
+      previous = entry.at
+      sales[sales.size - 1].add(entry)
+    }
+  }
+
+  sales.sort_by(sale => (sale.started, sale.lane[..], sale.id[..]))
+  sales
+}
