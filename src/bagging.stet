@@ -1,0 +1,118 @@
+// The account of what is in one sale's bagging area. The matcher says what it thinks each change
+// was, and this module keeps the books, so that no guess can lose a gram or use a scan twice.
+
+import ./scale { Change }
+
+// A scan is known by its position in the sale, and a thing by its position in `Bagging.things`.
+// :unidentified is weight that came off the scale and fitted nothing that was on it.
+pub type Kind = item(scan: Size) | bag | unscanned | unidentified
+
+// `grams` is what the scale said that it weighs.
+pub data Thing { kind: Kind, grams: Int, is_on_scale: Bool = true }
+
+// What one change did. If all three are empty, the scale was bumped or it drifted.
+pub data Move { added: List<Thing> = [], lifted: List<Size> = [], returned: List<Size> = [] }
+
+pub data Step { change: Change, move: Move }
+
+pub fn Thing.load(self) -> Int {
+  if @is_on_scale { @grams } else { 0 }
+}
+
+// `slack` is the weight that belongs to no thing: drift, and the gram or two by which a thing
+// differs each time it is weighed.
+pub type Bagging {
+  pub readonly steps: List<Step> = [],
+  pub readonly things: List<Thing> = [],
+  pub readonly step_of_scan: Map<Int, Int> = Map(),
+  pub readonly slack: Int = 0,
+}
+  // Every gram of every change is in the books.
+  claim @things.sum(thing => thing.load()) + @slack == @steps.sum(step => step.change.grams)
+  // A scan has one step, and no other step places it.
+  claim every index, step in @steps {
+    every thing in step.move.added {
+      if thing.kind is :item(scan) { @step_of_scan.get(scan) == some(index) }
+    }
+  }
+
+pub fn Bagging.new() -> Bagging { Bagging {} }
+
+pub fn Bagging.is_waiting(self, scan: Size) -> Bool { not @step_of_scan.has(scan) }
+
+pub spec fn Bagging.can_add(self, added: [Thing]) -> Bool {
+  every thing in added {
+    if thing.kind is :item(scan) { not @step_of_scan.has(scan) }
+  }
+}
+
+fn record_scans(edit step_of_scan: Map<Int, Int>, added: [Thing], step: Int) {
+  claim every thing in added {
+    if thing.kind is :item(scan) { step_of_scan.get(scan) == some(step) }
+  }
+
+  claim every scan: Int {
+    step_of_scan.get(scan) == (old step_of_scan).get(scan)
+      or any thing in added { thing.kind is :item(placed) and placed == scan }
+  }
+
+  for thing in added {
+    if thing.kind is :item(scan) { step_of_scan[scan] = step }
+  }
+}
+
+// Returns how much heavier that makes the scale.
+fn shift(edit things: List<Thing>, which: [Size], is_on_scale: Bool) -> Int {
+  claim things.sum(thing => thing.load()) == (old things).sum(thing => thing.load()) + result
+  claim things.size == old things.size
+  claim every index, thing in things { thing.kind == (old things)[index].kind }
+
+  var gained = 0
+  for index in which {
+    gained -= things[index].load()
+    things[index].is_on_scale = is_on_scale
+    gained += things[index].load()
+  }
+
+  gained
+}
+
+pub fn Bagging.apply(edit self, change: Change, take move: Move) {
+  proved require @can_add(move.added)
+  claim @steps == old @steps + [Step { change, move }]
+
+  // Lifting and putting back make no new thing, and turn no thing into another.
+  claim @things.size == old @things.size + move.added.size
+  claim every index, thing in old @things { @things[index].kind == thing.kind }
+  claim if move.added.is_empty() { @step_of_scan == old @step_of_scan }
+
+  record_scans(edit @step_of_scan, move.added, @steps.size)
+  @things.extend(move.added)
+  lifted = shift(edit @things, move.lifted, false)
+  returned = shift(edit @things, move.returned, true)
+  @slack += change.grams - (move.added.sum(thing => thing.load()) + lifted + returned)
+  @steps.push(Step { change, move })
+}
+
+// What is on the scale. Items and bags are the matched grams.
+pub data Tally { items: Int, bags: Int, unexplained: Int }
+
+pub fn Bagging.tally(self) -> Tally {
+  claim result.items + result.bags + result.unexplained == @steps.sum(step => step.change.grams)
+  claim result.items == @things.sum(thing => if thing.kind is :item(_) { thing.load() } else { 0 })
+  claim result.bags == @things.sum(thing => if thing.kind is :bag { thing.load() } else { 0 })
+
+  var tally = Tally { items: 0, bags: 0, unexplained: @slack }
+  for index, thing in @things {
+    invariant tally.items + tally.bags + tally.unexplained
+      == @slack + @things[..index].sum(done => done.load())
+
+    match thing.kind {
+      :item(_) => tally.items += thing.load()
+      :bag => tally.bags += thing.load()
+      :unscanned | :unidentified => tally.unexplained += thing.load()
+    }
+  }
+
+  tally
+}
