@@ -1,4 +1,6 @@
-import ./catalog { Catalog }
+import ./catalog { Catalog, Weight }
+import ./sales { Alert, Sale, Scan }
+import ./scale { Reading }
 
 pub fn catalog_of(text: Str) -> Catalog {
   var products = Catalog {}, rows = catalog.new_rows()
@@ -8,4 +10,48 @@ pub fn catalog_of(text: Str) -> Catalog {
 
   rows.finish()
   products
+}
+
+pub const groceries = """
+  sku,name,grams
+  milk,Milk,2000
+  rice,Rice,1000
+  beans,Beans,500
+  soup,Soup,520
+  bread,Bread,700
+  tea,Tea,120
+  gum,Gum,40
+  card,Gift card,4
+  figs,Figs,
+  """
+
+// Builds a sale from words that are two seconds apart, starting at 2 s. "+500" and "-500" change
+// the scale's weight, "bump" jolts it, "!" is an alert, "ok" an override and "." a pause. Any other
+// word is the sku of a scan, with its weight after a colon if it's sold by weight.
+pub fn sale_of(script: Str, lane: Str = "1") -> Sale {
+  var sale = Sale { lane, id: "s", started: Moment.epoch() }, at = Moment.epoch(), level = 0
+  for word in script.words() {
+    at += 2s
+    if word.to_int() is some(grams) {
+      level += grams
+      sale.readings.push(Reading { at, grams: level })
+      continue
+    }
+
+    match word {
+      "bump" => {
+        sale.readings.push(Reading { at, grams: level + 900 })
+        sale.readings.push(Reading { at: at + 300ms, grams: level })
+      }
+      "!" => sale.alerts.push(Alert { at })
+      "ok" => sale.overrides.push(at)
+      "." => {}
+      else => {
+        (sku, weighed) = word.cut(':')
+        sale.scans.push(Scan { at, sku, weighed: Weight.of((weighed else "0").to_int() else 0) })
+      }
+    }
+  }
+
+  sale
 }

@@ -1,0 +1,20 @@
+// What a scanned item, or a few together, should weigh on a lane's scale.
+
+import ./catalog { Listed }
+
+// `listed` is the weight that the lane went by. `likely` differs from it if the catalog or the
+// scale is known to be wrong. Either may turn up, since old stock can sit beside a new pack size.
+pub data Expected { listed: Int, likely: Int, tolerance: Int }
+
+pub fn Expected.as_listed(listed: Listed) -> Expected {
+  Expected { listed: listed.grams, likely: listed.grams, tolerance: listed.tolerance }
+}
+
+pub fn Expected.miss(self, grams: Int) -> Int {
+  min((grams - @listed).abs(), (grams - @likely).abs())
+}
+
+pub fn Expected.fits(self, grams: Int) -> Bool { @miss(grams) <= @tolerance }
+
+// Whether a weight that doesn't fit could still be this item.
+pub fn Expected.resembles(self, grams: Int) -> Bool { @miss(grams) <= @likely / 2 }

@@ -1,0 +1,68 @@
+import ./helpers { catalog_of, groceries, sale_of }
+
+fn rebuilt(sale: Sale) -> Bagging {
+  catalog = catalog_of(groceries)
+  expected = sale.scans.map(scan => {
+    catalog.listed(scan.sku, scan.weighed).map(listed => Expected.as_listed(listed))
+  })
+
+  rebuild(sale, expected, Steadiness {})
+}
+
+// Returns a word for each change: what was added, "^" before what was lifted, "v" before what was
+// put back, or "~" for none of those.
+fn moves(script: Str) -> Text {
+  sale = sale_of(script)
+  books = rebuilt(sale)
+  names = books.things.map(thing => match thing.kind {
+    :item(scan) => sale.scans[scan].sku
+    :bag => "bag"
+    :unscanned => "unscanned"
+    :unidentified => "?"
+  })
+
+  var words = List<Text>(), next_thing = 0
+  for step in books.steps {
+    var parts = List<Text>()
+    for _ in step.move.added {
+      if not step.move.lifted.has(next_thing) { parts.push(names[next_thing]) }
+      next_thing += 1
+    }
+
+    parts.extend(step.move.lifted.map(thing => "^{names[thing]}"))
+    parts.extend(step.move.returned.map(thing => "v{names[thing]}"))
+    words.push(if parts.is_empty() { "~" } else { parts.join("&") })
+  }
+
+  words.join(" ")
+}
+
+test "each item is matched to the placement that fits it" {
+  expect moves("milk +2010 beans +495 figs:300 +302") == "milk beans figs"
+  expect moves("beans soup +521 +499") == "soup beans"
+  expect moves("milk beans +500 +2000") == "beans milk"
+  expect moves("") == "" and moves("milk") == ""
+}
+
+test "one scan doesn't cover two placements" {
+  expect moves("beans +500 +500") == "beans unscanned"
+  expect moves("beans beans +500 +500 +500") == "beans beans unscanned"
+}
+
+test "a fresh scan comes before one that was left in the trolley, which can still be bagged" {
+  expect moves("beans milk +2000 soup +503") == "milk soup"
+  expect moves("beans milk +2000 rice +1000 +503") == "milk rice beans"
+}
+
+test "a weight that is off goes to the latest scan, unless it's far off or a better one follows" {
+  expect moves("milk +2000 rice +1300") == "milk rice"
+  expect moves("milk +2000 rice +1501") == "milk unscanned"
+  expect moves("milk +2000 rice +1300 +1000") == "milk unscanned rice"
+  expect moves("rice milk +2000 beans +500 +1300") == "milk beans unscanned"
+}
+
+test "a scan of no known weight takes the heaviest placement after it" {
+  expect moves("mystery +300 +800 beans +500") == "unscanned mystery beans"
+}
+
+test "bumps and drift are no things" { expect moves("beans bump +500 +12 -9") == "~ beans ~ ~" }
