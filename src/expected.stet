@@ -10,6 +10,20 @@ pub fn Expected.as_listed(listed: Listed) -> Expected {
   Expected { listed: listed.grams, likely: listed.grams, tolerance: listed.tolerance }
 }
 
+pub fn Expected.plus(self, other: Expected) -> Expected {
+  Expected {
+    listed: @listed + other.listed,
+    likely: @likely + other.likely,
+    tolerance: @tolerance + other.tolerance,
+  }
+}
+
+pub fn together(parts: [Expected]) -> Expected {
+  var total = Expected { listed: 0, likely: 0, tolerance: 0 }
+  for part in parts { total = total.plus(part) }
+  total
+}
+
 pub fn Expected.miss(self, grams: Int) -> Int {
   min((grams - @listed).abs(), (grams - @likely).abs())
 }

@@ -2,7 +2,7 @@
 // explanations from the likeliest down, looking ahead where a later change would fit a scan better.
 
 import ./bagging { Bagging, Kind, Move, Thing }
-import ./expected { Expected }
+import ./expected { Expected, together }
 import ./sales { Sale }
 import ./scale { Change, Steadiness, final_reading, settled_changes }
 
@@ -11,7 +11,12 @@ import ./scale { Change, Steadiness, final_reading, settled_changes }
 const reach = 100
 
 // A change this small that fits nothing is the scale's own doing.
-const largest_drift = 20
+const largest_drift = 24
+
+// An empty bag weighs this much. Before the first scan it may be a backpack, or a bag of bags.
+const lightest_bag = 25
+const heaviest_bag = 150
+const heaviest_opening_bag = 500
 
 // `expected` has an entry for each scan, which is none if its weight isn't known.
 type Scene { scan_times: List<Moment>, expected: [Expected?], changes: [Change] }
@@ -19,6 +24,8 @@ type Scene { scan_times: List<Moment>, expected: [Expected?], changes: [Change] 
 // Where a sale stands as the scale gains `grams`.
 type Turn {
   grams: Int,
+  // How many scans there have been.
+  scans: Int,
   // The scans that aren't matched yet, latest first.
   waiting: List<Size>,
   // The first of the latest run of scans that had nothing put down between them.
@@ -67,6 +74,7 @@ fn Scene.turn(self, books: Bagging, index: Int) -> Turn {
   scans = @scans_by(@changes[index].settled)
   Turn {
     grams: @changes[index].grams,
+    scans,
     waiting: waiting_scans(books, scans),
     burst_start: @burst_start(index, scans),
     later: @placements(index + 1, scans),
@@ -103,16 +111,141 @@ fn Scene.misweighed_scan(self, turn: Turn) -> Size? {
   turn.burst().filter(scan => @could_be(scan, turn)).min_by(scan => @miss(scan, turn.grams))
 }
 
+spec fn is_from(move: Move, scans: [Size]) -> Bool {
+  every thing in move.added {
+    if thing.kind is :item(scan) { scans.has(scan) }
+  }
+}
+
 fn placing(kind: Kind, grams: Int) -> Move { Move { added: [Thing { kind, grams }] } }
+
+// A scan that may have been put down along with another.
+type Part { scan: Size, expected: Expected }
+
+// Whether the scan will be left over once the later placements have taken the scans that they fit.
+fn Scene.is_spare(self, part: Part, turn: Turn) -> Bool {
+  turn.later.count(grams => part.expected.fits(grams))
+    < turn.waiting.count(scan => @fits(scan, part.expected.likely))
+}
+
+// These come from the burst or the last three scans. With any older, some pair would fit by chance.
+fn Scene.spare_parts(self, turn: Turn) -> List<Part> {
+  claim every part in result { turn.waiting.has(part.scan) }
+
+  var parts = List<Part>()
+  for scan in turn.waiting {
+    if scan < min(turn.burst_start, turn.scans - 3) { break }
+    part = Part { scan, expected: @expected[scan] else continue }
+    if not part.expected.fits(0) and @is_spare(part, turn) { parts.push(part) }
+  }
+
+  parts
+}
+
+fn total_of(parts: [Part]) -> Expected { together(parts.map(part => part.expected)) }
+
+// Returns the two parts that fit the weight best, or all of them if that's closer.
+fn best_group(parts: [Part], grams: Int) -> List<Part>? {
+  claim if result is some(group) {
+    every part in group { parts.has(part) }
+  }
+
+  var best: List<Part>? = none, best_miss = Int.max_value()
+  for second in 1..parts.size {
+    for first in 0..second {
+      pair = parts[first].expected.plus(parts[second].expected)
+      if pair.fits(grams) and pair.miss(grams) < best_miss {
+        best = [parts[second], parts[first]]
+        best_miss = pair.miss(grams)
+      }
+    }
+  }
+
+  all = total_of(parts)
+  if parts.size > 2 and all.fits(grams) and all.miss(grams) < best_miss { return parts.reversed() }
+  best
+}
+
+// Shares the weight among the parts, in proportion to what they should weigh.
+fn placing_together(parts: [Part], grams: Int) -> Move {
+  claim every thing in result.added {
+    any part in parts { thing.kind is :item(scan) and scan == part.scan }
+  }
+
+  var added = List<Thing>(), grams_left = grams, likely_left = total_of(parts).likely
+  for part in parts {
+    share = grams_left * part.expected.likely / likely_left
+    added.push(Thing { kind: :item(part.scan), grams: share })
+    grams_left -= share
+    likely_left -= part.expected.likely
+  }
+
+  Move { added }
+}
+
+// One item or several, from those that were just scanned.
+fn Scene.fresh_items(self, turn: Turn) -> Move? {
+  claim if result is some(move) { is_from(move, turn.waiting) }
+
+  single = @best_fit(turn.burst(), turn.grams)
+  single_miss = if single is some(scan) { @miss(scan, turn.grams) } else { Int.max_value() }
+  if best_group(@spare_parts(turn), turn.grams) is some(group)
+      and total_of(group).miss(turn.grams) < single_miss {
+    return placing_together(group, turn.grams)
+  }
+
+  placing(:item(try single), turn.grams)
+}
+
+// Many shoppers put their first item in their bag, and then put the bag down.
+fn Scene.item_in_bag(self, turn: Turn) -> Move? {
+  claim if result is some(move) { is_from(move, turn.waiting) }
+
+  if turn.scans != 1 { return none }
+  scan = try turn.waiting.first()
+  expected = try @expected[scan]
+  bag = turn.grams - expected.likely
+  if not (lightest_bag <= bag <= heaviest_bag) or turn.later.any(grams => expected.fits(grams)) {
+    return none
+  }
+
+  Move {
+    added: [Thing { kind: :item(scan), grams: expected.likely }, Thing { kind: :bag, grams: bag }],
+  }
+}
+
+// Returns the next scan, if the weight fits it and nothing that's put down after it does.
+fn Scene.late_scan(self, books: Bagging, turn: Turn) -> Size? {
+  claim if result is some(scan) { books.is_waiting(scan) }
+
+  scan = turn.scans
+  scanned = try @scan_times.get(scan)
+  if not books.is_waiting(scan) or not @fits(scan, turn.grams) { return none }
+
+  next = @changes.partition_point(change => change.settled < scanned)
+  if @changes.get(next) is some(change)
+      and @placements(next, @scans_by(change.settled)).any(grams => @fits(scan, grams)) {
+    return none
+  }
+
+  scan
+}
+
+fn weighs_like_a_bag(turn: Turn) -> Bool {
+  lightest_bag <= turn.grams <= if turn.scans == 0 { heaviest_opening_bag } else { heaviest_bag }
+}
 
 fn Scene.explain_gain(self, books: Bagging, index: Int) -> Move {
   claim books.can_add(result.added)
 
   turn = @turn(books, index)
   grams = turn.grams
-  if @best_fit(turn.burst(), grams) is some(scan) { return placing(:item(scan), grams) }
+  if @fresh_items(turn) is some(move) { return move }
   if @best_fit(turn.waiting, grams) is some(scan) { return placing(:item(scan), grams) }
+  if @late_scan(books, turn) is some(scan) { return placing(:item(scan), grams) }
+  if books.things.is_empty() and @item_in_bag(turn) is some(move) { return move }
   if @misweighed_scan(turn) is some(scan) { return placing(:item(scan), grams) }
+  if weighs_like_a_bag(turn) { return placing(:bag, grams) }
   if grams <= largest_drift { Move {} } else { placing(:unscanned, grams) }
 }
 

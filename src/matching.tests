@@ -66,3 +66,40 @@ test "a scan of no known weight takes the heaviest placement after it" {
 }
 
 test "bumps and drift are no things" { expect moves("beans bump +500 +12 -9") == "~ beans ~ ~" }
+
+test "things that are bagged together share one placement" {
+  expect moves("beans bread +1195") == "beans&bread"
+  expect moves("beans beans beans +1000 +500") == "beans&beans beans"
+  expect moves("beans bread rice tea +2320") == "beans&bread&rice&tea"
+  expect moves("milk +70 bread +2700") == "bag milk&bread"
+  expect rebuilt(sale_of("beans bread +1195")).things.map(thing => thing.grams) == [497, 698]
+}
+
+test "a light item goes in with a heavy one only if it isn't put down later" {
+  expect moves("milk gum +2040") == "milk&gum"
+  expect moves("milk gum +2040 +40") == "milk gum"
+  expect moves("milk gum +2005") == "milk"
+  expect moves("milk card +2004") == "milk"
+  expect moves("beans soup rice +1020 +500 +520") == "rice beans soup"
+}
+
+test "a shopper's own bag is told from a scan and from goods" {
+  expect moves("+80 beans +500") == "bag beans"
+  expect moves("+500 milk +2000") == "bag milk"
+  expect moves("+501 milk +2000") == "unscanned milk"
+  expect moves("milk +2000 +150 +151") == "milk bag unscanned"
+  expect moves("tea +80 +120") == "bag tea"
+  expect moves("+120 tea +120") == "bag tea"
+}
+
+test "only the first item can arrive inside a bag" {
+  expect moves("beans +580") == "beans&bag"
+  expect moves("milk +2000 beans +580") == "milk beans"
+  expect moves("+80 beans +580") == "bag beans"
+}
+
+test "an item may be bagged just before it is scanned" {
+  expect moves("milk +2000 +700 bread beans +500") == "milk bread beans"
+  expect moves("milk +2000 +700 +700 bread") == "milk bread unscanned"
+  expect moves("milk +2000 +700 bread +700") == "milk unscanned bread"
+}
