@@ -3,12 +3,11 @@
 
 import ./bagging { Bagging, Kind, Move, Thing }
 import ./expected { Expected, together }
+import ./repacking {
+  Handful, find_group, find_handful, find_one, reach, recent_things, weighs_the_same,
+}
 import ./sales { Sale }
-import ./scale { Change, Steadiness, final_reading, settled_changes }
-
-// How many scans, things or changes a search goes through. It's more than a bagging area holds, and
-// keeps a log whose sales have run together from taking quadratic time.
-const reach = 100
+import ./scale { Change, Noise, Steadiness, final_reading, settled_changes }
 
 // A change this small that fits nothing is the scale's own doing.
 const largest_drift = 24
@@ -19,7 +18,8 @@ const heaviest_bag = 150
 const heaviest_opening_bag = 500
 
 // `expected` has an entry for each scan, which is none if its weight isn't known.
-type Scene { scan_times: List<Moment>, expected: [Expected?], changes: [Change] }
+type Scene { scan_times: List<Moment>, expected: [Expected?], changes: [Change], noise: Noise }
+  where @scan_times.is_sorted()
 
 // Where a sale stands as the scale gains `grams`.
 type Turn {
@@ -34,15 +34,27 @@ type Turn {
   later: List<Int>,
 }
 
-fn Scene.scans_by(self, at: Moment) -> Int { @scan_times.partition_point(scanned => scanned <= at) }
+fn Scene.scans_by(self, at: Moment) -> Int {
+  claim every scan, scanned in @scan_times { (scan < result) == (scanned <= at) }
 
-// Returns the weights that are put down from the change `first` until the next scan after `scans`.
+  @scan_times.partition_point(scanned => scanned <= at)
+}
+
+// Whether the change puts back the weight that the one before it took off.
+fn Scene.undoes_lift(self, index: Int) -> Bool {
+  index > 0
+    and @changes[index - 1].grams < 0
+    and weighs_the_same(-@changes[index - 1].grams, @changes[index].grams, @noise)
+}
+
+// Returns the new weights that are put down from the change `first` on, while there have been no
+// more than `scans` scans.
 fn Scene.placements(self, first: Int, scans: Int) -> List<Int> {
   var weights = List<Int>()
   for index in first..min(first + reach, @changes.size) {
     change = @changes[index]
     if @scans_by(change.settled) > scans { break }
-    if change.grams > 0 { weights.push(change.grams) }
+    if change.grams > 0 and not @undoes_lift(index) { weights.push(change.grams) }
   }
 
   weights
@@ -235,24 +247,89 @@ fn weighs_like_a_bag(turn: Turn) -> Bool {
   lightest_bag <= turn.grams <= if turn.scans == 0 { heaviest_opening_bag } else { heaviest_bag }
 }
 
+// The last handful may go back on along with a new item.
+fn Scene.item_with_handful(self, turn: Turn, handfuls: [Handful]) -> Move? {
+  claim if result is some(move) { is_from(move, turn.waiting) }
+
+  handful = try handfuls.first()
+  grams = turn.grams - handful.grams
+  if grams <= largest_drift { return none }
+  scan = try @best_fit(turn.burst(), grams)
+  if turn.later.any(later => @fits(scan, later)) { return none }
+  Move { added: [Thing { kind: :item(scan), grams }], returned: handful.things }
+}
+
+fn returning(take things: List<Size>) -> Move { Move { returned: things } }
+
 fn Scene.explain_gain(self, books: Bagging, index: Int) -> Move {
   claim books.can_add(result.added)
 
   turn = @turn(books, index)
   grams = turn.grams
+  handfuls = repacking.handfuls(books)
+  in_hand = handfuls.filter(handful => @scans_by(handful.lifted_at) == turn.scans)
+  loose = repacking.loose_things(books, in_hand)
+
+  // First come the explanations whose weight fits, starting with what happened most recently.
+  if find_handful(in_hand, grams, @noise) is some(things) { return returning(things) }
+  if find_group(books, loose, grams, @noise) is some(things) { return returning(things) }
   if @fresh_items(turn) is some(move) { return move }
+  if find_handful(handfuls, grams, @noise) is some(things) { return returning(things) }
   if @best_fit(turn.waiting, grams) is some(scan) { return placing(:item(scan), grams) }
+  if @item_with_handful(turn, handfuls) is some(move) { return move }
   if @late_scan(books, turn) is some(scan) { return placing(:item(scan), grams) }
+
+  // The rest are guesses.
   if books.things.is_empty() and @item_in_bag(turn) is some(move) { return move }
   if @misweighed_scan(turn) is some(scan) { return placing(:item(scan), grams) }
   if weighs_like_a_bag(turn) { return placing(:bag, grams) }
+  lifted = recent_things(books, is_on_scale: false)
+  if find_one(books, lifted, grams, @noise) is some(things) { return returning(things) }
   if grams <= largest_drift { Move {} } else { placing(:unscanned, grams) }
+}
+
+fn Scene.explain_loss(self, books: Bagging, grams: Int) -> Move {
+  claim every thing in result.added { thing.kind is :unidentified }
+
+  on_scale = recent_things(books, is_on_scale: true)
+  if find_group(books, on_scale, grams, @noise) is some(lifted) { return Move { lifted } }
+  if grams <= largest_drift { Move {} } else { repacking.lifting_unidentified(books, grams) }
+}
+
+fn Scene.is_put_straight_back(self, index: Int) -> Bool {
+  claim if 0 < index < @changes.size
+      and is_repacking(@scan_times, @changes[index - 1], @changes[index], @noise) {
+    result
+  }
+
+  @undoes_lift(index)
+    and @scans_by(@changes[index - 1].settled) == @scans_by(@changes[index].settled)
 }
 
 fn Scene.explain(self, books: Bagging, index: Int) -> Move {
   claim books.can_add(result.added)
+  claim if @changes[index].grams <= 0 { adds_no_goods(result) }
+  claim if 0 < index < @changes.size
+      and is_repacking(@scan_times, @changes[index - 1], @changes[index], @noise) {
+    adds_no_goods(result)
+  }
 
-  if @changes[index].grams > 0 { @explain_gain(books, index) } else { Move {} }
+  grams = @changes[index].grams
+  if grams == 0 { return Move {} }
+  if grams < 0 { return @explain_loss(books, -grams) }
+  if @is_put_straight_back(index) { return returning(books.steps[index - 1].move.lifted) }
+  @explain_gain(books, index)
+}
+
+spec fn adds_no_goods(move: Move) -> Bool {
+  every thing in move.added { thing.kind is :unidentified }
+}
+
+// A weight comes off and the same goes back on, to within the noise, with no scan in between.
+spec fn is_repacking(scan_times: [Moment], off: Change, on: Change, noise: Int) -> Bool {
+  off.grams < 0
+    and (off.grams + on.grams).abs() <= 2 * noise
+    and every at in scan_times { (at <= off.settled) == (at <= on.settled) }
 }
 
 // `expected` has an entry for each of the sale's scans.
@@ -262,11 +339,42 @@ pub fn rebuild(sale: Sale, expected: [Expected?], steadiness: Steadiness) -> Bag
   // Each settled change gets one step.
   claim result.steps.map(step => step.change) == settled_changes(sale.readings, steadiness)
 
+  // Lifting adds no item, and nor does putting the same weight straight back.
+  claim every step in result.steps {
+    if step.change.grams <= 0 { adds_no_goods(step.move) }
+  }
+
+  claim every index in 1..result.steps.size {
+    if is_repacking(
+      sale.scans.map(scan => scan.at),
+      result.steps[index - 1].change,
+      result.steps[index].change,
+      steadiness.noise,
+    ) {
+      adds_no_goods(result.steps[index].move)
+    }
+  }
+
   changes = settled_changes(sale.readings, steadiness)
-  scene = Scene { scan_times: sale.scans.map(scan => scan.at), expected, changes }
+  scene = Scene {
+    scan_times: sale.scans.map(scan => scan.at),
+    expected,
+    changes,
+    noise: steadiness.noise,
+  }
+
   var books = Bagging.new()
   for index, change in changes {
     invariant books.steps.map(step => step.change) == changes[..index]
+    invariant every step in books.steps {
+      if step.change.grams <= 0 { adds_no_goods(step.move) }
+    }
+
+    invariant every done in 1..index {
+      if is_repacking(scene.scan_times, changes[done - 1], changes[done], steadiness.noise) {
+        adds_no_goods(books.steps[done].move)
+      }
+    }
 
     books.apply(change, scene.explain(books, index))
   }

@@ -103,3 +103,80 @@ test "an item may be bagged just before it is scanned" {
   expect moves("milk +2000 +700 +700 bread") == "milk bread unscanned"
   expect moves("milk +2000 +700 bread +700") == "milk unscanned bread"
 }
+
+test "what is lifted and put back is the same thing" {
+  expect moves("beans +500 -498 +503") == "beans ^beans vbeans"
+  expect moves("beans +500 -500 bump +500") == "beans ^beans ~ vbeans"
+  expect moves("bread +700 -700 beans +500 +700") == "bread ^bread beans vbread"
+  expect moves("beans bread +1200 -700 +700") == "beans&bread ^bread vbread"
+  expect moves("milk +2000 rice +1300 -1300 +1298") == "milk rice ^rice vrice"
+}
+
+test "repacking doesn't stand in for a scan of the same weight" {
+  expect moves("beans +500 beans -500 +500") == "beans ^beans vbeans"
+  expect moves("beans +500 beans -500 bump +500") == "beans ^beans ~ vbeans"
+  expect moves("beans +500 bread +700 beans -500 -700 +500 +700")
+    == "beans bread ^beans ^bread vbeans vbread"
+  expect moves("beans bread +1200 beans tea +120 -1200 +500 +700")
+    == "beans&bread tea ^beans&^bread vbeans vbread"
+  expect moves("milk +2000 -500 +500") == "milk ^? v?"
+  expect moves("milk +2000 beans -500 +500") == "milk ^? v?"
+}
+
+test "a full bag can go to the trolley, and the shopper carries on" {
+  expect moves("+80 beans +500 milk +2000 -2580 +80 beans +500")
+    == "bag beans milk ^bag&^beans&^milk bag beans"
+  expect moves("beans +500 bread +700 rice +1000 -2200 beans +500")
+    == "beans bread rice ^beans&^bread&^rice beans"
+}
+
+test "two things can be lifted together, or go back together" {
+  expect moves("beans +500 milk +2000 bread +700 -1200") == "beans milk bread ^beans&^bread"
+  expect moves("beans +500 bread +700 -500 -700 +1200") == "beans bread ^beans ^bread vbeans&vbread"
+  expect moves("bread +700 -700 beans +1200") == "bread ^bread beans&vbread"
+}
+
+test "an item that is bagged, taken out, scanned and bagged again is one item" {
+  expect moves("milk +2000 +700 -700 bread +700") == "milk bread ^bread vbread"
+}
+
+table Action   | script: Str {
+  scan_beans   | "beans"
+  scan_soup    | "soup"
+  scan_tea     | "tea"
+  scan_mystery | "mystery"
+  put_500      | "+500"
+  put_620      | "+620"
+  put_120      | "+120"
+  put_1000     | "+1000"
+  lift_500     | "-500"
+  lift_620     | "-620"
+  lift_120     | "-120"
+  creep        | "+9"
+  bump         | "bump"
+}
+
+test "whatever a shopper does, the books describe a real bagging area" (actions: List<Action>) {
+  sale = sale_of(actions.map(action => action.script).join(" "))
+  books = rebuilt(sale)
+  for scan in 0..sale.scans.size {
+    expect books.things.count(thing => thing.kind == :item(scan)) <= 1
+  }
+
+  var is_on_scale = List<Bool>()
+  for step in books.steps {
+    for thing in step.move.added {
+      expect thing.grams > 0
+      is_on_scale.push(true)
+    }
+
+    if step.move.lifted.is_empty() and step.move.returned.is_empty() and step.move != Move {} {
+      expect step.move.added.sum(thing => thing.grams) == step.change.grams
+    }
+
+    for thing in step.move.lifted { expect replace(edit is_on_scale[thing], false) }
+    for thing in step.move.returned { expect not replace(edit is_on_scale[thing], true) }
+  }
+
+  expect books.things.map(thing => thing.is_on_scale) == is_on_scale
+}

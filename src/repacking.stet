@@ -1,0 +1,112 @@
+// Works out which things came off the scale, and which went back on.
+
+import ./bagging { Bagging, Move, Step, Thing }
+import ./scale { Noise }
+
+// How many scans, things or changes a search goes through. It's more than a bagging area holds, and
+// keeps a log whose sales have run together from taking quadratic time.
+pub const reach = 100
+
+// Whether two weighings on one scale could be of the same things. Each is a difference of two
+// readings, and a load reads a little differently in another spot.
+pub fn weighs_the_same(a: Int, b: Int, noise: Noise) -> Bool {
+  (a - b).abs() <= 2 * noise + max(a, b) / 50
+}
+
+pub fn recent_things(books: Bagging, is_on_scale: Bool) -> List<Size> {
+  var found = List<Size>()
+  for index in max(books.things.size - reach, 0)..books.things.size {
+    if books.things[index].is_on_scale == is_on_scale { found.push(index) }
+  }
+
+  found
+}
+
+// The closest of the groups that it is offered. The last wins a tie, since it's on top.
+type Search { grams: Int, noise: Noise, best: List<Size>? = none, miss: Int = Int.max_value() }
+
+fn Search.offer(edit self, group: [Size], grams: Int) {
+  miss = (grams - @grams).abs()
+  if miss <= @miss and weighs_the_same(grams, @grams, @noise) {
+    @best = copy group
+    @miss = miss
+  }
+}
+
+pub fn find_one(books: Bagging, among: [Size], grams: Int, noise: Noise) -> List<Size>? {
+  var search = Search { grams, noise }
+  for thing in among { search.offer([thing], books.things[thing].grams) }
+  search.best
+}
+
+// Looks for one thing, then for a bagful that was packed in a row, and then for any two.
+pub fn find_group(books: Bagging, among: [Size], grams: Int, noise: Noise) -> List<Size>? {
+  if find_one(books, among, grams, noise) is some(one) { return one }
+
+  weights = among.map(thing => books.things[thing].grams)
+  var search = Search { grams, noise }
+  for first in 0..among.size {
+    var total = weights[first]
+    for last in first + 1..among.size {
+      total += weights[last]
+      search.offer(among[first..last + 1], total)
+    }
+  }
+
+  if search.best is not none { return search.best }
+
+  for second in 0..among.size {
+    for first in 0..second {
+      search.offer([among[first], among[second]], weights[first] + weights[second])
+    }
+  }
+
+  search.best
+}
+
+// Weight that fits nothing on the scale becomes a thing of its own, so that it's known if it
+// returns.
+pub fn lifting_unidentified(books: Bagging, grams: Int) -> Move {
+  Move { added: [Thing { kind: :unidentified, grams }], lifted: [books.things.size] }
+}
+
+// What one change lifted, and is still off the scale.
+pub data Handful { things: List<Size>, grams: Int, lifted_at: Moment, is_bagful: Bool }
+
+const most_held_loose = 3
+
+// The latest comes first.
+pub fn handfuls(books: Bagging) -> List<Handful> {
+  var found = List<Handful>()
+  for step in reverse books.steps.last_items(reach) {
+    lifted = step.move.lifted
+    things = lifted.filter(thing => not books.things[thing].is_on_scale)
+    if things.is_empty() { continue }
+    found.push(Handful {
+      things,
+      grams: if things == lifted {
+        -step.change.grams
+      } else {
+        things.sum(thing => books.things[thing].grams)
+      },
+      lifted_at: step.change.settled,
+      is_bagful: lifted.size > most_held_loose
+        or lifted.any(thing => books.things[thing].kind is :bag),
+    })
+  }
+
+  found
+}
+
+pub fn find_handful(among: [Handful], grams: Int, noise: Noise) -> List<Size>? {
+  among.first_where(handful => weighs_the_same(handful.grams, grams, noise))?.things
+}
+
+// Returns the things that the shopper could hold loose, and so put back in any order. That leaves
+// out a bagful, which tends to go back whole or stay in the trolley.
+pub fn loose_things(books: Bagging, among: [Handful]) -> List<Size> {
+  recent_things(books, is_on_scale: false).filter(thing => {
+    among.first_where(handful => handful.things.has(thing)) is some(handful)
+      and not handful.is_bagful
+  })
+}
