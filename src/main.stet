@@ -1,1 +1,88 @@
-fn main() {}
+import cli
+import io
+import system
+import ./catalog { Catalog }
+import ./rebuilt { Rebuilt }
+import ./rows { BadRow, Rows }
+import ./sales { EventLog, Sale }
+import ./scale { Noise, Steadiness }
+import ./timeline { timeline }
+
+const usual = Steadiness {}
+
+type Hold = Duration where it > 0s, "must be more than 0s"
+
+// Explains each self-checkout alert, and finds the products and lanes behind the false ones.
+data Options {
+  catalog: cli.File,
+  log: cli.FileOrDash,
+  sale: Text?,                 // tell the story of each sale that has this id
+  settle: Hold = usual.hold,   // how long a weight must hold to count
+  noise: Noise = usual.noise,  // how far a scale at rest may jitter
+}
+
+Options is cli.Cli {
+  catalog as "CATALOG"
+  log as "LOG"
+  sale as "--sale ID"
+  settle as "--settle TIME"
+  noise as "--noise GRAMS"
+}
+
+type Failure { exit_code: u8, message: LogLine }
+
+fn read_rows(path: Path?, name: LogLine, take rows: Rows, add: fn(Rows) fails BadRow) {
+  {
+    io.reader_or_stdin(path).each_line(line => if rows.add_line(line) { add(rows) })
+    rows.finish()
+  } catch e {
+    fail match e {
+      BadRow(bad) => Failure {
+        exit_code: 1,
+        message: "{name}: line {bad.line}: {system.unquoted_line(bad.problem)}",
+      }
+      io.Error(cause) => Failure { exit_code: 2, message: "{name}: {cause.reason}" }
+    }
+  }
+}
+
+fn read_catalog(file: cli.File) -> Catalog {
+  var products = Catalog {}
+  read_rows(file.path(), "{file}", catalog.new_rows(), row => products.add_row(row))
+  products
+}
+
+fn read_sales(file: cli.FileOrDash) -> List<Sale> {
+  var log = EventLog.new()
+  read_rows(file.path(), "{file}", sales.new_rows(), row => log.add_row(row))
+  log.into_sales()
+}
+
+fn run(options: Options) {
+  products = read_catalog(options.catalog)
+  steadiness = Steadiness { noise: options.noise, hold: options.settle }
+  var chosen = read_sales(options.log)
+  if options.sale is some(id) {
+    chosen.retain(sale => sale.id == id)
+    if chosen.is_empty() {
+      fail Failure { exit_code: 1, message: "the log has no sale {id}" }
+    }
+  }
+
+  stories = chosen.map(sale => {
+    timeline(Rebuilt.new(sale, rebuilt.as_listed(sale, products), steadiness), products)
+  })
+
+  io.with_stdout(add => add(stories.join("\n"))) catch e {
+    fail Failure { exit_code: 3, message: "the output is incomplete: {e}" }
+  }
+}
+
+fn main() -> u8 {
+  options = cli.read<Options>("unexpected") catch e { return cli.report(e) }
+  run(options) catch failure {
+    return io.report(failure.exit_code, "unexpected: {failure.message}")
+  }
+
+  0
+}

@@ -1,19 +1,15 @@
 import ./helpers { catalog_of, groceries, sale_of }
+import ./rebuilt { as_listed }
 
-fn rebuilt(sale: Sale) -> Bagging {
-  catalog = catalog_of(groceries)
-  expected = sale.scans.map(scan => {
-    catalog.listed(scan.sku, scan.weighed).map(listed => Expected.as_listed(listed))
-  })
-
-  rebuild(sale, expected, Steadiness {})
+fn books_of(sale: Sale) -> Bagging {
+  rebuild(sale, as_listed(sale, catalog_of(groceries)), Steadiness {})
 }
 
 // Returns a word for each change: what was added, "^" before what was lifted, "v" before what was
 // put back, or "~" for none of those.
 fn moves(script: Str) -> Text {
   sale = sale_of(script)
-  books = rebuilt(sale)
+  books = books_of(sale)
   names = books.things.map(thing => match thing.kind {
     :item(scan) => sale.scans[scan].sku
     :bag => "bag"
@@ -72,7 +68,7 @@ test "things that are bagged together share one placement" {
   expect moves("beans beans beans +1000 +500") == "beans&beans beans"
   expect moves("beans bread rice tea +2320") == "beans&bread&rice&tea"
   expect moves("milk +70 bread +2700") == "bag milk&bread"
-  expect rebuilt(sale_of("beans bread +1195")).things.map(thing => thing.grams) == [497, 698]
+  expect books_of(sale_of("beans bread +1195")).things.map(thing => thing.grams) == [497, 698]
 }
 
 test "a light item goes in with a heavy one only if it isn't put down later" {
@@ -158,7 +154,7 @@ table Action   | script: Str {
 
 test "whatever a shopper does, the books describe a real bagging area" (actions: List<Action>) {
   sale = sale_of(actions.map(action => action.script).join(" "))
-  books = rebuilt(sale)
+  books = books_of(sale)
   for scan in 0..sale.scans.size {
     expect books.things.count(thing => thing.kind == :item(scan)) <= 1
   }

@@ -1,0 +1,80 @@
+import server/scenarios { CommandResult, run_command }
+import ./helpers { groceries }
+
+const header = "time,lane,sale,event,sku,grams,code\n"
+
+const one_sale = """
+  2027-01-08T09:00:00+11:00,3,41,reading,,80,
+  2027-01-08T09:00:01+11:00,3,41,alert,,,UNEXPECTED_ITEM
+  2027-01-08T09:00:21+11:00,3,41,override,,,
+  2027-01-08T09:00:23+11:00,3,41,scan,beans,,
+  2027-01-08T09:00:24+11:00,3,41,scan,bread,,
+  2027-01-08T09:00:25.0+11:00,3,41,reading,,1490,
+  2027-01-08T09:00:25.2+11:00,3,41,reading,,1280,
+  2027-01-08T09:00:27+11:00,3,41,reading,,581,
+  2027-01-08T09:00:29+11:00,3,41,reading,,1281,
+  2027-01-08T09:00:31+11:00,3,41,scan,card,,
+  2027-01-08T09:00:33+11:00,3,41,reading,,1283,
+  """
+
+fn with_tool(scene: fn()) {
+  log = header + one_sale
+  files: [(Str, [u8])] = [("catalog", groceries), ("log", log)]
+  scenarios.run(main, autostart: false, files: files, scene)
+}
+
+test "--sale tells the story of a sale" with scenarios {
+  with_tool(() => {
+    expect run_command("catalog log --sale 41") == CommandResult {
+      stdout: """
+        Sale 41 on lane 3, 2027-01-08 09:00:00
+         0.0 s     +80 g  put down the shopper's own bag
+         1.0 s            ALERT
+        21.0 s            attendant's override
+        23.0 s            scanned Beans (500 g)
+        24.0 s            scanned Bread (700 g)
+        25.0 s  +1,200 g  put down Beans and Bread
+        27.0 s    -699 g  lifted Bread
+        29.0 s    +702 g  put back Bread
+        31.0 s            scanned Gift card (4 g), never matched
+        Items 1,200 g + own bags 80 g + unexplained 3 g = final reading 1,283 g
+
+        """,
+    }
+  })
+}
+
+test "--settle and --noise say what counts as a change" with scenarios {
+  with_tool(() => {
+    expect run_command("catalog log --sale 41 --settle 100ms").stdout.contains("+1,410 g")
+    expect run_command("catalog log --sale 41 --noise 1").stdout.contains("+2 g")
+    expect run_command("catalog log --settle 0s").exit_code == 2
+    expect run_command("catalog log --noise -1").exit_code == 2
+  })
+}
+
+test "a failure prints one line and no report" with scenarios {
+  with_tool(() => {
+    expect run_command("catalog log --sale 7")
+      == CommandResult { exit_code: 1, stderr: "unexpected: the log has no sale 7\n" }
+    expect run_command("catalog none")
+      == CommandResult { exit_code: 2, stderr: "unexpected: none: no such file or folder\n" }
+    expect run_command("log log") == CommandResult {
+      exit_code: 1,
+      stderr: "unexpected: log: line 1: the header has no column called name\n",
+    }
+
+    expect run_command(
+      "catalog -",
+      input: header + one_sale + "\n2027-01-08T09:01:00Z,3,41,scan,,,",
+    ) == CommandResult { exit_code: 1, stderr: "unexpected: -: line 13: sku is blank\n" }
+  })
+}
+
+test "the first and last times that can be written are shown" with scenarios {
+  with_tool(() => {
+    stamp = each("0000-01-01T23:59:00+23:59", "9999-12-31T00:00:59.999-23:59")
+    shown = run_command("catalog - --sale a", input: header + "{stamp},1,a,alert,,,")
+    expect shown.stdout.starts_with("Sale a on lane 1, {stamp[..19].replace("T", " ")}\n")
+  })
+}

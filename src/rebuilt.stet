@@ -1,0 +1,40 @@
+// One sale, with its scans matched to its scale's changes.
+
+import ./bagging { Bagging, Tally }
+import ./catalog { Catalog }
+import ./expected { Expected }
+import ./matching
+import ./sales { Sale }
+import ./scale { Steadiness, final_reading }
+
+// `expected` has an entry for each scan.
+pub type Rebuilt {
+  pub readonly sale: Sale,
+  pub readonly expected: List<Expected?>,
+  pub readonly books: Bagging,
+  pub readonly tally: Tally,
+}
+  // Matched and unexplained grams add up to the final scale reading.
+  claim @tally.items + @tally.bags + @tally.unexplained == final_reading(@sale.readings)
+
+pub fn Rebuilt.new(
+  take sale: Sale,
+  take expected: List<Expected?>,
+  steadiness: Steadiness,
+) -> Rebuilt {
+  // The sum isn't forced: the tally is that of the books, give or take the scale's last jitter.
+  claim result.tally.items == result.books.tally().items
+  claim result.tally.bags == result.books.tally().bags
+  claim (result.tally.unexplained - result.books.tally().unexplained).abs() <= steadiness.noise
+
+  books = matching.rebuild(sale, expected, steadiness)
+  var tally = books.tally()
+  tally.unexplained += final_reading(sale.readings) - books.steps.sum(step => step.change.grams)
+  Rebuilt { sale, expected, books, tally }
+}
+
+pub fn as_listed(sale: Sale, catalog: Catalog) -> List<Expected?> {
+  sale.scans.map(scan => {
+    catalog.listed(scan.sku, scan.weighed).map(listed => Expected.as_listed(listed))
+  })
+}

@@ -1,0 +1,75 @@
+// Tells the story of one sale.
+
+import printf
+import unicode
+import ./bagging { Step }
+import ./catalog { Catalog }
+import ./rebuilt { Rebuilt }
+import ./scale { final_reading }
+import ./wording { grams_text, in_a_list, local_time, signed_grams, thing_name }
+
+type Line { at: Moment, grams: Text = "", story: Text }
+
+fn names_of(things: [Size], rebuilt: Rebuilt, catalog: Catalog) -> Text {
+  in_a_list(
+    things.map(thing => thing_name(rebuilt.books.things[thing].kind, rebuilt.sale, catalog))
+  )
+}
+
+pub fn step_story(step: Step, rebuilt: Rebuilt, catalog: Catalog) -> Text {
+  move = step.move
+  if not move.lifted.is_empty() { return "lifted {names_of(move.lifted, rebuilt, catalog)}" }
+
+  var parts = List<Text>()
+  if not move.added.is_empty() {
+    names = move.added.map(thing => thing_name(thing.kind, rebuilt.sale, catalog))
+    parts.push("put down {in_a_list(names)}")
+  }
+
+  if not move.returned.is_empty() {
+    parts.push("put back {names_of(move.returned, rebuilt, catalog)}")
+  }
+
+  if not parts.is_empty() { return parts.join(", and ") }
+  if step.change.grams == 0 { "the scale was bumped" } else { "the scale drifted" }
+}
+
+fn scan_story(scan: Size, rebuilt: Rebuilt, catalog: Catalog) -> Text {
+  name = catalog.name(rebuilt.sale.scans[scan].sku)
+  weight = if rebuilt.expected[scan] is some(expected) {
+    grams_text(expected.listed)
+  } else {
+    "no listed weight"
+  }
+
+  "scanned {name} ({weight}){if rebuilt.books.is_waiting(scan) { ", never matched" } else { "" }}"
+}
+
+pub fn timeline(rebuilt: Rebuilt, catalog: Catalog) -> Text {
+  sale = rebuilt.sale
+  var lines = List<Line>()
+  for index, scan in sale.scans {
+    lines.push(Line { at: scan.at, story: scan_story(index, rebuilt, catalog) })
+  }
+
+  for step in rebuilt.books.steps {
+    story = step_story(step, rebuilt, catalog)
+    lines.push(Line { at: step.change.began, grams: signed_grams(step.change.grams), story })
+  }
+
+  for alert in sale.alerts { lines.push(Line { at: alert.at, story: "ALERT" }) }
+  for at in sale.overrides { lines.push(Line { at, story: "attendant's override" }) }
+
+  lines.sort_by(line => line.at)
+  rows: List<List<Text>> = lines.map(line => {
+    ["{(line.at - sale.started).float_seconds().to_fixed(1)} s", line.grams, line.story]
+  })
+
+  tally = rebuilt.tally
+  title = "Sale {sale.id} on lane {sale.lane}, {local_time(sale, sale.started)}"
+  "{printf.replace_control_chars(title)}\n"
+    + unicode.format_table(rows, [:right, :right])
+    + "Items {grams_text(tally.items)} + own bags {grams_text(tally.bags)}"
+    + " + unexplained {grams_text(tally.unexplained)}"
+    + " = final reading {grams_text(final_reading(sale.readings))}\n"
+}
