@@ -1,0 +1,104 @@
+// Picks out the placements that say what one item weighs. They are the evidence against catalog
+// weights and scales.
+
+import ./bagging { Step }
+import ./rebuilt { Rebuilt }
+
+// The item was listed at `listed` grams, and the lane's scale gained `grams`.
+pub data Weighing {
+  lane: Text,
+  sku: Text,
+  listed: Int,
+  tolerance: Int,
+  grams: Int,
+  is_sold_by_weight: Bool = false,
+}
+
+pub fn Weighing.is_off(self) -> Bool { (@grams - @listed).abs() > @tolerance }
+
+// Returns the middle item, or the lower of the middle two.
+pub fn median_by<T: Copy>(items: [T], key: fn(T) -> Int) -> T {
+  require not items.is_empty()
+  claim any item in items { identical(item, result) }
+
+  items.sorted_by(key)[(items.size - 1) / 2]
+}
+
+// The steps from a scan up to the next one.
+fn steps_after(rebuilt: Rebuilt, scan: Size) -> [Step] {
+  from rebuilt
+
+  steps = rebuilt.books.steps[..]
+  scans = rebuilt.sale.scans[..]
+  start = steps.partition_point(step => step.change.settled < scans[scan].at)
+  next = scans.get(scan + 1) else return steps[start..]
+  steps[start..steps.partition_point(step => step.change.settled < next.at)]
+}
+
+// :unmatched is the only weight that was put down, which was too far off to be matched.
+type Outcome = matched(grams: Int) | unmatched(grams: Int) | nothing_put_down | unclear
+
+fn outcome_of(rebuilt: Rebuilt, scan: Size) -> Outcome {
+  // If the scan before is still in the shopper's hand, a weight could be either item's.
+  if scan > 0 and not steps_after(rebuilt, scan - 1).any(step => step.change.grams > 0) {
+    return :unclear
+  }
+
+  placements = steps_after(rebuilt, scan)
+    .filter(step => { step.change.grams > 0 and not step.move.added.is_empty() })
+
+  for step in placements {
+    items = step.move.added.filter(thing => thing.kind is :item(_))
+    if items.size == 1 and items[0].kind == :item(scan) and step.move.returned.is_empty() {
+      return :matched(step.change.grams)
+    }
+  }
+
+  if not rebuilt.books.is_waiting(scan) { return :unclear }
+  match placements {
+    [] => :nothing_put_down
+    [only] if not only.move.added.any(thing => thing.kind is :item(_)) =>
+      :unmatched(only.change.grams)
+    else => :unclear
+  }
+}
+
+// The weighings so far. `balance` has, for each sku, how many more of its scans were followed by an
+// unmatched weight than by none.
+pub type Evidence {
+  matched: List<Weighing> = [],
+  unmatched: List<Weighing> = [],
+  balance: Map<Text, Int> = Map(),
+}
+
+pub fn Evidence.new() -> Evidence { Evidence {} }
+
+pub fn Evidence.add(edit self, rebuilt: Rebuilt) {
+  for index, scan in rebuilt.sale.scans {
+    expected = rebuilt.expected[index] else continue
+    weighing = Weighing {
+      lane: rebuilt.sale.lane,
+      sku: scan.sku,
+      listed: expected.listed,
+      tolerance: expected.tolerance,
+      grams: 0,
+      is_sold_by_weight: scan.weighed is not none,
+    }
+
+    match outcome_of(rebuilt, index) {
+      :matched(grams) => @matched.push(Weighing { ..weighing, grams })
+      :unmatched(grams) => {
+        @unmatched.push(Weighing { ..weighing, grams })
+        @balance.get_or_insert(scan.sku, 0) += 1
+      }
+      :nothing_put_down => @balance.get_or_insert(scan.sku, 0) -= 1
+      :unclear => {}
+    }
+  }
+}
+
+// A weight that's far off may be a catalog's typo. But if the product mostly stays in the trolley,
+// it's just whatever was put down next.
+pub fn Evidence.weighings(self) -> List<Weighing> {
+  @matched + @unmatched.filter(each => @balance.get(each.sku) is some(balance) and balance > 0)
+}
