@@ -1,6 +1,7 @@
 import cli
 import io
 import system
+import ./audit { Audit }
 import ./catalog { Catalog }
 import ./rebuilt { Rebuilt }
 import ./rows { BadRow, Rows }
@@ -62,6 +63,7 @@ fn run(options: Options) {
   products = read_catalog(options.catalog)
   steadiness = Steadiness { noise: options.noise, hold: options.settle }
   var chosen = read_sales(options.log)
+  audit = Audit.new(chosen, products, steadiness)
   if options.sale is some(id) {
     chosen.retain(sale => sale.id == id)
     if chosen.is_empty() {
@@ -70,7 +72,7 @@ fn run(options: Options) {
   }
 
   stories = chosen.map(sale => {
-    timeline(Rebuilt.new(sale, rebuilt.as_listed(sale, products), steadiness), products)
+    timeline(Rebuilt.new(sale, audit.expected(sale, products), steadiness), products)
   })
 
   io.with_stdout(add => add(stories.join("\n"))) catch e {
