@@ -1,6 +1,5 @@
-import ./helpers { catalog_of, groceries, sale_of }
+import ./helpers { catalog_of, groceries, sale_of, troubled_store }
 
-const heavy_beans = "milk +2000 beans +600 rice +1000 beans +601"
 const heavy_lane = "milk +2200 rice +1100 soup +572 bread +770 tea +132 beans +660"
 
 fn audit_of(scripts: [(Str, Str)]) -> Audit {
@@ -14,7 +13,7 @@ fn likely(audit: Audit, lane: Str) -> List<Int?> {
 }
 
 test "a wrong catalog weight and a wrong scale are told apart, and both are corrected for" {
-  audit = audit_of([("1", heavy_beans), ("2", heavy_beans), ("3", heavy_beans), ("4", heavy_lane)])
+  audit = Audit.new(troubled_store(), catalog_of(groceries), Steadiness {})
   expect audit.scales == [ScaleDoubt { lane: "4", fault: :misreads(100, 6, 6) }]
   expect audit.weights.map(doubt => (doubt.sku[..], doubt.likely)) == [("beans", 600)]
 

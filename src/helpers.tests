@@ -55,3 +55,9 @@ pub fn sale_of(script: Str, lane: Str = "1") -> Sale {
 
   sale
 }
+
+// Sales which show that the beans weigh 600 g, and that lane 4 reads 10% heavy.
+pub fn troubled_store() -> List<Sale> {
+  ["1", "2", "3"].map(lane => sale_of("milk +2000 beans +600 rice +1000 beans +601", lane))
+    + [sale_of("milk +2200 rice +1100 soup +572 bread +770 tea +132 beans +660", "4")]
+}

@@ -32,3 +32,8 @@ pub fn in_a_list(names: [Text]) -> Text {
   last = names.last() else return ""
   if names.size == 1 { last } else { "{names[..names.size - 1].join(", ")} and {last}" }
 }
+
+// `error` is in thousandths.
+pub fn percent_off(error: Int) -> Text {
+  "{error.abs() / 10}.{error.abs() % 10}% {if error > 0 { "heavy" } else { "light" }}"
+}

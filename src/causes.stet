@@ -1,0 +1,154 @@
+// Says why a lane might object to a step or a scan.
+
+import ./audit { Audit }
+import ./bagging { Step }
+import ./catalog { Catalog }
+import ./expected { together }
+import ./rebuilt { Rebuilt }
+import ./timeline { step_story }
+import ./wording { grams_text, in_a_list, percent_off, signed_grams }
+
+// An alert is a false alarm if all the goods on the scale had been scanned, as far as weight can
+// tell.
+pub table Cause      | is_false_alarm: Bool | title: Str {
+  catalog_weight     | true                 | "wrong catalog weight"
+  no_listed_weight   | true                 | "no catalog weight"
+  too_light          | true                 | "too light to weigh"
+  scale_error        | true                 | "scale misreads"
+  drift              | true                 | "scale drifted"
+  unsettled          | true                 | "scale not settled"
+  own_bag            | true                 | "own bag"
+  bagged_together    | true                 | "bagged together"
+  bagged_late        | true                 | "bagged out of order"
+  not_bagged         | true                 | "scanned, not bagged"
+  repacked           | true                 | "lifted and put back"
+  taken_off          | true                 | "taken off the scale"
+  nothing_wrong      | true                 | "weights agreed"
+  bagged_before_scan | false                | "bagged before its scan"
+  wrong_weight       | false                | "weight doesn't fit scan"
+  unscanned          | false                | "unscanned weight"
+  unidentified       | false                | "unknown weight lifted"
+  no_readings        | false                | "no scale readings"
+}
+
+// `sku` is the product that's to blame, if one is.
+pub data Reason { cause: Cause, story: Text, sku: Text? = none }
+
+// A sale, and what's needed to explain it.
+pub data Context { rebuilt: read Rebuilt, catalog: read Catalog, audit: read Audit }
+
+fn Context.sku(self, scan: Size) -> Text { @rebuilt.sale.scans[scan].sku }
+
+fn Context.name(self, scan: Size) -> Text { @catalog.name(@sku(scan)) }
+
+fn Context.because(self, cause: Cause, step: Step, remark: Str = "") -> Reason {
+  story = "{step_story(step, @rebuilt, @catalog)} ({signed_grams(step.change.grams)})"
+  Reason { cause, story: if remark.is_empty() { story } else { "{story}; {remark}" } }
+}
+
+fn Context.blaming(self, scan: Size, cause: Cause, step: Step, remark: Str) -> Reason {
+  Reason { ..@because(cause, step, remark), sku: @sku(scan) }
+}
+
+fn Context.latest_scan(self, step: Step) -> Size? {
+  Size.of(@rebuilt.sale.scans.partition_point(scan => scan.at <= step.change.settled) - 1)
+}
+
+// Compares what the step's items weighed with what was expected of them.
+fn Context.weight_reason(self, step: Step, scans: [Size]) -> Reason? {
+  if scans.first_where(scan => @rebuilt.expected[scan] is none) is some(scan) {
+    return @blaming(scan, :no_listed_weight, step, "the catalog has no weight for it")
+  }
+
+  expected = together(scans.filter_map(scan => @rebuilt.expected[scan]))
+  grams = step.move.added.sum(thing => thing.grams)
+  listed = "listed at {grams_text(expected.listed)}"
+  if not expected.fits(grams) { return @blaming(scans[0], :wrong_weight, step, listed) }
+  if (grams - expected.listed).abs() <= (grams - expected.likely).abs() { return none }
+
+  for scan in scans {
+    likely = @audit.likely_weight(@rebuilt.sale.scans[scan]) else continue
+    remark = "{listed}, but other sales show that {@name(scan)} weighs {grams_text(likely)}"
+    return @blaming(scan, :catalog_weight, step, remark)
+  }
+
+  error = @audit.error_on(@rebuilt.sale.lane)
+  @because(:scale_error, step, "{listed}, but this scale reads {percent_off(error)}")
+}
+
+fn Context.items_reason(self, step: Step, scans: [Size]) -> Reason? {
+  latest = @latest_scan(step) else -1
+  if scans[0] > latest {
+    return @because(:bagged_before_scan, step, "it was scanned afterward")
+  }
+
+  if @weight_reason(step, scans) is some(reason) { return reason }
+  if scans.size > 1 or not step.move.returned.is_empty() {
+    return @because(:bagged_together, step, "the weight is right for them together")
+  }
+
+  if scans[0] == latest { return none }
+  @because(:bagged_late, step, "{@name(latest)} had been scanned since")
+}
+
+fn Context.unscanned_reason(self, step: Step) -> Reason {
+  if @latest_scan(step) is some(scan)
+      and @rebuilt.books.is_waiting(scan)
+      and @rebuilt.expected[scan] is some(expected)
+      and not expected.fits(0) {
+    remark = "the last scan was {@name(scan)}, listed at {grams_text(expected.listed)}"
+    return @blaming(scan, :wrong_weight, step, remark)
+  }
+
+  @because(:unscanned, step, "no scan accounts for it")
+}
+
+// `comes_back` says whether any of what the step lifts is put back later.
+fn Context.repacking_reason(self, step: Step, comes_back: Bool) -> Reason {
+  kinds = (step.move.lifted + step.move.returned).map(thing => @rebuilt.books.things[thing].kind)
+  if kinds.has(:unscanned) { return @because(:unscanned, step) }
+  if step.move.lifted.is_empty() { return @because(:repacked, step) }
+  if comes_back { return @because(:repacked, step, "it went back later") }
+  @because(if kinds.has(:unidentified) { :unidentified } else { :taken_off }, step, "it stayed off")
+}
+
+// Returns none for a bump, and for an item that was bagged just as a lane expects.
+pub fn Context.step_reason(self, step: Step, comes_back: Bool) -> Reason? {
+  kinds = step.move.added.map(thing => thing.kind)
+  scans = kinds.filter_map(kind => if kind is :item(scan) { scan } else { none })
+  if kinds.has(:bag) { return @because(:own_bag, step, "it weighs what a bag does") }
+  if kinds.has(:unscanned) { return @unscanned_reason(step) }
+  if not scans.is_empty() { return @items_reason(step, scans) }
+  if not step.move.lifted.is_empty() or not step.move.returned.is_empty() {
+    return @repacking_reason(step, comes_back)
+  }
+
+  if step.change.grams == 0 { none } else { @because(:drift, step) }
+}
+
+pub fn Context.unsettled_reason(self, step: Step) -> Reason {
+  if step.change.grams == 0 {
+    return Reason {
+      cause: :unsettled,
+      story: "the scale was bumped, and went back to the same weight",
+    }
+  }
+
+  @because(:unsettled, step, "the weight was right once the scale had settled")
+}
+
+// For a scan whose item isn't on the scale yet.
+pub fn Context.unbagged_reason(self, scan: Size) -> Reason {
+  story = "scanned {@name(scan)}"
+  sku = @sku(scan)
+  if not @rebuilt.books.is_waiting(scan) {
+    return Reason { cause: :not_bagged, story: "{story}, and bagged it only after the alert", sku }
+  }
+
+  if @rebuilt.expected[scan] is some(expected) and expected.fits(0) {
+    weight = grams_text(expected.likely)
+    return Reason { cause: :too_light, story: "{story}, whose {weight} the scale can't see", sku }
+  }
+
+  Reason { cause: :not_bagged, story: "{story}, and never bagged it", sku }
+}
