@@ -1,0 +1,149 @@
+// Rebuilds each interruption: what set the alert off, and how long the shopper waited.
+
+import ./bagging { Step }
+import ./causes { Context, Reason }
+import ./repacking { reach }
+import ./sales { Alert }
+import ./scale { Change }
+import ./waits { Wait, waits }
+
+// A lane raises an alert within this long of what it objects to.
+const reaction_time = 5s
+
+// A lane gives a shopper at least this long to bag an item.
+const bagging_time = 3s
+
+// A lane can't know that its scale has settled until it has been steady for this long.
+const settling_lag = 500ms
+
+pub data Interruption { alert: Alert, reason: Reason, wait: Wait? }
+
+// Weight that's in doubt outranks an innocent reason, so that it is never passed off as a false
+// alarm.
+table Strength | rank: Int {
+  possible     | 0
+  likely       | 1
+  in_doubt     | 2
+}
+
+// Something that happened at `at`, and that could have set an alert off.
+type Lead { at: Moment, strength: Strength, reason: Reason }
+
+// A step, with hindsight. It's in doubt if it puts down weight that fits no scan. `lifted_at` is
+// when the last of what it puts down comes off again.
+type Fate { reason: Reason?, is_in_doubt: Bool, lifted_at: Moment? }
+
+fn fates(context: Context) -> List<Fate> {
+  books = context.rebuilt.books
+  var next_lift = Map<Int, Moment>(), returns_later = Set<Int>(), things = books.things.size
+  var found = List<Fate>()
+  for step in reverse books.steps {
+    things -= step.move.added.size
+    reason = context.step_reason(step, step.move.lifted.any(thing => returns_later.has(thing)))
+    put_down = step.move.returned + List.filled_by(step.move.added.size, n => Size(things + n))
+    lifts = put_down.filter_map(thing => next_lift.get(thing))
+    found.push(Fate {
+      reason,
+      is_in_doubt: step.change.grams > 0 and reason?.cause is some(:unscanned | :wrong_weight),
+      lifted_at: if lifts.size == put_down.size { lifts.max() } else { none },
+    })
+
+    for thing in step.move.lifted { next_lift[thing] = step.change.began }
+    for thing in step.move.returned { returns_later.add(thing) }
+  }
+
+  found.reversed()
+}
+
+// An alert, and what had happened by then.
+type Stop { at: Moment, steps: Int, scans: Int, last_override: Moment?, last_activity: Moment? }
+
+fn Stop.new(context: Context, at: Moment) -> Stop {
+  sale = context.rebuilt.sale
+  all_steps = context.rebuilt.books.steps[..]
+  steps = all_steps.partition_point(step => step.change.began <= at)
+  scans = sale.scans.partition_point(scan => scan.at <= at)
+  latest = [all_steps.get(steps - 1)?.change.began, sale.scans.get(scans - 1)?.at]
+  Stop {
+    at,
+    steps,
+    scans,
+    last_override: sale.overrides.get(sale.overrides.partition_point(each => each < at) - 1),
+    last_activity: latest.filter_map(each => each).max(),
+  }
+}
+
+// An override accepts everything that came before it.
+fn Stop.is_accepted(self, at: Moment) -> Bool {
+  @last_override is some(override) and at <= override
+}
+
+fn Stop.is_recent(self, at: Moment) -> Bool { @at - at <= reaction_time and not @is_accepted(at) }
+
+fn Stop.is_unsettled(self, change: Change) -> Bool {
+  if change.grams == 0 { @is_recent(change.settled) } else { @at < change.settled + settling_lag }
+}
+
+fn Stop.step_lead(self, context: Context, step: Step, fate: Fate) -> Lead? {
+  at = step.change.began
+  reason = fate.reason else {
+    if not @is_unsettled(step.change) { return none }
+    return Lead { at, strength: :possible, reason: context.unsettled_reason(step) }
+  }
+
+  is_still_there = not (fate.lifted_at is some(lifted) and lifted <= @at)
+  if fate.is_in_doubt and is_still_there and not @is_accepted(at) {
+    return Lead { at, strength: :in_doubt, reason }
+  }
+
+  if at != @last_activity and not @is_recent(step.change.settled) { return none }
+  Lead { at, strength: :likely, reason }
+}
+
+fn Stop.scan_lead(self, context: Context, scan: Size) -> Lead? {
+  at = context.rebuilt.sale.scans[scan].at
+  if context.rebuilt.books.step_of_scan.get(scan) is some(step) and step < @steps { return none }
+  if at != @last_activity and not @is_recent(at) { return none }
+
+  strength: Strength = if @at - at >= bagging_time { :likely } else { :possible }
+  Lead { at, strength, reason: context.unbagged_reason(scan) }
+}
+
+fn reason_for(context: Context, step_fates: [Fate], alert: Alert) -> Reason {
+  if context.rebuilt.sale.readings.is_empty() {
+    return Reason { cause: :no_readings, story: "the log has no scale readings for this sale" }
+  }
+
+  stop = Stop.new(context, alert.at)
+  var leads = List<Lead>()
+  for index in reverse max(stop.steps - reach, 0)..stop.steps {
+    step = context.rebuilt.books.steps[index]
+    if stop.step_lead(context, step, step_fates[index]) is some(lead) { leads.push(lead) }
+  }
+
+  for scan in reverse max(stop.scans - reach, 0)..stop.scans {
+    if stop.scan_lead(context, scan) is some(lead) { leads.push(lead) }
+  }
+
+  leads.max_by(lead => (lead.strength.rank, lead.at))?.reason
+    else Reason { cause: :nothing_wrong, story: "nothing on the scale was out of order just then" }
+}
+
+pub fn interruptions(context: Context) -> List<Interruption> {
+  // Every alert gets one explanation.
+  claim result.map(each => each.alert) == context.rebuilt.sale.alerts
+
+  sale = context.rebuilt.sale
+  if sale.alerts.is_empty() { return [] }
+
+  step_fates = fates(context)
+  var found = List<Interruption>()
+  for index, wait in waits(sale) {
+    invariant found.map(each => each.alert) == sale.alerts[..index]
+
+    alert = sale.alerts[index]
+    found.push(Interruption { alert, reason: reason_for(context, step_fates, alert), wait })
+  }
+
+  found
+}

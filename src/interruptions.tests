@@ -1,0 +1,60 @@
+import ./audit { Audit }
+import ./helpers { catalog_of, groceries, sale_of }
+import ./rebuilt { Rebuilt, as_listed }
+import ./sales { Sale }
+import ./scale { Steadiness }
+
+fn explained(sale: Sale) -> List<Interruption> {
+  catalog = catalog_of(groceries)
+  audit = Audit.new([], catalog, Steadiness {})
+  rebuilt = Rebuilt.new(sale, as_listed(sale, catalog), Steadiness {})
+  interruptions(Context { rebuilt, catalog, audit })
+}
+
+fn causes(script: Str) -> Text {
+  explained(sale_of(script)).map(each => each.reason.cause.name).join(" ")
+}
+
+test "each alert is put down to what came just before it" {
+  expect causes("+80 ! ok beans bread +1200 ! ok -700 ! ok +700 ! ok -1280 !")
+    == "own_bag bagged_together repacked repacked taken_off"
+  expect causes("milk +2000 +700 ! -700 bread +700") == "bagged_before_scan"
+  expect causes("milk +2000 . . bump !") == "unsettled"
+  expect causes("milk +2000 !") == "nothing_wrong"
+  expect causes("! +80") == "nothing_wrong"
+  expect causes("milk . !") == "no_readings"
+}
+
+test "a scan with nothing put down is a cause" {
+  expect causes("+0 card . ! ok milk . . . . ! ok") == "too_light not_bagged"
+  expect explained(sale_of("milk . ! +2000"))[0].reason == Reason {
+    cause: :not_bagged,
+    story: "scanned Milk, and bagged it only after the alert",
+    sku: "milk",
+  }
+}
+
+test "a quick scan or a bump doesn't hide the cause" {
+  expect causes("+80 milk !") == "own_bag"
+  expect causes("+80 bump !") == "own_bag"
+  expect causes("+80 milk . !") == "not_bagged"
+}
+
+test "what was overridden, or is long past, isn't blamed unless nothing has happened since" {
+  expect causes("+80 milk +2000 !") == "nothing_wrong"
+  expect causes("+80 ! ok . . . !") == "own_bag own_bag"
+  expect causes("milk +2000 +900 ! ok tea +120 !") == "unscanned nothing_wrong"
+}
+
+test "no alert is a false alarm while unscanned weight that nobody accepted is on the scale" {
+  expect causes("milk +2000 +900 tea +120 . . +80 !") == "unscanned"
+  expect causes("milk +2000 +900 -900 +900 tea +120 -120 !") == "unscanned"
+  expect causes("milk +2000 rice +1300 tea +120 bump !") == "wrong_weight"
+  expect causes("milk +2000 +900 -900 tea +120 . . +80 !") == "own_bag"
+}
+
+test "an alert that comes as a good item lands is the scale's impatience" {
+  sale = sale_of("milk +2000")
+  early = Sale { ..sale, alerts: [Alert { at: sale.readings[0].at + 499ms }] }
+  expect explained(early)[0].reason.cause == :unsettled
+}
