@@ -1,9 +1,8 @@
 import cli
 import io
 import system
-import ./audit { Audit }
 import ./catalog { Catalog }
-import ./rebuilt { Rebuilt }
+import ./review { Review }
 import ./rows { BadRow, Rows }
 import ./sales { EventLog, Sale }
 import ./scale { Noise, Steadiness }
@@ -62,19 +61,15 @@ fn read_sales(file: cli.FileOrDash) -> List<Sale> {
 fn run(options: Options) {
   products = read_catalog(options.catalog)
   steadiness = Steadiness { noise: options.noise, hold: options.settle }
-  var chosen = read_sales(options.log)
-  audit = Audit.new(chosen, products, steadiness)
+  var review = Review.new(read_sales(options.log), products, steadiness)
   if options.sale is some(id) {
-    chosen.retain(sale => sale.id == id)
-    if chosen.is_empty() {
+    review.sales.retain(each => each.rebuilt.sale.id == id)
+    if review.sales.is_empty() {
       fail Failure { exit_code: 1, message: "the log has no sale {id}" }
     }
   }
 
-  stories = chosen.map(sale => {
-    timeline(Rebuilt.new(sale, audit.expected(sale, products), steadiness), products)
-  })
-
+  stories = review.sales.map(each => timeline(each.rebuilt, review.catalog))
   io.with_stdout(add => add(stories.join("\n"))) catch e {
     fail Failure { exit_code: 3, message: "the output is incomplete: {e}" }
   }

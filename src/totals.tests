@@ -1,0 +1,34 @@
+import ./helpers { catalog_of, groceries, sale_of }
+import ./scale { Steadiness }
+
+fn sample() -> Totals {
+  sales = [
+    sale_of("+0 card . ! ok card . ! . ok milk +2000", "1"),
+    sale_of("rice +1300 ! ! . ok card . !", "2"),
+    sale_of("milk +2000", "10"),
+    sale_of("milk +2000", "9"),
+  ]
+
+  Totals.new(Review.new(copy sales[..], catalog_of(groceries), Steadiness {}))
+}
+
+test "false alarms, and their waits, are counted apart from the rest" {
+  expect sample().all == Count {
+    alerts: 5,
+    false_alarms: 3,
+    unended: 1,
+    waited: 12s,
+    waited_on_false: 6s,
+    by_cause: Map.of_pairs([(Cause.too_light, 3), (Cause.wrong_weight, 2)]),
+  }
+}
+
+test "causes, products and lanes are ranked" {
+  totals = sample()
+  expect totals.causes.map(((cause, count)) => (cause.name, count.waited))
+    == [("too_light", 6s), ("wrong_weight", 6s)]
+  expect totals.products.map(each => (each.id[..], each.uses, each.count.alerts))
+    == [("card", 3, 3), ("rice", 1, 2)]
+  expect totals.lanes.map(each => (each.id[..], each.count.false_alarms, each.count.main_cause()))
+    == [("1", 2, :too_light), ("2", 1, :wrong_weight), ("9", 0, none), ("10", 0, none)]
+}
