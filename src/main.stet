@@ -2,6 +2,7 @@ import cli
 import io
 import system
 import ./catalog { Catalog }
+import ./report
 import ./review { Review }
 import ./rows { BadRow, Rows }
 import ./sales { EventLog, Sale }
@@ -16,6 +17,7 @@ type Hold = Duration where it > 0s, "must be more than 0s"
 data Options {
   catalog: cli.File,
   log: cli.FileOrDash,
+  summary: Bool,               // leave out the list of alerts
   sale: Text?,                 // tell the story of each sale that has this id
   settle: Hold = usual.hold,   // how long a weight must hold to count
   noise: Noise = usual.noise,  // how far a scale at rest may jitter
@@ -58,19 +60,29 @@ fn read_sales(file: cli.FileOrDash) -> List<Sale> {
   log.into_sales()
 }
 
+fn stories_of(id: Str, review: Review) -> Text {
+  stories = review.sales
+    .filter(each => each.rebuilt.sale.id == id)
+    .map(each => timeline(each.rebuilt, review.catalog) + report.alerts_of(each))
+
+  if stories.is_empty() {
+    fail Failure { exit_code: 1, message: "the log has no sale {id}" }
+  }
+
+  stories.join("\n")
+}
+
+fn output(review: Review, options: Options) -> Text {
+  if options.sale is some(id) { return stories_of(id, review) }
+  if options.summary { return report.summary(review) }
+  report.summary(review) + report.alert_list(review)
+}
+
 fn run(options: Options) {
   products = read_catalog(options.catalog)
   steadiness = Steadiness { noise: options.noise, hold: options.settle }
-  var review = Review.new(read_sales(options.log), products, steadiness)
-  if options.sale is some(id) {
-    review.sales.retain(each => each.rebuilt.sale.id == id)
-    if review.sales.is_empty() {
-      fail Failure { exit_code: 1, message: "the log has no sale {id}" }
-    }
-  }
-
-  stories = review.sales.map(each => timeline(each.rebuilt, review.catalog))
-  io.with_stdout(add => add(stories.join("\n"))) catch e {
+  text = output(Review.new(read_sales(options.log), products, steadiness), options)
+  io.with_stdout(add => add(text)) catch e {
     fail Failure { exit_code: 3, message: "the output is incomplete: {e}" }
   }
 }

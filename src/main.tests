@@ -39,6 +39,10 @@ test "--sale tells the story of a sale" with scenarios {
         31.0 s            scanned Gift card (4 g), never matched
         Items 1,200 g + own bags 80 g + unexplained 3 g = final reading 1,283 g
 
+        ALERTS
+        2027-01-08 09:00:01  lane 3  sale 41  UNEXPECTED_ITEM  waited 0:20 for an attendant
+          own bag: put down the shopper's own bag (+80 g); it weighs what a bag does
+
         """,
     }
   })
@@ -76,5 +80,32 @@ test "the first and last times that can be written are shown" with scenarios {
     stamp = each("0000-01-01T23:59:00+23:59", "9999-12-31T00:00:59.999-23:59")
     shown = run_command("catalog - --sale a", input: header + "{stamp},1,a,alert,,,")
     expect shown.stdout.starts_with("Sale a on lane 1, {stamp[..19].replace("T", " ")}\n")
+  })
+}
+
+test "the report is the summary and then every alert, unless --summary is given" with scenarios {
+  with_tool(() => {
+    summary = run_command("catalog log --summary").stdout
+    expect summary.starts_with("1 sale on 1 lane raised 1 alert, with 1 false alarm.\n")
+    expect run_command("catalog log") == CommandResult {
+      stdout: summary + """
+
+        ALERTS
+        2027-01-08 09:00:01  lane 3  sale 41  UNEXPECTED_ITEM  waited 0:20 for an attendant
+          own bag: put down the shopper's own bag (+80 g); it weighs what a bag does
+
+        """,
+    }
+
+    expect run_command("catalog -", input: header).stdout.count("None.\n") == 6
+  })
+}
+
+test "names from the log can't control the terminal" with scenarios {
+  with_tool(() => {
+    row = "2027-01-08T09:00:00Z,\u{1b}[2J,a"
+    log = "{header}{row},scan,\u{1b}[1m,,\n{row},reading,,300,\n{row},alert,,,\u{1b}[0m\n"
+    shown = run_command(each("catalog -", "catalog - --sale a"), input: log)
+    expect shown.exit_code == 0 and not shown.stdout.contains("\u{1b}")
   })
 }

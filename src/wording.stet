@@ -37,3 +37,15 @@ pub fn in_a_list(names: [Text]) -> Text {
 pub fn percent_off(error: Int) -> Text {
   "{error.abs() / 10}.{error.abs() % 10}% {if error > 0 { "heavy" } else { "light" }}"
 }
+
+// To the nearest second, as in 0:07, 12:30 or 3:05:00.
+pub fn wait_text(length: Duration) -> Text {
+  seconds = (length + 500ms).seconds()
+  if seconds < 3600 { return "{seconds / 60}:{(seconds % 60).zero_pad(2)}" }
+  "{seconds / 3600}:{(seconds / 60 % 60).zero_pad(2)}:{(seconds % 60).zero_pad(2)}"
+}
+
+// Lane 2 comes before lane 10.
+pub fn lanes_in_order(lanes: Set<Text>) -> List<Text> {
+  lanes.keys().sorted_by(lane => (lane.size, lane[..]))
+}
