@@ -2,6 +2,7 @@ import cli
 import io
 import system
 import ./catalog { Catalog }
+import ./export
 import ./report
 import ./review { Review }
 import ./rows { BadRow, Rows }
@@ -18,10 +19,13 @@ data Options {
   catalog: cli.File,
   log: cli.FileOrDash,
   summary: Bool,               // leave out the list of alerts
+  json: Bool,                  // print everything as JSON
   sale: Text?,                 // tell the story of each sale that has this id
   settle: Hold = usual.hold,   // how long a weight must hold to count
   noise: Noise = usual.noise,  // how far a scale at rest may jitter
 }
+  where [@summary, @json, @sale is not none].count(is_given => is_given) <= 1,
+    "give at most one of --summary, --json and --sale"
 
 Options is cli.Cli {
   catalog as "CATALOG"
@@ -74,6 +78,7 @@ fn stories_of(id: Str, review: Review) -> Text {
 
 fn output(review: Review, options: Options) -> Text {
   if options.sale is some(id) { return stories_of(id, review) }
+  if options.json { return export.to_json(review) }
   if options.summary { return report.summary(review) }
   report.summary(review) + report.alert_list(review)
 }

@@ -109,3 +109,10 @@ test "names from the log can't control the terminal" with scenarios {
     expect shown.exit_code == 0 and not shown.stdout.contains("\u{1b}")
   })
 }
+
+test "--json prints JSON, and can't be mixed with another view" with scenarios {
+  with_tool(() => {
+    expect run_command("catalog log --json").stdout.contains(`"final_grams":1283`)
+    expect run_command("catalog log --json {each("--summary", "--sale 41")}").exit_code == 2
+  })
+}
