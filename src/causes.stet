@@ -95,7 +95,7 @@ fn Context.unscanned_reason(self, step: Step) -> Reason {
   if @latest_scan(step) is some(scan)
       and @rebuilt.books.is_waiting(scan)
       and @rebuilt.expected[scan] is some(expected)
-      and not expected.fits(0) {
+      and not expected.is_too_light(@rebuilt.noise) {
     remark = "the last scan was {@name(scan)}, listed at {grams_text(expected.listed)}"
     return @blaming(scan, :wrong_weight, step, remark)
   }
@@ -106,8 +106,11 @@ fn Context.unscanned_reason(self, step: Step) -> Reason {
 // `comes_back` says whether any of what the step lifts is put back later.
 fn Context.repacking_reason(self, step: Step, comes_back: Bool) -> Reason {
   kinds = (step.move.lifted + step.move.returned).map(thing => @rebuilt.books.things[thing].kind)
-  if kinds.has(:unscanned) { return @because(:unscanned, step) }
-  if step.move.lifted.is_empty() { return @because(:repacked, step) }
+  if step.move.lifted.is_empty() {
+    return @because(if kinds.has(:unscanned) { :unscanned } else { :repacked }, step)
+  }
+
+  if kinds.all(kind => kind is :unscanned) { return @because(:unscanned, step) }
   if comes_back { return @because(:repacked, step, "it went back later") }
   @because(if kinds.has(:unidentified) { :unidentified } else { :taken_off }, step, "it stayed off")
 }
@@ -145,7 +148,7 @@ pub fn Context.unbagged_reason(self, scan: Size) -> Reason {
     return Reason { cause: :not_bagged, story: "{story}, and bagged it only after the alert", sku }
   }
 
-  if @rebuilt.expected[scan] is some(expected) and expected.fits(0) {
+  if @rebuilt.expected[scan] is some(expected) and expected.is_too_light(@rebuilt.noise) {
     weight = grams_text(expected.likely)
     return Reason { cause: :too_light, story: "{story}, whose {weight} the scale can't see", sku }
   }

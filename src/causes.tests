@@ -46,5 +46,7 @@ test "lifting is repacking only if the thing goes back, and was scanned" {
   expect reason("rice +1000 -1000 +1000") == "repacked [] put back Rice (+1,000 g)"
   expect reason("rice +1000 -1000") == "taken_off [] lifted Rice (-1,000 g); it stayed off"
   expect reason("rice +1000 -300").starts_with("unidentified []")
+  expect reason("+900 -900").starts_with("unscanned []")
+  expect reason("rice +1000 +900 -1900").starts_with("taken_off []")
   expect reason("+900 -900 +900").starts_with("unscanned []")
 }

@@ -1,6 +1,7 @@
 // What a scanned item, or a few together, should weigh on a lane's scale.
 
 import ./catalog { Listed }
+import ./scale { Noise }
 
 // `listed` is the weight that the lane went by. `likely` differs from it if the catalog or the
 // scale is known to be wrong. Either may turn up, since old stock can sit beside a new pack size.
@@ -29,6 +30,9 @@ pub fn Expected.miss(self, grams: Int) -> Int {
 }
 
 pub fn Expected.fits(self, grams: Int) -> Bool { @miss(grams) <= @tolerance }
+
+// Whether the scale's jitter could hide it.
+pub fn Expected.is_too_light(self, noise: Noise) -> Bool { @likely <= 2 * noise }
 
 // Whether a weight that doesn't fit could still be this item.
 pub fn Expected.resembles(self, grams: Int) -> Bool { @miss(grams) <= @likely / 2 }

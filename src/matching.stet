@@ -99,6 +99,11 @@ fn Scene.fits(self, scan: Size, grams: Int) -> Bool {
   @expected[scan] is some(expected) and expected.fits(grams)
 }
 
+// Such an item would fit any drift, so it is matched only straight after its scan.
+fn Scene.is_too_light(self, scan: Size) -> Bool {
+  @expected[scan] is some(expected) and expected.is_too_light(@noise)
+}
+
 // A scan of no known weight is further from any weight than a scan that has one.
 fn Scene.miss(self, scan: Size, grams: Int) -> Int {
   if @expected[scan] is some(expected) { expected.miss(grams) } else { Int.max_value() }
@@ -148,7 +153,7 @@ fn Scene.spare_parts(self, turn: Turn) -> List<Part> {
   for scan in turn.waiting {
     if scan < min(turn.burst_start, turn.scans - 3) { break }
     part = Part { scan, expected: @expected[scan] else continue }
-    if not part.expected.fits(0) and @is_spare(part, turn) { parts.push(part) }
+    if not part.expected.is_too_light(@noise) and @is_spare(part, turn) { parts.push(part) }
   }
 
   parts
@@ -232,7 +237,9 @@ fn Scene.late_scan(self, books: Bagging, turn: Turn) -> Size? {
 
   scan = turn.scans
   scanned = try @scan_times.get(scan)
-  if not books.is_waiting(scan) or not @fits(scan, turn.grams) { return none }
+  if not books.is_waiting(scan) or @is_too_light(scan) or not @fits(scan, turn.grams) {
+    return none
+  }
 
   next = @changes.partition_point(change => change.settled < scanned)
   if @changes.get(next) is some(change)
@@ -269,13 +276,14 @@ fn Scene.explain_gain(self, books: Bagging, index: Int) -> Move {
   handfuls = repacking.handfuls(books)
   in_hand = handfuls.filter(handful => @scans_by(handful.lifted_at) == turn.scans)
   loose = repacking.loose_things(books, in_hand)
+  left_over = turn.waiting.filter(scan => not @is_too_light(scan))
 
   // First come the explanations whose weight fits, starting with what happened most recently.
   if find_handful(in_hand, grams, @noise) is some(things) { return returning(things) }
   if find_group(books, loose, grams, @noise) is some(things) { return returning(things) }
   if @fresh_items(turn) is some(move) { return move }
   if find_handful(handfuls, grams, @noise) is some(things) { return returning(things) }
-  if @best_fit(turn.waiting, grams) is some(scan) { return placing(:item(scan), grams) }
+  if @best_fit(left_over, grams) is some(scan) { return placing(:item(scan), grams) }
   if @item_with_handful(turn, handfuls) is some(move) { return move }
   if @late_scan(books, turn) is some(scan) { return placing(:item(scan), grams) }
 

@@ -63,6 +63,11 @@ test "a scan of no known weight takes the heaviest placement after it" {
 
 test "bumps and drift are no things" { expect moves("beans bump +500 +12 -9") == "~ beans ~ ~" }
 
+test "drift isn't taken for a very light item from earlier or later in the sale" {
+  expect moves("card beans +500 milk +2000 +12 card") == "beans milk ~"
+  expect moves("beans +500 card +8") == "beans card"
+}
+
 test "things that are bagged together share one placement" {
   expect moves("beans bread +1195") == "beans&bread"
   expect moves("beans beans beans +1000 +500") == "beans&beans beans"

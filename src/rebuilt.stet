@@ -5,12 +5,13 @@ import ./catalog { Catalog }
 import ./expected { Expected }
 import ./matching
 import ./sales { Sale }
-import ./scale { Steadiness, final_reading }
+import ./scale { Noise, Steadiness, final_reading }
 
 // `expected` has an entry for each scan.
 pub type Rebuilt {
   pub readonly sale: Sale,
   pub readonly expected: List<Expected?>,
+  pub readonly noise: Noise,
   pub readonly books: Bagging,
   pub readonly tally: Tally,
 }
@@ -30,7 +31,7 @@ pub fn Rebuilt.new(
   books = matching.rebuild(sale, expected, steadiness)
   var tally = books.tally()
   tally.unexplained += final_reading(sale.readings) - books.steps.sum(step => step.change.grams)
-  Rebuilt { sale, expected, books, tally }
+  Rebuilt { sale, expected, noise: steadiness.noise, books, tally }
 }
 
 pub fn as_listed(sale: Sale, catalog: Catalog) -> List<Expected?> {

@@ -1,0 +1,174 @@
+// Simulates a day's shoppers, whose lanes know why each alert was raised, and checks what the
+// review makes of the log alone.
+
+import random { Rng }
+import ./catalog { Product }
+import ./causes { Cause }
+import ./sales { Alert, Scan }
+import ./scale { Reading }
+
+const product_count = 80
+
+// Product 0 is a gift card. In a faulty store, product 1 is in a bigger pack than is listed,
+// product 2 is a six-pack that's listed as one can, lane 3 reads 7% heavy and lane 6 drifts.
+fn listed_weight(product: Int) -> Int {
+  if product == 0 { 3 } else { 160 + product * 397 % 2300 }
+}
+
+fn true_weight(product: Int, is_faulty: Bool) -> Int {
+  listed = listed_weight(product)
+  match product {
+    1 if is_faulty => listed * 115 / 100
+    2 if is_faulty => listed * 6
+    else => listed
+  }
+}
+
+fn store_catalog() -> Catalog {
+  var catalog = Catalog {}
+  for product in 0..product_count {
+    catalog.by_sku["{product}"] = Product { name: "{product}", grams: listed_weight(product) }
+  }
+
+  catalog
+}
+
+// `truth` has the cause of each alert, and `on_scale` the true weight of each item.
+type Shopper {
+  rng: Rng,
+  is_faulty: Bool,
+  sale: Sale,
+  now: Moment = Moment.epoch(),
+  load: Int = 0,
+  on_scale: List<Int> = [],
+  truth: List<Cause> = [],
+}
+
+fn Shopper.reads(self, grams: Int) -> Int {
+  if @is_faulty and @sale.lane == "3" { grams * 107 / 100 } else { grams }
+}
+
+// The scale rings, and then jitters, at ten readings a second.
+fn Shopper.shift(edit self, grams: Int) {
+  @load += grams
+  @now += 1ms * @rng.between(300, 1500)
+  for tick in 0..14 {
+    ring = if tick < 4 {
+      (grams.abs() / 4 + 40) / (if tick % 2 == 0 { tick + 1 } else { -tick - 1 })
+    } else {
+      0
+    }
+
+    @sale.readings.push(Reading { at: @now, grams: @reads(@load) + ring + @rng.between(-2, 2) })
+    @now += 100ms
+  }
+}
+
+fn Shopper.is_stopped(edit self, cause: Cause) {
+  @sale.alerts.push(Alert { at: @now })
+  @truth.push(cause)
+  @now += 1s * @rng.between(5, 60)
+  @sale.overrides.push(@now)
+}
+
+// Returns what the item really weighs.
+fn Shopper.scan(edit self, product: Int) -> Int {
+  @now += 1ms * @rng.between(500, 4000)
+  @sale.scans.push(Scan { at: @now, sku: "{product}" })
+  true_weight(product, @is_faulty) * @rng.between(985, 1015) / 1000
+}
+
+fn Shopper.buy(edit self, product: Int) {
+  grams = @scan(product)
+  if product == 0 {
+    @now += 5s
+    return @is_stopped(:too_light)
+  }
+
+  @shift(grams)
+  @on_scale.push(grams)
+  if (@reads(grams) - listed_weight(product)).abs() > listed_weight(product) / 20 {
+    @is_stopped(if product <= 2 { :catalog_weight } else { :scale_error })
+  }
+}
+
+fn Shopper.cause(edit self, cause: Cause, grams: Int) {
+  @shift(grams)
+  @is_stopped(cause)
+}
+
+fn Shopper.take_turn(edit self) {
+  ordinary = @rng.between(3, product_count - 1)
+  match @rng.below(40) {
+    0 | 1 => {
+      pair = [@scan(ordinary), @scan(@rng.between(3, product_count - 1))]
+      @cause(:bagged_together, pair.sum())
+      @on_scale.extend(pair)
+    }
+    2 | 3 => if @rng.choice(@on_scale) is some(grams) {
+      @cause(:repacked, -grams)
+      if @rng.chance(0.3) { @buy(ordinary) }
+      @shift(grams)
+    }
+    4 => @cause(:own_bag, @rng.between(40, 120))
+    5 => @cause(:unscanned, @rng.between(200, 2000))
+    6 => @cause(:unsettled, 0)
+    7 => {
+      _ = @scan(ordinary)
+      @now += 6s
+      @is_stopped(:not_bagged)
+    }
+    8 => if @on_scale.size > 3 {
+      @cause(:taken_off, -@load)
+      @on_scale.clear()
+    }
+    9..=12 if @is_faulty and @sale.lane == "6" => @cause(:drift, @rng.between(12, 18))
+    else => @buy(@rng.below(product_count))
+  }
+}
+
+fn day(seed: Int, is_faulty: Bool) -> (Review, List<Cause>) {
+  var sales = List<Sale>(), truth = List<Cause>()
+  for number in 0..400 {
+    sale = Sale { lane: "{number % 8 + 1}", id: "{number}", started: Moment.epoch() }
+    var shopper = Shopper { rng: random.stream(seed, number), is_faulty, sale }
+    shopper.shift(0)
+    if shopper.rng.chance(0.2) { shopper.cause(:own_bag, shopper.rng.between(40, 300)) }
+    for _ in 0..shopper.rng.between(1, 20) { shopper.take_turn() }
+    sales.push(shopper.sale)
+    truth.extend(shopper.truth)
+  }
+
+  (Review.new(sales, store_catalog(), Steadiness {}), truth)
+}
+
+test "the planted faults are found, and no others" {
+  (review, _) = day(each(1..4), is_faulty: true)
+  expect review.audit.weights.map(doubt => doubt.sku).sorted() == ["1", "2"]
+  for doubt in review.audit.weights {
+    actual = true_weight(doubt.sku.to_int() else panic("a sku is a number"), true)
+    expect (doubt.likely - actual).abs() * 50 <= actual
+  }
+
+  expect review.audit.scales.map(doubt => doubt.lane) == ["3", "6"]
+  expect 65 <= review.audit.error_on("3") <= 75
+  expect review.audit.scales[1].fault is :drifts(_, _)
+}
+
+test "a sound store gets no findings" {
+  (review, _) = day(each(1..4), is_faulty: false)
+  expect review.audit.weights == [] and review.audit.scales == []
+}
+
+test "nineteen alerts in twenty get their true cause" {
+  (review, truth) = day(each(1..4), is_faulty: each(true, false))
+  found = review.sales.flat_map(sale => sale.interruptions.map(each => each.reason.cause))
+  expect found.size == truth.size and truth.size > 800
+
+  var mistakes = 0
+  for index, cause in truth {
+    if found[index] != cause { mistakes += 1 }
+  }
+
+  expect mistakes * 20 <= truth.size
+}
