@@ -59,8 +59,8 @@ pub fn Audit.expected(self, sale: Sale, catalog: Catalog) -> List<Expected?> {
       expected.tolerance = max(expected.tolerance, likely / 20)
     }
 
-    // This rounds up, so that no item is expected to weigh nothing.
-    expected.likely = (expected.likely * (1000 + error)).ceil_div(1000)
+    // Items that are bagged together share their weight in proportion, so none may be zero.
+    expected.likely = max(1, expected.likely * (1000 + error) / 1000)
     expected
   }))
 }

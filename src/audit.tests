@@ -29,6 +29,6 @@ test "three lanes that all read heavy question no product" {
 
 test "a scale that reads almost nothing still leaves each item a weight" {
   audit = audit_of([("1", "a:90000 +30 b:90000 +30 c:90000 +30 d:90000 +30 e:90000 +30")])
-  expect audit.error_on("1") == -999
+  expect audit.error_on("1") == -1000
   expect audit.expected(sale_of("card"), catalog_of(groceries))[0]?.likely == 1
 }

@@ -43,12 +43,14 @@ fn weight_line(doubt: WeightDoubt, review: Review) -> Text {
     )
 }
 
+fn share(count: Int, total: Int) -> Text { "{count.with_commas()} of {total.with_commas()}" }
+
 pub fn fault_text(fault: Fault) -> Text {
   match fault {
     :misreads(error, off, products) =>
-      "reads {percent_off(error)}, and is off on {off} of {products} products"
-    :drifts(affected, sales) => "drifts, in {affected} of {sales} sales"
-    :slow_to_settle(affected, sales) => "is slow to settle, in {affected} of {sales} sales"
+      "reads {percent_off(error)}, and is off on {share(off, products)} products"
+    :drifts(affected, sales) => "drifts, in {share(affected, sales)} sales"
+    :slow_to_settle(affected, sales) => "is slow to settle, in {share(affected, sales)} sales"
   }
 }
 

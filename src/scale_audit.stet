@@ -24,7 +24,8 @@ pub type Fault =
 pub data ScaleDoubt { lane: Text, fault: Fault }
 
 fn error_of(weighing: Weighing) -> Int {
-  (weighing.grams - weighing.listed) * 1000 / weighing.listed
+  (weighing.grams - weighing.listed).mul_div(1000, weighing.listed, :half_even)
+    else panic("a listed weight is at least a gram")
 }
 
 // Each product has one vote, so that a best seller with a wrong catalog weight can't sway it.

@@ -22,6 +22,8 @@ test "a scale misreads if five products, and most of them, are 3% off the same w
   expect faults(weighed(List.filled(5, 1060) + List.filled(5, 1000))) == []
 }
 
+expect faults(weighed(List.filled(5, 1330), listed: 1232)) == [:misreads(80, 5, 5)]
+
 test "neither a wrong best seller nor light goods condemn a scale" {
   best_seller = List.filled(50, weighed([1200])[0])
   expect faults(best_seller + weighed([1200, 1000, 1000])) == []
