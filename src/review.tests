@@ -2,10 +2,14 @@
 // review makes of the log alone.
 
 import random { Rng }
-import ./catalog { Product }
+import ./catalog { Product, Weight }
 import ./causes { Cause }
+import ./export
+import ./helpers { catalog_of }
+import ./report
 import ./sales { Alert, Scan }
-import ./scale { Reading }
+import ./scale { Grams, Noise, Reading }
+import ./timeline { timeline }
 
 const product_count = 80
 
@@ -171,4 +175,52 @@ test "nineteen alerts in twenty get their true cause" {
   }
 
   expect mistakes * 20 <= truth.size
+}
+
+table Sku  | listing: Str {
+  light    | "3,"
+  can      | "400,"
+  exact    | "400,0"
+  anything | "1,1000000"
+  tonne    | "1000000,"
+  loose    | ","
+}
+
+type Lane = Int where 1 <= it <= 4
+type Cans = Int where -1 <= it <= 4
+type Tenths = Int where 0 <= it <= 40
+type Happening = scan(Sku, Weight?) | reading(Grams) | cans(Cans) | alert | override
+
+test "any log at all is reported in full, ties and absurd weights included" (
+  lanes: List<(Lane, List<(Tenths, Happening)>)>,
+  noise: Noise,
+) {
+  var sales = List<Sale>()
+  for (lane, happenings) in lanes {
+    var sale = Sale { lane: "{lane}", id: "s", started: Moment.epoch() }, at = Moment.epoch()
+    for (gap, happening) in happenings {
+      at += 100ms * gap
+      match happening {
+        :scan(sku, weighed) => sale.scans.push(Scan { at, sku: sku.name, weighed })
+        :reading(grams) => sale.readings.push(Reading { at, grams })
+        :cans(count) => sale.readings.push(Reading { at, grams: count * 400 })
+        :alert => sale.alerts.push(Alert { at })
+        :override => sale.overrides.push(at)
+      }
+    }
+
+    sales.push(sale)
+  }
+
+  listings = Sku.all.map(sku => "{sku.name},{sku.name},{sku.listing}\n").join("")
+  review =
+    Review.new(sales, catalog_of("sku,name,grams,tolerance\n{listings}"), Steadiness { noise })
+  alerts = sales.sum(sale => sale.alerts.size)
+  expect report.alert_list(review).count("  sale s  ") == alerts
+  expect report.summary(review).contains(" raised {alerts.with_noun("alert")},")
+  expect export.to_json(review).count(`"cause":`) == alerts
+  for explained in review.sales {
+    last = explained.rebuilt.sale.readings.last()?.grams else 0
+    expect timeline(explained.rebuilt, review.catalog).ends_with("reading {last.with_commas()} g\n")
+  }
 }
