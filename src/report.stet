@@ -96,8 +96,13 @@ fn product_table(totals: Totals, review: Review) -> Text {
 }
 
 fn lane_table(totals: Totals) -> Text {
-  rows = totals.lanes.map(lane => [lane.id, lane.uses.with_commas()] + count_cells(lane.count))
-  table_of(["lane", "sales"] + count_header, rows, [:left, :right, :right, :right, :right])
+  rows = totals.lanes.map(lane => {
+    [lane.id, lane.uses.with_commas(), lane.false_per_hundred().to_fixed(1)]
+      + count_cells(lane.count)
+  })
+
+  header: List<Text> = ["lane", "sales", "false per 100"]
+  table_of(header + count_header, rows, [:left, :right, :right, :right, :right, :right])
 }
 
 pub fn summary(review: Review) -> Text {

@@ -35,11 +35,11 @@ test "the summary" {
     Beans      beans      8       1      1    0:06  wrong catalog weight
 
     LANES
-    lane  sales  alerts  false  waited  main cause
-    2         2       3      2    0:10  wrong catalog weight
-    4         2       1      1    0:02  scale misreads
-    1         1       0      0    0:00
-    3         1       0      0    0:00
+    lane  sales  false per 100  alerts  false  waited  main cause
+    2         2          100.0       3      2    0:10  wrong catalog weight
+    4         2           50.0       1      1    0:02  scale misreads
+    1         1            0.0       0      0    0:00
+    3         1            0.0       0      0    0:00
 
     """
 }

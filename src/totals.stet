@@ -33,7 +33,10 @@ pub fn Count.main_cause(self) -> Cause? { @by_cause.entry_list().max_by(entry =>
 // `uses` is a product's scans, or a lane's sales.
 pub data Source { id: Text, uses: Int = 0, count: Count = Count {} }
 
-// Each list has the worst first. A product is listed only if an alert was put down to it.
+pub fn Source.false_per_hundred(self) -> F64 { F64(@count.false_alarms) * 100.0 / F64(@uses) }
+
+// Each list has the worst first, which for lanes goes by rate, so that being busy isn't a fault. A
+// product is listed only if an alert was put down to it.
 pub data Totals {
   all: Count,
   causes: List<(Cause, Count)>,
@@ -74,6 +77,6 @@ pub fn Totals.new(review: Review) -> Totals {
       .map((cause, count) => (cause, count))
       .sorted_by(((cause, count)) => (-count.alerts, Int(cause))),
     products: worst_first(products.values().filter(product => product.count.alerts > 0)),
-    lanes: worst_first(lanes.values()),
+    lanes: worst_first(lanes.values()).sorted_by(lane => -lane.false_per_hundred()),
   }
 }

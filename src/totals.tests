@@ -32,3 +32,9 @@ test "causes, products and lanes are ranked" {
   expect totals.lanes.map(each => (each.id[..], each.count.false_alarms, each.count.main_cause()))
     == [("1", 2, :too_light), ("2", 1, :wrong_weight), ("9", 0, none), ("10", 0, none)]
 }
+
+test "a busy lane doesn't outrank a quiet one that stops every shopper" {
+  busy = ["+80 !", "+80 !", "milk +2000"].map(script => sale_of(script, "1"))
+  review = Review.new(busy + [sale_of("+80 !", "2")], catalog_of(groceries), Steadiness {})
+  expect Totals.new(review).lanes.map(lane => lane.id) == ["2", "1"]
+}
