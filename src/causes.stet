@@ -106,10 +106,7 @@ fn Context.unscanned_reason(self, step: Step) -> Reason {
 // `comes_back` says whether any of what the step lifts is put back later.
 fn Context.repacking_reason(self, step: Step, comes_back: Bool) -> Reason {
   kinds = (step.move.lifted + step.move.returned).map(thing => @rebuilt.books.things[thing].kind)
-  if step.move.lifted.is_empty() {
-    return @because(if kinds.has(:unscanned) { :unscanned } else { :repacked }, step)
-  }
-
+  if step.move.lifted.is_empty() { return @because(:repacked, step) }
   if kinds.all(kind => kind is :unscanned) { return @because(:unscanned, step) }
   if comes_back { return @because(:repacked, step, "it went back later") }
   @because(if kinds.has(:unidentified) { :unidentified } else { :taken_off }, step, "it stayed off")
@@ -117,6 +114,10 @@ fn Context.repacking_reason(self, step: Step, comes_back: Bool) -> Reason {
 
 // Returns none for a bump, and for an item that was bagged just as a lane expects.
 pub fn Context.step_reason(self, step: Step, comes_back: Bool) -> Reason? {
+  if step.move.returned.any(thing => @rebuilt.books.things[thing].kind is :unscanned) {
+    return @because(:unscanned, step)
+  }
+
   kinds = step.move.added.map(thing => thing.kind)
   scans = kinds.filter_map(kind => if kind is :item(scan) { scan } else { none })
   if kinds.has(:bag) { return @because(:own_bag, step, "it weighs what a bag does") }

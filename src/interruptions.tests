@@ -49,6 +49,7 @@ test "what was overridden, or is long past, isn't blamed unless nothing has happ
 test "no alert is a false alarm while unscanned weight that nobody accepted is on the scale" {
   expect causes("milk +2000 +900 tea +120 . . +80 !") == "unscanned"
   expect causes("milk +2000 +900 -900 +900 tea +120 -120 !") == "unscanned"
+  expect causes("milk +2000 +900 -900 bread +1600 !") == "unscanned"
   expect causes("milk +2000 rice +1300 tea +120 bump !") == "wrong_weight"
   expect causes("milk +2000 +900 -900 tea +120 . . +80 !") == "own_bag"
 }
