@@ -6,6 +6,11 @@
 - How many lanes are "several"? We take three.
 - Does the log hold alerts that aren't about weight, such as age checks? We assume not, and explain
   every alert by the scale.
+- SPEC.md doesn't say what a false alarm is. We take it to be an alert at which, as far as weight can
+  tell, all the goods on the scale had been scanned. So a scanned item that's left in the trolley is
+  a false alarm, and an item that's bagged before its scan isn't.
+- Are a bag's grams matched or unexplained? We count them as matched, and show them apart from items.
+- The weights and times below are guesses, which should be tuned on a real log.
 
 ## Rules that must always hold
 1. Each scanned item is matched to at most one placement.
@@ -15,3 +20,41 @@
    scale that looks wrong.
 5. Every alert gets one explanation, and no second of a shopper's wait is counted twice.
 6. A damaged row stops the run with its line number. It never quietly changes the findings.
+
+## Other rules
+Reading
+- A sale is a lane and a sale id. The same pair after more than an hour of silence is a new sale.
+- Times are shown at the UTC offset of the sale's first row. Rows with the same time keep their order.
+- A reading stands until the next, and a sale's last reading counts as settled.
+- A scanned sku that the catalog lacks is no error. It takes the heaviest placement before the next
+  scan, and an alert about it is put down to "no catalog weight".
+
+Matching
+- A weight that could be a put-back or a waiting scan is a put-back, unless something was scanned
+  after the lift. Part of a bagful (over three things, or with a bag) doesn't get that benefit.
+- A weight that fits nothing still goes to an item that was just scanned, if it's within half of that
+  item's weight and no closer one follows. Its grams count as matched, but its alert isn't false.
+- An own bag is 25 to 150 g, or up to 500 g before the first scan. Only a sale's first item can arrive
+  inside one.
+- A change of up to 24 g that fits nothing is drift. An item of up to twice the noise is too light to
+  weigh.
+- A search goes back over the last 100 scans, things or changes of a sale.
+
+Alerts
+- An alert is put down to weight that fits no scan, if that hasn't been lifted or overridden.
+  Otherwise it's the latest thing out of order in the 5 s before, or the last thing that happened. A
+  bump, or a scan less than 3 s old, is blamed only if nothing else is.
+- A wait ends at the next override or scan. If there's neither, it is unknown, and left out of totals.
+- Alerts in one stop each show their own wait. Totals count the stop once, under its first alert.
+- Products are ranked by false alarms, and lanes by false alarms per sale.
+
+Findings
+- Only an item that was scanned and bagged by itself is evidence. A weight too far off to match counts
+  too, unless the product's scans are followed by nothing at least as often.
+- A catalog weight is questioned when at least three lanes, which are most of those that weighed it,
+  agree on another weight over at least five weighings. Goods sold by weight are never questioned.
+- A scale misreads when at least five products of 100 g or more, which are most of those that it
+  weighed, are 3% or more off the same way.
+- A scale drifts, or is slow to settle (10 s), if it does so in at least five sales and a quarter of
+  its sales.
+- Sales are matched again with the corrected weights before their alerts are explained.
