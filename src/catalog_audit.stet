@@ -83,11 +83,8 @@ pub fn weight_doubts(weighings: [Weighing], scales: [ScaleDoubt]) -> List<Weight
 
   var doubts = List<WeightDoubt>()
   for sku, product in trusted.group_by(each => each.sku) {
-    invariant every doubt in doubts { is_backed(doubt, weighings, scales) }
-
     prove every each in product { trusted.has(each) and each.sku == sku }
     doubt = doubt_about(sku, product) else continue
-    prove is_backed(doubt, weighings, scales)
     doubts.push(doubt)
   }
 

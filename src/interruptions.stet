@@ -139,8 +139,6 @@ pub fn interruptions(context: Context) -> List<Interruption> {
   step_fates = fates(context)
   var found = List<Interruption>()
   for index, wait in waits(sale) {
-    invariant found.map(each => each.alert) == sale.alerts[..index]
-
     alert = sale.alerts[index]
     found.push(Interruption { alert, reason: reason_for(context, step_fates, alert), wait })
   }

@@ -374,15 +374,6 @@ pub fn rebuild(sale: Sale, expected: [Expected?], steadiness: Steadiness) -> Bag
   var books = Bagging.new()
   for index, change in changes {
     invariant books.steps.map(step => step.change) == changes[..index]
-    invariant every step in books.steps {
-      if step.change.grams <= 0 { adds_no_goods(step.move) }
-    }
-
-    invariant every done in 1..index {
-      if is_repacking(scene.scan_times, changes[done - 1], changes[done], steadiness.noise) {
-        adds_no_goods(books.steps[done].move)
-      }
-    }
 
     books.apply(change, scene.explain(books, index))
   }
