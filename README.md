@@ -59,6 +59,7 @@ like `2027-01-08T09:30:00.250+11:00`, and the rows may be in any order.
 
 - A scanned item is matched to at most one placement.
 - In each sale, the grams of items, own bags and unexplained weight add up to the final reading.
+  Unexplained weight takes in drift and jitter, and so may be negative.
 - Lifting never adds an item. Nor does putting the same weight straight back, if nothing was scanned
   in between. Recognizing longer repacking is only tested.
 - The settled changes add up to the final reading, give or take the noise. Each is accounted for once.

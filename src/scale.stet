@@ -16,7 +16,11 @@ pub data Steadiness { noise: Noise = 5, hold: Duration = 500ms }
 pub data Change { began: Moment, settled: Moment, grams: Int }
 
 // The scale is zeroed as a sale starts, so that's what it reads until it says otherwise.
-pub fn final_reading(readings: [Reading]) -> Grams { readings.last()?.grams else 0 }
+pub fn final_reading(readings: [Reading]) -> Grams {
+  claim result == if readings.is_empty() { 0 } else { readings[readings.size - 1].grams }
+
+  readings.last()?.grams else 0
+}
 
 // The readings are in time order. Each stands until the next, and the last stands for good, so a
 // scale may report at a steady rate or only when its weight changes.
