@@ -32,6 +32,13 @@ pub fn settled_changes(readings: [Reading], steadiness: Steadiness) -> List<Chan
   var changes = List<Change>(), level: Grams = 0, moving_since: Moment? = none
   var run_start = readings.first() else return []
   for index, reading in readings {
+    invariant changes.sum(change => change.grams) == level
+
+    // The last reading always ends a steady run.
+    invariant if index == readings.size {
+      (readings[index - 1].grams - level).abs() <= steadiness.noise
+    }
+
     is_off_level = (reading.grams - level).abs() > steadiness.noise
     if is_off_level and moving_since is none { moving_since = reading.at }
 
