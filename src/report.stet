@@ -35,12 +35,11 @@ fn overview(review: Review, totals: Totals) -> Text {
 }
 
 fn weight_line(doubt: WeightDoubt, review: Review) -> Text {
-  line(
-    "{review.catalog.name(doubt.sku)} (sku {doubt.sku}) is listed at {grams_text(doubt.listed)}, but weighs about {grams_text(doubt.likely)}."
-  )
-    + line(
-      "  From {doubt.weighings.with_noun("weighing")} on lanes {in_a_list(lanes_in_order(doubt.lanes))}."
-    )
+  product = "{review.catalog.name(doubt.sku)} (sku {doubt.sku})"
+  listed = grams_text(doubt.listed)
+  lanes = in_a_list(lanes_in_order(doubt.lanes))
+  line("{product} is listed at {listed}, but weighs about {grams_text(doubt.likely)}.")
+    + line("  From {doubt.weighings.with_noun("weighing")} on lanes {lanes}.")
 }
 
 fn share(count: Int, total: Int) -> Text { "{count.with_commas()} of {total.with_commas()}" }
@@ -128,9 +127,9 @@ fn wait_story(interruption: Interruption) -> Text {
 fn alert_entry(sale: Sale, interruption: Interruption) -> Text {
   alert = interruption.alert
   code = if alert.code.is_empty() { "" } else { "  {alert.code}" }
-  line(
-    "{local_time(sale, alert.at)}  lane {sale.lane}  sale {sale.id}{code}  {wait_story(interruption)}"
-  ) + line("  {interruption.reason.cause.title}: {interruption.reason.story}")
+  place = "lane {sale.lane}  sale {sale.id}"
+  line("{local_time(sale, alert.at)}  {place}{code}  {wait_story(interruption)}")
+    + line("  {interruption.reason.cause.title}: {interruption.reason.story}")
 }
 
 pub fn alerts_of(explained: Explained) -> Text {
