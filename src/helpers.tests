@@ -19,6 +19,7 @@ pub const groceries = """
   beans,Beans,500
   soup,Soup,520
   bread,Bread,700
+  choc,Choc,200
   tea,Tea,120
   gum,Gum,40
   card,Gift card,4

@@ -1,5 +1,5 @@
 import server/scenarios { CommandResult, run_command }
-import ./helpers { groceries }
+import ./helpers { groceries, sale_of }
 
 const header = "time,lane,sale,event,sku,grams,code\n"
 
@@ -115,4 +115,202 @@ test "--json prints JSON, and can't be mixed with another view" with scenarios {
     expect run_command("catalog log --json").stdout.contains(`"final_grams":1283`)
     expect run_command("catalog log --json {each("--summary", "--sale 41")}").exit_code == 2
   })
+}
+
+fn row_at(at: Moment, rest: Str) -> Text {
+  seconds = at.seconds()
+  "2027-01-08T09:{(seconds / 60).zero_pad(2)}:{(seconds % 60).zero_pad(2)}+11:00,1,7,{rest},\n"
+}
+
+// Writes the script out as a log, and checks all that --sale prints for it.
+fn expect_story(script: Str, story: Str) {
+  sale = sale_of(script)
+  rows = sale.scans.map(scan => row_at(scan.at, "scan,{scan.sku},"))
+    + sale.readings.map(reading => row_at(reading.at, "reading,,{reading.grams}"))
+    + sale.alerts.map(alert => row_at(alert.at, "alert,,"))
+    + sale.overrides.map(at => row_at(at, "override,,"))
+  with_tool(() => {
+    expect run_command("catalog - --sale 7", input: header + rows.join(""))
+      == CommandResult { stdout: story }
+  })
+}
+
+test "groceries that go back in other groups are the same groceries" with scenarios {
+  script = "milk +2000 rice +1000 bread +700 choc +200 -3900 ! ok +2700 ! ok +1200 ! ok"
+  expect_story(script, """
+    Sale 7 on lane 1, 2027-01-08 09:00:02
+     0.0 s            scanned Milk (2,000 g)
+     2.0 s  +2,000 g  put down Milk
+     4.0 s            scanned Rice (1,000 g)
+     6.0 s  +1,000 g  put down Rice
+     8.0 s            scanned Bread (700 g)
+    10.0 s    +700 g  put down Bread
+    12.0 s            scanned Choc (200 g)
+    14.0 s    +200 g  put down Choc
+    16.0 s  -3,900 g  lifted Milk, Rice, Bread and Choc
+    18.0 s            ALERT
+    20.0 s            attendant's override
+    22.0 s  +2,700 g  put back Milk and Bread
+    24.0 s            ALERT
+    26.0 s            attendant's override
+    28.0 s  +1,200 g  put back Rice and Choc
+    30.0 s            ALERT
+    32.0 s            attendant's override
+    Items 3,900 g + own bags 0 g + unexplained 0 g = final reading 3,900 g
+
+    ALERTS
+    2027-01-08 09:00:20  lane 1  sale 7  waited 0:02 for an attendant
+      lifted and put back: lifted Milk, Rice, Bread and Choc (-3,900 g); it went back later
+    2027-01-08 09:00:26  lane 1  sale 7  waited 0:02 for an attendant
+      lifted and put back: put back Milk and Bread (+2,700 g)
+    2027-01-08 09:00:32  lane 1  sale 7  waited 0:02 for an attendant
+      lifted and put back: put back Rice and Choc (+1,200 g)
+
+    """)
+}
+
+test "a light item that goes back alone is no bag" with scenarios {
+  script = "+80 rice +1000 tea +120 -1200 +80 +1000 +120 ! ok"
+  expect_story(script, """
+    Sale 7 on lane 1, 2027-01-08 09:00:02
+     0.0 s     +80 g  put down the shopper's own bag
+     2.0 s            scanned Rice (1,000 g)
+     4.0 s  +1,000 g  put down Rice
+     6.0 s            scanned Tea (120 g)
+     8.0 s    +120 g  put down Tea
+    10.0 s  -1,200 g  lifted the shopper's own bag, Rice and Tea
+    12.0 s     +80 g  put back the shopper's own bag
+    14.0 s  +1,000 g  put back Rice
+    16.0 s    +120 g  put back Tea
+    18.0 s            ALERT
+    20.0 s            attendant's override
+    Items 1,120 g + own bags 80 g + unexplained 0 g = final reading 1,200 g
+
+    ALERTS
+    2027-01-08 09:00:20  lane 1  sale 7  waited 0:02 for an attendant
+      lifted and put back: put back Tea (+120 g)
+
+    """)
+}
+
+test "an item that goes back isn't one that was left in the trolley" with scenarios {
+  script = "soup beans +500 rice +1000 bread +700 tea +120 -2320 +500 ! ok +1000 +700 +120"
+  expect_story(script, """
+    Sale 7 on lane 1, 2027-01-08 09:00:02
+     0.0 s            scanned Soup (520 g), never matched
+     2.0 s            scanned Beans (500 g)
+     4.0 s    +500 g  put down Beans
+     6.0 s            scanned Rice (1,000 g)
+     8.0 s  +1,000 g  put down Rice
+    10.0 s            scanned Bread (700 g)
+    12.0 s    +700 g  put down Bread
+    14.0 s            scanned Tea (120 g)
+    16.0 s    +120 g  put down Tea
+    18.0 s  -2,320 g  lifted Beans, Rice, Bread and Tea
+    20.0 s    +500 g  put back Beans
+    22.0 s            ALERT
+    24.0 s            attendant's override
+    26.0 s  +1,000 g  put back Rice
+    28.0 s    +700 g  put back Bread
+    30.0 s    +120 g  put back Tea
+    Items 2,320 g + own bags 0 g + unexplained 0 g = final reading 2,320 g
+
+    ALERTS
+    2027-01-08 09:00:24  lane 1  sale 7  waited 0:02 for an attendant
+      lifted and put back: put back Beans (+500 g)
+
+    """)
+}
+
+test "the few grams that repacking differs by are unexplained" with scenarios {
+  script = "milk +2000 rice +1000 bread +700 choc +200 -2900 ! ok +201 ! ok +2703"
+  expect_story(script, """
+    Sale 7 on lane 1, 2027-01-08 09:00:02
+     0.0 s            scanned Milk (2,000 g)
+     2.0 s  +2,000 g  put down Milk
+     4.0 s            scanned Rice (1,000 g)
+     6.0 s  +1,000 g  put down Rice
+     8.0 s            scanned Bread (700 g)
+    10.0 s    +700 g  put down Bread
+    12.0 s            scanned Choc (200 g)
+    14.0 s    +200 g  put down Choc
+    16.0 s  -2,900 g  lifted Milk, Bread and Choc
+    18.0 s            ALERT
+    20.0 s            attendant's override
+    22.0 s    +201 g  put back Choc
+    24.0 s            ALERT
+    26.0 s            attendant's override
+    28.0 s  +2,703 g  put back Milk and Bread
+    Items 3,900 g + own bags 0 g + unexplained 4 g = final reading 3,904 g
+
+    ALERTS
+    2027-01-08 09:00:20  lane 1  sale 7  waited 0:02 for an attendant
+      lifted and put back: lifted Milk, Bread and Choc (-2,900 g); it went back later
+    2027-01-08 09:00:26  lane 1  sale 7  waited 0:02 for an attendant
+      lifted and put back: put back Choc (+201 g)
+
+    """)
+}
+
+test "an unscanned thing is still unscanned when it goes back" with scenarios {
+  script = "milk +2000 rice +1000 +350 ! ok bread +700 -4050 +2700 +1350 ! ok"
+  expect_story(script, """
+    Sale 7 on lane 1, 2027-01-08 09:00:02
+     0.0 s            scanned Milk (2,000 g)
+     2.0 s  +2,000 g  put down Milk
+     4.0 s            scanned Rice (1,000 g)
+     6.0 s  +1,000 g  put down Rice
+     8.0 s    +350 g  put down something unscanned
+    10.0 s            ALERT
+    12.0 s            attendant's override
+    14.0 s            scanned Bread (700 g)
+    16.0 s    +700 g  put down Bread
+    18.0 s  -4,050 g  lifted Milk, Rice, something unscanned and Bread
+    20.0 s  +2,700 g  put back Milk and Bread
+    22.0 s  +1,350 g  put back Rice and something unscanned
+    24.0 s            ALERT
+    26.0 s            attendant's override
+    Items 3,700 g + own bags 0 g + unexplained 350 g = final reading 4,050 g
+
+    ALERTS
+    2027-01-08 09:00:12  lane 1  sale 7  waited 0:02 for an attendant
+      unscanned weight: put down something unscanned (+350 g); no scan accounts for it
+    2027-01-08 09:00:26  lane 1  sale 7  waited 0:02 for an attendant
+      unscanned weight: put back Rice and something unscanned (+1,350 g)
+
+    """)
+}
+
+test "if the scale doesn't come back, nothing was repacked" with scenarios {
+  script = "milk +2000 rice +1000 bread +700 choc +200 -3900 ! ok +80 ! ok +900 ! ok"
+  expect_story(script, """
+    Sale 7 on lane 1, 2027-01-08 09:00:02
+     0.0 s            scanned Milk (2,000 g)
+     2.0 s  +2,000 g  put down Milk
+     4.0 s            scanned Rice (1,000 g)
+     6.0 s  +1,000 g  put down Rice
+     8.0 s            scanned Bread (700 g)
+    10.0 s    +700 g  put down Bread
+    12.0 s            scanned Choc (200 g)
+    14.0 s    +200 g  put down Choc
+    16.0 s  -3,900 g  lifted Milk, Rice, Bread and Choc
+    18.0 s            ALERT
+    20.0 s            attendant's override
+    22.0 s     +80 g  put down the shopper's own bag
+    24.0 s            ALERT
+    26.0 s            attendant's override
+    28.0 s    +900 g  put down something unscanned
+    30.0 s            ALERT
+    32.0 s            attendant's override
+    Items 0 g + own bags 80 g + unexplained 900 g = final reading 980 g
+
+    ALERTS
+    2027-01-08 09:00:20  lane 1  sale 7  waited 0:02 for an attendant
+      taken off the scale: lifted Milk, Rice, Bread and Choc (-3,900 g); it stayed off
+    2027-01-08 09:00:26  lane 1  sale 7  waited 0:02 for an attendant
+      own bag: put down the shopper's own bag (+80 g); it weighs what a bag does
+    2027-01-08 09:00:32  lane 1  sale 7  waited 0:02 for an attendant
+      unscanned weight: put down something unscanned (+900 g); no scan accounts for it
+
+    """)
 }
