@@ -340,6 +340,16 @@ spec fn is_repacking(scan_times: [Moment], off: Change, on: Change, noise: Int) 
     and every at in scan_times { (at <= off.settled) == (at <= on.settled) }
 }
 
+// Weight comes off with the change `first`, and is back with `last`. That leaves the scale within
+// twice the noise of where it began, and closer than at any time in between.
+spec fn comes_back(changes: [Change], first: Int, last: Int, noise: Int) -> Bool {
+  start = changes[..first].sum(change => change.grams)
+  miss = (changes[..last + 1].sum(change => change.grams) - start).abs()
+  miss <= 2 * noise and every count in first + 1..last + 1 {
+    changes[..count].sum(change => change.grams) < start - miss
+  }
+}
+
 // `expected` has an entry for each of the sale's scans.
 pub fn rebuild(sale: Sale, expected: [Expected?], steadiness: Steadiness) -> Bagging {
   require expected.size == sale.scans.size
@@ -360,6 +370,18 @@ pub fn rebuild(sale: Sale, expected: [Expected?], steadiness: Steadiness) -> Bag
       steadiness.noise,
     ) {
       adds_no_goods(result.steps[index].move)
+    }
+  }
+
+  // Nothing is new while weight comes off and goes back with no scan, in however many loads.
+  claim every last in 0..result.steps.size {
+    every first in 0..last {
+      settled = settled_changes(sale.readings, steadiness)
+      if comes_back(settled, first, last, steadiness.noise) and every scan in sale.scans {
+        (scan.at <= settled[first].settled) == (scan.at <= settled[last].settled)
+      } {
+        every index in first..last + 1 { adds_no_goods(result.steps[index].move) }
+      }
     }
   }
 

@@ -1,0 +1,116 @@
+// Draws repackings of every shape, and checks what the whole program makes of them.
+
+import random { Rng }
+import ./causes { Cause }
+import ./helpers { catalog_of, groceries, sale_of }
+import ./review { Explained, Review }
+import ./scale { Steadiness }
+
+fn explained(script: Str) -> Explained {
+  Review.new([sale_of(script)], catalog_of(groceries), Steadiness {}).sales[0]
+}
+
+// Some things, by their place in the order that they were bagged, come off or go back.
+type Load { things: List<Size>, is_lift: Bool }
+
+// Moves `count` things off and on in any groups, until the first time that they are all back.
+fn any_repacking(edit rng: Rng, count: Size) -> List<Load> {
+  all = List.filled_by(count, thing => Size(thing))
+  var loads = List<Load>(), is_off = List.filled(count, false)
+  while loads.is_empty() or is_off.has(true) {
+    is_lift = loads.is_empty() or (loads.size < 8 and rng.chance(0.3))
+    share = if loads.is_empty() { rng.float() + 0.3 } else { rng.float() }
+    things = all.filter(thing => is_off[thing] != is_lift and rng.chance(share))
+    for thing in things { is_off[thing] = is_lift }
+    if not things.is_empty() { loads.push(Load { things, is_lift }) }
+  }
+
+  loads
+}
+
+fn Load.grams(self, weights: [Int]) -> Int {
+  @things.sum(thing => weights[thing]) * if @is_lift { -1 } else { 1 }
+}
+
+// Each change raises an alert, and each reading but the last is a gram or two out.
+fn script_of(edit rng: Rng, changes: [Int]) -> Text {
+  var script = "", error = 0
+  for index, grams in changes {
+    next_error = if index == changes.size - 1 { 0 } else { rng.between(-2, 2) }
+    script.add(" {grams + next_error - error} ! ok")
+    error = next_error
+  }
+
+  script
+}
+
+table Purchase | script: Str      | weights: List<Int> {
+  milk         | "milk +2000"     | [2000]
+  beans        | "beans +500"     | [500]
+  tea          | "tea +120"       | [120]
+  pair         | "milk gum +2040" | [2000, 40]
+  misweighed   | "rice +1300"     | [1300]
+  unlisted     | "mystery +300"   | [300]
+  in_trolley   | "soup"           | []
+  scanned_late | "+700 bread"     | [700]
+  own_bag      | "+80"            | [80]
+  unscanned    | "+350"           | [350]
+}
+
+type Purchases = List<Purchase> where it.size <= 24
+
+fn Purchase.all_of(purchases: [Purchase]) -> (Text, List<Int>) {
+  script = purchases.map(each => each.script).join(" ")
+  ("bread +700 {script}", List.filled(1, 700) + purchases.flat_map(each => each.weights))
+}
+
+test "a sale has the same things after any repacking as it had without it" (
+  purchases: Purchases,
+  seed: Int,
+) {
+  var rng = random.new(seed)
+  (shopping, weights) = Purchase.all_of(purchases)
+  changes = any_repacking(edit rng, weights.size).map(load => load.grams(weights))
+  plain = explained(shopping).rebuilt
+  repacked = explained(shopping + script_of(edit rng, changes)).rebuilt
+  expect repacked.books.things == plain.books.things
+  expect repacked.tally == plain.tally
+}
+
+// No two groups of these weigh anything like the same, so the weights tell what each load was. One
+// of them isn't scanned.
+type TellingShop { script: Text, weights: List<Int>, unscanned: Size }
+
+fn TellingShop.new(edit rng: Rng) -> TellingShop {
+  var weights = List.filled_by(rng.between(2, 9), n => 200 << n)
+  rng.shuffle(edit weights)
+  unscanned = Size(rng.between(1, weights.size - 1))
+  var script = ""
+  for thing, grams in weights {
+    script.add(if thing == unscanned { " +{grams} ok" } else { " figs:{grams} +{grams}" })
+  }
+
+  TellingShop { script, weights, unscanned }
+}
+
+fn TellingShop.cause(self, load: Load) -> Cause {
+  if not load.is_lift and load.things.has(@unscanned) { :unscanned } else { :repacked }
+}
+
+test "where the weights tell, each change names what moved, and its alert has the true cause" (
+  seed: Int,
+) {
+  var rng = random.new(seed)
+  shop = TellingShop.new(edit rng)
+  loads = any_repacking(edit rng, shop.weights.size)
+  found = explained(shop.script + script_of(edit rng, loads.map(load => load.grams(shop.weights))))
+  for index, load in loads {
+    move = found.rebuilt.books.steps[shop.weights.size + index].move
+    expect (move.lifted, move.returned)
+      == if load.is_lift { (load.things, []) } else { ([], load.things) }
+
+    reason = found.interruptions[index].reason
+    expect reason.cause == shop.cause(load)
+    expect reason.story.ends_with("; it went back later") == load.is_lift
+  }
+}
