@@ -1,0 +1,71 @@
+// Finds the stretches of a sale in which weight comes off and the scale comes back, with no scan in
+// between. That takes only the weights, so it's known before any change is matched.
+
+import ./scale { Change, Noise }
+
+// The changes from `first` up to `end`. The scale held `start` grams before them.
+pub data Stretch { first: Size, end: Size, start: Int }
+
+// `levels` has the scale's weight before each change, and then after the last. `scans` has how many
+// scans there had been by each change.
+type Course { levels: List<Int>, scans: [Int], noise: Noise }
+
+// How much heavier the changes from `first` up to `end` leave the scale. Returns none unless they
+// begin with a loss and end with a gain, with no scan in between.
+fn Course.extra(self, first: Size, end: Size) -> Int? {
+  is_stretch = @levels[first + 1] < @levels[first]
+    and @levels[end] > @levels[end - 1]
+    and @scans[first] == @scans[end - 1]
+  if is_stretch { @levels[end] - @levels[first] } else { none }
+}
+
+// Follows the scale from the change `first` until it's as heavy again, and returns where that is,
+// and where it came closest. `regained` has the first answer for each later change, so the dips on
+// the way are skipped, and a whole sale takes linear time.
+fn Course.follow(self, first: Size, regained: [Size]) -> (Size, Size?) {
+  var at = first + 1, closest: Size? = none, least_miss = 2 * @noise + 1
+  while at < @levels.size {
+    if @extra(first, at) is some(extra) and extra.abs() < least_miss {
+      closest = at
+      least_miss = extra.abs()
+    }
+
+    if @levels[at] >= @levels[first] { break }
+    at = regained[at]
+  }
+
+  (at, closest)
+}
+
+// Each list has an entry for each change. One stretch may lie inside another, but they don't
+// overlap otherwise.
+pub type Stretches { pub readonly starting: List<Stretch?>, pub readonly is_repacking: List<Bool> }
+
+// `scans` has how many scans there had been by each change.
+pub fn Stretches.new(changes: [Change], scans: [Int], noise: Noise) -> Stretches {
+  var levels: List<Int> = [0]
+  for index, change in changes { levels.push(levels[index] + change.grams) }
+
+  course = Course { levels, scans, noise }
+  var regained = List.filled(levels.size, Size(levels.size))
+  var starting = List<Stretch?>.filled(changes.size, none)
+  for first in reverse 0..changes.size {
+    (at, closest) = course.follow(first, regained)
+    regained[first] = at
+    if closest is some(end) {
+      starting[first] = Stretch { first, end, start: levels[first] }
+    }
+  }
+
+  Stretches { starting, is_repacking: covered_by(starting) }
+}
+
+fn covered_by(starting: [Stretch?]) -> List<Bool> {
+  var is_covered = List<Bool>(), until = 0
+  for index, found in starting {
+    if found is some(stretch) { until = max(until, stretch.end) }
+    is_covered.push(index < until)
+  }
+
+  is_covered
+}

@@ -1,0 +1,66 @@
+import ./helpers { sale_of }
+import ./scale { Steadiness, settled_changes }
+
+fn stretches_of(script: Str, noise: Noise = 5) -> Stretches {
+  sale = sale_of(script)
+  changes = settled_changes(sale.readings, Steadiness { noise })
+  scans = changes.map(change => sale.scans.count(scan => scan.at <= change.settled))
+  Stretches.new(changes, scans, noise)
+}
+
+// Returns "r" for each change that is repacking, and "." for any other.
+fn marks(script: Str, noise: Noise = 5) -> Text {
+  stretches_of(script, noise).is_repacking.map(is_in => if is_in { "r" } else { "." }).join("")
+}
+
+test "a stretch runs from a lift until the scale is back, to within twice the noise" {
+  expect marks("+900 -900 +300 -100 bump +700 +80") == ".rrrrr."
+  expect marks("+900 -900 +300 +610") == ".rrr" and marks("+900 -900 +300 +590") == ".rrr"
+  expect marks("+900 -900 +300 +611") == "...." and marks("+900 -900 +300 +589") == "...."
+  expect marks("+900 -900 +300 +640", noise: 20) == ".rrr"
+  expect marks("") == ""
+}
+
+test "a scan or a higher weight in between breaks a stretch, but not one inside it" {
+  expect marks("+900 -900 +300 tea +600") == "...."
+  expect marks("+900 -900 +1200 -600 +300") == "....."
+  expect marks("+900 -500 -400 +100 +300 tea +500") == "..rrr."
+}
+
+test "a stretch goes on only if the scale then comes closer" {
+  expect marks("+908 -908 +900 +8") == ".rrr"
+  expect marks("+900 -900 +900 +8") == ".rr."
+}
+
+type Level = Int where 0 <= it <= 12
+
+test "the stretches are those that a plain search finds" (steps: List<(Level, Bool)>) {
+  var levels: List<Int> = [0], scans = List<Int>(), changes = List<Change>()
+  for index, (level, follows_scan) in steps {
+    at = Moment.epoch()
+    changes.push(Change { began: at, settled: at, grams: level - levels[index] })
+    scans.push((scans.last() else 0) + if follows_scan and level % 4 == 0 { 1 } else { 0 })
+    levels.push(level)
+  }
+
+  found = Stretches.new(changes, scans, 1).starting
+  for first in 0..changes.size {
+    var end: Size? = none, least_miss = 3
+    for last in first + 1..changes.size {
+      miss = (levels[last + 1] - levels[first]).abs()
+      between = levels[first + 1..last + 1]
+      if changes[last].grams > 0
+          and scans[first] == scans[last]
+          and between.all(level => level < levels[first] and level <= levels[last + 1])
+          and miss < least_miss {
+        end = last + 1
+        least_miss = miss
+      }
+    }
+
+    expect found[first]?.end == end
+    if found[first] is some(outer) {
+      expect found[first..outer.end].all(inner => (inner?.end else 0) <= outer.end)
+    }
+  }
+}
