@@ -10,8 +10,16 @@ pub type Kind = item(scan: Size) | bag | unscanned | unidentified
 // `grams` is what the scale said that it weighs.
 pub data Thing { kind: Kind, grams: Int, is_on_scale: Bool = true }
 
-// What one change did. If all three are empty, the scale was bumped or it drifted.
-pub data Move { added: List<Thing> = [], lifted: List<Size> = [], returned: List<Size> = [] }
+// What one change did. If it's just `Move {}`, the scale was bumped or it drifted.
+pub data Move {
+  added: List<Thing> = [],
+  lifted: List<Size> = [],
+  returned: List<Size> = [],
+  // It is part of a stretch that ends with all that it lifted back on the scale.
+  is_repacking: Bool = false,
+  // It is repacking that fits no group of things, so `lifted` and `returned` aren't all that moved.
+  is_unidentified: Bool = false,
+}
 
 pub data Step { change: Change, move: Move }
 

@@ -7,10 +7,7 @@ import ./repacking {
   Handful, find_group, find_handful, find_one, reach, recent_things, weighs_the_same,
 }
 import ./sales { Sale }
-import ./scale { Change, Noise, Steadiness, final_reading, settled_changes }
-
-// A change this small that fits nothing is the scale's own doing.
-const largest_drift = 24
+import ./scale { Change, Noise, Steadiness, final_reading, largest_drift, settled_changes }
 
 // An empty bag weighs this much. Before the first scan it may be a backpack, or a bag of bags.
 const lightest_bag = 25
@@ -280,7 +277,7 @@ fn Scene.explain_gain(self, books: Bagging, index: Int) -> Move {
 
   // First come the explanations whose weight fits, starting with what happened most recently.
   if find_handful(in_hand, grams, @noise) is some(things) { return returning(things) }
-  if find_group(books, loose, grams, @noise) is some(things) { return returning(things) }
+  if find_group(books.things, loose, grams, @noise) is some(things) { return returning(things) }
   if @fresh_items(turn) is some(move) { return move }
   if find_handful(handfuls, grams, @noise) is some(things) { return returning(things) }
   if @best_fit(left_over, grams) is some(scan) { return placing(:item(scan), grams) }
@@ -292,7 +289,7 @@ fn Scene.explain_gain(self, books: Bagging, index: Int) -> Move {
   if @misweighed_scan(turn) is some(scan) { return placing(:item(scan), grams) }
   if weighs_like_a_bag(turn) { return placing(:bag, grams) }
   lifted = recent_things(books, is_on_scale: false)
-  if find_one(books, lifted, grams, @noise) is some(things) { return returning(things) }
+  if find_one(books.things, lifted, grams, @noise) is some(things) { return returning(things) }
   if grams <= largest_drift { Move {} } else { placing(:unscanned, grams) }
 }
 
@@ -300,7 +297,7 @@ fn Scene.explain_loss(self, books: Bagging, grams: Int) -> Move {
   claim every thing in result.added { thing.kind is :unidentified }
 
   on_scale = recent_things(books, is_on_scale: true)
-  if find_group(books, on_scale, grams, @noise) is some(lifted) { return Move { lifted } }
+  if find_group(books.things, on_scale, grams, @noise) is some(lifted) { return Move { lifted } }
   if grams <= largest_drift { Move {} } else { repacking.lifting_unidentified(books, grams) }
 }
 

@@ -33,17 +33,17 @@ fn Search.offer(edit self, group: [Size], grams: Int) {
   }
 }
 
-pub fn find_one(books: Bagging, among: [Size], grams: Int, noise: Noise) -> List<Size>? {
+pub fn find_one(things: [Thing], among: [Size], grams: Int, noise: Noise) -> List<Size>? {
   var search = Search { grams, noise }
-  for thing in among { search.offer([thing], books.things[thing].grams) }
+  for thing in among { search.offer([thing], things[thing].grams) }
   search.best
 }
 
 // Looks for one thing, then for a bagful that was packed in a row, and then for any two.
-pub fn find_group(books: Bagging, among: [Size], grams: Int, noise: Noise) -> List<Size>? {
-  if find_one(books, among, grams, noise) is some(one) { return one }
+pub fn find_group(things: [Thing], among: [Size], grams: Int, noise: Noise) -> List<Size>? {
+  if find_one(things, among, grams, noise) is some(one) { return one }
 
-  weights = among.map(thing => books.things[thing].grams)
+  weights = among.map(thing => things[thing].grams)
   var search = Search { grams, noise }
   for first in 0..among.size {
     var total = weights[first]

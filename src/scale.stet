@@ -3,6 +3,9 @@
 // No bagging scale reads a tonne, so a larger number is damage.
 pub const max_grams = 1_000_000
 
+// A change this small that fits nothing is the scale's own doing.
+pub const largest_drift = 24
+
 pub type Grams = Int where -max_grams <= it <= max_grams
 pub type Noise = Int where 0 <= it <= 1000
 

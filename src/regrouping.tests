@@ -1,0 +1,53 @@
+// Bags things of these weights, and returns what each change moved, as in "^0&2 v2 v0". A change
+// that fits no things has a "?", and drift is "~".
+fn moved(weights: [Int], grams: [Int]) -> Text {
+  at = Moment.epoch()
+  var books = Bagging.new()
+  for weight in weights {
+    thing = Thing { kind: :unscanned, grams: weight }
+    books.apply(Change { began: at, settled: at, grams: weight }, Move { added: [thing] })
+  }
+
+  changes = grams.map(each => Change { began: at, settled: at, grams: each })
+  stretch = Stretch { first: 0, end: changes.size, start: weights.sum() }
+  var words = List<Text>()
+  for index, move in regroup(books, changes, stretch, 5) {
+    things = (move.lifted + move.returned).map(thing => "{thing}").join("&")
+    sign = if not move.is_repacking { "~" } else if grams[index] < 0 { "^" } else { "v" }
+    words.push(sign + things + if move.is_unidentified { "?" } else { "" })
+  }
+
+  words.join(" ")
+}
+
+test "any group can move, and the closest is taken" {
+  expect moved([2000, 1000, 700, 200], [-2900, 201, 2703]) == "^0&2&3 v3 v0&2"
+  expect moved([2000, 1000, 40], [-2040, 2040]) == "^0&2 v0&2"
+  expect moved([500, 505], [-500, 500]) == "^0 v0"
+  expect moved([500, 500], [-500, 500]) == "^1 v1"
+}
+
+test "the loads that go back tell what was lifted" {
+  expect moved([500, 1000, 700, 200, 1200], [-1200, 500, 700]) == "^0&2 v0 v2"
+  expect moved([500, 1000, 700, 200, 1200], [-1200, 200, 1000]) == "^1&3 v3 v1"
+}
+
+test "weight that fits nothing is still repacking, and everything ends up back" {
+  expect moved([2000], [-500, 200, 300]) == "^? v? v?"
+  expect moved([2000, 1000], [-3000, 1500, 1500]) == "^0&1 v? v0&1?"
+  expect moved([2000, 350], [-2200, 350, 1850]) == "^0&1? v1 v0?"
+}
+
+test "a small change is drift unless something is off the scale" {
+  expect moved([1000], [-12, 12]) == "~ ~"
+  expect moved([1000], [-12, -1000, 0, 12, 1000]) == "~ ^0 ~ v? v0"
+  expect moved([1000], [-1000, 992, 12]) == "^0 v0 ~"
+  expect moved([1000, 15], [-15, 15]) == "^1 v1"
+}
+
+test "a hundred things can go back one at a time" {
+  weights = List.filled_by(100, thing => 200 + thing * 30)
+  names = List.filled_by(100, thing => "{thing}")
+  expect moved(weights, List.filled(1, -weights.sum()) + weights)
+    == "^{names.join("&")} v{names.join(" v")}"
+}
