@@ -106,7 +106,8 @@ fn Context.unscanned_reason(self, step: Step) -> Reason {
 // `comes_back` says whether any of what the step lifts is put back later.
 fn Context.repacking_reason(self, step: Step, comes_back: Bool) -> Reason {
   kinds = (step.move.lifted + step.move.returned).map(thing => @rebuilt.books.things[thing].kind)
-  if step.move.lifted.is_empty() { return @because(:repacked, step) }
+  if step.change.grams > 0 { return @because(:repacked, step) }
+  if step.move.is_repacking { return @because(:repacked, step, "it went back later") }
   if kinds.all(kind => kind is :unscanned) { return @because(:unscanned, step) }
   if comes_back { return @because(:repacked, step, "it went back later") }
   @because(if kinds.has(:unidentified) { :unidentified } else { :taken_off }, step, "it stayed off")
@@ -123,7 +124,9 @@ pub fn Context.step_reason(self, step: Step, comes_back: Bool) -> Reason? {
   if kinds.has(:bag) { return @because(:own_bag, step, "it weighs what a bag does") }
   if kinds.has(:unscanned) { return @unscanned_reason(step) }
   if not scans.is_empty() { return @items_reason(step, scans) }
-  if not step.move.lifted.is_empty() or not step.move.returned.is_empty() {
+  if step.move.is_repacking
+      or not step.move.lifted.is_empty()
+      or not step.move.returned.is_empty() {
     return @repacking_reason(step, comes_back)
   }
 

@@ -1,13 +1,16 @@
 // Decides what each settled change in a sale was. It takes the changes in order, and tries the
 // explanations from the likeliest down, looking ahead where a later change would fit a scan better.
+// A stretch of repacking is explained as a whole.
 
 import ./bagging { Bagging, Kind, Move, Thing }
 import ./expected { Expected, together }
+import ./regrouping { regroup }
 import ./repacking {
   Handful, find_group, find_handful, find_one, reach, recent_things, weighs_the_same,
 }
 import ./sales { Sale }
 import ./scale { Change, Noise, Steadiness, final_reading, largest_drift, settled_changes }
+import ./stretches { Stretches }
 
 // An empty bag weighs this much. Before the first scan it may be a backpack, or a bag of bags.
 const lightest_bag = 25
@@ -15,8 +18,13 @@ const heaviest_bag = 150
 const heaviest_opening_bag = 500
 
 // `expected` has an entry for each scan, which is none if its weight isn't known.
-type Scene { scan_times: List<Moment>, expected: [Expected?], changes: [Change], noise: Noise }
-  where @scan_times.is_sorted()
+type Scene {
+  scan_times: List<Moment>,
+  expected: [Expected?],
+  changes: [Change],
+  stretches: Stretches,
+  noise: Noise,
+} where @scan_times.is_sorted()
 
 // Where a sale stands as the scale gains `grams`.
 type Turn {
@@ -31,10 +39,18 @@ type Turn {
   later: List<Int>,
 }
 
-fn Scene.scans_by(self, at: Moment) -> Int {
-  claim every scan, scanned in @scan_times { (scan < result) == (scanned <= at) }
+fn scans_by(scan_times: [Moment], at: Moment) -> Int {
+  require scan_times.is_sorted()
+  claim every scan, scanned in scan_times { (scan < result) == (scanned <= at) }
 
-  @scan_times.partition_point(scanned => scanned <= at)
+  scan_times.partition_point(scanned => scanned <= at)
+}
+
+fn Scene.scans_by(self, at: Moment) -> Int { scans_by(@scan_times, at) }
+
+// Whether the change puts down weight, other than in repacking.
+fn Scene.is_placement(self, index: Int) -> Bool {
+  @changes[index].grams > 0 and not @stretches.is_repacking[index]
 }
 
 // Whether the change puts back the weight that the one before it took off.
@@ -51,7 +67,7 @@ fn Scene.placements(self, first: Int, scans: Int) -> List<Int> {
   for index in first..min(first + reach, @changes.size) {
     change = @changes[index]
     if @scans_by(change.settled) > scans { break }
-    if change.grams > 0 and not @undoes_lift(index) { weights.push(change.grams) }
+    if @is_placement(index) and not @undoes_lift(index) { weights.push(change.grams) }
   }
 
   weights
@@ -60,7 +76,7 @@ fn Scene.placements(self, first: Int, scans: Int) -> List<Int> {
 fn Scene.burst_start(self, index: Int, scans: Int) -> Int {
   for earlier in reverse max(index - reach, 0)..index {
     scans_then = @scans_by(@changes[earlier].settled)
-    if @changes[earlier].grams > 0 and scans_then < scans { return scans_then }
+    if @is_placement(earlier) and scans_then < scans { return scans_then }
   }
 
   0
@@ -383,18 +399,22 @@ pub fn rebuild(sale: Sale, expected: [Expected?], steadiness: Steadiness) -> Bag
   }
 
   changes = settled_changes(sale.readings, steadiness)
-  scene = Scene {
-    scan_times: sale.scans.map(scan => scan.at),
-    expected,
-    changes,
-    noise: steadiness.noise,
-  }
+  scan_times = sale.scans.map(scan => scan.at)
+  scans = changes.map(change => scans_by(scan_times, change.settled))
+  noise = steadiness.noise
+  stretches = Stretches.new(changes, scans, noise)
+  scene = Scene { scan_times, expected, changes, stretches, noise }
 
   var books = Bagging.new()
-  for index, change in changes {
-    invariant books.steps.map(step => step.change) == changes[..index]
-
-    books.apply(change, scene.explain(books, index))
+  while books.steps.size < changes.size {
+    index = books.steps.size
+    if scene.stretches.starting[index] is some(stretch) {
+      for move in take regroup(books, changes, stretch, noise) {
+        books.apply(changes[books.steps.size], move)
+      }
+    } else {
+      books.apply(changes[index], scene.explain(books, index))
+    }
   }
 
   books

@@ -27,6 +27,10 @@ fn moves(script: Str) -> Text {
 
     parts.extend(step.move.lifted.map(thing => "^{names[thing]}"))
     parts.extend(step.move.returned.map(thing => "v{names[thing]}"))
+    if step.move.is_unidentified {
+      parts.push(if step.change.grams < 0 { "^?" } else { "v?" })
+    }
+
     words.push(if parts.is_empty() { "~" } else { parts.join("&") })
   }
 
@@ -124,6 +128,12 @@ test "repacking doesn't stand in for a scan of the same weight" {
   expect moves("milk +2000 beans -500 +500") == "milk ^? v?"
 }
 
+test "repacking doesn't change what the placements around it are" {
+  expect moves("milk gum +2040 -2040 +2000 +40") == "milk&gum ^milk&^gum vmilk vgum"
+  expect moves("bread +700 +700 bread -1400 +700 +700") == "bread bread ^bread&^bread vbread vbread"
+  expect moves("milk +2000 mystery -2000 +2000 tea +120 +800") == "milk ^milk vmilk tea mystery"
+}
+
 test "a full bag can go to the trolley, and the shopper carries on" {
   expect moves("+80 beans +500 milk +2000 -2580 +80 beans +500")
     == "bag beans milk ^bag&^beans&^milk bag beans"
@@ -171,7 +181,11 @@ test "whatever a shopper does, the books describe a real bagging area" (actions:
       is_on_scale.push(true)
     }
 
-    if step.move.lifted.is_empty() and step.move.returned.is_empty() and step.move != Move {} {
+    if step.move.is_unidentified {
+      expect step.move.is_repacking and step.move.added.is_empty()
+    } else if step.move.lifted.is_empty()
+        and step.move.returned.is_empty()
+        and step.move != Move {} {
       expect step.move.added.sum(thing => thing.grams) == step.change.grams
     }
 

@@ -1,6 +1,7 @@
 // Draws repackings of every shape, and checks what the whole program makes of them.
 
 import random { Rng }
+import ./bagging { Tally }
 import ./causes { Cause }
 import ./helpers { catalog_of, groceries, sale_of }
 import ./review { Explained, Review }
@@ -113,4 +114,23 @@ test "where the weights tell, each change names what moved, and its alert has th
     expect reason.cause == shop.cause(load)
     expect reason.story.ends_with("; it went back later") == load.is_lift
   }
+}
+
+test "there is no limit on how many things are repacked, or in how many loads" {
+  weights = List.filled_by(each(30, 250), thing => 160 + thing * 397 % 2300)
+  load = each(1, 2, 20)
+  shopping = weights.map(grams => "figs:{grams} +{grams}").join(" ")
+  loads = weights.chunks(load).map(things => "+{things.sum()} ! ok").join(" ")
+  found = explained("{shopping} -{weights.sum()} ! ok {loads}")
+  expect found.rebuilt.tally == Tally { items: weights.sum(), bags: 0, unexplained: 0 }
+  expect found.interruptions.all(each => each.reason.cause == :repacked)
+}
+
+test "weight that fits nothing is told as unidentified, and an unscanned thing in it isn't lost" {
+  found = explained("milk +2000 +350 ok -2200 ! ok +1100 ! ok +1100 !")
+  expect found.interruptions.map(each => "{each.reason.cause.name}: {each.reason.story}") == [
+    "repacked: lifted something unidentified (-2,200 g); it went back later",
+    "repacked: put back something unidentified (+1,100 g)",
+    "unscanned: put back something unidentified (+1,100 g)",
+  ]
 }

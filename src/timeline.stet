@@ -18,6 +18,7 @@ fn names_of(things: [Size], rebuilt: Rebuilt, catalog: Catalog) -> Text {
 
 pub fn step_story(step: Step, rebuilt: Rebuilt, catalog: Catalog) -> Text {
   move = step.move
+  if move.is_unidentified and step.change.grams < 0 { return "lifted something unidentified" }
   if not move.lifted.is_empty() { return "lifted {names_of(move.lifted, rebuilt, catalog)}" }
 
   var parts = List<Text>()
@@ -26,7 +27,9 @@ pub fn step_story(step: Step, rebuilt: Rebuilt, catalog: Catalog) -> Text {
     parts.push("put down {in_a_list(names)}")
   }
 
-  if not move.returned.is_empty() {
+  if move.is_unidentified {
+    parts.push("put back something unidentified")
+  } else if not move.returned.is_empty() {
     parts.push("put back {names_of(move.returned, rebuilt, catalog)}")
   }
 
