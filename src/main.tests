@@ -314,3 +314,48 @@ test "if the scale doesn't come back, nothing was repacked" with scenarios {
 
     """)
 }
+
+test "goods that are packed into the shopper's own bag are the same goods" with scenarios {
+  script = "beans +500 rice +1000 -1500 ! ok +1580 ! ok"
+  expect_story(script, """
+    Sale 7 on lane 1, 2027-01-08 09:00:02
+     0.0 s            scanned Beans (500 g)
+     2.0 s    +500 g  put down Beans
+     4.0 s            scanned Rice (1,000 g)
+     6.0 s  +1,000 g  put down Rice
+     8.0 s  -1,500 g  lifted Beans and Rice
+    10.0 s            ALERT
+    12.0 s            attendant's override
+    14.0 s  +1,580 g  put down the shopper's own bag, and put back Beans and Rice
+    16.0 s            ALERT
+    18.0 s            attendant's override
+    Items 1,500 g + own bags 80 g + unexplained 0 g = final reading 1,580 g
+
+    ALERTS
+    2027-01-08 09:00:12  lane 1  sale 7  waited 0:02 for an attendant
+      lifted and put back: lifted Beans and Rice (-1,500 g); it went back later
+    2027-01-08 09:00:18  lane 1  sale 7  waited 0:02 for an attendant
+      own bag: put down the shopper's own bag, and put back Beans and Rice (+1,580 g); it weighs what a bag does
+
+    """)
+}
+
+test "extra weight that fits a scanned item is that item" with scenarios {
+  script = "rice +1000 tea -1000 +1120 ! ok"
+  expect_story(script, """
+    Sale 7 on lane 1, 2027-01-08 09:00:02
+     0.0 s            scanned Rice (1,000 g)
+     2.0 s  +1,000 g  put down Rice
+     4.0 s            scanned Tea (120 g)
+     6.0 s  -1,000 g  lifted Rice
+     8.0 s  +1,120 g  put down Tea, and put back Rice
+    10.0 s            ALERT
+    12.0 s            attendant's override
+    Items 1,120 g + own bags 0 g + unexplained 0 g = final reading 1,120 g
+
+    ALERTS
+    2027-01-08 09:00:12  lane 1  sale 7  waited 0:02 for an attendant
+      bagged together: put down Tea, and put back Rice (+1,120 g); the weight is right for them together
+
+    """)
+}
