@@ -1,7 +1,7 @@
 // Draws repackings of every shape, and checks what the whole program makes of them.
 
 import random { Rng }
-import ./bagging { Tally }
+import ./bagging { Tally, Thing }
 import ./causes { Cause }
 import ./helpers { catalog_of, groceries, sale_of }
 import ./review { Explained, Review }
@@ -133,4 +133,64 @@ test "weight that fits nothing is told as unidentified, and an unscanned thing i
     "repacked: put back something unidentified (+1,100 g)",
     "unscanned: put back something unidentified (+1,100 g)",
   ]
+}
+
+// The bag goes down with the load at `with_load`, or else by itself before the load at `before`,
+// which may be the end.
+type Packing = with_load(Size) | before(Size)
+
+fn any_packing(edit rng: Rng, loads: [Load]) -> Packing {
+  gains = List.filled_by(loads.size, index => Size(index)).filter(index => not loads[index].is_lift)
+  if rng.chance(0.5) {
+    :with_load(gains[rng.below(gains.size)])
+  } else {
+    :before(rng.between(1, loads.size))
+  }
+}
+
+type BagWeight = Int where 25 <= it <= 150
+
+test "any repacking that ends a bag heavier is the same repacking, and one own bag" (
+  seed: Int,
+  bag: BagWeight,
+) {
+  var rng = random.new(seed)
+  shop = TellingShop.new(edit rng)
+  loads = any_repacking(edit rng, shop.weights.size)
+  var changes = loads.map(load => load.grams(shop.weights))
+  var causes = loads.map(load => shop.cause(load))
+  match any_packing(edit rng, loads) {
+    :with_load(index) => {
+      changes[index] += bag
+      if causes[index] == :repacked { causes[index] = :own_bag }
+    }
+    :before(index) => {
+      changes.insert(index, bag)
+      causes.insert(index, :own_bag)
+    }
+  }
+
+  found = explained(shop.script + changes.map(grams => " {grams} ! ok").join(""))
+  expect found.rebuilt.books.things
+    == explained(shop.script).rebuilt.books.things + [Thing { kind: :bag, grams: bag }]
+  expect found.interruptions.map(each => each.reason.cause) == causes
+}
+
+test "packing into a bag doesn't take its placement from the item before" (
+  purchases: Purchases,
+  seed: Int,
+) {
+  var rng = random.new(seed)
+  bagged = purchases.filter(each => each != :in_trolley) + [each(Purchase.unlisted, :misweighed)]
+  (shopping, weights) = Purchase.all_of(bagged)
+  plain = explained(shopping).rebuilt
+  var changes = any_repacking(edit rng, weights.size).map(load => load.grams(weights))
+  changes.insert(1, 60)
+
+  // A load may be a scanned item that fits it, and that isn't surely bagged yet.
+  is_all_matched = plain.books.step_of_scan.size == plain.sale.scans.size
+  if not is_all_matched or changes.any(grams => 950 <= grams <= 1050) { return }
+
+  packed = explained(shopping + changes.map(grams => " {grams}").join("")).rebuilt
+  expect packed.books.things == plain.books.things + [Thing { kind: :bag, grams: 60 }]
 }
