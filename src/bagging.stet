@@ -102,6 +102,18 @@ pub fn Bagging.apply(edit self, change: Change, take move: Move) {
   @steps.push(Step { change, move })
 }
 
+// Takes back the last step, so that a few can be tried without a copy of the books.
+pub fn Bagging.undo(edit self) {
+  require @steps.last() is some(step) and not step.move.added.any(thing => thing.kind is :item(_))
+  claim @steps == (old @steps)[..old @steps.size - 1]
+
+  step = @steps.pop() else panic("there is a step")
+  returned = shift(edit @things, step.move.returned, false)
+  lifted = shift(edit @things, step.move.lifted, true)
+  added = @things.split_off(@things.size - step.move.added.size)
+  @slack += added.sum(thing => thing.load()) - (step.change.grams + returned + lifted)
+}
+
 // What is on the scale. Items and bags are the matched grams.
 pub data Tally { items: Int, bags: Int, unexplained: Int }
 

@@ -27,3 +27,21 @@ test "a lifted item stays matched, and what it differs by is unexplained" {
   expect bagging.tally() == Tally { items: 500, bags: 0, unexplained: 3 }
   expect bagging.things.size == 1
 }
+
+test "undoing a step leaves the books as they were" {
+  var bagging = Bagging.new()
+  bagging.place(:item(0), 500)
+  bagging.place(:item(1), 700)
+  bagging.apply(change_of(-698), Move { lifted: [1] })
+  before = copy bagging
+
+  bagging.apply(change_of(-503), Move { lifted: [0] })
+  bagging.apply(change_of(-90), Move {
+    added: [Thing { kind: :unidentified, grams: 90 }],
+    lifted: [2],
+  })
+
+  bagging.apply(change_of(791), Move { returned: [1, 2] })
+  for _ in 0..3 { bagging.undo() }
+  expect bagging == before
+}
