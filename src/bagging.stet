@@ -3,6 +3,11 @@
 
 import ./scale { Change }
 
+// An empty bag weighs this much. Before the first scan it may be a backpack, or a bag of bags.
+pub const lightest_bag = 25
+pub const heaviest_bag = 150
+pub const heaviest_opening_bag = 500
+
 // A scan is known by its position in the sale, and a thing by its position in `Bagging.things`.
 // :unidentified is weight that came off the scale and fitted nothing that was on it.
 pub type Kind = item(scan: Size) | bag | unscanned | unidentified

@@ -2,7 +2,7 @@
 // explanations from the likeliest down, looking ahead where a later change would fit a scan better.
 // A stretch of repacking is explained as a whole.
 
-import ./bagging { Bagging, Kind, Move, Thing }
+import ./bagging { Bagging, Kind, Move, Thing, heaviest_bag, heaviest_opening_bag, lightest_bag }
 import ./expected { Expected, together }
 import ./regrouping { regroup }
 import ./repacking {
@@ -11,11 +11,6 @@ import ./repacking {
 import ./sales { Sale }
 import ./scale { Change, Noise, Steadiness, final_reading, largest_drift, settled_changes }
 import ./stretches { Stretches }
-
-// An empty bag weighs this much. Before the first scan it may be a backpack, or a bag of bags.
-const lightest_bag = 25
-const heaviest_bag = 150
-const heaviest_opening_bag = 500
 
 // `expected` has an entry for each scan, which is none if its weight isn't known.
 type Scene {
@@ -409,7 +404,7 @@ pub fn rebuild(sale: Sale, expected: [Expected?], steadiness: Steadiness) -> Bag
   while books.steps.size < changes.size {
     index = books.steps.size
     if scene.stretches.starting[index] is some(stretch) {
-      for move in take regroup(books, changes, stretch, noise) {
+      for move in take regroup(books, stretch, changes, scene.stretches.is_repacking, noise) {
         books.apply(changes[books.steps.size], move)
       }
     } else {

@@ -1,7 +1,7 @@
 // Says which things each change of a stretch moved. It follows several guesses at once, since it
 // may take the loads that go back to tell what a lift was.
 
-import ./bagging { Bagging, Move, Thing }
+import ./bagging { Bagging, Move, Thing, heaviest_bag, lightest_bag }
 import ./repacking { find_group, reach, recent_things, weighs_the_same }
 import ./scale { Change, Noise, largest_drift }
 import ./stretches { Stretch }
@@ -24,8 +24,21 @@ fn size_of(group: Group) -> Int {
 // One thing is likelier than two, and a bagful that was packed in a row is as likely as two.
 fn untidiness(group: Group) -> Int { min(size_of(group), size_of(group & ~(group << 1)) + 1) }
 
-// What is on the scale as a stretch begins. `ids` has each thing's position in the books.
-type Pile { things: List<Thing>, ids: List<Size>, noise: Noise }
+// What is on the scale as a stretch begins, which weighs `start`, and then any new bag. `ids` has
+// each thing's position in the books.
+type Pile { things: List<Thing>, ids: List<Size>, start: Int, bag: Group = 0, noise: Noise }
+
+fn Pile.new(books: Bagging, stretch: Stretch, noise: Noise) -> Pile {
+  ids = recent_things(books, is_on_scale: true)
+  var pile = Pile { things: ids.map(id => books.things[id]), ids, start: stretch.start, noise }
+  if stretch.bag is some(grams) {
+    pile.bag = only(pile.things.size)
+    pile.things.push(Thing { kind: :bag, grams })
+    pile.ids.push(books.things.size)
+  }
+
+  pile
+}
 
 fn Pile.members(self, group: Group) -> List<Size> {
   var found = List<Size>()
@@ -41,11 +54,34 @@ fn Pile.weight(self, things: [Size]) -> Int { things.sum(thing => @things[thing]
 fn group_of(things: [Size]) -> Group { things.sum(thing => only(thing)) }
 
 // One account of the changes so far. The last of them moved `moved`, which leaves `off` in the
-// shopper's hands. `parent` is the guess before it, and `miss` is none if no things fitted.
-type Guess { parent: Size = 0, moved: Group = 0, off: Group = 0, miss: Int? = none, cost: Int = 0 }
+// shopper's hands. `unseen` is a new bag that hasn't been put down yet. `parent` is the guess
+// before this one, and `miss` is none if no things fitted.
+type Guess {
+  parent: Size = 0,
+  moved: Group = 0,
+  off: Group,
+  unseen: Group,
+  miss: Int? = none,
+  cost: Int = 0,
+}
+
+fn Guess.then(self, parent: Size, moved: Group, miss: Int?, cost: Int) -> Guess {
+  Guess { parent, moved, off: @off ^ moved, unseen: @unseen & ~moved, miss, cost }
+}
+
+// One of a stretch's changes. A new bag can't go down in a stretch of plain repacking, even one
+// that's inside another.
+type Load { grams: Int, may_add_bag: Bool }
 
 // The search for the guesses that follow one change. `best` has the cheapest first.
-type Round { pile: read Pile, before: [Guess], grams: Int, effort: Effort, best: List<Guess> = [] }
+type Round {
+  pile: read Pile,
+  before: [Guess],
+  grams: Int,
+  may_add_bag: Bool,
+  effort: Effort,
+  best: List<Guess> = [],
+}
 
 // Keeps the guess that the change moved `moved`, which weighs `grams`, if it's among the best.
 fn Round.offer(edit self, parent: Size, moved: Group, grams: Int) {
@@ -54,13 +90,13 @@ fn Round.offer(edit self, parent: Size, moved: Group, grams: Int) {
   place = @best.partition_point(other => other.cost <= cost)
   if place == @effort.guesses { return }
 
-  off = @before[parent].off ^ moved
-  if @best.find_where(other => other.off == off) is some(rival) {
+  guess = @before[parent].then(parent, moved, miss, cost)
+  if @best.find_where(other => other.off == guess.off) is some(rival) {
     if rival < place { return }
     _ = @best.remove(rival)
   }
 
-  @best.insert(place, Guess { parent, moved, off, miss, cost })
+  @best.insert(place, guess)
   @best.truncate(@effort.guesses)
 }
 
@@ -85,8 +121,20 @@ fn Round.search(edit self, parent: Size, taken: Group, grams: Int, rest: [Size],
 }
 
 fn Round.movable(self, parent: Size) -> List<Size> {
-  off = @before[parent].off
-  @pile.members(if @grams < 0 { ~off } else { off })
+  guess = @before[parent]
+  if @grams < 0 { return @pile.members(~guess.off) }
+  @pile.members(if @may_add_bag { guess.off } else { guess.off & ~guess.unseen })
+}
+
+// What the stretch gains is the bag's weight only roughly, since the goods may read differently
+// once they're back. So a bag that goes down by itself gets their leeway.
+fn Round.try_bag_alone(edit self, parent: Size) {
+  bag = @before[parent].unseen
+  if bag == 0 or not @may_add_bag or not (lightest_bag <= @grams <= heaviest_bag) { return }
+  grams = @pile.weight(@pile.members(bag))
+  if weighs_the_same(@pile.start + grams, @pile.start + @grams, @pile.noise) {
+    @offer(parent, bag, grams)
+  }
 }
 
 // The likeliest groups are offered first, so they're found even if the effort runs out.
@@ -97,6 +145,7 @@ fn Round.try_groups(edit self) {
 
   for parent in 0..@before.size {
     if @grams.abs() <= largest_drift { @offer(parent, 0, 0) }
+    @try_bag_alone(parent)
     if @effort.groups == 0 { continue }
     movable = @movable(parent).sorted_by(thing => -@pile.things[thing].grams)
     @search(parent, 0, 0, movable, @pile.weight(movable))
@@ -128,21 +177,18 @@ fn Round.carry_on(edit self, level: Int) {
       }))
     }
 
-    @best.push(Guess { parent, moved, off: guess.off ^ moved, cost: guess.cost })
+    @best.push(guess.then(parent, moved, none, guess.cost))
   }
 }
 
 // Returns the best guess for each change, of those that end with everything back.
-fn Pile.best_account(self, changes: [Change], start: Int, effort: Effort) -> List<Guess> {
-  var rounds: List<List<Guess>> = [[Guess {}]], level = start
-  for index, change in changes {
-    level += change.grams
-    var round = Round { pile: self, before: rounds[index], grams: change.grams, effort }
-    if index == changes.size - 1 {
-      round.put_all_back()
-    } else if change.grams != 0 {
-      round.try_groups()
-    }
+fn Pile.best_account(self, loads: [Load], effort: Effort) -> List<Guess> {
+  var rounds: List<List<Guess>> = [[Guess { off: @bag, unseen: @bag }]], level = @start
+  for index, load in loads {
+    Load { grams, may_add_bag } = load
+    level += grams
+    var round = Round { pile: self, before: rounds[index], grams, may_add_bag, effort }
+    if index == loads.size - 1 { round.put_all_back() } else if grams != 0 { round.try_groups() }
 
     if round.best.is_empty() { round.carry_on(level) }
     rounds.push(round.best)
@@ -157,26 +203,56 @@ fn Pile.best_account(self, changes: [Change], start: Int, effort: Effort) -> Lis
   account.reversed()
 }
 
-// Most repacking is simple, and if the first guess fits to within the noise, no weight can fault
-// it.
-fn Pile.account(self, changes: [Change], start: Int) -> List<Guess> {
-  first = @best_account(changes, start, quick)
+// Most repacking is simple, and no weight can fault a first guess that fits to within the noise.
+fn Pile.account(self, loads: [Load]) -> List<Guess> {
+  first = @best_account(loads, quick)
   for index, guess in first {
-    is_close = changes[index].grams == 0 or (guess.miss is some(miss) and miss <= @noise)
-    if not is_close and changes.size <= reach { return @best_account(changes, start, thorough) }
+    is_close = loads[index].grams == 0 or (guess.miss is some(miss) and miss <= @noise)
+    if not is_close and loads.size <= reach { return @best_account(loads, thorough) }
   }
 
   first
 }
 
-// Returns a move for each of the stretch's changes. `changes` are those of the whole sale.
-pub fn regroup(books: Bagging, changes: [Change], stretch: Stretch, noise: Noise) -> List<Move> {
-  ids = recent_things(books, is_on_scale: true)
-  pile = Pile { things: ids.map(id => books.things[id]), ids, noise }
-  own = changes[stretch.first..stretch.end]
-  var moves = List<Move>(), level = stretch.start, is_anything_off = false
-  for index, guess in pile.account(own, stretch.start) {
-    grams = own[index].grams
+// `unseen` is the new bag, if it may go down with this change.
+fn Pile.move(self, guess: Guess, grams: Int, unseen: Group) -> Move {
+  things = @members(guess.moved & ~unseen).map(thing => @ids[thing])
+  var move = Move {
+    lifted: if grams < 0 { things } else { [] },
+    returned: if grams > 0 { things } else { [] },
+    is_repacking: true,
+    is_unidentified: guess.miss is none or guess.moved == 0,
+  }
+
+  if (guess.moved & unseen) != 0 {
+    is_alone = guess.moved == unseen and not move.is_unidentified
+    move.added.push(Thing {
+      kind: :bag,
+      grams: if is_alone { grams } else { @weight(@members(unseen)) },
+    })
+  }
+
+  move
+}
+
+// Returns a move for each of the stretch's changes. `changes` and `is_repacking` are those of the
+// whole sale.
+pub fn regroup(
+  books: Bagging,
+  stretch: Stretch,
+  changes: [Change],
+  is_repacking: [Bool],
+  noise: Noise,
+) -> List<Move> {
+  pile = Pile.new(books, stretch, noise)
+  loads = List.filled_by(stretch.end - stretch.first, index => Load {
+    grams: changes[stretch.first + index].grams,
+    may_add_bag: not is_repacking[stretch.first + index],
+  })
+
+  var moves = List<Move>(), level = stretch.start, is_anything_off = false, unseen = pile.bag
+  for index, guess in pile.account(loads) {
+    Load { grams, may_add_bag } = loads[index]
     level += grams
 
     // Until something has come off, a small change that fits nothing is still just drift.
@@ -185,14 +261,9 @@ pub fn regroup(books: Bagging, changes: [Change], stretch: Stretch, noise: Noise
       continue
     }
 
+    moves.push(pile.move(guess, grams, if may_add_bag { unseen } else { 0 }))
     is_anything_off = grams < 0 or level < stretch.start - 2 * noise
-    things = pile.members(guess.moved).map(thing => pile.ids[thing])
-    moves.push(Move {
-      lifted: if grams < 0 { things } else { [] },
-      returned: if grams > 0 { things } else { [] },
-      is_repacking: true,
-      is_unidentified: guess.miss is none or things.is_empty(),
-    })
+    unseen = guess.unseen
   }
 
   moves

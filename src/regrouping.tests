@@ -1,5 +1,7 @@
+import ./stretches { Stretches }
+
 // Bags things of these weights, and returns what each change moved, as in "^0&2 v2 v0". A change
-// that fits no things has a "?", and drift is "~".
+// that fits no things has a "?", drift is "~", and a new bag is "+" and its weight.
 fn moved(weights: [Int], grams: [Int]) -> Text {
   at = Moment.epoch()
   var books = Bagging.new()
@@ -9,12 +11,15 @@ fn moved(weights: [Int], grams: [Int]) -> Text {
   }
 
   changes = grams.map(each => Change { began: at, settled: at, grams: each })
-  stretch = Stretch { first: 0, end: changes.size, start: weights.sum() }
+  bag = if grams.sum() >= lightest_bag { some(grams.sum()) } else { none }
+  stretch = Stretch { first: 0, end: changes.size, start: weights.sum(), bag }
+  is_repacking = Stretches.new(changes, changes.map(_ => 0), 5).is_repacking
   var words = List<Text>()
-  for index, move in regroup(books, changes, stretch, 5) {
+  for index, move in regroup(books, stretch, changes, is_repacking, 5) {
     things = (move.lifted + move.returned).map(thing => "{thing}").join("&")
     sign = if not move.is_repacking { "~" } else if grams[index] < 0 { "^" } else { "v" }
-    words.push(sign + things + if move.is_unidentified { "?" } else { "" })
+    bags = move.added.map(thing => "+{thing.grams}").join("")
+    words.push(sign + things + bags + if move.is_unidentified { "?" } else { "" })
   }
 
   words.join(" ")
@@ -43,6 +48,21 @@ test "a small change is drift unless something is off the scale" {
   expect moved([1000], [-12, -1000, 0, 12, 1000]) == "~ ^0 ~ v? v0"
   expect moved([1000], [-1000, 992, 12]) == "^0 v0 ~"
   expect moved([1000, 15], [-15, 15]) == "^1 v1"
+}
+
+test "a new bag goes down once, with whichever load it fits" {
+  expect moved([500, 1000], [-1500, 583, 1000]) == "^0&1 v0+83 v1"
+  expect moved([500, 1000], [-1500, 80, -80, 1580]) == "^0&1 v+80 ^2 v0&1&2"
+  expect moved([500, 1000], [-700, 300, 480]) == "^? v? v+80?"
+}
+
+test "a bag that goes down by itself weighs what the scale says" {
+  expect moved([500, 1000], [-1500, 80, 1503]) == "^0&1 v+80 v0&1"
+  expect moved([2000, 1900], [-3900, 80, 3930]) == "^0&1 v+80 v0&1"
+}
+
+test "a new bag doesn't go down in plain repacking" {
+  expect moved([500, 1000], [-1000, -80, 80, 1080]) == "^1 ^? v? v1+80"
 }
 
 test "a hundred things can go back one at a time" {

@@ -1,10 +1,12 @@
 // Finds the stretches of a sale in which weight comes off and the scale comes back, with no scan in
 // between. That takes only the weights, so it's known before any change is matched.
 
-import ./scale { Change, Noise }
+import ./bagging { heaviest_bag, lightest_bag }
+import ./scale { Change, Noise, largest_drift }
 
-// The changes from `first` up to `end`. The scale held `start` grams before them.
-pub data Stretch { first: Size, end: Size, start: Int }
+// The changes from `first` up to `end`. The scale held `start` grams before them. `bag` is how much
+// more it holds after them, if that's too much to be noise.
+pub data Stretch { first: Size, end: Size, start: Int, bag: Int? = none }
 
 // `levels` has the scale's weight before each change, and then after the last. `scans` has how many
 // scans there had been by each change.
@@ -39,7 +41,14 @@ fn Course.follow(self, first: Size, regained: [Size]) -> (Size, Size?) {
 
 // Each list has an entry for each change. One stretch may lie inside another, but they don't
 // overlap otherwise.
-pub type Stretches { pub readonly starting: List<Stretch?>, pub readonly is_repacking: List<Bool> }
+pub type Stretches {
+  // The stretches that end at the weight they began with, and the changes that are in them.
+  pub readonly starting: List<Stretch?>,
+  pub readonly is_repacking: List<Bool>,
+  // The same for those that end up to a bag heavier. Whether it is a bag depends on the matching.
+  pub readonly heavier: List<Stretch?>,
+  pub readonly may_be_packing: List<Bool>,
+}
 
 // `scans` has how many scans there had been by each change.
 pub fn Stretches.new(changes: [Change], scans: [Int], noise: Noise) -> Stretches {
@@ -49,21 +58,31 @@ pub fn Stretches.new(changes: [Change], scans: [Int], noise: Noise) -> Stretches
   course = Course { levels, scans, noise }
   var regained = List.filled(levels.size, Size(levels.size))
   var starting = List<Stretch?>.filled(changes.size, none)
+  var heavier = List<Stretch?>.filled(changes.size, none)
   for first in reverse 0..changes.size {
     (at, closest) = course.follow(first, regained)
     regained[first] = at
     if closest is some(end) {
       starting[first] = Stretch { first, end, start: levels[first] }
+    } else if at < levels.size and course.extra(first, at) is some(bag) and bag <= heaviest_bag {
+      heavier[first] = Stretch { first, end: at, start: levels[first], bag }
     }
   }
 
-  Stretches { starting, is_repacking: covered_by(starting) }
+  Stretches {
+    starting,
+    is_repacking: covered_by(starting, _ => true),
+    heavier,
+    may_be_packing: covered_by(heavier, stretch => {
+      changes[stretch.first].grams < -largest_drift and (stretch.bag else 0) >= lightest_bag
+    }),
+  }
 }
 
-fn covered_by(starting: [Stretch?]) -> List<Bool> {
+fn covered_by(starting: [Stretch?], counts: fn(Stretch) -> Bool) -> List<Bool> {
   var is_covered = List<Bool>(), until = 0
   for index, found in starting {
-    if found is some(stretch) { until = max(until, stretch.end) }
+    if found is some(stretch) and counts(stretch) { until = max(until, stretch.end) }
     is_covered.push(index < until)
   }
 

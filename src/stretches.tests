@@ -32,6 +32,14 @@ test "a stretch goes on only if the scale then comes closer" {
   expect marks("+900 -900 +900 +8") == ".rr."
 }
 
+test "a stretch may end up to a bag heavier" {
+  expect stretches_of("+900 -900 +80 +970").heavier[1]
+    == Stretch { first: 1, end: 4, start: 900, bag: 150 }
+  expect stretches_of("+900 -900 +80 +900 +70").may_be_packing == [false, true, true, true, false]
+  script = each("+900 -900 +1051", "+900 -900 +910", "+900 -900 tea +980", "+900 -900 +1200 -220")
+  expect stretches_of(script).heavier.all(found => found is none)
+}
+
 type Level = Int where 0 <= it <= 12
 
 test "the stretches are those that a plain search finds" (steps: List<(Level, Bool)>) {
