@@ -2,6 +2,8 @@
 // explanations from the likeliest down, looking ahead where a later change would fit a scan better.
 // A stretch of repacking is explained as a whole.
 
+part packing
+
 import ./bagging { Bagging, Kind, Move, Thing, heaviest_bag, heaviest_opening_bag, lightest_bag }
 import ./expected { Expected, together }
 import ./regrouping { regroup }
@@ -10,7 +12,7 @@ import ./repacking {
 }
 import ./sales { Sale }
 import ./scale { Change, Noise, Steadiness, final_reading, largest_drift, settled_changes }
-import ./stretches { Stretches }
+import ./stretches { Stretch, Stretches }
 
 // `expected` has an entry for each scan, which is none if its weight isn't known.
 type Scene {
@@ -32,6 +34,8 @@ type Turn {
   burst_start: Int,
   // What else is put down before the next scan.
   later: List<Int>,
+  // The same, without what may be goods going back with an own bag.
+  surely_new: List<Int>,
 }
 
 fn scans_by(scan_times: [Moment], at: Moment) -> Int {
@@ -55,18 +59,19 @@ fn Scene.undoes_lift(self, index: Int) -> Bool {
     and weighs_the_same(-@changes[index - 1].grams, @changes[index].grams, @noise)
 }
 
-// Returns the new weights that are put down from the change `first` on, while there have been no
+// Returns the changes that put down new weight from the change `first` on, while there have been no
 // more than `scans` scans.
 fn Scene.placements(self, first: Int, scans: Int) -> List<Int> {
-  var weights = List<Int>()
+  var found = List<Int>()
   for index in first..min(first + reach, @changes.size) {
-    change = @changes[index]
-    if @scans_by(change.settled) > scans { break }
-    if @is_placement(index) and not @undoes_lift(index) { weights.push(change.grams) }
+    if @scans_by(@changes[index].settled) > scans { break }
+    if @is_placement(index) and not @undoes_lift(index) { found.push(index) }
   }
 
-  weights
+  found
 }
+
+fn Scene.weights(self, indexes: [Int]) -> List<Int> { indexes.map(index => @changes[index].grams) }
 
 fn Scene.burst_start(self, index: Int, scans: Int) -> Int {
   for earlier in reverse max(index - reach, 0)..index {
@@ -92,12 +97,14 @@ fn Scene.turn(self, books: Bagging, index: Int) -> Turn {
   claim every scan in result.waiting { books.is_waiting(scan) }
 
   scans = @scans_by(@changes[index].settled)
+  later = @placements(index + 1, scans)
   Turn {
     grams: @changes[index].grams,
     scans,
     waiting: waiting_scans(books, scans),
     burst_start: @burst_start(index, scans),
-    later: @placements(index + 1, scans),
+    later: @weights(later),
+    surely_new: @weights(later.filter(each => not @stretches.may_be_packing[each])),
   }
 }
 
@@ -125,9 +132,10 @@ fn Scene.best_fit(self, scans: [Size], grams: Int) -> Size? {
 
 // Whether the weight could be a scan that it doesn't fit, with no better one still to come.
 fn Scene.could_be(self, scan: Size, turn: Turn) -> Bool {
-  expected = @expected[scan] else return turn.later.all(grams => grams <= turn.grams)
+  expected = @expected[scan] else return turn.surely_new.all(grams => grams <= turn.grams)
   expected.resembles(turn.grams)
-    and turn.later.all(grams => expected.miss(grams) >= expected.miss(turn.grams))
+    and not turn.later.any(grams => expected.fits(grams))
+    and turn.surely_new.all(grams => expected.miss(grams) >= expected.miss(turn.grams))
 }
 
 fn Scene.misweighed_scan(self, turn: Turn) -> Size? {
@@ -251,7 +259,7 @@ fn Scene.late_scan(self, books: Bagging, turn: Turn) -> Size? {
 
   next = @changes.partition_point(change => change.settled < scanned)
   if @changes.get(next) is some(change)
-      and @placements(next, @scans_by(change.settled)).any(grams => @fits(scan, grams)) {
+      and @weights(@placements(next, @scans_by(change.settled))).any(grams => @fits(scan, grams)) {
     return none
   }
 
@@ -297,7 +305,13 @@ fn Scene.explain_gain(self, books: Bagging, index: Int) -> Move {
 
   // The rest are guesses.
   if books.things.is_empty() and @item_in_bag(turn) is some(move) { return move }
-  if @misweighed_scan(turn) is some(scan) { return placing(:item(scan), grams) }
+  if @misweighed_scan(turn) is some(scan)
+      and not (@expected[scan] is not none
+        and weighs_like_a_bag(turn)
+        and @follows_repacking(index)) {
+    return placing(:item(scan), grams)
+  }
+
   if weighs_like_a_bag(turn) { return placing(:bag, grams) }
   lifted = recent_things(books, is_on_scale: false)
   if find_one(books.things, lifted, grams, @noise) is some(things) { return returning(things) }
@@ -400,16 +414,22 @@ pub fn rebuild(sale: Sale, expected: [Expected?], steadiness: Steadiness) -> Bag
   stretches = Stretches.new(changes, scans, noise)
   scene = Scene { scan_times, expected, changes, stretches, noise }
 
-  var books = Bagging.new()
+  // If a stretch turns out to have no new bag, then nor has one inside it.
+  var books = Bagging.new(), bag_ruled_on = 0
   while books.steps.size < changes.size {
     index = books.steps.size
+    var moves = List<Move>()
     if scene.stretches.starting[index] is some(stretch) {
-      for move in take regroup(books, stretch, changes, scene.stretches.is_repacking, noise) {
-        books.apply(changes[books.steps.size], move)
-      }
-    } else {
-      books.apply(changes[index], scene.explain(books, index))
+      moves = scene.regroup(books, stretch)
+    } else if scene.stretches.heavier[index] is some(stretch)
+        and index >= bag_ruled_on
+        and scene.could_be_packing(books, stretch) {
+      moves = scene.packing(edit books, stretch)
+      bag_ruled_on = stretch.end
     }
+
+    if moves.is_empty() { books.apply(changes[index], scene.explain(books, index)) }
+    for move in take moves { books.apply(changes[books.steps.size], move) }
   }
 
   books

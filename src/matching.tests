@@ -134,6 +134,49 @@ test "repacking doesn't change what the placements around it are" {
   expect moves("milk +2000 mystery -2000 +2000 tea +120 +800") == "milk ^milk vmilk tea mystery"
 }
 
+test "goods that come back 25 to 150 g heavier are in an own bag" {
+  expect moves("beans +500 -500 {each("+525", "+650")}") == "beans ^beans bag&vbeans"
+  expect moves("beans +500 -500 {each("+524", "+651")}") == "beans ^beans unscanned"
+  expect moves("beans +500 -12 +80") == "beans ~ bag"
+  expect moves("beans +500 +350 -850 +930")
+    == "beans unscanned ^beans&^unscanned bag&vbeans&vunscanned"
+}
+
+test "the bag may go down first, last or with goods, though a scan is a bit like it" {
+  expect moves("rice +1000 tea -1000 +80 +1000") == "rice ^rice bag vrice"
+  expect moves("rice +1000 tea -1000 +1000 +80") == "rice ^rice vrice bag"
+  expect moves("rice +1000 tea -1000 +1080") == "rice ^rice bag&vrice"
+  expect moves("rice +1000 mystery -1000 +1000 +80") == "rice ^rice vrice mystery"
+}
+
+test "a light thing that goes back after the bag is no second bag" {
+  expect moves("rice +1000 gum +40 -1040 {each("+80", "+60")} +1000 +40")
+    == "rice gum ^rice&^gum bag vrice vgum"
+  expect moves("gum +40 mystery +300 -340 +60 +300 +40")
+    == "gum mystery ^gum&^mystery bag vmystery vgum"
+  expect moves("+70 rice +1000 -1000 +1070 +70") == "bag rice ^rice bag&vrice bag"
+  expect moves("rice +1000 gum +40 gum -1040 +1100 +40") == "rice gum ^rice&^gum bag&vrice&vgum gum"
+}
+
+test "there's no new bag if goods that aren't bagged yet fit the extra weight or a load" {
+  expect moves("rice +1000 tea -1000 +120 +1000") == "rice ^rice tea vrice"
+  expect moves("beans +500 tea +120 bread -620 +700") == "beans tea ^beans&^tea bread"
+  expect moves("rice +1000 tea +120 beans bread -1120 +1200") == "rice tea ^rice&^tea beans&bread"
+  expect moves("rice +1000 -1000 +120 +1000 tea") == "rice ^rice tea vrice"
+  expect moves("beans +500 +155 -155 rice +1000 -1000 +1148")
+    == "beans unscanned ^unscanned rice ^rice unscanned"
+}
+
+test "there's no new bag if all the weight can be things going back" {
+  expect moves("milk +2000 -2000 +2050") == "milk ^milk vmilk"
+  expect moves("tea +120 -120 rice +1000 -1000 +120 +1000") == "tea ^tea rice ^rice vtea vrice"
+}
+
+test "repacking is still found inside a stretch that has no new bag" {
+  expect moves("milk +2000 rice +1000 bread +700 choc +200 tea -2000 -1900 +1200 +700 +2120")
+    == "milk rice bread choc ^milk ^rice&^bread&^choc vrice&vchoc vbread tea&vmilk"
+}
+
 test "a full bag can go to the trolley, and the shopper carries on" {
   expect moves("+80 beans +500 milk +2000 -2580 +80 beans +500")
     == "bag beans milk ^bag&^beans&^milk bag beans"
@@ -182,7 +225,7 @@ test "whatever a shopper does, the books describe a real bagging area" (actions:
     }
 
     if step.move.is_unidentified {
-      expect step.move.is_repacking and step.move.added.is_empty()
+      expect step.move.is_repacking and step.move.added.all(thing => thing.kind is :bag)
     } else if step.move.lifted.is_empty()
         and step.move.returned.is_empty()
         and step.move != Move {} {

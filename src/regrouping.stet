@@ -112,6 +112,9 @@ fn Round.search(edit self, parent: Size, taken: Group, grams: Int, rest: [Size],
 
     total = grams + @pile.things[thing].grams
     left -= @pile.things[thing].grams
+
+    // Twins would only crowd out the other guesses with the same one.
+    if index > 0 and @pile.things[rest[index - 1]].grams == @pile.things[thing].grams { continue }
     fits = @fits(total)
     if fits { @offer(parent, taken | only(thing), total) }
     if fits or total < @grams.abs() {
@@ -147,7 +150,7 @@ fn Round.try_groups(edit self) {
     if @grams.abs() <= largest_drift { @offer(parent, 0, 0) }
     @try_bag_alone(parent)
     if @effort.groups == 0 { continue }
-    movable = @movable(parent).sorted_by(thing => -@pile.things[thing].grams)
+    movable = @movable(parent).sorted_by(thing => (-@pile.things[thing].grams, -thing))
     @search(parent, 0, 0, movable, @pile.weight(movable))
   }
 }

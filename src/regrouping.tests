@@ -37,6 +37,11 @@ test "the loads that go back tell what was lifted" {
   expect moved([500, 1000, 700, 200, 1200], [-1200, 200, 1000]) == "^1&3 v3 v1"
 }
 
+test "many things of one weight don't hide the others" {
+  weights = List.filled(14, 2000) + [40, 350, 1300, 120]
+  expect not moved(weights, [-15_340, 2000, -10_470, 10_350, 13_460]).contains("?")
+}
+
 test "weight that fits nothing is still repacking, and everything ends up back" {
   expect moved([2000], [-500, 200, 300]) == "^? v? v?"
   expect moved([2000, 1000], [-3000, 1500, 1500]) == "^0&1 v? v0&1?"

@@ -161,6 +161,9 @@ test "any repacking that ends a bag heavier is the same repacking, and one own b
   var causes = loads.map(load => shop.cause(load))
   match any_packing(edit rng, loads) {
     :with_load(index) => {
+      // A heavy load hides a light bag: it counts as put back if it's close to what any group
+      // weighs.
+      if min(bag, 200 - bag) <= 10 + (changes[index] + 200) / 50 { return }
       changes[index] += bag
       if causes[index] == :repacked { causes[index] = :own_bag }
     }
@@ -190,6 +193,15 @@ test "packing into a bag doesn't take its placement from the item before" (
   // A load may be a scanned item that fits it, and that isn't surely bagged yet.
   is_all_matched = plain.books.step_of_scan.size == plain.sale.scans.size
   if not is_all_matched or changes.any(grams => 950 <= grams <= 1050) { return }
+  if bagged.get(bagged.size - 2) is some(:scanned_late)
+      and changes.any(grams => 665 <= grams <= 735) {
+    return
+  }
+
+  // The gum is lighter than the bag, and a higher weight before another lift ends the stretch.
+  for index, grams in changes {
+    if grams < 0 and changes[..index].sum() > 0 { return }
+  }
 
   packed = explained(shopping + changes.map(grams => " {grams}").join("")).rebuilt
   expect packed.books.things == plain.books.things + [Thing { kind: :bag, grams: 60 }]

@@ -73,10 +73,16 @@ pub fn Stretches.new(changes: [Change], scans: [Int], noise: Noise) -> Stretches
     starting,
     is_repacking: covered_by(starting, _ => true),
     heavier,
-    may_be_packing: covered_by(heavier, stretch => {
-      changes[stretch.first].grams < -largest_drift and (stretch.bag else 0) >= lightest_bag
-    }),
+    may_be_packing: covered_by(heavier, stretch => looks_like_packing(stretch, changes)),
   }
+}
+
+// The bag may not show in full until one more light thing has gone back.
+fn looks_like_packing(stretch: Stretch, changes: [Change]) -> Bool {
+  bag = stretch.bag else 0
+  next = changes.get(stretch.end)?.grams else 0
+  changes[stretch.first].grams < -largest_drift
+    and (bag >= lightest_bag or lightest_bag <= bag + next <= heaviest_bag)
 }
 
 fn covered_by(starting: [Stretch?], counts: fn(Stretch) -> Bool) -> List<Bool> {

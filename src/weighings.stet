@@ -57,8 +57,9 @@ fn outcome_of(rebuilt: Rebuilt, scan: Size) -> Outcome {
   if not rebuilt.books.is_waiting(scan) { return :unclear }
   match placements {
     [] => :nothing_put_down
-    [only] if not only.move.added.any(thing => thing.kind is :item(_)) =>
-      :unmatched(only.change.grams)
+    [only]
+      if not only.move.is_repacking and not only.move.added.any(thing => thing.kind is :item(_)) =>
+        :unmatched(only.change.grams)
     else => :unclear
   }
 }

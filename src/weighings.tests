@@ -22,6 +22,7 @@ test "a placement that could be another item's is no evidence" {
   expect weighed(["beans bread +500 +700"]) == ""
   expect weighed(["bread +700 -700 beans +1200"]) == "bread=700"
   expect weighed(["mystery +300"]) == ""
+  expect weighed(["rice +1000 beans -1000 +1080"]) == "rice=1000"
 }
 
 test "a weight that's far off counts, unless the product tends to stay in the trolley" {

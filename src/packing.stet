@@ -1,0 +1,100 @@
+// Decides whether a stretch that ends a little heavier is goods being packed into an own bag.
+
+part of matching
+
+// A bag that goes down early makes the scale heavier before the lightest things are back. This
+// takes in the gains that could be those things.
+fn Scene.with_stragglers(self, books: Bagging, stretch: Stretch) -> Stretch {
+  on_scale = recent_things(books, is_on_scale: true)
+  scans = @scans_by(@changes[stretch.first].settled)
+  var end = stretch.end, bag = stretch.bag else 0
+  while @changes.get(end) is some(change)
+      and 0 < change.grams <= heaviest_bag - bag
+      and @scans_by(change.settled) == scans
+      and find_group(books.things, on_scale, change.grams, @noise) is not none {
+    end += 1
+    bag += change.grams
+  }
+
+  Stretch { ..stretch, end, bag }
+}
+
+// Whether the weight fits an item that isn't bagged yet, which may be the next to be scanned.
+fn Scene.is_awaited(self, books: Bagging, turn: Turn) -> Bool {
+  turn.waiting.any(scan => @fits(scan, turn.grams)) or @late_scan(books, turn) is not none
+}
+
+// Whether the extra weight, or one of the gains, may be goods that weren't on the scale before.
+fn Scene.may_be_goods(self, books: Bagging, stretch: Stretch) -> Bool {
+  extra = Turn { ..@turn(books, stretch.end - 1), grams: stretch.bag else 0 }
+  unscanned =
+    recent_things(books, is_on_scale: false).filter(thing => books.things[thing].kind is :unscanned)
+  if @is_awaited(books, extra)
+      or find_one(books.things, unscanned, extra.grams, @noise) is not none {
+    return true
+  }
+
+  for index in stretch.first..stretch.end {
+    if @changes[index].grams <= 0 { continue }
+    turn = @turn(books, index)
+    if @is_awaited(books, turn) or @fresh_items(turn) is not none { return true }
+  }
+
+  false
+}
+
+// Whether nothing is new if the changes are taken one at a time, as when a heavy load reads a
+// little more in another spot. It tries them on the books, and takes them back.
+fn Scene.is_all_put_back(self, edit books: Bagging, stretch: Stretch) -> Bool {
+  for index in stretch.first..stretch.end {
+    move = @explain(books, index)
+    if not move.added.all(thing => thing.kind is :unidentified) { break }
+    books.apply(@changes[index], move)
+  }
+
+  is_put_back = books.steps.size == stretch.end
+  while books.steps.size > stretch.first { books.undo() }
+  is_put_back
+}
+
+fn Scene.needs_bag(self, edit books: Bagging, stretch: Stretch) -> Bool {
+  not @may_be_goods(books, stretch) and not @is_all_put_back(edit books, stretch)
+}
+
+fn Scene.regroup(self, books: Bagging, stretch: Stretch) -> List<Move> {
+  regroup(books, stretch, @changes, @stretches.is_repacking, @noise)
+}
+
+// Whether a stretch begins with a real lift, and its extra weight could be a bag.
+fn Scene.could_be_packing(self, books: Bagging, stretch: Stretch) -> Bool {
+  @explain_loss(books, -@changes[stretch.first].grams) != Move {}
+    and (@with_stragglers(books, stretch).bag else 0) >= lightest_bag
+}
+
+// Returns the moves of the stretch and any stragglers, or none of them if there's no new bag.
+fn Scene.packing(self, edit books: Bagging, stretch: Stretch) -> List<Move> {
+  if not @needs_bag(edit books, stretch) { return [] }
+
+  longer = @with_stragglers(books, stretch)
+  if longer != stretch and @needs_bag(edit books, longer) {
+    moves = @regroup(books, longer)
+    stragglers = moves[stretch.end - stretch.first..]
+    if moves.all(move => not move.is_unidentified)
+        and stragglers.all(move => move.added.is_empty() and not move.returned.is_empty()) {
+      return moves
+    }
+  }
+
+  if (stretch.bag else 0) < lightest_bag { [] } else { @regroup(books, stretch) }
+}
+
+// Whether the change is the next after a stretch of repacking, as a bag is that goes down last.
+fn Scene.follows_repacking(self, index: Int) -> Bool {
+  for earlier in reverse max(index - reach, 0)..index {
+    if @changes[earlier].grams == 0 { continue }
+    return @stretches.is_repacking[earlier]
+      and @scans_by(@changes[earlier].settled) == @scans_by(@changes[index].settled)
+  }
+
+  false
+}
