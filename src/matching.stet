@@ -305,14 +305,12 @@ fn Scene.explain_gain(self, books: Bagging, index: Int) -> Move {
 
   // The rest are guesses.
   if books.things.is_empty() and @item_in_bag(turn) is some(move) { return move }
-  if @misweighed_scan(turn) is some(scan)
-      and not (@expected[scan] is not none
-        and weighs_like_a_bag(turn)
-        and @follows_repacking(index)) {
+  is_last_bag = @stretches.last_bags.has(index)
+  if @misweighed_scan(turn) is some(scan) and (not is_last_bag or @expected[scan] is none) {
     return placing(:item(scan), grams)
   }
 
-  if weighs_like_a_bag(turn) { return placing(:bag, grams) }
+  if is_last_bag or weighs_like_a_bag(turn) { return placing(:bag, grams) }
   lifted = recent_things(books, is_on_scale: false)
   if find_one(books.things, lifted, grams, @noise) is some(things) { return returning(things) }
   if grams <= largest_drift { Move {} } else { placing(:unscanned, grams) }

@@ -146,6 +146,7 @@ test "the bag may go down first, last or with goods, though a scan is a bit like
   expect moves("rice +1000 tea -1000 +80 +1000") == "rice ^rice bag vrice"
   expect moves("rice +1000 tea -1000 +1000 +80") == "rice ^rice vrice bag"
   expect moves("rice +1000 tea -1000 +1080") == "rice ^rice bag&vrice"
+  expect moves("rice +1000 -1000 +993 bump +152") == "rice ^rice vrice ~ bag"
   expect moves("rice +1000 mystery -1000 +1000 +80") == "rice ^rice vrice mystery"
 }
 

@@ -87,14 +87,3 @@ fn Scene.packing(self, edit books: Bagging, stretch: Stretch) -> List<Move> {
 
   if (stretch.bag else 0) < lightest_bag { [] } else { @regroup(books, stretch) }
 }
-
-// Whether the change is the next after a stretch of repacking, as a bag is that goes down last.
-fn Scene.follows_repacking(self, index: Int) -> Bool {
-  for earlier in reverse max(index - reach, 0)..index {
-    if @changes[earlier].grams == 0 { continue }
-    return @stretches.is_repacking[earlier]
-      and @scans_by(@changes[earlier].settled) == @scans_by(@changes[index].settled)
-  }
-
-  false
-}

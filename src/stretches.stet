@@ -39,6 +39,14 @@ fn Course.follow(self, first: Size, regained: [Size]) -> (Size, Size?) {
   (at, closest)
 }
 
+// Returns the next change after the stretch, if that leaves the scale a bag heavier than it began.
+fn Course.last_bag(self, stretch: Stretch, changes: [Change]) -> Int? {
+  next = stretch.end + try changes[stretch.end..].find_where(change => change.grams != 0)
+  extra = try @extra(stretch.first, next + 1)
+  is_more_than_drift = min(-changes[stretch.first].grams, changes[next].grams) > largest_drift
+  if is_more_than_drift and lightest_bag <= extra <= heaviest_bag { next } else { none }
+}
+
 // Each list has an entry for each change. One stretch may lie inside another, but they don't
 // overlap otherwise.
 pub type Stretches {
@@ -48,6 +56,8 @@ pub type Stretches {
   // The same for those that end up to a bag heavier. Whether it is a bag depends on the matching.
   pub readonly heavier: List<Stretch?>,
   pub readonly may_be_packing: List<Bool>,
+  // The changes that make the scale a bag heavier just after everything has gone back.
+  pub readonly last_bags: Set<Int>,
 }
 
 // `scans` has how many scans there had been by each change.
@@ -74,6 +84,7 @@ pub fn Stretches.new(changes: [Change], scans: [Int], noise: Noise) -> Stretches
     is_repacking: covered_by(starting, _ => true),
     heavier,
     may_be_packing: covered_by(heavier, stretch => looks_like_packing(stretch, changes)),
+    last_bags: Set.of(starting.filter_map(found => course.last_bag(try found, changes))),
   }
 }
 
