@@ -14,14 +14,16 @@ import ./sales { Sale }
 import ./scale { Change, Noise, Steadiness, final_reading, largest_drift, settled_changes }
 import ./stretches { Stretch, Stretches }
 
+type Times = List<Moment> where it.is_sorted()
+
 // `expected` has an entry for each scan, which is none if its weight isn't known.
 type Scene {
-  scan_times: List<Moment>,
+  scan_times: Times,
   expected: [Expected?],
   changes: [Change],
   stretches: Stretches,
   noise: Noise,
-} where @scan_times.is_sorted()
+}
 
 // Where a sale stands as the scale gains `grams`.
 type Turn {
@@ -38,8 +40,7 @@ type Turn {
   surely_new: List<Int>,
 }
 
-fn scans_by(scan_times: [Moment], at: Moment) -> Int {
-  require scan_times.is_sorted()
+fn scans_by(scan_times: Times, at: Moment) -> Int {
   claim every scan, scanned in scan_times { (scan < result) == (scanned <= at) }
 
   scan_times.partition_point(scanned => scanned <= at)
@@ -406,7 +407,7 @@ pub fn rebuild(sale: Sale, expected: [Expected?], steadiness: Steadiness) -> Bag
   }
 
   changes = settled_changes(sale.readings, steadiness)
-  scan_times = sale.scans.map(scan => scan.at)
+  scan_times: Times = sale.scans.map(scan => scan.at)
   scans = changes.map(change => scans_by(scan_times, change.settled))
   noise = steadiness.noise
   stretches = Stretches.new(changes, scans, noise)

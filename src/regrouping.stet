@@ -10,7 +10,7 @@ import ./stretches { Stretch }
 data Effort { guesses: Int, groups: Int }
 
 const quick = Effort { guesses: 1, groups: 0 }
-const thorough = Effort { guesses: 64, groups: 20_000 }
+const thorough = Effort { guesses: 64, groups: 8000 }
 
 // A set of the pile's things, with a bit for each. There is room, since `reach` limits the pile.
 type Group = i128
@@ -83,13 +83,21 @@ type Round {
   best: List<Guess> = [],
 }
 
+fn Round.cost(self, parent: Size, miss: Int, untidiness: Int) -> Int {
+  @before[parent].cost + miss * miss + untidiness * (@pile.noise * @pile.noise + 1)
+}
+
+fn Round.has_room_for(self, cost: Int) -> Bool {
+  @best.size < @effort.guesses or cost < @best[@best.size - 1].cost
+}
+
 // Keeps the guess that the change moved `moved`, which weighs `grams`, if it's among the best.
 fn Round.offer(edit self, parent: Size, moved: Group, grams: Int) {
   miss = (grams - @grams.abs()).abs()
-  cost = @before[parent].cost + miss * miss + untidiness(moved) * (@pile.noise * @pile.noise + 1)
-  place = @best.partition_point(other => other.cost <= cost)
-  if place == @effort.guesses { return }
+  cost = @cost(parent, miss, untidiness(moved))
+  if not @has_room_for(cost) { return }
 
+  place = @best.partition_point(other => other.cost <= cost)
   guess = @before[parent].then(parent, moved, miss, cost)
   if @best.find_where(other => other.off == guess.off) is some(rival) {
     if rival < place { return }
@@ -102,8 +110,11 @@ fn Round.offer(edit self, parent: Size, moved: Group, grams: Int) {
 
 fn Round.fits(self, grams: Int) -> Bool { weighs_the_same(grams, @grams.abs(), @pile.noise) }
 
-// Offers each group that fits, of `taken` and some of `rest`, which has the heaviest first.
+// Offers each group that fits, of `taken` and some of `rest`, which has the heaviest first. It
+// gives up on a group that's already less likely than all that are kept.
 fn Round.search(edit self, parent: Size, taken: Group, grams: Int, rest: [Size], rest_grams: Int) {
+  if not @has_room_for(@cost(parent, 0, untidiness(taken) + 1)) { return }
+
   var left = rest_grams
   for index, thing in rest {
     is_too_light = grams + left < @grams.abs() and not @fits(grams + left)
@@ -149,7 +160,7 @@ fn Round.try_groups(edit self) {
   for parent in 0..@before.size {
     if @grams.abs() <= largest_drift { @offer(parent, 0, 0) }
     @try_bag_alone(parent)
-    if @effort.groups == 0 { continue }
+    if @effort.groups == 0 or not @has_room_for(@before[parent].cost) { continue }
     movable = @movable(parent).sorted_by(thing => (-@pile.things[thing].grams, -thing))
     @search(parent, 0, 0, movable, @pile.weight(movable))
   }

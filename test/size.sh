@@ -53,3 +53,30 @@ expect_line 'Lane 5 reads 8.0% heavy'
 
 log 1 50000 | "$PROGRAM" catalog.csv - --summary > out
 expect_line '1 sale on 1 lane raised 5,000 alerts'
+
+# One sale of 30 things, which are lifted and put back in three loads 2,000 times. Then 20,000 more
+# items are each packed into a bag, and every 30 bags go to the trolley.
+awk '
+  function row(event, sku, grams) {
+    printf "2027-01-%02dT%02d:%02d:%02dZ,1,1,%s,%s,%s\n", 1 + now / 86400, now / 3600 % 24,
+      now / 60 % 60, now % 60, event, sku, grams
+    now++
+  }
+  function shift(grams) { row("reading", "", load += grams) }
+  function buy(sku) { row("scan", sku, ""); shift(weight[sku] = 200 + sku * 397 % 2300) }
+  BEGIN {
+    print "time,lane,sale,event,sku,grams"
+    for (sku = 0; sku < 30; sku++) { buy(sku); third[sku % 3] += weight[sku] }
+    for (round = 0; round < 2000; round++) {
+      shift(-load)
+      for (part = 0; part < 3; part++) shift(third[part])
+      row("alert"); row("override")
+    }
+    for (item = 1; item <= 20000; item++) {
+      buy(0); shift(-200); shift(330); row("alert"); row("override")
+      if (item % 30 == 0) shift(-load)
+    }
+  }' > log.csv
+"$PROGRAM" catalog.csv log.csv > out
+[ "$(grep -c 'lifted and put back: put back Product' out)" = 2000 ]
+[ "$(grep -c "own bag: put down the shopper's own bag, and put back Product" out)" = 20000 ]
