@@ -109,7 +109,8 @@ pub fn Bagging.apply(edit self, change: Change, take move: Move) {
 
 // Takes back the last step, so that a few can be tried without a copy of the books.
 pub fn Bagging.undo(edit self) {
-  require @steps.last() is some(step) and not step.move.added.any(thing => thing.kind is :item(_))
+  proved require @steps.last() is some(step)
+    and every thing in step.move.added { thing.kind is not :item(_) }
   claim @steps == (old @steps)[..old @steps.size - 1]
 
   step = @steps.pop() else panic("there is a step")

@@ -4,15 +4,17 @@
 
 part packing
 
-import ./bagging { Bagging, Kind, Move, Thing, heaviest_bag, heaviest_opening_bag, lightest_bag }
+import ./bagging {
+  Bagging, Kind, Move, Step, Thing, heaviest_bag, heaviest_opening_bag, lightest_bag,
+}
 import ./expected { Expected, together }
-import ./regrouping { regroup }
+import ./regrouping { adds_at_most_a_bag, regroup }
 import ./repacking {
   Handful, find_group, find_handful, find_one, reach, recent_things, weighs_the_same,
 }
 import ./sales { Sale }
 import ./scale { Change, Noise, Steadiness, final_reading, largest_drift, settled_changes }
-import ./stretches { Stretch, Stretches }
+import ./stretches { Stretch, Stretches, comes_back }
 
 type Times = List<Moment> where it.is_sorted()
 
@@ -361,13 +363,41 @@ spec fn is_repacking(scan_times: [Moment], off: Change, on: Change, noise: Int) 
     and every at in scan_times { (at <= off.settled) == (at <= on.settled) }
 }
 
-// Weight comes off with the change `first`, and is back with `last`. That leaves the scale within
-// twice the noise of where it began, and closer than at any time in between.
-spec fn comes_back(changes: [Change], first: Int, last: Int, noise: Int) -> Bool {
-  start = changes[..first].sum(change => change.grams)
-  miss = (changes[..last + 1].sum(change => change.grams) - start).abs()
-  miss <= 2 * noise and every count in first + 1..last + 1 {
-    changes[..count].sum(change => change.grams) < start - miss
+// Takes the next change, or all of a stretch that begins with it. A stretch that turned out to have
+// no new bag lasts until `bag_ruled_on`, and there's none inside it either.
+fn Scene.advance(self, edit books: Bagging, edit bag_ruled_on: Int) {
+  proved require @accounts_for(books.steps)
+  claim @accounts_for(books.steps)
+
+  index = books.steps.size
+  var moves = List<Move>()
+  if @stretches.is_repacking[index] {
+    moves = @regroup(books, @stretches.starting[index] else panic("stretches don't overlap"))
+  } else {
+    if @stretches.heavier[index] is some(stretch)
+        and index >= bag_ruled_on
+        and @could_be_packing(books, stretch) {
+      moves = @packing(edit books, stretch)
+      bag_ruled_on = stretch.end
+    }
+
+    if moves.is_empty() { return books.apply(@changes[index], @explain(books, index)) }
+  }
+
+  for offset, move in moves {
+    invariant @accounts_for(books.steps) and books.steps.size == index + offset
+
+    books.apply(@changes[index + offset], move)
+  }
+}
+
+// The steps are those of the first changes, and no lift or repacking among them adds goods.
+spec fn Scene.accounts_for(self, steps: [Step]) -> Bool {
+  steps.size <= @changes.size and every index, step in steps {
+    step.change == @changes[index]
+      and if step.change.grams <= 0 or @stretches.is_repacking.get(index) == true {
+        adds_no_goods(step.move)
+      }
   }
 }
 
@@ -411,24 +441,23 @@ pub fn rebuild(sale: Sale, expected: [Expected?], steadiness: Steadiness) -> Bag
   scans = changes.map(change => scans_by(scan_times, change.settled))
   noise = steadiness.noise
   stretches = Stretches.new(changes, scans, noise)
+  prove every last in 0..changes.size {
+    every first in 0..last {
+      if every scan in sale.scans {
+        (scan.at <= changes[first].settled) == (scan.at <= changes[last].settled)
+      } {
+        scans[first] == scans[last]
+      }
+    }
+  }
+
   scene = Scene { scan_times, expected, changes, stretches, noise }
 
-  // If a stretch turns out to have no new bag, then nor has one inside it.
   var books = Bagging.new(), bag_ruled_on = 0
   while books.steps.size < changes.size {
-    index = books.steps.size
-    var moves = List<Move>()
-    if scene.stretches.starting[index] is some(stretch) {
-      moves = scene.regroup(books, stretch)
-    } else if scene.stretches.heavier[index] is some(stretch)
-        and index >= bag_ruled_on
-        and scene.could_be_packing(books, stretch) {
-      moves = scene.packing(edit books, stretch)
-      bag_ruled_on = stretch.end
-    }
+    invariant scene.accounts_for(books.steps)
 
-    if moves.is_empty() { books.apply(changes[index], scene.explain(books, index)) }
-    for move in take moves { books.apply(changes[books.steps.size], move) }
+    scene.advance(edit books, edit bag_ruled_on)
   }
 
   books

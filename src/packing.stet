@@ -46,14 +46,26 @@ fn Scene.may_be_goods(self, books: Bagging, stretch: Stretch) -> Bool {
 // Whether nothing is new if the changes are taken one at a time, as when a heavy load reads a
 // little more in another spot. It tries them on the books, and takes them back.
 fn Scene.is_all_put_back(self, edit books: Bagging, stretch: Stretch) -> Bool {
-  for index in stretch.first..stretch.end {
+  claim books.steps == old books.steps
+
+  first = books.steps.size
+  for index in first..stretch.end {
+    invariant books.steps.size >= first and books.steps[..first] == old books.steps
+    invariant every step in books.steps[first..] { adds_no_goods(step.move) }
+
     move = @explain(books, index)
     if not move.added.all(thing => thing.kind is :unidentified) { break }
     books.apply(@changes[index], move)
   }
 
   is_put_back = books.steps.size == stretch.end
-  while books.steps.size > stretch.first { books.undo() }
+  while books.steps.size > first {
+    invariant books.steps.size >= first and books.steps[..first] == old books.steps
+    invariant every step in books.steps[first..] { adds_no_goods(step.move) }
+
+    books.undo()
+  }
+
   is_put_back
 }
 
@@ -73,6 +85,9 @@ fn Scene.could_be_packing(self, books: Bagging, stretch: Stretch) -> Bool {
 
 // Returns the moves of the stretch and any stragglers, or none of them if there's no new bag.
 fn Scene.packing(self, edit books: Bagging, stretch: Stretch) -> List<Move> {
+  claim books.steps == old books.steps
+  claim adds_at_most_a_bag(result, books.steps.size, @changes, @stretches.is_repacking)
+
   if not @needs_bag(edit books, stretch) { return [] }
 
   longer = @with_stragglers(books, stretch)

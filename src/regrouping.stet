@@ -230,6 +230,8 @@ fn Pile.account(self, loads: [Load]) -> List<Guess> {
 
 // `unseen` is the new bag, if it may go down with this change.
 fn Pile.move(self, guess: Guess, grams: Int, unseen: Group) -> Move {
+  claim every thing in result.added { thing.kind is :bag and unseen != 0 }
+
   things = @members(guess.moved & ~unseen).map(thing => @ids[thing])
   var move = Move {
     lifted: if grams < 0 { things } else { [] },
@@ -249,6 +251,23 @@ fn Pile.move(self, guess: Guess, grams: Int, unseen: Group) -> Move {
   move
 }
 
+// The moves, which begin with the change `first`, add no item and nothing unscanned. They add a bag
+// only in a gain that isn't plain repacking.
+pub spec fn adds_at_most_a_bag(
+  moves: [Move],
+  first: Int,
+  changes: [Change],
+  is_repacking: [Bool],
+) -> Bool {
+  every offset, move in moves {
+    every thing in move.added {
+      thing.kind is :bag
+        and (changes.get(first + offset) is some(change) and change.grams > 0)
+        and is_repacking.get(first + offset) == false
+    }
+  }
+}
+
 // Returns a move for each of the stretch's changes. `changes` and `is_repacking` are those of the
 // whole sale.
 pub fn regroup(
@@ -258,14 +277,21 @@ pub fn regroup(
   is_repacking: [Bool],
   noise: Noise,
 ) -> List<Move> {
+  require stretch.first == books.steps.size
+  claim adds_at_most_a_bag(result, books.steps.size, changes, is_repacking)
+
   pile = Pile.new(books, stretch, noise)
   loads = List.filled_by(stretch.end - stretch.first, index => Load {
     grams: changes[stretch.first + index].grams,
-    may_add_bag: not is_repacking[stretch.first + index],
+    may_add_bag: changes[stretch.first + index].grams > 0
+      and not is_repacking[stretch.first + index],
   })
 
   var moves = List<Move>(), level = stretch.start, is_anything_off = false, unseen = pile.bag
   for index, guess in pile.account(loads) {
+    invariant moves.size == index
+    invariant adds_at_most_a_bag(moves, stretch.first, changes, is_repacking)
+
     Load { grams, may_add_bag } = loads[index]
     level += grams
 

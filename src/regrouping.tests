@@ -10,9 +10,9 @@ fn moved(weights: [Int], grams: [Int]) -> Text {
     books.apply(Change { began: at, settled: at, grams: weight }, Move { added: [thing] })
   }
 
-  changes = grams.map(each => Change { began: at, settled: at, grams: each })
+  changes = (weights + grams).map(each => Change { began: at, settled: at, grams: each })
   bag = if grams.sum() >= lightest_bag { some(grams.sum()) } else { none }
-  stretch = Stretch { first: 0, end: changes.size, start: weights.sum(), bag }
+  stretch = Stretch { first: weights.size, end: changes.size, start: weights.sum(), bag }
   is_repacking = Stretches.new(changes, changes.map(_ => 0), 5).is_repacking
   var words = List<Text>()
   for index, move in regroup(books, stretch, changes, is_repacking, 5) {

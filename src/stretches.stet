@@ -21,12 +21,48 @@ fn Course.extra(self, first: Size, end: Size) -> Int? {
   if is_stretch { @levels[end] - @levels[first] } else { none }
 }
 
+// The scale is back at `end`, and closer than after any earlier gain.
+spec fn Course.is_back(self, first: Int, end: Int) -> Bool {
+  0 <= first
+    and first + 1 < end < @levels.size
+    and end <= @scans.size
+    and @scans[first] == @scans[end - 1]
+    and (@levels[end] - @levels[first]).abs() <= 2 * @noise
+    and @levels[first + 1] < min(@levels[first], @levels[end])
+    and every at in first + 2..end {
+      @levels[at] < @levels[first] - (@levels[end] - @levels[first]).abs()
+    }
+}
+
+// The scale stays lighter than it was at `from` until `until`.
+spec fn Course.stays_below(self, from: Int, until: Int) -> Bool {
+  0 <= from < until <= @levels.size and every at in from + 1..until { @levels[at] < @levels[from] }
+}
+
 // Follows the scale from the change `first` until it's as heavy again, and returns where that is,
 // and where it came closest. `regained` has the first answer for each later change, so the dips on
 // the way are skipped, and a whole sale takes linear time.
 fn Course.follow(self, first: Size, regained: [Size]) -> (Size, Size?) {
+  proved require first + 1 < @levels.size and regained.size == @levels.size
+  proved require every later in first + 1..regained.size { @stays_below(later, regained[later]) }
+  claim @stays_below(first, result.0)
+  claim every end in 0..@levels.size {
+    if @is_back(first, end) { result.1 is some(closest) and closest >= end }
+  }
+
   var at = first + 1, closest: Size? = none, least_miss = 2 * @noise + 1
   while at < @levels.size {
+    invariant @stays_below(first, at)
+    invariant if closest is some(end) {
+      first + 1 < end < at and least_miss == @levels[first] - @levels[end]
+    } else {
+      least_miss == 2 * @noise + 1
+    }
+
+    invariant every end in 0..at {
+      if @is_back(first, end) { closest is some(found) and found >= end }
+    }
+
     if @extra(first, at) is some(extra) and extra.abs() < least_miss {
       closest = at
       least_miss = extra.abs()
@@ -60,16 +96,61 @@ pub type Stretches {
   pub readonly last_bags: Set<Int>,
 }
 
-// `scans` has how many scans there had been by each change.
-pub fn Stretches.new(changes: [Change], scans: [Int], noise: Noise) -> Stretches {
+// Weight comes off with the change `first`, and is back with `last`. That leaves the scale within
+// twice the noise of where it began, and closer than at any time in between.
+pub spec fn comes_back(changes: [Change], first: Int, last: Int, noise: Int) -> Bool {
+  start = changes[..first].sum(change => change.grams)
+  miss = (changes[..last + 1].sum(change => change.grams) - start).abs()
+  miss <= 2 * noise and every count in first + 1..last + 1 {
+    changes[..count].sum(change => change.grams) < start - miss
+  }
+}
+
+fn levels_of(changes: [Change]) -> List<Int> {
+  claim result.size == changes.size + 1
+  claim every count, level in result { level == changes[..count].sum(change => change.grams) }
+  claim every index, change in changes { result[index + 1] == result[index] + change.grams }
+
   var levels: List<Int> = [0]
   for index, change in changes { levels.push(levels[index] + change.grams) }
+  levels
+}
 
+// `scans` has how many scans there had been by each change.
+pub fn Stretches.new(changes: [Change], scans: [Int], noise: Noise) -> Stretches {
+  require scans.size == changes.size
+
+  // No stretch is missed.
+  claim every last in 0..changes.size {
+    every first in 0..last {
+      if scans[first] == scans[last] and comes_back(changes, first, last, noise) {
+        every index in first..last + 1 { result.is_repacking.get(index) == true }
+      }
+    }
+  }
+
+  // Nor is a weight that goes straight back, however light it is.
+  claim every index in 1..changes.size {
+    if scans[index - 1] == scans[index]
+        and changes[index - 1].grams < 0 < changes[index].grams
+        and (changes[index - 1].grams + changes[index].grams).abs() <= 2 * noise {
+      result.is_repacking.get(index) == true
+    }
+  }
+
+  levels = levels_of(changes)
   course = Course { levels, scans, noise }
   var regained = List.filled(levels.size, Size(levels.size))
   var starting = List<Stretch?>.filled(changes.size, none)
   var heavier = List<Stretch?>.filled(changes.size, none)
   for first in reverse 0..changes.size {
+    invariant every later in first..levels.size { course.stays_below(later, regained[later]) }
+    invariant every later in first..changes.size {
+      every end in 0..levels.size {
+        if course.is_back(later, end) { starting[later] is some(stretch) and stretch.end >= end }
+      }
+    }
+
     (at, closest) = course.follow(first, regained)
     regained[first] = at
     if closest is some(end) {
@@ -97,8 +178,22 @@ fn looks_like_packing(stretch: Stretch, changes: [Change]) -> Bool {
 }
 
 fn covered_by(starting: [Stretch?], counts: fn(Stretch) -> Bool) -> List<Bool> {
+  claim result.size == starting.size
+  claim every first, found in starting {
+    if found is some(stretch) and counts(stretch) {
+      every index in first..min(stretch.end, starting.size) { result[index] }
+    }
+  }
+
   var is_covered = List<Bool>(), until = 0
   for index, found in starting {
+    invariant is_covered.size == index
+    invariant every first, earlier in starting[..index] {
+      if earlier is some(stretch) and counts(stretch) {
+        stretch.end <= until and every inner in first..min(stretch.end, index) { is_covered[inner] }
+      }
+    }
+
     if found is some(stretch) and counts(stretch) { until = max(until, stretch.end) }
     is_covered.push(index < until)
   }
