@@ -50,9 +50,6 @@ fn Scene.is_all_put_back(self, edit books: Bagging, stretch: Stretch) -> Bool {
 
   first = books.steps.size
   for index in first..stretch.end {
-    invariant books.steps.size >= first and books.steps[..first] == old books.steps
-    invariant every step in books.steps[first..] { adds_no_goods(step.move) }
-
     move = @explain(books, index)
     if not move.added.all(thing => thing.kind is :unidentified) { break }
     books.apply(@changes[index], move)

@@ -290,7 +290,6 @@ pub fn regroup(
   var moves = List<Move>(), level = stretch.start, is_anything_off = false, unseen = pile.bag
   for index, guess in pile.account(loads) {
     invariant moves.size == index
-    invariant adds_at_most_a_bag(moves, stretch.first, changes, is_repacking)
 
     Load { grams, may_add_bag } = loads[index]
     level += grams

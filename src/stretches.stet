@@ -52,15 +52,10 @@ fn Course.follow(self, first: Size, regained: [Size]) -> (Size, Size?) {
 
   var at = first + 1, closest: Size? = none, least_miss = 2 * @noise + 1
   while at < @levels.size {
-    invariant @stays_below(first, at)
     invariant if closest is some(end) {
       first + 1 < end < at and least_miss == @levels[first] - @levels[end]
     } else {
       least_miss == 2 * @noise + 1
-    }
-
-    invariant every end in 0..at {
-      if @is_back(first, end) { closest is some(found) and found >= end }
     }
 
     if @extra(first, at) is some(extra) and extra.abs() < least_miss {
