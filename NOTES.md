@@ -1,20 +1,20 @@
 # Notes
 
 ## Open questions
-- SPEC.md gives no file formats. The two CSV files in README.md are our own, so a real export will
-  need converting.
-- How many lanes are "several"? We take three.
-- Does the log hold alerts that aren't about weight, such as age checks? We assume not, and explain
-  every alert by the scale.
-- SPEC.md doesn't say what a false alarm is. We take it to be an alert at which, as far as weight can
-  tell, all the goods on the scale had been scanned. So a scanned item that's left in the trolley is
-  a false alarm, and an item that's bagged before its scan isn't.
-- Are a bag's grams matched or unexplained? We count them as matched, and show them apart from items.
-- The weights and times below are guesses, which should be tuned on a real log.
+- Is a scale that creeps down and up again, by 24 g or less, being repacked? We take it as drift if
+  it fits no thing and nothing else is off the scale, so that drifting scales are still found.
+- Where does a stretch end if the bag goes down first, and the scale is heavier than before while
+  something lighter than the bag is still off? We take in the loads that follow, if they fit what was
+  lifted. That gives one bag, where ending at the first higher weight would give two.
+- Which scans "fit" a change, and so keep it from being a bag? We count items that fit together, and
+  the next scan if the item was bagged before it. An item with no catalog weight fits nothing, and
+  takes the extra weight only if that goes down last and by itself.
 
 ## Rules that must always hold
 1. Each scanned item is matched to at most one placement.
-2. Repacking adds no new item.
+2. Repacking adds no new item. When things come off and the same weight goes back with no scan in
+   between, in any number of loads, the sale has the same items, bags and unscanned things as before.
+   Repacking never turns unscanned weight into a scanned item or a bag.
 3. Matched and unexplained grams add up to the final scale reading.
 4. A catalog weight is questioned only on evidence from several lanes, and never on the word of a
    scale that looks wrong.
@@ -30,17 +30,34 @@ Reading
   scan, and an alert about it is put down to "no catalog weight".
 
 Matching
-- A weight that could be a put-back or a waiting scan is a put-back, unless something was scanned
-  after the lift. Part of a bagful (over three things, or with a bag) doesn't get that benefit.
+- If the scale doesn't come back, a weight that could be a put-back or a waiting scan is a put-back,
+  unless something was scanned after the lift. Part of a bagful (over three things, or with a bag)
+  doesn't get that benefit.
 - A weight that fits nothing still goes to an item that was just scanned, if it's within half of that
   item's weight and no closer one follows. Its grams count as matched, but its alert isn't false.
 - An own bag is 25 to 150 g, or up to 500 g before the first scan. Only a sale's first item can arrive
-  inside one.
+  inside one. A bag's grams count as matched, and are shown apart from items.
 - A change of up to 24 g that fits nothing is drift. An item of up to twice the noise is too light to
   weigh.
-- A search goes back over the last 100 scans, things or changes of a sale.
+- A search goes back over the last 100 scans, things or changes of a sale. A stretch of
+  repacking may be of any length.
+
+Repacking
+- A stretch ends where the scale comes closest to its old weight. A bump in it is still a bump.
+- If several groups of things fit a change, the closest and simplest is named, as far as a limited
+  search finds it. If none does, the change is "something unidentified", and is still repacking.
+- An unidentified lift takes an unscanned thing only if that's too heavy to have stayed. It goes back
+  with the load that it fits, or else with the last.
+- A new bag that goes down by itself weighs what the scale gained. With goods in it, it weighs what
+  the whole stretch gained.
+- Extra weight that fits an unscanned thing that was taken off earlier isn't a bag.
+- A load that goes back isn't a placement, so it takes no scan from an earlier one, and is no evidence
+  of what an item weighs.
 
 Alerts
+- A false alarm is an alert at which, as far as weight can tell, all the goods on the scale had been
+  scanned. So a scanned item that's left in the trolley is one, and an item that's bagged before its
+  scan isn't.
 - An alert is put down to weight that fits no scan, if that hasn't been lifted or overridden.
   Otherwise it's the latest thing out of order in the 5 s before, or the last thing that happened. A
   bump, or a scan less than 3 s old, is blamed only if nothing else is.

@@ -33,9 +33,30 @@ scales report only every second, set `--settle` longer than that.
 
 The exit code is 1 for a damaged row or a sale that isn't there, 2 for a wrong option or a file that
 can't be read, and 3 if output was lost. A million rows take under a second, and about 80 MB.
+Working out what was regrouped is slower: a million rows of nothing else, in sales of 30 things or
+more, take about half a minute.
 
 An explanation is the likeliest reading of the weights, and no proof of what a shopper did. A scale
 can't tell an 80 g bag from 80 g of unscanned chocolate. NOTES.md has the thresholds.
+
+## Repacking
+
+**Things that come off and go back.** When weight comes off, and the scale comes back to within twice
+the noise of what it was, with no scan and no higher settled weight in between, every change in that
+stretch is repacking. However many things move, in whatever groups and order, nothing in it is a new
+item, bag or unscanned weight, and afterwards everything is on the scale again as what it was. The few
+grams of difference are unexplained. Each change names the things that moved, in the order that they
+were first put down. An alert at the return of an unscanned thing says "unscanned weight", and the
+others say "lifted and put back".
+
+**Packing into an own bag.** Such a stretch that ends 25 to 150 g heavier is the same repacking plus
+one own bag, whether the bag goes down first, last or with goods in it. That doesn't apply if a
+scanned item that isn't bagged yet fits the extra weight or one of the changes, or if all of the
+weight can be things going back. A load may read 2% differently in another spot, so a light bag can
+go unseen around a heavy load.
+
+If the scale doesn't come back, as when a full bag goes to the trolley, each change is judged by
+itself. Weight can't tell repacking from a swap for other goods of the same weight.
 
 ## The input
 
@@ -46,7 +67,8 @@ packaging, and is blank for loose produce. The tolerance is in grams, and if it'
 at least 10 g.
 
 The **log** has `time`, `lane`, `sale`, `event`, `sku`, `grams` and, if you like, `code`. Times are
-like `2027-01-08T09:30:00.250+11:00`, and the rows may be in any order.
+like `2027-01-08T09:30:00.250+11:00`, and the rows may be in any order. It must hold only alerts about
+weight, and no age checks or the like, since every alert is explained by the scale.
 
 | `event` | Also needs |
 |-|-|
@@ -61,7 +83,11 @@ like `2027-01-08T09:30:00.250+11:00`, and the rows may be in any order.
 - In each sale, the grams of items, own bags and unexplained weight add up to the final reading.
   Unexplained weight takes in drift and jitter, and so may be negative.
 - Lifting never adds an item. Nor does putting the same weight straight back, if nothing was scanned
-  in between. Recognizing longer repacking is only tested.
+  in between.
+- If weight comes off and the scale comes back with no scan, in any number of loads, no change in that
+  stretch adds an item, a bag or unscanned weight. "Back" here is within twice the noise, and closer
+  than at any time in between. That everything is then on the scale again is only tested.
+- Moving a thing never turns it into another kind, so what was booked as unscanned stays so.
 - The settled changes add up to the final reading, give or take the noise. Each is accounted for once.
 - A catalog weight is questioned only if at least three lanes each have a weighing of that product
   outside its tolerance, and none of their scales is reported as wrong. Picking the weighings out of
@@ -70,8 +96,8 @@ like `2027-01-08T09:30:00.250+11:00`, and the rows may be in any order.
 
 ## What's only tested
 
-Reading the files, when a weight counts as settled, which item or cause is chosen, the waiting times,
-the rankings, the printed reports, and that wrong weights and scales do get found. On simulated days
-of 400 sales, the planted faults are found and no others, and at least 19 alerts in 20 get their true
-cause. It hasn't been tried on a real store's log. Indexes and arithmetic that the compiler can't
-prove safe are checked at run time.
+Reading the files, when a weight counts as settled, which item or cause is chosen, which things a
+repacking moved, packing into an own bag, the waiting times, the rankings, the printed reports, and
+that wrong weights and scales do get found. On simulated days of 400 sales, the planted faults are
+found and no others, and at least 19 alerts in 20 get their true cause. It hasn't been tried on a
+real store's log. Indexes and arithmetic that the compiler can't prove safe are checked at run time.
