@@ -112,6 +112,7 @@ pub fn Bagging.undo(edit self) {
   proved require @steps.last() is some(step)
     and every thing in step.move.added { thing.kind is not :item(_) }
   claim @steps == (old @steps)[..old @steps.size - 1]
+  claim every index, thing in @things { thing.kind == (old @things)[index].kind }
 
   step = @steps.pop() else panic("there is a step")
   returned = shift(edit @things, step.move.returned, false)
