@@ -32,6 +32,21 @@ pub fn Thing.load(self) -> Int {
   if @is_on_scale { @grams } else { 0 }
 }
 
+pub spec fn Thing.with_place(self, is_on_scale: Bool) -> Thing { Thing { ..self, is_on_scale } }
+
+spec fn places(added: [Thing], scan: Int) -> Bool {
+  any thing in added { thing.kind is :item(placed) and placed == scan }
+}
+
+// No two of the things are the same scan's item.
+pub spec fn has_each_scan_once(things: [Thing]) -> Bool {
+  every later, thing in things {
+    every earlier in 0..later {
+      thing.kind is not :item(_) or things[earlier].kind != thing.kind
+    }
+  }
+}
+
 // `slack` is the weight that belongs to no thing: drift, and the gram or two by which a thing
 // differs each time it is weighed.
 pub type Bagging {
@@ -42,10 +57,23 @@ pub type Bagging {
 }
   // Every gram of every change is in the books.
   claim @things.sum(thing => thing.load()) + @slack == @steps.sum(step => step.change.grams)
+  // The things are those that the steps put down, each of the kind and weight that it had then.
+  claim @things.map(thing => thing.with_place(true)) == @steps.flat_map(step => step.move.added)
+  // So the grams of a scan are counted once, and never while it's still waiting.
+  claim has_each_scan_once(@things)
+  claim every thing in @things {
+    if thing.kind is :item(scan) { @step_of_scan.has(scan) }
+  }
   // A scan has one step, and no other step places it.
   claim every index, step in @steps {
     every thing in step.move.added {
       if thing.kind is :item(scan) { @step_of_scan.get(scan) == some(index) }
+    }
+  }
+  // Nor does a scan count as matched unless its step did place it.
+  claim every scan: Int {
+    if @step_of_scan.get(scan) is some(index) {
+      0 <= index < @steps.size and places(@steps[index].move.added, scan)
     }
   }
 
@@ -54,8 +82,8 @@ pub fn Bagging.new() -> Bagging { Bagging {} }
 pub fn Bagging.is_waiting(self, scan: Size) -> Bool { not @step_of_scan.has(scan) }
 
 pub spec fn Bagging.can_add(self, added: [Thing]) -> Bool {
-  every thing in added {
-    if thing.kind is :item(scan) { not @step_of_scan.has(scan) }
+  has_each_scan_once(added) and every thing in added {
+    thing.is_on_scale and if thing.kind is :item(scan) { not @step_of_scan.has(scan) }
   }
 }
 
@@ -65,8 +93,7 @@ fn record_scans(edit step_of_scan: Map<Int, Int>, added: [Thing], step: Int) {
   }
 
   claim every scan: Int {
-    step_of_scan.get(scan) == (old step_of_scan).get(scan)
-      or any thing in added { thing.kind is :item(placed) and placed == scan }
+    step_of_scan.get(scan) == (old step_of_scan).get(scan) or places(added, scan)
   }
 
   for thing in added {
@@ -78,7 +105,9 @@ fn record_scans(edit step_of_scan: Map<Int, Int>, added: [Thing], step: Int) {
 fn shift(edit things: List<Thing>, which: [Size], is_on_scale: Bool) -> Int {
   claim things.sum(thing => thing.load()) == (old things).sum(thing => thing.load()) + result
   claim things.size == old things.size
-  claim every index, thing in things { thing.kind == (old things)[index].kind }
+  claim every index, thing in things { thing == (old things)[index].with_place(thing.is_on_scale) }
+  claim things.map(thing => thing.with_place(true))
+    == (old things).map(thing => thing.with_place(true))
 
   var gained = 0
   for index in which {

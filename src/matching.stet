@@ -5,7 +5,8 @@
 part packing
 
 import ./bagging {
-  Bagging, Kind, Move, Step, Thing, heaviest_bag, heaviest_opening_bag, lightest_bag,
+  Bagging, Kind, Move, Step, Thing, has_each_scan_once, heaviest_bag, heaviest_opening_bag,
+  lightest_bag,
 }
 import ./expected { Expected, together }
 import ./regrouping { adds_at_most_a_bag, regroup }
@@ -41,6 +42,7 @@ type Turn {
   // The same, without what may be goods going back with an own bag.
   surely_new: List<Int>,
 }
+  claim @waiting.all_distinct(scan => scan)
 
 fn scans_by(scan_times: Times, at: Moment) -> Int {
   claim every scan, scanned in scan_times { (scan < result) == (scanned <= at) }
@@ -87,9 +89,12 @@ fn Scene.burst_start(self, index: Int, scans: Int) -> Int {
 
 fn waiting_scans(books: Bagging, scans: Int) -> List<Size> {
   claim every scan in result { books.is_waiting(scan) }
+  claim result.all_distinct(scan => scan)
 
   var waiting = List<Size>()
   for scan in reverse max(scans - reach, 0)..scans {
+    invariant waiting.all_distinct(each => each) and every later in waiting { later >= scan }
+
     if books.is_waiting(scan) { waiting.push(scan) }
   }
 
@@ -148,8 +153,8 @@ fn Scene.misweighed_scan(self, turn: Turn) -> Size? {
 }
 
 spec fn is_from(move: Move, scans: [Size]) -> Bool {
-  every thing in move.added {
-    if thing.kind is :item(scan) { scans.has(scan) }
+  has_each_scan_once(move.added) and every thing in move.added {
+    thing.is_on_scale and if thing.kind is :item(scan) { scans.has(scan) }
   }
 }
 
@@ -167,6 +172,7 @@ fn Scene.is_spare(self, part: Part, turn: Turn) -> Bool {
 // These come from the burst or the last three scans. With any older, some pair would fit by chance.
 fn Scene.spare_parts(self, turn: Turn) -> List<Part> {
   claim every part in result { turn.waiting.has(part.scan) }
+  claim result.all_distinct(part => part.scan)
 
   var parts = List<Part>()
   for scan in turn.waiting {
@@ -182,8 +188,9 @@ fn total_of(parts: [Part]) -> Expected { together(parts.map(part => part.expecte
 
 // Returns the two parts that fit the weight best, or all of them if that's closer.
 fn best_group(parts: [Part], grams: Int) -> List<Part>? {
+  proved require parts.all_distinct(part => part.scan)
   claim if result is some(group) {
-    every part in group { parts.has(part) }
+    group.all_distinct(part => part.scan) and every part in group { parts.has(part) }
   }
 
   var best: List<Part>? = none, best_miss = Int.max_value()
@@ -204,8 +211,9 @@ fn best_group(parts: [Part], grams: Int) -> List<Part>? {
 
 // Shares the weight among the parts, in proportion to what they should weigh.
 fn placing_together(parts: [Part], grams: Int) -> Move {
-  claim every thing in result.added {
-    any part in parts { thing.kind is :item(scan) and scan == part.scan }
+  claim result.added.size == parts.size
+  claim every index, thing in result.added {
+    thing.is_on_scale and thing.kind == :item(parts[index].scan)
   }
 
   var added = List<Thing>(), grams_left = grams, likely_left = total_of(parts).likely
@@ -320,7 +328,7 @@ fn Scene.explain_gain(self, books: Bagging, index: Int) -> Move {
 }
 
 fn Scene.explain_loss(self, books: Bagging, grams: Int) -> Move {
-  claim every thing in result.added { thing.kind is :unidentified }
+  claim every thing in result.added { thing.kind is :unidentified and thing.is_on_scale }
 
   on_scale = recent_things(books, is_on_scale: true)
   if find_group(books.things, on_scale, grams, @noise) is some(lifted) { return Move { lifted } }

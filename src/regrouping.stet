@@ -230,7 +230,7 @@ fn Pile.account(self, loads: [Load]) -> List<Guess> {
 
 // `unseen` is the new bag, if it may go down with this change.
 fn Pile.move(self, guess: Guess, grams: Int, unseen: Group) -> Move {
-  claim every thing in result.added { thing.kind is :bag and unseen != 0 }
+  claim every thing in result.added { thing.kind is :bag and thing.is_on_scale and unseen != 0 }
 
   things = @members(guess.moved & ~unseen).map(thing => @ids[thing])
   var move = Move {
@@ -262,6 +262,7 @@ pub spec fn adds_at_most_a_bag(
   every offset, move in moves {
     every thing in move.added {
       thing.kind is :bag
+        and thing.is_on_scale
         and (changes.get(first + offset) is some(change) and change.grams > 0)
         and is_repacking.get(first + offset) == false
     }
