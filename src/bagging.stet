@@ -47,6 +47,20 @@ pub spec fn has_each_scan_once(things: [Thing]) -> Bool {
   }
 }
 
+// No thing is named twice, and they're in the order that they were first put down.
+pub spec fn is_ascending(things: [Size]) -> Bool {
+  every later, thing in things {
+    every earlier in 0..later { things[earlier] < thing }
+  }
+}
+
+// `which` names some of the things, all on the scale or all off it.
+pub spec fn are_placed(things: [Thing], which: [Size], is_on_scale: Bool) -> Bool {
+  is_ascending(which) and every index in which {
+    index < things.size and things[index].is_on_scale == is_on_scale
+  }
+}
+
 // `slack` is the weight that belongs to no thing: drift, and the gram or two by which a thing
 // differs each time it is weighed.
 pub type Bagging {

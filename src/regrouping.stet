@@ -1,7 +1,7 @@
 // Says which things each change of a stretch moved. It follows several guesses at once, since it
 // may take the loads that go back to tell what a lift was.
 
-import ./bagging { Bagging, Move, Thing, heaviest_bag, lightest_bag }
+import ./bagging { Bagging, Move, Thing, heaviest_bag, is_ascending, lightest_bag }
 import ./repacking { find_group, reach, recent_things, weighs_the_same }
 import ./scale { Change, Noise, largest_drift }
 import ./stretches { Stretch }
@@ -41,8 +41,12 @@ fn Pile.new(books: Bagging, stretch: Stretch, noise: Noise) -> Pile {
 }
 
 fn Pile.members(self, group: Group) -> List<Size> {
+  claim is_ascending(result)
+
   var found = List<Size>()
   for thing in 0..@things.size {
+    invariant is_ascending(found) and every each in found { each < thing }
+
     if (group & only(thing)) != 0 { found.push(thing) }
   }
 

@@ -1,6 +1,6 @@
 // Works out which things came off the scale, and which went back on.
 
-import ./bagging { Bagging, Move, Step, Thing }
+import ./bagging { Bagging, Move, Step, Thing, are_placed, is_ascending }
 import ./scale { Noise }
 
 // How many scans, things or changes a search goes through. It's more than a bagging area holds, and
@@ -14,12 +14,22 @@ pub fn weighs_the_same(a: Int, b: Int, noise: Noise) -> Bool {
 }
 
 pub fn recent_things(books: Bagging, is_on_scale: Bool) -> List<Size> {
+  claim are_placed(books.things, result, is_on_scale)
+
   var found = List<Size>()
   for index in max(books.things.size - reach, 0)..books.things.size {
+    invariant are_placed(books.things, found, is_on_scale) and every each in found { each < index }
+
     if books.things[index].is_on_scale == is_on_scale { found.push(index) }
   }
 
   found
+}
+
+spec fn is_group_from(found: List<Size>?, among: [Size]) -> Bool {
+  if found is some(group) {
+    is_ascending(group) and every thing in group { among.has(thing) }
+  }
 }
 
 // The closest of the groups that it is offered. The last wins a tie, since it's on top.
@@ -34,6 +44,9 @@ fn Search.offer(edit self, group: [Size], grams: Int) {
 }
 
 pub fn find_one(things: [Thing], among: [Size], grams: Int, noise: Noise) -> List<Size>? {
+  proved require is_ascending(among)
+  claim is_group_from(result, among)
+
   var search = Search { grams, noise }
   for thing in among { search.offer([thing], things[thing].grams) }
   search.best
@@ -41,6 +54,9 @@ pub fn find_one(things: [Thing], among: [Size], grams: Int, noise: Noise) -> Lis
 
 // Looks for one thing, then for a bagful that was packed in a row, and then for any two.
 pub fn find_group(things: [Thing], among: [Size], grams: Int, noise: Noise) -> List<Size>? {
+  proved require is_ascending(among)
+  claim is_group_from(result, among)
+
   if find_one(things, among, grams, noise) is some(one) { return one }
 
   weights = among.map(thing => things[thing].grams)
@@ -105,6 +121,8 @@ pub fn find_handful(among: [Handful], grams: Int, noise: Noise) -> List<Size>? {
 // Returns the things that the shopper could hold loose, and so put back in any order. That leaves
 // out a bagful, which tends to go back whole or stay in the trolley.
 pub fn loose_things(books: Bagging, among: [Handful]) -> List<Size> {
+  claim are_placed(books.things, result, is_on_scale: false)
+
   recent_things(books, is_on_scale: false).filter(thing => {
     among.first_where(handful => handful.things.has(thing)) is some(handful)
       and not handful.is_bagful
