@@ -2,6 +2,7 @@
 // may take the loads that go back to tell what a lift was.
 
 import ./bagging { Bagging, Move, Thing, heaviest_bag, is_ascending, lightest_bag }
+import ./group { Group }
 import ./repacking { find_group, reach, recent_things, weighs_the_same }
 import ./scale { Change, Noise, largest_drift }
 import ./stretches { Stretch }
@@ -12,27 +13,24 @@ data Effort { guesses: Int, groups: Int }
 const quick = Effort { guesses: 1, groups: 0 }
 const thorough = Effort { guesses: 64, groups: 8000 }
 
-// A set of the pile's things, with a bit for each. There is room, since `reach` limits the pile.
-type Group = i128
-
-fn only(thing: Size) -> Group { i128(1) << thing }
-
-fn size_of(group: Group) -> Int {
-  u64.wrap(group).count_ones() + u64.wrap(group >> 64).count_ones()
-}
-
 // One thing is likelier than two, and a bagful that was packed in a row is as likely as two.
-fn untidiness(group: Group) -> Int { min(size_of(group), size_of(group & ~(group << 1)) + 1) }
+fn untidiness(group: Group) -> Int { min(group.size(), group.runs() + 1) }
 
 // What is on the scale as a stretch begins, which weighs `start`, and then any new bag. `ids` has
-// each thing's position in the books.
-type Pile { things: List<Thing>, ids: List<Size>, start: Int, bag: Group = 0, noise: Noise }
+// each thing's position in the books. A group has room for them all, since `reach` limits the pile.
+type Pile {
+  things: List<Thing>,
+  ids: List<Size>,
+  start: Int,
+  bag: Group = Group.empty(),
+  noise: Noise,
+}
 
 fn Pile.new(books: Bagging, stretch: Stretch, noise: Noise) -> Pile {
   ids = recent_things(books, is_on_scale: true)
   var pile = Pile { things: ids.map(id => books.things[id]), ids, start: stretch.start, noise }
   if stretch.bag is some(grams) {
-    pile.bag = only(pile.things.size)
+    pile.bag = Group.only(pile.things.size)
     pile.things.push(Thing { kind: :bag, grams })
     pile.ids.push(books.things.size)
   }
@@ -47,7 +45,7 @@ fn Pile.members(self, group: Group) -> List<Size> {
   for thing in 0..@things.size {
     invariant is_ascending(found) and every each in found { each < thing }
 
-    if (group & only(thing)) != 0 { found.push(thing) }
+    if group.contains(thing) { found.push(thing) }
   }
 
   found
@@ -55,14 +53,12 @@ fn Pile.members(self, group: Group) -> List<Size> {
 
 fn Pile.weight(self, things: [Size]) -> Int { things.sum(thing => @things[thing].grams) }
 
-fn group_of(things: [Size]) -> Group { things.sum(thing => only(thing)) }
-
 // One account of the changes so far. The last of them moved `moved`, which leaves `off` in the
 // shopper's hands. `unseen` is a new bag that hasn't been put down yet. `parent` is the guess
 // before this one, and `miss` is none if no things fitted.
 type Guess {
   parent: Size = 0,
-  moved: Group = 0,
+  moved: Group = Group.empty(),
   off: Group,
   unseen: Group,
   miss: Int? = none,
@@ -70,7 +66,7 @@ type Guess {
 }
 
 fn Guess.then(self, parent: Size, moved: Group, miss: Int?, cost: Int) -> Guess {
-  Guess { parent, moved, off: @off ^ moved, unseen: @unseen & ~moved, miss, cost }
+  Guess { parent, moved, off: @off.toggled(moved), unseen: @unseen.without(moved), miss, cost }
 }
 
 // One of a stretch's changes. A new bag can't go down in a stretch of plain repacking, even one
@@ -130,25 +126,24 @@ fn Round.search(edit self, parent: Size, taken: Group, grams: Int, rest: [Size],
 
     // Twins would only crowd out the other guesses with the same one.
     if index > 0 and @pile.things[rest[index - 1]].grams == @pile.things[thing].grams { continue }
+    group = taken.union(Group.only(thing))
     fits = @fits(total)
-    if fits { @offer(parent, taken | only(thing), total) }
-    if fits or total < @grams.abs() {
-      @search(parent, taken | only(thing), total, rest[index + 1..], left)
-    }
+    if fits { @offer(parent, group, total) }
+    if fits or total < @grams.abs() { @search(parent, group, total, rest[index + 1..], left) }
   }
 }
 
 fn Round.movable(self, parent: Size) -> List<Size> {
   guess = @before[parent]
-  if @grams < 0 { return @pile.members(~guess.off) }
-  @pile.members(if @may_add_bag { guess.off } else { guess.off & ~guess.unseen })
+  if @grams < 0 { return @pile.members(guess.off.others()) }
+  @pile.members(if @may_add_bag { guess.off } else { guess.off.without(guess.unseen) })
 }
 
 // What the stretch gains is the bag's weight only roughly, since the goods may read differently
 // once they're back. So a bag that goes down by itself gets their leeway.
 fn Round.try_bag_alone(edit self, parent: Size) {
   bag = @before[parent].unseen
-  if bag == 0 or not @may_add_bag or not (lightest_bag <= @grams <= heaviest_bag) { return }
+  if bag.is_empty() or not @may_add_bag or not (lightest_bag <= @grams <= heaviest_bag) { return }
   grams = @pile.weight(@pile.members(bag))
   if weighs_the_same(@pile.start + grams, @pile.start + @grams, @pile.noise) {
     @offer(parent, bag, grams)
@@ -158,15 +153,15 @@ fn Round.try_bag_alone(edit self, parent: Size) {
 // The likeliest groups are offered first, so they're found even if the effort runs out.
 fn Round.try_groups(edit self) {
   if find_group(@pile.things, @movable(0), @grams.abs(), @pile.noise) is some(things) {
-    @offer(0, group_of(things), @pile.weight(things))
+    @offer(0, Group.of(things), @pile.weight(things))
   }
 
   for parent in 0..@before.size {
-    if @grams.abs() <= largest_drift { @offer(parent, 0, 0) }
+    if @grams.abs() <= largest_drift { @offer(parent, Group.empty(), 0) }
     @try_bag_alone(parent)
     if @effort.groups == 0 or not @has_room_for(@before[parent].cost) { continue }
     movable = @movable(parent).sorted_by(thing => (-@pile.things[thing].grams, -thing))
-    @search(parent, 0, 0, movable, @pile.weight(movable))
+    @search(parent, Group.empty(), 0, movable, @pile.weight(movable))
   }
 }
 
@@ -187,9 +182,9 @@ fn Round.put_all_back(edit self) {
 fn Round.carry_on(edit self, level: Int) {
   for parent, guess in @before {
     moved = if @grams >= 0 {
-      Group(0)
+      Group.empty()
     } else {
-      group_of(@movable(parent).filter(thing => {
+      Group.of(@movable(parent).filter(thing => {
         grams = @pile.things[thing].grams
         level < grams <= -@grams and not weighs_the_same(grams, level, @pile.noise)
       }))
@@ -234,17 +229,20 @@ fn Pile.account(self, loads: [Load]) -> List<Guess> {
 
 // `unseen` is the new bag, if it may go down with this change.
 fn Pile.move(self, guess: Guess, grams: Int, unseen: Group) -> Move {
-  claim every thing in result.added { thing.kind is :bag and thing.is_on_scale and unseen != 0 }
+  claim every thing in result.added {
+    thing.kind is :bag and thing.is_on_scale and not unseen.is_empty()
+  }
 
-  things = @members(guess.moved & ~unseen).map(thing => @ids[thing])
+  known = guess.moved.without(unseen)
+  things = @members(known).map(thing => @ids[thing])
   var move = Move {
     lifted: if grams < 0 { things } else { [] },
     returned: if grams > 0 { things } else { [] },
     is_repacking: true,
-    is_unidentified: guess.miss is none or guess.moved == 0,
+    is_unidentified: guess.miss is none or guess.moved.is_empty(),
   }
 
-  if (guess.moved & unseen) != 0 {
+  if not guess.moved.without(known).is_empty() {
     is_alone = guess.moved == unseen and not move.is_unidentified
     move.added.push(Thing {
       kind: :bag,
@@ -300,12 +298,13 @@ pub fn regroup(
     level += grams
 
     // Until something has come off, a small change that fits nothing is still just drift.
-    if grams == 0 or (guess.moved == 0 and grams.abs() <= largest_drift and not is_anything_off) {
+    if grams == 0
+        or (guess.moved.is_empty() and grams.abs() <= largest_drift and not is_anything_off) {
       moves.push(Move {})
       continue
     }
 
-    moves.push(pile.move(guess, grams, if may_add_bag { unseen } else { 0 }))
+    moves.push(pile.move(guess, grams, if may_add_bag { unseen } else { Group.empty() }))
     is_anything_off = grams < 0 or level < stretch.start - 2 * noise
     unseen = guess.unseen
   }
