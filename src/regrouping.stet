@@ -2,7 +2,7 @@
 // may take the loads that go back to tell what a lift was.
 
 import ./bagging { Bagging, Move, Thing, heaviest_bag, is_ascending, lightest_bag }
-import ./group { Group }
+import ./group { Group, capacity }
 import ./repacking { find_group, reach, recent_things, weighs_the_same }
 import ./scale { Change, Noise, largest_drift }
 import ./stretches { Stretch }
@@ -40,6 +40,10 @@ fn Pile.new(books: Bagging, stretch: Stretch, noise: Noise) -> Pile {
 
 fn Pile.members(self, group: Group) -> List<Size> {
   claim is_ascending(result)
+  claim every thing in result { thing < min(@things.size, capacity) and group.has(thing) }
+  claim every thing in 0..@things.size {
+    if group.has(thing) { result.has(thing) }
+  }
 
   var found = List<Size>()
   for thing in 0..@things.size {
@@ -64,6 +68,7 @@ type Guess {
   miss: Int? = none,
   cost: Int = 0,
 }
+  claim @unseen.is_within(@off)
 
 fn Guess.then(self, parent: Size, moved: Group, miss: Int?, cost: Int) -> Guess {
   Guess { parent, moved, off: @off.toggled(moved), unseen: @unseen.without(moved), miss, cost }
@@ -73,6 +78,26 @@ fn Guess.then(self, parent: Size, moved: Group, miss: Int?, cost: Int) -> Guess 
 // that's inside another.
 type Load { grams: Int, may_add_bag: Bool }
 
+// A loss moves only what's on the scale, and a gain only what's off it.
+spec fn Guess.can_move(self, thing: Int, load: Load) -> Bool {
+  if load.grams < 0 { return not @off.has(thing) }
+  load.grams > 0 and @off.has(thing) and (load.may_add_bag or not @unseen.has(thing))
+}
+
+spec fn Guess.follows(self, before: Guess, load: Load) -> Bool {
+  every thing in 0..capacity {
+    (not @moved.has(thing) or before.can_move(thing, load))
+      and @off.has(thing) == (before.off.has(thing) != @moved.has(thing))
+      and @unseen.has(thing) == (before.unseen.has(thing) and not @moved.has(thing))
+  }
+}
+
+spec fn all_follow(guesses: [Guess], before: [Guess], load: Load) -> Bool {
+  every guess in guesses {
+    before.get(guess.parent) is some(parent) and guess.follows(parent, load)
+  }
+}
+
 // The search for the guesses that follow one change. `best` has the cheapest first.
 type Round {
   pile: read Pile,
@@ -81,6 +106,18 @@ type Round {
   may_add_bag: Bool,
   effort: Effort,
   best: List<Guess> = [],
+}
+  claim all_follow(@best, @before, Load { grams: @grams, may_add_bag: @may_add_bag })
+
+spec fn Round.can_move(self, parent: Size, thing: Int) -> Bool {
+  @before.get(parent) is some(guess)
+    and guess.can_move(thing, Load { grams: @grams, may_add_bag: @may_add_bag })
+}
+
+spec fn Round.can_move_all(self, parent: Size, group: Group) -> Bool {
+  every thing in 0..capacity {
+    if group.has(thing) { @can_move(parent, thing) }
+  }
 }
 
 fn Round.cost(self, parent: Size, miss: Int, untidiness: Int) -> Int {
@@ -93,6 +130,11 @@ fn Round.has_room_for(self, cost: Int) -> Bool {
 
 // Keeps the guess that the change moved `moved`, which weighs `grams`, if it's among the best.
 fn Round.offer(edit self, parent: Size, moved: Group, grams: Int) {
+  proved require @can_move_all(parent, moved)
+  claim every guess in @best {
+    (old @best).has(guess) or (guess.parent == parent and guess.moved == moved)
+  }
+
   miss = (grams - @grams.abs()).abs()
   cost = @cost(parent, miss, untidiness(moved))
   if not @has_room_for(cost) { return }
@@ -113,6 +155,9 @@ fn Round.fits(self, grams: Int) -> Bool { weighs_the_same(grams, @grams.abs(), @
 // Offers each group that fits, of `taken` and some of `rest`, which has the heaviest first. It
 // gives up on a group that's already less likely than all that are kept.
 fn Round.search(edit self, parent: Size, taken: Group, grams: Int, rest: [Size], rest_grams: Int) {
+  proved require @can_move_all(parent, taken) and every thing in rest { @can_move(parent, thing) }
+  claim @before == old @before and @grams == old @grams and @may_add_bag == old @may_add_bag
+
   if not @has_room_for(@cost(parent, 0, untidiness(taken) + 1)) { return }
 
   var left = rest_grams
@@ -134,6 +179,9 @@ fn Round.search(edit self, parent: Size, taken: Group, grams: Int, rest: [Size],
 }
 
 fn Round.movable(self, parent: Size) -> List<Size> {
+  proved require @grams != 0
+  claim is_ascending(result) and every thing in result { @can_move(parent, thing) }
+
   guess = @before[parent]
   if @grams < 0 { return @pile.members(guess.off.others()) }
   @pile.members(if @may_add_bag { guess.off } else { guess.off.without(guess.unseen) })
@@ -152,6 +200,8 @@ fn Round.try_bag_alone(edit self, parent: Size) {
 
 // The likeliest groups are offered first, so they're found even if the effort runs out.
 fn Round.try_groups(edit self) {
+  proved require @grams != 0
+
   if find_group(@pile.things, @movable(0), @grams.abs(), @pile.noise) is some(things) {
     @offer(0, Group.of(things), @pile.weight(things))
   }
@@ -167,6 +217,10 @@ fn Round.try_groups(edit self) {
 
 // The last change puts back whatever is still off, whether or not that fits.
 fn Round.put_all_back(edit self) {
+  proved require @best.is_empty() and @grams > 0
+  proved require @may_add_bag or every guess in @before { guess.unseen.is_empty() }
+  claim every guess in @best { guess.off.is_empty() }
+
   for parent, guess in @before {
     @offer(parent, guess.off, @pile.weight(@pile.members(guess.off)))
   }
@@ -194,10 +248,34 @@ fn Round.carry_on(edit self, level: Int) {
   }
 }
 
+// A stretch ends with a gain, which can take any new bag.
+spec fn Pile.can_go_back(self, loads: [Load]) -> Bool {
+  loads.last() is some(last) and last.grams > 0 and (last.may_add_bag or @bag.is_empty())
+}
+
+fn Pile.first_guess(self) -> Guess { Guess { off: @bag, unseen: @bag } }
+
+// Each guess follows from the one before, and the last leaves nothing off the scale.
+spec fn Pile.is_account(self, guesses: [Guess], loads: [Load]) -> Bool {
+  guesses.size == loads.size
+    and (guesses.last() is some(last) and last.off.is_empty())
+    and every index, guess in guesses {
+      guess.follows(if index == 0 { @first_guess() } else { guesses[index - 1] }, loads[index])
+    }
+}
+
 // Returns the best guess for each change, of those that end with everything back.
 fn Pile.best_account(self, loads: [Load], effort: Effort) -> List<Guess> {
-  var rounds: List<List<Guess>> = [[Guess { off: @bag, unseen: @bag }]], level = @start
+  proved require @can_go_back(loads)
+  claim @is_account(result, loads)
+
+  var rounds: List<List<Guess>> = [[@first_guess()]], level = @start
   for index, load in loads {
+    invariant rounds.size == index + 1 and rounds[0] == [@first_guess()]
+    invariant every done in 0..index { all_follow(rounds[done + 1], rounds[done], loads[done]) }
+    invariant every guess in rounds[index] { guess.unseen.is_within(@bag) }
+    invariant index < loads.size or every guess in rounds[index] { guess.off.is_empty() }
+
     Load { grams, may_add_bag } = load
     level += grams
     var round = Round { pile: self, before: rounds[index], grams, may_add_bag, effort }
@@ -207,17 +285,31 @@ fn Pile.best_account(self, loads: [Load], effort: Effort) -> List<Guess> {
     rounds.push(round.best)
   }
 
-  var account = List<Guess>(), chosen = 0
-  for guesses in reverse rounds[1..] {
-    account.push(guesses[chosen])
-    chosen = guesses[chosen].parent
+  var account = List.filled(loads.size, @first_guess()), chosen: Size = 0
+  for index in reverse 0..loads.size {
+    invariant account.size == loads.size
+    invariant if index < loads.size {
+      account[loads.size - 1].off.is_empty()
+        and rounds[index].get(chosen) is some(parent)
+        and account[index].follows(parent, loads[index])
+    }
+
+    invariant every later in index + 1..loads.size {
+      account[later].follows(account[later - 1], loads[later])
+    }
+
+    account[index] = rounds[index + 1][chosen]
+    chosen = account[index].parent
   }
 
-  account.reversed()
+  account
 }
 
 // Most repacking is simple, and no weight can fault a first guess that fits to within the noise.
 fn Pile.account(self, loads: [Load]) -> List<Guess> {
+  proved require @can_go_back(loads)
+  claim @is_account(result, loads)
+
   first = @best_account(loads, quick)
   for index, guess in first {
     is_close = loads[index].grams == 0 or (guess.miss is some(miss) and miss <= @noise)
@@ -281,6 +373,8 @@ pub fn regroup(
   noise: Noise,
 ) -> List<Move> {
   require stretch.first == books.steps.size
+  require stretch.first < stretch.end <= changes.size and changes[stretch.end - 1].grams > 0
+  require stretch.bag is none or is_repacking.get(stretch.end - 1) == false
   claim adds_at_most_a_bag(result, books.steps.size, changes, is_repacking)
 
   pile = Pile.new(books, stretch, noise)
