@@ -47,6 +47,10 @@ pub spec fn has_each_scan_once(things: [Thing]) -> Bool {
   }
 }
 
+pub spec fn names(which: [Size], index: Int) -> Bool {
+  any each in which { each == index }
+}
+
 // No thing is named twice, and they're in the order that they were first put down.
 pub spec fn is_ascending(things: [Size]) -> Bool {
   every later, thing in things {
@@ -59,6 +63,43 @@ pub spec fn are_placed(things: [Thing], which: [Size], is_on_scale: Bool) -> Boo
   is_ascending(which) and every index in which {
     index < things.size and things[index].is_on_scale == is_on_scale
   }
+}
+
+// Only things on the scale are lifted, and only things off it are put back.
+pub spec fn Move.is_possible(self, things: [Thing]) -> Bool {
+  are_placed(things + @added, @lifted, is_on_scale: true)
+    and are_placed(things, @returned, is_on_scale: false)
+}
+
+// Where a thing is after the move, given its position and where it was.
+pub spec fn Move.leaves(self, index: Int, thing: Thing) -> Thing {
+  thing.with_place(names(@returned, index) or (thing.is_on_scale and not names(@lifted, index)))
+}
+
+pub spec fn Move.applied_to(self, things: [Thing]) -> [Thing] {
+  claim result.size == things.size + @added.size
+  claim every index, thing in result { thing == @leaves(index, (things + @added)[index]) }
+
+  all = things + @added
+  range_list(0, all.size).map(index => @leaves(index, all[index]))
+}
+
+// What the moves make of the things, one after another.
+pub spec fn replayed(things: [Thing], moves: [Move]) -> [Thing] {
+  last = moves.last() else return things
+  last.applied_to(replayed(things, moves[..moves.size - 1]))
+}
+
+pub spec fn are_possible(things: [Thing], moves: [Move]) -> Bool {
+  every index, move in moves { move.is_possible(replayed(things, moves[..index])) }
+}
+
+pub proof fn one_more_move(things: [Thing], moves: [Move], move: Move) {
+  claim replayed(things, moves + [move]) == move.applied_to(replayed(things, moves))
+  claim are_possible(things, moves + [move])
+    == (are_possible(things, moves) and move.is_possible(replayed(things, moves)))
+
+  prove every index in 0..=moves.size { identical((moves + [move])[..index], moves[..index]) }
 }
 
 // `slack` is the weight that belongs to no thing: drift, and the gram or two by which a thing

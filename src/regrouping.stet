@@ -1,7 +1,12 @@
 // Says which things each change of a stretch moved. It follows several guesses at once, since it
 // may take the loads that go back to tell what a lift was.
 
-import ./bagging { Bagging, Move, Thing, heaviest_bag, is_ascending, lightest_bag }
+part proofs/regrouping
+
+import ./bagging {
+  Bagging, Move, Thing, are_placed, are_possible, heaviest_bag, is_ascending, lightest_bag, names,
+  one_more_move, replayed,
+}
 import ./group { Group, capacity }
 import ./repacking { find_group, reach, recent_things, weighs_the_same }
 import ./scale { Change, Noise, largest_drift }
@@ -26,7 +31,22 @@ type Pile {
   noise: Noise,
 }
 
+// Each of the pile's things is one of these that's on the scale, or else the new bag.
+spec fn Pile.is_from(self, things: [Thing]) -> Bool {
+  @ids.size == @things.size <= capacity
+    and is_ascending(@ids)
+    and (every thing in 0..capacity {
+      if @bag.has(thing) { thing == @ids.size - 1 }
+    })
+    and every thing, id in @ids {
+      if @bag.has(thing) { id == things.size } else { id < things.size and things[id].is_on_scale }
+    }
+}
+
 fn Pile.new(books: Bagging, stretch: Stretch, noise: Noise) -> Pile {
+  claim result.is_from(books.things)
+  claim result.bag.is_empty() == (stretch.bag is none)
+
   ids = recent_things(books, is_on_scale: true)
   var pile = Pile { things: ids.map(id => books.things[id]), ids, start: stretch.start, noise }
   if stretch.bag is some(grams) {
@@ -319,8 +339,28 @@ fn Pile.account(self, loads: [Load]) -> List<Guess> {
   first
 }
 
+// The move is what the guess says that its change did, where `unseen` is any new bag.
+spec fn Pile.tells(self, move: Move, guess: Guess, grams: Int, unseen: Group) -> Bool {
+  named = if grams < 0 { move.lifted } else { move.returned }
+  (if grams < 0 { move.returned } else { move.lifted }).is_empty()
+    and is_ascending(named)
+    and (every id in named { names(@ids, id) })
+    and (every thing, id in @ids {
+      names(named, id) == (guess.moved.has(thing) and not unseen.has(thing))
+    })
+    and move.added.size
+      == (if any thing in 0..capacity { guess.moved.has(thing) and unseen.has(thing) } {
+        1
+      } else {
+        0
+      })
+    and every thing in move.added { thing.kind is :bag and thing.is_on_scale }
+}
+
 // `unseen` is the new bag, if it may go down with this change.
 fn Pile.move(self, guess: Guess, grams: Int, unseen: Group) -> Move {
+  proved require grams != 0 and @ids.size == @things.size <= capacity and is_ascending(@ids)
+  claim @tells(result, guess, grams, unseen)
   claim every thing in result.added {
     thing.kind is :bag and thing.is_on_scale and not unseen.is_empty()
   }
@@ -363,6 +403,13 @@ pub spec fn adds_at_most_a_bag(
   }
 }
 
+// Every thing is just as it was, and all that's new is an own bag on the scale, if `has_bag`.
+pub spec fn is_all_back(before: [Thing], after: [Thing], has_bag: Bool) -> Bool {
+  before.is_prefix_of(after)
+    and after.size == before.size + (if has_bag { 1 } else { 0 })
+    and every thing in after[before.size..] { thing.kind is :bag and thing.is_on_scale }
+}
+
 // Returns a move for each of the stretch's changes. `changes` and `is_repacking` are those of the
 // whole sale.
 pub fn regroup(
@@ -376,6 +423,9 @@ pub fn regroup(
   require stretch.first < stretch.end <= changes.size and changes[stretch.end - 1].grams > 0
   require stretch.bag is none or is_repacking.get(stretch.end - 1) == false
   claim adds_at_most_a_bag(result, books.steps.size, changes, is_repacking)
+  claim result.size == stretch.end - stretch.first
+  claim are_possible(books.things, result)
+  claim is_all_back(books.things, replayed(books.things, result), has_bag: stretch.bag is not none)
 
   pile = Pile.new(books, stretch, noise)
   loads = List.filled_by(stretch.end - stretch.first, index => Load {
@@ -385,23 +435,41 @@ pub fn regroup(
   })
 
   var moves = List<Move>(), level = stretch.start, is_anything_off = false, unseen = pile.bag
-  for index, guess in pile.account(loads) {
-    invariant moves.size == index
+  account = pile.account(loads)
+  spec var before = pile.first_guess()
+  for index, guess in account {
+    invariant moves.size == index and unseen == before.unseen
+    invariant before == if index == 0 { pile.first_guess() } else { account[index - 1] }
+    invariant pile.agrees(before, books.things, replayed(books.things, moves))
+    invariant are_possible(books.things, moves)
+    invariant adds_at_most_a_bag(moves, books.steps.size, changes, is_repacking)
 
     Load { grams, may_add_bag } = loads[index]
     level += grams
 
     // Until something has come off, a small change that fits nothing is still just drift.
-    if grams == 0
-        or (guess.moved.is_empty() and grams.abs() <= largest_drift and not is_anything_off) {
-      moves.push(Move {})
-      continue
+    is_drift = guess.moved.is_empty() and grams.abs() <= largest_drift and not is_anything_off
+    var move = Move {}
+    if grams != 0 and not is_drift {
+      move = pile.move(guess, grams, if may_add_bag { unseen } else { Group.empty() })
+      is_anything_off = grams < 0 or level < stretch.start - 2 * noise
     }
 
-    moves.push(pile.move(guess, grams, if may_add_bag { unseen } else { Group.empty() }))
-    is_anything_off = grams < 0 or level < stretch.start - 2 * noise
+    prove guess.follows(before, loads[index])
+    proof pile.keeps_agreeing(
+      before,
+      guess,
+      loads[index],
+      move,
+      books.things,
+      replayed(books.things, moves),
+    )
+    proof one_more_move(books.things, moves, move)
+    moves.push(move)
     unseen = guess.unseen
+    spec before = guess
   }
 
+  proof pile.ends_all_back(before, books.things, replayed(books.things, moves))
   moves
 }

@@ -14,7 +14,7 @@ pub fn weighs_the_same(a: Int, b: Int, noise: Noise) -> Bool {
 }
 
 pub fn recent_things(books: Bagging, is_on_scale: Bool) -> List<Size> {
-  claim are_placed(books.things, result, is_on_scale)
+  claim are_placed(books.things, result, is_on_scale) and result.size <= reach
 
   var found = List<Size>()
   for index in max(books.things.size - reach, 0)..books.things.size {
