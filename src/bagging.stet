@@ -71,6 +71,11 @@ pub spec fn Move.is_possible(self, things: [Thing]) -> Bool {
     and are_placed(things, @returned, is_on_scale: false)
 }
 
+// Only a loss lifts anything, and only a gain puts anything back.
+pub spec fn Move.goes_with(self, grams: Int) -> Bool {
+  (@lifted.is_empty() or grams < 0) and (@returned.is_empty() or grams > 0)
+}
+
 // Where a thing is after the move, given its position and where it was.
 pub spec fn Move.leaves(self, index: Int, thing: Thing) -> Thing {
   thing.with_place(names(@returned, index) or (thing.is_on_scale and not names(@lifted, index)))
@@ -102,6 +107,11 @@ pub proof fn one_more_move(things: [Thing], moves: [Move], move: Move) {
   prove every index in 0..=moves.size { identical((moves + [move])[..index], moves[..index]) }
 }
 
+pub spec fn things_after(steps: [Step]) -> [Thing] {
+  last = steps.last() else return []
+  last.move.applied_to(things_after(steps[..steps.size - 1]))
+}
+
 // `slack` is the weight that belongs to no thing: drift, and the gram or two by which a thing
 // differs each time it is weighed.
 pub type Bagging {
@@ -114,7 +124,12 @@ pub type Bagging {
   claim @things.sum(thing => thing.load()) + @slack == @steps.sum(step => step.change.grams)
   // The things are those that the steps put down, each of the kind and weight that it had then.
   claim @things.map(thing => thing.with_place(true)) == @steps.flat_map(step => step.move.added)
-  // So the grams of a scan are counted once, and never while it's still waiting.
+  // Each is where the steps left it, and each step could have happened.
+  claim @things == things_after(@steps)
+  claim every index, step in @steps {
+    step.move.is_possible(things_after(@steps[..index])) and step.move.goes_with(step.change.grams)
+  }
+  // The grams of a scan are counted once, and never while it's still waiting.
   claim has_each_scan_once(@things)
   claim every thing in @things {
     if thing.kind is :item(scan) { @step_of_scan.has(scan) }
@@ -160,7 +175,10 @@ fn record_scans(edit step_of_scan: Map<Int, Int>, added: [Thing], step: Int) {
 fn shift(edit things: List<Thing>, which: [Size], is_on_scale: Bool) -> Int {
   claim things.sum(thing => thing.load()) == (old things).sum(thing => thing.load()) + result
   claim things.size == old things.size
-  claim every index, thing in things { thing == (old things)[index].with_place(thing.is_on_scale) }
+  claim every index, thing in old things {
+    things[index] == if names(which, index) { thing.with_place(is_on_scale) } else { thing }
+  }
+
   claim things.map(thing => thing.with_place(true))
     == (old things).map(thing => thing.with_place(true))
 
@@ -176,6 +194,8 @@ fn shift(edit things: List<Thing>, which: [Size], is_on_scale: Bool) -> Int {
 
 pub fn Bagging.apply(edit self, change: Change, take move: Move) {
   proved require @can_add(move.added)
+  proved require move.is_possible(@things) and move.goes_with(change.grams)
+  claim @things == move.applied_to(old @things)
   claim @steps == old @steps + [Step { change, move }]
 
   // Lifting and putting back make no new thing, and turn no thing into another.
@@ -188,7 +208,9 @@ pub fn Bagging.apply(edit self, change: Change, take move: Move) {
   lifted = shift(edit @things, move.lifted, false)
   returned = shift(edit @things, move.returned, true)
   @slack += change.grams - (move.added.sum(thing => thing.load()) + lifted + returned)
+  prove @things == move.applied_to(old @things)
   @steps.push(Step { change, move })
+  prove every index in 0..@steps.size { identical(@steps[..index], (old @steps)[..index]) }
 }
 
 // Takes back the last step, so that a few can be tried without a copy of the books.
@@ -199,10 +221,14 @@ pub fn Bagging.undo(edit self) {
   claim every index, thing in @things { thing.kind == (old @things)[index].kind }
 
   step = @steps.pop() else panic("there is a step")
+  prove old @things == step.move.applied_to(things_after(@steps))
+  prove step.move.is_possible(things_after(@steps))
   returned = shift(edit @things, step.move.returned, false)
   lifted = shift(edit @things, step.move.lifted, true)
   added = @things.split_off(@things.size - step.move.added.size)
   @slack += added.sum(thing => thing.load()) - (step.change.grams + returned + lifted)
+  prove @things == things_after(@steps)
+  prove every index in 0..@steps.size { identical(@steps[..index], (old @steps)[..index]) }
 }
 
 // What is on the scale. Items and bags are the matched grams.

@@ -6,10 +6,10 @@ part packing
 
 import ./bagging {
   Bagging, Kind, Move, Step, Thing, has_each_scan_once, heaviest_bag, heaviest_opening_bag,
-  lightest_bag,
+  lightest_bag, replayed,
 }
 import ./expected { Expected, together }
-import ./regrouping { adds_at_most_a_bag, regroup }
+import ./regrouping { adds_at_most_a_bag, can_be_booked, regroup }
 import ./repacking {
   Handful, find_group, find_handful, find_one, reach, recent_things, weighs_the_same,
 }
@@ -153,7 +153,7 @@ fn Scene.misweighed_scan(self, turn: Turn) -> Size? {
 }
 
 spec fn is_from(move: Move, scans: [Size]) -> Bool {
-  has_each_scan_once(move.added) and every thing in move.added {
+  move.lifted.is_empty() and has_each_scan_once(move.added) and every thing in move.added {
     thing.is_on_scale and if thing.kind is :item(scan) { scans.has(scan) }
   }
 }
@@ -229,7 +229,7 @@ fn placing_together(parts: [Part], grams: Int) -> Move {
 
 // One item or several, from those that were just scanned.
 fn Scene.fresh_items(self, turn: Turn) -> Move? {
-  claim if result is some(move) { is_from(move, turn.waiting) }
+  claim if result is some(move) { is_from(move, turn.waiting) and move.returned.is_empty() }
 
   single = @best_fit(turn.burst(), turn.grams)
   single_miss = if single is some(scan) { @miss(scan, turn.grams) } else { Int.max_value() }
@@ -243,7 +243,7 @@ fn Scene.fresh_items(self, turn: Turn) -> Move? {
 
 // Many shoppers put their first item in their bag, and then put the bag down.
 fn Scene.item_in_bag(self, turn: Turn) -> Move? {
-  claim if result is some(move) { is_from(move, turn.waiting) }
+  claim if result is some(move) { is_from(move, turn.waiting) and move.returned.is_empty() }
 
   if turn.scans != 1 { return none }
   scan = try turn.waiting.first()
@@ -284,6 +284,9 @@ fn weighs_like_a_bag(turn: Turn) -> Bool {
 // The last handful may go back on along with a new item.
 fn Scene.item_with_handful(self, turn: Turn, handfuls: [Handful]) -> Move? {
   claim if result is some(move) { is_from(move, turn.waiting) }
+  claim if result is some(move) {
+    any handful in handfuls { handful.things == move.returned }
+  }
 
   handful = try handfuls.first()
   grams = turn.grams - handful.grams
@@ -297,6 +300,7 @@ fn returning(take things: List<Size>) -> Move { Move { returned: things } }
 
 fn Scene.explain_gain(self, books: Bagging, index: Int) -> Move {
   claim books.can_add(result.added)
+  claim result.is_possible(books.things) and result.lifted.is_empty()
 
   turn = @turn(books, index)
   grams = turn.grams
@@ -329,6 +333,7 @@ fn Scene.explain_gain(self, books: Bagging, index: Int) -> Move {
 
 fn Scene.explain_loss(self, books: Bagging, grams: Int) -> Move {
   claim every thing in result.added { thing.kind is :unidentified and thing.is_on_scale }
+  claim result.is_possible(books.things) and result.returned.is_empty()
 
   on_scale = recent_things(books, is_on_scale: true)
   if find_group(books.things, on_scale, grams, @noise) is some(lifted) { return Move { lifted } }
@@ -346,7 +351,9 @@ fn Scene.is_put_straight_back(self, index: Int) -> Bool {
 }
 
 fn Scene.explain(self, books: Bagging, index: Int) -> Move {
+  proved require index == books.steps.size
   claim books.can_add(result.added)
+  claim result.is_possible(books.things) and result.goes_with(@changes[index].grams)
   claim if @changes[index].grams <= 0 { adds_no_goods(result) }
   claim if 0 < index < @changes.size
       and is_repacking(@scan_times, @changes[index - 1], @changes[index], @noise) {
@@ -394,6 +401,7 @@ fn Scene.advance(self, edit books: Bagging, edit bag_ruled_on: Int) {
 
   for offset, move in moves {
     invariant @accounts_for(books.steps) and books.steps.size == index + offset
+    invariant books.things == replayed(old books.things, moves[..offset])
 
     books.apply(@changes[index + offset], move)
   }

@@ -46,7 +46,7 @@ fn Scene.may_be_goods(self, books: Bagging, stretch: Stretch) -> Bool {
 // Whether nothing is new if the changes are taken one at a time, as when a heavy load reads a
 // little more in another spot. It tries them on the books, and takes them back.
 fn Scene.is_all_put_back(self, edit books: Bagging, stretch: Stretch) -> Bool {
-  claim books.steps == old books.steps
+  claim books.steps == old books.steps and books.things == old books.things
 
   first = books.steps.size
   for index in first..stretch.end {
@@ -82,8 +82,9 @@ fn Scene.could_be_packing(self, books: Bagging, stretch: Stretch) -> Bool {
 
 // Returns the moves of the stretch and any stragglers, or none of them if there's no new bag.
 fn Scene.packing(self, edit books: Bagging, stretch: Stretch) -> List<Move> {
-  claim books.steps == old books.steps
+  claim books.steps == old books.steps and books.things == old books.things
   claim adds_at_most_a_bag(result, books.steps.size, @changes, @stretches.is_repacking)
+  claim can_be_booked(result, old books, @changes)
 
   if not @needs_bag(edit books, stretch) { return [] }
 

@@ -403,6 +403,13 @@ pub spec fn adds_at_most_a_bag(
   }
 }
 
+// The moves could be the next steps in the books.
+pub spec fn can_be_booked(moves: [Move], books: Bagging, changes: [Change]) -> Bool {
+  are_possible(books.things, moves) and every offset, move in moves {
+    changes.get(books.steps.size + offset) is some(change) and move.goes_with(change.grams)
+  }
+}
+
 // Every thing is just as it was, and all that's new is an own bag on the scale, if `has_bag`.
 pub spec fn is_all_back(before: [Thing], after: [Thing], has_bag: Bool) -> Bool {
   before.is_prefix_of(after)
@@ -424,7 +431,7 @@ pub fn regroup(
   require stretch.bag is none or is_repacking.get(stretch.end - 1) == false
   claim adds_at_most_a_bag(result, books.steps.size, changes, is_repacking)
   claim result.size == stretch.end - stretch.first
-  claim are_possible(books.things, result)
+  claim can_be_booked(result, books, changes)
   claim is_all_back(books.things, replayed(books.things, result), has_bag: stretch.bag is not none)
 
   pile = Pile.new(books, stretch, noise)
@@ -441,7 +448,7 @@ pub fn regroup(
     invariant moves.size == index and unseen == before.unseen
     invariant before == if index == 0 { pile.first_guess() } else { account[index - 1] }
     invariant pile.agrees(before, books.things, replayed(books.things, moves))
-    invariant are_possible(books.things, moves)
+    invariant can_be_booked(moves, books, changes)
     invariant adds_at_most_a_bag(moves, books.steps.size, changes, is_repacking)
 
     Load { grams, may_add_bag } = loads[index]

@@ -91,8 +91,14 @@ pub data Handful { things: List<Size>, grams: Int, lifted_at: Moment, is_bagful:
 
 const most_held_loose = 3
 
+pub spec fn are_off(handfuls: [Handful], things: [Thing]) -> Bool {
+  every handful in handfuls { are_placed(things, handful.things, is_on_scale: false) }
+}
+
 // The latest comes first.
 pub fn handfuls(books: Bagging) -> List<Handful> {
+  claim are_off(result, books.things)
+
   var found = List<Handful>()
   for step in reverse books.steps.last_items(reach) {
     lifted = step.move.lifted
@@ -115,6 +121,10 @@ pub fn handfuls(books: Bagging) -> List<Handful> {
 }
 
 pub fn find_handful(among: [Handful], grams: Int, noise: Noise) -> List<Size>? {
+  claim if result is some(things) {
+    any handful in among { handful.things == things }
+  }
+
   among.first_where(handful => weighs_the_same(handful.grams, grams, noise))?.things
 }
 
