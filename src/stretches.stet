@@ -46,6 +46,14 @@ fn Course.follow(self, first: Size, regained: [Size]) -> (Size, Size?) {
   proved require first + 1 < @levels.size and regained.size == @levels.size
   proved require every later in first + 1..regained.size { @stays_below(later, regained[later]) }
   claim @stays_below(first, result.0)
+  claim if result.1 is some(end) {
+    first < end < @levels.size and @extra(first, end) is some(extra) and extra.abs() <= 2 * @noise
+  } else if result.0 < @levels.size and @extra(first, result.0) is some(extra) {
+    extra > 2 * @noise
+  } else {
+    true
+  }
+
   claim every end in 0..@levels.size {
     if @is_back(first, end) { result.1 is some(closest) and closest >= end }
   }
@@ -53,7 +61,10 @@ fn Course.follow(self, first: Size, regained: [Size]) -> (Size, Size?) {
   var at = first + 1, closest: Size? = none, least_miss = 2 * @noise + 1
   while at < @levels.size {
     invariant if closest is some(end) {
-      first + 1 < end < at and least_miss == @levels[first] - @levels[end]
+      first + 1 < end < at
+        and least_miss == @levels[first] - @levels[end]
+        and 0 <= least_miss <= 2 * @noise
+        and @extra(first, end) is not none
     } else {
       least_miss == 2 * @noise + 1
     }
@@ -101,6 +112,39 @@ pub spec fn comes_back(changes: [Change], first: Int, last: Int, noise: Int) -> 
   }
 }
 
+pub spec fn gained(changes: [Change], first: Int, end: Int) -> Int {
+  changes[..end].sum(change => change.grams) - changes[..first].sum(change => change.grams)
+}
+
+// The stretch ends with a gain, which leaves the scale as it began, or else heavier by `bag`.
+pub spec fn Stretch.describes(self, changes: [Change], noise: Int) -> Bool {
+  @first < @end <= changes.size
+    and changes[@end - 1].grams > 0
+    and if @bag is some(bag) {
+      bag == gained(changes, @first, @end) and 2 * noise < bag <= heaviest_bag
+    } else {
+      gained(changes, @first, @end).abs() <= 2 * noise
+    }
+}
+
+// Each stretch is listed under its first change, and has no scan in it.
+pub spec fn are_real(
+  found: [Stretch?],
+  has_bag: Bool,
+  changes: [Change],
+  scans: [Int],
+  noise: Int,
+) -> Bool {
+  every first, entry in found {
+    if entry is some(stretch) {
+      stretch.first == first
+        and (stretch.bag is not none) == has_bag
+        and stretch.describes(changes, noise)
+        and scans.get(first) == scans.get(stretch.end - 1)
+    }
+  }
+}
+
 fn levels_of(changes: [Change]) -> List<Int> {
   claim result.size == changes.size + 1
   claim every count, level in result { level == changes[..count].sum(change => change.grams) }
@@ -133,12 +177,18 @@ pub fn Stretches.new(changes: [Change], scans: [Int], noise: Noise) -> Stretches
     }
   }
 
+  // And none is made up.
+  claim are_real(result.starting, false, changes, scans, noise)
+  claim are_real(result.heavier, true, changes, scans, noise)
+
   levels = levels_of(changes)
   course = Course { levels, scans, noise }
   var regained = List.filled(levels.size, Size(levels.size))
   var starting = List<Stretch?>.filled(changes.size, none)
   var heavier = List<Stretch?>.filled(changes.size, none)
   for first in reverse 0..changes.size {
+    invariant are_real(starting, false, changes, scans, noise)
+    invariant are_real(heavier, true, changes, scans, noise)
     invariant every later in first..levels.size { course.stays_below(later, regained[later]) }
     invariant every later in first..changes.size {
       every end in 0..levels.size {
