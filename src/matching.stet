@@ -2,20 +2,20 @@
 // explanations from the likeliest down, looking ahead where a later change would fit a scan better.
 // A stretch of repacking is explained as a whole.
 
-part packing
+part packing, proofs/matching
 
 import ./bagging {
   Bagging, Kind, Move, Step, Thing, has_each_scan_once, heaviest_bag, heaviest_opening_bag,
-  lightest_bag, replayed,
+  lightest_bag, replayed, things_after,
 }
 import ./expected { Expected, together }
-import ./regrouping { adds_at_most_a_bag, can_be_booked, regroup }
+import ./regrouping { adds_at_most_a_bag, can_be_booked, is_all_back, regroup }
 import ./repacking {
   Handful, find_group, find_handful, find_one, reach, recent_things, weighs_the_same,
 }
 import ./sales { Sale }
 import ./scale { Change, Noise, Steadiness, final_reading, largest_drift, settled_changes }
-import ./stretches { Stretch, Stretches, comes_back }
+import ./stretches { Stretch, Stretches, comes_back, gained }
 
 type Times = List<Moment> where it.is_sorted()
 
@@ -153,9 +153,12 @@ fn Scene.misweighed_scan(self, turn: Turn) -> Size? {
 }
 
 spec fn is_from(move: Move, scans: [Size]) -> Bool {
-  move.lifted.is_empty() and has_each_scan_once(move.added) and every thing in move.added {
-    thing.is_on_scale and if thing.kind is :item(scan) { scans.has(scan) }
-  }
+  not move.is_repacking
+    and move.lifted.is_empty()
+    and has_each_scan_once(move.added)
+    and every thing in move.added {
+      thing.is_on_scale and if thing.kind is :item(scan) { scans.has(scan) }
+    }
 }
 
 fn placing(kind: Kind, grams: Int) -> Move { Move { added: [Thing { kind, grams }] } }
@@ -300,7 +303,7 @@ fn returning(take things: List<Size>) -> Move { Move { returned: things } }
 
 fn Scene.explain_gain(self, books: Bagging, index: Int) -> Move {
   claim books.can_add(result.added)
-  claim result.is_possible(books.things) and result.lifted.is_empty()
+  claim result.is_possible(books.things) and result.lifted.is_empty() and not result.is_repacking
 
   turn = @turn(books, index)
   grams = turn.grams
@@ -333,7 +336,7 @@ fn Scene.explain_gain(self, books: Bagging, index: Int) -> Move {
 
 fn Scene.explain_loss(self, books: Bagging, grams: Int) -> Move {
   claim every thing in result.added { thing.kind is :unidentified and thing.is_on_scale }
-  claim result.is_possible(books.things) and result.returned.is_empty()
+  claim result.is_possible(books.things) and result.returned.is_empty() and not result.is_repacking
 
   on_scale = recent_things(books, is_on_scale: true)
   if find_group(books.things, on_scale, grams, @noise) is some(lifted) { return Move { lifted } }
@@ -354,6 +357,7 @@ fn Scene.explain(self, books: Bagging, index: Int) -> Move {
   proved require index == books.steps.size
   claim books.can_add(result.added)
   claim result.is_possible(books.things) and result.goes_with(@changes[index].grams)
+  claim not result.is_repacking
   claim if @changes[index].grams <= 0 { adds_no_goods(result) }
   claim if 0 < index < @changes.size
       and is_repacking(@scan_times, @changes[index - 1], @changes[index], @noise) {
@@ -375,45 +379,138 @@ spec fn adds_no_goods(move: Move) -> Bool {
 spec fn is_repacking(scan_times: [Moment], off: Change, on: Change, noise: Int) -> Bool {
   off.grams < 0
     and (off.grams + on.grams).abs() <= 2 * noise
-    and every at in scan_times { (at <= off.settled) == (at <= on.settled) }
+    and no_scan_between(scan_times, off, on)
+}
+
+spec fn no_scan_between(scan_times: [Moment], first: Change, last: Change) -> Bool {
+  every at in scan_times { (at <= first.settled) == (at <= last.settled) }
+}
+
+spec fn is_real(stretch: Stretch, changes: [Change], scan_times: [Moment], noise: Int) -> Bool {
+  stretch.describes(changes, noise)
+    and no_scan_between(scan_times, changes[stretch.first], changes[stretch.end - 1])
+}
+
+// After the stretch every thing is just as it was before it, and only its bag is new.
+spec fn puts_all_back(steps: [Step], stretch: Stretch) -> Bool {
+  opaque
+  stretch.first <= stretch.end <= steps.size
+    and is_all_back(
+      things_after(steps[..stretch.first]),
+      things_after(steps[..stretch.end]),
+      has_bag: stretch.bag is not none,
+    )
+}
+
+// The step is part of a stretch that has no scan, and that ends with everything back.
+spec fn ends_all_back(
+  steps: [Step],
+  index: Int,
+  changes: [Change],
+  scan_times: [Moment],
+  noise: Int,
+) -> Bool {
+  opaque
+  any stretch: Stretch {
+    stretch.first <= index < stretch.end
+      and is_real(stretch, changes, scan_times, noise)
+      and puts_all_back(steps, stretch)
+  }
+}
+
+spec fn Scene.has_real_stretches(self) -> Bool {
+  (every found in @stretches.starting {
+    if found is some(stretch) { is_real(stretch, @changes, @scan_times, @noise) }
+  })
+    and every found in @stretches.heavier {
+      if found is some(stretch) {
+        stretch.bag is not none and is_real(stretch, @changes, @scan_times, @noise)
+      }
+    }
+}
+
+spec fn Scene.is_repacking_finished(self, steps: [Step]) -> Bool {
+  every index, step in steps {
+    if step.move.is_repacking or @stretches.is_repacking.get(index) == true {
+      ends_all_back(steps, index, @changes, @scan_times, @noise)
+    }
+  }
 }
 
 // Takes the next change, or all of a stretch that begins with it. A stretch that turned out to have
 // no new bag lasts until `bag_ruled_on`, and there's none inside it either.
 fn Scene.advance(self, edit books: Bagging, edit bag_ruled_on: Int) {
-  proved require @accounts_for(books.steps)
+  proved require @has_real_stretches()
+  proved require @accounts_for(books.steps) and @is_repacking_finished(books.steps)
   claim @accounts_for(books.steps)
+  claim @is_repacking_finished(books.steps)
 
   index = books.steps.size
-  var moves = List<Move>()
   if @stretches.is_repacking[index] {
-    moves = @regroup(books, @stretches.starting[index] else panic("stretches don't overlap"))
-  } else {
-    if @stretches.heavier[index] is some(stretch)
-        and index >= bag_ruled_on
-        and @could_be_packing(books, stretch) {
-      moves = @packing(edit books, stretch)
-      bag_ruled_on = stretch.end
-    }
-
-    if moves.is_empty() { return books.apply(@changes[index], @explain(books, index)) }
+    stretch = @stretches.starting[index] else panic("stretches don't overlap")
+    return @book(edit books, @regroup(books, stretch))
   }
 
+  if @stretches.heavier[index] is some(stretch)
+      and index >= bag_ruled_on
+      and @could_be_packing(books, stretch) {
+    bag_ruled_on = stretch.end
+    if @packing(edit books, stretch) is some(packed) { return @book(edit books, packed) }
+  }
+
+  books.apply(@changes[index], @explain(books, index))
+  proof stays_all_back(old books.steps, books.steps, @changes, @scan_times, @noise)
+}
+
+// A stretch, with a move for each of its changes.
+type Regrouped { stretch: Stretch, moves: List<Move> }
+
+spec fn Scene.can_book(self, books: Bagging, regrouped: Regrouped) -> Bool {
+  Regrouped { stretch, moves } = regrouped
+  is_real(stretch, @changes, @scan_times, @noise)
+    and stretch.first == books.steps.size
+    and stretch.end == books.steps.size + moves.size
+    and can_be_booked(moves, books, @changes)
+    and adds_at_most_a_bag(moves, books.steps.size, @changes, @stretches.is_repacking)
+    and is_all_back(books.things, replayed(books.things, moves), has_bag: stretch.bag is not none)
+}
+
+fn Scene.regroup(self, books: Bagging, stretch: Stretch) -> Regrouped {
+  proved require is_real(stretch, @changes, @scan_times, @noise)
+  claim result.stretch == stretch and @can_book(books, result)
+
+  Regrouped { stretch, moves: regroup(books, stretch, @changes, @stretches.is_repacking, @noise) }
+}
+
+fn Scene.book(self, edit books: Bagging, regrouped: Regrouped) {
+  proved require @can_book(books, regrouped)
+  proved require @accounts_for(books.steps) and @is_repacking_finished(books.steps)
+  claim @accounts_for(books.steps)
+  claim @is_repacking_finished(books.steps)
+
+  Regrouped { stretch, moves } = regrouped
   for offset, move in moves {
-    invariant @accounts_for(books.steps) and books.steps.size == index + offset
+    invariant @accounts_for(books.steps) and books.steps.size == stretch.first + offset
+    invariant (old books.steps).is_prefix_of(books.steps)
     invariant books.things == replayed(old books.things, moves[..offset])
 
-    books.apply(@changes[index + offset], move)
+    books.apply(@changes[stretch.first + offset], move)
   }
+
+  prove puts_all_back(books.steps, stretch)
+  prove every index in stretch.first..stretch.end {
+    ends_all_back(books.steps, index, @changes, @scan_times, @noise)
+  }
+
+  proof stays_all_back(old books.steps, books.steps, @changes, @scan_times, @noise)
 }
 
 // The steps are those of the first changes, and no lift or repacking among them adds goods.
 spec fn Scene.accounts_for(self, steps: [Step]) -> Bool {
   steps.size <= @changes.size and every index, step in steps {
     step.change == @changes[index]
-      and if step.change.grams <= 0 or @stretches.is_repacking.get(index) == true {
-        adds_no_goods(step.move)
-      }
+      and (step.change.grams > 0 or adds_no_goods(step.move))
+      and (@stretches.is_repacking.get(index) != true or step.move.added.is_empty())
   }
 }
 
@@ -440,15 +537,33 @@ pub fn rebuild(sale: Sale, expected: [Expected?], steadiness: Steadiness) -> Bag
     }
   }
 
-  // Nothing is new while weight comes off and goes back with no scan, in however many loads.
+  // Nothing is new while weight comes off and goes back with no scan, in however many loads, and
+  // nothing is left off the scale.
   claim every last in 0..result.steps.size {
     every first in 0..last {
       settled = settled_changes(sale.readings, steadiness)
       if comes_back(settled, first, last, steadiness.noise) and every scan in sale.scans {
         (scan.at <= settled[first].settled) == (scan.at <= settled[last].settled)
       } {
-        every index in first..last + 1 { adds_no_goods(result.steps[index].move) }
+        every index in first..last + 1 {
+          result.steps[index].move.added.is_empty()
+            and ends_all_back(
+              result.steps,
+              index,
+              settled,
+              sale.scans.map(scan => scan.at),
+              steadiness.noise,
+            )
+        }
       }
+    }
+  }
+
+  // The same goes for whatever is reported as repacking, which may be into one own bag.
+  claim every index, step in result.steps {
+    if step.move.is_repacking {
+      settled = settled_changes(sale.readings, steadiness)
+      ends_all_back(result.steps, index, settled, sale.scans.map(scan => scan.at), steadiness.noise)
     }
   }
 
@@ -468,10 +583,19 @@ pub fn rebuild(sale: Sale, expected: [Expected?], steadiness: Steadiness) -> Bag
   }
 
   scene = Scene { scan_times, expected, changes, stretches, noise }
+  prove every last in 0..changes.size {
+    every first in 0..=last {
+      if scans[first] == scans[last] {
+        no_scan_between(scene.scan_times, changes[first], changes[last])
+      }
+    }
+  }
+
+  prove scene.has_real_stretches()
 
   var books = Bagging.new(), bag_ruled_on = 0
   while books.steps.size < changes.size {
-    invariant scene.accounts_for(books.steps)
+    invariant scene.accounts_for(books.steps) and scene.is_repacking_finished(books.steps)
 
     scene.advance(edit books, edit bag_ruled_on)
   }

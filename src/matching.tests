@@ -239,3 +239,21 @@ test "whatever a shopper does, the books describe a real bagging area" (actions:
 
   expect books.things.map(thing => thing.is_on_scale) == is_on_scale
 }
+
+// That stretches don't overlap, and that a new bag has a load to go down with, is checked only as
+// the program runs. These weights lie on both sides of the limits for noise and for a bag.
+test "in every short run of close weights, all that repacking lifts goes back" {
+  levels = [0, 40, 500, 529, 534, 540, 550, 551, 565, 691]
+  noise = each(Noise(0), 5, 20)
+  for number in 0..10_000 {
+    var sale = sale_of("beans +500 gum +40 0 0 0 0")
+    for place in 0..4 {
+      sale.readings[2 + place].grams = levels[number / 10.pow(place) % 10]
+    }
+
+    books = rebuild(sale, [none, none], Steadiness { noise })
+    repacking = books.steps.map(step => step.move).filter(move => move.is_repacking)
+    expect repacking.flat_map(move => move.lifted).sorted()
+      == repacking.flat_map(move => move.returned).sorted()
+  }
+}

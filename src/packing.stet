@@ -5,6 +5,10 @@ part of matching
 // A bag that goes down early makes the scale heavier before the lightest things are back. This
 // takes in the gains that could be those things.
 fn Scene.with_stragglers(self, books: Bagging, stretch: Stretch) -> Stretch {
+  claim if stretch.bag is not none and is_real(stretch, @changes, @scan_times, @noise) {
+    is_real(result, @changes, @scan_times, @noise)
+  }
+
   on_scale = recent_things(books, is_on_scale: true)
   scans = @scans_by(@changes[stretch.first].settled)
   var end = stretch.end, bag = stretch.bag else 0
@@ -12,6 +16,10 @@ fn Scene.with_stragglers(self, books: Bagging, stretch: Stretch) -> Stretch {
       and 0 < change.grams <= heaviest_bag - bag
       and @scans_by(change.settled) == scans
       and find_group(books.things, on_scale, change.grams, @noise) is not none {
+    invariant if stretch.bag is not none and is_real(stretch, @changes, @scan_times, @noise) {
+      is_real(Stretch { ..stretch, end, bag }, @changes, @scan_times, @noise)
+    }
+
     end += 1
     bag += change.grams
   }
@@ -70,33 +78,29 @@ fn Scene.needs_bag(self, edit books: Bagging, stretch: Stretch) -> Bool {
   not @may_be_goods(books, stretch) and not @is_all_put_back(edit books, stretch)
 }
 
-fn Scene.regroup(self, books: Bagging, stretch: Stretch) -> List<Move> {
-  regroup(books, stretch, @changes, @stretches.is_repacking, @noise)
-}
-
 // Whether a stretch begins with a real lift, and its extra weight could be a bag.
 fn Scene.could_be_packing(self, books: Bagging, stretch: Stretch) -> Bool {
   @explain_loss(books, -@changes[stretch.first].grams) != Move {}
     and (@with_stragglers(books, stretch).bag else 0) >= lightest_bag
 }
 
-// Returns the moves of the stretch and any stragglers, or none of them if there's no new bag.
-fn Scene.packing(self, edit books: Bagging, stretch: Stretch) -> List<Move> {
+// Returns the stretch and any stragglers with their moves, or none if there's no new bag.
+fn Scene.packing(self, edit books: Bagging, stretch: Stretch) -> Regrouped? {
+  proved require stretch.bag is not none and is_real(stretch, @changes, @scan_times, @noise)
   claim books.steps == old books.steps and books.things == old books.things
-  claim adds_at_most_a_bag(result, books.steps.size, @changes, @stretches.is_repacking)
-  claim can_be_booked(result, old books, @changes)
+  claim if result is some(packed) { @can_book(books, packed) }
 
-  if not @needs_bag(edit books, stretch) { return [] }
+  if not @needs_bag(edit books, stretch) { return none }
 
   longer = @with_stragglers(books, stretch)
   if longer != stretch and @needs_bag(edit books, longer) {
-    moves = @regroup(books, longer)
-    stragglers = moves[stretch.end - stretch.first..]
-    if moves.all(move => not move.is_unidentified)
+    packed = @regroup(books, longer)
+    stragglers = packed.moves[stretch.end - stretch.first..]
+    if packed.moves.all(move => not move.is_unidentified)
         and stragglers.all(move => move.added.is_empty() and not move.returned.is_empty()) {
-      return moves
+      return packed
     }
   }
 
-  if (stretch.bag else 0) < lightest_bag { [] } else { @regroup(books, stretch) }
+  if (stretch.bag else 0) < lightest_bag { none } else { @regroup(books, stretch) }
 }
