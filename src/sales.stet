@@ -3,7 +3,7 @@
 import time
 import ./catalog { Weight }
 import ./rows { Rows }
-import ./scale { Grams, Reading, max_grams }
+import ./scale { Grams, Reading, in_time_order, max_grams }
 
 // Lanes reuse their receipt numbers, so after this much silence the same one is a new sale.
 const longest_silence = 1h
@@ -26,6 +26,24 @@ pub data Sale {
   overrides: List<Moment> = [],
 }
 
+pub spec fn Sale.is_in_order(self) -> Bool {
+  in_time_order(@scans, scan => scan.at)
+    and in_time_order(@readings, reading => reading.at)
+    and in_time_order(@alerts, alert => alert.at)
+    and in_time_order(@overrides, at => at)
+}
+
+spec fn Sale.is_over_by(self, end: Moment) -> Bool {
+  (every scan in @scans { scan.at <= end })
+    and (every reading in @readings { reading.at <= end })
+    and (every alert in @alerts { alert.at <= end })
+    and every at in @overrides { at <= end }
+}
+
+spec fn Sale.rows(self) -> Int {
+  @scans.size + @readings.size + @alerts.size + @overrides.size
+}
+
 type Event = scan(sku: Text, weighed: Weight?) | reading(Grams) | alert(code: Text) | override
 type Entry { at: Moment, offset: time.Offset, event: Event }
 
@@ -33,6 +51,8 @@ type Entry { at: Moment, offset: time.Offset, event: Event }
 pub type EventLog { entries: Map<(Text, Text), List<Entry>> = Map() }
 
 pub fn EventLog.new() -> EventLog { EventLog {} }
+
+spec fn EventLog.rows(self) -> Int { @entries.entry_list().sum(entry => entry.value.size) }
 
 pub fn new_rows() -> Rows { Rows.new(["time", "lane", "sale", "event", "sku", "grams"]) }
 
@@ -53,6 +73,9 @@ fn event_in(row: Rows) -> Event {
 }
 
 pub fn EventLog.add_row(edit self, row: Rows) {
+  // A row is either kept or refused, and never skipped.
+  claim if succeeds { @rows() == (old self).rows() + 1 }
+
   (stamp, offset) = time.Timestamp.parse_zoned(row.text("time")) catch _ {
     fail row.bad("time isn't like 2027-01-08T09:30:00.250+11:00")
   }
@@ -63,6 +86,11 @@ pub fn EventLog.add_row(edit self, row: Rows) {
 }
 
 fn Sale.add(edit self, take entry: Entry) {
+  claim @rows() == (old self).rows() + 1
+  claim if (old self).is_in_order() and (old self).is_over_by(entry.at) {
+    @is_in_order() and @is_over_by(entry.at)
+  }
+
   at = entry.at
   match take entry.event {
     :scan(sku, weighed) => @scans.push(Scan { at, sku, weighed })
@@ -72,20 +100,43 @@ fn Sale.add(edit self, take entry: Entry) {
   }
 }
 
+// Returns the sales that used one lane's receipt number.
+fn sales_of(lane: Str, id: Str, take entries: List<Entry>) -> List<Sale> {
+  proved require in_time_order(entries, entry => entry.at)
+  claim every sale in result { sale.lane == lane and sale.id == id and sale.is_in_order() }
+  claim result.sum(sale => sale.rows()) == entries.size
+
+  var sales = List<Sale>(), previous: Moment? = none
+  for index, entry in take entries {
+    invariant every sale in sales { sale.lane == lane and sale.id == id and sale.is_in_order() }
+    invariant sales.sum(sale => sale.rows()) == index
+    invariant if previous is some(at) {
+      index > 0
+        and at == (old entries)[index - 1].at
+        and sales.last() is some(sale)
+        and sale.is_over_by(at)
+    }
+
+    if not (previous is some(at) and entry.at - at <= longest_silence) {
+      sales.push(Sale { lane, id, started: entry.at, offset: entry.offset })
+    }
+
+    previous = entry.at
+    sales[sales.size - 1].add(entry)
+  }
+
+  sales
+}
+
 // Returns the sales in the order that they started. Rows with the same time keep the log's order.
 pub fn EventLog.into_sales(take self) -> List<Sale> {
+  claim every sale in result { sale.is_in_order() }
+  claim result.sum(sale => sale.rows()) == (old self).rows()
+
   var sales = List<Sale>()
   for (lane, id), edit entries in @entries {
     entries.sort_by(entry => entry.at)
-    var previous: Moment? = none
-    for entry in replace(edit entries, []) {
-      if not (previous is some(at) and entry.at - at <= longest_silence) {
-        sales.push(Sale { lane, id, started: entry.at, offset: entry.offset })
-      }
-
-      previous = entry.at
-      sales[sales.size - 1].add(entry)
-    }
+    sales.append(sales_of(lane, id, replace(edit entries, [])))
   }
 
   sales.sort_by(sale => (sale.started, sale.lane[..], sale.id[..]))

@@ -18,6 +18,12 @@ pub data Steadiness { noise: Noise = 5, hold: Duration = 500ms }
 // That is 0 if it was only bumped.
 pub data Change { began: Moment, settled: Moment, grams: Int }
 
+pub spec fn in_time_order<T: Exact>(events: [T], time: fn(T) -> Moment) -> Bool {
+  every later, event in events {
+    every earlier in 0..later { time(events[earlier]) <= time(event) }
+  }
+}
+
 // The scale is zeroed as a sale starts, so that's what it reads until it says otherwise.
 pub fn final_reading(readings: [Reading]) -> Grams {
   claim result == if readings.is_empty() { 0 } else { readings[readings.size - 1].grams }
@@ -31,6 +37,9 @@ pub fn settled_changes(readings: [Reading], steadiness: Steadiness) -> List<Chan
   // No weight is lost, and jitter is never taken for a change.
   claim (final_reading(readings) - result.sum(change => change.grams)).abs() <= steadiness.noise
   claim every change in result { change.grams == 0 or change.grams.abs() > steadiness.noise }
+  claim if in_time_order(readings, reading => reading.at) {
+    in_time_order(result, change => change.settled)
+  }
 
   var changes = List<Change>(), level: Grams = 0, moving_since: Moment? = none
   var run_start = readings.first() else return []
@@ -40,6 +49,15 @@ pub fn settled_changes(readings: [Reading], steadiness: Steadiness) -> List<Chan
     // The last reading always ends a steady run.
     invariant if index == readings.size {
       (readings[index - 1].grams - level).abs() <= steadiness.noise
+    }
+
+    invariant if in_time_order(readings, each => each.at) {
+      in_time_order(changes, change => change.settled)
+        and if readings.get(index) is some(next) {
+          run_start.at <= next.at
+            and (moving_since else next.at) <= next.at
+            and every change in changes { change.settled <= run_start.at }
+        }
     }
 
     is_off_level = (reading.grams - level).abs() > steadiness.noise
