@@ -5,7 +5,7 @@ import ./causes { Context, Reason }
 import ./repacking { reach }
 import ./sales { Alert }
 import ./scale { Change }
-import ./waits { Wait, waits }
+import ./waits { Wait, are_waits_of, waits }
 
 // A lane raises an alert within this long of what it objects to.
 const reaction_time = 5s
@@ -130,8 +130,11 @@ fn reason_for(context: Context, step_fates: [Fate], alert: Alert) -> Reason {
 }
 
 pub fn interruptions(context: Context) -> List<Interruption> {
-  // Every alert gets one explanation.
+  proved require context.rebuilt.sale.is_in_order()
+
+  // Every alert gets one explanation, and its own wait.
   claim result.map(each => each.alert) == context.rebuilt.sale.alerts
+  claim are_waits_of(context.rebuilt.sale, result.map(each => each.wait))
 
   sale = context.rebuilt.sale
   if sale.alerts.is_empty() { return [] }

@@ -59,6 +59,10 @@ fn read_catalog(file: cli.File) -> Catalog {
 }
 
 fn read_sales(file: cli.FileOrDash) -> List<Sale> {
+  claim if succeeds {
+    every sale in result { sale.is_in_order() }
+  }
+
   var log = EventLog.new()
   read_rows(file.path(), "{file}", sales.new_rows(), row => log.add_row(row))
   log.into_sales()

@@ -5,7 +5,7 @@ import ./catalog { Catalog }
 import ./expected { Expected }
 import ./matching
 import ./sales { Sale }
-import ./scale { Noise, Steadiness, final_reading }
+import ./scale { Noise, Steadiness, final_reading, settled_changes }
 
 // `expected` has an entry for each scan.
 pub type Rebuilt {
@@ -23,6 +23,9 @@ pub fn Rebuilt.new(
   take expected: List<Expected?>,
   steadiness: Steadiness,
 ) -> Rebuilt {
+  claim identical(result.sale, sale) and result.expected == expected
+  claim result.books.steps.map(step => step.change) == settled_changes(sale.readings, steadiness)
+
   // The sum isn't forced: the tally is that of the books, give or take the scale's last jitter.
   claim result.tally.items == result.books.tally().items
   claim result.tally.bags == result.books.tally().bags
