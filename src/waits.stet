@@ -9,6 +9,7 @@ pub type Ending = override | next_scan
 // If a lane raises a second alert while it is stopped, `length` is all of that alert's wait, but
 // `counted` is zero, since the first alert's wait covers it.
 pub data Wait { length: Duration, counted: Duration, ended_by: Ending }
+  where 0s <= counted <= length
 
 // The log shows the lane carrying on at `at`, after an alert at `alert`.
 spec fn carries_on(sale: Sale, alert: Moment, at: Moment, ending: Ending) -> Bool {
