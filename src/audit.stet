@@ -1,13 +1,13 @@
 // Checks the catalog and the scales against all the sales, and corrects for what it finds.
 
-import ./catalog { Catalog }
+import ./catalog { Catalog, Listed }
 import ./catalog_audit { WeightDoubt, is_backed, weight_doubts }
 import ./expected { Expected }
 import ./rebuilt { Rebuilt, as_listed }
 import ./sales { Sale, Scan }
-import ./scale { Steadiness }
+import ./scale { Steadiness, settled_changes }
 import ./scale_audit { ScaleDoubt, ScaleWatch }
-import ./weighings { Evidence, Weighing }
+import ./weighings { Evidence, Weighing, gains_after }
 
 pub type Audit {
   pub readonly scales: List<ScaleDoubt>,
@@ -23,10 +23,76 @@ fn judge(weighings: [Weighing], watch: ScaleWatch) -> Audit {
   Audit { scales, weights, likely_by_sku: Map.of(weights, doubt => (doubt.sku, doubt.likely)) }
 }
 
+// The sale has a scan of the product, not sold by weight, after which its scale gained `grams`.
+spec fn weighs(sale: Sale, sku: Str, grams: Int, steadiness: Steadiness) -> Bool {
+  opaque
+  any index, scan in sale.scans {
+    scan.sku == sku
+      and scan.weighed is none
+      and gains_after(sale, settled_changes(sale.readings, steadiness), index, grams)
+  }
+}
+
+// A sale on the lane weighed the product outside the tolerance of its catalog weight.
+spec fn objects(
+  lane: Str,
+  sku: Str,
+  listed: Listed,
+  sales: [Sale],
+  steadiness: Steadiness,
+) -> Bool {
+  any sale in sales {
+    sale.lane == lane and any grams: Int {
+      (grams - listed.grams).abs() > listed.tolerance and weighs(sale, sku, grams, steadiness)
+    }
+  }
+}
+
+// Each doubt quotes the catalog, and names at least three lanes. Every one of those objects to the
+// weight, and has a scale that looks right.
+pub spec fn Audit.rests_on(self, sales: [Sale], catalog: Catalog, steadiness: Steadiness) -> Bool {
+  every doubt in @weights {
+    catalog.listed(doubt.sku, none) is some(listed)
+      and doubt.listed == listed.grams
+      and doubt.lanes.size >= 3
+      and every lane in doubt.lanes {
+        objects(lane, doubt.sku, listed, sales, steadiness)
+          and every scale in @scales { scale.lane != lane }
+      }
+  }
+}
+
+spec fn is_genuine(
+  weighing: Weighing,
+  sale: Sale,
+  catalog: Catalog,
+  steadiness: Steadiness,
+) -> Bool {
+  weighing.is_sold_by_weight
+    or (catalog.listed(weighing.sku, none) is some(listed)
+      and weighing.listed == listed.grams
+      and weighing.tolerance == listed.tolerance
+      and weighing.lane == sale.lane
+      and weighs(sale, weighing.sku, weighing.grams, steadiness))
+}
+
 pub fn Audit.new(sales: [Sale], catalog: Catalog, steadiness: Steadiness) -> Audit {
+  proved require every sale in sales { sale.is_in_order() }
+  claim result.rests_on(sales, catalog, steadiness)
+
   var evidence = Evidence.new(), watch = ScaleWatch.new()
   for sale in sales {
+    invariant every each in evidence.all() {
+      any source in sales { is_genuine(each, source, catalog, steadiness) }
+    }
+
     rebuilt = Rebuilt.new(sale, as_listed(sale, catalog), steadiness)
+    prove every each: Weighing {
+      if each.is_from(rebuilt.sale, rebuilt.expected, rebuilt.changes()) {
+        is_genuine(each, sale, catalog, steadiness)
+      }
+    }
+
     evidence.add(rebuilt)
     watch.add(rebuilt)
   }

@@ -33,6 +33,12 @@ pub data Listed { grams: Weight, tolerance: Tolerance }
 // `weighed` is what the scanner's own scale read, if the item was sold by weight. Returns none if
 // neither that nor the catalog gives a weight.
 pub fn Catalog.listed(self, sku: Str, weighed: Weight?) -> Listed? {
+  claim if weighed is none and result is some(listed) {
+    @by_sku.get(sku) is some(product)
+      and product.grams == listed.grams
+      and listed.tolerance == (product.tolerance else max(listed.grams * 5 / 100, 10))
+  }
+
   product = @by_sku.get(sku)
   grams = try (weighed else product?.grams)
   Listed { grams, tolerance: product?.tolerance else max(10, grams / 20) }

@@ -21,9 +21,13 @@ spec fn is_witness(lane: Str, sku: Str, weighings: [Weighing]) -> Bool {
 }
 
 pub spec fn is_backed(doubt: WeightDoubt, weighings: [Weighing], scales: [ScaleDoubt]) -> Bool {
-  doubt.lanes.size >= 3 and every lane in doubt.lanes {
-    is_witness(lane, doubt.sku, weighings) and every scale in scales { scale.lane != lane }
-  }
+  doubt.lanes.size >= 3
+    and (any each in weighings {
+      each.sku == doubt.sku and each.listed == doubt.listed and not each.is_sold_by_weight
+    })
+    and every lane in doubt.lanes {
+      is_witness(lane, doubt.sku, weighings) and every scale in scales { scale.lane != lane }
+    }
 }
 
 // Returns each lane's middle weighing.
@@ -45,6 +49,10 @@ fn doubt_about(sku: Str, product: [Weighing]) -> WeightDoubt? {
     doubt.sku == sku and doubt.lanes.size >= 3 and every lane in doubt.lanes {
       any each in product { each.lane == lane and each.is_off() }
     }
+  }
+
+  claim if result is some(doubt) {
+    any each in product { each.listed == doubt.listed }
   }
 
   votes = votes_of(product)

@@ -5,7 +5,7 @@ import ./catalog { Catalog }
 import ./expected { Expected }
 import ./matching
 import ./sales { Sale }
-import ./scale { Noise, Steadiness, final_reading, settled_changes }
+import ./scale { Change, Noise, Steadiness, final_reading, settled_changes }
 
 // `expected` has an entry for each scan.
 pub type Rebuilt {
@@ -18,13 +18,15 @@ pub type Rebuilt {
   // Matched and unexplained grams add up to the final scale reading.
   claim @tally.items + @tally.bags + @tally.unexplained == final_reading(@sale.readings)
 
+pub spec fn Rebuilt.changes(self) -> [Change] { @books.steps.map(step => step.change) }
+
 pub fn Rebuilt.new(
   take sale: Sale,
   take expected: List<Expected?>,
   steadiness: Steadiness,
 ) -> Rebuilt {
   claim identical(result.sale, sale) and result.expected == expected
-  claim result.books.steps.map(step => step.change) == settled_changes(sale.readings, steadiness)
+  claim result.changes() == settled_changes(sale.readings, steadiness)
 
   // The sum isn't forced: the tally is that of the books, give or take the scale's last jitter.
   claim result.tally.items == result.books.tally().items
@@ -38,6 +40,15 @@ pub fn Rebuilt.new(
 }
 
 pub fn as_listed(sale: Sale, catalog: Catalog) -> List<Expected?> {
+  claim result.size == sale.scans.size
+  claim every index, scan in sale.scans {
+    if result[index] is some(expected) {
+      catalog.listed(scan.sku, scan.weighed) is some(listed)
+        and expected.listed == listed.grams
+        and expected.tolerance == listed.tolerance
+    }
+  }
+
   sale.scans.map(scan => {
     catalog.listed(scan.sku, scan.weighed).map(listed => Expected.as_listed(listed))
   })

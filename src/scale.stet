@@ -37,6 +37,13 @@ pub fn settled_changes(readings: [Reading], steadiness: Steadiness) -> List<Chan
   // No weight is lost, and jitter is never taken for a change.
   claim (final_reading(readings) - result.sum(change => change.grams)).abs() <= steadiness.noise
   claim every change in result { change.grams == 0 or change.grams.abs() > steadiness.noise }
+
+  // Nor is any made up: each change brings the total to what the scale really read.
+  claim every index, change in result {
+    change.grams == 0
+      or any reading in readings { reading.grams == result[..index + 1].sum(each => each.grams) }
+  }
+
   claim if in_time_order(readings, reading => reading.at) {
     in_time_order(result, change => change.settled)
   }

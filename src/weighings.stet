@@ -2,7 +2,10 @@
 // weights and scales.
 
 import ./bagging { Step }
+import ./expected { Expected }
 import ./rebuilt { Rebuilt }
+import ./sales { Sale }
+import ./scale { Change, in_time_order }
 
 // The item was listed at `listed` grams, and the lane's scale gained `grams`.
 pub data Weighing {
@@ -24,9 +27,36 @@ pub fn median_by<T: Copy>(items: [T], key: fn(T) -> Int) -> T {
   items.sorted_by(key)[(items.size - 1) / 2]
 }
 
+// The change settled after the scan, and before the next.
+spec fn follows_scan(change: Change, sale: Sale, scan: Int) -> Bool {
+  (sale.scans.get(scan) is some(own) and own.at <= change.settled)
+    and if sale.scans.get(scan + 1) is some(next) { change.settled < next.at }
+}
+
+// `changes` are those of the sale's scale.
+pub spec fn gains_after(sale: Sale, changes: [Change], scan: Int, grams: Int) -> Bool {
+  grams > 0 and any change in changes { change.grams == grams and follows_scan(change, sale, scan) }
+}
+
+// The product was scanned in that sale, on that lane, and the scale then gained that much.
+pub spec fn Weighing.is_from(self, sale: Sale, expected: [Expected?], changes: [Change]) -> Bool {
+  @lane == sale.lane and any index, scan in sale.scans {
+    @sku == scan.sku
+      and @is_sold_by_weight == (scan.weighed is not none)
+      and (expected.get(index) is some(some(own))
+        and @listed == own.listed
+        and @tolerance == own.tolerance)
+      and gains_after(sale, changes, index, @grams)
+  }
+}
+
 // The steps from a scan up to the next one.
 fn steps_after(rebuilt: Rebuilt, scan: Size) -> [Step] {
   from rebuilt
+  proved require in_time_order(rebuilt.changes(), change => change.settled)
+  claim every step in result {
+    rebuilt.changes().has(step.change) and follows_scan(step.change, rebuilt.sale, scan)
+  }
 
   steps = rebuilt.books.steps[..]
   scans = rebuilt.sale.scans[..]
@@ -39,6 +69,11 @@ fn steps_after(rebuilt: Rebuilt, scan: Size) -> [Step] {
 type Outcome = matched(grams: Int) | unmatched(grams: Int) | nothing_put_down | unclear
 
 fn outcome_of(rebuilt: Rebuilt, scan: Size) -> Outcome {
+  proved require in_time_order(rebuilt.changes(), change => change.settled)
+  claim if result is :matched(grams) | :unmatched(grams) {
+    gains_after(rebuilt.sale, rebuilt.changes(), scan, grams)
+  }
+
   // If the scan before is still in the shopper's hand, a weight could be either item's.
   if scan > 0 and not steps_after(rebuilt, scan - 1).any(step => step.change.grams > 0) {
     return :unclear
@@ -74,7 +109,18 @@ pub type Evidence {
 
 pub fn Evidence.new() -> Evidence { Evidence {} }
 
+pub spec fn Evidence.all(self) -> [Weighing] { @matched + @unmatched }
+
 pub fn Evidence.add(edit self, rebuilt: Rebuilt) {
+  proved require in_time_order(rebuilt.changes(), change => change.settled)
+
+  // Each new weighing is from this sale, and there are no more of them than it has scans.
+  claim every each in @all() {
+    (old self).all().has(each) or each.is_from(rebuilt.sale, rebuilt.expected, rebuilt.changes())
+  }
+
+  claim @all().size <= (old self).all().size + rebuilt.sale.scans.size
+
   for index, scan in rebuilt.sale.scans {
     expected = rebuilt.expected[index] else continue
     weighing = Weighing {
@@ -101,5 +147,7 @@ pub fn Evidence.add(edit self, rebuilt: Rebuilt) {
 // A weight that's far off may be a catalog's typo. But if the product mostly stays in the trolley,
 // it's just whatever was put down next.
 pub fn Evidence.weighings(self) -> List<Weighing> {
+  claim every each in result { @all().has(each) }
+
   @matched + @unmatched.filter(each => @balance.get(each.sku) is some(balance) and balance > 0)
 }
