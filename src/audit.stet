@@ -48,17 +48,30 @@ spec fn objects(
   }
 }
 
-// Each doubt quotes the catalog, and names at least three lanes. Every one of those objects to the
-// weight, and has a scale that looks right.
+// A doubt has to quote the catalog, and name at least three different lanes. Every one of those
+// objects to the weight, and has a scale that looks right.
+pub spec fn Audit.may_question(
+  self,
+  sku: Str,
+  grams: Int,
+  lanes: [Text],
+  sales: [Sale],
+  catalog: Catalog,
+  steadiness: Steadiness,
+) -> Bool {
+  catalog.listed(sku, none) is some(listed)
+    and grams == listed.grams
+    and lanes.size >= 3
+    and lanes.all_distinct(lane => lane)
+    and every lane in lanes {
+      objects(lane, sku, listed, sales, steadiness)
+        and every scale in @scales { scale.lane != lane }
+    }
+}
+
 pub spec fn Audit.rests_on(self, sales: [Sale], catalog: Catalog, steadiness: Steadiness) -> Bool {
   every doubt in @weights {
-    catalog.listed(doubt.sku, none) is some(listed)
-      and doubt.listed == listed.grams
-      and doubt.lanes.size >= 3
-      and every lane in doubt.lanes {
-        objects(lane, doubt.sku, listed, sales, steadiness)
-          and every scale in @scales { scale.lane != lane }
-      }
+    @may_question(doubt.sku, doubt.listed, doubt.lanes.keys(), sales, catalog, steadiness)
   }
 }
 

@@ -74,6 +74,10 @@ fn alert_entry(sale: Sale, interruption: Interruption) -> AlertEntry {
 
 fn sale_entry(explained: Explained) -> SaleEntry {
   claim result.item_grams + result.bag_grams + result.unexplained_grams == result.final_grams
+  claim result.final_grams == final_reading(explained.rebuilt.sale.readings)
+  claim result.item_grams == explained.rebuilt.tally.items
+  claim result.bag_grams == explained.rebuilt.tally.bags
+  claim result.alerts.size == explained.rebuilt.sale.alerts.size
 
   sale = explained.rebuilt.sale
   tally = explained.rebuilt.tally
@@ -109,9 +113,16 @@ fn source_entry(source: Source) -> SourceEntry {
   }
 }
 
-pub fn to_json(review: Review) -> Text {
+fn document_of(review: Review) -> Document {
+  claim every entry in result.catalog_weights {
+    review.may_question(entry.sku, entry.listed_grams, entry.lanes)
+      and every scale in result.scales { not entry.lanes.has(scale.lane) }
+  }
+
+  claim result.sales == review.sales.map(each => sale_entry(each))
+
   totals = Totals.new(review)
-  document = Document {
+  Document {
     catalog_weights: review.audit.weights.map(doubt => WeightEntry {
       sku: doubt.sku,
       listed_grams: doubt.listed,
@@ -124,6 +135,6 @@ pub fn to_json(review: Review) -> Text {
     lanes: totals.lanes.map(lane => source_entry(lane)),
     sales: review.sales.map(each => sale_entry(each)),
   }
-
-  "{json.encode(document)}\n"
 }
+
+pub fn to_json(review: Review) -> Text { "{json.encode(document_of(review))}\n" }

@@ -1,5 +1,6 @@
 import ./helpers { catalog_of, groceries, sale_of, troubled_store }
 import ./scale { Steadiness }
+import ./scale_audit { Fault }
 
 fn exported(take sales: List<Sale>) -> Text {
   to_json(Review.new(sales, catalog_of(groceries), Steadiness {}))
@@ -27,3 +28,7 @@ test "the findings come first" {
       + `"explanation":"reads 10.0% heavy, and is off on 6 of 6 products"}],`
   )
 }
+
+expect [Fault.drifts(5, 6), :slow_to_settle(5, 6)].map(
+  fault => scale_entry(ScaleDoubt { lane: "1", fault }).fault
+) == ["drifts", "slow_to_settle"]

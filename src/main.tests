@@ -117,21 +117,66 @@ test "--json prints JSON, and can't be mixed with another view" with scenarios {
   })
 }
 
-fn row_at(at: Moment, rest: Str) -> Text {
-  seconds = at.seconds()
-  "2027-01-08T09:{(seconds / 60).zero_pad(2)}:{(seconds % 60).zero_pad(2)}+11:00,1,7,{rest},\n"
+fn Sale.row_at(self, at: Moment, rest: Str) -> Text {
+  clock = "09:{(at.seconds() / 60).zero_pad(2)}:{(at.seconds() % 60).zero_pad(2)}"
+  "2027-01-08T{clock}+11:00,{@lane},7,{rest},\n"
 }
 
-// Writes the script out as a log, and checks all that --sale prints for it.
+// Writes the script out as rows of a log.
+fn rows_of(script: Str, lane: Str = "1") -> Text {
+  sale = sale_of(script, lane)
+  scans = sale.scans.map(scan => {
+    weighed = scan.weighed.map(grams => "{grams}") else ""
+    sale.row_at(scan.at, "scan,{scan.sku},{weighed}")
+  })
+
+  rows = scans
+    + sale.readings.map(reading => sale.row_at(reading.at, "reading,,{reading.grams}"))
+    + sale.alerts.map(alert => sale.row_at(alert.at, "alert,,"))
+    + sale.overrides.map(at => sale.row_at(at, "override,,"))
+  rows.join("")
+}
+
+// Checks all that --sale prints for the script.
 fn expect_story(script: Str, story: Str) {
-  sale = sale_of(script)
-  rows = sale.scans.map(scan => row_at(scan.at, "scan,{scan.sku},"))
-    + sale.readings.map(reading => row_at(reading.at, "reading,,{reading.grams}"))
-    + sale.alerts.map(alert => row_at(alert.at, "alert,,"))
-    + sale.overrides.map(at => row_at(at, "override,,"))
   with_tool(() => {
-    expect run_command("catalog - --sale 7", input: header + rows.join(""))
+    expect run_command("catalog - --sale 7", input: header + rows_of(script))
       == CommandResult { stdout: story }
+  })
+}
+
+// A sale that may join lanes 1 and 2 in finding the beans heavy.
+table ThirdSale     | lane: Str | script: Str                  | is_evidence: Bool {
+  agrees            | "3"       | "beans +600"                 | true
+  same_lane         | "2"       | ". . . . . . . . beans +600" | false
+  within_tolerance  | "3"       | "beans +525"                 | false
+  other_product     | "3"       | "soup +600"                  | false
+  never_scanned     | "3"       | "+600"                       | false
+  before_its_scan   | "3"       | "+600 beans"                 | false
+  after_next_scan   | "3"       | "beans card +600"            | false
+  sold_by_weight    | "3"       | "beans:500 +600"             | false
+  put_back          | "3"       | "+600 beans -600 +600"       | false
+  scale_reads_heavy | "3"       | "milk +2400 rice +1200 bread +840 choc +240 beans +600" | false
+}
+
+test "a doubt is printed only if a third sound lane really weighed the product" with scenarios {
+  third = each(ThirdSale.all)
+  heavy = "beans +600 beans +600 beans +600 -1800"
+  log = header + rows_of(heavy, "1") + rows_of(heavy, "2") + rows_of(third.script, third.lane)
+  (text, entries) = if third.is_evidence {
+    (
+      "Beans (sku beans) is listed at 500 g, but weighs about 600 g.\n  From 7 weighings on lanes 1, 2 and 3.",
+      `{"sku":"beans","listed_grams":500,"likely_grams":600,"lanes":["1","2","3"],"weighings":7}`,
+    )
+  } else {
+    ("None.", "")
+  }
+
+  with_tool(() => {
+    expect run_command("catalog -", input: log).stdout
+      .contains("WEIGHTS THAT LOOK WRONG\n{text}\n\n")
+    expect run_command("catalog - --json", input: log).stdout
+      .contains("catalog_weights\":[{entries}]")
   })
 }
 

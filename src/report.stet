@@ -34,12 +34,13 @@ fn overview(review: Review, totals: Totals) -> Text {
   text
 }
 
-fn weight_line(doubt: WeightDoubt, review: Review) -> Text {
+fn weight_line(doubt: WeightDoubt, lanes: [Text], review: Review) -> Text {
+  proved require review.may_question(doubt.sku, doubt.listed, lanes)
+
   product = "{review.catalog.name(doubt.sku)} (sku {doubt.sku})"
   listed = grams_text(doubt.listed)
-  lanes = in_a_list(lanes_in_order(doubt.lanes))
   line("{product} is listed at {listed}, but weighs about {grams_text(doubt.likely)}.")
-    + line("  From {doubt.weighings.with_noun("weighing")} on lanes {lanes}.")
+    + line("  From {doubt.weighings.with_noun("weighing")} on lanes {in_a_list(lanes)}.")
 }
 
 fn share(count: Int, total: Int) -> Text { "{count.with_commas()} of {total.with_commas()}" }
@@ -106,7 +107,8 @@ fn lane_table(totals: Totals) -> Text {
 
 pub fn summary(review: Review) -> Text {
   totals = Totals.new(review)
-  weights = review.audit.weights.map(doubt => weight_line(doubt, review))
+  weights =
+    review.audit.weights.map(doubt => weight_line(doubt, lanes_in_order(doubt.lanes), review))
   scales = review.audit.scales.map(doubt => line("Lane {doubt.lane} {fault_text(doubt.fault)}."))
   overview(review, totals)
     + section("CATALOG WEIGHTS THAT LOOK WRONG", weights.join(""))

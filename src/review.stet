@@ -6,20 +6,36 @@ import ./causes { Context }
 import ./interruptions { Interruption, interruptions }
 import ./rebuilt { Rebuilt }
 import ./sales { Sale }
-import ./scale { Steadiness }
+import ./scale { Steadiness, settled_changes }
 import ./waits { are_waits_of }
 
 pub type Explained { pub readonly rebuilt: Rebuilt, pub readonly interruptions: List<Interruption> }
   claim @interruptions.map(each => each.alert) == @rebuilt.sale.alerts
   claim are_waits_of(@rebuilt.sale, @interruptions.map(each => each.wait))
 
-pub data Review { catalog: Catalog, audit: Audit, sales: List<Explained> }
+pub type Review {
+  pub readonly catalog: Catalog,
+  pub readonly steadiness: Steadiness,
+  pub readonly audit: Audit,
+  pub readonly sales: List<Explained>,
+}
+  claim @audit.rests_on(@sales.map(each => each.rebuilt.sale), @catalog, @steadiness)
+
+// What a report has to show before it says that the product isn't the `grams` that it's listed at.
+pub spec fn Review.may_question(self, sku: Str, grams: Int, lanes: [Text]) -> Bool {
+  sales = @sales.map(each => each.rebuilt.sale)
+  @audit.may_question(sku, grams, lanes, sales, @catalog, @steadiness)
+}
 
 pub fn Review.new(take sales: List<Sale>, take catalog: Catalog, steadiness: Steadiness) -> Review {
   proved require every sale in sales { sale.is_in_order() }
 
   // Each sale is reviewed once, as it was logged.
   claim result.sales.map(each => each.rebuilt.sale) == sales
+  claim identical(result.catalog, catalog) and result.steadiness == steadiness
+  claim every each in result.sales {
+    each.rebuilt.changes() == settled_changes(each.rebuilt.sale.readings, steadiness)
+  }
 
   audit = Audit.new(sales, catalog, steadiness)
   var explained = List<Explained>()
@@ -30,5 +46,5 @@ pub fn Review.new(take sales: List<Sale>, take catalog: Catalog, steadiness: Ste
     explained.push(Explained { rebuilt, interruptions: found })
   }
 
-  Review { catalog, audit, sales: explained }
+  Review { catalog, steadiness, audit, sales: explained }
 }

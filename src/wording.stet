@@ -47,5 +47,7 @@ pub fn wait_text(length: Duration) -> Text {
 
 // Lane 2 comes before lane 10.
 pub fn lanes_in_order(lanes: Set<Text>) -> List<Text> {
+  claim is_permutation(result, lanes.keys())
+
   lanes.keys().sorted_by(lane => (lane.size, lane[..]))
 }
