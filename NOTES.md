@@ -25,6 +25,8 @@
 Reading
 - A sale is a lane and a sale id. The same pair after more than an hour of silence is a new sale.
 - Times are shown at the UTC offset of the sale's first row. Rows with the same time keep their order.
+- A quoted cell may have a line break. If it also has a whole row's commas, it's taken for two stray
+  quotes with rows between them, and is damage.
 - A reading stands until the next, and a sale's last reading counts as settled.
 - A scanned sku that the catalog lacks is no error. It takes the heaviest placement before the next
   scan, and an alert about it is put down to "no catalog weight".

@@ -45,3 +45,10 @@ test "a damaged catalog is refused at the line that's wrong" {
   expect catalog_of("sku,name,grams\n1,a") fails BadRow { line: 2, .. }
   expect catalog_of("sku,name,grams\n1,\"a,5\n2,b,6") fails BadRow { line: 2, .. }
 }
+
+test "a name may have a line break, but no cell may hold another row" {
+  expect catalog_of("sku,name,grams\n1,\"Milk,\n2L\",5").name("1") == "Milk,\n2L"
+  expect catalog_of("sku,name,grams\n1,\"a, b, c\",5").name("1") == "a, b, c"
+  expect catalog_of("sku,name,grams\n1,\"Sub,300\n2,Pizza 12\",500") fails BadRow { line: 2, .. }
+  expect catalog_of("sku,name,grams,\"size\n1,Pizza,500,12\"") fails BadRow { line: 1, .. }
+}

@@ -13,16 +13,27 @@ pub fn Rows.new(take required: List<Text>) -> Rows {
 
 // Returns true if the line completes a row.
 pub fn Rows.add_line(edit self, line: [u8]) -> Bool {
+  spans_lines = @reader.is_mid_row()
   outcome = @reader.add_line(line)
   if outcome is :invalid(kind) { fail @malformed(kind) }
+  if outcome is :row and spans_lines { @refuse_hidden_rows(@reader.row) }
   if not @has_header and not @reader.names.is_empty() {
     @has_header = true
+    @refuse_hidden_rows(@reader.names)
     for column in @required {
       if not @reader.names.has(column) { fail @bad("the header has no column called {column}") }
     }
   }
 
   outcome is :row
+}
+
+// Two stray quotes make valid CSV, in which one cell has the rows between them and all their
+// commas.
+fn Rows.refuse_hidden_rows(self, cells: [Text]) {
+  if cells.any(cell => cell.has('\n') and cell.count(",") >= cells.size - 1) {
+    fail @bad("a quote isn't closed until a later row")
+  }
 }
 
 pub fn Rows.finish(edit self) {

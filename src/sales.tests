@@ -66,3 +66,11 @@ test "a damaged row is refused" {
   damage = each(Damage.all)
   expect sales_in([damage.line]) fails BadRow { line: 2, problem: damage.problem }
 }
+
+test "two stray quotes don't hide the rows between them" {
+  expect sales_in([
+    `2027-01-08T09:00:00Z,1,a,alert,,,"UNEXPECTED`,
+    `2027-01-08T09:00:01Z,1,a,reading,,900,`,
+    `2027-01-08T09:00:02Z,1,a,alert,,,UNEXPECTED"`,
+  ]) fails BadRow { line: 2, problem: "a quote isn't closed until a later row" }
+}
