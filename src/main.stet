@@ -88,6 +88,24 @@ fn output(review: Review, options: Options) -> Text {
 }
 
 fn run(options: Options) {
+  // Nothing is printed once a row of either file has been refused.
+  claim before io.with_stdout(_) {
+    Rows.add_line never failed
+      and Rows.finish never failed
+      and Catalog.add_row never failed
+      and EventLog.add_row never failed
+  }
+
+  // What's printed comes from a review of just what was read.
+  claim before Review.new(logged, listed, _) {
+    (last read_sales returned found and identical(found, logged))
+      and (last read_catalog returned loaded and identical(loaded, listed))
+  }
+
+  claim if succeeds {
+    any output(_, _) returned text { io.printed() == text.bytes }
+  }
+
   products = read_catalog(options.catalog)
   steadiness = Steadiness { noise: options.noise, hold: options.settle }
   text = output(Review.new(read_sales(options.log), products, steadiness), options)
