@@ -180,6 +180,21 @@ test "a doubt is printed only if a third sound lane really weighed the product" 
   })
 }
 
+test "two alerts in one stop each show their own wait, and the totals have it once" with scenarios {
+  log = header + rows_of("milk +2000 +900 ! -900 . . +80 ! . ok") + rows_of("+80 ! ok", "2")
+  with_tool(() => {
+    text = run_command("catalog -", input: log).stdout
+    expect text.contains("Shoppers waited 0:16 in all, and 0:02 of that on false alarms.")
+    expect text.lines().filter_map(line => line.cut_text("  sale 7  waited ").1)
+      == ["0:02 for an attendant", "0:14 for an attendant", "0:04 for an attendant"]
+
+    // The lanes come first, and then each sale's alerts.
+    parts = run_command("catalog - --json", input: log).stdout.split_text(`"waited_ms":`).list()
+    expect parts[1..].map(part => part.cut(',').0.trim_chars(ascii_set("}]")).to_int())
+      == [14_000, 2000, 14_000, 4000, 2000]
+  })
+}
+
 test "groceries that go back in other groups are the same groceries" with scenarios {
   script = "milk +2000 rice +1000 bread +700 choc +200 -3900 ! ok +2700 ! ok +1200 ! ok"
   expect_story(script, """
