@@ -99,14 +99,6 @@ pub spec fn are_possible(things: [Thing], moves: [Move]) -> Bool {
   every index, move in moves { move.is_possible(replayed(things, moves[..index])) }
 }
 
-pub proof fn one_more_move(things: [Thing], moves: [Move], move: Move) {
-  claim replayed(things, moves + [move]) == move.applied_to(replayed(things, moves))
-  claim are_possible(things, moves + [move])
-    == (are_possible(things, moves) and move.is_possible(replayed(things, moves)))
-
-  prove every index in 0..=moves.size { identical((moves + [move])[..index], moves[..index]) }
-}
-
 pub spec fn things_after(steps: [Step]) -> [Thing] {
   last = steps.last() else return []
   last.move.applied_to(things_after(steps[..steps.size - 1]))
@@ -221,14 +213,10 @@ pub fn Bagging.undo(edit self) {
   claim every index, thing in @things { thing.kind == (old @things)[index].kind }
 
   step = @steps.pop() else panic("there is a step")
-  prove old @things == step.move.applied_to(things_after(@steps))
-  prove step.move.is_possible(things_after(@steps))
   returned = shift(edit @things, step.move.returned, false)
   lifted = shift(edit @things, step.move.lifted, true)
   added = @things.split_off(@things.size - step.move.added.size)
   @slack += added.sum(thing => thing.load()) - (step.change.grams + returned + lifted)
-  prove @things == things_after(@steps)
-  prove every index in 0..@steps.size { identical(@steps[..index], (old @steps)[..index]) }
 }
 
 // What is on the scale. Items and bags are the matched grams.

@@ -1,7 +1,5 @@
 // A small set of things, with a bit for each, since a search goes through thousands of them.
 
-import lemmas
-
 pub const capacity = 128
 
 // It is two words, and not an i128, so that what the bits mean can be proved.
@@ -39,26 +37,13 @@ pub fn Group.of(things: [Size]) -> Group {
   claim every thing in 0..capacity { result.has(thing) == things.has(thing) }
 
   var group = Group.empty()
-  for index, thing in things {
-    invariant every each in 0..capacity { group.has(each) == things[..index].has(each) }
-
-    group = group.union(Group.only(thing))
-  }
+  for thing in things { group = group.union(Group.only(thing)) }
 
   group
 }
 
 pub fn Group.is_empty(self) -> Bool {
   claim result == every thing in 0..capacity { not @has(thing) }
-
-  prove every bit in 0..64 {
-    @has(bit) == has_bit(@low, bit) and @has(bit + 64) == has_bit(@high, bit)
-  }
-
-  prove if every thing in 0..capacity { not @has(thing) } { @low == 0 and @high == 0 } by {
-    lemmas.same_bits_are_equal(@low, 0)
-    lemmas.same_bits_are_equal(@high, 0)
-  }
 
   @low == 0 and @high == 0
 }

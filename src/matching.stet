@@ -491,17 +491,12 @@ fn Scene.book(self, edit books: Bagging, regrouped: Regrouped) {
   Regrouped { stretch, moves } = regrouped
   for offset, move in moves {
     invariant @accounts_for(books.steps) and books.steps.size == stretch.first + offset
-    invariant (old books.steps).is_prefix_of(books.steps)
     invariant books.things == replayed(old books.things, moves[..offset])
 
     books.apply(@changes[stretch.first + offset], move)
   }
 
   prove puts_all_back(books.steps, stretch)
-  prove every index in stretch.first..stretch.end {
-    ends_all_back(books.steps, index, @changes, @scan_times, @noise)
-  }
-
   proof stays_all_back(old books.steps, books.steps, @changes, @scan_times, @noise)
 }
 

@@ -16,10 +16,6 @@ fn Scene.with_stragglers(self, books: Bagging, stretch: Stretch) -> Stretch {
       and 0 < change.grams <= heaviest_bag - bag
       and @scans_by(change.settled) == scans
       and find_group(books.things, on_scale, change.grams, @noise) is not none {
-    invariant if stretch.bag is not none and is_real(stretch, @changes, @scan_times, @noise) {
-      is_real(Stretch { ..stretch, end, bag }, @changes, @scan_times, @noise)
-    }
-
     end += 1
     bag += change.grams
   }

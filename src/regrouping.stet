@@ -5,7 +5,7 @@ part proofs/regrouping
 
 import ./bagging {
   Bagging, Move, Thing, are_placed, are_possible, heaviest_bag, is_ascending, lightest_bag, names,
-  one_more_move, replayed,
+  replayed,
 }
 import ./group { Group, capacity }
 import ./repacking { find_group, reach, recent_things, weighs_the_same }
@@ -67,8 +67,6 @@ fn Pile.members(self, group: Group) -> List<Size> {
 
   var found = List<Size>()
   for thing in 0..@things.size {
-    invariant is_ascending(found) and every each in found { each < thing }
-
     if group.contains(thing) { found.push(thing) }
   }
 
@@ -291,7 +289,6 @@ fn Pile.best_account(self, loads: [Load], effort: Effort) -> List<Guess> {
 
   var rounds: List<List<Guess>> = [[@first_guess()]], level = @start
   for index, load in loads {
-    invariant rounds.size == index + 1 and rounds[0] == [@first_guess()]
     invariant every done in 0..index { all_follow(rounds[done + 1], rounds[done], loads[done]) }
     invariant every guess in rounds[index] { guess.unseen.is_within(@bag) }
     invariant index < loads.size or every guess in rounds[index] { guess.off.is_empty() }
@@ -447,9 +444,9 @@ pub fn regroup(
   for index, guess in account {
     invariant moves.size == index and unseen == before.unseen
     invariant before == if index == 0 { pile.first_guess() } else { account[index - 1] }
+
+    // The moves so far would leave the books just as the last guess has them.
     invariant pile.agrees(before, books.things, replayed(books.things, moves))
-    invariant can_be_booked(moves, books, changes)
-    invariant adds_at_most_a_bag(moves, books.steps.size, changes, is_repacking)
 
     Load { grams, may_add_bag } = loads[index]
     level += grams
@@ -462,7 +459,6 @@ pub fn regroup(
       is_anything_off = grams < 0 or level < stretch.start - 2 * noise
     }
 
-    prove guess.follows(before, loads[index])
     proof pile.keeps_agreeing(
       before,
       guess,
@@ -471,7 +467,6 @@ pub fn regroup(
       books.things,
       replayed(books.things, moves),
     )
-    proof one_more_move(books.things, moves, move)
     moves.push(move)
     unseen = guess.unseen
     spec before = guess

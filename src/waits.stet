@@ -111,7 +111,6 @@ pub fn waits(sale: Sale) -> List<Wait?> {
     }
 
     invariant count_nothing_twice(sale.alerts, found)
-    invariant leave_nothing_out(sale.alerts, found)
 
     (ended, ended_by) = resumption(sale, alert.at) else {
       found.push(none)

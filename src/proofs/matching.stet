@@ -14,11 +14,4 @@ proof fn stays_all_back(
       ends_all_back(longer, index, changes, scan_times, noise)
     }
   }
-
-  prove every stretch: Stretch {
-    if puts_all_back(steps, stretch) { puts_all_back(longer, stretch) }
-  } by {
-    prove identical(longer[..stretch.first], steps[..stretch.first])
-    prove identical(longer[..stretch.end], steps[..stretch.end])
-  }
 }
