@@ -76,6 +76,13 @@ pub spec fn Move.goes_with(self, grams: Int) -> Bool {
   (@lifted.is_empty() or grams < 0) and (@returned.is_empty() or grams > 0)
 }
 
+// New things that move by themselves weigh just what the scale changed by, so none of it is slack.
+pub spec fn Move.is_weighed_as(self, grams: Int) -> Bool {
+  if not @added.is_empty() and @returned.is_empty() and not @is_repacking {
+    @added.sum(thing => thing.grams) == grams.abs()
+  }
+}
+
 // Where a thing is after the move, given its position and where it was.
 pub spec fn Move.leaves(self, index: Int, thing: Thing) -> Thing {
   thing.with_place(names(@returned, index) or (thing.is_on_scale and not names(@lifted, index)))
@@ -121,6 +128,7 @@ pub type Bagging {
   claim every index, step in @steps {
     step.move.is_possible(things_after(@steps[..index])) and step.move.goes_with(step.change.grams)
   }
+  claim every step in @steps { step.move.is_weighed_as(step.change.grams) }
   // The grams of a scan are counted once, and never while it's still waiting.
   claim has_each_scan_once(@things)
   claim every thing in @things {
@@ -185,7 +193,7 @@ fn shift(edit things: List<Thing>, which: [Size], is_on_scale: Bool) -> Int {
 }
 
 pub fn Bagging.apply(edit self, change: Change, take move: Move) {
-  proved require @can_add(move.added)
+  proved require @can_add(move.added) and move.is_weighed_as(change.grams)
   proved require move.is_possible(@things) and move.goes_with(change.grams)
   claim @things == move.applied_to(old @things)
   claim @steps == old @steps + [Step { change, move }]

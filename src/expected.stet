@@ -20,6 +20,8 @@ pub fn Expected.plus(self, other: Expected) -> Expected {
 }
 
 pub fn together(parts: [Expected]) -> Expected {
+  claim result.likely == parts.sum(part => part.likely)
+
   var total = Expected { listed: 0, likely: 0, tolerance: 0 }
   for part in parts { total = total.plus(part) }
   total

@@ -193,7 +193,9 @@ fn total_of(parts: [Part]) -> Expected { together(parts.map(part => part.expecte
 fn best_group(parts: [Part], grams: Int) -> List<Part>? {
   proved require parts.all_distinct(part => part.scan)
   claim if result is some(group) {
-    group.all_distinct(part => part.scan) and every part in group { parts.has(part) }
+    not group.is_empty()
+      and group.all_distinct(part => part.scan)
+      and every part in group { parts.has(part) }
   }
 
   var best: List<Part>? = none, best_miss = Int.max_value()
@@ -215,12 +217,17 @@ fn best_group(parts: [Part], grams: Int) -> List<Part>? {
 // Shares the weight among the parts, in proportion to what they should weigh.
 fn placing_together(parts: [Part], grams: Int) -> Move {
   claim result.added.size == parts.size
+  claim parts.is_empty() or result.added.sum(thing => thing.grams) == grams
   claim every index, thing in result.added {
     thing.is_on_scale and thing.kind == :item(parts[index].scan)
   }
 
   var added = List<Thing>(), grams_left = grams, likely_left = total_of(parts).likely
-  for part in parts {
+  for index, part in parts {
+    invariant likely_left == parts[index..].sum(each => each.expected.likely)
+    invariant added.sum(thing => thing.grams) + grams_left == grams
+    invariant if 0 < index and index == parts.size { grams_left == 0 }
+
     share = grams_left * part.expected.likely / likely_left
     added.push(Thing { kind: :item(part.scan), grams: share })
     grams_left -= share
@@ -233,6 +240,7 @@ fn placing_together(parts: [Part], grams: Int) -> Move {
 // One item or several, from those that were just scanned.
 fn Scene.fresh_items(self, turn: Turn) -> Move? {
   claim if result is some(move) { is_from(move, turn.waiting) and move.returned.is_empty() }
+  claim if result is some(move) { move.added.sum(thing => thing.grams) == turn.grams }
 
   single = @best_fit(turn.burst(), turn.grams)
   single_miss = if single is some(scan) { @miss(scan, turn.grams) } else { Int.max_value() }
@@ -247,6 +255,7 @@ fn Scene.fresh_items(self, turn: Turn) -> Move? {
 // Many shoppers put their first item in their bag, and then put the bag down.
 fn Scene.item_in_bag(self, turn: Turn) -> Move? {
   claim if result is some(move) { is_from(move, turn.waiting) and move.returned.is_empty() }
+  claim if result is some(move) { move.added.sum(thing => thing.grams) == turn.grams }
 
   if turn.scans != 1 { return none }
   scan = try turn.waiting.first()
@@ -302,7 +311,8 @@ fn Scene.item_with_handful(self, turn: Turn, handfuls: [Handful]) -> Move? {
 fn returning(take things: List<Size>) -> Move { Move { returned: things } }
 
 fn Scene.explain_gain(self, books: Bagging, index: Int) -> Move {
-  claim books.can_add(result.added)
+  require @changes[index].grams > 0
+  claim books.can_add(result.added) and result.is_weighed_as(@changes[index].grams)
   claim result.is_possible(books.things) and result.lifted.is_empty() and not result.is_repacking
 
   turn = @turn(books, index)
@@ -357,7 +367,7 @@ fn Scene.explain(self, books: Bagging, index: Int) -> Move {
   proved require index == books.steps.size
   claim books.can_add(result.added)
   claim result.is_possible(books.things) and result.goes_with(@changes[index].grams)
-  claim not result.is_repacking
+  claim not result.is_repacking and result.is_weighed_as(@changes[index].grams)
   claim if @changes[index].grams <= 0 { adds_no_goods(result) }
   claim if 0 < index < @changes.size
       and is_repacking(@scan_times, @changes[index - 1], @changes[index], @noise) {

@@ -403,7 +403,9 @@ pub spec fn adds_at_most_a_bag(
 // The moves could be the next steps in the books.
 pub spec fn can_be_booked(moves: [Move], books: Bagging, changes: [Change]) -> Bool {
   are_possible(books.things, moves) and every offset, move in moves {
-    changes.get(books.steps.size + offset) is some(change) and move.goes_with(change.grams)
+    changes.get(books.steps.size + offset) is some(change)
+      and move.goes_with(change.grams)
+      and move.is_weighed_as(change.grams)
   }
 }
 
