@@ -14,7 +14,8 @@
 1. Each scanned item is matched to at most one placement.
 2. Repacking adds no new item. When things come off and the same weight goes back with no scan in
    between, in any number of loads, the sale has the same items, bags and unscanned things as before.
-   Repacking never turns unscanned weight into a scanned item or a bag.
+   Repacking never turns unscanned weight into a scanned item or a bag, and leaves nothing off the
+   scale. Only things on the scale are ever lifted, and only things off it are put back.
 3. Matched and unexplained grams add up to the final scale reading.
 4. A catalog weight is questioned only on evidence from several lanes, and never on the word of a
    scale that looks wrong.

@@ -79,25 +79,67 @@ weight, and no age checks or the like, since every alert is explained by the sca
 
 ## What's proved
 
-- A scanned item is matched to at most one placement.
+**Matching**
+- A scanned item is matched to at most one placement, and its grams are counted at most once. The
+  things that are counted are just those that the steps put down, each of the kind and weight that it
+  had then. So what was booked as unscanned stays so.
+- Only things on the scale are lifted, and only by a loss. Only things off it are put back, and only
+  by a gain. No step names a thing twice.
 - In each sale, the grams of items, own bags and unexplained weight add up to the final reading.
-  Unexplained weight takes in drift and jitter, and so may be negative.
+  Unexplained weight takes in drift and jitter, and so may be negative. Outside repacking, new things
+  that go down with nothing put back weigh exactly what the scale gained.
+- The settled changes add up to the final reading, give or take the noise. Each is accounted for once,
+  and each but a bump brings the total to a weight that the scale really read.
+
+**Repacking**
 - Lifting never adds an item. Nor does putting the same weight straight back, if nothing was scanned
   in between.
 - If weight comes off and the scale comes back with no scan, in any number of loads, no change in that
-  stretch adds an item, a bag or unscanned weight. "Back" here is within twice the noise, and closer
-  than at any time in between. That everything is then on the scale again is only tested.
-- Moving a thing never turns it into another kind, so what was booked as unscanned stays so.
-- The settled changes add up to the final reading, give or take the noise. Each is accounted for once.
-- A catalog weight is questioned only if at least three lanes each have a weighing of that product
-  outside its tolerance, and none of their scales is reported as wrong. Picking the weighings out of
-  the sales is only tested.
+  stretch adds anything. "Back" here is within twice the noise, and closer than at any time in between.
+- Each of those changes is in a stretch with no scan, after which every thing is just where and what
+  it was before. So is each change that's booked as part of a stretch with a new bag, and that stretch
+  adds one bag and ends at most 150 g heavier. Where one stretch lies inside another, this is about
+  the end of the outer one.
+
+**Catalog weights**
+- A weight is questioned only on three or more different lanes, none of whose scales is reported as
+  wrong. Each of those lanes has a sale in which the product was scanned, not by weight, and the scale
+  gained a weight outside the catalog's tolerance before the next scan.
+- That holds of the sku, the listed weight and the lanes in each entry that's written as JSON, and of
+  those that each line of the report is made from.
+
+**Alerts and waits**
 - Each of a sale's alerts gets exactly one explanation.
+- A wait lasts until the first override or later scan, and is unknown only if there's neither. Each
+  moment of a sale's waits is counted exactly once, however many alerts were open.
+- The total wait, and that on false alarms, are the sums of what's counted. The causes' waits add up
+  to the total, and so do the lanes'. The products' come to no more. That's before rounding, and for
+  totals under 36,000 years.
+
+**Reading and printing**
+- Nothing is printed to standard output once a row of either file has been refused.
+- The sales have as many events as the log had accepted rows, in time order, and each sale is reviewed
+  once.
 
 ## What's only tested
 
-Reading the files, when a weight counts as settled, which item or cause is chosen, which things a
-repacking moved, packing into an own bag, the waiting times, the rankings, the printed reports, and
-that wrong weights and scales do get found. On simulated days of 400 sales, the planted faults are
-found and no others, and at least 19 alerts in 20 get their true cause. It hasn't been tried on a
-real store's log. Indexes and arithmetic that the compiler can't prove safe are checked at run time.
+- Parsing the files, and so which rows are refused, and where one sale ends and another begins.
+- When a weight counts as settled, and which item or cause is chosen.
+- Which things a repacking moved, when a heavier stretch is taken for an own bag, and that bag's weight.
+- The rest of what a doubt takes: that an item was bagged by itself, the five weighings, that the lanes
+  agree, and the weight that's suggested. Also which scales look wrong, and that wrong weights and
+  scales do get found.
+- Which cause, lane and product a wait is listed under, the rankings, and turning the results into
+  text and JSON.
+
+On simulated days of 400 sales, the planted faults are found and no others, and at least 19 alerts in
+20 get their true cause. It hasn't been tried on a real store's log.
+
+## What's checked as it runs
+
+The proofs are about runs that finish. If one of these checks failed, the program would stop with no
+report. No log is known to do that.
+
+- Stretches don't overlap, and one with a new bag doesn't end in a change that's plain repacking.
+- A product is blamed only if it was scanned.
+- Indexes and arithmetic that the compiler can't prove safe.
