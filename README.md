@@ -84,7 +84,7 @@ weight, and no age checks or the like, since every alert is explained by the sca
   things that are counted are just those that the steps put down, each of the kind and weight that it
   had then. So what was booked as unscanned stays so.
 - Only things on the scale are lifted, and only by a loss. Only things off it are put back, and only
-  by a gain. No step names a thing twice.
+  by a gain. No step lifts or puts back the same thing twice.
 - In each sale, the grams of items, own bags and unexplained weight add up to the final reading.
   Unexplained weight takes in drift and jitter, and so may be negative. Outside repacking, new things
   that go down with nothing put back weigh exactly what the scale gained.
