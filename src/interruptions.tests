@@ -54,6 +54,29 @@ test "no alert is a false alarm while unscanned weight that nobody accepted is o
   expect causes("milk +2000 +900 -900 tea +120 . . +80 !") == "own_bag"
 }
 
+test "nor is it one while an item that's on the scale has yet to be scanned" {
+  since = each("+80", "+12", "-700 +700", "-2700 +2700")
+  expect causes("milk +2000 +700 {since} ! ok bread") == "bagged_before_scan"
+  expect causes("milk +2000 +700 bread . . . +80 !") == "own_bag"
+}
+
+test "a weight that doesn't fit its scan is still in doubt once it's lifted and put back" {
+  expect causes("milk +2000 rice +1300 -1300 +1300 !") == "wrong_weight"
+  expect causes("milk +2000 rice +1300 -3300 +3300 tea +120 bump !") == "wrong_weight"
+  expect causes("milk +2000 rice +1300 ok -1300 +1300 !") == "repacked"
+}
+
+test "no number of bumps hides unscanned weight" {
+  expect causes("milk +2000 +900 {"bump ".repeat(150)}!") == "unscanned"
+}
+
+test "unscanned weight isn't blamed for later alerts once it has gone, or has been accepted" {
+  expect causes("milk +2000 +350 -2350 +2350 -350 tea +120 . . +80 !") == "own_bag"
+  expect causes("milk +2000 +350 ok -2350 +2350 tea +120 . . +80 !") == "own_bag"
+  expect causes("milk +2000 +350 ok -2350 +350 +2000 !") == "repacked"
+  expect causes("milk +2000 +350 -350 ok +350 tea +120 . . +80 !") == "unscanned"
+}
+
 test "an alert that comes as a good item lands is the scale's impatience" {
   sale = sale_of("milk +2000")
   early = Sale { ..sale, alerts: [Alert { at: sale.readings[0].at + 499ms }] }
