@@ -82,3 +82,69 @@ test "an alert that comes as a good item lands is the scale's impatience" {
   early = Sale { ..sale, alerts: [Alert { at: sale.readings[0].at + 499ms }] }
   expect explained(early)[0].reason.cause == :unsettled
 }
+
+// How goods get onto the scale: after their scan, with none, heavier than it, or before it.
+type Arrival = scanned | unscanned | misweighed | early
+
+type Place = Int where 0 <= it <= 5
+type Deed = bring(Arrival) | move(Place) | repack | scan_early | override
+type Deeds = List<Deed> where it.size <= 30
+type Goods { grams: Int, is_in_doubt: Bool, is_on_scale: Bool = true }
+
+// A sale's script, and what's really so. Each of the goods weighs twice the one before, so the
+// weights always tell what moved, and none is out by as little as a bag. `early` is the one that's
+// waiting for its scan.
+type Visit { script: Text = "", goods: List<Goods> = [], early: Size? = none }
+
+fn Visit.scan_early(edit self) {
+  edit goods = @goods[@early.take() else return]
+  @script.add(" figs:{goods.grams}")
+  goods.is_in_doubt = false
+}
+
+fn Visit.bring(edit self, arrival: Arrival) {
+  if arrival != :unscanned { @scan_early() }
+  grams = 1000 << @goods.size
+  match arrival {
+    :scanned => @script.add(" figs:{grams}")
+    :misweighed => @script.add(" figs:{grams * 4 / 5}")
+    :early => @early = @goods.size
+    :unscanned => {}
+  }
+
+  @script.add(" +{grams}")
+  @goods.push(Goods { grams, is_in_doubt: arrival != :scanned })
+}
+
+fn Visit.act(edit self, deed: Deed) {
+  match deed {
+    :bring(arrival) => if @goods.size < 6 { @bring(arrival) }
+    :move(place) => if edit @goods.get(place) is some(goods) {
+      @script.add(" {if goods.is_on_scale { -goods.grams } else { goods.grams }}")
+      goods.is_on_scale = not goods.is_on_scale
+    }
+    :repack => {
+      load = @goods.sum(goods => if goods.is_on_scale { goods.grams } else { 0 })
+      @script.add(" {-load} {load}")
+    }
+    :scan_early => @scan_early()
+    :override => {
+      @script.add(" ok")
+      for edit goods in @goods {
+        if goods.is_on_scale { goods.is_in_doubt = false }
+      }
+    }
+  }
+}
+
+test "an alert at a bump is false just if all the goods are scanned or accepted" (deeds: Deeds) {
+  var visit = Visit {}, truth = List<Bool>()
+  for deed in deeds {
+    visit.act(deed)
+    visit.script.add(" . . . bump !")
+    truth.push(not visit.goods.any(goods => goods.is_on_scale and goods.is_in_doubt))
+  }
+
+  visit.scan_early()
+  expect explained(sale_of(visit.script)).map(each => each.reason.cause.is_false_alarm) == truth
+}
