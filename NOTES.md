@@ -61,9 +61,10 @@ Alerts
 - A false alarm is an alert at which, as far as weight can tell, all the goods on the scale had been
   scanned. So a scanned item that's left in the trolley is one, and an item that's bagged before its
   scan isn't.
-- An alert is put down to weight that fits no scan, if that hasn't been lifted or overridden.
-  Otherwise it's the latest thing out of order in the 5 s before, or the last thing that happened. A
-  bump, or a scan less than 3 s old, is blamed only if nothing else is.
+- An alert is put down to the latest goods on the scale that fit no scan so far: unscanned, of the
+  wrong weight, or not scanned yet. An override accepts those that are on the scale, for good.
+- If there are none, it's the latest thing out of order in the 5 s before, or the last thing that
+  happened. A bump, or a scan less than 3 s old, is blamed only if nothing else is.
 - A wait ends at the next override or scan. If there's neither, it is unknown, and left out of totals.
 - Alerts in one stop each show their own wait. Totals count the stop once, under its first alert.
 - Products are ranked by false alarms, and lanes by false alarms per sale.

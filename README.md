@@ -47,7 +47,8 @@ stretch is repacking. However many things move, in whatever groups and order, no
 item, bag or unscanned weight, and afterwards everything is on the scale again as what it was. The few
 grams of difference are unexplained. Each change names the things that moved, in the order that they
 were first put down. An alert at the return of an unscanned thing says "unscanned weight", and the
-others say "lifted and put back".
+others say "lifted and put back". But goods that fit no scan are blamed first, for as long as they are
+on the scale and no attendant has accepted them.
 
 **Packing into an own bag.** Such a stretch that ends 25 to 150 g heavier is the same repacking plus
 one own bag, whether the bag goes down first, last or with goods in it. That doesn't apply if a

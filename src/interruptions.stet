@@ -5,6 +5,7 @@ import ./causes { Context, Reason }
 import ./repacking { reach }
 import ./sales { Alert }
 import ./scale { Change }
+import ./unaccounted { Unaccounted }
 import ./waits { Wait, are_waits_of, waits }
 
 // A lane raises an alert within this long of what it objects to.
@@ -18,37 +19,19 @@ const settling_lag = 500ms
 
 pub data Interruption { alert: Alert, reason: Reason, wait: Wait? }
 
-// Weight that's in doubt outranks an innocent reason, so that it is never passed off as a false
-// alarm.
 table Strength | rank: Int {
   possible     | 0
   likely       | 1
-  in_doubt     | 2
 }
 
 // Something that happened at `at`, and that could have set an alert off.
 type Lead { at: Moment, strength: Strength, reason: Reason }
 
-// A step, with hindsight. It's in doubt if it puts down weight that fits no scan. `lifted_at` is
-// when the last of what it puts down comes off again.
-type Fate { reason: Reason?, is_in_doubt: Bool, lifted_at: Moment? }
-
-fn fates(context: Context) -> List<Fate> {
-  books = context.rebuilt.books
-  var next_lift = Map<Int, Moment>(), returns_later = Set<Int>(), things = books.things.size
-  var found = List<Fate>()
-  for step in reverse books.steps {
-    things -= step.move.added.size
-    reason = context.step_reason(step, step.move.lifted.any(thing => returns_later.has(thing)))
-    put_down = step.move.returned + List.filled_by(step.move.added.size, n => Size(things + n))
-    lifts = put_down.filter_map(thing => next_lift.get(thing))
-    found.push(Fate {
-      reason,
-      is_in_doubt: step.change.grams > 0 and reason?.cause is some(:unscanned | :wrong_weight),
-      lifted_at: if lifts.size == put_down.size { lifts.max() } else { none },
-    })
-
-    for thing in step.move.lifted { next_lift[thing] = step.change.began }
+// Goes through the steps backward, since a lift's reason depends on what is put back later.
+fn step_reasons(context: Context) -> List<Reason?> {
+  var returns_later = Set<Int>(), found = List<Reason?>()
+  for step in reverse context.rebuilt.books.steps {
+    found.push(context.step_reason(step, step.move.lifted.any(thing => returns_later.has(thing))))
     for thing in step.move.returned { returns_later.add(thing) }
   }
 
@@ -56,19 +39,28 @@ fn fates(context: Context) -> List<Fate> {
 }
 
 // An alert, and what had happened by then.
-type Stop { at: Moment, steps: Int, scans: Int, last_override: Moment?, last_activity: Moment? }
+type Stop {
+  at: Moment,
+  steps: Int,
+  scans: Int,
+  overrides: Int,
+  last_override: Moment?,
+  last_activity: Moment?,
+}
 
 fn Stop.new(context: Context, at: Moment) -> Stop {
   sale = context.rebuilt.sale
   all_steps = context.rebuilt.books.steps[..]
   steps = all_steps.partition_point(step => step.change.began <= at)
   scans = sale.scans.partition_point(scan => scan.at <= at)
+  overrides = sale.overrides.partition_point(each => each < at)
   latest = [all_steps.get(steps - 1)?.change.began, sale.scans.get(scans - 1)?.at]
   Stop {
     at,
     steps,
     scans,
-    last_override: sale.overrides.get(sale.overrides.partition_point(each => each < at) - 1),
+    overrides,
+    last_override: sale.overrides.get(overrides - 1),
     last_activity: latest.filter_map(each => each).max(),
   }
 }
@@ -84,16 +76,11 @@ fn Stop.is_unsettled(self, change: Change) -> Bool {
   if change.grams == 0 { @is_recent(change.settled) } else { @at < change.settled + settling_lag }
 }
 
-fn Stop.step_lead(self, context: Context, step: Step, fate: Fate) -> Lead? {
+fn Stop.step_lead(self, context: Context, step: Step, own_reason: Reason?) -> Lead? {
   at = step.change.began
-  reason = fate.reason else {
+  reason = own_reason else {
     if not @is_unsettled(step.change) { return none }
     return Lead { at, strength: :possible, reason: context.unsettled_reason(step) }
-  }
-
-  is_still_there = not (fate.lifted_at is some(lifted) and lifted <= @at)
-  if fate.is_in_doubt and is_still_there and not @is_accepted(at) {
-    return Lead { at, strength: :in_doubt, reason }
   }
 
   if at != @last_activity and not @is_recent(step.change.settled) { return none }
@@ -109,16 +96,27 @@ fn Stop.scan_lead(self, context: Context, scan: Size) -> Lead? {
   Lead { at, strength, reason: context.unbagged_reason(scan) }
 }
 
-fn reason_for(context: Context, step_fates: [Fate], alert: Alert) -> Reason {
+// The alerts have to come in order, since `unaccounted` only moves forward.
+fn reason_for(
+  context: Context,
+  reasons: [Reason?],
+  edit unaccounted: Unaccounted,
+  alert: Alert,
+) -> Reason {
   if context.rebuilt.sale.readings.is_empty() {
     return Reason { cause: :no_readings, story: "the log has no scale readings for this sale" }
   }
 
+  // Goods that are in doubt outrank an innocent reason, so that they are never passed off as a
+  // false alarm.
   stop = Stop.new(context, alert.at)
+  unaccounted.advance(stop.at, stop.overrides)
+  if unaccounted.latest(stop.scans) is some(reason) { return reason }
+
   var leads = List<Lead>()
   for index in reverse max(stop.steps - reach, 0)..stop.steps {
     step = context.rebuilt.books.steps[index]
-    if stop.step_lead(context, step, step_fates[index]) is some(lead) { leads.push(lead) }
+    if stop.step_lead(context, step, reasons[index]) is some(lead) { leads.push(lead) }
   }
 
   for scan in reverse max(stop.scans - reach, 0)..stop.scans {
@@ -139,11 +137,12 @@ pub fn interruptions(context: Context) -> List<Interruption> {
   sale = context.rebuilt.sale
   if sale.alerts.is_empty() { return [] }
 
-  step_fates = fates(context)
-  var found = List<Interruption>()
+  reasons = step_reasons(context)
+  var found = List<Interruption>(), unaccounted = Unaccounted.new(context.rebuilt, reasons)
   for index, wait in waits(sale) {
     alert = sale.alerts[index]
-    found.push(Interruption { alert, reason: reason_for(context, step_fates, alert), wait })
+    reason = reason_for(context, reasons, edit unaccounted, alert)
+    found.push(Interruption { alert, reason, wait })
   }
 
   found
