@@ -65,6 +65,25 @@ test "a scan of no known weight takes the heaviest placement after it" {
   expect moves("mystery +300 +800 beans +500") == "unscanned mystery beans"
 }
 
+test "a scan doesn't wait for a later placement that is something else's" {
+  expect moves("milk +2000 beans mystery +300 +500") == "milk mystery beans"
+  expect moves("milk +2000 mystery beans bread +300 +1200") == "milk mystery beans&bread"
+  expect moves("milk +2000 figs mystery +300 +800") == "milk mystery figs"
+  expect moves("bread +700 -700 mystery +300 +700") == "bread ^bread mystery vbread"
+  expect moves("milk +2000 mystery +300 +700 bread") == "milk mystery bread"
+  expect moves("milk +2000 bread beans +950 +500") == "milk bread beans"
+  expect moves("milk +2000 beans beans +650 +600") == "milk beans beans"
+  expect moves("milk +2000 +700 bread bread +700") == "milk bread bread"
+}
+
+test "but it does wait for one that is left over" {
+  expect moves("milk +2000 beans mystery +300 +500 +500") == "milk unscanned beans mystery"
+  expect moves("bread +700 -700 mystery +80 +700 +700") == "bread ^bread bag vbread mystery"
+  expect moves("milk +2000 rice mystery +1400 +1060") == "milk mystery rice"
+  expect moves("beans +500 milk tea +1500 +2120") == "beans unscanned milk&tea"
+  expect moves("milk +2000 +700 bread bread +700 +700") == "milk unscanned bread bread"
+}
+
 test "bumps and drift are no things" { expect moves("beans bump +500 +12 -9") == "~ beans ~ ~" }
 
 test "drift isn't taken for a very light item from earlier or later in the sale" {
