@@ -1,3 +1,4 @@
+import random
 import ./helpers { catalog_of, groceries, sale_of }
 import ./rebuilt { as_listed }
 
@@ -212,6 +213,37 @@ test "two things can be lifted together, or go back together" {
 
 test "an item that is bagged, taken out, scanned and bagged again is one item" {
   expect moves("milk +2000 +700 -700 bread +700") == "milk bread ^bread vbread"
+}
+
+// None of these weighs what a few of the others do.
+table Pick       | scan: Str    | grams: Int {
+  light          | "choc"       | 200
+  heavy          | "figs:12800" | 12_800
+  misweighed     | "figs:2080"  | 1600
+  unlisted       | "mystery"    | 300
+  heavy_unlisted | "figs"       | 5000
+}
+
+type Picks = List<Pick> where 1 <= it.size <= 5
+
+test "whatever order scanned goods are bagged in, each is matched and none is unscanned" (
+  picks: Picks,
+  seed: Int,
+  has_put_back: Bool,
+  is_first_early: Bool,
+) {
+  var rng = random.new(seed), script = "rice +1000 bread +700"
+  var loads = picks.map(pick => "+{pick.grams}")
+  if is_first_early and picks[0] is :light | :heavy { script.add(" {loads.remove(0)}") }
+  if has_put_back {
+    script.add(" -700")
+    loads.push("+700")
+  }
+
+  rng.shuffle(edit loads)
+  books = books_of(sale_of("{script} {picks.map(pick => pick.scan).join(" ")} {loads.join(" ")}"))
+  expect books.step_of_scan.size == 2 + picks.size
+  expect books.tally().items == 1700 + picks.sum(pick => pick.grams)
 }
 
 table Action   | script: Str {
