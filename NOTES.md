@@ -30,14 +30,16 @@ Reading
   quotes with rows between them, and is damage.
 - A reading stands until the next, and a sale's last reading counts as settled.
 - A scanned sku that the catalog lacks is no error. It takes the heaviest placement before the next
-  scan, and an alert about it is put down to "no catalog weight".
+  scan that isn't something else's, and an alert about it is put down to "no catalog weight".
 
 Matching
 - If the scale doesn't come back, a weight that could be a put-back or a waiting scan is a put-back,
   unless something was scanned after the lift. Part of a bagful (over three things, or with a bag)
   doesn't get that benefit.
 - A weight that fits nothing still goes to an item that was just scanned, if it's within half of that
-  item's weight and no closer one follows. Its grams count as matched, but its alert isn't false.
+  item's weight and no closer one is left for it. Its grams count as matched, but its alert isn't
+  false.
+- An item may be bagged just before its scan, unless a placement after the scan is left for it.
 - An own bag is 25 to 150 g, or up to 500 g before the first scan. Only a sale's first item can arrive
   inside one. A bag's grams count as matched, and are shown apart from items.
 - A change of up to 24 g that fits nothing is drift. An item of up to twice the noise is too light to

@@ -26,6 +26,11 @@ pub data Move {
   is_unidentified: Bool = false,
 }
 
+// The scans whose items it puts down.
+pub fn Move.scans(self) -> List<Size> {
+  @added.filter_map(thing => if thing.kind is :item(scan) { scan } else { none })
+}
+
 pub data Step { change: Change, move: Move }
 
 pub fn Thing.load(self) -> Int {

@@ -120,7 +120,7 @@ pub fn Context.step_reason(self, step: Step, comes_back: Bool) -> Reason? {
   }
 
   kinds = step.move.added.map(thing => thing.kind)
-  scans = kinds.filter_map(kind => if kind is :item(scan) { scan } else { none })
+  scans = step.move.scans()
   if kinds.has(:bag) { return @because(:own_bag, step, "it weighs what a bag does") }
   if kinds.has(:unscanned) { return @unscanned_reason(step) }
   if not scans.is_empty() { return @items_reason(step, scans) }

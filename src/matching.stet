@@ -2,7 +2,7 @@
 // explanations from the likeliest down, looking ahead where a later change would fit a scan better.
 // A stretch of repacking is explained as a whole.
 
-part packing, proofs/matching
+part misfits, packing, proofs/matching
 
 import ./bagging {
   Bagging, Kind, Move, Step, Thing, has_each_scan_once, heaviest_bag, heaviest_opening_bag,
@@ -39,7 +39,7 @@ type Turn {
   burst_start: Int,
   // What else is put down before the next scan.
   later: List<Int>,
-  // The same, without what may be goods going back with an own bag.
+  // Which changes those are, without what may be goods going back with an own bag.
   surely_new: List<Int>,
 }
   claim @waiting.all_distinct(scan => scan)
@@ -112,7 +112,7 @@ fn Scene.turn(self, books: Bagging, index: Int) -> Turn {
     waiting: waiting_scans(books, scans),
     burst_start: @burst_start(index, scans),
     later: @weights(later),
-    surely_new: @weights(later.filter(each => not @stretches.may_be_packing[each])),
+    surely_new: later.filter(each => not @stretches.may_be_packing[each]),
   }
 }
 
@@ -136,20 +136,6 @@ fn Scene.best_fit(self, scans: [Size], grams: Int) -> Size? {
   claim if result is some(scan) { scans.has(scan) }
 
   scans.filter(scan => @fits(scan, grams)).min_by(scan => @miss(scan, grams))
-}
-
-// Whether the weight could be a scan that it doesn't fit, with no better one still to come.
-fn Scene.could_be(self, scan: Size, turn: Turn) -> Bool {
-  expected = @expected[scan] else return turn.surely_new.all(grams => grams <= turn.grams)
-  expected.resembles(turn.grams)
-    and not turn.later.any(grams => expected.fits(grams))
-    and turn.surely_new.all(grams => expected.miss(grams) >= expected.miss(turn.grams))
-}
-
-fn Scene.misweighed_scan(self, turn: Turn) -> Size? {
-  claim if result is some(scan) { turn.waiting.has(scan) }
-
-  turn.burst().filter(scan => @could_be(scan, turn)).min_by(scan => @miss(scan, turn.grams))
 }
 
 spec fn is_from(move: Move, scans: [Size]) -> Bool {
@@ -270,7 +256,7 @@ fn Scene.item_in_bag(self, turn: Turn) -> Move? {
   }
 }
 
-// Returns the next scan, if the weight fits it and nothing that's put down after it does.
+// Returns the next scan, if the weight fits it and what's put down after it leaves it over.
 fn Scene.late_scan(self, books: Bagging, turn: Turn) -> Size? {
   claim if result is some(scan) { books.is_waiting(scan) }
 
@@ -281,12 +267,14 @@ fn Scene.late_scan(self, books: Bagging, turn: Turn) -> Size? {
   }
 
   next = @changes.partition_point(change => change.settled < scanned)
-  if @changes.get(next) is some(change)
-      and @weights(@placements(next, @scans_by(change.settled))).any(grams => @fits(scan, grams)) {
-    return none
+  scans = @scans_by((@changes.get(next) else return scan).settled)
+  var spare = 0
+  for other in scan..min(scans, scan + reach) {
+    if @fits(other, turn.grams) { spare += 1 }
   }
 
-  scan
+  spare -= @weights(@placements(next, scans)).count(grams => @fits(scan, grams))
+  if spare > 0 { scan } else { none }
 }
 
 fn weighs_like_a_bag(turn: Turn) -> Bool {
@@ -310,31 +298,45 @@ fn Scene.item_with_handful(self, turn: Turn, handfuls: [Handful]) -> Move? {
 
 fn returning(take things: List<Size>) -> Move { Move { returned: things } }
 
-fn Scene.explain_gain(self, books: Bagging, index: Int) -> Move {
-  require @changes[index].grams > 0
-  claim books.can_add(result.added) and result.is_weighed_as(@changes[index].grams)
-  claim result.is_possible(books.things) and result.lifted.is_empty() and not result.is_repacking
+// Tries the explanations whose weight fits, starting with what happened most recently.
+fn Scene.fitting_move(self, books: Bagging, turn: Turn) -> Move? {
+  proved require every scan in turn.waiting { books.is_waiting(scan) }
+  claim if result is some(move) and turn.grams > 0 { can_explain_gain(move, books, turn.grams) }
 
-  turn = @turn(books, index)
   grams = turn.grams
   handfuls = repacking.handfuls(books)
   in_hand = handfuls.filter(handful => @scans_by(handful.lifted_at) == turn.scans)
   loose = repacking.loose_things(books, in_hand)
   left_over = turn.waiting.filter(scan => not @is_too_light(scan))
-
-  // First come the explanations whose weight fits, starting with what happened most recently.
   if find_handful(in_hand, grams, @noise) is some(things) { return returning(things) }
   if find_group(books.things, loose, grams, @noise) is some(things) { return returning(things) }
   if @fresh_items(turn) is some(move) { return move }
   if find_handful(handfuls, grams, @noise) is some(things) { return returning(things) }
   if @best_fit(left_over, grams) is some(scan) { return placing(:item(scan), grams) }
   if @item_with_handful(turn, handfuls) is some(move) { return move }
-  if @late_scan(books, turn) is some(scan) { return placing(:item(scan), grams) }
+  placing(:item(try @late_scan(books, turn)), grams)
+}
+
+spec fn can_explain_gain(move: Move, books: Bagging, grams: Int) -> Bool {
+  books.can_add(move.added)
+    and move.is_weighed_as(grams)
+    and move.is_possible(books.things)
+    and move.lifted.is_empty()
+    and not move.is_repacking
+}
+
+fn Scene.explain_gain(self, books: Bagging, index: Int) -> Move {
+  require @changes[index].grams > 0
+  claim can_explain_gain(result, books, @changes[index].grams)
+
+  turn = @turn(books, index)
+  grams = turn.grams
+  if @fitting_move(books, turn) is some(move) { return move }
 
   // The rest are guesses.
   if books.things.is_empty() and @item_in_bag(turn) is some(move) { return move }
   is_last_bag = @stretches.last_bags.has(index)
-  if @misweighed_scan(turn) is some(scan) and (not is_last_bag or @expected[scan] is none) {
+  if @misweighed_scan(books, turn) is some(scan) and (not is_last_bag or @expected[scan] is none) {
     return placing(:item(scan), grams)
   }
 

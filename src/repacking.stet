@@ -98,6 +98,7 @@ pub spec fn are_off(handfuls: [Handful], things: [Thing]) -> Bool {
 // The latest comes first.
 pub fn handfuls(books: Bagging) -> List<Handful> {
   claim are_off(result, books.things)
+  claim every handful in result { not handful.things.is_empty() }
 
   var found = List<Handful>()
   for step in reverse books.steps.last_items(reach) {

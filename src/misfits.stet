@@ -1,0 +1,60 @@
+// Decides whether a weight that fits nothing is a scanned item all the same.
+
+part of matching
+
+// The scans of the burst that no later placement fits, and the later weights that fit nothing.
+type Misfits { scans: List<Size>, weights: List<Int> }
+
+fn Scene.misfits(self, books: Bagging, turn: Turn) -> Misfits {
+  claim every scan in result.scans { turn.waiting.has(scan) }
+
+  var placed = Set<Size>(), returned = Set<Size>(), weights = List<Int>()
+  for index in turn.surely_new {
+    var later = @turn(books, index)
+    later.waiting.retain(scan => not placed.has(scan))
+    if @fitting_move(books, later) is some(move)
+        and not move.scans().any(scan => placed.has(scan))
+        and not move.returned.any(thing => returned.has(thing)) {
+      placed.extend(move.scans())
+      returned.extend(move.returned)
+    } else {
+      weights.push(later.grams)
+    }
+  }
+
+  Misfits { scans: turn.burst().filter(scan => not placed.has(scan)), weights }
+}
+
+// A scan of no known weight could be any weight.
+fn Scene.resembles(self, scan: Size, grams: Int) -> Bool {
+  (@expected[scan] else return true).resembles(grams)
+}
+
+// Whether a better weight is still to come for the scan, even if the other scans have their share.
+fn Scene.has_better_coming(self, scan: Size, grams: Int, misfits: Misfits) -> Bool {
+  var better = misfits.weights.filter(later => later > grams), takers = copy misfits.scans
+  if @expected[scan] is some(expected) {
+    better = misfits.weights.filter(later => expected.miss(later) < expected.miss(grams))
+    takers.retain(taker => @expected[taker] is not none)
+  }
+
+  not better.is_empty()
+    and better.size >= takers.count(taker => better.any(later => @resembles(taker, later)))
+}
+
+fn Scene.could_be(self, scan: Size, turn: Turn) -> Bool {
+  expected = @expected[scan] else return true
+  expected.resembles(turn.grams) and @is_spare(Part { scan, expected }, turn)
+}
+
+fn Scene.misweighed_scan(self, books: Bagging, turn: Turn) -> Size? {
+  claim if result is some(scan) { turn.waiting.has(scan) }
+
+  // Looking ahead is slow, and most such weights have no scan to go to.
+  if not turn.burst().any(scan => @could_be(scan, turn)) { return none }
+
+  misfits = @misfits(books, turn)
+  misfits.scans
+    .filter(scan => @could_be(scan, turn) and not @has_better_coming(scan, turn.grams, misfits))
+    .min_by(scan => @miss(scan, turn.grams))
+}
