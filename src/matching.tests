@@ -154,6 +154,13 @@ test "repacking doesn't change what the placements around it are" {
   expect moves("milk +2000 mystery -2000 +2000 tea +120 +800") == "milk ^milk vmilk tea mystery"
 }
 
+test "repacking or a bump after a scan doesn't turn unscanned weight into its item" {
+  expect moves("milk +2000 +700 bread rice +1000 +700") == "milk unscanned rice bread"
+  expect moves("milk +2000 +700 bread -2000 +2000 rice +1000 +700")
+    == "milk unscanned ^milk vmilk rice bread"
+  expect moves("milk +2000 +700 bread bump rice +1000 +700") == "milk unscanned ~ rice bread"
+}
+
 test "goods that come back 25 to 150 g heavier are in an own bag" {
   expect moves("beans +500 -500 {each("+525", "+650")}") == "beans ^beans bag&vbeans"
   expect moves("beans +500 -500 {each("+524", "+651")}") == "beans ^beans unscanned"
