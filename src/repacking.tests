@@ -78,6 +78,35 @@ test "a sale has the same things after any repacking as it had without it" (
   expect repacked.tally == plain.tally
 }
 
+table Deed     | word: Str {
+  scan_beans   | "beans"
+  scan_bread   | "bread"
+  scan_mystery | "mystery"
+  put_80       | "+80"
+  put_500      | "+500"
+  put_700      | "+700"
+  put_1200     | "+1200"
+}
+
+type Deeds = List<Deed> where it.size <= 8
+
+test "nor does a repacking or a bump in the middle of a sale change its things" (
+  deeds: Deeds,
+  seed: Int,
+) {
+  var rng = random.new(seed)
+  words = ["milk", "+2000"] + deeds.map(deed => deed.word)
+  plain = explained(words.join(" ")).rebuilt
+  for place in 2..words.size {
+    weights = words[..place].filter_map(word => word.to_int())
+    changes = any_repacking(edit rng, weights.size).map(load => load.grams(weights))
+    for interlude in [script_of(edit rng, changes), " bump"] {
+      script = "{words[..place].join(" ")}{interlude} {words[place..].join(" ")}"
+      expect explained(script).rebuilt.books.things == plain.books.things
+    }
+  }
+}
+
 // No two groups of these weigh anything like the same, so the weights tell what each load was. One
 // of them isn't scanned.
 type TellingShop { script: Text, weights: List<Int>, unscanned: Size }
