@@ -86,19 +86,38 @@ table Deed     | word: Str {
   put_500      | "+500"
   put_700      | "+700"
   put_1200     | "+1200"
+  lift_700     | "-700"
 }
 
 type Deeds = List<Deed> where it.size <= 8
+
+// What the words of a script leave on the scale.
+fn weights_after(words: [Text]) -> List<Int> {
+  var weights = List<Int>()
+  for grams in words.filter_map(word => word.to_int()) {
+    if weights.find(-grams) is some(lifted) {
+      _ = weights.remove(lifted)
+    } else {
+      weights.push(grams)
+    }
+  }
+
+  weights
+}
 
 test "nor does a repacking or a bump in the middle of a sale change its things" (
   deeds: Deeds,
   seed: Int,
 ) {
   var rng = random.new(seed)
-  words = ["milk", "+2000"] + deeds.map(deed => deed.word)
+  var words: List<Text> = ["milk", "+2000"]
+  for deed in deeds {
+    if deed != :lift_700 or weights_after(words).has(700) { words.push(deed.word) }
+  }
+
   plain = explained(words.join(" ")).rebuilt
   for place in 2..words.size {
-    weights = words[..place].filter_map(word => word.to_int())
+    weights = weights_after(words[..place])
     changes = any_repacking(edit rng, weights.size).map(load => load.grams(weights))
     for interlude in [script_of(edit rng, changes), " bump"] {
       script = "{words[..place].join(" ")}{interlude} {words[place..].join(" ")}"
