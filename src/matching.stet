@@ -57,11 +57,32 @@ fn Scene.is_placement(self, index: Int) -> Bool {
   @changes[index].grams > 0 and not @stretches.is_repacking[index]
 }
 
-// Whether the change puts back the weight that the one before it took off.
-fn Scene.undoes_lift(self, index: Int) -> Bool {
-  index > 0
-    and @changes[index - 1].grams < 0
-    and weighs_the_same(-@changes[index - 1].grams, @changes[index].grams, @noise)
+// Bumps and repacking leave the scale as it was, so a look ahead or back passes over them.
+fn Scene.is_lasting(self, index: Int) -> Bool {
+  @changes[index].grams != 0 and not @stretches.is_repacking[index]
+}
+
+// Returns the first lasting change from `at` on.
+fn Scene.next_lasting(self, at: Moment) -> Int? {
+  first = @changes.partition_point(change => change.settled < at)
+  for index in first..min(first + reach, @changes.size) {
+    if @is_lasting(index) { return index }
+  }
+
+  none
+}
+
+// Whether the change puts back the weight that the change `lift` took off.
+fn Scene.undoes(self, index: Int, lift: Int) -> Bool {
+  @changes[lift].grams < 0 and weighs_the_same(-@changes[lift].grams, @changes[index].grams, @noise)
+}
+
+fn Scene.undoes_last_lift(self, index: Int) -> Bool {
+  for earlier in reverse max(index - reach, 0)..index {
+    if @is_lasting(earlier) { return @undoes(index, earlier) }
+  }
+
+  false
 }
 
 // Returns the changes that put down new weight from the change `first` on, while there have been no
@@ -70,7 +91,7 @@ fn Scene.placements(self, first: Int, scans: Int) -> List<Int> {
   var found = List<Int>()
   for index in first..min(first + reach, @changes.size) {
     if @scans_by(@changes[index].settled) > scans { break }
-    if @is_placement(index) and not @undoes_lift(index) { found.push(index) }
+    if @is_placement(index) and not @undoes_last_lift(index) { found.push(index) }
   }
 
   found
@@ -266,8 +287,8 @@ fn Scene.late_scan(self, books: Bagging, turn: Turn) -> Size? {
     return none
   }
 
-  next = @changes.partition_point(change => change.settled < scanned)
-  scans = @scans_by((@changes.get(next) else return scan).settled)
+  next = @next_lasting(scanned) else return scan
+  scans = @scans_by(@changes[next].settled)
   var spare = 0
   for other in scan..min(scans, scan + reach) {
     if @fits(other, turn.grams) { spare += 1 }
@@ -361,7 +382,8 @@ fn Scene.is_put_straight_back(self, index: Int) -> Bool {
     result
   }
 
-  @undoes_lift(index)
+  index > 0
+    and @undoes(index, index - 1)
     and @scans_by(@changes[index - 1].settled) == @scans_by(@changes[index].settled)
 }
 
