@@ -25,6 +25,15 @@ test "a placement that could be another item's is no evidence" {
   expect weighed(["rice +1000 beans -1000 +1080"]) == "rice=1000"
 }
 
+test "an item is still in the shopper's hand, whatever else goes down after its scan" {
+  other = each("-2000 +2000", "+9")
+  expect weighed(["milk +2000 choc {other} rice +1300"]) == "milk=2000"
+  expect not weighed(["milk +2000 choc +80 rice +1300"]).contains("rice")
+  expect weighed(["milk +2000 mystery -2000 +2000 rice +1300"]) == "milk=2000"
+  expect weighed(["milk +2000 beans mystery +500 rice +1300"]) == "milk=2000"
+  expect weighed(["milk +2000 choc +900 rice +1300"]) == "milk=2000 rice=1300 choc=900"
+}
+
 test "a weight that's far off counts, unless the product tends to stay in the trolley" {
   expect weighed(["beans +3000"]) == "beans=3000"
   expect weighed(["beans +3000 +4000"]) == ""
