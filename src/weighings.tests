@@ -25,12 +25,13 @@ test "a placement that could be another item's is no evidence" {
   expect weighed(["rice +1000 beans -1000 +1080"]) == "rice=1000"
 }
 
-test "an item is still in the shopper's hand, whatever else goes down after its scan" {
+test "an item is still in the shopper's hand, though the scale gains after its scan" {
   other = each("-2000 +2000", "+9")
   expect weighed(["milk +2000 choc {other} rice +1300"]) == "milk=2000"
-  expect not weighed(["milk +2000 choc +80 rice +1300"]).contains("rice")
   expect weighed(["milk +2000 mystery -2000 +2000 rice +1300"]) == "milk=2000"
   expect weighed(["milk +2000 beans mystery +500 rice +1300"]) == "milk=2000"
+  expect weighed(["milk +2000 mystery bread +420 mystery +700 choc +620"]) == "milk=2000"
+  expect weighed(["milk +2000 choc bread +700 rice +1300"]) == "milk=2000 rice=1300"
   expect weighed(["milk +2000 choc +900 rice +1300"]) == "milk=2000 rice=1300 choc=900"
 }
 
@@ -39,6 +40,40 @@ test "a weight that's far off counts, unless the product tends to stay in the tr
   expect weighed(["beans +3000 +4000"]) == ""
   expect weighed(["milk +70", "milk"]) == ""
   expect weighed(["milk +70", "milk +72", "milk"]) == "milk=70 milk=72"
+}
+
+table Goods | grams: Int {
+  rice      | 1000
+  bread     | 700
+  choc      | 200
+  mystery   | 330
+}
+
+type Interlude = nothing | repacking | drift
+
+// `is_held` says whether the item stays in the shopper's hand until after the next scan.
+type Purchase { goods: Goods, is_held: Bool, interlude: Interlude }
+type Purchases = List<Purchase> where it.size <= 8
+
+// Weight can't tell an item that's held for longer from one in the trolley, nor which of two twins
+// is held, nor drift from a light item that has no listed weight. So those aren't drawn.
+test "if the catalog and the scale are right, so is every weighing" (purchases: Purchases) {
+  var script = "milk +2000", held: Goods? = none
+  for Purchase { goods, is_held, interlude } in purchases {
+    earlier = held?.grams else 0
+    held = if is_held and held != goods { goods } else { none }
+    script.add(" {goods.name} +{earlier + if held is none { goods.grams } else { 0 }}")
+    match interlude {
+      :nothing => {}
+      :repacking => script.add(" -2000 +2000")
+      :drift => if held != :mystery { script.add(" +9") }
+    }
+  }
+
+  for word in weighed([script]).words() {
+    (sku, grams) = word.cut('=')
+    if Goods.from_name(sku) is some(goods) { expect grams == "{goods.grams}" }
+  }
 }
 
 expect median_by([9, 1, 5], n => n) == 5
