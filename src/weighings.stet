@@ -65,6 +65,28 @@ fn steps_after(rebuilt: Rebuilt, scan: Size) -> [Step] {
   steps[start..steps.partition_point(step => step.change.settled < next.at)]
 }
 
+// Says for each scan whether an earlier item may still be in the shopper's hand, so that a weight
+// could be either's. That's so from when an item isn't bagged, until one goes down that fits. A
+// weight that is matched to no scan may be the item, if its listed weight is far off.
+fn hands_full(rebuilt: Rebuilt) -> List<Bool> {
+  proved require in_time_order(rebuilt.changes(), change => change.settled)
+
+  var found = List<Bool>(), is_full = false
+  for scan, expected in rebuilt.expected {
+    found.push(is_full)
+    added = steps_after(rebuilt, scan)
+      .filter(step => not step.move.is_repacking)
+      .flat_map(step => step.move.added)
+    if added.first_where(thing => thing.kind == :item(scan)) is some(item) {
+      if expected is some(weight) and weight.fits(item.grams) { is_full = false }
+    } else if not added.any(thing => thing.kind is :unscanned | :bag) {
+      is_full = true
+    }
+  }
+
+  found
+}
+
 // :unmatched is the only weight that was put down, which was too far off to be matched.
 type Outcome = matched(grams: Int) | unmatched(grams: Int) | nothing_put_down | unclear
 
@@ -72,11 +94,6 @@ fn outcome_of(rebuilt: Rebuilt, scan: Size) -> Outcome {
   proved require in_time_order(rebuilt.changes(), change => change.settled)
   claim if result is :matched(grams) | :unmatched(grams) {
     gains_after(rebuilt.sale, rebuilt.changes(), scan, grams)
-  }
-
-  // If the scan before is still in the shopper's hand, a weight could be either item's.
-  if scan > 0 and not steps_after(rebuilt, scan - 1).any(step => step.change.grams > 0) {
-    return :unclear
   }
 
   placements = steps_after(rebuilt, scan)
@@ -121,7 +138,9 @@ pub fn Evidence.add(edit self, rebuilt: Rebuilt) {
 
   claim @all().size <= (old self).all().size + rebuilt.sale.scans.size
 
+  is_hand_full = hands_full(rebuilt)
   for index, scan in rebuilt.sale.scans {
+    if is_hand_full[index] { continue }
     expected = rebuilt.expected[index] else continue
     weighing = Weighing {
       lane: rebuilt.sale.lane,
