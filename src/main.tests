@@ -195,6 +195,26 @@ test "two alerts in one stop each show their own wait, and the totals have it on
   })
 }
 
+test "an alert that follows an override within the second has its own wait" with scenarios {
+  log = """
+    2027-01-08T09:00:00Z,1,7,reading,,80,
+    2027-01-08T09:00:01Z,1,7,alert,,,
+    2027-01-08T09:00:20Z,1,7,override,,,
+    2027-01-08T09:00:20Z,1,7,alert,,,
+    2027-01-08T09:00:50Z,1,7,override,,,
+    """
+  with_tool(() => {
+    text = run_command("catalog -", input: header + log).stdout
+    expect text.contains("Shoppers waited 0:49 in all")
+    expect text.lines().filter_map(line => line.cut_text("  sale 7  waited ").1)
+      == ["0:19 for an attendant", "0:30 for an attendant"]
+
+    story = run_command("catalog - --sale 7", input: header + log).stdout
+    expect story.lines().filter_map(line => line.strip_prefix("20.0 s")?.trim())
+      == ["attendant's override", "ALERT"]
+  })
+}
+
 test "groceries that go back in other groups are the same groceries" with scenarios {
   script = "milk +2000 rice +1000 bread +700 choc +200 -3900 ! ok +2700 ! ok +1200 ! ok"
   expect_story(script, """
