@@ -1,5 +1,5 @@
 import ./catalog { Catalog, Weight }
-import ./sales { Alert, Sale, Scan }
+import ./sales { Alert, EventLog, Sale, Scan }
 import ./scale { Reading }
 
 pub fn catalog_of(text: Str) -> Catalog {
@@ -10,6 +10,16 @@ pub fn catalog_of(text: Str) -> Catalog {
 
   rows.finish()
   products
+}
+
+pub fn sales_in(lines: [Str]) -> List<Sale> {
+  var log = EventLog.new(), rows = sales.new_rows()
+  _ = rows.add_line("time,lane,sale,event,sku,grams,code")
+  for line in lines {
+    if rows.add_line(line) { log.add_row(rows) }
+  }
+
+  log.into_sales()
 }
 
 pub const groceries = """

@@ -1,14 +1,5 @@
+import ./helpers { sales_in }
 import ./rows { BadRow }
-
-fn sales_in(lines: [Str]) -> List<Sale> {
-  var log = EventLog.new(), rows = new_rows()
-  _ = rows.add_line("time,lane,sale,event,sku,grams,code")
-  for line in lines {
-    if rows.add_line(line) { log.add_row(rows) }
-  }
-
-  log.into_sales()
-}
 
 fn second(n: Int) -> Moment { Moment.from_seconds(n) }
 

@@ -1,4 +1,4 @@
-import ./helpers { sale_of }
+import ./helpers { sale_of, sales_in }
 import ./sales { Alert, Scan }
 
 test "a wait ends at the override, or at the next scan if that's sooner" {
@@ -40,4 +40,30 @@ test "the counted waits add up to the seconds in which the lane was stopped" (
   }
 
   expect waits(sale).sum(wait => (wait?.counted else 0s).seconds()) == stopped
+}
+
+type Event = alert | override | scan
+type Rows = List<(Bool, Event)> where 1 <= it.size < 60
+
+test "each wait runs to the next row that ends it, however many rows share a second" (rows: Rows) {
+  var lines = List<Text>(), second = 0, lengths = List<Int?>(), open = List<(Size, Int)>()
+  for (is_later, event) in rows {
+    if is_later { second += 1 }
+    lines.push("2027-01-08T09:00:{second.zero_pad(2)}Z,1,a,{event.name},milk,,")
+    if event is :alert {
+      open.push((lengths.size, second))
+      lengths.push(none)
+      continue
+    }
+
+    // A stopped lane takes no scan, so one in the alert's own second came before it.
+    for (alert, since) in open {
+      if lengths[alert] is none and (event is :override or since < second) {
+        lengths[alert] = second - since
+      }
+    }
+  }
+
+  sale = sales_in(lines.map(line => line[..]))[0]
+  expect waits(sale).map(wait => wait?.length.seconds()) == lengths
 }
