@@ -25,7 +25,9 @@
 ## Other rules
 Reading
 - A sale is a lane and a sale id. The same pair after more than an hour of silence is a new sale.
-- Times are shown at the UTC offset of the sale's first row. Rows with the same time keep their order.
+- Times are shown at the UTC offset of the sale's first row.
+- Of rows with the same time, scans count as first, and then readings. Otherwise they keep their
+  order, so an override doesn't end an alert that's logged after it.
 - A quoted cell may have a line break. If it also has a whole row's commas, it's taken for two stray
   quotes with rows between them, and is damage.
 - A reading stands until the next, and a sale's last reading counts as settled.

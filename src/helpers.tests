@@ -54,7 +54,7 @@ pub fn sale_of(script: Str, lane: Str = "1") -> Sale {
         sale.readings.push(Reading { at, grams: level + 900 })
         sale.readings.push(Reading { at: at + 300ms, grams: level })
       }
-      "!" => sale.alerts.push(Alert { at })
+      "!" => sale.alerts.push(Alert { at, overrides_before: sale.overrides.size })
       "ok" => sale.overrides.push(at)
       "." => {}
       else => {

@@ -39,28 +39,20 @@ fn step_reasons(context: Context) -> List<Reason?> {
 }
 
 // An alert, and what had happened by then.
-type Stop {
-  at: Moment,
-  steps: Int,
-  scans: Int,
-  overrides: Int,
-  last_override: Moment?,
-  last_activity: Moment?,
-}
+type Stop { at: Moment, steps: Int, scans: Int, last_override: Moment?, last_activity: Moment? }
 
-fn Stop.new(context: Context, at: Moment) -> Stop {
+fn Stop.new(context: Context, alert: Alert) -> Stop {
+  at = alert.at
   sale = context.rebuilt.sale
   all_steps = context.rebuilt.books.steps[..]
   steps = all_steps.partition_point(step => step.change.began <= at)
   scans = sale.scans.partition_point(scan => scan.at <= at)
-  overrides = sale.overrides.partition_point(each => each < at)
   latest = [all_steps.get(steps - 1)?.change.began, sale.scans.get(scans - 1)?.at]
   Stop {
     at,
     steps,
     scans,
-    overrides,
-    last_override: sale.overrides.get(overrides - 1),
+    last_override: sale.overrides.get(alert.overrides_before - 1),
     last_activity: latest.filter_map(each => each).max(),
   }
 }
@@ -109,8 +101,8 @@ fn reason_for(
 
   // Goods that are in doubt outrank an innocent reason, so that they are never passed off as a
   // false alarm.
-  stop = Stop.new(context, alert.at)
-  unaccounted.advance(stop.at, stop.overrides)
+  stop = Stop.new(context, alert)
+  unaccounted.advance_to(alert)
   if unaccounted.latest(stop.scans) is some(reason) { return reason }
 
   var leads = List<Lead>()
@@ -139,11 +131,15 @@ pub fn interruptions(context: Context) -> List<Interruption> {
 
   reasons = step_reasons(context)
   var found = List<Interruption>(), unaccounted = Unaccounted.new(context.rebuilt, reasons)
-  for index, wait in waits(sale) {
+  all_waits = waits(sale)
+  for index, wait in all_waits {
+    invariant found.map(each => each.wait) == all_waits[..index]
+
     alert = sale.alerts[index]
     reason = reason_for(context, reasons, edit unaccounted, alert)
     found.push(Interruption { alert, reason, wait })
   }
 
+  prove identical(found.map(each => each.wait), all_waits)
   found
 }

@@ -79,7 +79,7 @@ test "unscanned weight isn't blamed for later alerts once it has gone, or has be
 
 test "an alert that comes as a good item lands is the scale's impatience" {
   sale = sale_of("milk +2000")
-  early = Sale { ..sale, alerts: [Alert { at: sale.readings[0].at + 499ms }] }
+  early = Sale { ..sale, alerts: [Alert { at: sale.readings[0].at + 499ms, overrides_before: 0 }] }
   expect explained(early)[0].reason.cause == :unsettled
 }
 

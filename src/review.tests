@@ -69,7 +69,7 @@ fn Shopper.shift(edit self, grams: Int) {
 }
 
 fn Shopper.is_stopped(edit self, cause: Cause) {
-  @sale.alerts.push(Alert { at: @now })
+  @sale.alerts.push(Alert { at: @now, overrides_before: @sale.overrides.size })
   @truth.push(cause)
   @now += 1s * @rng.between(5, 60)
   @sale.overrides.push(@now)
@@ -204,7 +204,7 @@ test "any log at all is reported in full, ties and absurd weights included" (
         :scan(sku, weighed) => sale.scans.push(Scan { at, sku: sku.name, weighed })
         :reading(grams) => sale.readings.push(Reading { at, grams })
         :cans(count) => sale.readings.push(Reading { at, grams: count * 400 })
-        :alert => sale.alerts.push(Alert { at })
+        :alert => sale.alerts.push(Alert { at, overrides_before: sale.overrides.size })
         :override => sale.overrides.push(at)
       }
     }

@@ -11,8 +11,9 @@ const longest_silence = 1h
 // `weighed` is what the scanner's own scale read, for an item that is sold by weight.
 pub data Scan { at: Moment, sku: Text, weighed: Weight? = none }
 
-// `code` is the lane's own name for the alert, and may be empty.
-pub data Alert { at: Moment, code: Text = "" }
+// `code` is the lane's own name for the alert, and may be empty. An override may have the same
+// time, so `overrides_before` says how many of the sale's came first.
+pub data Alert { at: Moment, overrides_before: Size, code: Text = "" }
 
 // Each list is in time order. Times are shown at `offset`, which is that of the sale's first row.
 pub data Sale {
@@ -31,6 +32,17 @@ pub spec fn Sale.is_in_order(self) -> Bool {
     and in_time_order(@readings, reading => reading.at)
     and in_time_order(@alerts, alert => alert.at)
     and in_time_order(@overrides, at => at)
+    and every later, alert in @alerts {
+      alert.is_placed_among(@overrides) and every earlier in 0..later {
+        @alerts[earlier].overrides_before <= alert.overrides_before
+      }
+    }
+}
+
+pub spec fn Alert.is_placed_among(self, overrides: [Moment]) -> Bool {
+  @overrides_before <= overrides.size and every index, at in overrides {
+    if index < @overrides_before { at <= @at } else { at >= @at }
+  }
 }
 
 spec fn Sale.is_over_by(self, end: Moment) -> Bool {
@@ -95,7 +107,7 @@ fn Sale.add(edit self, take entry: Entry) {
   match take entry.event {
     :scan(sku, weighed) => @scans.push(Scan { at, sku, weighed })
     :reading(grams) => @readings.push(Reading { at, grams })
-    :alert(code) => @alerts.push(Alert { at, code })
+    :alert(code) => @alerts.push(Alert { at, overrides_before: @overrides.size, code })
     :override => @overrides.push(at)
   }
 }

@@ -21,7 +21,7 @@ test "rows in any order are gathered by lane and sale" {
       offset: 660,
       scans: [Scan { at: second(1), sku: "milk" }],
       readings: [Reading { at: second(2), grams: 40 }, Reading { at: second(3), grams: -7 }],
-      alerts: [Alert { at: second(4), code: "UNEXPECTED" }],
+      alerts: [Alert { at: second(4), overrides_before: 0, code: "UNEXPECTED" }],
       overrides: [second(9)],
     },
     Sale {

@@ -60,9 +60,16 @@ pub fn timeline(rebuilt: Rebuilt, catalog: Catalog) -> Text {
     lines.push(Line { at: step.change.began, grams: signed_grams(step.change.grams), story })
   }
 
-  for alert in sale.alerts { lines.push(Line { at: alert.at, story: "ALERT" }) }
-  for at in sale.overrides { lines.push(Line { at, story: "attendant's override" }) }
+  // The sort is stable, so this keeps the order of an alert and an override with the same time.
+  overrides = sale.overrides.map(at => Line { at, story: "attendant's override" })
+  var told = 0
+  for alert in sale.alerts {
+    lines.extend(overrides[told..alert.overrides_before])
+    lines.push(Line { at: alert.at, story: "ALERT" })
+    told = alert.overrides_before
+  }
 
+  lines.extend(overrides[told..])
   lines.sort_by(line => line.at)
   rows: List<List<Text>> = lines.map(line => {
     ["{(line.at - sale.started).float_seconds().to_fixed(1)} s", line.grams, line.story]

@@ -4,6 +4,7 @@
 import ./bagging { Kind }
 import ./causes { Reason }
 import ./rebuilt { Rebuilt }
+import ./sales { Alert }
 
 // A sale after its first `steps` steps and `overrides` overrides. `reasons` has an entry for each
 // step. The maps have each thing that's in doubt, with the step whose reason says why.
@@ -60,15 +61,14 @@ fn Unaccounted.take_steps_until(edit self, at: Moment) {
   while @rebuilt.books.steps.get(@steps) is some(step) and step.change.began <= at { @take_step() }
 }
 
-// Moves on to the time `at`, by which there have been `overrides` overrides.
-pub fn Unaccounted.advance(edit self, at: Moment, overrides: Int) {
-  while @overrides < overrides {
+pub fn Unaccounted.advance_to(edit self, alert: Alert) {
+  while @overrides < alert.overrides_before {
     @take_steps_until(@rebuilt.sale.overrides[@overrides])
     @on_scale = Map()
     @overrides += 1
   }
 
-  @take_steps_until(at)
+  @take_steps_until(alert.at)
 }
 
 // Says what's wrong with the last thing to go down that's still in doubt after `scans` scans.

@@ -11,18 +11,24 @@ pub type Ending = override | next_scan
 pub data Wait { length: Duration, counted: Duration, ended_by: Ending }
   where 0s <= counted <= length
 
-// The log shows the lane carrying on at `at`, after an alert at `alert`.
-spec fn carries_on(sale: Sale, alert: Moment, at: Moment, ending: Ending) -> Bool {
+// The log shows the lane carrying on at `at`, after the alert.
+spec fn carries_on(sale: Sale, alert: Alert, at: Moment, ending: Ending) -> Bool {
   match ending {
-    :override => at >= alert and sale.overrides.has(at)
-    :next_scan => at > alert and any scan in sale.scans { scan.at == at }
+    :override => at >= alert.at and any index, override in sale.overrides {
+      index >= alert.overrides_before and override == at
+    }
+    :next_scan => at > alert.at and any scan in sale.scans { scan.at == at }
   }
 }
 
 // It shows no such thing before `until`, or at all if that's none.
-spec fn stays_stopped(sale: Sale, alert: Moment, until: Moment?) -> Bool {
-  (every at in sale.overrides { at < alert or (until is some(end) and at >= end) })
-    and every scan in sale.scans { scan.at <= alert or (until is some(end) and scan.at >= end) }
+spec fn stays_stopped(sale: Sale, alert: Alert, until: Moment?) -> Bool {
+  (every index, at in sale.overrides {
+    index < alert.overrides_before or (until is some(end) and at >= end)
+  })
+    and every scan in sale.scans {
+      scan.at <= alert.at or (until is some(end) and scan.at >= end)
+    }
 }
 
 // Each wait lasts from its alert to the first override or scan, and is none only if there's
@@ -33,10 +39,10 @@ spec fn have_true_lengths(sale: Sale, waits: [Wait?]) -> Bool {
       and if found is some(wait) {
         ended = alert.at + wait.length
         ended - alert.at == wait.length
-          and carries_on(sale, alert.at, ended, wait.ended_by)
-          and stays_stopped(sale, alert.at, ended)
+          and carries_on(sale, alert, ended, wait.ended_by)
+          and stays_stopped(sale, alert, ended)
       } else {
-        stays_stopped(sale, alert.at, none)
+        stays_stopped(sale, alert, none)
       }
   }
 }
@@ -73,16 +79,16 @@ pub spec fn are_waits_of(sale: Sale, waits: [Wait?]) -> Bool {
 }
 
 // Returns the first override or scan after the alert.
-fn resumption(sale: Sale, alert: Moment) -> (Moment, Ending)? {
-  proved require sale.is_in_order()
+fn resumption(sale: Sale, alert: Alert) -> (Moment, Ending)? {
+  proved require sale.is_in_order() and alert.is_placed_among(sale.overrides)
   claim if result is some((at, ending)) {
     carries_on(sale, alert, at, ending) and stays_stopped(sale, alert, at)
   } else {
     stays_stopped(sale, alert, none)
   }
 
-  override = sale.overrides.get(sale.overrides.partition_point(at => at < alert))
-  scan = sale.scans.get(sale.scans.partition_point(each => each.at <= alert))?.at
+  override = sale.overrides.get(alert.overrides_before)
+  scan = sale.scans.get(sale.scans.partition_point(each => each.at <= alert.at))?.at
   if override is some(at) and at <= (scan else at) { return (at, :override) }
   (try scan, :next_scan)
 }
@@ -112,7 +118,7 @@ pub fn waits(sale: Sale) -> List<Wait?> {
 
     invariant count_nothing_twice(sale.alerts, found)
 
-    (ended, ended_by) = resumption(sale, alert.at) else {
+    (ended, ended_by) = resumption(sale, alert) else {
       found.push(none)
       continue
     }

@@ -26,7 +26,10 @@ test "the counted waits add up to the seconds in which the lane was stopped" (
 ) {
   sale = Sale {
     ..sale_of(""),
-    alerts: alerts.sorted().map(second => Alert { at: Moment.from_seconds(second) }),
+    alerts: alerts.sorted().map(second => Alert {
+      at: Moment.from_seconds(second),
+      overrides_before: overrides.count(each => each < second),
+    }),
     overrides: overrides.sorted().map(second => Moment.from_seconds(second)),
     scans: scans.sorted().map(second => Scan { at: Moment.from_seconds(second), sku: "milk" }),
   }
