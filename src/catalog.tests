@@ -52,3 +52,11 @@ test "a name may have a line break, but no cell may hold another row" {
   expect catalog_of("sku,name,grams\n1,\"Sub,300\n2,Pizza 12\",500") fails BadRow { line: 2, .. }
   expect catalog_of("sku,name,grams,\"size\n1,Pizza,500,12\"") fails BadRow { line: 1, .. }
 }
+
+test "a tolerance isn't lost to a capital or a space in its heading" {
+  heading = each("Tolerance", " tolerance")
+  expect catalog_of("sku,name,grams,{heading}\n1,Chicken,1200,300") fails BadRow {
+    line: 1,
+    problem: "the column tolerance has to be in lower case, with no spaces around it",
+  }
+}
