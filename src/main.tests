@@ -75,6 +75,18 @@ test "a failure prints one line and no report" with scenarios {
   })
 }
 
+test "no column of either file is ignored for a capital or a space" with scenarios {
+  (file, headings) = each(("catalog", "sku,name,grams,tolerance"), ("log", header.trim()))
+  var columns: List<Text> = headings.split(',').map(column => "{column}")
+  edit column = columns[each(0..columns.size)]
+  column = each(column.upper_ascii(), " {column}", "{column} ")
+  with_tool(() => {
+    scenarios.write_file(file, "{columns.join(",")}\n")
+    shown = run_command("catalog log")
+    expect shown.exit_code == 1 and shown.stderr.contains(": line 1: ")
+  })
+}
+
 test "the first and last times that can be written are shown" with scenarios {
   with_tool(() => {
     stamp = each("0000-01-01T23:59:00+23:59", "9999-12-31T00:00:59.999-23:59")
