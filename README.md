@@ -61,7 +61,8 @@ itself. Weight can't tell repacking from a swap for other goods of the same weig
 
 ## The input
 
-Both files are CSV with a header. Weights are whole grams, up to a million.
+Both files are CSV with a header in lower case. Other columns than these are ignored. Weights are
+whole grams, up to a million.
 
 The **catalog** has `sku`, `name`, `grams` and, if you like, `tolerance`. `grams` includes the
 packaging, and is blank for loose produce. The tolerance is in grams, and if it's blank it is 5%, and

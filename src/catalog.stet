@@ -11,7 +11,7 @@ pub data Product { name: Text, grams: Weight? = none, tolerance: Tolerance? = no
 
 pub data Catalog { by_sku: Map<Text, Product> = Map() }
 
-pub fn new_rows() -> Rows { Rows.new(["sku", "name", "grams"]) }
+pub fn new_rows() -> Rows { Rows.new(["sku", "name", "grams"], optional: ["tolerance"]) }
 
 pub fn Catalog.add_row(edit self, row: Rows) {
   sku = row.required_text("sku")

@@ -5,10 +5,15 @@ import csv
 pub data BadRow { line: Int, problem: Text }
 
 // The row that was read last, whose cells are found by the names in the header.
-pub type Rows { reader: csv.LineReader, required: List<Text>, has_header: Bool = false }
+pub type Rows {
+  reader: csv.LineReader,
+  required: List<Text>,
+  optional: List<Text>,
+  has_header: Bool = false,
+}
 
-pub fn Rows.new(take required: List<Text>) -> Rows {
-  Rows { reader: csv.named_line_reader(','), required }
+pub fn Rows.new(take required: List<Text>, take optional: List<Text>) -> Rows {
+  Rows { reader: csv.named_line_reader(','), required, optional }
 }
 
 // Returns true if the line completes a row.
@@ -20,12 +25,22 @@ pub fn Rows.add_line(edit self, line: [u8]) -> Bool {
   if not @has_header and not @reader.names.is_empty() {
     @has_header = true
     @refuse_hidden_rows(@reader.names)
-    for column in @required {
-      if not @reader.names.has(column) { fail @bad("the header has no column called {column}") }
-    }
+    @check_columns(@reader.names)
   }
 
   outcome is :row
+}
+
+// An optional column that's spelled differently would be taken for a blank one.
+fn Rows.check_columns(self, names: [Text]) {
+  for column in @required + @optional {
+    if names.has(column) { continue }
+    if names.any(name => name.trim().lower_ascii() == column) {
+      fail @bad("the column {column} has to be in lower case, with no spaces around it")
+    }
+
+    if @required.has(column) { fail @bad("the header has no column called {column}") }
+  }
 }
 
 // Two stray quotes make valid CSV, in which one cell has the rows between them and all their

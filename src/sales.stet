@@ -66,7 +66,9 @@ pub fn EventLog.new() -> EventLog { EventLog {} }
 
 spec fn EventLog.rows(self) -> Int { @entries.entry_list().sum(entry => entry.value.size) }
 
-pub fn new_rows() -> Rows { Rows.new(["time", "lane", "sale", "event", "sku", "grams"]) }
+pub fn new_rows() -> Rows {
+  Rows.new(["time", "lane", "sale", "event", "sku", "grams"], optional: ["code"])
+}
 
 fn event_in(row: Rows) -> Event {
   match row.text("event") {
