@@ -63,6 +63,10 @@ fn read_sales(file: cli.FileOrDash) -> List<Sale> {
     every sale in result { sale.is_in_order() }
   }
 
+  claim if succeeds {
+    last EventLog.into_sales returned found and identical(found, result)
+  }
+
   var log = EventLog.new()
   read_rows(file.path(), "{file}", sales.new_rows(), row => log.add_row(row))
   log.into_sales()
@@ -89,6 +93,7 @@ fn output(review: Review, options: Options) -> Text {
 
 fn run(options: Options) {
   // Nothing is printed once a row of either file has been refused.
+  claim never uses Stdout except [io.with_stdout]
   claim before io.with_stdout(_) {
     Rows.add_line never failed
       and Rows.finish never failed
