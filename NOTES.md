@@ -1,6 +1,24 @@
 # Notes
 
 ## Open questions
+- Should a repacking have more leeway than twice the noise? If 3,900 g comes off and goes back in two
+  new loads, 15 g heavier or lighter, the scale hasn't "come back" and all of it is called unscanned.
+  So is a second repacking that ends 9 g over, if the first ended 5 g under. We keep to the rule as
+  given. The 2% that a single load gets would clear these shoppers, but could hide light goods.
+- Is 2% too much for a heavy load? A 15 kg pack that goes back 300 g heavier is a false alarm.
+- A misweighed item is lifted and put back before any attendant has seen it. Is the alert at its
+  return "lifted and put back", as the repacking rule says, or not false, as the meaning of a false
+  alarm says? We take it as not false, and blame the weight.
+- Are lanes "1" and "01" the same? We compare lanes, sales and skus by spelling. A log that mixes
+  spellings has its sales split, and three spellings of one lane could question a catalog weight.
+- Should a repeated row be dropped or refused? We keep it, since two scans may be two items. So
+  exports that overlap double their alerts and scans, though not their waits.
+- Should a log with no final line break be refused? We accept it, as CSV does. If it was cut off in
+  its last cell, 3000 g can read as 30 g.
+- Should a sale's first item be evidence? If it arrives in an own bag, the bag counts in its weighing,
+  so a product that's nearly always bought first and put in a bag would be questioned.
+- Should a dead scale be reported? One that always reads 0 isn't, and the products get the blame as
+  "scanned, not bagged". Its lane does rank high.
 - Is a scale that creeps down and up again, by 24 g or less, being repacked? We take it as drift if
   it fits no thing and nothing else is off the scale, so that drifting scales are still found.
 - Where does a stretch end if the bag goes down first, and the scale is heavier than before while
@@ -47,7 +65,7 @@ Matching
 - A change of up to 24 g that fits nothing is drift. An item of up to twice the noise is too light to
   weigh.
 - A search goes back over the last 100 scans, things or changes of a sale. A stretch of
-  repacking may be of any length.
+  repacking may be of any length, and goods stay in doubt for any length of time.
 
 Repacking
 - A stretch ends where the scale comes closest to its old weight. A bump in it is still a bump.
@@ -63,8 +81,8 @@ Repacking
 
 Alerts
 - A false alarm is an alert at which, as far as weight can tell, all the goods on the scale had been
-  scanned. So a scanned item that's left in the trolley is one, and an item that's bagged before its
-  scan isn't.
+  scanned or accepted. So a scanned item that's left in the trolley is one, and an item that's bagged
+  before its scan isn't. Nor is an alert at the return of an unscanned thing, even an accepted one.
 - An alert is put down to the latest goods on the scale that fit no scan so far: unscanned, of the
   wrong weight, or not scanned yet. An override accepts those that are on the scale, for good.
 - If there are none, it's the latest thing out of order in the 5 s before, or the last thing that

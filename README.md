@@ -29,12 +29,13 @@ The first prints, among other things:
       own bag: put down the shopper's own bag (+78 g); it weighs what a bag does
 
 A weight has settled once it holds for `--settle` (500ms) to within `--noise` (5) grams. If your
-scales report only every second, set `--settle` longer than that.
+scales report at a steady rate, `--settle` has to be longer than the gap between readings.
 
 The exit code is 1 for a damaged row or a sale that isn't there, 2 for a wrong option or a file that
 can't be read, and 3 if output was lost. A million rows take under a second, and about 80 MB.
 Working out what was regrouped is slower: a million rows of nothing else, in sales of 30 things or
-more, take about half a minute.
+more, take about half a minute. Sales that scan 30 items before bagging any, with none that fits a
+listed weight, take up to twice that, and longer still with more items.
 
 An explanation is the likeliest reading of the weights, and no proof of what a shopper did. A scale
 can't tell an 80 g bag from 80 g of unscanned chocolate. NOTES.md has the thresholds.
@@ -112,22 +113,24 @@ weight, and no age checks or the like, since every alert is explained by the sca
 
 **Alerts and waits**
 - Each of a sale's alerts gets exactly one explanation.
-- A wait lasts until the first override or later scan, and is unknown only if there's neither. Each
-  moment of a sale's waits is counted exactly once, however many alerts were open.
+- A wait lasts until the next override or the first scan at a later time, and is unknown only if
+  there's neither. Each moment of a sale's waits is counted exactly once, however many alerts were open.
 - The total wait, and that on false alarms, are the sums of what's counted. The causes' waits add up
   to the total, and so do the lanes'. The products' come to no more. That's before rounding, and for
   totals under 36,000 years.
 
 **Reading and printing**
 - Nothing is printed to standard output once a row of either file has been refused.
-- The sales have as many events as the log had accepted rows, in time order, and each sale is reviewed
-  once.
+- The sales have as many events as were added to them from the log, in time order, and each sale is
+  reviewed once.
 
 ## What's only tested
 
-- Parsing the files, and so which rows are refused, and where one sale ends and another begins.
-- When a weight counts as settled, and which item or cause is chosen.
+- Parsing the files, and so which rows are refused and that each of the others is added. Also where one
+  sale ends and another begins, and the order of rows with the same time.
+- When a weight counts as settled, which item or cause is chosen, and so whether an alarm is false.
 - Which things a repacking moved, when a heavier stretch is taken for an own bag, and that bag's weight.
+  Also that a repacking leaves the matching before and after it alone.
 - The rest of what a doubt takes: that an item was bagged by itself, the five weighings, that the lanes
   agree, and the weight that's suggested. Also which scales look wrong, and that wrong weights and
   scales do get found.
