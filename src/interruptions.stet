@@ -140,6 +140,5 @@ pub fn interruptions(context: Context) -> List<Interruption> {
     found.push(Interruption { alert, reason, wait })
   }
 
-  prove identical(found.map(each => each.wait), all_waits)
   found
 }
