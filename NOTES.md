@@ -9,6 +9,8 @@
 - A misweighed item is lifted and put back before any attendant has seen it. Is the alert at its
   return "lifted and put back", as the repacking rule says, or not false, as the meaning of a false
   alarm says? We take it as not false, and blame the weight.
+- Should unscanned weight be noticed if it goes on and off again while heavier goods are lifted? The
+  rule makes every change in that stretch repacking, so we call its alert false.
 - Are lanes "1" and "01" the same? We compare lanes, sales and skus by spelling. A log that mixes
   spellings has its sales split, and three spellings of one lane could question a catalog weight.
 - Should a repeated row be dropped or refused? We keep it, since two scans may be two items. So

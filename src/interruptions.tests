@@ -66,6 +66,10 @@ test "a weight that doesn't fit its scan is still in doubt once it's lifted and 
   expect causes("milk +2000 rice +1300 ok -1300 +1300 !") == "repacked"
 }
 
+test "weight that comes and goes in a stretch is repacking, even if it was unscanned before" {
+  expect causes("+1000 milk +2000 -1000 -2000 +1000 ! -1000 +2000") == "repacked"
+}
+
 test "no number of bumps hides unscanned weight" {
   expect causes("milk +2000 +900 {"bump ".repeat(150)}!") == "unscanned"
 }
@@ -89,7 +93,9 @@ type Arrival = scanned | unscanned | misweighed | early
 type Place = Int where 0 <= it <= 5
 type Deed = bring(Arrival) | move(Place) | repack | scan_early | override
 type Deeds = List<Deed> where it.size <= 30
-type Goods { grams: Int, is_in_doubt: Bool, is_on_scale: Bool = true }
+
+// `moved_at` is how long the script was when they were last lifted or put back.
+type Goods { grams: Int, is_in_doubt: Bool, is_on_scale: Bool = true, moved_at: Int = 0 }
 
 // A sale's script, and what's really so. Each of the goods weighs twice the one before, so the
 // weights always tell what moved, and none is out by as little as a bag. `early` is the one that's
@@ -116,13 +122,21 @@ fn Visit.bring(edit self, arrival: Arrival) {
   @goods.push(Goods { grams, is_in_doubt: arrival != :scanned })
 }
 
+fn Visit.move(edit self, place: Place) {
+  // Goods that go on and off again while heavier ones are lifted count as part of that repacking.
+  own = @goods[place]
+  is_visiting =
+    @goods[place + 1..].any(heavier => not heavier.is_on_scale and heavier.moved_at < own.moved_at)
+  if own.is_on_scale and is_visiting { return }
+
+  @script.add(" {if own.is_on_scale { -own.grams } else { own.grams }}")
+  @goods[place] = Goods { ..own, is_on_scale: not own.is_on_scale, moved_at: @script.size }
+}
+
 fn Visit.act(edit self, deed: Deed) {
   match deed {
     :bring(arrival) => if @goods.size < 6 { @bring(arrival) }
-    :move(place) => if edit @goods.get(place) is some(goods) {
-      @script.add(" {if goods.is_on_scale { -goods.grams } else { goods.grams }}")
-      goods.is_on_scale = not goods.is_on_scale
-    }
+    :move(place) => if place < @goods.size { @move(place) }
     :repack => {
       load = @goods.sum(goods => if goods.is_on_scale { goods.grams } else { 0 })
       @script.add(" {-load} {load}")
