@@ -75,6 +75,7 @@ test "a scan doesn't wait for a later placement that is something else's" {
   expect moves("milk +2000 bread beans +950 +500") == "milk bread beans"
   expect moves("milk +2000 beans beans +650 +600") == "milk beans beans"
   expect moves("milk +2000 +700 bread bread +700") == "milk bread bread"
+  expect moves("+700 bread -700 +1000 +700 rice") == "bread ^bread rice vbread"
 }
 
 test "but it does wait for one that is left over" {
