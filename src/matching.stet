@@ -289,13 +289,20 @@ fn Scene.late_scan(self, books: Bagging, turn: Turn) -> Size? {
 
   next = @next_lasting(scanned) else return scan
   scans = @scans_by(@changes[next].settled)
-  var spare = 0
+
+  // Each scan that fits can take one of the placements, and so can each such weight that's lifted.
+  var takers = 0
   for other in scan..min(scans, scan + reach) {
-    if @fits(other, turn.grams) { spare += 1 }
+    if @fits(other, turn.grams) { takers += 1 }
   }
 
-  spare -= @weights(@placements(next, scans)).count(grams => @fits(scan, grams))
-  if spare > 0 { scan } else { none }
+  for index in next..min(next + reach, @changes.size) {
+    if @scans_by(@changes[index].settled) > scans { break }
+    if @is_lasting(index) and @fits(scan, -@changes[index].grams) { takers += 1 }
+  }
+
+  placements = @weights(@placements(next, scans)).count(grams => @fits(scan, grams))
+  if placements < takers { scan } else { none }
 }
 
 fn weighs_like_a_bag(turn: Turn) -> Bool {
