@@ -93,9 +93,7 @@ type Arrival = scanned | unscanned | misweighed | early
 type Place = Int where 0 <= it <= 5
 type Deed = bring(Arrival) | move(Place) | repack | scan_early | override
 type Deeds = List<Deed> where it.size <= 30
-
-// `moved_at` is how long the script was when they were last lifted or put back.
-type Goods { grams: Int, is_in_doubt: Bool, is_on_scale: Bool = true, moved_at: Int = 0 }
+type Goods { grams: Int, is_in_doubt: Bool, is_on_scale: Bool = true, has_moved: Bool = false }
 
 // A sale's script, and what's really so. Each of the goods weighs twice the one before, so the
 // weights always tell what moved, and none is out by as little as a bag. `early` is the one that's
@@ -125,12 +123,11 @@ fn Visit.bring(edit self, arrival: Arrival) {
 fn Visit.move(edit self, place: Place) {
   // Goods that go on and off again while heavier ones are lifted count as part of that repacking.
   own = @goods[place]
-  is_visiting =
-    @goods[place + 1..].any(heavier => not heavier.is_on_scale and heavier.moved_at < own.moved_at)
-  if own.is_on_scale and is_visiting { return }
+  is_heavier_off = @goods[place + 1..].any(heavier => not heavier.is_on_scale)
+  if own.is_on_scale and own.has_moved and is_heavier_off { return }
 
   @script.add(" {if own.is_on_scale { -own.grams } else { own.grams }}")
-  @goods[place] = Goods { ..own, is_on_scale: not own.is_on_scale, moved_at: @script.size }
+  @goods[place] = Goods { ..own, is_on_scale: not own.is_on_scale, has_moved: true }
 }
 
 fn Visit.act(edit self, deed: Deed) {
