@@ -35,7 +35,7 @@ The exit code is 1 for a damaged row or a sale that isn't there, 2 for a wrong o
 can't be read, and 3 if output was lost. A million rows take under a second, and about 80 MB.
 Working out what was regrouped is slower: a million rows of nothing else, in sales of 30 things or
 more, take about half a minute. Sales that scan 30 items before bagging any, with none that fits a
-listed weight, take up to twice that, and longer still with more items.
+listed weight, take about a minute for a million rows, and longer with more items.
 
 An explanation is the likeliest reading of the weights, and no proof of what a shopper did. A scale
 can't tell an 80 g bag from 80 g of unscanned chocolate. NOTES.md has the thresholds.
