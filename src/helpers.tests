@@ -30,6 +30,7 @@ pub const groceries = """
   soup,Soup,520
   bread,Bread,700
   choc,Choc,200
+  nuts,Nuts,160
   tea,Tea,120
   gum,Gum,40
   card,Gift card,4

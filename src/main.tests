@@ -451,3 +451,128 @@ test "extra weight that fits a scanned item is that item" with scenarios {
 
     """)
 }
+
+test "groceries that go back 15 g heavier are the same groceries" with scenarios {
+  script = "milk +2000 rice +1000 bread +700 choc +200 -3900 ! ok +2700 ! ok +1215 ! ok"
+  expect_story(script, """
+    Sale 7 on lane 1, 2027-01-08 09:00:02
+     0.0 s            scanned Milk (2,000 g)
+     2.0 s  +2,000 g  put down Milk
+     4.0 s            scanned Rice (1,000 g)
+     6.0 s  +1,000 g  put down Rice
+     8.0 s            scanned Bread (700 g)
+    10.0 s    +700 g  put down Bread
+    12.0 s            scanned Choc (200 g)
+    14.0 s    +200 g  put down Choc
+    16.0 s  -3,900 g  lifted Milk, Rice, Bread and Choc
+    18.0 s            ALERT
+    20.0 s            attendant's override
+    22.0 s  +2,700 g  put back Milk and Bread
+    24.0 s            ALERT
+    26.0 s            attendant's override
+    28.0 s  +1,215 g  put back Rice and Choc
+    30.0 s            ALERT
+    32.0 s            attendant's override
+    Items 3,900 g + own bags 0 g + unexplained 15 g = final reading 3,915 g
+
+    ALERTS
+    2027-01-08 09:00:20  lane 1  sale 7  waited 0:02 for an attendant
+      lifted and put back: lifted Milk, Rice, Bread and Choc (-3,900 g); it went back later
+    2027-01-08 09:00:26  lane 1  sale 7  waited 0:02 for an attendant
+      lifted and put back: put back Milk and Bread (+2,700 g)
+    2027-01-08 09:00:32  lane 1  sale 7  waited 0:02 for an attendant
+      lifted and put back: put back Rice and Choc (+1,215 g)
+
+    """)
+}
+
+test "an unscanned thing is still unscanned if its load goes back 24 g light" with scenarios {
+  script = "milk +2000 rice +1000 +350 ! ok bread +700 -4050 +2700 ! ok +1326 ! ok"
+  expect_story(script, """
+    Sale 7 on lane 1, 2027-01-08 09:00:02
+     0.0 s            scanned Milk (2,000 g)
+     2.0 s  +2,000 g  put down Milk
+     4.0 s            scanned Rice (1,000 g)
+     6.0 s  +1,000 g  put down Rice
+     8.0 s    +350 g  put down something unscanned
+    10.0 s            ALERT
+    12.0 s            attendant's override
+    14.0 s            scanned Bread (700 g)
+    16.0 s    +700 g  put down Bread
+    18.0 s  -4,050 g  lifted Milk, Rice, something unscanned and Bread
+    20.0 s  +2,700 g  put back Milk and Bread
+    22.0 s            ALERT
+    24.0 s            attendant's override
+    26.0 s  +1,326 g  put back Rice and something unscanned
+    28.0 s            ALERT
+    30.0 s            attendant's override
+    Items 3,700 g + own bags 0 g + unexplained 326 g = final reading 4,026 g
+
+    ALERTS
+    2027-01-08 09:00:12  lane 1  sale 7  waited 0:02 for an attendant
+      unscanned weight: put down something unscanned (+350 g); no scan accounts for it
+    2027-01-08 09:00:24  lane 1  sale 7  waited 0:02 for an attendant
+      lifted and put back: put back Milk and Bread (+2,700 g)
+    2027-01-08 09:00:30  lane 1  sale 7  waited 0:02 for an attendant
+      unscanned weight: put back Rice and something unscanned (+1,326 g)
+
+    """)
+}
+
+test "a second repacking is judged from where the first ended" with scenarios {
+  script = "milk +2000 rice +1000 bread +700 choc +200 -3900 +2700 +1195 -3895 +3000 ! ok +909 ! ok"
+  expect_story(script, """
+    Sale 7 on lane 1, 2027-01-08 09:00:02
+     0.0 s            scanned Milk (2,000 g)
+     2.0 s  +2,000 g  put down Milk
+     4.0 s            scanned Rice (1,000 g)
+     6.0 s  +1,000 g  put down Rice
+     8.0 s            scanned Bread (700 g)
+    10.0 s    +700 g  put down Bread
+    12.0 s            scanned Choc (200 g)
+    14.0 s    +200 g  put down Choc
+    16.0 s  -3,900 g  lifted Milk, Rice, Bread and Choc
+    18.0 s  +2,700 g  put back Milk and Bread
+    20.0 s  +1,195 g  put back Rice and Choc
+    22.0 s  -3,895 g  lifted Milk, Rice, Bread and Choc
+    24.0 s  +3,000 g  put back Milk and Rice
+    26.0 s            ALERT
+    28.0 s            attendant's override
+    30.0 s    +909 g  put back Bread and Choc
+    32.0 s            ALERT
+    34.0 s            attendant's override
+    Items 3,900 g + own bags 0 g + unexplained 9 g = final reading 3,909 g
+
+    ALERTS
+    2027-01-08 09:00:28  lane 1  sale 7  waited 0:02 for an attendant
+      lifted and put back: put back Milk and Rice (+3,000 g)
+    2027-01-08 09:00:34  lane 1  sale 7  waited 0:02 for an attendant
+      lifted and put back: put back Bread and Choc (+909 g)
+
+    """)
+}
+
+test "packing into a bag doesn't end where it passes close to the old weight" with scenarios {
+  script = "milk +2000 rice +1000 nuts +160 -3160 +140 +3000 +160 ! ok"
+  expect_story(script, """
+    Sale 7 on lane 1, 2027-01-08 09:00:02
+     0.0 s            scanned Milk (2,000 g)
+     2.0 s  +2,000 g  put down Milk
+     4.0 s            scanned Rice (1,000 g)
+     6.0 s  +1,000 g  put down Rice
+     8.0 s            scanned Nuts (160 g)
+    10.0 s    +160 g  put down Nuts
+    12.0 s  -3,160 g  lifted Milk, Rice and Nuts
+    14.0 s    +140 g  put down the shopper's own bag
+    16.0 s  +3,000 g  put back Milk and Rice
+    18.0 s    +160 g  put back Nuts
+    20.0 s            ALERT
+    22.0 s            attendant's override
+    Items 3,160 g + own bags 140 g + unexplained 0 g = final reading 3,300 g
+
+    ALERTS
+    2027-01-08 09:00:22  lane 1  sale 7  waited 0:02 for an attendant
+      lifted and put back: put back Nuts (+160 g)
+
+    """)
+}
