@@ -164,6 +164,51 @@ test "where the weights tell, each change names what moved, and its alert has th
   }
 }
 
+type Difference = Int where -24 <= it <= 24
+
+// Returns the changes with any one gain out by the difference, or by as much of it as is 2% of the
+// most that's off at once.
+fn with_difference(edit rng: Rng, take changes: List<Int>, difference: Difference) -> List<Int> {
+  var most_off = 0
+  for count in 1..changes.size { most_off = max(most_off, -changes[..count].sum()) }
+
+  gains = List.filled_by(changes.size, index => index).filter(index => changes[index] > 0)
+  changes[gains[rng.below(gains.size)]] += difference.clamp(-most_off / 50, most_off / 50)
+  changes
+}
+
+test "any repacking that ends within the leeway leaves the same things, and the rest unexplained" (
+  purchases: Purchases,
+  seed: Int,
+  difference: Difference,
+) {
+  // A scanned item that isn't bagged may be one of the loads.
+  (shopping, weights) = Purchase.all_of(purchases.filter(each => each != :in_trolley))
+  var rng = random.new(seed)
+  exact = any_repacking(edit rng, weights.size).map(load => load.grams(weights))
+  changes = with_difference(edit rng, exact, difference)
+  plain = explained(shopping).rebuilt
+  repacked = explained(shopping + changes.map(grams => " {grams}").join("")).rebuilt
+  expect repacked.books.things == plain.books.things
+  expect repacked.tally
+    == Tally { ..plain.tally, unexplained: plain.tally.unexplained + changes.sum() }
+}
+
+test "whichever load is a few grams out, it names what moved, and its alert has the true cause" (
+  seed: Int,
+  difference: Difference,
+) {
+  var rng = random.new(seed)
+  shop = TellingShop.new(edit rng)
+  loads = any_repacking(edit rng, shop.weights.size)
+  changes = with_difference(edit rng, loads.map(load => load.grams(shop.weights)), difference)
+  found = explained(shop.script + changes.map(grams => " {grams} ! ok").join(""))
+  moves = found.rebuilt.books.steps[shop.weights.size..].map(step => step.move)
+  expect moves.map(move => move.lifted + move.returned) == loads.map(load => load.things)
+  expect moves.all(move => not move.is_unidentified)
+  expect found.interruptions.map(each => each.reason.cause) == loads.map(load => shop.cause(load))
+}
+
 test "there is no limit on how many things are repacked, or in how many loads" {
   weights = List.filled_by(each(30, 250), thing => 160 + thing * 397 % 2300)
   load = each(1, 2, 20)
