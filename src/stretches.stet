@@ -5,8 +5,14 @@ import ./bagging { heaviest_bag, lightest_bag }
 import ./scale { Change, Noise, largest_drift }
 
 // The changes from `first` up to `end`. The scale held `start` grams before them. `bag` is how much
-// more it holds after them, if that's too much to be noise.
-pub data Stretch { first: Size, end: Size, start: Int, bag: Int? = none }
+// more it holds after them, if that's too much to be noise. A near stretch has a `difference`
+// instead, which is too much to be noise, but is within the leeway.
+pub data Stretch { first: Size, end: Size, start: Int, bag: Int? = none, difference: Int = 0 }
+
+// `most_off` is the most that was off the scale at once.
+fn is_within_leeway(difference: Int, most_off: Int) -> Bool {
+  difference.abs() <= min(largest_drift, most_off / 50)
+}
 
 // `levels` has the scale's weight before each change, and then after the last. `scans` has how many
 // scans there had been by each change.
@@ -81,6 +87,33 @@ fn Course.follow(self, first: Size, regained: [Size]) -> (Size, Size?) {
   (at, closest)
 }
 
+// Returns the near stretches in order, with the longest first of those that begin together. A
+// longer one has to come closer, or else gain too much to be drift, which may be one more light
+// thing.
+fn Course.near_stretches(self, regained: [Size]) -> List<Stretch> {
+  // Where the scale is lightest between each change and its regaining.
+  var lowest = List.filled_by(@levels.size, at => Size(at)), found = List<Stretch>()
+  for first in reverse 0..@scans.size {
+    start = @levels[first]
+    var at = first + 1, previous = -largest_drift - 1
+    while at < @levels.size {
+      if @extra(first, at) is some(difference)
+          and difference.abs() > 2 * @noise
+          and is_within_leeway(difference, start - @levels[lowest[first]])
+          and (difference.abs() < previous.abs() or difference - previous > largest_drift) {
+        found.push(Stretch { first, end: at, start, difference })
+        previous = difference
+      }
+
+      if @levels[at] >= start { break }
+      if @levels[lowest[at]] < @levels[lowest[first]] { lowest[first] = lowest[at] }
+      at = regained[at]
+    }
+  }
+
+  found.reversed()
+}
+
 // Returns the next change after the stretch, if that leaves the scale a bag heavier than it began.
 fn Course.last_bag(self, stretch: Stretch, changes: [Change]) -> Int? {
   next = stretch.end + try changes[stretch.end..].find_where(change => change.grams != 0)
@@ -89,8 +122,8 @@ fn Course.last_bag(self, stretch: Stretch, changes: [Change]) -> Int? {
   if is_more_than_drift and lightest_bag <= extra <= heaviest_bag { next } else { none }
 }
 
-// Each list has an entry for each change. One stretch may lie inside another, but they don't
-// overlap otherwise.
+// Each list but `near` has an entry for each change. One stretch may lie inside another, but they
+// don't overlap otherwise.
 pub type Stretches {
   // The stretches that end at the weight they began with, and the changes that are in them.
   pub readonly starting: List<Stretch?>,
@@ -100,6 +133,9 @@ pub type Stretches {
   pub readonly may_be_packing: List<Bool>,
   // The changes that make the scale a bag heavier just after everything has gone back.
   pub readonly last_bags: Set<Int>,
+  // Whether one of these is repacking depends on the matching too. They're in order, and the
+  // longest comes first of those that begin together.
+  pub readonly near: List<Stretch>,
 }
 
 // Weight comes off with the change `first`, and is back with `last`. That leaves the scale within
@@ -205,12 +241,15 @@ pub fn Stretches.new(changes: [Change], scans: [Int], noise: Noise) -> Stretches
     }
   }
 
+  is_repacking = covered_by(starting, _ => true)
+  near = course.near_stretches(regained).filter(stretch => not is_repacking[stretch.first])
   Stretches {
     starting,
-    is_repacking: covered_by(starting, _ => true),
+    is_repacking,
     heavier,
     may_be_packing: covered_by(heavier, stretch => looks_like_packing(stretch, changes)),
     last_bags: Set.of(starting.filter_map(found => course.last_bag(try found, changes))),
+    near,
   }
 }
 

@@ -40,6 +40,32 @@ test "a stretch may end up to a bag heavier" {
   expect stretches_of(script).heavier.all(found => found is none)
 }
 
+fn near_ends(script: Str, noise: Noise = 5) -> List<Size> {
+  stretches_of(script, noise).near.map(stretch => stretch.end)
+}
+
+test "a near stretch ends within 24 g, and within 2% of the most that was off at once" {
+  expect stretches_of("+3900 -3900 +2700 +1215").near
+    == [Stretch { first: 1, end: 4, start: 3900, difference: 15 }]
+  expect near_ends("+3900 -3900 +2700 {each(1176, 1189, 1211, 1224)}") == [4]
+  expect near_ends("+3900 -3900 +2700 {each(1175, 1190, 1210, 1225)}") == []
+  expect near_ends("+3900 -400 -350 +300 {each(435, 465)}") == [5]
+  expect near_ends("+3900 -749 +300 +464") == []
+  expect near_ends("+3900 -700 +300 -300 +715") == []
+  expect near_ends("+3900 -3900 +2700 +1224", noise: 12) == []
+}
+
+test "a scan or a higher weight in between breaks a near stretch too" {
+  expect near_ends("+3900 -3900 +2700 tea +1215") == []
+  expect near_ends("+3900 -3900 +4200 -600 +315") == []
+}
+
+test "a near stretch may go on if the scale comes closer, or gains more than drift" {
+  expect near_ends("+3900 -3900 +3880 {each("+8", "+40")}") == [4, 3]
+  expect near_ends("+3900 -3900 +3888 {each("+24", "+37", "-700 +700")}") == [3]
+  expect near_ends("+3900 -3900 +3880 +15") == []
+}
+
 type Level = Int where 0 <= it <= 12
 
 test "the stretches are those that a plain search finds" (steps: List<(Level, Bool)>) {
@@ -69,6 +95,40 @@ test "the stretches are those that a plain search finds" (steps: List<(Level, Bo
     expect found[first]?.end == end
     if found[first] is some(outer) {
       expect found[first..outer.end].all(inner => (inner?.end else 0) <= outer.end)
+    }
+  }
+}
+
+type Rung = Int where 0 <= it < 9
+
+test "the near stretches cover the changes that a plain search finds" (rungs: List<Rung>) {
+  // No two of these are within twice the noise, and any two that straddle a third are 25 g apart.
+  ladder = [0, 700, 1300, 1963, 1976, 1989, 2002, 2026, 2051]
+  levels = List.filled(1, 0) + rungs.map(rung => ladder[rung])
+  at = Moment.epoch()
+  changes = List.filled_by(rungs.size, index => {
+    Change { began: at, settled: at, grams: levels[index + 1] - levels[index] }
+  })
+
+  var expected = List.filled(changes.size, false)
+  for first in 0..changes.size {
+    for end in first + 2..levels.size {
+      miss = (levels[end] - levels[first]).abs()
+      between = levels[first + 1..end]
+      if changes[end - 1].grams > 0
+          and between.all(level => level < levels[first] and level <= levels[end])
+          and miss <= 24
+          and between.any(level => miss * 100 <= (levels[first] - level) * 2) {
+        for index in first..end { expected[index] = true }
+      }
+    }
+  }
+
+  found = Stretches.new(changes, changes.map(_ => 0), 5)
+  for index, change in changes {
+    is_near = found.near.any(stretch => stretch.first <= index < stretch.end)
+    if change.grams != 0 {
+      expect (found.is_repacking[index] or is_near) == expected[index]
     }
   }
 }
