@@ -1,10 +1,6 @@
 # Notes
 
 ## Open questions
-- Should a repacking have more leeway than twice the noise? If 3,900 g comes off and goes back in two
-  new loads, 15 g heavier or lighter, the scale hasn't "come back" and all of it is called unscanned.
-  So is a second repacking that ends 9 g over, if the first ended 5 g under. We keep to the rule as
-  given. The 2% that a single load gets would clear these shoppers, but could hide light goods.
 - Is 2% too much for a heavy load? A 15 kg pack that goes back 300 g heavier is a false alarm.
 - A misweighed item is lifted and put back before any attendant has seen it. Is the alert at its
   return "lifted and put back", as the repacking rule says, or not false, as the meaning of a false
@@ -34,6 +30,7 @@
 1. Each scanned item is matched to at most one placement.
 2. Repacking adds no new item. When things come off and the same weight goes back with no scan in
    between, in any number of loads, the sale has the same items, bags and unscanned things as before.
+   So does a repacking that ends within the leeway: 24 g, and 2% of the most that was off at once.
    Repacking never turns unscanned weight into a scanned item or a bag, and leaves nothing off the
    scale. Only things on the scale are ever lifted, and only things off it are put back.
 3. Matched and unexplained grams add up to the final scale reading.
@@ -70,7 +67,11 @@ Matching
   repacking may be of any length, and goods stay in doubt for any length of time.
 
 Repacking
-- A stretch ends where the scale comes closest to its old weight. A bump in it is still a bump.
+- A stretch ends where the scale comes closest to its old weight. A bump in it is still a bump. One
+  that needs the leeway also takes in a last load of 25 g or more, if a thing that light may be off.
+- A stretch gets no leeway if, without it, there's nothing in it but drift, repacking that came back,
+  and packing into an own bag. An item counts as bagged if it would be were the stretch repacking.
+- Any load that goes back may be out by as much as its stretch's leeway came to, and still be named.
 - If several groups of things fit a change, the closest and simplest is named, as far as a limited
   search finds it. If none does, the change is "something unidentified", and is still repacking.
 - An unidentified lift takes an unscanned thing only if that's too heavy to have stayed. It goes back

@@ -2,7 +2,7 @@
 // explanations from the likeliest down, looking ahead where a later change would fit a scan better.
 // A stretch of repacking is explained as a whole.
 
-part misfits, packing, proofs/matching
+part leeway, misfits, packing, proofs/matching
 
 import ./bagging {
   Bagging, Kind, Move, Step, Thing, has_each_scan_once, heaviest_bag, heaviest_opening_bag,
@@ -26,6 +26,7 @@ type Scene {
   changes: [Change],
   stretches: Stretches,
   noise: Noise,
+  leeway: Leeway = Leeway {},
 }
 
 // Where a sale stands as the scale gains `grams`.
@@ -53,13 +54,13 @@ fn scans_by(scan_times: Times, at: Moment) -> Int {
 fn Scene.scans_by(self, at: Moment) -> Int { scans_by(@scan_times, at) }
 
 // Whether the change puts down weight, other than in repacking.
-fn Scene.is_placement(self, index: Int) -> Bool {
-  @changes[index].grams > 0 and not @stretches.is_repacking[index]
-}
+fn Scene.is_placement(self, index: Int) -> Bool { @changes[index].grams > 0 and @is_lasting(index) }
 
 // Bumps and repacking leave the scale as it was, so a look ahead or back passes over them.
 fn Scene.is_lasting(self, index: Int) -> Bool {
-  @changes[index].grams != 0 and not @stretches.is_repacking[index]
+  @changes[index].grams != 0
+    and not @stretches.is_repacking[index]
+    and not @leeway.changes.has(index)
 }
 
 // Returns the first lasting change from `at` on.
@@ -363,7 +364,7 @@ fn Scene.explain_gain(self, books: Bagging, index: Int) -> Move {
 
   // The rest are guesses.
   if books.things.is_empty() and @item_in_bag(turn) is some(move) { return move }
-  is_last_bag = @stretches.last_bags.has(index)
+  is_last_bag = @stretches.last_bags.has(index) or @leeway.last_bags.has(index)
   if @misweighed_scan(books, turn) is some(scan) and (not is_last_bag or @expected[scan] is none) {
     return placing(:item(scan), grams)
   }
@@ -479,8 +480,9 @@ spec fn Scene.is_repacking_finished(self, steps: [Step]) -> Bool {
 }
 
 // Takes the next change, or all of a stretch that begins with it. A stretch that turned out to have
-// no new bag lasts until `bag_ruled_on`, and there's none inside it either.
-fn Scene.advance(self, edit books: Bagging, edit bag_ruled_on: Int) {
+// no new bag lasts until `bag_ruled_on`, and there's none inside it either. `taken` has the near
+// stretches that were repacking.
+fn Scene.advance(self, edit books: Bagging, edit bag_ruled_on: Int, edit taken: List<Stretch>) {
   proved require @has_real_stretches()
   proved require @accounts_for(books.steps) and @is_repacking_finished(books.steps)
   claim @accounts_for(books.steps)
@@ -499,8 +501,29 @@ fn Scene.advance(self, edit books: Bagging, edit bag_ruled_on: Int) {
     if @packing(edit books, stretch) is some(packed) { return @book(edit books, packed) }
   }
 
+  if @near_repacking(books) is some(stretch) {
+    taken.push(stretch)
+    return @book(edit books, @regroup(books, stretch))
+  }
+
   books.apply(@changes[index], @explain(books, index))
   proof stays_all_back(old books.steps, books.steps, @changes, @scan_times, @noise)
+}
+
+// Returns the books of the whole sale, and the near stretches that were repacking.
+fn Scene.match_all(self) -> (Bagging, List<Stretch>) {
+  proved require @has_real_stretches()
+  claim result.0.steps.size == @changes.size
+  claim @accounts_for(result.0.steps) and @is_repacking_finished(result.0.steps)
+
+  var books = Bagging.new(), bag_ruled_on = 0, taken = List<Stretch>()
+  while books.steps.size < @changes.size {
+    invariant @accounts_for(books.steps) and @is_repacking_finished(books.steps)
+
+    @advance(edit books, edit bag_ruled_on, edit taken)
+  }
+
+  (books, taken)
 }
 
 // A stretch, with a move for each of its changes.
@@ -618,7 +641,7 @@ pub fn rebuild(sale: Sale, expected: [Expected?], steadiness: Steadiness) -> Bag
     }
   }
 
-  scene = Scene { scan_times, expected, changes, stretches, noise }
+  var scene = Scene { scan_times, expected, changes, stretches, noise }
   prove every last in 0..changes.size {
     every first in 0..=last {
       if scans[first] == scans[last] {
@@ -629,12 +652,5 @@ pub fn rebuild(sale: Sale, expected: [Expected?], steadiness: Steadiness) -> Bag
 
   prove scene.has_real_stretches()
 
-  var books = Bagging.new(), bag_ruled_on = 0
-  while books.steps.size < changes.size {
-    invariant scene.accounts_for(books.steps) and scene.is_repacking_finished(books.steps)
-
-    scene.advance(edit books, edit bag_ruled_on)
-  }
-
-  books
+  scene.match_with_leeway()
 }

@@ -206,6 +206,70 @@ test "repacking is still found inside a stretch that has no new bag" {
     == "milk rice bread choc ^milk ^rice&^bread&^choc vrice&vchoc vbread tea&vmilk"
 }
 
+const three = "milk +2000 rice +1000 bread +700"
+
+// Returns the moves that follow once those three are bagged, the scans made, and the three lifted.
+fn moves_after_lift(script: Str, scans: Str = "") -> Text {
+  moves("{three} {scans} -3700 {script}").trim_prefix("milk rice bread ^milk&^rice&^bread ")
+}
+
+test "regrouped goods have come back if they end within 24 g" {
+  expect moves_after_lift("+2700 {each(976, 1024)}") == "vmilk&vbread vrice"
+  expect moves_after_lift("+1850 {each(1826, 1874)}") == "v? vmilk&vrice&vbread&v?"
+  expect moves_after_lift("+1850 +1825") == "unscanned unscanned"
+}
+
+test "the difference is unexplained, even if a thing that light could have stayed off" {
+  expect books_of(sale_of("milk +2000 figs:15 +15 {each("-2015", "-15 -2000")} +2000")).tally()
+    == bagging.Tally { items: 2015, bags: 0, unexplained: -15 }
+}
+
+test "a light thing that goes back last is no bag, though the scale was nearer without it" {
+  expect moves("milk +2000 gum +40 -2040 +2022 +40") == "milk gum ^milk&^gum vmilk vgum"
+  expect books_of(sale_of("milk +2000 figs:18 +18 -2018 +2000 +40")).tally().bags == 0
+  expect moves("milk +2000 -2000 +1982 +40") == "milk ^milk vmilk bag"
+}
+
+test "there's no leeway if goods that aren't bagged yet fit the extra weight or a load" {
+  expect moves_after_lift("+20 +3700", scans: "figs:20") == "figs vmilk&vrice&vbread"
+  expect moves_after_lift("+1850 +1870", scans: "figs:20") == "unscanned unscanned"
+  expect moves_after_lift("+1850 +1830", scans: "figs:20") == "v? vmilk&vrice&vbread&v?"
+  expect moves_after_lift("+500 +3215", scans: "beans") == "beans unscanned"
+  expect moves_after_lift("+620 +3065", scans: "beans tea") == "beans&tea vmilk&vrice"
+  expect moves_after_lift("+3215 +500 beans") == "unscanned beans"
+}
+
+test "such goods don't spoil a near stretch that ends before them, or a later one" {
+  expect moves_after_lift("+1850 +1830 +40", scans: "gum") == "v? vmilk&vrice&vbread&v? gum"
+  expect moves_after_lift("+20 +3700 -3700 +1850 +1870", scans: "figs:20")
+    == "figs vmilk&vrice&vbread ^milk&^rice&^bread v? vmilk&vrice&vbread&v?"
+}
+
+test "a near stretch has placements for a scan to wait for only if it isn't repacking" {
+  expect moves("milk +2000 mystery +300 -2300 +700 +1615").starts_with("milk mystery ")
+  expect moves("milk +2000 bread mystery +300 -2300 +700 +1615")
+    == "milk unscanned ^milk&^unscanned bread mystery"
+}
+
+test "there's no leeway for loads that are packed into an own bag" {
+  expect moves_after_lift("+2700 +985 +80") == "vmilk&vbread vrice bag"
+  expect moves("milk +2000 nuts +160 -8 -2160 +140 +2005 +160")
+    == "milk nuts ~ ^milk&^nuts bag vmilk vnuts"
+  expect moves("milk +2000 -12 -2000 +2000 +30") == "milk ~ ^milk vmilk bag"
+}
+
+test "a bag that is lifted first, and goes back with goods a few grams out, is no second bag" {
+  expect moves("+80 rice +1000 -80 -1000 +1095") == "bag rice ^bag ^rice vbag&vrice"
+}
+
+test "a bag may go down after a near stretch, though a scan is a bit like it" {
+  expect moves_after_lift("+2700 +1015 +80", scans: "tea") == "vmilk&vbread vrice bag"
+}
+
+test "drift around a repacking is still drift" {
+  expect moves("milk +2000 -20 -2000 +2000 +8") == "milk ~ ^milk vmilk ~"
+}
+
 test "a full bag can go to the trolley, and the shopper carries on" {
   expect moves("+80 beans +500 milk +2000 -2580 +80 beans +500")
     == "bag beans milk ^bag&^beans&^milk bag beans"
@@ -300,12 +364,15 @@ test "whatever a shopper does, the books describe a real bagging area" (actions:
 }
 
 // That stretches don't overlap, and that a new bag has a load to go down with, is checked only as
-// the program runs. These weights lie on both sides of the limits for noise and for a bag.
+// the program runs. These weights lie on both sides of the limits for noise, leeway and a bag.
 test "in every short run of close weights, all that repacking lifts goes back" {
-  levels = [0, 40, 500, 529, 534, 540, 550, 551, 565, 691]
+  (shopping, levels) = each(
+    ("beans +500 gum +40", [0, 40, 500, 529, 534, 540, 550, 551, 565, 691]),
+    ("milk +2000 gum +40", [0, 1000, 2000, 2015, 2016, 2029, 2040, 2051, 2064, 2065]),
+  )
   noise = each(Noise(0), 5, 20)
   for number in 0..10_000 {
-    var sale = sale_of("beans +500 gum +40 0 0 0 0")
+    var sale = sale_of("{shopping} 0 0 0 0")
     for place in 0..4 {
       sale.readings[2 + place].grams = levels[number / 10.pow(place) % 10]
     }

@@ -30,10 +30,10 @@ fn Scene.is_awaited(self, books: Bagging, turn: Turn) -> Bool {
 
 // Whether the extra weight, or one of the gains, may be goods that weren't on the scale before.
 fn Scene.may_be_goods(self, books: Bagging, stretch: Stretch) -> Bool {
-  extra = Turn { ..@turn(books, stretch.end - 1), grams: stretch.bag else 0 }
+  extra = Turn { ..@turn(books, stretch.end - 1), grams: stretch.bag else stretch.difference }
   unscanned =
     recent_things(books, is_on_scale: false).filter(thing => books.things[thing].kind is :unscanned)
-  if @is_awaited(books, extra)
+  if (extra.grams > 0 and @is_awaited(books, extra))
       or find_one(books.things, unscanned, extra.grams, @noise) is not none {
     return true
   }

@@ -23,10 +23,12 @@ fn untidiness(group: Group) -> Int { min(group.size(), group.runs() + 1) }
 
 // What is on the scale as a stretch begins, which weighs `start`, and then any new bag. `ids` has
 // each thing's position in the books. A group has room for them all, since `reach` limits the pile.
+// `difference` is that of a near stretch.
 type Pile {
   things: List<Thing>,
   ids: List<Size>,
   start: Int,
+  difference: Int,
   bag: Group = Group.empty(),
   noise: Noise,
 }
@@ -48,7 +50,14 @@ fn Pile.new(books: Bagging, stretch: Stretch, noise: Noise) -> Pile {
   claim result.bag.is_empty() == (stretch.bag is none)
 
   ids = recent_things(books, is_on_scale: true)
-  var pile = Pile { things: ids.map(id => books.things[id]), ids, start: stretch.start, noise }
+  var pile = Pile {
+    things: ids.map(id => books.things[id]),
+    ids,
+    start: stretch.start,
+    difference: stretch.difference,
+    noise,
+  }
+
   if stretch.bag is some(grams) {
     pile.bag = Group.only(pile.things.size)
     pile.things.push(Thing { kind: :bag, grams })
@@ -168,7 +177,12 @@ fn Round.offer(edit self, parent: Size, moved: Group, grams: Int) {
   @best.truncate(@effort.guesses)
 }
 
-fn Round.fits(self, grams: Int) -> Bool { weighs_the_same(grams, @grams.abs(), @pile.noise) }
+// Any load that goes back may be the one that leaves a near stretch out.
+fn Round.fits(self, grams: Int) -> Bool {
+  difference = if @grams > 0 { @pile.difference } else { 0 }
+  share = (@grams - grams).clamp(min(difference, 0), max(difference, 0))
+  weighs_the_same(grams + share, @grams.abs(), @pile.noise)
+}
 
 // Offers each group that fits, of `taken` and some of `rest`, which has the heaviest first. It
 // gives up on a group that's already less likely than all that are kept.

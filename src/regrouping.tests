@@ -2,7 +2,7 @@ import ./stretches { Stretches }
 
 // Bags things of these weights, and returns what each change moved, as in "^0&2 v2 v0". A change
 // that fits no things has a "?", drift is "~", and a new bag is "+" and its weight.
-fn moved(weights: [Int], grams: [Int]) -> Text {
+fn moved(weights: [Int], grams: [Int], difference: Int = 0) -> Text {
   at = Moment.epoch()
   var books = Bagging.new()
   for weight in weights {
@@ -12,7 +12,14 @@ fn moved(weights: [Int], grams: [Int]) -> Text {
 
   changes = (weights + grams).map(each => Change { began: at, settled: at, grams: each })
   bag = if grams.sum() >= lightest_bag { some(grams.sum()) } else { none }
-  stretch = Stretch { first: weights.size, end: changes.size, start: weights.sum(), bag }
+  stretch = Stretch {
+    first: weights.size,
+    end: changes.size,
+    start: weights.sum(),
+    bag,
+    difference,
+  }
+
   is_repacking = Stretches.new(changes, changes.map(_ => 0), 5).is_repacking
   var words = List<Text>()
   for index, move in regroup(books, stretch, changes, is_repacking, 5) {
@@ -46,6 +53,12 @@ test "weight that fits nothing is still repacking, and everything ends up back" 
   expect moved([2000], [-500, 200, 300]) == "^? v? v?"
   expect moved([2000, 1000], [-3000, 1500, 1500]) == "^0&1 v? v0&1?"
   expect moved([2000, 350], [-2200, 350, 1850]) == "^0&1? v1 v0?"
+}
+
+test "a light load may be out by as much as its near stretch is, and the same way" {
+  expect moved([2000, 200], [-2200, 224, 2000], difference: 24) == "^0&1 v1 v0"
+  expect moved([2000, 120], [-2120, 2000, 96], difference: -24) == "^0&1 v0 v1"
+  expect moved([2000, 200], [-2200, 176, 2048], difference: 24) == "^0&1 v? v0&1?"
 }
 
 test "a small change is drift unless something is off the scale" {

@@ -182,12 +182,15 @@ test "any repacking that ends within the leeway leaves the same things, and the 
   seed: Int,
   difference: Difference,
 ) {
-  // A scanned item that isn't bagged may be one of the loads.
   (shopping, weights) = Purchase.all_of(purchases.filter(each => each != :in_trolley))
   var rng = random.new(seed)
   exact = any_repacking(edit rng, weights.size).map(load => load.grams(weights))
   changes = with_difference(edit rng, exact, difference)
   plain = explained(shopping).rebuilt
+
+  // A scanned item that isn't matched may be one of the loads.
+  if plain.books.step_of_scan.size < plain.sale.scans.size { return }
+
   repacked = explained(shopping + changes.map(grams => " {grams}").join("")).rebuilt
   expect repacked.books.things == plain.books.things
   expect repacked.tally

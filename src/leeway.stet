@@ -1,0 +1,81 @@
+// Decides whether a near stretch, which ends a few grams out, is repacking.
+
+part of matching
+
+// The near stretches that one matching may take for repacking, in the order of `Stretches.near`.
+// It looks ahead as if they all were, so it needs the changes that are in them, and those that add
+// a bag just after.
+type Leeway {
+  stretches: List<Stretch> = [],
+  changes: Set<Int> = Set(),
+  last_bags: Set<Int> = Set(),
+}
+
+// After a stretch that ends light, the scale hasn't been heavier yet, so `packing` rules on a bag.
+fn Scene.last_bag(self, stretch: Stretch) -> Int? {
+  next = stretch.end + try @changes[stretch.end..].find_where(change => change.grams != 0)
+  is_bag = stretch.difference > 0
+    and lightest_bag <= @changes[next].grams <= heaviest_bag - stretch.difference
+    and @scans_by(@changes[next].settled) == @scans_by(@changes[stretch.first].settled)
+  if is_bag { next } else { none }
+}
+
+fn Scene.leeway_for(self, take stretches: List<Stretch>) -> Leeway {
+  var changes = Set<Int>(), until = 0
+  for stretch in stretches {
+    for index in max(stretch.first, until)..stretch.end { changes.add(index) }
+    until = max(until, stretch.end)
+  }
+
+  last_bags = Set.of(stretches.filter_map(stretch => @last_bag(stretch)))
+  Leeway { stretches, changes, last_bags }
+}
+
+// `strict` was matched with no leeway. Its answer stands if it has nothing in the stretch but
+// drift, repacking that did come back, and packing into an own bag.
+fn Scene.needs_leeway(self, strict: Bagging, stretch: Stretch) -> Bool {
+  for index in stretch.first..stretch.end {
+    move = strict.steps[index].move
+    is_last_bag = @stretches.last_bags.has(index) and move.added.any(thing => thing.kind is :bag)
+    if move != Move {} and not move.is_repacking and not is_last_bag { return true }
+  }
+
+  false
+}
+
+// A stretch ends where the scale comes closest, unless what's still missing then, or what goes down
+// after that, fits its things.
+fn Scene.goes_on(self, books: Bagging, shorter: Stretch, longer: Stretch) -> Bool {
+  on_scale = recent_things(books, is_on_scale: true)
+  weights = [-shorter.difference, longer.difference - shorter.difference]
+  longer.difference.abs() < shorter.difference.abs()
+    or weights.any(grams => find_group(books.things, on_scale, grams, @noise) is not none)
+}
+
+// Returns the near stretch that begins with the next change, if it can't have new goods in it.
+fn Scene.near_repacking(self, books: Bagging) -> Stretch? {
+  first = books.steps.size
+  near = @leeway.stretches[..]
+  var found: Stretch? = none
+  for stretch in reverse near[..near.partition_point(each => each.first <= first)] {
+    if stretch.first != first { break }
+    if found is some(shorter) and not @goes_on(books, shorter, stretch) { break }
+    if not @may_be_goods(books, stretch) { found = stretch }
+  }
+
+  found
+}
+
+// Whether a near stretch is repacking depends on what's bagged by then, and that depends on which
+// later changes are placements. So this supposes that each is repacking, and matches again without
+// those that weren't. A sale in which none was gets just the answer that it has with no leeway.
+fn Scene.match_with_leeway(edit self) -> Bagging {
+  var books = @match_all().0
+  var near = @stretches.near.filter(stretch => @needs_leeway(books, stretch))
+  while near != @leeway.stretches {
+    @leeway = @leeway_for(near)
+    (books, near) = @match_all()
+  }
+
+  books
+}
