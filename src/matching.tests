@@ -187,6 +187,11 @@ test "a light thing that goes back after the bag is no second bag" {
   expect moves("rice +1000 gum +40 gum -1040 +1100 +40") == "rice gum ^rice&^gum bag&vrice&vgum gum"
 }
 
+test "light things go back after a light bag, though the loads before can't be named" {
+  expect moves("milk +2000 gum +40 -2040 +60 +1000 +1000 +40")
+    == "milk gum ^milk&^gum bag v? v? vmilk&vgum&v?"
+}
+
 test "there's no new bag if goods that aren't bagged yet fit the extra weight or a load" {
   expect moves("rice +1000 tea -1000 +120 +1000") == "rice ^rice tea vrice"
   expect moves("beans +500 tea +120 bread -620 +700") == "beans tea ^beans&^tea bread"

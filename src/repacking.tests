@@ -302,3 +302,12 @@ test "packing into a bag doesn't take its placement from the item before" (
   packed = explained(shopping + changes.map(grams => " {grams}").join("")).rebuilt
   expect packed.books.things == plain.books.things + [Thing { kind: :bag, grams: 60 }]
 }
+
+test "a bag that goes down first is found among too many things to search" {
+  names = "own_bag pair unscanned pair milk pair own_bag own_bag pair pair pair own_bag milk milk"
+    + " milk pair pair tea unscanned unscanned pair pair unlisted unlisted"
+  (shopping, weights) = Purchase.all_of(names.words().filter_map(name => Purchase.from_name(name)))
+  loads = "-29190 +60 +6470 +11540 +2350 +120 -8780 -2720 -10940 +9100 +6800 +10470 +2700 +2000"
+  things = explained("{shopping} {loads} +40 +40").rebuilt.books.things
+  expect things[weights.size..] == [Thing { kind: :bag, grams: 60 }]
+}
