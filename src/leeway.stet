@@ -31,16 +31,38 @@ fn Scene.leeway_for(self, take stretches: List<Stretch>) -> Leeway {
   Leeway { stretches, changes, last_bags }
 }
 
-// `strict` was matched with no leeway. Its answer stands if it has nothing in the stretch but
-// drift, repacking that did come back, and packing into an own bag.
-fn Scene.needs_leeway(self, strict: Bagging, stretch: Stretch) -> Bool {
-  for index in stretch.first..stretch.end {
-    move = strict.steps[index].move
+// `strict` was matched with no leeway. Its answer stands for a stretch in which it has nothing but
+// drift, repacking that did come back, and packing into an own bag. This returns the others.
+fn Scene.needing_leeway(self, strict: Bagging) -> List<Stretch> {
+  if @stretches.near.is_empty() { return [] }
+
+  var others_before: List<Int> = [0]
+  for index, step in strict.steps {
+    move = step.move
     is_last_bag = @stretches.last_bags.has(index) and move.added.any(thing => thing.kind is :bag)
-    if move != Move {} and not move.is_repacking and not is_last_bag { return true }
+    stands = move == Move {} or move.is_repacking or is_last_bag
+    others_before.push(others_before[index] + if stands { 0 } else { 1 })
   }
 
-  false
+  @stretches.near.filter(stretch => others_before[stretch.first] < others_before[stretch.end])
+}
+
+// What a matching has decided so far. `taken` has the near stretches that were repacking.
+// `goods_at` is the change that last ruled one out, and that may well rule out those inside it.
+type Rulings { taken: List<Stretch> = [], goods_at: Int? = none }
+
+fn Scene.may_have_goods(self, books: Bagging, stretch: Stretch, edit goods_at: Int?) -> Bool {
+  if @extra_may_be_goods(books, stretch) { return true }
+
+  // Without this, stretches that lie one inside another would take quadratic time.
+  if goods_at is some(index)
+      and stretch.first <= index < stretch.end
+      and @change_may_be_goods(books, index) {
+    return true
+  }
+
+  goods_at = @find_goods(books, stretch) else return false
+  true
 }
 
 // A stretch ends where the scale comes closest, unless what's still missing then, or what goes down
@@ -53,14 +75,14 @@ fn Scene.goes_on(self, books: Bagging, shorter: Stretch, longer: Stretch) -> Boo
 }
 
 // Returns the near stretch that begins with the next change, if it can't have new goods in it.
-fn Scene.near_repacking(self, books: Bagging) -> Stretch? {
+fn Scene.near_repacking(self, books: Bagging, edit goods_at: Int?) -> Stretch? {
   first = books.steps.size
   near = @leeway.stretches[..]
   var found: Stretch? = none
   for stretch in reverse near[..near.partition_point(each => each.first <= first)] {
     if stretch.first != first { break }
     if found is some(shorter) and not @goes_on(books, shorter, stretch) { break }
-    if not @may_be_goods(books, stretch) { found = stretch }
+    if not @may_have_goods(books, stretch, edit goods_at) { found = stretch }
   }
 
   found
@@ -71,7 +93,7 @@ fn Scene.near_repacking(self, books: Bagging) -> Stretch? {
 // those that weren't. A sale in which none was gets just the answer that it has with no leeway.
 fn Scene.match_with_leeway(edit self) -> Bagging {
   var books = @match_all().0
-  var near = @stretches.near.filter(stretch => @needs_leeway(books, stretch))
+  var near = @needing_leeway(books)
   while near != @leeway.stretches {
     @leeway = @leeway_for(near)
     (books, near) = @match_all()

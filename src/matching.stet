@@ -480,9 +480,8 @@ spec fn Scene.is_repacking_finished(self, steps: [Step]) -> Bool {
 }
 
 // Takes the next change, or all of a stretch that begins with it. A stretch that turned out to have
-// no new bag lasts until `bag_ruled_on`, and there's none inside it either. `taken` has the near
-// stretches that were repacking.
-fn Scene.advance(self, edit books: Bagging, edit bag_ruled_on: Int, edit taken: List<Stretch>) {
+// no new bag lasts until `bag_ruled_on`, and there's none inside it either.
+fn Scene.advance(self, edit books: Bagging, edit bag_ruled_on: Int, edit rulings: Rulings) {
   proved require @has_real_stretches()
   proved require @accounts_for(books.steps) and @is_repacking_finished(books.steps)
   claim @accounts_for(books.steps)
@@ -501,8 +500,8 @@ fn Scene.advance(self, edit books: Bagging, edit bag_ruled_on: Int, edit taken: 
     if @packing(edit books, stretch) is some(packed) { return @book(edit books, packed) }
   }
 
-  if @near_repacking(books) is some(stretch) {
-    taken.push(stretch)
+  if @near_repacking(books, edit rulings.goods_at) is some(stretch) {
+    rulings.taken.push(stretch)
     return @book(edit books, @regroup(books, stretch))
   }
 
@@ -516,14 +515,14 @@ fn Scene.match_all(self) -> (Bagging, List<Stretch>) {
   claim result.0.steps.size == @changes.size
   claim @accounts_for(result.0.steps) and @is_repacking_finished(result.0.steps)
 
-  var books = Bagging.new(), bag_ruled_on = 0, taken = List<Stretch>()
+  var books = Bagging.new(), bag_ruled_on = 0, rulings = Rulings {}
   while books.steps.size < @changes.size {
     invariant @accounts_for(books.steps) and @is_repacking_finished(books.steps)
 
-    @advance(edit books, edit bag_ruled_on, edit taken)
+    @advance(edit books, edit bag_ruled_on, edit rulings)
   }
 
-  (books, taken)
+  (books, rulings.taken)
 }
 
 // A stretch, with a move for each of its changes.

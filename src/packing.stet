@@ -28,23 +28,30 @@ fn Scene.is_awaited(self, books: Bagging, turn: Turn) -> Bool {
   turn.waiting.any(scan => @fits(scan, turn.grams)) or @late_scan(books, turn) is not none
 }
 
-// Whether the extra weight, or one of the gains, may be goods that weren't on the scale before.
-fn Scene.may_be_goods(self, books: Bagging, stretch: Stretch) -> Bool {
-  extra = Turn { ..@turn(books, stretch.end - 1), grams: stretch.bag else stretch.difference }
+// Whether the extra weight may be goods that weren't on the scale before.
+fn Scene.extra_may_be_goods(self, books: Bagging, stretch: Stretch) -> Bool {
+  grams = stretch.bag else stretch.difference
+  if grams <= 0 { return false }
+
   unscanned =
     recent_things(books, is_on_scale: false).filter(thing => books.things[thing].kind is :unscanned)
-  if (extra.grams > 0 and @is_awaited(books, extra))
-      or find_one(books.things, unscanned, extra.grams, @noise) is not none {
-    return true
-  }
+  @is_awaited(books, Turn { ..@turn(books, stretch.end - 1), grams })
+    or find_one(books.things, unscanned, grams, @noise) is not none
+}
 
+fn Scene.change_may_be_goods(self, books: Bagging, index: Int) -> Bool {
+  if @changes[index].grams <= 0 { return false }
+  turn = @turn(books, index)
+  @is_awaited(books, turn) or @fresh_items(turn) is not none
+}
+
+// Returns the first of the stretch's changes that may be such goods.
+fn Scene.find_goods(self, books: Bagging, stretch: Stretch) -> Int? {
   for index in stretch.first..stretch.end {
-    if @changes[index].grams <= 0 { continue }
-    turn = @turn(books, index)
-    if @is_awaited(books, turn) or @fresh_items(turn) is not none { return true }
+    if @change_may_be_goods(books, index) { return index }
   }
 
-  false
+  none
 }
 
 // Whether nothing is new if the changes are taken one at a time, as when a heavy load reads a
@@ -71,7 +78,9 @@ fn Scene.is_all_put_back(self, edit books: Bagging, stretch: Stretch) -> Bool {
 }
 
 fn Scene.needs_bag(self, edit books: Bagging, stretch: Stretch) -> Bool {
-  not @may_be_goods(books, stretch) and not @is_all_put_back(edit books, stretch)
+  not @extra_may_be_goods(books, stretch)
+    and @find_goods(books, stretch) is none
+    and not @is_all_put_back(edit books, stretch)
 }
 
 // Whether a stretch begins with a real lift, and its extra weight could be a bag.

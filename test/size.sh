@@ -80,3 +80,19 @@ awk '
 "$PROGRAM" catalog.csv log.csv > out
 [ "$(grep -c 'lifted and put back: put back Product' out)" = 2000 ]
 [ "$(grep -c "own bag: put down the shopper's own bag, and put back Product" out)" = 20000 ]
+
+# 4,000 near stretches lie one inside another, and a scanned item fits a load in the middle.
+awk '
+  function row(event, sku, grams) {
+    printf "2027-01-01T%02d:%02d:%02dZ,1,1,%s,%s,%s\n", now / 3600, now / 60 % 60, now % 60, event,
+      sku, grams
+    now++
+  }
+  function shift(grams, times) { while (times-- > 0) row("reading", "", load += grams) }
+  BEGIN {
+    print "time,lane,sale,event,sku,grams"
+    row("scan", 0, 160)
+    shift(-200, 4000); shift(215, 1); shift(200, 2000); row("alert")
+    shift(160, 1); shift(40, 1); shift(200, 1998)
+  }' | "$PROGRAM" catalog.csv - > out
+expect_line 'lifted and put back: put back something unidentified (+200 g)'
