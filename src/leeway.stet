@@ -65,6 +65,22 @@ fn Scene.may_have_goods(self, books: Bagging, stretch: Stretch, edit goods_at: I
   true
 }
 
+fn beginning_with(near: [Stretch], first: Size) -> [Stretch] {
+  rest = near[near.partition_point(stretch => stretch.first < first)..]
+  rest[..rest.partition_point(stretch => stretch.first == first)]
+}
+
+// `packed` is `shorter` and its stragglers. If `shorter` is a near stretch, they'd be taken for the
+// bag. So a bag that went down by itself, and weighs what was gained, settles it.
+fn Scene.outranks_leeway(self, packed: Regrouped, shorter: Stretch) -> Bool {
+  extra = packed.stretch.bag else return false
+  beginning_with(@stretches.near, shorter.first).any(near => near.end == shorter.end)
+    and packed.moves.any(move => {
+      is_alone = move.returned.is_empty() and not move.is_unidentified
+      is_alone and move.added.any(bag => (bag.grams - extra).abs() <= 2 * @noise)
+    })
+}
+
 // A stretch ends where the scale comes closest, unless what's still missing then, or what goes down
 // after that, fits its things.
 fn Scene.goes_on(self, books: Bagging, shorter: Stretch, longer: Stretch) -> Bool {
@@ -76,11 +92,8 @@ fn Scene.goes_on(self, books: Bagging, shorter: Stretch, longer: Stretch) -> Boo
 
 // Returns the near stretch that begins with the next change, if it can't have new goods in it.
 fn Scene.near_repacking(self, books: Bagging, edit goods_at: Int?) -> Stretch? {
-  first = books.steps.size
-  near = @leeway.stretches[..]
   var found: Stretch? = none
-  for stretch in reverse near[..near.partition_point(each => each.first <= first)] {
-    if stretch.first != first { break }
+  for stretch in reverse beginning_with(@leeway.stretches, books.steps.size) {
     if found is some(shorter) and not @goes_on(books, shorter, stretch) { break }
     if not @may_have_goods(books, stretch, edit goods_at) { found = stretch }
   }

@@ -190,6 +190,7 @@ test "a light thing that goes back after the bag is no second bag" {
 test "light things go back after a light bag, though the loads before can't be named" {
   expect books_of(sale_of("milk +2000 gum +40 -2040 +60 +1000 +1000 +40")).tally()
     == bagging.Tally { items: 2040, bags: 60, unexplained: 0 }
+  expect moves("beans +500 gum +40 -540 +60 +250 +250 +40").contains("unscanned unscanned")
 }
 
 test "there's no new bag if goods that aren't bagged yet fit the extra weight or a load" {

@@ -101,13 +101,7 @@ fn Scene.packing(self, edit books: Bagging, stretch: Stretch) -> Regrouped? {
   if longer != stretch and @needs_bag(edit books, longer) {
     packed = @regroup(books, longer)
     stragglers = packed.moves[stretch.end - stretch.first..]
-
-    // If there's no bag without them, it's enough that one was seen going down by itself.
-    is_bag_seen = (stretch.bag else 0) < lightest_bag and packed.moves.any(move => {
-      not move.added.is_empty() and move.returned.is_empty() and not move.is_unidentified
-    })
-
-    if (is_bag_seen or packed.moves.all(move => not move.is_unidentified))
+    if (@outranks_leeway(packed, stretch) or packed.moves.all(move => not move.is_unidentified))
         and stragglers.all(move => move.added.is_empty() and not move.returned.is_empty()) {
       return packed
     }
