@@ -130,13 +130,14 @@ test "--json prints JSON, and can't be mixed with another view" with scenarios {
 }
 
 fn Sale.row_at(self, at: Moment, rest: Str) -> Text {
-  clock = "09:{(at.seconds() / 60).zero_pad(2)}:{(at.seconds() % 60).zero_pad(2)}"
-  "2027-01-08T{clock}+11:00,{@lane},7,{rest},\n"
+  seconds = @started.seconds() + at.seconds()
+  clock = "09:{(seconds / 60).zero_pad(2)}:{(seconds % 60).zero_pad(2)}"
+  "2027-01-08T{clock}+11:00,{@lane},{@id},{rest},\n"
 }
 
 // Writes the script out as rows of a log.
-fn rows_of(script: Str, lane: Str = "1") -> Text {
-  sale = sale_of(script, lane)
+fn rows_of(script: Str, lane: Str = "1", id: Str = "7", minute: Int = 0) -> Text {
+  sale = Sale { ..sale_of(script, lane), id, started: Moment.epoch() + 1m * minute }
   scans = sale.scans.map(scan => {
     weighed = scan.weighed.map(grams => "{grams}") else ""
     sale.row_at(scan.at, "scan,{scan.sku},{weighed}")
@@ -575,4 +576,129 @@ test "packing into a bag doesn't end where it passes close to the old weight" wi
       lifted and put back: put back Nuts (+160 g)
 
     """)
+}
+
+// Writes out sales 1, 2 and so on of lane 2, a minute apart.
+fn day_of(scripts: [Str]) -> Text {
+  var log = copy header
+  for minute, script in scripts { log.add(rows_of(script, "2", "{minute + 1}", minute)) }
+  log
+}
+
+fn expect_output(log: Str, option: Str, stdout: Str) {
+  with_tool(() => {
+    expect run_command("catalog - {option}", input: log) == CommandResult { stdout }
+  })
+}
+
+const blank = "0 milk . ! ok"
+const live = "0 rice +1000"
+
+test "a scale that shows nothing in five sales is blamed, and the milk isn't" with scenarios {
+  log = day_of([live, blank, blank, blank, blank, "+5 milk . ! ok", live, blank])
+  expect_output(
+    log + rows_of(blank, "1", "9", minute: 8),
+    "--summary",
+    """
+      9 sales on 2 lanes raised 7 alerts, with 7 false alarms.
+      Shoppers waited 0:14 in all, and 0:14 of that on false alarms.
+
+      CATALOG WEIGHTS THAT LOOK WRONG
+      None.
+
+      SCALES THAT LOOK WRONG
+      Lane 2 does not respond, in 5 of 8 sales.
+
+      CAUSES
+      cause                 alerts  waited  false alarm
+      scale not responding       5    0:10  yes
+      scanned, not bagged        2    0:04  yes
+
+      PRODUCTS
+      product  sku   scans  alerts  false  waited  main cause
+      Milk     milk      7       2      2    0:04  scanned, not bagged
+
+      LANES
+      lane  sales  false per 100  alerts  false  waited  main cause
+      1         1          100.0       1      1    0:02  scanned, not bagged
+      2         8           75.0       6      6    0:12  scale not responding
+
+      """,
+  )
+}
+
+test "four blank sales, and one more after a live one, are no run" with scenarios {
+  expect_output(
+    day_of([blank, blank, blank, blank, live, blank]),
+    "--summary",
+    """
+      6 sales on 1 lane raised 5 alerts, with 5 false alarms.
+      Shoppers waited 0:10 in all, and 0:10 of that on false alarms.
+
+      CATALOG WEIGHTS THAT LOOK WRONG
+      None.
+
+      SCALES THAT LOOK WRONG
+      None.
+
+      CAUSES
+      cause                alerts  waited  false alarm
+      scanned, not bagged       5    0:10  yes
+
+      PRODUCTS
+      product  sku   scans  alerts  false  waited  main cause
+      Milk     milk      5       5      5    0:10  scanned, not bagged
+
+      LANES
+      lane  sales  false per 100  alerts  false  waited  main cause
+      2         6           83.3       5      5    0:10  scanned, not bagged
+
+      """,
+  )
+}
+
+test "a run passes over a light sale, and counts one with no readings" with scenarios {
+  log = day_of([blank, "0 figs:100 . ! ok", "0 card . ! ok", "milk . ! ok", blank, blank])
+  document = `{"catalog_weights":[],"scales":[{"lane":"2","fault":"not_responding",`
+    + `"explanation":"does not respond, in 5 of 6 sales"}],"products":[{"id":"card","uses":1,`
+    + `"alerts":1,"false_alarms":1,"waited_ms":2000}],"lanes":[{"id":"2","uses":6,"alerts":6,`
+    + `"false_alarms":5,"waited_ms":12000}],"sales":[{"lane":"2","sale":"1",`
+    + `"started":"2027-01-08T09:00:02+11:00","item_grams":0,"bag_grams":0,"unexplained_grams":0,`
+    + `"final_grams":0,"alerts":[{"time":"2027-01-08T09:00:08+11:00","code":"",`
+    + `"cause":"not_responding","is_false_alarm":true,`
+    + `"explanation":"the scale showed no weight in this sale","waited_ms":2000,`
+    + `"ended_by":"override"}]},{"lane":"2","sale":"2","started":"2027-01-08T09:01:02+11:00",`
+    + `"item_grams":0,"bag_grams":0,"unexplained_grams":0,"final_grams":0,`
+    + `"alerts":[{"time":"2027-01-08T09:01:08+11:00","code":"","cause":"not_responding",`
+    + `"is_false_alarm":true,"explanation":"the scale showed no weight in this sale",`
+    + `"waited_ms":2000,"ended_by":"override"}]},{"lane":"2","sale":"3",`
+    + `"started":"2027-01-08T09:02:02+11:00","item_grams":0,"bag_grams":0,"unexplained_grams":0,`
+    + `"final_grams":0,"alerts":[{"time":"2027-01-08T09:02:08+11:00","code":"",`
+    + `"cause":"too_light","is_false_alarm":true,`
+    + `"explanation":"scanned Card, whose 4 g the scale can't see","sku":"card",`
+    + `"waited_ms":2000,"ended_by":"override"}]},{"lane":"2","sale":"4",`
+    + `"started":"2027-01-08T09:03:02+11:00","item_grams":0,"bag_grams":0,"unexplained_grams":0,`
+    + `"final_grams":0,"alerts":[{"time":"2027-01-08T09:03:06+11:00","code":"",`
+    + `"cause":"no_readings","is_false_alarm":false,`
+    + `"explanation":"the log has no scale readings for this sale","waited_ms":2000,`
+    + `"ended_by":"override"}]},{"lane":"2","sale":"5","started":"2027-01-08T09:04:02+11:00",`
+    + `"item_grams":0,"bag_grams":0,"unexplained_grams":0,"final_grams":0,`
+    + `"alerts":[{"time":"2027-01-08T09:04:08+11:00","code":"","cause":"not_responding",`
+    + `"is_false_alarm":true,"explanation":"the scale showed no weight in this sale",`
+    + `"waited_ms":2000,"ended_by":"override"}]},{"lane":"2","sale":"6",`
+    + `"started":"2027-01-08T09:05:02+11:00","item_grams":0,"bag_grams":0,"unexplained_grams":0,`
+    + `"final_grams":0,"alerts":[{"time":"2027-01-08T09:05:08+11:00","code":"",`
+    + `"cause":"not_responding","is_false_alarm":true,`
+    + `"explanation":"the scale showed no weight in this sale","waited_ms":2000,`
+    + `"ended_by":"override"}]}]}`
+  expect_output(log, "--json", "{document}\n")
+}
+
+test "sales that start together are taken in the order of their ids, as text" with scenarios {
+  (live_id, is_run) = each(("10", false), ("6", true))
+  blanks = ["1", "2", "3", "4", "5"].map(id => rows_of(blank, id: id))
+  log = header + rows_of(live, id: live_id) + blanks.join("")
+  with_tool(() => {
+    expect run_command("catalog -", input: log).stdout.contains("does not respond") == is_run
+  })
 }
