@@ -5,7 +5,7 @@ import random { Rng }
 import ./catalog { Product, Weight }
 import ./causes { Cause }
 import ./export
-import ./helpers { catalog_of }
+import ./helpers { catalog_of, groceries, sale_of }
 import ./report
 import ./sales { Alert, Scan }
 import ./scale { Grams, Noise, Reading }
@@ -223,4 +223,87 @@ test "any log at all is reported in full, ties and absurd weights included" (
     last = explained.rebuilt.sale.readings.last()?.grams else 0
     expect timeline(explained.rebuilt, review.catalog).ends_with("reading {last.with_commas()} g\n")
   }
+}
+
+table Visit  | script: Str           | is_live: Bool | is_blank: Bool {
+  still      | "0 milk . !"          | false         | true
+  jittering  | "+5 tea . ! ok -10 !" | false         | true
+  weighed    | "0 figs:100 card . !" | false         | true
+  listed     | "0 milk:99 . !"       | false         | true
+  unlogged   | "milk . !"            | false         | true
+  light      | "0 figs:99 gum . !"   | false         | false
+  unlisted   | "0 mystery . !"       | false         | false
+  bumped     | "milk . ! bump"       | true          | false
+  below_zero | "-6 . . . milk . !"   | true          | false
+}
+
+// Draws a day on two lanes, with few enough live sales for there to be runs.
+fn any_visits(seed: Int) -> List<(Text, Visit)> {
+  var rng = random.new(seed)
+  List.filled_by(rng.below(40), _ => ("{rng.between(1, 2)}", Visit.all[rng.below(Visit.all.size)]))
+}
+
+fn is_in_run(visits: [(Text, Visit)], index: Int) -> Bool {
+  (lane, own) = visits[index]
+  for first in 0..=index {
+    for last in index..visits.size {
+      around = visits[first..last + 1].filter(each => each.0 == lane).map(each => each.1)
+      if not around.any(visit => visit.is_live) and around.count(visit => visit.is_blank) >= 5 {
+        return own.is_blank
+      }
+    }
+  }
+
+  false
+}
+
+fn review_of(take sales: List<Sale>) -> Review {
+  Review.new(sales, catalog_of(groceries), Steadiness {})
+}
+
+test "the scale is blamed for just the blank sales of its runs, and no product is" (seed: Int) {
+  visits = any_visits(seed)
+  review = review_of(visits.map(((lane, visit)) => sale_of(visit.script, lane)))
+  var in_runs = Map<Text, Int>()
+  for index, (lane, visit) in visits {
+    reasons = review.sales[index].interruptions.map(each => each.reason)
+    if is_in_run(visits, index) { in_runs.increment(lane) }
+    if is_in_run(visits, index) and visit != :unlogged {
+      for reason in reasons {
+        expect reason.cause.title == "scale not responding" and reason.cause.is_false_alarm
+        expect reason.sku is none
+      }
+    } else {
+      alone = review_of([sale_of(visit.script)]).sales[0]
+      expect reasons == alone.interruptions.map(each => each.reason)
+    }
+  }
+
+  expect review.audit.scales
+      .map(doubt => "{doubt.lane} {report.fault_text(doubt.fault)}")
+      .filter(line => not line.contains("drifts"))
+    == in_runs
+      .map((lane, count) => {
+        "{lane} does not respond, in {count} of {visits.count(each => each.0 == lane)} sales"
+      })
+      .sorted()
+}
+
+table BeanSale | script: Str {
+  in_trolley   | "+80 beans"
+  six_pack     | "beans +3000"
+  two_packs    | "beans +3000 beans +3000"
+  heavy        | "beans +600 beans +600"
+}
+
+type BeanSales = List<BeanSale> where it.size <= 8
+
+test "a lane that doesn't respond makes no difference to which weights are questioned" (
+  sound: BeanSales,
+  before_failing: BeanSales,
+) {
+  others = ["1", "2", "3"].flat_map(lane => sound.map(each => sale_of(each.script, lane)))
+  failing = before_failing.map(each => sale_of(each.script, "4"))
+    + List.filled(5, sale_of(each("0 beans", "0 milk"), "4"))
+  expect review_of(others + failing).audit.weights == review_of(others).audit.weights
 }
