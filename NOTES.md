@@ -15,8 +15,6 @@
   its last cell, 3000 g can read as 30 g.
 - Should a sale's first item be evidence? If it arrives in an own bag, the bag counts in its weighing,
   so a product that's nearly always bought first and put in a bag would be questioned.
-- Should a dead scale be reported? One that always reads 0 isn't, and the products get the blame as
-  "scanned, not bagged". Its lane does rank high.
 - Is a scale that creeps down and up again, by 24 g or less, being repacked? We take it as drift if
   it fits no thing and nothing else is off the scale, so that drifting scales are still found.
 - Where does a stretch end if the bag goes down first, and the scale is heavier than before while
@@ -38,6 +36,8 @@
    scale that looks wrong.
 5. Every alert gets one explanation, and no second of a shopper's wait is counted twice.
 6. A damaged row stops the run with its line number. It never quietly changes the findings.
+7. A scale that doesn't respond is never evidence against a catalog weight, and no product is blamed
+   for a run's blank sales.
 
 ## Other rules
 Reading
@@ -105,4 +105,7 @@ Findings
   weighed, are 3% or more off the same way.
 - A scale drifts, or is slow to settle (10 s), if it does so in at least five sales and a quarter of
   its sales.
+- A lane that doesn't respond has no say in any catalog weight, even from its live sales, nor in
+  whether a product mostly stays in the trolley.
+- If a scan has both a catalog weight and a scanner weight, either can make its sale blank.
 - Sales are matched again with the corrected weights before their alerts are explained.

@@ -1,5 +1,6 @@
 // Checks the catalog and the scales against all the sales, and corrects for what it finds.
 
+import ./blank_runs { in_blank_runs }
 import ./catalog { Catalog, Listed }
 import ./catalog_audit { WeightDoubt, is_backed, weight_doubts }
 import ./expected { Expected }
@@ -12,15 +13,22 @@ import ./weighings { Evidence, Weighing, gains_after }
 pub type Audit {
   pub readonly scales: List<ScaleDoubt>,
   pub readonly weights: List<WeightDoubt>,
+  // This has an entry for each sale.
+  pub readonly is_in_blank_run: List<Bool>,
   likely_by_sku: Map<Text, Int>,
 }
 
-fn judge(weighings: [Weighing], watch: ScaleWatch) -> Audit {
+fn judge(weighings: [Weighing], watch: ScaleWatch, take is_in_blank_run: List<Bool>) -> Audit {
   claim every doubt in result.weights { is_backed(doubt, weighings, result.scales) }
 
   scales = watch.doubts(weighings)
   weights = weight_doubts(weighings, scales)
-  Audit { scales, weights, likely_by_sku: Map.of(weights, doubt => (doubt.sku, doubt.likely)) }
+  Audit {
+    scales,
+    weights,
+    is_in_blank_run,
+    likely_by_sku: Map.of(weights, doubt => (doubt.sku, doubt.likely)),
+  }
 }
 
 // The sale has a scan of the product, not sold by weight, after which its scale gained `grams`.
@@ -93,9 +101,17 @@ pub fn Audit.new(sales: [Sale], catalog: Catalog, steadiness: Steadiness) -> Aud
   proved require every sale in sales { sale.is_in_order() }
   claim result.rests_on(sales, catalog, steadiness)
 
-  var evidence = Evidence.new(), watch = ScaleWatch.new()
-  for sale in sales {
-    invariant every each in evidence.all() {
+  is_in_blank_run = in_blank_runs(sales, catalog, steadiness.noise)
+  var unresponsive = Set<Text>()
+  for index, sale in sales {
+    if is_in_blank_run[index] { unresponsive.add(sale.lane) }
+  }
+
+  // What those lanes weighed may show their other faults. It's set apart, so that it has no say in
+  // which of the other lanes' weighings count.
+  var evidence = Evidence.new(), set_apart = Evidence.new(), watch = ScaleWatch.new()
+  for index, sale in sales {
+    invariant every each in evidence.all() + set_apart.all() {
       any source in sales { is_genuine(each, source, catalog, steadiness) }
     }
 
@@ -106,11 +122,11 @@ pub fn Audit.new(sales: [Sale], catalog: Catalog, steadiness: Steadiness) -> Aud
       }
     }
 
-    evidence.add(rebuilt)
-    watch.add(rebuilt)
+    if unresponsive.has(sale.lane) { set_apart.add(rebuilt) } else { evidence.add(rebuilt) }
+    watch.add(rebuilt, is_in_blank_run[index])
   }
 
-  judge(evidence.weighings(), watch)
+  judge(evidence.weighings() + set_apart.weighings(), watch, is_in_blank_run)
 }
 
 // What the scanned item really weighs, if its catalog weight is in question.

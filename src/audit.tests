@@ -32,3 +32,10 @@ test "a scale that reads almost nothing still leaves each item a weight" {
   expect audit.error_on("1") == -1000
   expect audit.expected(sale_of("card"), catalog_of(groceries))[0]?.likely == 1
 }
+
+test "a scale that doesn't respond keeps its other faults, which come first" {
+  dead = List<(Str, Str)>.filled(5, ("1", "0 milk"))
+  audit = audit_of(dead + [("1", heavy_lane)] + List<(Str, Str)>.filled(6, ("1", "+12")) + dead)
+  expect audit.scales.map(doubt => doubt.fault)
+    == [:misreads(100, 6, 6), :drifts(6, 17), :not_responding(10, 17)]
+}

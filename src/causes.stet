@@ -17,6 +17,7 @@ pub table Cause      | is_false_alarm: Bool | title: Str {
   scale_error        | true                 | "scale misreads"
   drift              | true                 | "scale drifted"
   unsettled          | true                 | "scale not settled"
+  not_responding     | true                 | "scale not responding"
   own_bag            | true                 | "own bag"
   bagged_together    | true                 | "bagged together"
   bagged_late        | true                 | "bagged out of order"
@@ -35,7 +36,12 @@ pub table Cause      | is_false_alarm: Bool | title: Str {
 pub data Reason { cause: Cause, story: Text, sku: Text? = none }
 
 // A sale, and what's needed to explain it.
-pub data Context { rebuilt: read Rebuilt, catalog: read Catalog, audit: read Audit }
+pub data Context {
+  rebuilt: read Rebuilt,
+  catalog: read Catalog,
+  audit: read Audit,
+  is_in_blank_run: Bool,
+}
 
 fn Context.sku(self, scan: Size) -> Text { @rebuilt.sale.scans[scan].sku }
 

@@ -8,7 +8,8 @@ fn reason(script: Str, lane: Str = "1", comes_back: Bool = false) -> Text {
   sale = sale_of(script, lane)
   rebuilt = Rebuilt.new(sale, audit.expected(sale, catalog), Steadiness {})
   step = rebuilt.books.steps.last() else panic("the script moves the scale")
-  found = Context { rebuilt, catalog, audit }.step_reason(step, comes_back) else return "none"
+  context = Context { rebuilt, catalog, audit, is_in_blank_run: false }
+  found = context.step_reason(step, comes_back) else return "none"
   "{found.cause.name} [{found.sku else ""}] {found.story}"
 }
 

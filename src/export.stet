@@ -98,6 +98,7 @@ fn scale_entry(doubt: ScaleDoubt) -> ScaleEntry {
     :misreads(_, _, _) => "misreads"
     :drifts(_, _) => "drifts"
     :slow_to_settle(_, _) => "slow_to_settle"
+    :not_responding(_, _) => "not_responding"
   }
 
   ScaleEntry { lane: doubt.lane, fault, explanation: report.fault_text(doubt.fault) }

@@ -99,6 +99,10 @@ fn reason_for(
     return Reason { cause: :no_readings, story: "the log has no scale readings for this sale" }
   }
 
+  if context.is_in_blank_run {
+    return Reason { cause: :not_responding, story: "the scale showed no weight in this sale" }
+  }
+
   // Goods that are in doubt outrank an innocent reason, so that they are never passed off as a
   // false alarm.
   stop = Stop.new(context, alert)

@@ -8,7 +8,7 @@ fn explained(sale: Sale) -> List<Interruption> {
   catalog = catalog_of(groceries)
   audit = Audit.new([], catalog, Steadiness {})
   rebuilt = Rebuilt.new(sale, as_listed(sale, catalog), Steadiness {})
-  interruptions(Context { rebuilt, catalog, audit })
+  interruptions(Context { rebuilt, catalog, audit, is_in_blank_run: false })
 }
 
 fn causes(script: Str) -> Text {

@@ -675,7 +675,7 @@ test "a run passes over a light sale, and counts one with no readings" with scen
     + `"started":"2027-01-08T09:02:02+11:00","item_grams":0,"bag_grams":0,"unexplained_grams":0,`
     + `"final_grams":0,"alerts":[{"time":"2027-01-08T09:02:08+11:00","code":"",`
     + `"cause":"too_light","is_false_alarm":true,`
-    + `"explanation":"scanned Card, whose 4 g the scale can't see","sku":"card",`
+    + `"explanation":"scanned Gift card, whose 4 g the scale can't see","sku":"card",`
     + `"waited_ms":2000,"ended_by":"override"}]},{"lane":"2","sale":"4",`
     + `"started":"2027-01-08T09:03:02+11:00","item_grams":0,"bag_grams":0,"unexplained_grams":0,`
     + `"final_grams":0,"alerts":[{"time":"2027-01-08T09:03:06+11:00","code":"",`

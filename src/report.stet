@@ -51,6 +51,7 @@ pub fn fault_text(fault: Fault) -> Text {
       "reads {percent_off(error)}, and is off on {share(off, products)} products"
     :drifts(affected, sales) => "drifts, in {share(affected, sales)} sales"
     :slow_to_settle(affected, sales) => "is slow to settle, in {share(affected, sales)} sales"
+    :not_responding(affected, sales) => "does not respond, in {share(affected, sales)} sales"
   }
 }
 

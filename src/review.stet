@@ -39,10 +39,11 @@ pub fn Review.new(take sales: List<Sale>, take catalog: Catalog, steadiness: Ste
 
   audit = Audit.new(sales, catalog, steadiness)
   var explained = List<Explained>()
-  for sale in take sales {
+  for index, sale in take sales {
     expected = audit.expected(sale, catalog)
     rebuilt = Rebuilt.new(sale, expected, steadiness)
-    found = interruptions(Context { rebuilt, catalog, audit })
+    is_in_blank_run = audit.is_in_blank_run[index]
+    found = interruptions(Context { rebuilt, catalog, audit, is_in_blank_run })
     explained.push(Explained { rebuilt, interruptions: found })
   }
 

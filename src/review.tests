@@ -245,16 +245,10 @@ fn any_visits(seed: Int) -> List<(Text, Visit)> {
 
 fn is_in_run(visits: [(Text, Visit)], index: Int) -> Bool {
   (lane, own) = visits[index]
-  for first in 0..=index {
-    for last in index..visits.size {
-      around = visits[first..last + 1].filter(each => each.0 == lane).map(each => each.1)
-      if not around.any(visit => visit.is_live) and around.count(visit => visit.is_blank) >= 5 {
-        return own.is_blank
-      }
-    }
-  }
-
-  false
+  first = (visits[..index].find_last_where(each => each.0 == lane and each.1.is_live) else -1) + 1
+  rest = visits[first..]
+  between = rest[..rest.find_where(each => each.0 == lane and each.1.is_live) else rest.size]
+  own.is_blank and between.count(each => each.0 == lane and each.1.is_blank) >= 5
 }
 
 fn review_of(take sales: List<Sale>) -> Review {

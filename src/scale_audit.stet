@@ -20,6 +20,7 @@ pub type Fault =
   | misreads(error: Int, products_off: Int, products: Int)
   | drifts(sales_affected: Int, sales: Int)
   | slow_to_settle(sales_affected: Int, sales: Int)
+  | not_responding(sales_affected: Int, sales: Int)
 
 pub data ScaleDoubt { lane: Text, fault: Fault }
 
@@ -42,7 +43,7 @@ fn misreading(lane: [Weighing]) -> Fault? {
   :misreads(error, products_off, errors.size)
 }
 
-type Behavior { sales: Int = 0, drifting: Int = 0, slow: Int = 0 }
+type Behavior { sales: Int = 0, drifting: Int = 0, slow: Int = 0, in_blank_runs: Size = 0 }
 
 fn Behavior.is_habit(self, sales_affected: Int) -> Bool {
   sales_affected >= least_sales and sales_affected * 4 >= @sales
@@ -53,12 +54,13 @@ pub type ScaleWatch { by_lane: Map<Text, Behavior> = Map() }
 
 pub fn ScaleWatch.new() -> ScaleWatch { ScaleWatch {} }
 
-pub fn ScaleWatch.add(edit self, rebuilt: Rebuilt) {
+pub fn ScaleWatch.add(edit self, rebuilt: Rebuilt, is_in_blank_run: Bool) {
   steps = rebuilt.books.steps[..]
   edit lane = @by_lane.get_or_insert(rebuilt.sale.lane, Behavior {})
   lane.sales += 1
   if steps.any(step => step.change.grams != 0 and step.move == Move {}) { lane.drifting += 1 }
   if steps.any(step => step.change.settled - step.change.began >= slow_settling) { lane.slow += 1 }
+  if is_in_blank_run { lane.in_blank_runs += 1 }
 }
 
 pub fn ScaleWatch.doubts(self, weighings: [Weighing]) -> List<ScaleDoubt> {
@@ -74,6 +76,10 @@ pub fn ScaleWatch.doubts(self, weighings: [Weighing]) -> List<ScaleDoubt> {
 
     if seen.is_habit(seen.slow) {
       doubts.push(ScaleDoubt { lane, fault: :slow_to_settle(seen.slow, seen.sales) })
+    }
+
+    if seen.in_blank_runs > 0 {
+      doubts.push(ScaleDoubt { lane, fault: :not_responding(seen.in_blank_runs, seen.sales) })
     }
   }
 

@@ -33,7 +33,7 @@ test "neither a wrong best seller nor light goods condemn a scale" {
 fn faults_in(affected: Sale, count: Size, quiet: Size) -> List<Fault> {
   var watch = ScaleWatch.new()
   for sale in List.filled(count, affected) + List.filled(quiet, sale_of("bump +80")) {
-    watch.add(Rebuilt.new(sale, [], Steadiness {}))
+    watch.add(Rebuilt.new(sale, [], Steadiness {}), is_in_blank_run: false)
   }
 
   watch.doubts([]).map(doubt => doubt.fault)

@@ -38,3 +38,9 @@ test "a busy lane doesn't outrank a quiet one that stops every shopper" {
   review = Review.new(busy + [sale_of("+80 !", "2")], catalog_of(groceries), Steadiness {})
   expect Totals.new(review).lanes.map(lane => lane.id) == ["2", "1"]
 }
+
+test "of causes that tie, a scale that doesn't respond comes just after one that hasn't settled" {
+  scripts: List<Str> = ["+80 !", "0 milk . !", "milk", "milk", "milk", "milk", "bump !"]
+  review = Review.new(scripts.map(script => sale_of(script)), catalog_of(groceries), Steadiness {})
+  expect Totals.new(review).causes.map(each => each.0) == [:unsettled, :not_responding, :own_bag]
+}
