@@ -20,7 +20,9 @@ fn Scene.last_bag(self, stretch: Stretch) -> Int? {
   if is_bag { next } else { none }
 }
 
-fn Scene.leeway_for(self, take stretches: List<Stretch>) -> Leeway {
+fn Scene.leeway_for(self, stretches: [Stretch]) -> Leeway {
+  claim result.stretches == stretches
+
   var changes = Set<Int>(), until = 0
   for stretch in stretches {
     for index in max(stretch.first, until)..stretch.end { changes.add(index) }
@@ -34,6 +36,8 @@ fn Scene.leeway_for(self, take stretches: List<Stretch>) -> Leeway {
 // `strict` was matched with no leeway. Its answer stands for a stretch in which it has nothing but
 // drift, repacking that did come back, and packing into an own bag. This returns the others.
 fn Scene.needing_leeway(self, strict: Bagging) -> List<Stretch> {
+  claim every stretch in result { @stretches.near.has(stretch) }
+
   if @stretches.near.is_empty() { return [] }
 
   var others_before: List<Int> = [0]
@@ -92,6 +96,8 @@ fn Scene.goes_on(self, books: Bagging, shorter: Stretch, longer: Stretch) -> Boo
 
 // Returns the near stretch that begins with the next change, if it can't have new goods in it.
 fn Scene.near_repacking(self, books: Bagging, edit goods_at: Int?) -> Stretch? {
+  claim if result is some(stretch) { @leeway.stretches.has(stretch) }
+
   var found: Stretch? = none
   for stretch in reverse beginning_with(@leeway.stretches, books.steps.size) {
     if found is some(shorter) and not @goes_on(books, shorter, stretch) { break }
@@ -104,12 +110,19 @@ fn Scene.near_repacking(self, books: Bagging, edit goods_at: Int?) -> Stretch? {
 // Whether a near stretch is repacking depends on what's bagged by then, and that depends on which
 // later changes are placements. So this supposes that each is repacking, and matches again without
 // those that weren't. A sale in which none was gets just the answer that it has with no leeway.
-fn Scene.match_with_leeway(edit self) -> Bagging {
+fn Scene.match_with_leeway(self) -> Bagging {
+  proved require @has_real_stretches()
+  claim result.steps.size == @changes.size
+  claim @accounts_for(result.steps) and @is_repacking_finished(result.steps)
+
   var books = @match_all().0
-  var near = @needing_leeway(books)
-  while near != @leeway.stretches {
-    @leeway = @leeway_for(near)
-    (books, near) = @match_all()
+  var near = @needing_leeway(books), supposed = List<Stretch>()
+  while near != supposed {
+    invariant @are_real(near) and books.steps.size == @changes.size
+    invariant @accounts_for(books.steps) and @is_repacking_finished(books.steps)
+
+    supposed = near
+    (books, near) = Scene { ..self, leeway: @leeway_for(supposed) }.match_all()
   }
 
   books

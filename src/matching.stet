@@ -24,7 +24,7 @@ type Scene {
   scan_times: Times,
   expected: [Expected?],
   changes: [Change],
-  stretches: Stretches,
+  stretches: read Stretches,
   noise: Noise,
   leeway: Leeway = Leeway {},
 }
@@ -460,10 +460,16 @@ spec fn ends_all_back(
   }
 }
 
+spec fn Scene.are_real(self, found: [Stretch]) -> Bool {
+  every stretch in found { is_real(stretch, @changes, @scan_times, @noise) }
+}
+
 spec fn Scene.has_real_stretches(self) -> Bool {
   (every found in @stretches.starting {
     if found is some(stretch) { is_real(stretch, @changes, @scan_times, @noise) }
   })
+    and @are_real(@stretches.near)
+    and @are_real(@leeway.stretches)
     and every found in @stretches.heavier {
       if found is some(stretch) {
         stretch.bag is not none and is_real(stretch, @changes, @scan_times, @noise)
@@ -486,6 +492,7 @@ fn Scene.advance(self, edit books: Bagging, edit bag_ruled_on: Int, edit rulings
   proved require @accounts_for(books.steps) and @is_repacking_finished(books.steps)
   claim @accounts_for(books.steps)
   claim @is_repacking_finished(books.steps)
+  claim if @are_real(old rulings.taken) { @are_real(rulings.taken) }
 
   index = books.steps.size
   if @stretches.is_repacking[index] {
@@ -512,7 +519,7 @@ fn Scene.advance(self, edit books: Bagging, edit bag_ruled_on: Int, edit rulings
 // Returns the books of the whole sale, and the near stretches that were repacking.
 fn Scene.match_all(self) -> (Bagging, List<Stretch>) {
   proved require @has_real_stretches()
-  claim result.0.steps.size == @changes.size
+  claim result.0.steps.size == @changes.size and @are_real(result.1)
   claim @accounts_for(result.0.steps) and @is_repacking_finished(result.0.steps)
 
   var books = Bagging.new(), bag_ruled_on = 0, rulings = Rulings {}
@@ -640,7 +647,7 @@ pub fn rebuild(sale: Sale, expected: [Expected?], steadiness: Steadiness) -> Bag
     }
   }
 
-  var scene = Scene { scan_times, expected, changes, stretches, noise }
+  scene = Scene { scan_times, expected, changes, stretches, noise }
   prove every last in 0..changes.size {
     every first in 0..=last {
       if scans[first] == scans[last] {

@@ -40,9 +40,11 @@ spec fn Course.is_back(self, first: Int, end: Int) -> Bool {
     }
 }
 
-// The scale stays lighter than it was at `from` until `until`.
+// The scale stays lighter than it was at `from` until `until`, and no longer.
 spec fn Course.stays_below(self, from: Int, until: Int) -> Bool {
-  0 <= from < until <= @levels.size and every at in from + 1..until { @levels[at] < @levels[from] }
+  0 <= from < until <= @levels.size
+    and (until == @levels.size or @levels[until] >= @levels[from])
+    and every at in from + 1..until { @levels[at] < @levels[from] }
 }
 
 // Follows the scale from the change `first` until it's as heavy again, and returns where that is,
@@ -87,16 +89,39 @@ fn Course.follow(self, first: Size, regained: [Size]) -> (Size, Size?) {
   (at, closest)
 }
 
+spec fn Course.is_near(self, stretch: Stretch) -> Bool {
+  Stretch { first, end, bag, difference, .. } = stretch
+  first < end < @levels.size
+    and end <= @scans.size
+    and @scans[first] == @scans[end - 1]
+    and @levels[end] > @levels[end - 1]
+    and bag is none
+    and difference == @levels[end] - @levels[first]
+    and 0 < difference.abs() <= 24
+    and any at in first..end { 50 * difference.abs() <= @levels[first] - @levels[at] }
+}
+
 // Returns the near stretches in order, with the longest first of those that begin together. A
 // longer one has to come closer, or else gain too much to be drift, which may be one more light
 // thing.
 fn Course.near_stretches(self, regained: [Size]) -> List<Stretch> {
+  proved require regained.size == @levels.size and @levels.size == @scans.size + 1
+  proved require every from, until in regained { @stays_below(from, until) }
+  claim every stretch in result { @is_near(stretch) }
+
   // Where the scale is lightest between each change and its regaining.
   var lowest = List.filled_by(@levels.size, at => Size(at)), found = List<Stretch>()
   for first in reverse 0..@scans.size {
+    invariant every from, low in lowest { from <= low < regained[from] }
+    invariant every from in 0..first { lowest[from] == from }
+
     start = @levels[first]
     var at = first + 1, previous = -largest_drift - 1
     while at < @levels.size {
+      invariant first <= lowest[first] < at <= regained[first]
+      invariant every from, low in lowest { from <= low < regained[from] }
+      invariant every from in 0..first { lowest[from] == from }
+
       if @extra(first, at) is some(difference)
           and difference.abs() > 2 * @noise
           and is_within_leeway(difference, start - @levels[lowest[first]])
@@ -152,12 +177,17 @@ pub spec fn gained(changes: [Change], first: Int, end: Int) -> Int {
   changes[..end].sum(change => change.grams) - changes[..first].sum(change => change.grams)
 }
 
-// The stretch ends with a gain, which leaves the scale as it began, or else heavier by `bag`.
+// The stretch ends with a gain, which leaves the scale as it began, or else heavier by `bag`, or
+// else out by at most 24 g and 2% of what was off at some point.
 pub spec fn Stretch.describes(self, changes: [Change], noise: Int) -> Bool {
   @first < @end <= changes.size
     and changes[@end - 1].grams > 0
     and if @bag is some(bag) {
       bag == gained(changes, @first, @end) and 2 * noise < bag <= heaviest_bag
+    } else if @difference != 0 {
+      @difference == gained(changes, @first, @end)
+        and @difference.abs() <= 24
+        and any at in @first..@end { 100 * @difference.abs() <= -2 * gained(changes, @first, at) }
     } else {
       gained(changes, @first, @end).abs() <= 2 * noise
     }
@@ -175,10 +205,17 @@ pub spec fn are_real(
     if entry is some(stretch) {
       stretch.first == first
         and (stretch.bag is not none) == has_bag
+        and stretch.difference == 0
         and stretch.describes(changes, noise)
         and scans.get(first) == scans.get(stretch.end - 1)
     }
   }
+}
+
+proof fn Course.near_describes(self, stretch: Stretch, changes: [Change]) {
+  require @is_near(stretch) and @levels.size == changes.size + 1
+  require every count, level in @levels { level == changes[..count].sum(change => change.grams) }
+  claim stretch.describes(changes, @noise)
 }
 
 fn levels_of(changes: [Change]) -> List<Int> {
@@ -216,6 +253,9 @@ pub fn Stretches.new(changes: [Change], scans: [Int], noise: Noise) -> Stretches
   // And none is made up.
   claim are_real(result.starting, false, changes, scans, noise)
   claim are_real(result.heavier, true, changes, scans, noise)
+  claim every stretch in result.near {
+    stretch.describes(changes, noise) and scans.get(stretch.first) == scans.get(stretch.end - 1)
+  }
 
   levels = levels_of(changes)
   course = Course { levels, scans, noise }
@@ -243,6 +283,10 @@ pub fn Stretches.new(changes: [Change], scans: [Int], noise: Noise) -> Stretches
 
   is_repacking = covered_by(starting, _ => true)
   near = course.near_stretches(regained).filter(stretch => not is_repacking[stretch.first])
+  prove every stretch in near { stretch.describes(changes, noise) } by {
+    course.near_describes(stretch, changes)
+  }
+
   Stretches {
     starting,
     is_repacking,
