@@ -1,13 +1,13 @@
 // Checks the catalog and the scales against all the sales, and corrects for what it finds.
 
-import ./blank_runs { in_blank_runs }
+import ./blank_runs { in_blank_runs, is_in_run }
 import ./catalog { Catalog, Listed }
 import ./catalog_audit { WeightDoubt, is_backed, weight_doubts }
 import ./expected { Expected }
 import ./rebuilt { Rebuilt, as_listed }
 import ./sales { Sale, Scan }
 import ./scale { Steadiness, settled_changes }
-import ./scale_audit { ScaleDoubt, ScaleWatch }
+import ./scale_audit { ScaleDoubt, ScaleWatch, is_called_unresponsive }
 import ./weighings { Evidence, Weighing, gains_after }
 
 pub type Audit {
@@ -20,6 +20,11 @@ pub type Audit {
 
 fn judge(weighings: [Weighing], watch: ScaleWatch, take is_in_blank_run: List<Bool>) -> Audit {
   claim every doubt in result.weights { is_backed(doubt, weighings, result.scales) }
+  claim every lane: Text {
+    if watch.has_run(lane) { is_called_unresponsive(lane, result.scales) }
+  }
+
+  claim result.is_in_blank_run == old is_in_blank_run
 
   scales = watch.doubts(weighings)
   weights = weight_doubts(weighings, scales)
@@ -100,6 +105,17 @@ spec fn is_genuine(
 pub fn Audit.new(sales: [Sale], catalog: Catalog, steadiness: Steadiness) -> Audit {
   proved require every sale in sales { sale.is_in_order() }
   claim result.rests_on(sales, catalog, steadiness)
+  claim every index in 0..sales.size {
+    result.is_in_blank_run.get(index) == is_in_run(sales, index, catalog, steadiness.noise)
+  }
+
+  // A lane with a run is reported, and is never evidence against a catalog weight.
+  claim every index, sale in sales {
+    if is_in_run(sales, index, catalog, steadiness.noise) {
+      is_called_unresponsive(sale.lane, result.scales)
+        and every doubt in result.weights { not doubt.lanes.has(sale.lane) }
+    }
+  }
 
   is_in_blank_run = in_blank_runs(sales, catalog, steadiness.noise)
   var unresponsive = Set<Text>()
@@ -113,6 +129,10 @@ pub fn Audit.new(sales: [Sale], catalog: Catalog, steadiness: Steadiness) -> Aud
   for index, sale in sales {
     invariant every each in evidence.all() + set_apart.all() {
       any source in sales { is_genuine(each, source, catalog, steadiness) }
+    }
+
+    invariant every done in 0..index {
+      if is_in_blank_run[done] { watch.has_run(sales[done].lane) }
     }
 
     rebuilt = Rebuilt.new(sale, as_listed(sale, catalog), steadiness)

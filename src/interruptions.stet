@@ -3,7 +3,7 @@
 import ./bagging { Step }
 import ./causes { Context, Reason }
 import ./repacking { reach }
-import ./sales { Alert }
+import ./sales { Alert, Sale }
 import ./scale { Change }
 import ./unaccounted { Unaccounted }
 import ./waits { Wait, are_waits_of, waits }
@@ -88,6 +88,15 @@ fn Stop.scan_lead(self, context: Context, scan: Size) -> Lead? {
   Lead { at, strength, reason: context.unbagged_reason(scan) }
 }
 
+pub spec fn blames_only_scale(reason: Reason, sale: Sale) -> Bool {
+  reason.sku is none
+    and if sale.readings.is_empty() {
+      reason.cause == :no_readings
+    } else {
+      reason.cause == :not_responding and reason.cause.is_false_alarm
+    }
+}
+
 // The alerts have to come in order, since `unaccounted` only moves forward.
 fn reason_for(
   context: Context,
@@ -95,6 +104,8 @@ fn reason_for(
   edit unaccounted: Unaccounted,
   alert: Alert,
 ) -> Reason {
+  claim if context.is_in_blank_run { blames_only_scale(result, context.rebuilt.sale) }
+
   if context.rebuilt.sale.readings.is_empty() {
     return Reason { cause: :no_readings, story: "the log has no scale readings for this sale" }
   }
@@ -129,6 +140,9 @@ pub fn interruptions(context: Context) -> List<Interruption> {
   // Every alert gets one explanation, and its own wait.
   claim result.map(each => each.alert) == context.rebuilt.sale.alerts
   claim are_waits_of(context.rebuilt.sale, result.map(each => each.wait))
+  claim if context.is_in_blank_run {
+    every each in result { blames_only_scale(each.reason, context.rebuilt.sale) }
+  }
 
   sale = context.rebuilt.sale
   if sale.alerts.is_empty() { return [] }

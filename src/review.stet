@@ -1,9 +1,10 @@
 // Goes from the sales to everything that the reports say about them.
 
 import ./audit { Audit }
+import ./blank_runs { is_in_run }
 import ./catalog { Catalog }
 import ./causes { Context }
-import ./interruptions { Interruption, interruptions }
+import ./interruptions { Interruption, blames_only_scale, interruptions }
 import ./rebuilt { Rebuilt }
 import ./sales { Sale }
 import ./scale { Steadiness, settled_changes }
@@ -35,6 +36,13 @@ pub fn Review.new(take sales: List<Sale>, take catalog: Catalog, steadiness: Ste
   claim identical(result.catalog, catalog) and result.steadiness == steadiness
   claim every each in result.sales {
     each.rebuilt.changes() == settled_changes(each.rebuilt.sale.readings, steadiness)
+  }
+
+  // No product is blamed for a run's blank sales.
+  claim every index, each in result.sales {
+    if is_in_run(sales, index, catalog, steadiness.noise) {
+      every found in each.interruptions { blames_only_scale(found.reason, each.rebuilt.sale) }
+    }
   }
 
   audit = Audit.new(sales, catalog, steadiness)

@@ -243,7 +243,7 @@ fn any_visits(seed: Int) -> List<(Text, Visit)> {
   List.filled_by(rng.below(40), _ => ("{rng.between(1, 2)}", Visit.all[rng.below(Visit.all.size)]))
 }
 
-fn is_in_run(visits: [(Text, Visit)], index: Int) -> Bool {
+fn is_among_five_blanks(visits: [(Text, Visit)], index: Int) -> Bool {
   (lane, own) = visits[index]
   first = (visits[..index].find_last_where(each => each.0 == lane and each.1.is_live) else -1) + 1
   rest = visits[first..]
@@ -261,8 +261,8 @@ test "the scale is blamed for just the blank sales of its runs, and no product i
   var in_runs = Map<Text, Int>()
   for index, (lane, visit) in visits {
     reasons = review.sales[index].interruptions.map(each => each.reason)
-    if is_in_run(visits, index) { in_runs.increment(lane) }
-    if is_in_run(visits, index) and visit != :unlogged {
+    if is_among_five_blanks(visits, index) { in_runs.increment(lane) }
+    if is_among_five_blanks(visits, index) and visit != :unlogged {
       for reason in reasons {
         expect reason.cause.title == "scale not responding" and reason.cause.is_false_alarm
         expect reason.sku is none

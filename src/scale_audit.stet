@@ -54,7 +54,19 @@ pub type ScaleWatch { by_lane: Map<Text, Behavior> = Map() }
 
 pub fn ScaleWatch.new() -> ScaleWatch { ScaleWatch {} }
 
+pub spec fn ScaleWatch.has_run(self, lane: Str) -> Bool {
+  @by_lane.get(lane) is some(seen) and seen.in_blank_runs > 0
+}
+
+pub spec fn is_called_unresponsive(lane: Str, doubts: [ScaleDoubt]) -> Bool {
+  any doubt in doubts { doubt.lane == lane and doubt.fault is :not_responding(_, _) }
+}
+
 pub fn ScaleWatch.add(edit self, rebuilt: Rebuilt, is_in_blank_run: Bool) {
+  claim every id: Text {
+    @has_run(id) == ((old self).has_run(id) or (is_in_blank_run and id == rebuilt.sale.lane))
+  }
+
   steps = rebuilt.books.steps[..]
   edit lane = @by_lane.get_or_insert(rebuilt.sale.lane, Behavior {})
   lane.sales += 1
@@ -64,6 +76,10 @@ pub fn ScaleWatch.add(edit self, rebuilt: Rebuilt, is_in_blank_run: Bool) {
 }
 
 pub fn ScaleWatch.doubts(self, weighings: [Weighing]) -> List<ScaleDoubt> {
+  claim every id: Text {
+    if @has_run(id) { is_called_unresponsive(id, result) }
+  }
+
   var doubts = List<ScaleDoubt>()
   for lane, own in weighings.group_by(each => each.lane) {
     if misreading(own) is some(fault) { doubts.push(ScaleDoubt { lane, fault }) }
