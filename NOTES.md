@@ -1,28 +1,14 @@
 # Notes
 
 ## Open questions
-- Is 2% too much for a heavy load? A 15 kg pack that goes back 300 g heavier is a false alarm.
-- A misweighed item is lifted and put back before any attendant has seen it. Is the alert at its
-  return "lifted and put back", as the repacking rule says, or not false, as the meaning of a false
-  alarm says? We take it as not false, and blame the weight.
-- Should unscanned weight be noticed if it goes on and off again while heavier goods are lifted? The
-  rule makes every change in that stretch repacking, so we call its alert false.
-- Are lanes "1" and "01" the same? We compare lanes, sales and skus by spelling. A log that mixes
-  spellings has its sales split, and three spellings of one lane could question a catalog weight.
-- Should a repeated row be dropped or refused? We keep it, since two scans may be two items. So
-  exports that overlap double their alerts and scans, though not their waits.
-- Should a log with no final line break be refused? We accept it, as CSV does. If it was cut off in
-  its last cell, 3000 g can read as 30 g.
-- Should a sale's first item be evidence? If it arrives in an own bag, the bag counts in its weighing,
-  so a product that's nearly always bought first and put in a bag would be questioned.
-- Is a scale that creeps down and up again, by 24 g or less, being repacked? We take it as drift if
-  it fits no thing and nothing else is off the scale, so that drifting scales are still found.
-- Where does a stretch end if the bag goes down first, and the scale is heavier than before while
-  something lighter than the bag is still off? We take in the loads that follow, if they fit what was
-  lifted. That gives one bag, where ending at the first higher weight would give two.
-- Which scans "fit" a change, and so keep it from being a bag? We count items that fit together, and
-  the next scan if the item was bagged before it. An item with no catalog weight fits nothing, and
-  takes the extra weight only if that goes down last and by itself.
+- Should an item that's too light to weigh deny a repacking its leeway? A 4 g gift card is never seen
+  to be bagged, and its tolerance lets it fit up to 14 g. We keep to the rule as given, so its buyer's
+  regrouped loads may still be called unscanned if they end 11 to 14 g heavy.
+- Should a light thing's return end a stretch that would otherwise be outside the leeway? If milk and
+  40 g of gum come off, and go back as +2,025 g and +40 g, the scale is back 15 g light after the milk.
+  We keep to the rule as given, so the gum is then an own bag.
+- Should a tie for a lane's or a product's main cause go by the order of causes? We use that order
+  only in the table of causes. The main cause is the one that was met first.
 
 ## Rules that must always hold
 1. Each scanned item is matched to at most one placement.
@@ -47,6 +33,7 @@ Reading
   order, so an override doesn't end an alert that's logged after it.
 - A quoted cell may have a line break. If it also has a whole row's commas, it's taken for two stray
   quotes with rows between them, and is damage.
+- A file needs no final line break.
 - A reading stands until the next, and a sale's last reading counts as settled.
 - A scanned sku that the catalog lacks is no error. It takes the heaviest placement before the next
   scan that isn't something else's, and an alert about it is put down to "no catalog weight".
@@ -72,6 +59,13 @@ Repacking
 - A stretch gets no leeway if, without it, there's nothing in it but drift, repacking that came back,
   and packing into an own bag. An item counts as bagged if it would be were the stretch repacking.
 - Any load that goes back may be out by as much as its stretch's leeway came to, and still be named.
+- A scale that creeps down and up again, by 24 g or less, has drifted, if that fits no thing and
+  nothing else is off the scale.
+- If a bag goes down first, and the scale is heavier than before while something lighter is still off,
+  the stretch takes in the loads that follow, if they fit what was lifted.
+- The scans that "fit" a change, and so rule out a bag or the leeway, include items that fit together,
+  and the next scan if its item was bagged before it. An item with no catalog weight fits nothing, and
+  takes a bag's weight only if that goes down last and by itself.
 - If several groups of things fit a change, the closest and simplest is named, as far as a limited
   search finds it. If none does, the change is "something unidentified", and is still repacking.
 - An unidentified lift takes an unscanned thing only if that's too heavy to have stayed. It goes back
@@ -88,8 +82,9 @@ Alerts
   before its scan isn't. Nor is an alert at the return of an unscanned thing, even an accepted one.
 - An alert is put down to the latest goods on the scale that fit no scan so far: unscanned, of the
   wrong weight, or not scanned yet. An override accepts those that are on the scale, for good.
-- If there are none, it's the latest thing out of order in the 5 s before, or the last thing that
-  happened. A bump, or a scan less than 3 s old, is blamed only if nothing else is.
+- So a misweighed item that goes back before any override is no false alarm.
+- If there are no such goods, it's the latest thing out of order in the 5 s before, or the last thing
+  that happened. A bump, or a scan less than 3 s old, is blamed only if nothing else is.
 - A wait ends at the next override or scan. If there's neither, it is unknown, and left out of totals.
 - Alerts in one stop each show their own wait. Totals count the stop once, under its first alert.
 - Products are ranked by false alarms, and lanes by false alarms per sale.

@@ -34,8 +34,10 @@ scales report at a steady rate, `--settle` has to be longer than the gap between
 The exit code is 1 for a damaged row or a sale that isn't there, 2 for a wrong option or a file that
 can't be read, and 3 if output was lost. A million rows take under a second, and about 80 MB.
 Working out what was regrouped is slower: a million rows of nothing else, in sales of 30 things or
-more, take about half a minute. Sales that scan 30 items before bagging any, with none that fits a
-listed weight, take about a minute for a million rows, and longer with more items.
+more, take about half a minute. A sale that needs the leeway is matched twice or more: a million rows
+of short ones take 3 s, and one sale of 300,000 rows of erratic repacking takes half a minute. Sales
+that scan 30 items before bagging any, with none that fits a listed weight, take about a minute for a
+million rows, and longer with more items.
 
 An explanation is the likeliest reading of the weights, and no proof of what a shopper did. A scale
 can't tell an 80 g bag from 80 g of unscanned chocolate. NOTES.md has the thresholds.
@@ -51,6 +53,12 @@ were first put down. An alert at the return of an unscanned thing says "unscanne
 others say "lifted and put back". But goods that fit no scan are blamed first, for as long as they are
 on the scale and no attendant has accepted them.
 
+**Ending a few grams out.** The scale has also come back if it ends within 24 g of its old weight,
+either way, and that's at most 2% of the most that was off at once. The difference is unexplained, even
+where a thing that light could have stayed off. There's no such leeway if a scanned item that isn't
+bagged yet fits the extra weight or one of the changes, or if the loads are part of a packing into an
+own bag.
+
 **Packing into an own bag.** Such a stretch that ends 25 to 150 g heavier is the same repacking plus
 one own bag, whether the bag goes down first, last or with goods in it. That doesn't apply if a
 scanned item that isn't bagged yet fits the extra weight or one of the changes, or if all of the
@@ -58,7 +66,30 @@ weight can be things going back. A load may read 2% differently in another spot,
 go unseen around a heavy load.
 
 If the scale doesn't come back, as when a full bag goes to the trolley, each change is judged by
-itself. Weight can't tell repacking from a swap for other goods of the same weight.
+itself.
+
+## A scale that doesn't respond
+
+Each lane's sales are taken in the order that they started, with ties by sale id as text. A sale is
+*live* if any reading is further than the noise from 0. Otherwise, even with no readings, it is *blank*
+if it scans an item whose listed or scanner weight is at least 100 g. Other sales are passed over. Five
+or more blank sales with no live sale between them are a *run*.
+
+A lane with a run is among the scales that look wrong, as in "Lane 2 does not respond, in 5 of 8
+sales." That counts the blank sales in all its runs. Their alerts are "scale not responding", which is
+a false alarm and blames no product, though a sale with no readings keeps "no scale readings". In JSON
+the fault and the cause are both `not_responding`.
+
+## Limits
+
+- Weight can't tell repacking from a swap for other goods of the same weight.
+- Regrouped loads that end outside the leeway, and aren't a bag, may still be called unscanned.
+- The 2% allowed to a heavy load can hide light goods. Weight that goes on and off inside a repacking
+  goes unnoticed.
+- Lanes, sales and skus are compared by spelling, so lanes "1" and "01" are two lanes.
+- Repeated rows count twice, and a log cut off in its last cell can't be detected.
+- A product that's nearly always bought first, and put down inside an own bag, may have its weight
+  questioned.
 
 ## The input
 
@@ -103,6 +134,14 @@ weight, and no age checks or the like, since every alert is explained by the sca
   it was before. So is each change that's booked as part of a stretch with a new bag, and that stretch
   adds one bag and ends at most 150 g heavier. Where one stretch lies inside another, this is about
   the end of the outer one.
+- So is each change that's booked as repacking by the leeway. A stretch that has no new bag adds
+  nothing, and ends within twice the noise, or else within 24 g and 2% of the most that was off.
+
+**Scales that don't respond**
+- Taking the sales in the order that they're given, a lane with a run is found not to respond, and is
+  never one of the lanes on which a catalog weight is questioned.
+- No alert in a run's blank sales blames a product. Each is the false alarm "scale not responding", or
+  is "no scale readings" if its sale has none.
 
 **Catalog weights**
 - A weight is questioned only on three or more different lanes, none of whose scales is reported as
@@ -127,10 +166,13 @@ weight, and no age checks or the like, since every alert is explained by the sca
 ## What's only tested
 
 - Parsing the files, and so which rows are refused and that each of the others is added. Also where one
-  sale ends and another begins, and the order of rows with the same time.
+  sale ends and another begins, the order of the sales, and that of rows with the same time.
 - When a weight counts as settled, which item or cause is chosen, and so whether an alarm is false.
 - Which things a repacking moved, when a heavier stretch is taken for an own bag, and that bag's weight.
-  Also that a repacking leaves the matching before and after it alone.
+  Also that a repacking leaves the matching before and after it alone, and that a stretch which ends
+  within the leeway does get taken for repacking, with no new bag.
+- That nothing but a run is called not responding, the count of its sales, and that its lane makes no
+  difference to what other lanes show about the catalog.
 - The rest of what a doubt takes: that an item was bagged by itself, the five weighings, that the lanes
   agree, and the weight that's suggested. Also which scales look wrong, and that wrong weights and
   scales do get found.
