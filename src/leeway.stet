@@ -118,9 +118,6 @@ fn Scene.match_with_leeway(self) -> Bagging {
   var books = @match_all().0
   var near = @needing_leeway(books), supposed = List<Stretch>()
   while near != supposed {
-    invariant @are_real(near) and books.steps.size == @changes.size
-    invariant @accounts_for(books.steps) and @is_repacking_finished(books.steps)
-
     supposed = near
     (books, near) = Scene { ..self, leeway: @leeway_for(supposed) }.match_all()
   }

@@ -524,6 +524,7 @@ fn Scene.match_all(self) -> (Bagging, List<Stretch>) {
 
   var books = Bagging.new(), bag_ruled_on = 0, rulings = Rulings {}
   while books.steps.size < @changes.size {
+    // A stretch is booked whole, so none is ever left open here.
     invariant @accounts_for(books.steps) and @is_repacking_finished(books.steps)
 
     @advance(edit books, edit bag_ruled_on, edit rulings)

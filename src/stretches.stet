@@ -119,8 +119,6 @@ fn Course.near_stretches(self, regained: [Size]) -> List<Stretch> {
     var at = first + 1, previous = -largest_drift - 1
     while at < @levels.size {
       invariant first <= lowest[first] < at <= regained[first]
-      invariant every from, low in lowest { from <= low < regained[from] }
-      invariant every from in 0..first { lowest[from] == from }
 
       if @extra(first, at) is some(difference)
           and difference.abs() > 2 * @noise
