@@ -146,7 +146,14 @@ pub fn Audit.new(sales: [Sale], catalog: Catalog, steadiness: Steadiness) -> Aud
     watch.add(rebuilt, is_in_blank_run[index])
   }
 
-  judge(evidence.weighings() + set_apart.weighings(), watch, is_in_blank_run)
+  weighings = evidence.weighings() + set_apart.weighings()
+
+  // So each lane behind a doubt weighed the product in one of its own sales.
+  prove every each in weighings {
+    any source in sales { is_genuine(each, source, catalog, steadiness) }
+  }
+
+  judge(weighings, watch, is_in_blank_run)
 }
 
 // What the scanned item really weighs, if its catalog weight is in question.
