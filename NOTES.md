@@ -1,14 +1,12 @@
 # Notes
 
 ## Open questions
-- Should an item that's too light to weigh deny a repacking its leeway? A 4 g gift card is never seen
-  to be bagged, and its tolerance lets it fit up to 14 g. We keep to the rule as given, so its buyer's
-  regrouped loads may still be called unscanned if they end 11 to 14 g heavy.
-- Should a light thing's return end a stretch that would otherwise be outside the leeway? If milk and
-  40 g of gum come off, and go back as +2,025 g and +40 g, the scale is back 15 g light after the milk.
-  We keep to the rule as given, so the gum is then an own bag.
-- Should a tie for a lane's or a product's main cause go by the order of causes? We use that order
-  only in the table of causes. The main cause is the one that was met first.
+- Should a lift favor an item that's voided only afterward? If beans (500 g) and soup (505 g) are
+  bagged, 505 g comes off and the beans are then voided, we say that the soup was lifted, since both
+  were paid for then. So the beans are "voided, not removed".
+- Should a swap for a voided item count as repacking? If voided beans come off, and soup that was
+  scanned earlier goes down within twice the noise of their weight, the rule for voids says that it's
+  the soup, and rule 2 that the beans went back. We keep rule 2.
 
 ## Rules that must always hold
 1. Each scanned item is matched to at most one placement.
@@ -24,13 +22,17 @@
 6. A damaged row stops the run with its line number. It never quietly changes the findings.
 7. A scale that doesn't respond is never evidence against a catalog weight, and no product is blamed
    for a run's blank sales.
+8. A void cancels at most one scan, and no scan is cancelled twice.
+9. A voided item never passes as paid unless a scan takes it over: its grams aren't counted as items,
+   and no alert is called false while it's on the scale unaccepted.
+10. A voided scan is never evidence against a catalog weight or a scale.
 
 ## Other rules
 Reading
 - A sale is a lane and a sale id. The same pair after more than an hour of silence is a new sale.
 - Times are shown at the UTC offset of the sale's first row.
-- Of rows with the same time, scans count as first, and then readings. Otherwise they keep their
-  order, so an override doesn't end an alert that's logged after it.
+- Of rows with the same time, scans count as first, then readings, and then voids. Otherwise they keep
+  their order, so an override doesn't end an alert that's logged after it.
 - A quoted cell may have a line break. If it also has a whole row's commas, it's taken for two stray
   quotes with rows between them, and is damage.
 - A file needs no final line break.
@@ -65,7 +67,8 @@ Repacking
   the stretch takes in the loads that follow, if they fit what was lifted.
 - The scans that "fit" a change, and so rule out a bag or the leeway, include items that fit together,
   and the next scan if its item was bagged before it. An item with no catalog weight fits nothing, and
-  takes a bag's weight only if that goes down last and by itself.
+  takes a bag's weight only if that goes down last and by itself. One that's too light to weigh can
+  rule out a bag, but not the leeway.
 - If several groups of things fit a change, the closest and simplest is named, as far as a limited
   search finds it. If none does, the change is "something unidentified", and is still repacking.
 - An unidentified lift takes an unscanned thing only if that's too heavy to have stayed. It goes back
@@ -75,6 +78,23 @@ Repacking
 - Extra weight that fits an unscanned thing that was taken off earlier isn't a bag.
 - A load that goes back isn't a placement, so it takes no scan from an earlier one, and is no evidence
   of what an item weighs.
+
+Voids
+- A change comes before a void if it has settled by then.
+- A scan takes an item over only if both have the same scanner grams, or neither has any. That scan
+  can be voided in its turn, and the item taken over again.
+- A scan that's set to take an item over isn't matched to a placement before it. If it has been all the
+  same, since the voided item came back afterward, it takes nothing over.
+- A scan doesn't wait for a better placement that comes after its void.
+- Once a scan is voided with nothing bagged, it isn't the sale's first item, nor "the last scan" in an
+  explanation. It still ends a wait or a repacking, and the time for a bag of up to 500 g.
+- A voided item is also taken to be off the scale in place of one paid item of a group, or of a whole
+  group, unless the later loads of a repacking show otherwise. It gets no such favor over an own bag or
+  an unscanned thing. If a load fits both with and without it, the closer is taken.
+- What was lifted together, even a bagful, may go back without its voided items.
+- An override accepts a voided item for good, so its later return is "lifted and put back". One from
+  before the void doesn't count.
+- A misweighed item is still in doubt for its weight once it's taken over.
 
 Alerts
 - A false alarm is an alert at which, as far as weight can tell, all the goods on the scale had been
@@ -93,7 +113,8 @@ Findings
 - Only an item that was scanned and bagged by itself is evidence. A weight too far off to match counts
   too, unless the product's scans are followed by nothing at least as often.
 - After a scan whose item isn't bagged, nothing is evidence up to and including the next item that
-  fits its weight. From then on, the unbagged item is taken to be in the trolley.
+  fits its weight. From then on, the unbagged item is taken to be in the trolley. A voided scan holds
+  back no item that's scanned after its void, and has no say in whether a product stays in the trolley.
 - A catalog weight is questioned when at least three lanes, which are most of those that weighed it,
   agree on another weight over at least five weighings. Goods sold by weight are never questioned.
 - A scale misreads when at least five products of 100 g or more, which are most of those that it
@@ -103,4 +124,5 @@ Findings
 - A lane that doesn't respond has no say in any catalog weight, even from its live sales, nor in
   whether a product mostly stays in the trolley.
 - If a scan has both a catalog weight and a scanner weight, either can make its sale blank.
-- Sales are matched again with the corrected weights before their alerts are explained.
+- Sales are matched again with the corrected weights before their alerts are explained. Which scans
+  are voided, and so are no evidence, goes by the first matching.
