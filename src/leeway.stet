@@ -61,7 +61,7 @@ fn Scene.may_have_goods(self, books: Bagging, stretch: Stretch, edit goods_at: I
   // Without this, stretches that lie one inside another would take quadratic time.
   if goods_at is some(index)
       and stretch.first <= index < stretch.end
-      and @change_may_be_goods(books, index) {
+      and @change_may_be_goods(books, stretch, index) {
     return true
   }
 

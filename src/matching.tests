@@ -251,6 +251,13 @@ test "such goods don't spoil a near stretch that ends before them, or a later on
     == "figs vmilk&vrice&vbread ^milk&^rice&^bread v? vmilk&vrice&vbread&v?"
 }
 
+test "an item that's too light to weigh doesn't deny the leeway, though it may rule out a bag" {
+  loads = each("+1850 +1861", "+1850 +1864", "+1850 +12 +1858")
+  expect moves_after_lift(loads, scans: "card") == moves_after_lift(loads)
+  expect moves_after_lift(loads).ends_with("vmilk&vrice&vbread&v?")
+  expect moves_after_lift("+8 +1850 +1900", scans: "card") == "card unscanned unscanned"
+}
+
 test "a near stretch has placements for a scan to wait for only if it isn't repacking" {
   expect moves("milk +2000 mystery +300 -2300 +700 +1615").starts_with("milk mystery ")
   expect moves("milk +2000 bread mystery +300 -2300 +700 +1615")

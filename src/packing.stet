@@ -28,6 +28,14 @@ fn Scene.is_awaited(self, books: Bagging, turn: Turn) -> Bool {
   turn.waiting.any(scan => @fits(scan, turn.grams)) or @late_scan(books, turn) is not none
 }
 
+// Where the sale stands at one of the stretch's changes. An item that's too light to weigh is never
+// seen to be bagged, so it would otherwise deny the leeway for the rest of its sale.
+fn Scene.turn_in(self, books: Bagging, stretch: Stretch, index: Int) -> Turn {
+  var turn = @turn(books, index)
+  if stretch.bag is none { turn.waiting.retain(scan => not @is_too_light(scan)) }
+  turn
+}
+
 // Whether the extra weight may be goods that weren't on the scale before.
 fn Scene.extra_may_be_goods(self, books: Bagging, stretch: Stretch) -> Bool {
   grams = stretch.bag else stretch.difference
@@ -35,20 +43,20 @@ fn Scene.extra_may_be_goods(self, books: Bagging, stretch: Stretch) -> Bool {
 
   unscanned =
     recent_things(books, is_on_scale: false).filter(thing => books.things[thing].kind is :unscanned)
-  @is_awaited(books, Turn { ..@turn(books, stretch.end - 1), grams })
+  @is_awaited(books, Turn { ..@turn_in(books, stretch, stretch.end - 1), grams })
     or find_one(books.things, unscanned, grams, @noise) is not none
 }
 
-fn Scene.change_may_be_goods(self, books: Bagging, index: Int) -> Bool {
+fn Scene.change_may_be_goods(self, books: Bagging, stretch: Stretch, index: Int) -> Bool {
   if @changes[index].grams <= 0 { return false }
-  turn = @turn(books, index)
+  turn = @turn_in(books, stretch, index)
   @is_awaited(books, turn) or @fresh_items(turn) is not none
 }
 
 // Returns the first of the stretch's changes that may be such goods.
 fn Scene.find_goods(self, books: Bagging, stretch: Stretch) -> Int? {
   for index in stretch.first..stretch.end {
-    if @change_may_be_goods(books, index) { return index }
+    if @change_may_be_goods(books, stretch, index) { return index }
   }
 
   none
