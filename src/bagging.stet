@@ -1,6 +1,7 @@
 // The account of what is in one sale's bagging area. The matcher says what it thinks each change
 // was, and this module keeps the books, so that no guess can lose a gram or use a scan twice.
 
+import ./receipt { Receipt }
 import ./scale { Change }
 
 // An empty bag weighs this much. Before the first scan it may be a backpack, or a bag of bags.
@@ -123,6 +124,7 @@ pub type Bagging {
   pub readonly things: List<Thing> = [],
   pub readonly step_of_scan: Map<Int, Int> = Map(),
   pub readonly slack: Int = 0,
+  pub readonly receipt: Receipt = Receipt.new(),
 }
   // Every gram of every change is in the books.
   claim @things.sum(thing => thing.load()) + @slack == @steps.sum(step => step.change.grams)
@@ -154,11 +156,29 @@ pub type Bagging {
 
 pub fn Bagging.new() -> Bagging { Bagging {} }
 
-pub fn Bagging.is_waiting(self, scan: Size) -> Bool { not @step_of_scan.has(scan) }
+// Whether the scan can still be matched to a placement.
+pub fn Bagging.is_waiting(self, scan: Size) -> Bool {
+  not @step_of_scan.has(scan) and not @receipt.is_cancelled(scan)
+}
+
+// Returns the scan of each of the things that is an item.
+pub fn Bagging.items_among(self, things: [Size]) -> List<Size> {
+  things.filter_map(thing => if @things[thing].kind is :item(scan) { scan } else { none })
+}
+
+// :other is anything that isn't a scanned item.
+pub type Standing = paid | voided | other
+
+pub fn Bagging.standing(self, thing: Size) -> Standing {
+  :item(scan) = @things[thing].kind else return :other
+  if @receipt.is_cancelled(scan) { :voided } else { :paid }
+}
+
+pub fn Bagging.add_void(edit self, scan: Size?) { @receipt.add_void(scan) }
 
 pub spec fn Bagging.can_add(self, added: [Thing]) -> Bool {
   has_each_scan_once(added) and every thing in added {
-    thing.is_on_scale and if thing.kind is :item(scan) { not @step_of_scan.has(scan) }
+    thing.is_on_scale and if thing.kind is :item(scan) { @is_waiting(scan) }
   }
 }
 
@@ -232,12 +252,18 @@ pub fn Bagging.undo(edit self) {
   @slack += added.sum(thing => thing.load()) - (step.change.grams + returned + lifted)
 }
 
-// What is on the scale. Items and bags are the matched grams.
+// What is on the scale. Items and bags are the matched grams. A voided item is unexplained.
 pub data Tally { items: Int, bags: Int, unexplained: Int }
 
 pub fn Bagging.tally(self) -> Tally {
   claim result.items + result.bags + result.unexplained == @steps.sum(step => step.change.grams)
-  claim result.items == @things.sum(thing => if thing.kind is :item(_) { thing.load() } else { 0 })
+  claim result.items
+    == @things.sum(thing => if thing.kind is :item(scan) and not @receipt.is_cancelled(scan) {
+      thing.load()
+    } else {
+      0
+    })
+
   claim result.bags == @things.sum(thing => if thing.kind is :bag { thing.load() } else { 0 })
 
   var tally = Tally { items: 0, bags: 0, unexplained: @slack }
@@ -246,9 +272,9 @@ pub fn Bagging.tally(self) -> Tally {
       == @slack + @things[..index].sum(done => done.load())
 
     match thing.kind {
-      :item(_) => tally.items += thing.load()
+      :item(scan) if not @receipt.is_cancelled(scan) => tally.items += thing.load()
       :bag => tally.bags += thing.load()
-      :unscanned | :unidentified => tally.unexplained += thing.load()
+      :item(_) | :unscanned | :unidentified => tally.unexplained += thing.load()
     }
   }
 

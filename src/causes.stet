@@ -99,7 +99,7 @@ fn Context.items_reason(self, step: Step, scans: [Size]) -> Reason? {
 
 fn Context.unscanned_reason(self, step: Step) -> Reason {
   if @latest_scan(step) is some(scan)
-      and @rebuilt.books.is_waiting(scan)
+      and not @rebuilt.is_bagged(scan)
       and @rebuilt.expected[scan] is some(expected)
       and not expected.is_too_light(@rebuilt.noise) {
     remark = "the last scan was {@name(scan)}, listed at {grams_text(expected.listed)}"
@@ -154,7 +154,7 @@ pub fn Context.unsettled_reason(self, step: Step) -> Reason {
 pub fn Context.unbagged_reason(self, scan: Size) -> Reason {
   story = "scanned {@name(scan)}"
   sku = @sku(scan)
-  if not @rebuilt.books.is_waiting(scan) {
+  if @rebuilt.is_bagged(scan) {
     return Reason { cause: :not_bagged, story: "{story}, and bagged it only after the alert", sku }
   }
 

@@ -1,5 +1,5 @@
 import ./catalog { Catalog, Weight }
-import ./sales { Alert, EventLog, Sale, Scan }
+import ./sales { Alert, EventLog, Sale, Scan, Void }
 import ./scale { Reading }
 
 pub fn catalog_of(text: Str) -> Catalog {
@@ -39,7 +39,8 @@ pub const groceries = """
 
 // Builds a sale from words that are two seconds apart, starting at 2 s. "+500" and "-500" change
 // the scale's weight, "bump" jolts it, "!" is an alert, "ok" an override and "." a pause. Any other
-// word is the sku of a scan, with its weight after a colon if it's sold by weight.
+// word is the sku of a scan, with its weight after a colon if it's sold by weight. A void is
+// written as a scan is, after "void:".
 pub fn sale_of(script: Str, lane: Str = "1") -> Sale {
   var sale = Sale { lane, id: "s", started: Moment.epoch() }, at = Moment.epoch(), level = 0
   for word in script.words() {
@@ -59,8 +60,13 @@ pub fn sale_of(script: Str, lane: Str = "1") -> Sale {
       "ok" => sale.overrides.push(at)
       "." => {}
       else => {
-        (sku, weighed) = word.cut(':')
-        sale.scans.push(Scan { at, sku, weighed: Weight.of((weighed else "0").to_int() else 0) })
+        (sku, grams) = word.trim_prefix("void:").cut(':')
+        weighed = Weight.of((grams else "0").to_int() else 0)
+        if word.starts_with("void:") {
+          sale.voids.push(Void { at, sku, weighed })
+        } else {
+          sale.scans.push(Scan { at, sku, weighed })
+        }
       }
     }
   }

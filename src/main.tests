@@ -135,15 +135,13 @@ fn Sale.row_at(self, at: Moment, rest: Str) -> Text {
   "2027-01-08T{clock}+11:00,{@lane},{@id},{rest},\n"
 }
 
+fn cell_of(weighed: catalog.Weight?) -> Text { weighed.map(grams => "{grams}") else "" }
+
 // Writes the script out as rows of a log.
 fn rows_of(script: Str, lane: Str = "1", id: Str = "7", minute: Int = 0) -> Text {
   sale = Sale { ..sale_of(script, lane), id, started: Moment.epoch() + 1m * minute }
-  scans = sale.scans.map(scan => {
-    weighed = scan.weighed.map(grams => "{grams}") else ""
-    sale.row_at(scan.at, "scan,{scan.sku},{weighed}")
-  })
-
-  rows = scans
+  rows = sale.scans.map(scan => sale.row_at(scan.at, "scan,{scan.sku},{cell_of(scan.weighed)}"))
+    + sale.voids.map(void => sale.row_at(void.at, "void,{void.sku},{cell_of(void.weighed)}"))
     + sale.readings.map(reading => sale.row_at(reading.at, "reading,,{reading.grams}"))
     + sale.alerts.map(alert => sale.row_at(alert.at, "alert,,"))
     + sale.overrides.map(at => sale.row_at(at, "override,,"))
@@ -701,4 +699,24 @@ test "sales that start together are taken in the order of their ids, as text" wi
   with_tool(() => {
     expect run_command("catalog -", input: log).stdout.contains("does not respond") == is_run
   })
+}
+
+test "each void has a line, and a voided item that stays is unexplained" with scenarios {
+  expect_story(
+    "milk +2000 milk void:milk void:milk void:milk",
+    """
+      Sale 7 on lane 1, 2027-01-08 09:00:02
+       0.0 s            scanned Milk (2,000 g)
+       2.0 s  +2,000 g  put down Milk
+       4.0 s            scanned Milk (2,000 g), never matched
+       6.0 s            voided Milk
+       8.0 s            voided Milk
+      10.0 s            voided Milk, with no scan to cancel
+      Items 0 g + own bags 0 g + unexplained 2,000 g = final reading 2,000 g
+
+      ALERTS
+      None.
+
+      """,
+  )
 }

@@ -16,11 +16,13 @@ import ./repacking {
 import ./sales { Sale }
 import ./scale { Change, Noise, Steadiness, final_reading, largest_drift, settled_changes }
 import ./stretches { Stretch, Stretches, comes_back, gained }
+import ./till { Till }
 
 type Times = List<Moment> where it.is_sorted()
 
 // `expected` has an entry for each scan, which is none if its weight isn't known.
 type Scene {
+  sale: read Sale,
   scan_times: Times,
   expected: [Expected?],
   changes: [Change],
@@ -34,7 +36,7 @@ type Turn {
   grams: Int,
   // How many scans there have been.
   scans: Int,
-  // The scans that aren't matched yet, latest first.
+  // The scans that aren't matched or voided yet, latest first.
   waiting: List<Size>,
   // The first of the latest run of scans that had nothing put down between them.
   burst_start: Int,
@@ -522,14 +524,16 @@ fn Scene.match_all(self) -> (Bagging, List<Stretch>) {
   claim result.0.steps.size == @changes.size and @are_real(result.1)
   claim @accounts_for(result.0.steps) and @is_repacking_finished(result.0.steps)
 
-  var books = Bagging.new(), bag_ruled_on = 0, rulings = Rulings {}
+  var books = Bagging.new(), bag_ruled_on = 0, rulings = Rulings {}, till = Till.new(@sale)
   while books.steps.size < @changes.size {
     // A stretch is booked whole, so none is ever left open here.
     invariant @accounts_for(books.steps) and @is_repacking_finished(books.steps)
 
+    till.catch_up(edit books, @changes[books.steps.size].settled)
     @advance(edit books, edit bag_ruled_on, edit rulings)
   }
 
+  till.catch_up(edit books, none)
   (books, rulings.taken)
 }
 
@@ -648,7 +652,7 @@ pub fn rebuild(sale: Sale, expected: [Expected?], steadiness: Steadiness) -> Bag
     }
   }
 
-  scene = Scene { scan_times, expected, changes, stretches, noise }
+  scene = Scene { sale, scan_times, expected, changes, stretches, noise }
   prove every last in 0..changes.size {
     every first in 0..=last {
       if scans[first] == scans[last] {

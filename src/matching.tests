@@ -300,6 +300,17 @@ test "an item that is bagged, taken out, scanned and bagged again is one item" {
   expect moves("milk +2000 +700 -700 bread +700") == "milk bread ^bread vbread"
 }
 
+test "a voided scan is matched to no later placement, but its item keeps its name" {
+  expect moves("milk void:milk +2000") == "unscanned"
+  expect moves("milk milk void:milk +2000 +2000") == "milk unscanned"
+  expect moves("tea void:tea +120") == "bag"
+  expect moves("milk +2000 void:milk -2000 rice +1000 +2000") == "milk ^milk rice vmilk"
+}
+
+test "a void doesn't interrupt a repacking" {
+  expect moves_after_lift("+1850 void:rice {each(1850, 1870)}") == "v? vmilk&vrice&vbread&v?"
+}
+
 // None of these weighs what a few of the others do.
 table Pick       | scan: Str    | grams: Int {
   light          | "choc"       | 200

@@ -39,6 +39,8 @@ pub fn Rebuilt.new(
   Rebuilt { sale, expected, noise: steadiness.noise, books, tally }
 }
 
+pub fn Rebuilt.is_bagged(self, scan: Size) -> Bool { @books.step_of_scan.has(scan) }
+
 pub fn as_listed(sale: Sale, catalog: Catalog) -> List<Expected?> {
   claim result.size == sale.scans.size
   claim every index, scan in sale.scans {

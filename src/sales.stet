@@ -11,6 +11,9 @@ const longest_silence = 1h
 // `weighed` is what the scanner's own scale read, for an item that is sold by weight.
 pub data Scan { at: Moment, sku: Text, weighed: Weight? = none }
 
+// With `weighed`, it is only for a scan that has those grams.
+pub data Void { at: Moment, sku: Text, weighed: Weight? = none }
+
 // `code` is the lane's own name for the alert, and may be empty. An override may have the same
 // time, so `overrides_before` says how many of the sale's came first.
 pub data Alert { at: Moment, overrides_before: Size, code: Text = "" }
@@ -23,6 +26,7 @@ pub data Sale {
   offset: time.Offset = 0,
   scans: List<Scan> = [],
   readings: List<Reading> = [],
+  voids: List<Void> = [],
   alerts: List<Alert> = [],
   overrides: List<Moment> = [],
 }
@@ -30,6 +34,7 @@ pub data Sale {
 pub spec fn Sale.is_in_order(self) -> Bool {
   in_time_order(@scans, scan => scan.at)
     and in_time_order(@readings, reading => reading.at)
+    and in_time_order(@voids, void => void.at)
     and in_time_order(@alerts, alert => alert.at)
     and in_time_order(@overrides, at => at)
     and every later, alert in @alerts {
@@ -48,15 +53,22 @@ pub spec fn Alert.is_placed_among(self, overrides: [Moment]) -> Bool {
 spec fn Sale.is_over_by(self, end: Moment) -> Bool {
   (every scan in @scans { scan.at <= end })
     and (every reading in @readings { reading.at <= end })
+    and (every void in @voids { void.at <= end })
     and (every alert in @alerts { alert.at <= end })
     and every at in @overrides { at <= end }
 }
 
 spec fn Sale.rows(self) -> Int {
-  @scans.size + @readings.size + @alerts.size + @overrides.size
+  @scans.size + @readings.size + @voids.size + @alerts.size + @overrides.size
 }
 
-type Event = scan(sku: Text, weighed: Weight?) | reading(Grams) | alert(code: Text) | override
+type Event =
+  | scan(sku: Text, weighed: Weight?)
+  | reading(Grams)
+  | void(sku: Text, weighed: Weight?)
+  | alert(code: Text)
+  | override
+
 type Entry { at: Moment, offset: time.Offset, event: Event }
 
 // The rows so far, by lane and sale.
@@ -70,11 +82,19 @@ pub fn new_rows() -> Rows {
   Rows.new(["time", "lane", "sale", "event", "sku", "grams"], optional: ["code"])
 }
 
+fn weighed_in(row: Rows) -> Weight? {
+  row.number("grams", 1, max_grams).map(grams => Weight(grams))
+}
+
 fn event_in(row: Rows) -> Event {
   match row.text("event") {
     "scan" => {
-      weighed = row.number("grams", 1, max_grams).map(grams => Weight(grams))
+      weighed = weighed_in(row)
       :scan(row.required_text("sku"), weighed)
+    }
+    "void" => {
+      weighed = weighed_in(row)
+      :void(row.required_text("sku"), weighed)
     }
     "reading" => {
       grams = row.number("grams", -max_grams, max_grams) else fail row.bad("grams is blank")
@@ -82,7 +102,7 @@ fn event_in(row: Rows) -> Event {
     }
     "alert" => :alert(row.text("code"))
     "override" => :override
-    else => fail row.bad("event isn't scan, reading, alert or override")
+    else => fail row.bad("event isn't scan, void, reading, alert or override")
   }
 }
 
@@ -109,6 +129,7 @@ fn Sale.add(edit self, take entry: Entry) {
   match take entry.event {
     :scan(sku, weighed) => @scans.push(Scan { at, sku, weighed })
     :reading(grams) => @readings.push(Reading { at, grams })
+    :void(sku, weighed) => @voids.push(Void { at, sku, weighed })
     :alert(code) => @alerts.push(Alert { at, overrides_before: @overrides.size, code })
     :override => @overrides.push(at)
   }

@@ -6,6 +6,7 @@ fn second(n: Int) -> Moment { Moment.from_seconds(n) }
 test "rows in any order are gathered by lane and sale" {
   sales = sales_in([
     "1970-01-01T00:00:09Z,1,a,override,,,",
+    "1970-01-01T00:00:06Z,2,a,void,figs,250,",
     "1970-01-01T00:00:05Z,2,a,scan,figs,250,",
     "1970-01-01T00:00:04Z,1,a,alert,,,UNEXPECTED",
     "1970-01-01T00:00:03Z,1,a,reading,,-7,",
@@ -29,6 +30,7 @@ test "rows in any order are gathered by lane and sale" {
       id: "a",
       started: second(5),
       scans: [Scan { at: second(5), sku: "figs", weighed: 250 }],
+      voids: [Void { at: second(6), sku: "figs", weighed: 250 }],
     },
   ]
 }
@@ -49,8 +51,10 @@ table Damage | line: Str                             | problem: Str {
   no_sale    | "2027-01-08T09:00:00Z,1,,alert,,,"    | "sale is blank"
   no_sku     | "2027-01-08T09:00:00Z,1,a,scan,,,"    | "sku is blank"
   no_grams   | "2027-01-08T09:00:00Z,1,a,reading,,," | "grams is blank"
-  odd_event  | "2027-01-08T09:00:00Z,1,a,pay,,,"     | "event isn't scan, reading, alert or override"
+  odd_event  | "2027-01-08T09:00:00Z,1,a,pay,,,"     | "event isn't scan, void, reading, alert or override"
   weightless | "2027-01-08T09:00:00Z,1,a,scan,x,0,"  | "grams isn't a whole number from 1 to 1,000,000"
+  bare_void  | "2027-01-08T09:00:00Z,1,a,void,,,"    | "sku is blank"
+  zero_void  | "2027-01-08T09:00:00Z,1,a,void,x,0,"  | "grams isn't a whole number from 1 to 1,000,000"
 }
 
 test "a damaged row is refused" {

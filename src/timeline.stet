@@ -45,7 +45,16 @@ fn scan_story(scan: Size, rebuilt: Rebuilt, catalog: Catalog) -> Text {
     "no listed weight"
   }
 
-  "scanned {name} ({weight}){if rebuilt.books.is_waiting(scan) { ", never matched" } else { "" }}"
+  "scanned {name} ({weight}){if rebuilt.is_bagged(scan) { "" } else { ", never matched" }}"
+}
+
+fn void_story(void: Size, rebuilt: Rebuilt, catalog: Catalog) -> Text {
+  story = "voided {catalog.name(rebuilt.sale.voids[void].sku)}"
+  if rebuilt.books.receipt.cancelled[void] is none {
+    "{story}, with no scan to cancel"
+  } else {
+    story
+  }
 }
 
 pub fn timeline(rebuilt: Rebuilt, catalog: Catalog) -> Text {
@@ -58,6 +67,10 @@ pub fn timeline(rebuilt: Rebuilt, catalog: Catalog) -> Text {
   for step in rebuilt.books.steps {
     story = step_story(step, rebuilt, catalog)
     lines.push(Line { at: step.change.began, grams: signed_grams(step.change.grams), story })
+  }
+
+  for index, void in sale.voids {
+    lines.push(Line { at: void.at, story: void_story(index, rebuilt, catalog) })
   }
 
   // The sort is stable, so this keeps the order of an alert and an override with the same time.
