@@ -158,7 +158,9 @@ pub fn Bagging.new() -> Bagging { Bagging {} }
 
 // Whether the scan can still be matched to a placement.
 pub fn Bagging.is_waiting(self, scan: Size) -> Bool {
-  not @step_of_scan.has(scan) and not @receipt.is_cancelled(scan)
+  not @step_of_scan.has(scan)
+    and not @receipt.is_cancelled(scan)
+    and not @receipt.takeovers.has(scan)
 }
 
 // Returns the scan of each of the things that is an item.
@@ -171,10 +173,12 @@ pub type Standing = paid | voided | other
 
 pub fn Bagging.standing(self, thing: Size) -> Standing {
   :item(scan) = @things[thing].kind else return :other
-  if @receipt.is_cancelled(scan) { :voided } else { :paid }
+  if @receipt.is_paid(scan) { :paid } else { :voided }
 }
 
 pub fn Bagging.add_void(edit self, scan: Size?) { @receipt.add_void(scan) }
+
+pub fn Bagging.take_over(edit self, scan: Size, item: Size) { @receipt.take_over(scan, item) }
 
 pub spec fn Bagging.can_add(self, added: [Thing]) -> Bool {
   has_each_scan_once(added) and every thing in added {
@@ -258,7 +262,7 @@ pub data Tally { items: Int, bags: Int, unexplained: Int }
 pub fn Bagging.tally(self) -> Tally {
   claim result.items + result.bags + result.unexplained == @steps.sum(step => step.change.grams)
   claim result.items
-    == @things.sum(thing => if thing.kind is :item(scan) and not @receipt.is_cancelled(scan) {
+    == @things.sum(thing => if thing.kind is :item(scan) and @receipt.is_paid(scan) {
       thing.load()
     } else {
       0
@@ -272,7 +276,7 @@ pub fn Bagging.tally(self) -> Tally {
       == @slack + @things[..index].sum(done => done.load())
 
     match thing.kind {
-      :item(scan) if not @receipt.is_cancelled(scan) => tally.items += thing.load()
+      :item(scan) if @receipt.is_paid(scan) => tally.items += thing.load()
       :bag => tally.bags += thing.load()
       :item(_) | :unscanned | :unidentified => tally.unexplained += thing.load()
     }

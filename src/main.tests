@@ -720,3 +720,23 @@ test "each void has a line, and a voided item that stays is unexplained" with sc
       """,
   )
 }
+
+test "a scan takes over a voided item that is still on the scale" with scenarios {
+  script = "milk +2000 void:milk milk +80 ! ok"
+  expect_story(script, """
+    Sale 7 on lane 1, 2027-01-08 09:00:02
+     0.0 s            scanned Milk (2,000 g)
+     2.0 s  +2,000 g  put down Milk
+     4.0 s            voided Milk
+     6.0 s            scanned Milk (2,000 g), already on the scale
+     8.0 s     +80 g  put down the shopper's own bag
+    10.0 s            ALERT
+    12.0 s            attendant's override
+    Items 2,000 g + own bags 80 g + unexplained 0 g = final reading 2,080 g
+
+    ALERTS
+    2027-01-08 09:00:12  lane 1  sale 7  waited 0:02 for an attendant
+      own bag: put down the shopper's own bag (+80 g); it weighs what a bag does
+
+    """)
+}

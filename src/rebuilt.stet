@@ -39,7 +39,10 @@ pub fn Rebuilt.new(
   Rebuilt { sale, expected, noise: steadiness.noise, books, tally }
 }
 
-pub fn Rebuilt.is_bagged(self, scan: Size) -> Bool { @books.step_of_scan.has(scan) }
+// Whether the scan gets an item at any time, by a placement or by taking one over.
+pub fn Rebuilt.is_bagged(self, scan: Size) -> Bool {
+  @books.step_of_scan.has(@books.receipt.item_of(scan))
+}
 
 pub fn as_listed(sale: Sale, catalog: Catalog) -> List<Expected?> {
   claim result.size == sale.scans.size

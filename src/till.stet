@@ -1,10 +1,10 @@
-// Decides which scan each void cancels. That depends on where the items are just then, so the till
-// follows the books as they grow.
+// Decides which scan each void cancels, and which voided item a scan takes over. That depends on
+// where the items are just then, so the till follows the books as they grow.
 
 import ./bagging { Bagging }
 import ./catalog { Weight }
 import ./receipt { Receipt }
-import ./sales { Sale }
+import ./sales { Sale, Scan }
 
 // A void takes the latest scan of the highest rank.
 table Place | rank: Int {
@@ -13,71 +13,105 @@ table Place | rank: Int {
   unbagged  | 2
 }
 
-// A sale after its first `scans` scans and `steps` steps. An item is known by its scan.
+type Label = (Text, Weight?)
+type Candidates = Heap<(Int, Size)>
+
+fn is_greater(a: (Int, Size), b: (Int, Size)) -> Bool { a > b }
+
+// A sale after its first `scans` scans and `steps` steps. An item is known by its first scan.
 pub type Till {
   sale: read Sale,
   scans: Size = 0,
   steps: Size = 0,
   bagged: Map<Size, Place> = Map(),
-  // The ranks and scans that a void with that sku and those grams could take. A void may reach back
-  // any distance, so a search would take quadratic time. Stale entries are dropped as they come up.
-  cancellable: Map<(Text, Weight?), Heap<(Int, Size)>> = Map(),
+  // For each sku and grams, the ranks and scans that a void could take, and the voids and items
+  // that a scan could. Either may reach back any distance, so a search would take quadratic time.
+  // Stale entries are dropped as they come up.
+  cancellable: Map<Label, Candidates> = Map(),
+  voided_on_scale: Map<Label, Candidates> = Map(),
 }
 
 pub fn Till.new(sale: Sale) -> Till { Till { sale } }
 
 fn Till.place(self, item: Size) -> Place { @bagged.get(item) else :unbagged }
 
-// This has to be called whenever the item is scanned or moves.
-fn Till.enlist(edit self, item: Size) {
+// This has to be called whenever the item is scanned, moved or voided.
+fn Till.enlist(edit self, receipt: Receipt, item: Size) {
   if item >= @scans { return }
-  scan = @sale.scans[item]
-  entry = (@place(item).rank, item)
-  @cancellable.get_or_insert((scan.sku, none), Heap()).push(entry, (a, b) => a > b)
-  if scan.weighed is not none {
-    @cancellable.get_or_insert((scan.sku, scan.weighed), Heap()).push(entry, (a, b) => a > b)
+  Scan { sku, weighed, .. } = @sale.scans[item]
+  scan = receipt.latest_scan_of(item)
+  place = @place(item)
+  if receipt.void_of_scan.get(scan) is some(void) {
+    if place != :on_scale { return }
+    return @voided_on_scale.get_or_insert((sku, weighed), Heap()).push((void, item), is_greater)
+  }
+
+  @cancellable.get_or_insert((sku, none), Heap()).push((place.rank, scan), is_greater)
+  if weighed is not none {
+    @cancellable.get_or_insert((sku, weighed), Heap()).push((place.rank, scan), is_greater)
   }
 }
 
-fn Till.move(edit self, items: [Size], place: Place) {
+fn Till.move(edit self, receipt: Receipt, items: [Size], place: Place) {
   for item in items {
     @bagged[item] = place
-    @enlist(item)
+    @enlist(receipt, item)
   }
 }
 
 fn Till.take_step(edit self, books: Bagging) {
   move = books.steps[@steps].move
   @steps += 1
-  @move(books.items_among(move.lifted), :off_scale)
-  @move(move.scans() + books.items_among(move.returned), :on_scale)
+  @move(books.receipt, books.items_among(move.lifted), :off_scale)
+  @move(books.receipt, move.scans() + books.items_among(move.returned), :on_scale)
 }
 
-fn Till.take_scan(edit self) {
-  @scans += 1
-  @enlist(@scans - 1)
-}
-
-fn Till.scan_to_cancel(edit self, receipt: Receipt) -> Size? {
-  void = @sale.voids[receipt.cancelled.size]
-  key: (Text, Weight?) = (void.sku, void.weighed)
-  if not @cancellable.has(key) { return none }
-  while @cancellable[key].pop((a, b) => a > b) is some((rank, scan)) {
-    if not receipt.is_cancelled(scan) and @place(scan).rank == rank { return scan }
+fn Till.item_to_take_over(edit self, receipt: Receipt, scan: Size) -> Size? {
+  label: Label = (@sale.scans[scan].sku, @sale.scans[scan].weighed)
+  if not @voided_on_scale.has(label) { return none }
+  while @voided_on_scale[label].pop(is_greater) is some((void, item)) {
+    if receipt.cancelled[void] == receipt.latest_scan_of(item) and @place(item) == :on_scale {
+      return item
+    }
   }
 
   none
 }
 
-fn Till.take_void(edit self, edit books: Bagging) { books.add_void(@scan_to_cancel(books.receipt)) }
+fn Till.take_scan(edit self, edit books: Bagging) {
+  scan = @scans
+  @scans += 1
+  if books.is_waiting(scan) and @item_to_take_over(books.receipt, scan) is some(item) {
+    books.take_over(scan, item)
+  }
+
+  @enlist(books.receipt, books.receipt.item_of(scan))
+}
+
+fn Till.scan_to_cancel(edit self, receipt: Receipt) -> Size? {
+  void = @sale.voids[receipt.cancelled.size]
+  label: Label = (void.sku, void.weighed)
+  if not @cancellable.has(label) { return none }
+  while @cancellable[label].pop(is_greater) is some((rank, scan)) {
+    if not receipt.is_cancelled(scan) and @place(receipt.item_of(scan)).rank == rank { return scan }
+  }
+
+  none
+}
+
+fn Till.take_void(edit self, edit books: Bagging) {
+  found = @scan_to_cancel(books.receipt)
+  books.add_void(found)
+  if found is some(scan) { @enlist(books.receipt, books.receipt.item_of(scan)) }
+}
 
 // Whether there is such an event, and none of the others is earlier.
 fn is_next(event: Moment?, others: [Moment?]) -> Bool {
   event is some(at) and others.all(other => at <= (other else at))
 }
 
-// Books the voids up to the next change, which settles at `next_change` if there is one. Of events
-// with the same time, scans come first, and then changes.
+// Books the voids and takeovers up to the next change, which settles at `next_change` if there is
+// one. Of events with the same time, scans come first, and then changes.
 pub fn Till.catch_up(edit self, edit books: Bagging, next_change: Moment?) {
   if @sale.voids.is_empty() { return }
   loop {
@@ -85,7 +119,7 @@ pub fn Till.catch_up(edit self, edit books: Bagging, next_change: Moment?) {
     change = books.steps.get(@steps)?.change.settled else next_change
     void = @sale.voids.get(books.receipt.cancelled.size)?.at
     if is_next(scan, [change, void]) {
-      @take_scan()
+      @take_scan(edit books)
     } else if void is not none and not is_next(change, [void]) {
       @take_void(edit books)
     } else if @steps < books.steps.size {

@@ -1,3 +1,4 @@
+import ./bagging { Tally }
 import ./helpers { catalog_of, groceries, sale_of }
 import ./matching { rebuild }
 import ./rebuilt { as_listed }
@@ -33,4 +34,29 @@ test "a void comes after the scans and readings that have its time" {
   sale.readings[0].at = sale.voids[0].at
   books = books_of(sale)
   expect books.receipt.cancelled == [0] and books.step_of_scan.has(0)
+}
+
+fn takeovers(script: Str) -> List<(Int, Size)> {
+  books_of(sale_of(script)).receipt.takeovers.map((scan, item) => (scan, item))
+}
+
+test "a scan takes over the item that was voided last, of those on the scale" {
+  both = "rice +990 rice +1010 -990 void:rice +990 void:rice"
+  expect takeovers("{both} rice rice rice") == [(2, 1), (3, 0)]
+  expect takeovers("{both} -1010 rice rice") == [(2, 0)]
+  expect takeovers("rice +990 rice +1010 void:rice void:rice rice") == [(2, 0)]
+  expect takeovers("rice void:rice +1000 rice") == []
+}
+
+test "it has to have the same sku and scanner grams" {
+  expect takeovers("figs:300 +300 void:figs nuts:300 figs:301 figs figs:300") == [(4, 0)]
+}
+
+test "that scan pays for the item, expects no placement, and can be voided too" {
+  again = "rice +1000 void:rice rice"
+  expect books_of(sale_of("{again} +990")).tally()
+    == Tally { items: 1000, bags: 0, unexplained: 990 }
+  expect books_of(sale_of("{again} void:rice")).tally().items == 0
+  expect takeovers("{again} void:rice rice") == [(1, 0), (2, 0)]
+  expect cancelled("{again} rice +1040 void:rice") == [0, 2]
 }

@@ -45,7 +45,9 @@ fn scan_story(scan: Size, rebuilt: Rebuilt, catalog: Catalog) -> Text {
     "no listed weight"
   }
 
-  "scanned {name} ({weight}){if rebuilt.is_bagged(scan) { "" } else { ", never matched" }}"
+  story = "scanned {name} ({weight})"
+  if rebuilt.books.receipt.takeovers.has(scan) { return "{story}, already on the scale" }
+  if rebuilt.is_bagged(scan) { story } else { "{story}, never matched" }
 }
 
 fn void_story(void: Size, rebuilt: Rebuilt, catalog: Catalog) -> Text {
