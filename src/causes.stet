@@ -5,6 +5,7 @@ import ./bagging { Step }
 import ./catalog { Catalog }
 import ./expected { together }
 import ./rebuilt { Rebuilt }
+import ./repacking { reach }
 import ./timeline { step_story }
 import ./wording { grams_text, in_a_list, percent_off, signed_grams }
 
@@ -30,6 +31,7 @@ pub table Cause      | is_false_alarm: Bool | title: Str {
   unscanned          | false                | "unscanned weight"
   unidentified       | false                | "unknown weight lifted"
   no_readings        | false                | "no scale readings"
+  voided             | true                 | "item voided"
 }
 
 // `sku` is the product that's to blame, if one is.
@@ -56,8 +58,16 @@ fn Context.blaming(self, scan: Size, cause: Cause, step: Step, remark: Str) -> R
   Reason { ..@because(cause, step, remark), sku: @sku(scan) }
 }
 
+// Passes over the scans that had been voided by then with nothing bagged.
 fn Context.latest_scan(self, step: Step) -> Size? {
-  Size.of(@rebuilt.sale.scans.partition_point(scan => scan.at <= step.change.settled) - 1)
+  at = step.change.settled
+  scans = @rebuilt.sale.scans.partition_point(scan => scan.at <= at)
+  for scan in reverse max(scans - reach, 0)..scans {
+    is_voided = @rebuilt.voided_at(scan) is some(voided) and voided < at
+    if not is_voided or @rebuilt.is_bagged(scan) { return scan }
+  }
+
+  none
 }
 
 // Compares what the step's items weighed with what was expected of them.
@@ -116,6 +126,10 @@ fn Context.repacking_reason(self, step: Step, comes_back: Bool) -> Reason {
   if step.move.is_repacking { return @because(:repacked, step, "it went back later") }
   if kinds.all(kind => kind is :unscanned) { return @because(:unscanned, step) }
   if comes_back { return @because(:repacked, step, "it went back later") }
+  if step.move.lifted.all(thing => @rebuilt.books.standing(thing) == :voided) {
+    return @because(:voided, step, "it stayed off")
+  }
+
   @because(if kinds.has(:unidentified) { :unidentified } else { :taken_off }, step, "it stayed off")
 }
 
@@ -150,8 +164,7 @@ pub fn Context.unsettled_reason(self, step: Step) -> Reason {
   @because(:unsettled, step, "the weight was right once the scale had settled")
 }
 
-// For a scan whose item isn't on the scale yet.
-pub fn Context.unbagged_reason(self, scan: Size) -> Reason {
+fn Context.missing_item_reason(self, scan: Size) -> Reason {
   story = "scanned {@name(scan)}"
   sku = @sku(scan)
   if @rebuilt.is_bagged(scan) {
@@ -164,4 +177,14 @@ pub fn Context.unbagged_reason(self, scan: Size) -> Reason {
   }
 
   Reason { cause: :not_bagged, story: "{story}, and never bagged it", sku }
+}
+
+// For a scan whose item isn't on the scale yet.
+pub fn Context.unbagged_reason(self, scan: Size) -> Reason {
+  reason = @missing_item_reason(scan)
+  if @rebuilt.voided_at(scan) is none {
+    reason
+  } else {
+    Reason { cause: :voided, story: reason.story }
+  }
 }

@@ -51,3 +51,9 @@ test "lifting is repacking only if the thing goes back, and was scanned" {
   expect reason("rice +1000 +900 -1900").starts_with("taken_off []")
   expect reason("+900 -900 +900").starts_with("unscanned []")
 }
+
+test "a voided scan is blamed for no placement after its void" {
+  expect reason("tea void:tea +900").starts_with("unscanned []")
+  expect reason("tea +900 void:tea").starts_with("wrong_weight [tea]")
+  expect reason("rice rice void:rice +1000") == "none"
+}

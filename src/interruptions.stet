@@ -82,6 +82,7 @@ fn Stop.step_lead(self, context: Context, step: Step, own_reason: Reason?) -> Le
 fn Stop.scan_lead(self, context: Context, scan: Size) -> Lead? {
   at = context.rebuilt.sale.scans[scan].at
   if context.rebuilt.books.step_of_scan.get(scan) is some(step) and step < @steps { return none }
+  if context.rebuilt.books.receipt.takeovers.has(scan) { return none }
   if at != @last_activity and not @is_recent(at) { return none }
 
   strength: Strength = if @at - at >= bagging_time { :likely } else { :possible }

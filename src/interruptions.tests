@@ -87,6 +87,23 @@ test "an alert that comes as a good item lands is the scale's impatience" {
   expect explained(early)[0].reason.cause == :unsettled
 }
 
+test "a voided scan's alert blames no product, whether the void comes before it or after" {
+  expect causes("+0 card . ! ok milk void:milk ! void:card") == "voided voided"
+  expect explained(sale_of("milk . ! +2000 void:milk"))[0].reason
+    == Reason { cause: :voided, story: "scanned Milk, and bagged it only after the alert" }
+}
+
+test "a lift is put down to a void only if all of it is voided, and stays off" {
+  expect causes("milk +2000 rice +1000 void:milk -3000 ! void:rice") == "voided"
+  expect causes("{each("rice +1000", "+500 +500")} milk +2000 void:milk -3000 !") == "taken_off"
+  expect causes("milk +2000 void:milk -2000 ! +2000") == "repacked"
+  expect causes("milk +2000 void:milk milk -2000 !") == "taken_off"
+}
+
+test "a scan that takes an item over isn't blamed for bagging nothing" {
+  expect causes("milk +2000 void:milk milk . !") == "nothing_wrong"
+}
+
 // How goods get onto the scale: after their scan, with none, heavier than it, or before it.
 type Arrival = scanned | unscanned | misweighed | early
 

@@ -740,3 +740,28 @@ test "a scan takes over a voided item that is still on the scale" with scenarios
 
     """)
 }
+
+test "a double scan that's voided blames no product, and takes no placement" with scenarios {
+  script = "milk +2000 milk . ! ok void:milk +2000 ! ok void:tea"
+  expect_story(script, """
+    Sale 7 on lane 1, 2027-01-08 09:00:02
+     0.0 s            scanned Milk (2,000 g)
+     2.0 s  +2,000 g  put down Milk
+     4.0 s            scanned Milk (2,000 g), never matched
+     8.0 s            ALERT
+    10.0 s            attendant's override
+    12.0 s            voided Milk
+    14.0 s  +2,000 g  put down something unscanned
+    16.0 s            ALERT
+    18.0 s            attendant's override
+    20.0 s            voided Tea, with no scan to cancel
+    Items 2,000 g + own bags 0 g + unexplained 2,000 g = final reading 4,000 g
+
+    ALERTS
+    2027-01-08 09:00:10  lane 1  sale 7  waited 0:02 for an attendant
+      item voided: scanned Milk, and never bagged it
+    2027-01-08 09:00:18  lane 1  sale 7  waited 0:02 for an attendant
+      unscanned weight: put down something unscanned (+2,000 g); no scan accounts for it
+
+    """)
+}

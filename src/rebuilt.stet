@@ -44,6 +44,10 @@ pub fn Rebuilt.is_bagged(self, scan: Size) -> Bool {
   @books.step_of_scan.has(@books.receipt.item_of(scan))
 }
 
+pub fn Rebuilt.voided_at(self, scan: Size) -> Moment? {
+  @sale.voids[try @books.receipt.void_of_scan.get(scan)].at
+}
+
 pub fn as_listed(sale: Sale, catalog: Catalog) -> List<Expected?> {
   claim result.size == sale.scans.size
   claim every index, scan in sale.scans {
