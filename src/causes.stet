@@ -32,6 +32,7 @@ pub table Cause      | is_false_alarm: Bool | title: Str {
   unidentified       | false                | "unknown weight lifted"
   no_readings        | false                | "no scale readings"
   voided             | true                 | "item voided"
+  not_removed        | false                | "voided, not removed"
 }
 
 // `sku` is the product that's to blame, if one is.
@@ -187,4 +188,8 @@ pub fn Context.unbagged_reason(self, scan: Size) -> Reason {
   } else {
     Reason { cause: :voided, story: reason.story }
   }
+}
+
+pub fn Context.not_removed_reason(self, item: Size) -> Reason {
+  Reason { cause: :not_removed, story: "voided {@name(item)}, but it is on the scale" }
 }

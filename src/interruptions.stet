@@ -119,7 +119,7 @@ fn reason_for(
   // false alarm.
   stop = Stop.new(context, alert)
   unaccounted.advance_to(alert)
-  if unaccounted.latest(stop.scans) is some(reason) { return reason }
+  if unaccounted.latest(context) is some(reason) { return reason }
 
   var leads = List<Lead>()
   for index in reverse max(stop.steps - reach, 0)..stop.steps {

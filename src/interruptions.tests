@@ -104,6 +104,30 @@ test "a scan that takes an item over isn't blamed for bagging nothing" {
   expect causes("milk +2000 void:milk milk . !") == "nothing_wrong"
 }
 
+test "a voided item is in doubt on the scale, until it's accepted there or taken over" {
+  expect causes("milk +2000 ok ! void:milk ! ok ! -2000 +2000 !")
+    == "nothing_wrong not_removed nothing_wrong repacked"
+  expect causes("milk +2000 -2000 void:milk ok +2000 tea +120 . . +80 !") == "not_removed"
+  expect causes("milk +2000 void:milk ok milk ! void:milk !") == "nothing_wrong not_removed"
+}
+
+test "among goods in doubt, it dates from its void or its latest return" {
+  expect causes("milk +2000 +900 void:milk ! +350 ! -2000 +2000 !")
+    == "not_removed unscanned not_removed"
+}
+
+test "a void and a new scan don't clear a weight that doesn't fit" {
+  expect causes("milk +2000 rice +1300 void:rice ! rice !") == "not_removed wrong_weight"
+}
+
+test "a void comes before the alerts and overrides that have its time, and ends no wait" {
+  var sale = sale_of("milk +2000 ! void:milk ok !")
+  expect explained(sale)[0].wait?.length == 4s
+  sale.alerts[0].at = sale.voids[0].at
+  sale.overrides[0] = sale.voids[0].at
+  expect explained(sale).map(each => each.reason.cause) == [:not_removed, :nothing_wrong]
+}
+
 // How goods get onto the scale: after their scan, with none, heavier than it, or before it.
 type Arrival = scanned | unscanned | misweighed | early
 

@@ -765,3 +765,80 @@ test "a double scan that's voided blames no product, and takes no placement" wit
 
     """)
 }
+
+test "an item that's voided in a repacking is in doubt once it's back" with scenarios {
+  script = "milk +2000 rice +1000 bread +700 -3700 void:rice +2700 ! ok +1000 ! ok"
+  expect_story(script, """
+    Sale 7 on lane 1, 2027-01-08 09:00:02
+     0.0 s            scanned Milk (2,000 g)
+     2.0 s  +2,000 g  put down Milk
+     4.0 s            scanned Rice (1,000 g)
+     6.0 s  +1,000 g  put down Rice
+     8.0 s            scanned Bread (700 g)
+    10.0 s    +700 g  put down Bread
+    12.0 s  -3,700 g  lifted Milk, Rice and Bread
+    14.0 s            voided Rice
+    16.0 s  +2,700 g  put back Milk and Bread
+    18.0 s            ALERT
+    20.0 s            attendant's override
+    22.0 s  +1,000 g  put back Rice
+    24.0 s            ALERT
+    26.0 s            attendant's override
+    Items 2,700 g + own bags 0 g + unexplained 1,000 g = final reading 3,700 g
+
+    ALERTS
+    2027-01-08 09:00:20  lane 1  sale 7  waited 0:02 for an attendant
+      lifted and put back: put back Milk and Bread (+2,700 g)
+    2027-01-08 09:00:26  lane 1  sale 7  waited 0:02 for an attendant
+      voided, not removed: voided Rice, but it is on the scale
+
+    """)
+}
+
+test "a voided item outranks an own bag, until an attendant accepts it" with scenarios {
+  script = "milk +2000 rice +1000 void:milk +80 ! ok -1000 ! ok"
+  expect_story(script, """
+    Sale 7 on lane 1, 2027-01-08 09:00:02
+     0.0 s            scanned Milk (2,000 g)
+     2.0 s  +2,000 g  put down Milk
+     4.0 s            scanned Rice (1,000 g)
+     6.0 s  +1,000 g  put down Rice
+     8.0 s            voided Milk
+    10.0 s     +80 g  put down the shopper's own bag
+    12.0 s            ALERT
+    14.0 s            attendant's override
+    16.0 s  -1,000 g  lifted Rice
+    18.0 s            ALERT
+    20.0 s            attendant's override
+    Items 0 g + own bags 80 g + unexplained 2,000 g = final reading 2,080 g
+
+    ALERTS
+    2027-01-08 09:00:14  lane 1  sale 7  waited 0:02 for an attendant
+      voided, not removed: voided Milk, but it is on the scale
+    2027-01-08 09:00:20  lane 1  sale 7  waited 0:02 for an attendant
+      taken off the scale: lifted Rice (-1,000 g); it stayed off
+
+    """)
+}
+
+test "a void's grams say which item it's for, and JSON names the two causes" with scenarios {
+  log = header + rows_of("figs:300 +300 figs:450 +450 void:figs:300 ! ok -300 ! ok", id: "1")
+  document = `{"catalog_weights":[],"scales":[],"products":[],"lanes":[{"id":"1","uses":1,`
+    + `"alerts":2,"false_alarms":1,"waited_ms":4000}],"sales":[{"lane":"1","sale":"1",`
+    + `"started":"2027-01-08T09:00:02+11:00","item_grams":450,"bag_grams":0,"unexplained_grams":0,`
+    + `"final_grams":450,"alerts":[{"time":"2027-01-08T09:00:12+11:00","code":"",`
+    + `"cause":"not_removed","is_false_alarm":false,`
+    + `"explanation":"voided Figs, but it is on the scale","waited_ms":2000,"ended_by":"override"},`
+    + `{"time":"2027-01-08T09:00:18+11:00","code":"","cause":"voided","is_false_alarm":true,`
+    + `"explanation":"lifted Figs (-300 g); it stayed off","waited_ms":2000,`
+    + `"ended_by":"override"}]}]}`
+  expect_output(log, "--json", "{document}\n")
+}
+
+test "a void with no sku stops the run" with scenarios {
+  log = header + rows_of("milk +2000 void:milk") + "2027-01-08T09:00:08+11:00,1,7,void,,,\n"
+  with_tool(() => {
+    expect run_command("catalog -", input: log)
+      == CommandResult { exit_code: 1, stderr: "unexpected: -: line 5: sku is blank\n" }
+  })
+}

@@ -44,3 +44,9 @@ test "of causes that tie, a scale that doesn't respond comes just after one that
   review = Review.new(scripts.map(script => sale_of(script)), catalog_of(groceries), Steadiness {})
   expect Totals.new(review).causes.map(each => each.0) == [:unsettled, :not_responding, :own_bag]
 }
+
+test "and the two for voids come last" {
+  scripts: List<Str> = ["milk +2000 void:milk ! -2000 !", "milk !"]
+  review = Review.new(scripts.map(script => sale_of(script)), catalog_of(groceries), Steadiness {})
+  expect Totals.new(review).causes.map(each => each.0) == [:no_readings, :voided, :not_removed]
+}
