@@ -113,8 +113,9 @@ Findings
 - Only an item that was scanned and bagged by itself is evidence. A weight too far off to match counts
   too, unless the product's scans are followed by nothing at least as often.
 - After a scan whose item isn't bagged, nothing is evidence up to and including the next item that
-  fits its weight. From then on, the unbagged item is taken to be in the trolley. A voided scan holds
-  back no item that's scanned after its void, and has no say in whether a product stays in the trolley.
+  fits its weight. From then on, the unbagged item is taken to be in the trolley. That goes for a
+  voided scan too, since its item may still be in hand, but not for one that takes an item over.
+  Neither has a say in whether its product mostly stays in the trolley.
 - A catalog weight is questioned when at least three lanes, which are most of those that weighed it,
   agree on another weight over at least five weighings. Goods sold by weight are never questioned.
 - A scale misreads when at least five products of 100 g or more, which are most of those that it

@@ -3,6 +3,7 @@
 import ./catalog { Catalog }
 import ./sales { Sale, Scan }
 import ./scale { Noise }
+import ./till { unbagged_receipt }
 
 const least_sales = 5
 const lightest_telling_item = 100
@@ -12,8 +13,9 @@ spec fn is_live(sale: Sale, noise: Int) -> Bool {
 }
 
 spec fn is_blank(sale: Sale, catalog: Catalog, noise: Int) -> Bool {
-  not is_live(sale, noise) and any scan in sale.scans {
-    max(scan.weighed else 0, catalog.by_sku.get(scan.sku)?.grams else 0) >= 100
+  not is_live(sale, noise) and any index, scan in sale.scans {
+    not unbagged_receipt(sale).is_cancelled(index)
+      and max(scan.weighed else 0, catalog.by_sku.get(scan.sku)?.grams else 0) >= 100
   }
 }
 
@@ -59,7 +61,13 @@ fn response_in(sale: Sale, catalog: Catalog, noise: Noise) -> Response {
   claim (result == :blank) == is_blank(sale, catalog, noise)
 
   if sale.readings.any(reading => reading.grams.abs() > noise) { return :live }
-  if sale.scans.any(scan => is_telling(scan, catalog)) { :blank } else { :unclear }
+
+  receipt = unbagged_receipt(sale)
+  for index, scan in sale.scans {
+    if is_telling(scan, catalog) and not receipt.is_cancelled(index) { return :blank }
+  }
+
+  :unclear
 }
 
 // Counts a sale, and returns how many blank ones its lane has had since a live one.

@@ -842,3 +842,44 @@ test "a void with no sku stops the run" with scenarios {
       == CommandResult { exit_code: 1, stderr: "unexpected: -: line 5: sku is blank\n" }
   })
 }
+
+test "a voided scan is neither a fifth weighing nor a fifth blank sale" with scenarios {
+  scripts = List<Str>.filled(4, "0 beans +600")
+    + ["0 beans +600 void:beans -600"]
+    + List<Str>.filled(4, "0 milk")
+    + ["0 milk . ! ok void:milk"]
+  var log = copy header
+  for minute, lane in [1, 1, 2, 2, 3, 4, 4, 4, 4, 4] {
+    log.add(rows_of(scripts[minute], "{lane}", "{minute + 1}", minute))
+  }
+
+  expect_output(
+    log,
+    "--summary",
+    """
+      10 sales on 4 lanes raised 1 alert, with 1 false alarm.
+      Shoppers waited 0:02 in all, and 0:02 of that on false alarms.
+
+      CATALOG WEIGHTS THAT LOOK WRONG
+      None.
+
+      SCALES THAT LOOK WRONG
+      None.
+
+      CAUSES
+      cause        alerts  waited  false alarm
+      item voided       1    0:02  yes
+
+      PRODUCTS
+      None.
+
+      LANES
+      lane  sales  false per 100  alerts  false  waited  main cause
+      4         5           20.0       1      1    0:02  item voided
+      1         2            0.0       0      0    0:00
+      2         2            0.0       0      0    0:00
+      3         1            0.0       0      0    0:00
+
+      """,
+  )
+}

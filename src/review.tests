@@ -225,16 +225,19 @@ test "any log at all is reported in full, ties and absurd weights included" (
   }
 }
 
-table Visit  | script: Str           | is_live: Bool | is_blank: Bool {
-  still      | "0 milk . !"          | false         | true
-  jittering  | "+5 tea . ! ok -10 !" | false         | true
-  weighed    | "0 figs:100 card . !" | false         | true
-  listed     | "0 milk:99 . !"       | false         | true
-  unlogged   | "milk . !"            | false         | true
-  light      | "0 figs:99 gum . !"   | false         | false
-  unlisted   | "0 mystery . !"       | false         | false
-  bumped     | "milk . ! bump"       | true          | false
-  below_zero | "-6 . . . milk . !"   | true          | false
+table Visit  | script: Str                      | is_live: Bool | is_blank: Bool {
+  still      | "0 milk . !"                     | false         | true
+  jittering  | "+5 tea . ! ok -10 !"            | false         | true
+  weighed    | "0 figs:100 card . !"            | false         | true
+  listed     | "0 milk:99 . !"                  | false         | true
+  unlogged   | "milk . !"                       | false         | true
+  light      | "0 figs:99 gum . !"              | false         | false
+  unlisted   | "0 mystery . !"                  | false         | false
+  voided     | "0 milk . ! void:milk"           | false         | false
+  doubled    | "0 milk milk void:milk !"        | false         | true
+  light_left | "0 figs:99 figs:100 void:figs !" | false         | false
+  bumped     | "milk . ! bump"                  | true          | false
+  below_zero | "-6 . . . milk . !"              | true          | false
 }
 
 // Draws a day on two lanes, with few enough live sales for there to be runs.

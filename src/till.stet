@@ -129,3 +129,10 @@ pub fn Till.catch_up(edit self, edit books: Bagging, next_change: Moment?) {
     }
   }
 }
+
+// What the sale's voids cancel if nothing is ever bagged.
+pub fn unbagged_receipt(sale: Sale) -> Receipt {
+  var books = Bagging.new(), till = Till.new(sale)
+  till.catch_up(edit books, none)
+  books.receipt
+}

@@ -74,6 +74,7 @@ fn hands_full(rebuilt: Rebuilt) -> List<Bool> {
   var found = List<Bool>(), is_full = false
   for scan, expected in rebuilt.expected {
     found.push(is_full)
+    if rebuilt.books.receipt.takeovers.has(scan) { continue }
     added = steps_after(rebuilt, scan)
       .filter(step => not step.move.is_repacking)
       .flat_map(step => step.move.added)
@@ -138,9 +139,13 @@ pub fn Evidence.add(edit self, rebuilt: Rebuilt) {
 
   claim @all().size <= (old self).all().size + rebuilt.sale.scans.size
 
+  receipt = rebuilt.books.receipt
   is_hand_full = hands_full(rebuilt)
   for index, scan in rebuilt.sale.scans {
-    if is_hand_full[index] { continue }
+    if is_hand_full[index] or receipt.is_cancelled(index) or receipt.takeovers.has(index) {
+      continue
+    }
+
     expected = rebuilt.expected[index] else continue
     weighing = Weighing {
       lane: rebuilt.sale.lane,

@@ -42,6 +42,17 @@ test "a weight that's far off counts, unless the product tends to stay in the tr
   expect weighed(["milk +70", "milk +72", "milk"]) == "milk=70 milk=72"
 }
 
+test "a voided scan is no weighing, and nor is one that takes an item over" {
+  expect weighed(["milk +2000 rice {each("+1300", "+3000")} void:rice"]) == "milk=2000"
+  expect weighed(["rice +990 rice +1010 void:rice rice +3000"]) == "rice=990"
+  expect weighed(["rice +1000 void:rice rice beans +600"]) == "beans=600"
+}
+
+test "a voided item isn't weighed along with the next, nor said to stay in the trolley" {
+  expect weighed(["milk +2000 gum void:gum beans +540"]) == "milk=2000"
+  expect weighed(["beans +3000", "beans void:beans"]) == "beans=3000"
+}
+
 table Goods | grams: Int {
   rice      | 1000
   bread     | 700
