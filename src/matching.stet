@@ -2,7 +2,7 @@
 // explanations from the likeliest down, looking ahead where a later change would fit a scan better.
 // A stretch of repacking is explained as a whole.
 
-part leeway, misfits, packing, proofs/matching
+part forecast, leeway, misfits, packing, proofs/matching
 
 import ./bagging {
   Bagging, Kind, Move, Step, Thing, has_each_scan_once, heaviest_bag, heaviest_opening_bag,
@@ -31,17 +31,19 @@ type Scene {
   leeway: Leeway = Leeway {},
 }
 
-// Where a sale stands as the scale gains `grams`.
+// Where a sale stands as the scale gains `grams`, with the change `index`.
 type Turn {
+  index: Int,
   grams: Int,
   // How many scans there have been.
   scans: Int,
   // The scans that aren't matched or voided yet, latest first.
   waiting: List<Size>,
+  forecast: Forecast,
   // The first of the latest run of scans that had nothing put down between them.
   burst_start: Int,
   // What else is put down before the next scan.
-  later: List<Int>,
+  later: List<Change>,
   // Which changes those are, without what may be goods going back with an own bag.
   surely_new: List<Int>,
 }
@@ -100,7 +102,16 @@ fn Scene.placements(self, first: Int, scans: Int) -> List<Int> {
   found
 }
 
-fn Scene.weights(self, indexes: [Int]) -> List<Int> { indexes.map(index => @changes[index].grams) }
+// Counts the lasting lifts that fit the scan, over the same changes as `placements`.
+fn Scene.lifts_that_fit(self, scan: Size, first: Int, scans: Int) -> Int {
+  var count = 0
+  for index in first..min(first + reach, @changes.size) {
+    if @scans_by(@changes[index].settled) > scans { break }
+    if @is_lasting(index) and @fits(scan, -@changes[index].grams) { count += 1 }
+  }
+
+  count
+}
 
 fn Scene.burst_start(self, index: Int, scans: Int) -> Int {
   for earlier in reverse max(index - reach, 0)..index {
@@ -130,17 +141,30 @@ fn Scene.turn(self, books: Bagging, index: Int) -> Turn {
 
   scans = @scans_by(@changes[index].settled)
   later = @placements(index + 1, scans)
+  var waiting = waiting_scans(books, scans)
+  forecast = @forecast(books, waiting, scans)
+  if not forecast.deadlines.is_empty() {
+    waiting.retain(scan => forecast.allows(scan, @changes[index]))
+  }
+
   Turn {
+    index,
     grams: @changes[index].grams,
     scans,
-    waiting: waiting_scans(books, scans),
+    waiting,
+    forecast,
     burst_start: @burst_start(index, scans),
-    later: @weights(later),
+    later: later.map(each => @changes[each]),
     surely_new: later.filter(each => not @stretches.may_be_packing[each]),
   }
 }
 
 fn Turn.burst(self) -> List<Size> { @waiting.filter(scan => scan >= @burst_start) }
+
+// Counts the later placements that fit the scan, and come before any void of it.
+fn Turn.later_fits(self, scan: Size, expected: Expected) -> Int {
+  @later.count(change => expected.fits(change.grams) and @forecast.allows(scan, change))
+}
 
 fn Scene.fits(self, scan: Size, grams: Int) -> Bool {
   @expected[scan] is some(expected) and expected.fits(grams)
@@ -178,7 +202,7 @@ type Part { scan: Size, expected: Expected }
 
 // Whether the scan will be left over once the later placements have taken the scans that they fit.
 fn Scene.is_spare(self, part: Part, turn: Turn) -> Bool {
-  turn.later.count(grams => part.expected.fits(grams))
+  turn.later_fits(part.scan, part.expected)
     < turn.waiting.count(scan => @fits(scan, part.expected.likely))
 }
 
@@ -267,11 +291,10 @@ fn Scene.item_in_bag(self, turn: Turn) -> Move? {
   claim if result is some(move) { is_from(move, turn.waiting) and move.returned.is_empty() }
   claim if result is some(move) { move.added.sum(thing => thing.grams) == turn.grams }
 
-  if turn.scans != 1 { return none }
-  scan = try turn.waiting.first()
+  [scan] = turn.waiting else return none
   expected = try @expected[scan]
   bag = turn.grams - expected.likely
-  if not (lightest_bag <= bag <= heaviest_bag) or turn.later.any(grams => expected.fits(grams)) {
+  if not (lightest_bag <= bag <= heaviest_bag) or turn.later_fits(scan, expected) > 0 {
     return none
   }
 
@@ -290,21 +313,23 @@ fn Scene.late_scan(self, books: Bagging, turn: Turn) -> Size? {
     return none
   }
 
+  if @will_take_over(books, turn) { return none }
+
   next = @next_lasting(scanned) else return scan
   scans = @scans_by(@changes[next].settled)
+  coming = waiting_scans(books, min(scans, scan + reach))
+  forecast = @forecast(books, coming, scans)
 
   // Each scan that fits can take one of the placements, and so can each such weight that's lifted.
-  var takers = 0
+  var takers = @lifts_that_fit(scan, next, scans)
   for other in scan..min(scans, scan + reach) {
-    if @fits(other, turn.grams) { takers += 1 }
+    if @fits(other, turn.grams) and (other == scan or forecast.allows(other, @changes[next])) {
+      takers += 1
+    }
   }
 
-  for index in next..min(next + reach, @changes.size) {
-    if @scans_by(@changes[index].settled) > scans { break }
-    if @is_lasting(index) and @fits(scan, -@changes[index].grams) { takers += 1 }
-  }
-
-  placements = @weights(@placements(next, scans)).count(grams => @fits(scan, grams))
+  placements = @placements(next, scans)
+    .count(index => @fits(scan, @changes[index].grams) and forecast.allows(scan, @changes[index]))
   if placements < takers { scan } else { none }
 }
 
@@ -323,7 +348,7 @@ fn Scene.item_with_handful(self, turn: Turn, handfuls: [Handful]) -> Move? {
   grams = turn.grams - handful.grams
   if grams <= largest_drift { return none }
   scan = try @best_fit(turn.burst(), grams)
-  if turn.later.any(later => @fits(scan, later)) { return none }
+  if turn.later_fits(scan, try @expected[scan]) > 0 { return none }
   Move { added: [Thing { kind: :item(scan), grams }], returned: handful.things }
 }
 

@@ -311,6 +311,30 @@ test "a void doesn't interrupt a repacking" {
   expect moves_after_lift("+1850 void:rice {each(1850, 1870)}") == "v? vmilk&vrice&vbread&v?"
 }
 
+test "a scan doesn't wait for a placement that comes after its void" {
+  expect moves("milk +2000 rice +1300 void:rice {each("+1000", "+1100")}") == "milk rice unscanned"
+  expect moves("milk +2000 mystery +300 void:mystery +800") == "milk mystery unscanned"
+  expect moves("beans bread +1200 void:beans +500") == "beans&bread unscanned"
+  expect moves("milk +2000 +700 bread void:bread +700") == "milk bread unscanned"
+  expect moves("milk +2000 rice +1300 void:milk +1000") == "milk unscanned rice"
+}
+
+test "a double scan that's voided takes nothing from an own bag" {
+  expect moves("beans beans void:beans +580") == "beans&bag"
+  expect moves("+120 tea tea void:tea +120") == "bag tea"
+}
+
+test "a scan that's voided in a repacking rules out neither a bag nor the leeway" {
+  expect moves("rice +1000 tea -1000 void:tea +1120") == "rice ^rice bag&vrice"
+  expect moves_after_lift("void:beans +500 +3215", scans: "beans") == "v? vmilk&vrice&vbread&v?"
+  expect moves_after_lift("+500 void:beans +3215", scans: "beans") == "beans unscanned"
+}
+
+test "a scan that will take an item over wasn't bagged early" {
+  expect moves("milk +2000 {each("void:milk +2000", "+2000 void:milk")} milk") == "milk unscanned"
+  expect moves("milk +2000 void:milk +2030 -2000 milk") == "milk milk ^milk"
+}
+
 // None of these weighs what a few of the others do.
 table Pick       | scan: Str    | grams: Int {
   light          | "choc"       | 200

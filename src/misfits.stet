@@ -2,13 +2,13 @@
 
 part of matching
 
-// The scans of the burst that no later placement fits, and the later weights that fit nothing.
-type Misfits { scans: List<Size>, weights: List<Int> }
+// The scans of the burst that no later placement fits, and the later changes that fit nothing.
+type Misfits { scans: List<Size>, changes: List<Change> }
 
 fn Scene.misfits(self, books: Bagging, turn: Turn) -> Misfits {
   claim every scan in result.scans { turn.waiting.has(scan) }
 
-  var placed = Set<Size>(), returned = Set<Size>(), weights = List<Int>()
+  var placed = Set<Size>(), returned = Set<Size>(), changes = List<Change>()
   for index in turn.surely_new {
     var later = @turn(books, index)
     later.waiting.retain(scan => not placed.has(scan))
@@ -18,11 +18,11 @@ fn Scene.misfits(self, books: Bagging, turn: Turn) -> Misfits {
       placed.extend(move.scans())
       returned.extend(move.returned)
     } else {
-      weights.push(later.grams)
+      changes.push(@changes[index])
     }
   }
 
-  Misfits { scans: turn.burst().filter(scan => not placed.has(scan)), weights }
+  Misfits { scans: turn.burst().filter(scan => not placed.has(scan)), changes }
 }
 
 // A scan of no known weight could be any weight.
@@ -31,10 +31,13 @@ fn Scene.resembles(self, scan: Size, grams: Int) -> Bool {
 }
 
 // Whether a better weight is still to come for the scan, even if the other scans have their share.
-fn Scene.has_better_coming(self, scan: Size, grams: Int, misfits: Misfits) -> Bool {
-  var better = misfits.weights.filter(later => later > grams), takers = copy misfits.scans
+fn Scene.has_better_coming(self, scan: Size, turn: Turn, misfits: Misfits) -> Bool {
+  grams = turn.grams
+  weights =
+    misfits.changes.filter(change => turn.forecast.allows(scan, change)).map(change => change.grams)
+  var better = weights.filter(later => later > grams), takers = copy misfits.scans
   if @expected[scan] is some(expected) {
-    better = misfits.weights.filter(later => expected.miss(later) < expected.miss(grams))
+    better = weights.filter(later => expected.miss(later) < expected.miss(grams))
     takers.retain(taker => @expected[taker] is not none)
   }
 
@@ -55,6 +58,6 @@ fn Scene.misweighed_scan(self, books: Bagging, turn: Turn) -> Size? {
 
   misfits = @misfits(books, turn)
   misfits.scans
-    .filter(scan => @could_be(scan, turn) and not @has_better_coming(scan, turn.grams, misfits))
+    .filter(scan => @could_be(scan, turn) and not @has_better_coming(scan, turn, misfits))
     .min_by(scan => @miss(scan, turn.grams))
 }

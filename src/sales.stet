@@ -11,8 +11,14 @@ const longest_silence = 1h
 // `weighed` is what the scanner's own scale read, for an item that is sold by weight.
 pub data Scan { at: Moment, sku: Text, weighed: Weight? = none }
 
+pub fn Scan.is_like(self, other: Scan) -> Bool { @sku == other.sku and @weighed == other.weighed }
+
 // With `weighed`, it is only for a scan that has those grams.
 pub data Void { at: Moment, sku: Text, weighed: Weight? = none }
+
+pub fn Void.could_cancel(self, scan: Scan) -> Bool {
+  scan.at <= @at and scan.sku == @sku and (@weighed is none or scan.weighed == @weighed)
+}
 
 // `code` is the lane's own name for the alert, and may be empty. An override may have the same
 // time, so `overrides_before` says how many of the sale's came first.
