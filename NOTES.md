@@ -92,6 +92,8 @@ Voids
   group, unless the later loads of a repacking show otherwise. It gets no such favor over an own bag or
   an unscanned thing. If a load fits both with and without it, the closer is taken.
 - What was lifted together, even a bagful, may go back without its voided items.
+- A product that's scanned again while its voided item is off the scale fits what that item weighed,
+  whatever the catalog says.
 - An override accepts a voided item for good, so its later return is "lifted and put back". One from
   before the void doesn't count.
 - A misweighed item is still in doubt for its weight once it's taken over.

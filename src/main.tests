@@ -883,3 +883,34 @@ test "a voided scan is neither a fifth weighing nor a fifth blank sale" with sce
       """,
   )
 }
+
+test "a lift is put down to its void, though a paid item fits it more closely" with scenarios {
+  script = "beans +500 soup +505 void:beans -505 ! ok rice +1000 rice +1000 -1000 ! ok void:rice"
+  expect_story(script, """
+    Sale 7 on lane 1, 2027-01-08 09:00:02
+     0.0 s            scanned Beans (500 g)
+     2.0 s    +500 g  put down Beans
+     4.0 s            scanned Soup (520 g)
+     6.0 s    +505 g  put down Soup
+     8.0 s            voided Beans
+    10.0 s    -505 g  lifted Beans
+    12.0 s            ALERT
+    14.0 s            attendant's override
+    16.0 s            scanned Rice (1,000 g)
+    18.0 s  +1,000 g  put down Rice
+    20.0 s            scanned Rice (1,000 g)
+    22.0 s  +1,000 g  put down Rice
+    24.0 s  -1,000 g  lifted Rice
+    26.0 s            ALERT
+    28.0 s            attendant's override
+    30.0 s            voided Rice
+    Items 1,505 g + own bags 0 g + unexplained -5 g = final reading 1,500 g
+
+    ALERTS
+    2027-01-08 09:00:14  lane 1  sale 7  waited 0:02 for an attendant
+      item voided: lifted Beans (-505 g); it stayed off
+    2027-01-08 09:00:28  lane 1  sale 7  waited 0:02 for an attendant
+      item voided: lifted Rice (-1,000 g); it stayed off
+
+    """)
+}

@@ -2,13 +2,14 @@
 // explanations from the likeliest down, looking ahead where a later change would fit a scan better.
 // A stretch of repacking is explained as a whole.
 
-part forecast, leeway, misfits, packing, proofs/matching
+part forecast, leeway, misfits, packing, voided, proofs/matching
 
 import ./bagging {
   Bagging, Kind, Move, Step, Thing, has_each_scan_once, heaviest_bag, heaviest_opening_bag,
   lightest_bag, replayed, things_after,
 }
 import ./expected { Expected, together }
+import ./favor { Favor }
 import ./regrouping { adds_at_most_a_bag, can_be_booked, is_all_back, regroup }
 import ./repacking {
   Handful, find_group, find_handful, find_one, reach, recent_things, weighs_the_same,
@@ -355,12 +356,11 @@ fn Scene.item_with_handful(self, turn: Turn, handfuls: [Handful]) -> Move? {
 fn returning(take things: List<Size>) -> Move { Move { returned: things } }
 
 // Tries the explanations whose weight fits, starting with what happened most recently.
-fn Scene.fitting_move(self, books: Bagging, turn: Turn) -> Move? {
+fn Scene.move_from(self, books: Bagging, turn: Turn, handfuls: [Handful]) -> Move? {
   proved require every scan in turn.waiting { books.is_waiting(scan) }
   claim if result is some(move) and turn.grams > 0 { can_explain_gain(move, books, turn.grams) }
 
   grams = turn.grams
-  handfuls = repacking.handfuls(books)
   in_hand = handfuls.filter(handful => @scans_by(handful.lifted_at) == turn.scans)
   loose = repacking.loose_things(books, in_hand)
   left_over = turn.waiting.filter(scan => not @is_too_light(scan))
@@ -371,6 +371,15 @@ fn Scene.fitting_move(self, books: Bagging, turn: Turn) -> Move? {
   if @best_fit(left_over, grams) is some(scan) { return placing(:item(scan), grams) }
   if @item_with_handful(turn, handfuls) is some(move) { return move }
   placing(:item(try @late_scan(books, turn)), grams)
+}
+
+fn Scene.fitting_move(self, books: Bagging, turn: Turn) -> Move? {
+  proved require every scan in turn.waiting { books.is_waiting(scan) }
+  claim if result is some(move) and turn.grams > 0 { can_explain_gain(move, books, turn.grams) }
+
+  handfuls = repacking.handfuls(books, has_voided: true)
+  move = try (@move_from(books, turn, handfuls) else @move_after_split(books, turn))
+  if has_voided(books, move.returned) { @keeping_voided_off(books, turn, move) } else { move }
 }
 
 spec fn can_explain_gain(move: Move, books: Bagging, grams: Int) -> Bool {
@@ -407,7 +416,8 @@ fn Scene.explain_loss(self, books: Bagging, grams: Int) -> Move {
   claim result.is_possible(books.things) and result.returned.is_empty() and not result.is_repacking
 
   on_scale = recent_things(books, is_on_scale: true)
-  if find_group(books.things, on_scale, grams, @noise) is some(lifted) { return Move { lifted } }
+  closest = find_group(books.things, on_scale, grams, @noise)
+  if @lifting_voided(books, grams, closest) is some(lifted) { return Move { lifted } }
   if grams <= largest_drift { Move {} } else { repacking.lifting_unidentified(books, grams) }
 }
 
@@ -436,8 +446,13 @@ fn Scene.explain(self, books: Bagging, index: Int) -> Move {
   grams = @changes[index].grams
   if grams == 0 { return Move {} }
   if grams < 0 { return @explain_loss(books, -grams) }
-  if @is_put_straight_back(index) { return returning(books.steps[index - 1].move.lifted) }
-  @explain_gain(books, index)
+  if not @is_put_straight_back(index) { return @explain_gain(books, index) }
+
+  // Repacking adds no new item, even where one would leave a voided item off the scale.
+  move = returning(books.steps[index - 1].move.lifted)
+  is_back = (grams + @changes[index - 1].grams).abs() <= 2 * @noise
+  if is_back or not has_voided(books, move.returned) { return move }
+  @keeping_voided_off(books, @turn(books, index), move)
 }
 
 spec fn adds_no_goods(move: Move) -> Bool {

@@ -335,6 +335,47 @@ test "a scan that will take an item over wasn't bagged early" {
   expect moves("milk +2000 void:milk +2030 -2000 milk") == "milk milk ^milk"
 }
 
+test "a lift that fits either takes the voided item, though a paid one is closer" {
+  expect moves("beans +500 soup +505 void:beans -505") == "beans soup ^beans"
+  expect moves("beans +500 soup +525 void:beans -525") == "beans soup ^soup"
+  expect moves("beans +500 soup +505 rice +1000 void:beans -1505").ends_with(" ^beans&^rice")
+  expect moves("beans +500 soup +505 rice +1000 void:beans void:soup -1000")
+    .ends_with(" ^beans&^soup")
+}
+
+test "but not in place of other things, nor because it makes up the weight by chance" {
+  expect moves("beans +500 +505 void:beans -505") == "beans unscanned ^unscanned"
+  expect moves("beans +500 soup +505 rice +1000 void:beans -1000").ends_with(" ^rice")
+  expect moves("milk +2000 gum +40 void:gum -2000") == "milk gum ^milk"
+  expect moves("milk +2000 gum +40 void:gum -2040") == "milk gum ^milk&^gum"
+}
+
+test "a gain that fits either is the paid item, though the voided one is closer" {
+  expect moves("beans +500 soup +505 -1005 void:beans +500").ends_with(" vsoup")
+  expect moves("soup +505 beans +500 rice +1000 -505 -1500 void:beans gum +1500")
+    .ends_with(" vsoup&vrice")
+  expect moves("beans +500 rice +1000 soup void:beans -1500 +500").ends_with(" soup")
+  expect moves("beans +500 void:beans -500 rice +1000 +500 soup").ends_with(" soup")
+}
+
+test "that holds of a weight that goes straight back, unless it's repacking" {
+  expect moves("beans +500 soup void:beans -500 +511") == "beans ^beans soup"
+  expect moves("beans +500 soup void:beans -500 +510") == "beans ^beans vbeans"
+}
+
+test "a load may go back without its voided item, which may follow" {
+  expect moves("{three} tea +120 -3820 void:tea +3700").ends_with(" vmilk&vrice&vbread")
+  expect moves("{three} tea +120 -3820 void:tea +120").ends_with(" vtea")
+  expect moves("{three} gum +40 -3740 void:gum +3700").ends_with(" vmilk&vrice&vbread")
+  expect moves("{three} gum +40 -3740 void:gum card +3740").ends_with("&vbread&vgum")
+}
+
+test "an item that's voided, lifted and scanned again is paid for when it goes back" {
+  sku = each("beans", "soup", "bread", "mystery")
+  expect moves("{sku} +500 void:{sku} -500 {sku} +500") == "{sku} ^{sku} {sku}"
+  expect moves("beans +500 void:beans -500 rice +1000 +500 beans") == "beans ^beans rice vbeans"
+}
+
 // None of these weighs what a few of the others do.
 table Pick       | scan: Str    | grams: Int {
   light          | "choc"       | 200

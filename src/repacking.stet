@@ -95,15 +95,18 @@ pub spec fn are_off(handfuls: [Handful], things: [Thing]) -> Bool {
   every handful in handfuls { are_placed(things, handful.things, is_on_scale: false) }
 }
 
-// The latest comes first.
-pub fn handfuls(books: Bagging) -> List<Handful> {
+// The latest comes first. They leave out voided items, unless `has_voided`.
+pub fn handfuls(books: Bagging, has_voided: Bool) -> List<Handful> {
   claim are_off(result, books.things)
   claim every handful in result { not handful.things.is_empty() }
 
   var found = List<Handful>()
   for step in reverse books.steps.last_items(reach) {
     lifted = step.move.lifted
-    things = lifted.filter(thing => not books.things[thing].is_on_scale)
+    things = lifted.filter(thing => {
+      not books.things[thing].is_on_scale and (has_voided or books.standing(thing) != :voided)
+    })
+
     if things.is_empty() { continue }
     found.push(Handful {
       things,

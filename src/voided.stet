@@ -1,0 +1,102 @@
+// Takes voided items to be off the scale, where the weight of a change by itself allows.
+
+part of matching
+
+fn weight_of(books: Bagging, things: [Size]) -> Int {
+  things.sum(thing => books.things[thing].grams)
+}
+
+fn has_voided(books: Bagging, things: [Size]) -> Bool {
+  things.any(thing => books.standing(thing) == :voided)
+}
+
+fn favor_in(books: Bagging, is_loss: Bool) -> Favor {
+  movable = recent_things(books, is_on_scale: is_loss)
+  Favor.new(books.things, movable, is_loss, thing => books.standing(thing))
+}
+
+// Returns what a loss of `grams` lifted, given the `closest` fit among all that's on the scale.
+fn Scene.lifting_voided(
+  self,
+  books: Bagging,
+  grams: Int,
+  take closest: List<Size>?,
+) -> List<Size>? {
+  if books.receipt.void_of_scan.is_empty() { return closest }
+
+  favor = favor_in(books, is_loss: true)
+  voided = find_group(books.things, favor.favored, grams, @noise)
+  group = closest else return voided
+  if voided is not none and favor.is_against(group) { return voided }
+
+  // A heavy load fits with or without a light item, so the closer is taken.
+  var lifted = favor.swapped(group, total => weighs_the_same(total, grams, @noise))
+  rest = grams - weight_of(books, lifted)
+  others = favor.favored.filter(thing => not lifted.has(thing))
+  if others.min_by(thing => (books.things[thing].grams - rest).abs()) is some(light)
+      and (books.things[light].grams - rest).abs() < rest {
+    lifted.insert(lifted.partition_point(thing => thing < light), light)
+  }
+
+  lifted
+}
+
+// How far the gain is from what the move's things should weigh.
+fn Scene.miss_of(self, books: Bagging, move: Move, grams: Int) -> Int {
+  together(move.scans().filter_map(scan => @expected[scan]))
+    .miss(grams - weight_of(books, move.returned))
+}
+
+// Whether `other`, which puts no voided item back, is to be taken in place of `move`, which does.
+fn Scene.displaces(self, books: Bagging, turn: Turn, other: Move, move: Move) -> Bool {
+  // An item that comes back just before it's scanned again is no new one.
+  if other.scans() == [turn.scans] {
+    next = @sale.scans[turn.scans]
+    return not books.items_among(move.returned).any(item => @sale.scans[item].is_like(next))
+  }
+
+  extra = other.returned.filter(thing => not move.returned.has(thing))
+  other.scans().any(scan => not move.scans().has(scan))
+    or extra.any(thing => books.standing(thing) == :paid)
+    or (extra.is_empty()
+      and @miss_of(books, other, turn.grams) <= @miss_of(books, move, turn.grams))
+}
+
+// A product that's scanned again fits what its voided item weighed, whatever the catalog says.
+fn Scene.scanned_again(self, books: Bagging, turn: Turn, move: Move) -> Size? {
+  [thing] = move.returned else return none
+  :item(item) = books.things[thing].kind else return none
+  if not move.added.is_empty() { return none }
+  turn.waiting.first_where(scan => @sale.scans[scan].is_like(@sale.scans[item]))
+}
+
+// Like `fitting_move`, as if the voided items had been taken out of what was lifted.
+fn Scene.move_without_voided(self, books: Bagging, turn: Turn) -> Move? {
+  @move_from(books, turn, repacking.handfuls(books, has_voided: false))
+}
+
+// `move` fits the gain, and puts a voided item back. This returns one that leaves it off, if that
+// fits too.
+fn Scene.keeping_voided_off(self, books: Bagging, turn: Turn, move: Move) -> Move {
+  if @move_without_voided(books, turn) is some(other) and @displaces(books, turn, other, move) {
+    return other
+  }
+
+  if @scanned_again(books, turn, move) is some(scan) { return placing(:item(scan), turn.grams) }
+
+  grams = turn.grams - move.added.sum(thing => thing.grams)
+  favor = favor_in(books, is_loss: false)
+  Move {
+    ..move,
+    returned: favor.swapped(move.returned, total => weighs_the_same(total, grams, @noise)),
+  }
+}
+
+// What was lifted may have been split up, so as to take a voided item out. Either part can return.
+fn Scene.move_after_split(self, books: Bagging, turn: Turn) -> Move? {
+  if books.receipt.void_of_scan.is_empty() { return none }
+  if @move_without_voided(books, turn) is some(move) { return move }
+
+  things = try find_one(books.things, recent_things(books, is_on_scale: false), turn.grams, @noise)
+  if has_voided(books, things) { returning(things) } else { none }
+}
