@@ -45,3 +45,30 @@ fn Scene.will_take_over(self, books: Bagging, turn: Turn) -> Bool {
     + turn.forecast.others.count(void => @sale.voids[void].could_cancel(twin))
   min(voids, twins.size) > @lifts_that_fit(turn.scans, turn.index, turn.scans)
 }
+
+// Returns the stretch's voids that may be for bagged items. Which ones depends on what is lifted.
+fn Scene.voids_in(self, books: Bagging, stretch: Stretch) -> List<PendingVoid> {
+  changes = @changes[stretch.first..stretch.end]
+  end = changes[changes.size - 1].settled
+  if not (@sale.voids.get(books.receipt.cancelled.size) is some(next) and next.at < end) {
+    return []
+  }
+
+  var items = List<(Size, Size)>()
+  for thing in max(books.things.size - reach, 0)..books.things.size {
+    if books.things[thing].kind is :item(item) and books.receipt.is_paid(item) {
+      items.push((books.receipt.latest_scan_of(item), thing))
+    }
+  }
+
+  items.sort_by(((scan, _)) => -scan)
+  @turn(books, stretch.first).forecast.others.map(index => {
+    void = @sale.voids[index]
+    PendingVoid {
+      before: changes.partition_point(change => change.settled <= void.at),
+      things: items
+        .filter(((scan, _)) => void.could_cancel(@sale.scans[scan]))
+        .map(((_, thing)) => thing),
+    }
+  })
+}

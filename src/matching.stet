@@ -10,7 +10,7 @@ import ./bagging {
 }
 import ./expected { Expected, together }
 import ./favor { Favor }
-import ./regrouping { adds_at_most_a_bag, can_be_booked, is_all_back, regroup }
+import ./regrouping { PendingVoid, adds_at_most_a_bag, can_be_booked, is_all_back, regroup }
 import ./repacking {
   Handful, find_group, find_handful, find_one, reach, recent_things, weighs_the_same,
 }
@@ -594,7 +594,9 @@ fn Scene.regroup(self, books: Bagging, stretch: Stretch) -> Regrouped {
   proved require is_real(stretch, @changes, @scan_times, @noise)
   claim result.stretch == stretch and @can_book(books, result)
 
-  Regrouped { stretch, moves: regroup(books, stretch, @changes, @stretches.is_repacking, @noise) }
+  voids = @voids_in(books, stretch)
+  moves = regroup(books, stretch, @changes, @stretches.is_repacking, @noise, voids)
+  Regrouped { stretch, moves }
 }
 
 fn Scene.book(self, edit books: Bagging, regrouped: Regrouped) {

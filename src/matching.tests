@@ -376,6 +376,22 @@ test "an item that's voided, lifted and scanned again is paid for when it goes b
   expect moves("beans +500 void:beans -500 rice +1000 +500 beans") == "beans ^beans rice vbeans"
 }
 
+test "in a repacking too, a voided item comes off first and goes back last" {
+  both = "beans +500 soup {each("+500", "+505")}"
+  expect moves("{both} void:beans -505 -500 +500 +505") == "beans soup ^beans ^soup vsoup vbeans"
+  expect moves("{both} -1005 void:beans +500 +505").ends_with(" vsoup vbeans")
+  expect moves("{both} -1005 void:soup +505 +500").ends_with(" vbeans vsoup")
+  expect moves("{both} rice +1000 -2005 void:beans +80 +1500 +505")
+    .ends_with(" bag vsoup&vrice vbeans")
+  expect moves("{both} rice +1000 -2005 void:beans +1520 +505").ends_with(" vsoup&vrice vbeans")
+}
+
+test "unless the later loads show otherwise" {
+  shopping = "beans +500 soup +505 rice +1000 void:rice -1005"
+  expect moves("{shopping} +1005").ends_with(" ^rice vrice")
+  expect moves("{shopping} +500 +505").ends_with(" ^beans&^soup vbeans vsoup")
+}
+
 // None of these weighs what a few of the others do.
 table Pick       | scan: Str    | grams: Int {
   light          | "choc"       | 200

@@ -4,9 +4,10 @@
 part proofs/regrouping
 
 import ./bagging {
-  Bagging, Move, Thing, are_placed, are_possible, heaviest_bag, is_ascending, lightest_bag, names,
-  replayed,
+  Bagging, Move, Standing, Thing, are_placed, are_possible, heaviest_bag, is_ascending,
+  lightest_bag, names, replayed,
 }
+import ./favor { Favor }
 import ./group { Group, capacity }
 import ./repacking { find_group, reach, recent_things, weighs_the_same }
 import ./scale { Change, Noise, largest_drift }
@@ -18,14 +19,24 @@ data Effort { guesses: Int, groups: Int }
 const quick = Effort { guesses: 1, groups: 0 }
 const thorough = Effort { guesses: 64, groups: 8000 }
 
+// This outweighs any misses, so a guess that keeps a voided item on the scale in place of a paid
+// one wins only if the later loads rule the other out.
+const unfavored_cost = 1 << 40
+
+// A void that comes before a stretch's load `before`, and is for one of `things`, which has the
+// latest scan's first.
+pub data PendingVoid { before: Int, things: List<Size> }
+
 // One thing is likelier than two, and a bagful that was packed in a row is as likely as two.
 fn untidiness(group: Group) -> Int { min(group.size(), group.runs() + 1) }
 
 // What is on the scale as a stretch begins, which weighs `start`, and then any new bag. `ids` has
 // each thing's position in the books. A group has room for them all, since `reach` limits the pile.
-// `difference` is that of a near stretch.
+// `difference` is that of a near stretch. `voids` are the stretch's own.
 type Pile {
   things: List<Thing>,
+  standings: List<Standing>,
+  voids: List<PendingVoid>,
   ids: List<Size>,
   start: Int,
   difference: Int,
@@ -45,13 +56,15 @@ spec fn Pile.is_from(self, things: [Thing]) -> Bool {
     }
 }
 
-fn Pile.new(books: Bagging, stretch: Stretch, noise: Noise) -> Pile {
+fn Pile.new(books: Bagging, stretch: Stretch, voids: [PendingVoid], noise: Noise) -> Pile {
   claim result.is_from(books.things)
   claim result.bag.is_empty() == (stretch.bag is none)
 
   ids = recent_things(books, is_on_scale: true)
   var pile = Pile {
     things: ids.map(id => books.things[id]),
+    standings: ids.map(id => books.standing(id)),
+    voids,
     ids,
     start: stretch.start,
     difference: stretch.difference,
@@ -61,6 +74,7 @@ fn Pile.new(books: Bagging, stretch: Stretch, noise: Noise) -> Pile {
   if stretch.bag is some(grams) {
     pile.bag = Group.only(pile.things.size)
     pile.things.push(Thing { kind: :bag, grams })
+    pile.standings.push(:other)
     pile.ids.push(books.things.size)
   }
 
@@ -83,6 +97,19 @@ fn Pile.members(self, group: Group) -> List<Size> {
 }
 
 fn Pile.weight(self, things: [Size]) -> Int { things.sum(thing => @things[thing].grams) }
+
+// Adds the ids that the voids just before the load are for, were the till to find `off` off the
+// scale.
+fn Pile.voided_by(self, load: Int, off: Group, take voided: List<Size>) -> List<Size> {
+  for void in @voids {
+    if void.before != load { continue }
+    paid = void.things.filter(id => not voided.has(id))
+    lifted = paid.first_where(id => off.contains(@ids.find(id) else return true))
+    voided.push((lifted else paid.first()) else continue)
+  }
+
+  voided
+}
 
 // One account of the changes so far. The last of them moved `moved`, which leaves `off` in the
 // shopper's hands. `unseen` is a new bag that hasn't been put down yet. `parent` is the guess
@@ -125,10 +152,12 @@ spec fn all_follow(guesses: [Guess], before: [Guess], load: Load) -> Bool {
   }
 }
 
-// The search for the guesses that follow one change. `best` has the cheapest first.
+// The search for the guesses that follow one change. `best` has the cheapest first. `voided` has
+// the ids that the stretch's voids were for, by each guess before it.
 type Round {
   pile: read Pile,
   before: [Guess],
+  voided: [List<Size>],
   grams: Int,
   may_add_bag: Bool,
   effort: Effort,
@@ -156,14 +185,14 @@ fn Round.has_room_for(self, cost: Int) -> Bool {
 }
 
 // Keeps the guess that the change moved `moved`, which weighs `grams`, if it's among the best.
-fn Round.offer(edit self, parent: Size, moved: Group, grams: Int) {
+fn Round.offer(edit self, parent: Size, moved: Group, grams: Int, extra_cost: Int = 0) {
   proved require @can_move_all(parent, moved)
   claim every guess in @best {
     (old @best).has(guess) or (guess.parent == parent and guess.moved == moved)
   }
 
   miss = (grams - @grams.abs()).abs()
-  cost = @cost(parent, miss, untidiness(moved))
+  cost = @cost(parent, miss, untidiness(moved)) + extra_cost
   if not @has_room_for(cost) { return }
 
   place = @best.partition_point(other => other.cost <= cost)
@@ -184,9 +213,37 @@ fn Round.fits(self, grams: Int) -> Bool {
   weighs_the_same(grams + share, @grams.abs(), @pile.noise)
 }
 
+fn Round.favor(self, parent: Size, movable: [Size]) -> Favor {
+  voided = @voided[parent]
+  has_voids = not voided.is_empty() or @pile.standings.has(:voided)
+  Favor.new(if has_voids { movable } else { [] }, @grams < 0, thing => {
+    if voided.has(@pile.ids[thing]) { :voided } else { @pile.standings[thing] }
+  })
+}
+
+// Offers a group that fits, and ahead of it any that fits too and leaves more voided items off.
+fn Round.offer_fit(edit self, parent: Size, favor: Favor, moved: Group, grams: Int) {
+  if favor.favored.is_empty() { return @offer(parent, moved, grams) }
+  if not @has_room_for(@cost(parent, 0, 1)) { return }
+
+  things = @pile.members(moved)
+  named = favor.replacement(@pile.things, things, @grams.abs(), @pile.noise)
+    else favor.swapped(@pile.things, things, total => @fits(total))
+  @offer(parent, Group.of(named), @pile.weight(named))
+  if named != things { @offer(parent, moved, grams, unfavored_cost) }
+}
+
 // Offers each group that fits, of `taken` and some of `rest`, which has the heaviest first. It
 // gives up on a group that's already less likely than all that are kept.
-fn Round.search(edit self, parent: Size, taken: Group, grams: Int, rest: [Size], rest_grams: Int) {
+fn Round.search(
+  edit self,
+  parent: Size,
+  favor: Favor,
+  taken: Group,
+  grams: Int,
+  rest: [Size],
+  rest_grams: Int,
+) {
   proved require @can_move_all(parent, taken) and every thing in rest { @can_move(parent, thing) }
   claim @before == old @before and @grams == old @grams and @may_add_bag == old @may_add_bag
 
@@ -205,8 +262,10 @@ fn Round.search(edit self, parent: Size, taken: Group, grams: Int, rest: [Size],
     if index > 0 and @pile.things[rest[index - 1]].grams == @pile.things[thing].grams { continue }
     group = taken.union(Group.only(thing))
     fits = @fits(total)
-    if fits { @offer(parent, group, total) }
-    if fits or total < @grams.abs() { @search(parent, group, total, rest[index + 1..], left) }
+    if fits { @offer_fit(parent, favor, group, total) }
+    if fits or total < @grams.abs() {
+      @search(parent, favor, group, total, rest[index + 1..], left)
+    }
   }
 }
 
@@ -234,16 +293,18 @@ fn Round.try_bag_alone(edit self, parent: Size) {
 fn Round.try_groups(edit self) {
   proved require @grams != 0
 
-  if find_group(@pile.things, @movable(0), @grams.abs(), @pile.noise) is some(things) {
-    @offer(0, Group.of(things), @pile.weight(things))
+  likeliest = @movable(0)
+  if find_group(@pile.things, likeliest, @grams.abs(), @pile.noise) is some(things) {
+    @offer_fit(0, @favor(0, likeliest), Group.of(things), @pile.weight(things))
   }
 
   for parent in 0..@before.size {
     if @grams.abs() <= largest_drift { @offer(parent, Group.empty(), 0) }
     @try_bag_alone(parent)
     if @effort.groups == 0 or not @has_room_for(@before[parent].cost) { continue }
-    movable = @movable(parent).sorted_by(thing => (-@pile.things[thing].grams, -thing))
-    @search(parent, Group.empty(), 0, movable, @pile.weight(movable))
+    movable = @movable(parent)
+    by_weight = movable.sorted_by(thing => (-@pile.things[thing].grams, -thing))
+    @search(parent, @favor(parent, movable), Group.empty(), 0, by_weight, @pile.weight(movable))
   }
 }
 
@@ -302,6 +363,7 @@ fn Pile.best_account(self, loads: [Load], effort: Effort) -> List<Guess> {
   claim @is_account(result, loads)
 
   var rounds: List<List<Guess>> = [[@first_guess()]], level = @start
+  var voided: List<List<Size>> = [[]]
   for index, load in loads {
     invariant every done in 0..index { all_follow(rounds[done + 1], rounds[done], loads[done]) }
     invariant every guess in rounds[index] { guess.unseen.is_within(@bag) }
@@ -309,7 +371,8 @@ fn Pile.best_account(self, loads: [Load], effort: Effort) -> List<Guess> {
 
     Load { grams, may_add_bag } = load
     level += grams
-    var round = Round { pile: self, before: rounds[index], grams, may_add_bag, effort }
+    voided = rounds[index].map(guess => @voided_by(index, guess.off, voided[guess.parent]))
+    var round = Round { pile: self, before: rounds[index], voided, grams, may_add_bag, effort }
     if index == loads.size - 1 { round.put_all_back() } else if grams != 0 { round.try_groups() }
 
     if round.best.is_empty() { round.carry_on(level) }
@@ -438,6 +501,7 @@ pub fn regroup(
   changes: [Change],
   is_repacking: [Bool],
   noise: Noise,
+  voids: [PendingVoid] = [],
 ) -> List<Move> {
   require stretch.first == books.steps.size
   require stretch.first < stretch.end <= changes.size and changes[stretch.end - 1].grams > 0
@@ -447,7 +511,7 @@ pub fn regroup(
   claim can_be_booked(result, books, changes)
   claim is_all_back(books.things, replayed(books.things, result), has_bag: stretch.bag is not none)
 
-  pile = Pile.new(books, stretch, noise)
+  pile = Pile.new(books, stretch, voids, noise)
   loads = List.filled_by(stretch.end - stretch.first, index => Load {
     grams: changes[stretch.first + index].grams,
     may_add_bag: changes[stretch.first + index].grams > 0

@@ -12,7 +12,7 @@ fn has_voided(books: Bagging, things: [Size]) -> Bool {
 
 fn favor_in(books: Bagging, is_loss: Bool) -> Favor {
   movable = recent_things(books, is_on_scale: is_loss)
-  Favor.new(books.things, movable, is_loss, thing => books.standing(thing))
+  Favor.new(movable, is_loss, thing => books.standing(thing))
 }
 
 // Returns what a loss of `grams` lifted, given the `closest` fit among all that's on the scale.
@@ -25,12 +25,11 @@ fn Scene.lifting_voided(
   if books.receipt.void_of_scan.is_empty() { return closest }
 
   favor = favor_in(books, is_loss: true)
-  voided = find_group(books.things, favor.favored, grams, @noise)
-  group = closest else return voided
-  if voided is not none and favor.is_against(group) { return voided }
+  group = closest else return find_group(books.things, favor.favored, grams, @noise)
+  if favor.replacement(books.things, group, grams, @noise) is some(voided) { return voided }
 
   // A heavy load fits with or without a light item, so the closer is taken.
-  var lifted = favor.swapped(group, total => weighs_the_same(total, grams, @noise))
+  var lifted = favor.swapped(books.things, group, total => weighs_the_same(total, grams, @noise))
   rest = grams - weight_of(books, lifted)
   others = favor.favored.filter(thing => not lifted.has(thing))
   if others.min_by(thing => (books.things[thing].grams - rest).abs()) is some(light)
@@ -88,7 +87,11 @@ fn Scene.keeping_voided_off(self, books: Bagging, turn: Turn, move: Move) -> Mov
   favor = favor_in(books, is_loss: false)
   Move {
     ..move,
-    returned: favor.swapped(move.returned, total => weighs_the_same(total, grams, @noise)),
+    returned: favor.swapped(
+      books.things,
+      move.returned,
+      total => weighs_the_same(total, grams, @noise),
+    ),
   }
 }
 
