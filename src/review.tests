@@ -7,7 +7,7 @@ import ./causes { Cause }
 import ./export
 import ./helpers { catalog_of, groceries, sale_of }
 import ./report
-import ./sales { Alert, Scan }
+import ./sales { Alert, Scan, Void }
 import ./scale { Grams, Noise, Reading }
 import ./timeline { timeline }
 
@@ -189,7 +189,14 @@ table Sku  | listing: Str {
 type Lane = Int where 1 <= it <= 4
 type Cans = Int where -1 <= it <= 4
 type Tenths = Int where 0 <= it <= 40
-type Happening = scan(Sku, Weight?) | reading(Grams) | cans(Cans) | alert | override
+
+type Happening =
+  | scan(Sku, Weight?)
+  | void(Sku, Weight?)
+  | reading(Grams)
+  | cans(Cans)
+  | alert
+  | override
 
 test "any log at all is reported in full, ties and absurd weights included" (
   lanes: List<(Lane, List<(Tenths, Happening)>)>,
@@ -202,6 +209,7 @@ test "any log at all is reported in full, ties and absurd weights included" (
       at += 100ms * gap
       match happening {
         :scan(sku, weighed) => sale.scans.push(Scan { at, sku: sku.name, weighed })
+        :void(sku, weighed) => sale.voids.push(Void { at, sku: sku.name, weighed })
         :reading(grams) => sale.readings.push(Reading { at, grams })
         :cans(count) => sale.readings.push(Reading { at, grams: count * 400 })
         :alert => sale.alerts.push(Alert { at, overrides_before: sale.overrides.size })
