@@ -38,13 +38,15 @@ pub fn Favor.replacement(
 // trades aren't tried, since in a large pile one of them would nearly always fit by chance.
 pub fn Favor.swapped(self, things: [Thing], group: [Size], fits: fn(Int) -> Bool) -> List<Size> {
   var named = copy group, total = group.sum(thing => things[thing].grams)
+  var unused = @favored.filter(thing => not group.has(thing))
   for rival in reverse group {
-    if not @rivals.has(rival) { continue }
+    if unused.is_empty() or not @rivals.has(rival) { continue }
     grams = things[rival].grams
-    substitute = @favored
-        .filter(thing => fits(total - grams + things[thing].grams) and not named.has(thing))
+    substitute = unused
+        .filter(thing => fits(total - grams + things[thing].grams))
         .min_by(thing => (things[thing].grams - grams).abs())
       else continue
+    unused.retain(thing => thing != substitute)
     total += things[substitute].grams - grams
     named.retain(thing => thing != rival)
     named.insert(named.partition_point(thing => thing < substitute), substitute)

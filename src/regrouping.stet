@@ -224,7 +224,7 @@ fn Round.favor(self, parent: Size, movable: [Size]) -> Favor {
 // Offers a group that fits, and ahead of it any that fits too and leaves more voided items off.
 fn Round.offer_fit(edit self, parent: Size, favor: Favor, moved: Group, grams: Int) {
   if favor.favored.is_empty() { return @offer(parent, moved, grams) }
-  if not @has_room_for(@cost(parent, 0, 1)) { return }
+  if not @has_room_for(@cost(parent, grams - @grams.abs(), untidiness(moved))) { return }
 
   things = @pile.members(moved)
   named = favor.replacement(@pile.things, things, @grams.abs(), @pile.noise)
