@@ -153,6 +153,10 @@ pub type Bagging {
       0 <= index < @steps.size and places(@steps[index].move.added, scan)
     }
   }
+  // A scan that takes an item over has no placement of its own.
+  claim every scan: Int {
+    not (@receipt.takeovers.has(scan) and @step_of_scan.has(scan))
+  }
 
 pub fn Bagging.new() -> Bagging { Bagging {} }
 
@@ -176,9 +180,17 @@ pub fn Bagging.standing(self, thing: Size) -> Standing {
   if @receipt.is_paid(scan) { :paid } else { :voided }
 }
 
-pub fn Bagging.add_void(edit self, scan: Size?) { @receipt.add_void(scan) }
+pub fn Bagging.add_void(edit self, scan: Size?) {
+  proved require if scan is some(found) { not @receipt.is_cancelled(found) }
 
-pub fn Bagging.take_over(edit self, scan: Size, item: Size) { @receipt.take_over(scan, item) }
+  @receipt.add_void(scan)
+}
+
+pub fn Bagging.take_over(edit self, scan: Size, item: Size) {
+  proved require @is_waiting(scan) and not @receipt.is_paid(item)
+
+  @receipt.take_over(scan, item)
+}
 
 pub spec fn Bagging.can_add(self, added: [Thing]) -> Bool {
   has_each_scan_once(added) and every thing in added {
@@ -226,6 +238,7 @@ pub fn Bagging.apply(edit self, change: Change, take move: Move) {
   proved require move.is_possible(@things) and move.goes_with(change.grams)
   claim @things == move.applied_to(old @things)
   claim @steps == old @steps + [Step { change, move }]
+  claim identical(@receipt, old @receipt)
 
   // Lifting and putting back make no new thing, and turn no thing into another.
   claim @things.size == old @things.size + move.added.size
@@ -246,7 +259,7 @@ pub fn Bagging.apply(edit self, change: Change, take move: Move) {
 pub fn Bagging.undo(edit self) {
   proved require @steps.last() is some(step)
     and every thing in step.move.added { thing.kind is not :item(_) }
-  claim @steps == (old @steps)[..old @steps.size - 1]
+  claim @steps == (old @steps)[..old @steps.size - 1] and identical(@receipt, old @receipt)
   claim every index, thing in @things { thing.kind == (old @things)[index].kind }
 
   step = @steps.pop() else panic("there is a step")

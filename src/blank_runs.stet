@@ -1,6 +1,7 @@
 // Finds the runs of sales in which a lane's scale showed no weight, though it should have.
 
 import ./catalog { Catalog }
+import ./receipt { Receipt }
 import ./sales { Sale, Scan }
 import ./scale { Noise }
 import ./till { unbagged_receipt }
@@ -12,9 +13,13 @@ spec fn is_live(sale: Sale, noise: Int) -> Bool {
   any reading in sale.readings { reading.grams > noise or reading.grams < -noise }
 }
 
+// The till isn't proved to return, and a claim reads a call that doesn't as none.
+fn known_receipt(sale: Sale) -> Receipt? { unbagged_receipt(sale) }
+
 spec fn is_blank(sale: Sale, catalog: Catalog, noise: Int) -> Bool {
   not is_live(sale, noise) and any index, scan in sale.scans {
-    not unbagged_receipt(sale).is_cancelled(index)
+    known_receipt(sale) is some(receipt)
+      and not receipt.is_cancelled(index)
       and max(scan.weighed else 0, catalog.by_sku.get(scan.sku)?.grams else 0) >= 100
   }
 }

@@ -5,11 +5,11 @@
 part forecast, leeway, misfits, packing, voided, proofs/matching
 
 import ./bagging {
-  Bagging, Kind, Move, Step, Thing, has_each_scan_once, heaviest_bag, heaviest_opening_bag,
-  lightest_bag, replayed, things_after,
+  Bagging, Kind, Move, Step, Thing, are_placed, has_each_scan_once, heaviest_bag,
+  heaviest_opening_bag, lightest_bag, replayed, things_after,
 }
 import ./expected { Expected, together }
-import ./favor { Favor }
+import ./favor { Favor, insert_in_order }
 import ./regrouping { PendingVoid, adds_at_most_a_bag, can_be_booked, is_all_back, regroup }
 import ./repacking {
   Handful, find_group, find_handful, find_one, reach, recent_things, weighs_the_same,
@@ -357,6 +357,8 @@ fn returning(take things: List<Size>) -> Move { Move { returned: things } }
 
 // Tries the explanations whose weight fits, starting with what happened most recently.
 fn Scene.move_from(self, books: Bagging, turn: Turn, handfuls: [Handful]) -> Move? {
+  proved require repacking.are_off(handfuls, books.things)
+  proved require every handful in handfuls { not handful.things.is_empty() }
   proved require every scan in turn.waiting { books.is_waiting(scan) }
   claim if result is some(move) and turn.grams > 0 { can_explain_gain(move, books, turn.grams) }
 

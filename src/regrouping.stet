@@ -214,6 +214,9 @@ fn Round.fits(self, grams: Int) -> Bool {
 }
 
 fn Round.favor(self, parent: Size, movable: [Size]) -> Favor {
+  proved require is_ascending(movable)
+  claim every thing in result.favored { movable.has(thing) }
+
   voided = @voided[parent]
   has_voids = not voided.is_empty() or @pile.standings.has(:voided)
   Favor.new(if has_voids { movable } else { [] }, @grams < 0, thing => {
@@ -223,6 +226,10 @@ fn Round.favor(self, parent: Size, movable: [Size]) -> Favor {
 
 // Offers a group that fits, and ahead of it any that fits too and leaves more voided items off.
 fn Round.offer_fit(edit self, parent: Size, favor: Favor, moved: Group, grams: Int) {
+  proved require every thing in favor.favored { @can_move(parent, thing) }
+  proved require @can_move_all(parent, moved)
+  claim @before == old @before and @grams == old @grams and @may_add_bag == old @may_add_bag
+
   if favor.favored.is_empty() { return @offer(parent, moved, grams) }
   if not @has_room_for(@cost(parent, grams - @grams.abs(), untidiness(moved))) { return }
 
@@ -244,6 +251,7 @@ fn Round.search(
   rest: [Size],
   rest_grams: Int,
 ) {
+  proved require every thing in favor.favored { @can_move(parent, thing) }
   proved require @can_move_all(parent, taken) and every thing in rest { @can_move(parent, thing) }
   claim @before == old @before and @grams == old @grams and @may_add_bag == old @may_add_bag
 

@@ -26,7 +26,7 @@ pub fn recent_things(books: Bagging, is_on_scale: Bool) -> List<Size> {
   found
 }
 
-spec fn is_group_from(found: List<Size>?, among: [Size]) -> Bool {
+pub spec fn is_group_from(found: List<Size>?, among: [Size]) -> Bool {
   if found is some(group) {
     is_ascending(group) and every thing in group { among.has(thing) }
   }

@@ -67,6 +67,8 @@ fn Till.take_step(edit self, books: Bagging) {
 }
 
 fn Till.item_to_take_over(edit self, receipt: Receipt, scan: Size) -> Size? {
+  claim if result is some(item) { not receipt.is_paid(item) }
+
   label: Label = (@sale.scans[scan].sku, @sale.scans[scan].weighed)
   if not @voided_on_scale.has(label) { return none }
   while @voided_on_scale[label].pop(is_greater) is some((void, item)) {
@@ -89,6 +91,8 @@ fn Till.take_scan(edit self, edit books: Bagging) {
 }
 
 fn Till.scan_to_cancel(edit self, receipt: Receipt) -> Size? {
+  claim if result is some(scan) { not receipt.is_cancelled(scan) }
+
   void = @sale.voids[receipt.cancelled.size]
   label: Label = (void.sku, void.weighed)
   if not @cancellable.has(label) { return none }
@@ -113,6 +117,8 @@ fn is_next(event: Moment?, others: [Moment?]) -> Bool {
 // Books the voids and takeovers up to the next change, which settles at `next_change` if there is
 // one. Of events with the same time, scans come first, and then changes.
 pub fn Till.catch_up(edit self, edit books: Bagging, next_change: Moment?) {
+  claim books.steps == old books.steps
+
   if @sale.voids.is_empty() { return }
   loop {
     scan = @sale.scans.get(@scans)?.at

@@ -11,6 +11,8 @@ fn has_voided(books: Bagging, things: [Size]) -> Bool {
 }
 
 fn favor_in(books: Bagging, is_loss: Bool) -> Favor {
+  claim are_placed(books.things, result.favored, is_on_scale: is_loss)
+
   movable = recent_things(books, is_on_scale: is_loss)
   Favor.new(movable, is_loss, thing => books.standing(thing))
 }
@@ -22,6 +24,9 @@ fn Scene.lifting_voided(
   grams: Int,
   take closest: List<Size>?,
 ) -> List<Size>? {
+  proved require if closest is some(group) { are_placed(books.things, group, is_on_scale: true) }
+  claim if result is some(lifted) { are_placed(books.things, lifted, is_on_scale: true) }
+
   if books.receipt.void_of_scan.is_empty() { return closest }
 
   favor = favor_in(books, is_loss: true)
@@ -34,7 +39,7 @@ fn Scene.lifting_voided(
   others = favor.favored.filter(thing => not lifted.has(thing))
   if others.min_by(thing => (books.things[thing].grams - rest).abs()) is some(light)
       and (books.things[light].grams - rest).abs() < rest {
-    lifted.insert(lifted.partition_point(thing => thing < light), light)
+    insert_in_order(edit lifted, light)
   }
 
   lifted
@@ -63,6 +68,8 @@ fn Scene.displaces(self, books: Bagging, turn: Turn, other: Move, move: Move) ->
 
 // A product that's scanned again fits what its voided item weighed, whatever the catalog says.
 fn Scene.scanned_again(self, books: Bagging, turn: Turn, move: Move) -> Size? {
+  claim if result is some(scan) { turn.waiting.has(scan) }
+
   [thing] = move.returned else return none
   :item(item) = books.things[thing].kind else return none
   if not move.added.is_empty() { return none }
@@ -71,12 +78,21 @@ fn Scene.scanned_again(self, books: Bagging, turn: Turn, move: Move) -> Size? {
 
 // Like `fitting_move`, as if the voided items had been taken out of what was lifted.
 fn Scene.move_without_voided(self, books: Bagging, turn: Turn) -> Move? {
+  proved require every scan in turn.waiting { books.is_waiting(scan) }
+  claim if result is some(move) and turn.grams > 0 { can_explain_gain(move, books, turn.grams) }
+
   @move_from(books, turn, repacking.handfuls(books, has_voided: false))
 }
 
 // `move` fits the gain, and puts a voided item back. This returns one that leaves it off, if that
 // fits too.
 fn Scene.keeping_voided_off(self, books: Bagging, turn: Turn, move: Move) -> Move {
+  proved require bagging.is_ascending(move.returned)
+  proved require every scan in turn.waiting { books.is_waiting(scan) }
+  claim if turn.grams > 0 and can_explain_gain(move, books, turn.grams) {
+    can_explain_gain(result, books, turn.grams)
+  }
+
   if @move_without_voided(books, turn) is some(other) and @displaces(books, turn, other, move) {
     return other
   }
@@ -97,6 +113,9 @@ fn Scene.keeping_voided_off(self, books: Bagging, turn: Turn, move: Move) -> Mov
 
 // What was lifted may have been split up, so as to take a voided item out. Either part can return.
 fn Scene.move_after_split(self, books: Bagging, turn: Turn) -> Move? {
+  proved require every scan in turn.waiting { books.is_waiting(scan) }
+  claim if result is some(move) and turn.grams > 0 { can_explain_gain(move, books, turn.grams) }
+
   if books.receipt.void_of_scan.is_empty() { return none }
   if @move_without_voided(books, turn) is some(move) { return move }
 
