@@ -137,7 +137,7 @@ pub fn Audit.new(sales: [Sale], catalog: Catalog, steadiness: Steadiness) -> Aud
 
     rebuilt = Rebuilt.new(sale, as_listed(sale, catalog), steadiness)
     prove every each: Weighing {
-      if each.is_from(rebuilt.sale, rebuilt.expected, rebuilt.changes()) {
+      if each.is_from(rebuilt.sale, rebuilt.expected, rebuilt.changes(), rebuilt.books.receipt) {
         is_genuine(each, sale, catalog, steadiness)
       }
     }

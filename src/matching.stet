@@ -15,9 +15,11 @@ import ./repacking {
   Handful, find_group, find_handful, find_one, reach, recent_things, weighs_the_same,
 }
 import ./sales { Sale }
-import ./scale { Change, Noise, Steadiness, final_reading, largest_drift, settled_changes }
+import ./scale {
+  Change, Noise, Steadiness, final_reading, in_time_order, largest_drift, settled_changes,
+}
 import ./stretches { Stretch, Stretches, comes_back, gained }
-import ./till { Till }
+import ./till { Till, heeds_voids, is_caught_up }
 
 type Times = List<Moment> where it.is_sorted()
 
@@ -537,6 +539,10 @@ fn Scene.advance(self, edit books: Bagging, edit bag_ruled_on: Int, edit rulings
   claim @accounts_for(books.steps)
   claim @is_repacking_finished(books.steps)
   claim if @are_real(old rulings.taken) { @are_real(rulings.taken) }
+  claim if heeds_voids(old books, @sale.voids)
+      and is_caught_up(old books, @sale.voids, @changes[old books.steps.size].settled) {
+    heeds_voids(books, @sale.voids)
+  }
 
   index = books.steps.size
   if @stretches.is_repacking[index] {
@@ -565,6 +571,7 @@ fn Scene.match_all(self) -> (Bagging, List<Stretch>) {
   proved require @has_real_stretches()
   claim result.0.steps.size == @changes.size and @are_real(result.1)
   claim @accounts_for(result.0.steps) and @is_repacking_finished(result.0.steps)
+  claim if in_time_order(@sale.voids, void => void.at) { heeds_voids(result.0, @sale.voids) }
 
   var books = Bagging.new(), bag_ruled_on = 0, rulings = Rulings {}, till = Till.new(@sale)
   while books.steps.size < @changes.size {
@@ -606,6 +613,7 @@ fn Scene.book(self, edit books: Bagging, regrouped: Regrouped) {
   proved require @accounts_for(books.steps) and @is_repacking_finished(books.steps)
   claim @accounts_for(books.steps)
   claim @is_repacking_finished(books.steps)
+  claim if heeds_voids(old books, @sale.voids) { heeds_voids(books, @sale.voids) }
 
   Regrouped { stretch, moves } = regrouped
   for offset, move in moves {
@@ -634,6 +642,9 @@ pub fn rebuild(sale: Sale, expected: [Expected?], steadiness: Steadiness) -> Bag
 
   // Each settled change gets one step.
   claim result.steps.map(step => step.change) == settled_changes(sale.readings, steadiness)
+
+  // A voided scan is matched to no placement after its void.
+  claim if sale.is_in_order() { heeds_voids(result, sale.voids) }
 
   // Lifting adds no item, and nor does putting the same weight straight back.
   claim every step in result.steps {

@@ -66,6 +66,7 @@ fn Scene.find_goods(self, books: Bagging, stretch: Stretch) -> Int? {
 // little more in another spot. It tries them on the books, and takes them back.
 fn Scene.is_all_put_back(self, edit books: Bagging, stretch: Stretch) -> Bool {
   claim books.steps == old books.steps and books.things == old books.things
+  claim identical(books.receipt, old books.receipt)
 
   first = books.steps.size
   for index in first..stretch.end {
@@ -101,6 +102,7 @@ fn Scene.could_be_packing(self, books: Bagging, stretch: Stretch) -> Bool {
 fn Scene.packing(self, edit books: Bagging, stretch: Stretch) -> Regrouped? {
   proved require stretch.bag is not none and is_real(stretch, @changes, @scan_times, @noise)
   claim books.steps == old books.steps and books.things == old books.things
+  claim identical(books.receipt, old books.receipt)
   claim if result is some(packed) { @can_book(books, packed) }
 
   if not @needs_bag(edit books, stretch) { return none }

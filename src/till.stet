@@ -4,7 +4,8 @@
 import ./bagging { Bagging }
 import ./catalog { Weight }
 import ./receipt { Receipt }
-import ./sales { Sale, Scan }
+import ./sales { Sale, Scan, Void }
+import ./scale { in_time_order }
 
 // A void takes the latest scan of the highest rank.
 table Place | rank: Int {
@@ -109,6 +110,25 @@ fn Till.take_void(edit self, edit books: Bagging) {
   if found is some(scan) { @enlist(books.receipt, books.receipt.item_of(scan)) }
 }
 
+// No item was put down after its scan's void, nor after one that isn't booked yet.
+pub spec fn heeds_voids(books: Bagging, voids: [Void]) -> Bool {
+  every step in books.steps {
+    every thing in step.move.added {
+      every index, void in voids {
+        if thing.kind is :item(scan)
+            and (index >= books.receipt.cancelled.size
+              or books.receipt.cancelled[index] == some(scan)) {
+          step.change.settled <= void.at
+        }
+      }
+    }
+  }
+}
+
+pub spec fn is_caught_up(books: Bagging, voids: [Void], at: Moment) -> Bool {
+  every index, void in voids { index < books.receipt.cancelled.size or at <= void.at }
+}
+
 // Whether there is such an event, and none of the others is earlier.
 fn is_next(event: Moment?, others: [Moment?]) -> Bool {
   event is some(at) and others.all(other => at <= (other else at))
@@ -117,7 +137,11 @@ fn is_next(event: Moment?, others: [Moment?]) -> Bool {
 // Books the voids and takeovers up to the next change, which settles at `next_change` if there is
 // one. Of events with the same time, scans come first, and then changes.
 pub fn Till.catch_up(edit self, edit books: Bagging, next_change: Moment?) {
-  claim books.steps == old books.steps
+  claim books.steps == old books.steps and identical(@sale, old @sale)
+  claim if heeds_voids(old books, @sale.voids) { heeds_voids(books, @sale.voids) }
+  claim if next_change is some(at) and in_time_order(@sale.voids, void => void.at) {
+    is_caught_up(books, @sale.voids, at)
+  }
 
   if @sale.voids.is_empty() { return }
   loop {

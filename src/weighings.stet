@@ -4,6 +4,7 @@
 import ./bagging { Step }
 import ./expected { Expected }
 import ./rebuilt { Rebuilt }
+import ./receipt { Receipt }
 import ./sales { Sale }
 import ./scale { Change, in_time_order }
 
@@ -38,10 +39,19 @@ pub spec fn gains_after(sale: Sale, changes: [Change], scan: Int, grams: Int) ->
   grams > 0 and any change in changes { change.grams == grams and follows_scan(change, sale, scan) }
 }
 
-// The product was scanned in that sale, on that lane, and the scale then gained that much.
-pub spec fn Weighing.is_from(self, sale: Sale, expected: [Expected?], changes: [Change]) -> Bool {
+// The product was scanned in that sale, on that lane, and the scale then gained that much. No void
+// cancelled that scan, and it took nothing over.
+pub spec fn Weighing.is_from(
+  self,
+  sale: Sale,
+  expected: [Expected?],
+  changes: [Change],
+  receipt: Receipt,
+) -> Bool {
   @lane == sale.lane and any index, scan in sale.scans {
     @sku == scan.sku
+      and not receipt.void_of_scan.has(index)
+      and not receipt.takeovers.has(index)
       and @is_sold_by_weight == (scan.weighed is not none)
       and (expected.get(index) is some(some(own))
         and @listed == own.listed
@@ -134,7 +144,8 @@ pub fn Evidence.add(edit self, rebuilt: Rebuilt) {
 
   // Each new weighing is from this sale, and there are no more of them than it has scans.
   claim every each in @all() {
-    (old self).all().has(each) or each.is_from(rebuilt.sale, rebuilt.expected, rebuilt.changes())
+    (old self).all().has(each)
+      or each.is_from(rebuilt.sale, rebuilt.expected, rebuilt.changes(), rebuilt.books.receipt)
   }
 
   claim @all().size <= (old self).all().size + rebuilt.sale.scans.size
