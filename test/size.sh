@@ -96,3 +96,19 @@ awk '
     shift(160, 1); shift(40, 1); shift(200, 1998)
   }' | "$PROGRAM" catalog.csv - > out
 expect_line 'lifted and put back: put back something unidentified (+200 g)'
+
+# One sale bags 100,000 of one product, voids them all, and scans them all again.
+awk '
+  function row(event, sku, grams) {
+    printf "2027-01-%02dT%02d:%02d:%02dZ,1,1,%s,%s,%s\n", 1 + now / 86400, now / 3600 % 24,
+      now / 60 % 60, now % 60, event, sku, grams
+    now++
+  }
+  BEGIN {
+    print "time,lane,sale,event,sku,grams"
+    for (item = 1; item <= 100000; item++) { row("scan", 0, 10); row("reading", "", item * 10) }
+    for (item = 1; item <= 100000; item++) row("void", 0)
+    for (item = 1; item <= 100000; item++) { row("alert"); row("scan", 0, 10) }
+  }' | "$PROGRAM" catalog.csv - --sale 1 > out
+expect_line 'Items 1,000,000 g + own bags 0 g + unexplained 0 g'
+[ "$(grep -c 'voided, not removed: ' out)" = 100000 ]
