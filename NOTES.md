@@ -53,7 +53,8 @@ Matching
 - A change of up to 24 g that fits nothing is drift. An item of up to twice the noise is too light to
   weigh.
 - A search goes back over the last 100 scans, things or changes of a sale. A stretch of
-  repacking may be of any length, and goods stay in doubt for any length of time.
+  repacking may be of any length, and goods stay in doubt for any length of time. A void, or a scan
+  that takes an item over, may reach back any distance.
 
 Repacking
 - A stretch ends where the scale comes closest to its old weight. A bump in it is still a bump. One
@@ -84,7 +85,7 @@ Voids
 - A scan takes an item over only if both have the same scanner grams, or neither has any. That scan
   can be voided in its turn, and the item taken over again.
 - A scan that's set to take an item over isn't matched to a placement before it. If it has been all the
-  same, since the voided item came back afterward, it takes nothing over.
+  same, as when the voided item came back afterward, then by rule 1 it takes nothing over.
 - A scan doesn't wait for a better placement that comes after its void.
 - Once a scan is voided with nothing bagged, it isn't the sale's first item, nor "the last scan" in an
   explanation. It still ends a wait or a repacking, and the time for a bag of up to 500 g.
@@ -103,7 +104,7 @@ Alerts
   scanned or accepted. So a scanned item that's left in the trolley is one, and an item that's bagged
   before its scan isn't. Nor is an alert at the return of an unscanned thing, even an accepted one.
 - An alert is put down to the latest goods on the scale that fit no scan so far: unscanned, of the
-  wrong weight, or not scanned yet. An override accepts those that are on the scale, for good.
+  wrong weight, voided, or not scanned yet. An override accepts those that are on the scale, for good.
 - So a misweighed item that goes back before any override is no false alarm.
 - If there are no such goods, it's the latest thing out of order in the 5 s before, or the last thing
   that happened. A bump, or a scan less than 3 s old, is blamed only if nothing else is.

@@ -1,9 +1,9 @@
 # Unexpected Item, Explained
 
 Reads a self-checkout log, finds each settled change on the bagging scale, and matches it to the
-scans. It allows for things bagged together, a shopper's own bag, and an item lifted and put back.
-You get an explanation and a waiting time for each alert, the products and lanes behind the false
-alarms, and the catalog weights and scales that look wrong.
+scans. It allows for things bagged together, a shopper's own bag, an item lifted and put back,
+and voids. You get an explanation and a waiting time for each alert, the products and lanes behind
+the false alarms, and the catalog weights and scales that look wrong.
 
 ## Running it
 
@@ -32,12 +32,13 @@ A weight has settled once it holds for `--settle` (500ms) to within `--noise` (5
 scales report at a steady rate, `--settle` has to be longer than the gap between readings.
 
 The exit code is 1 for a damaged row or a sale that isn't there, 2 for a wrong option or a file that
-can't be read, and 3 if output was lost. A million rows take under a second, and about 80 MB.
-Working out what was regrouped is slower: a million rows of nothing else, in sales of 30 things or
-more, take about half a minute. A sale that needs the leeway is matched twice or more: a million rows
-of short ones take 3 s, and one sale of 300,000 rows of erratic repacking takes half a minute. Sales
-that scan 30 items before bagging any, with none that fits a listed weight, take about a minute for a
-million rows, and longer with more items.
+can't be read, and 3 if output was lost. A million rows take under a second, and about 80 MB. Working
+out what was regrouped is slower: a million rows of nothing else, in sales of 30 things or more, take
+about half a minute. That doubles with a voided item among them, and is five times as long if half
+are voided. A sale that needs the leeway is matched twice or more: a million rows of short ones take
+3 s, and one sale of 300,000 rows of erratic repacking takes half a minute. Sales that scan 30 items
+before bagging any, with none that fits a listed weight, take about a minute for a million rows, and
+longer with more items.
 
 An explanation is the likeliest reading of the weights, and no proof of what a shopper did. A scale
 can't tell an 80 g bag from 80 g of unscanned chocolate. NOTES.md has the thresholds.
@@ -57,7 +58,7 @@ on the scale and no attendant has accepted them.
 either way, and that's at most 2% of the most that was off at once. The difference is unexplained, even
 where a thing that light could have stayed off. There's no such leeway if a scanned item that isn't
 bagged yet fits the extra weight or one of the changes, or if the loads are part of a packing into an
-own bag.
+own bag. An item that's too light to weigh doesn't deny it.
 
 **Packing into an own bag.** Such a stretch that ends 25 to 150 g heavier is the same repacking plus
 one own bag, whether the bag goes down first, last or with goods in it. That doesn't apply if a
@@ -67,6 +68,29 @@ go unseen around a heavy load.
 
 If the scale doesn't come back, as when a full bag goes to the trolley, each change is judged by
 itself.
+
+## Voids
+
+A void looks at the sale's earlier scans of its sku that aren't voided yet, and that have its grams if
+it gives any. It cancels the latest that isn't bagged, or else the latest whose item is off the scale,
+or else the latest. If there's none, it cancels nothing. It ends no wait, and doesn't interrupt a
+repacking.
+
+A voided scan is matched to no later placement. If its item was bagged, that keeps its name, and can be
+lifted and put back. Where a change fits either a voided item or a paid one, the voided one is taken to
+be off the scale afterward, though a repacking still ends with everything back. If it ends the sale on
+the scale, its grams are unexplained. A scan with the same sku and scanner grams *takes over* the item
+voided last of those on the scale, which is then paid for again.
+
+There are two causes for voids, and neither blames a product.
+- "item voided" (`voided` in JSON) is a false alarm. It replaces "scanned, not bagged", "too light to
+  weigh" and "taken off the scale" where that scan, or all that was lifted, is voided before or after
+  the alert.
+- "voided, not removed" (`not_removed`) isn't one. From its void on, an item is in doubt whenever it's
+  on the scale, until an override accepts it there or a scan takes it over.
+
+Neither a voided scan nor one that takes an item over is a weighing, and a voided scan doesn't make its
+sale blank. Both count among the product's scans.
 
 ## A scale that doesn't respond
 
@@ -86,6 +110,7 @@ the fault and the cause are both `not_responding`.
 - Regrouped loads that end outside the leeway, and aren't a bag, may still be called unscanned.
 - The 2% allowed to a heavy load can hide light goods. Weight that goes on and off inside a repacking
   goes unnoticed.
+- Light goods that are bagged after their void can pass for an own bag.
 - Lanes, sales and skus are compared by spelling, so lanes "1" and "01" are two lanes.
 - Repeated rows count twice, and a log cut off in its last cell can't be detected.
 - A product that's nearly always bought first, and put down inside an own bag, may have its weight
@@ -107,6 +132,7 @@ weight, and no age checks or the like, since every alert is explained by the sca
 | `event` | Also needs |
 |-|-|
 | `scan` | `sku`, and `grams` if the item was weighed at the scanner |
+| `void` | `sku`, and if you like the `grams` of the scan that it's for |
 | `reading` | `grams`: all that's on the bagging scale, which is zeroed as the sale starts |
 | `alert` | nothing. `code` is the lane's own name for it, and is only shown |
 | `override` | nothing |
@@ -136,6 +162,16 @@ weight, and no age checks or the like, since every alert is explained by the sca
   the end of the outer one.
 - So is each change that's booked as repacking by the leeway. A stretch that has no new bag adds
   nothing, and ends within twice the noise, or else within 24 g and 2% of the most that was off.
+
+**Voids**
+- A void cancels at most one scan, and no scan is cancelled twice.
+- A voided scan is matched to no placement that settles after its void, and a scan that takes an item
+  over is matched to none at all.
+- A voided item's grams are counted as items only if it's taken over by a scan that isn't voided too.
+  A scan takes over at most one item.
+- No weighing comes from a voided scan, or from one that takes an item over. That's by the first
+  matching, with the listed weights, which is where the weighings come from.
+- A voided scan doesn't make its sale blank.
 
 **Scales that don't respond**
 - Taking the sales in the order that they're given, a lane with a run is found not to respond, and is
@@ -171,6 +207,9 @@ weight, and no age checks or the like, since every alert is explained by the sca
 - Which things a repacking moved, when a heavier stretch is taken for an own bag, and that bag's weight.
   Also that a repacking leaves the matching before and after it alone, and that a stretch which ends
   within the leeway does get taken for repacking, with no new bag.
+- Which scan a void cancels, which item a scan takes over, and that no alert is called false while a
+  voided item is on the scale unaccepted. Those are checked against plain searches, on drawn sales.
+  Also when a voided item is taken to be off the scale.
 - That nothing but a run is called not responding, the count of its sales, and that its lane makes no
   difference to what other lanes show about the catalog.
 - The rest of what a doubt takes: that an item was bagged by itself, the five weighings, that the lanes
