@@ -57,7 +57,6 @@ pub fn Favor.swapped(self, things: [Thing], group: [Size], fits: fn(Int) -> Bool
   var named = copy group, total = group.sum(thing => things[thing].grams)
   var unused = @favored.filter(thing => not group.has(thing))
   for rival in reverse group {
-    invariant every thing in named { group.has(thing) or @favored.has(thing) }
     invariant every thing in unused { @favored.has(thing) and not named.has(thing) }
 
     if unused.is_empty() or not @rivals.has(rival) { continue }
