@@ -1,12 +1,10 @@
 # Notes
 
 ## Open questions
-- Should a lift favor an item that's voided only afterward? If beans (500 g) and soup (505 g) are
-  bagged, 505 g comes off and the beans are then voided, we say that the soup was lifted, since both
-  were paid for then. So the beans are "voided, not removed".
-- Should a swap for a voided item count as repacking? If voided beans come off, and soup that was
-  scanned earlier goes down within twice the noise of their weight, the rule for voids says that it's
-  the soup, and rule 2 that the beans went back. We keep rule 2.
+- Which sale has a named alert (one whose code is given to `--not-weight`) if it's all that breaks an
+  hour's silence? Rows at 9:00 and 10:20, with an age check at 9:40, are one sale without the option,
+  and two once that row is deleted. By rule 12 we make them two. The alert goes with the later one, so
+  that its wait still ends at the next override or scan.
 
 ## Rules that must always hold
 1. Each scanned item is matched to at most one placement.
@@ -26,6 +24,9 @@
 9. A voided item never passes as paid unless a scan takes it over: its grams aren't counted as items,
    and no alert is called false while it's on the scale unaccepted.
 10. A voided scan is never evidence against a catalog weight or a scale.
+11. A named alert is never a false alarm, and never blames a product.
+12. The figures for alerts about weight are those that deleting the named alerts gives.
+13. Without `--not-weight`, every alert is taken to be about weight, whatever its code.
 
 ## Other rules
 Reading
@@ -109,8 +110,16 @@ Alerts
 - If there are no such goods, it's the latest thing out of order in the 5 s before, or the last thing
   that happened. A bump, or a scan less than 3 s old, is blamed only if nothing else is.
 - A wait ends at the next override or scan. If there's neither, it is unknown, and left out of totals.
-- Alerts in one stop each show their own wait. Totals count the stop once, under its first alert.
+- Alerts in one stop each show their own wait. Totals count the stop once: from its first alert about
+  weight under that alert, and any time before that as "not about weight".
 - Products are ranked by false alarms, and lanes by false alarms per sale.
+
+Named alerts
+- Spaces around a code in the log are dropped, as in any cell. Those in the option aren't.
+- A sale that opens with a named alert is shown, and listed, as starting then. For the findings, and
+  for a tie between main causes, it takes its turn by its first other row.
+- A sale of nothing but named alerts is in every count of sales that's shown, but has no say in whether
+  a scale drifts or is slow in a quarter of its sales.
 
 Findings
 - Only an item that was scanned and bagged by itself is evidence. A weight too far off to match counts

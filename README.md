@@ -111,6 +111,11 @@ the fault and the cause are both `not_responding`.
 - The 2% allowed to a heavy load can hide light goods. Weight that goes on and off inside a repacking
   goes unnoticed.
 - Light goods that are bagged after their void can pass for an own bag.
+- A lift doesn't favor an item that's voided only afterward. If beans (500 g) and soup (505 g) are
+  bagged, 505 g comes off and the beans are then voided, the soup is taken to have been lifted, and the
+  beans are "voided, not removed".
+- A swap for a voided item counts as repacking. If voided beans come off, and soup that was scanned
+  earlier goes down within twice the noise of their weight, the beans are taken to have gone back.
 - Lanes, sales and skus are compared by spelling, so lanes "1" and "01" are two lanes.
 - Repeated rows count twice, and a log cut off in its last cell can't be detected.
 - A product that's nearly always bought first, and put down inside an own bag, may have its weight
