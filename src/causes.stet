@@ -33,6 +33,7 @@ pub table Cause      | is_false_alarm: Bool | title: Str {
   no_readings        | false                | "no scale readings"
   voided             | true                 | "item voided"
   not_removed        | false                | "voided, not removed"
+  not_weight         | false                | "not about weight"
 }
 
 // `sku` is the product that's to blame, if one is.

@@ -12,8 +12,8 @@ pub fn catalog_of(text: Str) -> Catalog {
   products
 }
 
-pub fn sales_in(lines: [Str]) -> List<Sale> {
-  var log = EventLog.new(), rows = sales.new_rows()
+pub fn sales_in(lines: [Str], named_codes: [Text] = []) -> List<Sale> {
+  var log = EventLog.new(Set.of(named_codes)), rows = sales.new_rows()
   _ = rows.add_line("time,lane,sale,event,sku,grams,code")
   for line in lines {
     if rows.add_line(line) { log.add_row(rows) }
@@ -40,7 +40,7 @@ pub const groceries = """
 // Builds a sale from words that are two seconds apart, starting at 2 s. "+500" and "-500" change
 // the scale's weight, "bump" jolts it, "!" is an alert, "ok" an override and "." a pause. Any other
 // word is the sku of a scan, with its weight after a colon if it's sold by weight. A void is
-// written as a scan is, after "void:".
+// written as a scan is, after "void:". "!AGE" is an alert with that code, which isn't about weight.
 pub fn sale_of(script: Str, lane: Str = "1") -> Sale {
   var sale = Sale { lane, id: "s", started: Moment.epoch() }, at = Moment.epoch(), level = 0
   for word in script.words() {
@@ -57,6 +57,12 @@ pub fn sale_of(script: Str, lane: Str = "1") -> Sale {
         sale.readings.push(Reading { at: at + 300ms, grams: level })
       }
       "!" => sale.alerts.push(Alert { at, overrides_before: sale.overrides.size })
+      _ if word.starts_with("!") => sale.alerts.push(Alert {
+        at,
+        overrides_before: sale.overrides.size,
+        code: word[1..],
+        is_about_weight: false,
+      })
       "ok" => sale.overrides.push(at)
       "." => {}
       else => {

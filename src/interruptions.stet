@@ -98,6 +98,10 @@ pub spec fn blames_only_scale(reason: Reason, sale: Sale) -> Bool {
     }
 }
 
+pub spec fn is_set_apart(reason: Reason) -> Bool {
+  reason.cause == :not_weight and not reason.cause.is_false_alarm and reason.sku is none
+}
+
 // The alerts have to come in order, since `unaccounted` only moves forward.
 fn reason_for(
   context: Context,
@@ -105,7 +109,14 @@ fn reason_for(
   edit unaccounted: Unaccounted,
   alert: Alert,
 ) -> Reason {
-  claim if context.is_in_blank_run { blames_only_scale(result, context.rebuilt.sale) }
+  claim if not alert.is_about_weight { is_set_apart(result) }
+  claim if alert.is_about_weight and context.is_in_blank_run {
+    blames_only_scale(result, context.rebuilt.sale)
+  }
+
+  if not alert.is_about_weight {
+    return Reason { cause: :not_weight, story: "the lane stopped for another reason" }
+  }
 
   if context.rebuilt.sale.readings.is_empty() {
     return Reason { cause: :no_readings, story: "the log has no scale readings for this sale" }
@@ -141,8 +152,11 @@ pub fn interruptions(context: Context) -> List<Interruption> {
   // Every alert gets one explanation, and its own wait.
   claim result.map(each => each.alert) == context.rebuilt.sale.alerts
   claim are_waits_of(context.rebuilt.sale, result.map(each => each.wait))
+  claim every each in result { each.alert.is_about_weight or is_set_apart(each.reason) }
   claim if context.is_in_blank_run {
-    every each in result { blames_only_scale(each.reason, context.rebuilt.sale) }
+    every each in result {
+      if each.alert.is_about_weight { blames_only_scale(each.reason, context.rebuilt.sale) }
+    }
   }
 
   sale = context.rebuilt.sale

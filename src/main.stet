@@ -13,6 +13,7 @@ import ./timeline { timeline }
 const usual = Steadiness {}
 
 type Hold = Duration where it > 0s, "must be more than 0s"
+type Code = Text where not it.is_empty(), "can't be empty"
 
 // Explains each self-checkout alert, and finds the products and lanes behind the false ones.
 data Options {
@@ -23,6 +24,7 @@ data Options {
   sale: Text?,                 // tell the story of each sale that has this id
   settle: Hold = usual.hold,   // how long a weight must hold to count
   noise: Noise = usual.noise,  // how far a scale at rest may jitter
+  not_weight: List<Code>,      // set apart the alerts with this code, as not about weight
 }
   where [@summary, @json, @sale is not none].count(is_given => is_given) <= 1,
     "give at most one of --summary, --json and --sale"
@@ -33,6 +35,7 @@ Options is cli.Cli {
   sale as "--sale ID"
   settle as "--settle TIME"
   noise as "--noise GRAMS"
+  not_weight as "--not-weight CODE"
 }
 
 type Failure { exit_code: u8, message: LogLine }
@@ -58,7 +61,7 @@ fn read_catalog(file: cli.File) -> Catalog {
   products
 }
 
-fn read_sales(file: cli.FileOrDash) -> List<Sale> {
+fn read_sales(file: cli.FileOrDash, named_codes: [Code]) -> List<Sale> {
   claim if succeeds {
     every sale in result { sale.is_in_order() }
   }
@@ -67,7 +70,7 @@ fn read_sales(file: cli.FileOrDash) -> List<Sale> {
     last EventLog.into_sales returned found and identical(found, result)
   }
 
-  var log = EventLog.new()
+  var log = EventLog.new(Set<Text>.of(named_codes))
   read_rows(file.path(), "{file}", sales.new_rows(), row => log.add_row(row))
   log.into_sales()
 }
@@ -113,7 +116,8 @@ fn run(options: Options) {
 
   products = read_catalog(options.catalog)
   steadiness = Steadiness { noise: options.noise, hold: options.settle }
-  text = output(Review.new(read_sales(options.log), products, steadiness), options)
+  all_sales = read_sales(options.log, options.not_weight)
+  text = output(Review.new(all_sales, products, steadiness), options)
   io.with_stdout(add => add(text)) catch e {
     fail Failure { exit_code: 3, message: "the output is incomplete: {e}" }
   }

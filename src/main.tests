@@ -129,21 +129,21 @@ test "--json prints JSON, and can't be mixed with another view" with scenarios {
   })
 }
 
-fn Sale.row_at(self, at: Moment, rest: Str) -> Text {
+fn Sale.row_at(self, at: Moment, rest: Str, code: Str = "") -> Text {
   seconds = @started.seconds() + at.seconds()
   clock = "09:{(seconds / 60).zero_pad(2)}:{(seconds % 60).zero_pad(2)}"
-  "2027-01-08T{clock}+11:00,{@lane},{@id},{rest},\n"
+  "2027-01-08T{clock}+11:00,{@lane},{@id},{rest},{code}\n"
 }
 
 fn cell_of(weighed: catalog.Weight?) -> Text { weighed.map(grams => "{grams}") else "" }
 
-// Writes the script out as rows of a log.
+// Writes the script out as rows of a log. There, only --not-weight sets an alert apart.
 fn rows_of(script: Str, lane: Str = "1", id: Str = "7", minute: Int = 0) -> Text {
   sale = Sale { ..sale_of(script, lane), id, started: Moment.epoch() + 1m * minute }
   rows = sale.scans.map(scan => sale.row_at(scan.at, "scan,{scan.sku},{cell_of(scan.weighed)}"))
     + sale.voids.map(void => sale.row_at(void.at, "void,{void.sku},{cell_of(void.weighed)}"))
     + sale.readings.map(reading => sale.row_at(reading.at, "reading,,{reading.grams}"))
-    + sale.alerts.map(alert => sale.row_at(alert.at, "alert,,"))
+    + sale.alerts.map(alert => sale.row_at(alert.at, "alert,,", alert.code))
     + sale.overrides.map(at => sale.row_at(at, "override,,"))
   rows.join("")
 }
@@ -577,9 +577,9 @@ test "packing into a bag doesn't end where it passes close to the old weight" wi
 }
 
 // Writes out sales 1, 2 and so on of lane 2, a minute apart.
-fn day_of(scripts: [Str]) -> Text {
+fn day_of(scripts: [Str], lane: Str = "2") -> Text {
   var log = copy header
-  for minute, script in scripts { log.add(rows_of(script, "2", "{minute + 1}", minute)) }
+  for minute, script in scripts { log.add(rows_of(script, lane, "{minute + 1}", minute)) }
   log
 }
 
@@ -913,4 +913,163 @@ test "a lift is put down to its void, though a paid item fits it more closely" w
       item voided: lifted Rice (-1,000 g); it stayed off
 
     """)
+}
+
+test "a named alert isn't about weight, whatever the scale shows" with scenarios {
+  log = header + rows_of("milk +2000 +900 !AGE ok", id: "1")
+  expect_output(
+    log,
+    "--sale 1 --not-weight AGE",
+    """
+      Sale 1 on lane 1, 2027-01-08 09:00:02
+      0.0 s            scanned Milk (2,000 g)
+      2.0 s  +2,000 g  put down Milk
+      4.0 s    +900 g  put down something unscanned
+      6.0 s            ALERT
+      8.0 s            attendant's override
+      Items 2,000 g + own bags 0 g + unexplained 900 g = final reading 2,900 g
+
+      ALERTS
+      2027-01-08 09:00:08  lane 1  sale 1  AGE  waited 0:02 for an attendant
+        not about weight: the lane stopped for another reason
+
+      """,
+  )
+}
+
+test "named alerts count among the alerts and the waiting, but as no main cause" with scenarios {
+  log = header
+    + rows_of("milk +2000 !AGE . . ok +80 !WEIGHT ok", "1", "1")
+    + rows_of("rice +1000 !COUPON . ok", "1", "2", minute: 1)
+    + rows_of("milk . . !AGE ok", "2", "3", minute: 2)
+  expect_output(
+    log,
+    "--summary --not-weight AGE --not-weight COUPON",
+    """
+      3 sales on 2 lanes raised 4 alerts, with 1 false alarm.
+      Shoppers waited 0:14 in all, and 0:02 of that on false alarms.
+
+      CATALOG WEIGHTS THAT LOOK WRONG
+      None.
+
+      SCALES THAT LOOK WRONG
+      None.
+
+      CAUSES
+      cause             alerts  waited  false alarm
+      not about weight       3    0:12  no
+      own bag                1    0:02  yes
+
+      PRODUCTS
+      None.
+
+      LANES
+      lane  sales  false per 100  alerts  false  waited  main cause
+      1         2           50.0       3      1    0:12  own bag
+      2         1            0.0       1      0    0:02
+
+      """,
+  )
+}
+
+test "a code is named by its exact spelling, and may be repeated or missing" with scenarios {
+  log = header + rows_of("milk +2000 !AGE rice +1000 +80 !age ok", id: "1")
+  document =
+    `{"catalog_weights":[],"scales":[],"products":[],"lanes":[{"id":"1","uses":1,"alerts":2,`
+      + `"false_alarms":1,"waited_ms":4000}],"sales":[{"lane":"1","sale":"1",`
+      + `"started":"2027-01-08T09:00:02+11:00","item_grams":3000,"bag_grams":80,`
+      + `"unexplained_grams":0,"final_grams":3080,"alerts":[{"time":"2027-01-08T09:00:06+11:00",`
+      + `"code":"AGE","cause":"not_weight","is_false_alarm":false,`
+      + `"explanation":"the lane stopped for another reason","waited_ms":2000,`
+      + `"ended_by":"next_scan"},{"time":"2027-01-08T09:00:14+11:00","code":"age",`
+      + `"cause":"own_bag","is_false_alarm":true,`
+      + `"explanation":"put down the shopper's own bag (+80 g); it weighs what a bag does",`
+      + `"waited_ms":2000,"ended_by":"override"}]}]}`
+  expect_output(log, "--json --not-weight AGE --not-weight AGE --not-weight CASH", "{document}\n")
+}
+
+test "a named alert needs no readings, and its wait may be unknown" with scenarios {
+  log = header
+    + rows_of("milk !AGE", "1", "1")
+    + rows_of("milk +2000 void:milk !WEIGHT ok", "1", "2", minute: 1)
+  expect_output(
+    log,
+    "--not-weight AGE",
+    """
+      2 sales on 1 lane raised 2 alerts, with 0 false alarms.
+      Shoppers waited 0:02 in all, and 0:00 of that on false alarms.
+      That leaves out 1 alert whose end isn't in the log.
+
+      CATALOG WEIGHTS THAT LOOK WRONG
+      None.
+
+      SCALES THAT LOOK WRONG
+      None.
+
+      CAUSES
+      cause                alerts  waited  false alarm
+      voided, not removed       1    0:02  no
+      not about weight          1    0:00  no
+
+      PRODUCTS
+      None.
+
+      LANES
+      lane  sales  false per 100  alerts  false  waited  main cause
+      1         2            0.0       2      0    0:02  voided, not removed
+
+      ALERTS
+      2027-01-08 09:00:04  lane 1  sale 1  AGE  wait unknown
+        not about weight: the lane stopped for another reason
+      2027-01-08 09:01:08  lane 1  sale 2  WEIGHT  waited 0:02 for an attendant
+        voided, not removed: voided Milk, but it is on the scale
+
+      """,
+  )
+}
+
+test "a scale that doesn't respond isn't blamed for a named alert" with scenarios {
+  scripts: [Str] = ["0 milk", "0 milk", "0 milk", "0 milk !AGE . ok", "0 milk !WEIGHT ok"]
+  expect_output(
+    day_of(scripts, lane: "1"),
+    "--summary --not-weight AGE",
+    """
+      5 sales on 1 lane raised 2 alerts, with 1 false alarm.
+      Shoppers waited 0:06 in all, and 0:02 of that on false alarms.
+
+      CATALOG WEIGHTS THAT LOOK WRONG
+      None.
+
+      SCALES THAT LOOK WRONG
+      Lane 1 does not respond, in 5 of 5 sales.
+
+      CAUSES
+      cause                 alerts  waited  false alarm
+      scale not responding       1    0:02  yes
+      not about weight           1    0:04  no
+
+      PRODUCTS
+      None.
+
+      LANES
+      lane  sales  false per 100  alerts  false  waited  main cause
+      1         5           20.0       2      1    0:06  scale not responding
+
+      """,
+  )
+}
+
+test "an empty code is a wrong option" with scenarios {
+  with_tool(() => {
+    shown = run_command("catalog log {each("", "--not-weight AGE")} --not-weight ''")
+    expect shown.exit_code == 2 and shown.stdout == "" and shown.stderr.contains("--not-weight")
+  })
+}
+
+test "a named alert's row is still checked" with scenarios {
+  with_tool(() => {
+    log = header + "2027-01-08T09:00:00Z,,a,alert,,,AGE"
+    expect run_command("catalog - --not-weight AGE", input: log)
+      == CommandResult { exit_code: 1, stderr: "unexpected: -: line 2: lane is blank\n" }
+  })
 }

@@ -4,7 +4,7 @@ import ./audit { Audit }
 import ./blank_runs { is_in_run }
 import ./catalog { Catalog }
 import ./causes { Context }
-import ./interruptions { Interruption, blames_only_scale, interruptions }
+import ./interruptions { Interruption, blames_only_scale, interruptions, is_set_apart }
 import ./rebuilt { Rebuilt }
 import ./sales { Sale }
 import ./scale { Steadiness, settled_changes }
@@ -13,6 +13,8 @@ import ./waits { are_waits_of }
 pub type Explained { pub readonly rebuilt: Rebuilt, pub readonly interruptions: List<Interruption> }
   claim @interruptions.map(each => each.alert) == @rebuilt.sale.alerts
   claim are_waits_of(@rebuilt.sale, @interruptions.map(each => each.wait))
+  // A named alert is never a false alarm, and never blames a product.
+  claim every each in @interruptions { each.alert.is_about_weight or is_set_apart(each.reason) }
 
 pub type Review {
   pub readonly catalog: Catalog,
@@ -41,7 +43,10 @@ pub fn Review.new(take sales: List<Sale>, take catalog: Catalog, steadiness: Ste
   // No product is blamed for a run's blank sales.
   claim every index, each in result.sales {
     if is_in_run(sales, index, catalog, steadiness.noise) {
-      every found in each.interruptions { blames_only_scale(found.reason, each.rebuilt.sale) }
+      every found in each.interruptions {
+        found.reason.sku is none
+          and if found.alert.is_about_weight { blames_only_scale(found.reason, each.rebuilt.sale) }
+      }
     }
   }
 

@@ -21,8 +21,9 @@ pub fn Void.could_cancel(self, scan: Scan) -> Bool {
 }
 
 // `code` is the lane's own name for the alert, and may be empty. An override may have the same
-// time, so `overrides_before` says how many of the sale's came first.
-pub data Alert { at: Moment, overrides_before: Size, code: Text = "" }
+// time, so `overrides_before` says how many of the sale's came first. An alert is about weight
+// unless the user has named its code, which makes it a "named alert".
+pub data Alert { at: Moment, overrides_before: Size, code: Text = "", is_about_weight: Bool = true }
 
 // Each list is in time order. Times are shown at `offset`, which is that of the sale's first row.
 pub data Sale {
@@ -72,15 +73,15 @@ type Event =
   | scan(sku: Text, weighed: Weight?)
   | reading(Grams)
   | void(sku: Text, weighed: Weight?)
-  | alert(code: Text)
+  | alert(code: Text, is_about_weight: Bool)
   | override
 
 type Entry { at: Moment, offset: time.Offset, event: Event }
 
-// The rows so far, by lane and sale.
-pub type EventLog { entries: Map<(Text, Text), List<Entry>> = Map() }
+// The codes of the alerts that aren't about weight, and the rows so far, by lane and sale.
+pub type EventLog { named_codes: Set<Text>, entries: Map<(Text, Text), List<Entry>> = Map() }
 
-pub fn EventLog.new() -> EventLog { EventLog {} }
+pub fn EventLog.new(take named_codes: Set<Text>) -> EventLog { EventLog { named_codes } }
 
 spec fn EventLog.rows(self) -> Int { @entries.entry_list().sum(entry => entry.value.size) }
 
@@ -92,7 +93,7 @@ fn weighed_in(row: Rows) -> Weight? {
   row.number("grams", 1, max_grams).map(grams => Weight(grams))
 }
 
-fn event_in(row: Rows) -> Event {
+fn event_in(row: Rows, named_codes: Set<Text>) -> Event {
   match row.text("event") {
     "scan" => {
       weighed = weighed_in(row)
@@ -106,7 +107,10 @@ fn event_in(row: Rows) -> Event {
       grams = row.number("grams", -max_grams, max_grams) else fail row.bad("grams is blank")
       :reading(grams)
     }
-    "alert" => :alert(row.text("code"))
+    "alert" => {
+      code = row.text("code")
+      :alert(code, not named_codes.has(code))
+    }
     "override" => :override
     else => fail row.bad("event isn't scan, void, reading, alert or override")
   }
@@ -121,7 +125,7 @@ pub fn EventLog.add_row(edit self, row: Rows) {
   }
 
   key: (Text, Text) = (row.required_text("lane"), row.required_text("sale"))
-  entry = Entry { at: stamp.moment(), offset, event: event_in(row) }
+  entry = Entry { at: stamp.moment(), offset, event: event_in(row, @named_codes) }
   @entries.get_or_insert(key, []).push(entry)
 }
 
@@ -136,7 +140,8 @@ fn Sale.add(edit self, take entry: Entry) {
     :scan(sku, weighed) => @scans.push(Scan { at, sku, weighed })
     :reading(grams) => @readings.push(Reading { at, grams })
     :void(sku, weighed) => @voids.push(Void { at, sku, weighed })
-    :alert(code) => @alerts.push(Alert { at, overrides_before: @overrides.size, code })
+    :alert(code, is_about_weight) =>
+      @alerts.push(Alert { at, overrides_before: @overrides.size, code, is_about_weight })
     :override => @overrides.push(at)
   }
 }

@@ -61,7 +61,11 @@ fn Count.add(edit self, interruption: Interruption) {
   }
 }
 
-pub fn Count.main_cause(self) -> Cause? { @by_cause.entry_list().max_by(entry => entry.value)?.key }
+pub fn Count.main_cause(self) -> Cause? {
+  claim result != Cause.not_weight
+
+  @by_cause.entry_list().filter(entry => entry.key != :not_weight).max_by(entry => entry.value)?.key
+}
 
 // `uses` is a product's scans, or a lane's sales.
 pub data Source { id: Text, uses: Int = 0, count: Count = Count {} }
