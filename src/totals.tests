@@ -50,3 +50,12 @@ test "and the two for voids come last" {
   review = Review.new(scripts.map(script => sale_of(script)), catalog_of(groceries), Steadiness {})
   expect Totals.new(review).causes.map(each => each.0) == [:no_readings, :voided, :not_removed]
 }
+
+test "an age check takes no waiting from the false alarm that follows it, nor from its product" {
+  sale = sale_of("0 card !AGE ! . ok")
+  totals = Totals.new(Review.new([sale], catalog_of(groceries), Steadiness {}))
+  expect (totals.all.waited, totals.all.waited_on_false) == (6s, 4s)
+  expect totals.causes.map(((cause, count)) => (cause.name, count.waited))
+    == [("too_light", 4s), ("not_weight", 2s)]
+  expect totals.products.map(each => (each.id[..], each.count.waited)) == [("card", 4s)]
+}

@@ -6,8 +6,9 @@ import ./sales { Alert, Sale }
 // alone.
 pub type Ending = override | next_scan
 
-// If a lane raises a second alert while it is stopped, `length` is all of that alert's wait, but
-// `counted` is zero, since the first alert's wait covers it.
+// `length` is all of an alert's wait, and `counted` is as much of its start as goes into the
+// totals. A stop's first alert about weight counts in full, and so covers all later ones. A named
+// alert before it counts only until the next alert, so that it takes no time from one about weight.
 pub data Wait { length: Duration, counted: Duration, ended_by: Ending }
   where 0s <= counted <= length
 
@@ -51,22 +52,46 @@ spec fn have_true_lengths(sale: Sale, waits: [Wait?]) -> Bool {
 spec fn count_nothing_twice(alerts: [Alert], waits: [Wait?]) -> Bool {
   waits.size <= alerts.size and every later, found in waits {
     if found is some(wait) and wait.counted != 0s {
-      wait.counted == wait.length and every earlier in 0..later {
+      every earlier in 0..later {
         alerts[earlier].at + (waits[earlier]?.counted else 0s) <= alerts[later].at
       }
     }
   }
 }
 
-// All of each wait is counted, for its own alert or for an earlier one.
+spec fn is_during(at: Moment, alert: Alert, length: Duration) -> Bool {
+  alert.at <= at < alert.at + length
+}
+
+spec fn is_counted(at: Moment, alerts: [Alert], waits: [Wait?]) -> Bool {
+  waits.size <= alerts.size and any index, found in waits {
+    found is some(wait) and is_during(at, alerts[index], wait.counted)
+  }
+}
+
+// Each moment of each wait is counted, for its own alert or for another.
 spec fn leave_nothing_out(alerts: [Alert], waits: [Wait?]) -> Bool {
   waits.size <= alerts.size and every index, found in waits {
-    if found is some(wait) {
-      any first in 0..=index {
-        waits[first] is some(covering)
-          and alerts[first].at <= alerts[index].at
-          and alerts[first].at + covering.counted == alerts[index].at + wait.length
+    every at: Moment {
+      if found is some(wait) and is_during(at, alerts[index], wait.length) {
+        is_counted(at, alerts, waits)
       }
+    }
+  }
+}
+
+// An alert about weight counts in full, or not at all if an earlier one about weight waits for the
+// same end. So a named alert has no say in it.
+spec fn ignore_named_alerts(alerts: [Alert], waits: [Wait?]) -> Bool {
+  waits.size <= alerts.size and every index, found in waits {
+    if alerts[index].is_about_weight and found is some(wait) {
+      is_covered = any first in 0..index {
+        alerts[first].is_about_weight
+          and waits[first] is some(covering)
+          and alerts[first].at + covering.length == alerts[index].at + wait.length
+      }
+
+      wait.counted == if is_covered { 0s } else { wait.length }
     }
   }
 }
@@ -76,6 +101,7 @@ pub spec fn are_waits_of(sale: Sale, waits: [Wait?]) -> Bool {
     and have_true_lengths(sale, waits)
     and count_nothing_twice(sale.alerts, waits)
     and leave_nothing_out(sale.alerts, waits)
+    and ignore_named_alerts(sale.alerts, waits)
 }
 
 // Returns the first override or scan after the alert.
@@ -99,11 +125,12 @@ pub fn waits(sale: Sale) -> List<Wait?> {
   claim result.size == sale.alerts.size
   claim are_waits_of(sale, result)
 
+  // The alerts about weight so far have been counted up to `stopped_until`.
   var found = List<Wait?>(), stopped_until: Moment? = none
   for index, alert in sale.alerts {
     invariant found.size == index and have_true_lengths(sale, found)
     invariant every earlier, entry in found {
-      if entry is some(wait) {
+      if entry is some(wait) and sale.alerts[earlier].is_about_weight {
         stopped_until is some(end) and sale.alerts[earlier].at + wait.length <= end
       }
     }
@@ -111,12 +138,31 @@ pub fn waits(sale: Sale) -> List<Wait?> {
     invariant if stopped_until is some(end) {
       any first, entry in found {
         entry is some(wait)
+          and sale.alerts[first].is_about_weight
           and wait.counted == wait.length
           and sale.alerts[first].at + wait.length == end
       }
     }
 
     invariant count_nothing_twice(sale.alerts, found)
+    invariant ignore_named_alerts(sale.alerts, found)
+    invariant every earlier, entry in found {
+      if entry is some(wait)
+          and not sale.alerts[earlier].is_about_weight
+          and index < sale.alerts.size {
+        sale.alerts[earlier].at + wait.counted <= sale.alerts[index].at
+      }
+    }
+
+    // All the waiting before this alert has been counted.
+    invariant every earlier, entry in found {
+      every at: Moment {
+        if entry is some(wait) and is_during(at, sale.alerts[earlier], wait.length) {
+          is_counted(at, sale.alerts, found)
+            or (index < sale.alerts.size and at >= sale.alerts[index].at)
+        }
+      }
+    }
 
     (ended, ended_by) = resumption(sale, alert) else {
       found.push(none)
@@ -124,8 +170,16 @@ pub fn waits(sale: Sale) -> List<Wait?> {
     }
 
     length = ended - alert.at
-    found.push(Wait { length, counted: if stopped_until == ended { 0s } else { length }, ended_by })
-    stopped_until = ended
+    counted = if stopped_until == ended {
+      0s
+    } else if not alert.is_about_weight and sale.alerts.get(index + 1) is some(next) {
+      min(length, next.at - alert.at)
+    } else {
+      length
+    }
+
+    found.push(Wait { length, counted, ended_by })
+    if alert.is_about_weight { stopped_until = ended }
   }
 
   found

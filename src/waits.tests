@@ -17,18 +17,31 @@ test "a second alert in one stop has a wait, which isn't counted again" {
     == [(4s, 4s), (2s, 0s), (2s, 2s)]
 }
 
+fn seconds_in(script: Str) -> List<(Int?, Int?)> {
+  waits(sale_of(script)).map(wait => (wait?.length.seconds(), wait?.counted.seconds()))
+}
+
+test "a named alert shows its whole wait, and counts what no alert about weight does" {
+  expect seconds_in("!AGE . ! . . ok") == [(10, 4), (6, 6)]
+  expect seconds_in("! . !AGE . . ok") == [(10, 10), (6, 0)]
+  expect seconds_in("!AGE !AGE ! !AGE ! milk") == [(10, 2), (8, 2), (6, 6), (4, 0), (2, 0)]
+  expect seconds_in("!AGE ok . ! ok !AGE") == [(2, 2), (2, 2), (none, none)]
+}
+
 type Second = Int where 0 <= it <= 12
 
 test "the counted waits add up to the seconds in which the lane was stopped" (
-  alerts: List<Second>,
+  raised: List<(Second, Bool)>,
   overrides: List<Second>,
   scans: List<Second>,
 ) {
+  alerts = raised.map(alert => alert.0)
   sale = Sale {
     ..sale_of(""),
-    alerts: alerts.sorted().map(second => Alert {
+    alerts: raised.sorted_by(alert => alert.0).map(((second, is_about_weight)) => Alert {
       at: Moment.from_seconds(second),
       overrides_before: overrides.count(each => each < second),
+      is_about_weight,
     }),
     overrides: overrides.sorted().map(second => Moment.from_seconds(second)),
     scans: scans.sorted().map(second => Scan { at: Moment.from_seconds(second), sku: "milk" }),
