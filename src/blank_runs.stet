@@ -88,7 +88,7 @@ fn count(edit streaks: Map<Text, Int>, lane: Str, response: Response) -> Int {
 }
 
 // Says for each sale whether it's one of a run's blank sales. The sales are in the order that they
-// started.
+// started, named alerts apart.
 pub fn in_blank_runs(sales: [Sale], catalog: Catalog, noise: Noise) -> List<Bool> {
   claim result.size == sales.size
   claim every index, is_in in result { is_in == is_in_run(sales, index, catalog, noise) }

@@ -120,7 +120,7 @@ fn document_of(review: Review) -> Document {
       and every scale in result.scales { not entry.lanes.has(scale.lane) }
   }
 
-  claim result.sales == review.sales.map(each => sale_entry(each))
+  claim result.sales == review.listing_order().map(index => sale_entry(review.sales[index]))
 
   totals = Totals.new(review)
   Document {
@@ -134,7 +134,7 @@ fn document_of(review: Review) -> Document {
     scales: review.audit.scales.map(doubt => scale_entry(doubt)),
     products: totals.products.map(product => source_entry(product)),
     lanes: totals.lanes.map(lane => source_entry(lane)),
-    sales: review.sales.map(each => sale_entry(each)),
+    sales: review.listing_order().map(index => sale_entry(review.sales[index])),
   }
 }
 

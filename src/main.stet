@@ -76,9 +76,11 @@ fn read_sales(file: cli.FileOrDash, named_codes: [Code]) -> List<Sale> {
 }
 
 fn stories_of(id: Str, review: Review) -> Text {
-  stories = review.sales
-    .filter(each => each.rebuilt.sale.id == id)
-    .map(each => timeline(each.rebuilt, review.catalog) + report.alerts_of(each))
+  stories = review.listing_order().filter_map(index => {
+    each = review.sales[index]
+    if each.rebuilt.sale.id != id { return none }
+    timeline(each.rebuilt, review.catalog) + report.alerts_of(each)
+  })
 
   if stories.is_empty() {
     fail Failure { exit_code: 1, message: "the log has no sale {id}" }

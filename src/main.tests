@@ -1073,3 +1073,27 @@ test "a named alert's row is still checked" with scenarios {
       == CommandResult { exit_code: 1, stderr: "unexpected: -: line 2: lane is blank\n" }
   })
 }
+
+// What's printed for the rows, with the age checks set apart.
+fn with_age_named(rows: Str, option: Str = "") -> Text {
+  run_command("catalog - --not-weight AGE {option}", input: header + rows).stdout
+}
+
+test "a live sale that opens with a named alert doesn't break the run before it" with scenarios {
+  rows = day_of([blank; 5]).trim_prefix(header)
+    + rows_of("!AGE", "2", "6", minute: 3)
+    + rows_of(live, "2", "6", minute: 5)
+  with_tool(() => {
+    expect with_age_named(rows).count("scale not responding: ") == 5
+  })
+}
+
+test "such a sale is still shown, and listed, as starting with that alert" with scenarios {
+  rows = rows_of("!AGE . . milk !", "2") + rows_of(". milk . . !", "1")
+  with_tool(() => {
+    expect with_age_named(rows, "--sale 7")
+      .starts_with("Sale 7 on lane 2, 2027-01-08 09:00:02\n0.0 s    ALERT\n")
+    expect with_age_named(rows, "--json").contains(`"sales":[{"lane":"2"`)
+    expect with_age_named(rows).contains("another reason\n2027-01-08 09:00:10  lane 2")
+  })
+}

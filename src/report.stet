@@ -143,7 +143,8 @@ pub fn alerts_of(explained: Explained) -> Text {
 // Lists every alert, in time order.
 pub fn alert_list(review: Review) -> Text {
   var entries = List<(Moment, Text)>()
-  for explained in review.sales {
+  for index in review.listing_order() {
+    explained = review.sales[index]
     for each in explained.interruptions {
       entries.push((each.alert.at, alert_entry(explained.rebuilt.sale, each)))
     }

@@ -62,3 +62,13 @@ pub fn Review.new(take sales: List<Sale>, take catalog: Catalog, steadiness: Ste
 
   Review { catalog, steadiness, audit, sales: explained }
 }
+
+// Returns the positions of the sales, in the order that they started. A report lists them that way.
+pub fn Review.listing_order(self) -> List<Size> {
+  claim is_permutation(result, range_list(0, @sales.size))
+
+  List<Size>.filled_by(@sales.size, index => index).sorted_by(index => {
+    sale = @sales[index].rebuilt.sale
+    (sale.started, sale.lane[..], sale.id[..])
+  })
+}

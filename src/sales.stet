@@ -26,10 +26,12 @@ pub fn Void.could_cancel(self, scan: Scan) -> Bool {
 pub data Alert { at: Moment, overrides_before: Size, code: Text = "", is_about_weight: Bool = true }
 
 // Each list is in time order. Times are shown at `offset`, which is that of the sale's first row.
+// If it opens with named alerts, `lead_in` is the time from then to its first other row.
 pub data Sale {
   lane: Text,
   id: Text,
   started: Moment,
+  lead_in: Duration = 0s,
   offset: time.Offset = 0,
   scans: List<Scan> = [],
   readings: List<Reading> = [],
@@ -77,6 +79,8 @@ type Event =
   | override
 
 type Entry { at: Moment, offset: time.Offset, event: Event }
+
+fn Entry.is_named_alert(self) -> Bool { @event is :alert(_, false) }
 
 // The codes of the alerts that aren't about weight, and the rows so far, by lane and sale.
 pub type EventLog { named_codes: Set<Text>, entries: Map<(Text, Text), List<Entry>> = Map() }
@@ -152,7 +156,7 @@ fn sales_of(lane: Str, id: Str, take entries: List<Entry>) -> List<Sale> {
   claim every sale in result { sale.lane == lane and sale.id == id and sale.is_in_order() }
   claim result.sum(sale => sale.rows()) == entries.size
 
-  var sales = List<Sale>(), previous: Moment? = none
+  var sales = List<Sale>(), previous: Moment? = none, is_leading_in = true
   for index, entry in take entries {
     invariant every sale in sales { sale.lane == lane and sale.id == id and sale.is_in_order() }
     invariant sales.sum(sale => sale.rows()) == index
@@ -165,16 +169,24 @@ fn sales_of(lane: Str, id: Str, take entries: List<Entry>) -> List<Sale> {
 
     if not (previous is some(at) and entry.at - at <= longest_silence) {
       sales.push(Sale { lane, id, started: entry.at, offset: entry.offset })
+      is_leading_in = true
+    }
+
+    edit current = sales[sales.size - 1]
+    if is_leading_in and not entry.is_named_alert() {
+      current.lead_in = entry.at - current.started
+      is_leading_in = false
     }
 
     previous = entry.at
-    sales[sales.size - 1].add(entry)
+    current.add(entry)
   }
 
   sales
 }
 
-// Returns the sales in the order that they started. Rows with the same time keep the log's order.
+// Returns the sales in the order that they'd have started without the named alerts, since runs and
+// ties depend on that. Rows with the same time keep the log's order.
 pub fn EventLog.into_sales(take self) -> List<Sale> {
   claim every sale in result { sale.is_in_order() }
   claim result.sum(sale => sale.rows()) == (old self).rows()
@@ -185,6 +197,6 @@ pub fn EventLog.into_sales(take self) -> List<Sale> {
     sales.append(sales_of(lane, id, replace(edit entries, [])))
   }
 
-  sales.sort_by(sale => (sale.started, sale.lane[..], sale.id[..]))
+  sales.sort_by(sale => (sale.started + sale.lead_in, sale.lane[..], sale.id[..]))
   sales
 }
