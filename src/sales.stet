@@ -150,24 +150,39 @@ fn Sale.add(edit self, take entry: Entry) {
   }
 }
 
+fn is_long_silence(before: Entry, after: Entry) -> Bool { after.at - before.at > longest_silence }
+
+// Named alerts don't join what would be two sales without them. They go with the later one, which
+// has whatever ends their waits.
+fn starts_sale(entries: [Entry], index: Size) -> Bool {
+  before = entries.get(index - 1) else return true
+  if is_long_silence(before, entries[index]) { return true }
+  if before.is_named_alert() or not entries[index].is_named_alert() { return false }
+
+  for next in index + 1..entries.size {
+    if is_long_silence(entries[next - 1], entries[next]) { return false }
+    if not entries[next].is_named_alert() { return is_long_silence(before, entries[next]) }
+  }
+
+  false
+}
+
 // Returns the sales that used one lane's receipt number.
 fn sales_of(lane: Str, id: Str, take entries: List<Entry>) -> List<Sale> {
   proved require in_time_order(entries, entry => entry.at)
   claim every sale in result { sale.lane == lane and sale.id == id and sale.is_in_order() }
   claim result.sum(sale => sale.rows()) == entries.size
 
-  var sales = List<Sale>(), previous: Moment? = none, is_leading_in = true
+  is_start = List.filled_by(entries.size, index => starts_sale(entries, index))
+  var sales = List<Sale>(), is_leading_in = true
   for index, entry in take entries {
     invariant every sale in sales { sale.lane == lane and sale.id == id and sale.is_in_order() }
     invariant sales.sum(sale => sale.rows()) == index
-    invariant if previous is some(at) {
-      index > 0
-        and at == (old entries)[index - 1].at
-        and sales.last() is some(sale)
-        and sale.is_over_by(at)
+    invariant if index > 0 {
+      sales.last() is some(sale) and sale.is_over_by((old entries)[index - 1].at)
     }
 
-    if not (previous is some(at) and entry.at - at <= longest_silence) {
+    if is_start[index] {
       sales.push(Sale { lane, id, started: entry.at, offset: entry.offset })
       is_leading_in = true
     }
@@ -178,7 +193,6 @@ fn sales_of(lane: Str, id: Str, take entries: List<Entry>) -> List<Sale> {
       is_leading_in = false
     }
 
-    previous = entry.at
     current.add(entry)
   }
 

@@ -45,6 +45,29 @@ test "a receipt number that comes back after more than an hour is a new sale" {
   expect sales.map(sale => sale.scans.size) == [2, 1]
 }
 
+// Each word is a row's minute, with "!" after it for a named alert. Returns each sale's minutes.
+fn split_up(script: Str) -> List<List<Int>> {
+  lines = script.words().map(word => {
+    minute = word.trim_suffix("!").to_int() else panic("a word is a number")
+    "{second(minute * 60)},1,a,alert,,,{if word.ends_with("!") { "AGE" } else { "" }}"
+  })
+
+  sales_in(lines.map(line => line[..]), ["AGE"])
+    .map(sale => sale.alerts.map(alert => alert.at.seconds() / 60))
+}
+
+test "named alerts don't join two sales, and go with the later one" {
+  expect split_up("0 40! 60") == [[0, 40, 60]]
+  expect split_up("0 40! 61") == [[0], [40, 61]]
+  expect split_up("0 50! 100! 150 151!") == [[0], [50, 100, 150, 151]]
+}
+
+test "otherwise they're part of a sale, as any row is" {
+  expect split_up("0 1! 62") == [[0, 1], [62]]
+  expect split_up("0 50! 100! 200! 201") == [[0, 50, 100], [200, 201]]
+  expect split_up("0 61! 122") == [[0], [61], [122]]
+}
+
 table Damage | line: Str                             | problem: Str {
   no_offset  | "2027-01-08T09:00:00,1,a,alert,,,"    | "time isn't like 2027-01-08T09:30:00.250+11:00"
   no_lane    | "2027-01-08T09:00:00Z,,a,alert,,,"    | "lane is blank"
