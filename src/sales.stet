@@ -40,6 +40,14 @@ pub data Sale {
   overrides: List<Moment> = [],
 }
 
+pub fn Sale.has_only_named_alerts(self) -> Bool {
+  @scans.is_empty()
+    and @readings.is_empty()
+    and @voids.is_empty()
+    and @overrides.is_empty()
+    and @alerts.all(alert => not alert.is_about_weight)
+}
+
 pub spec fn Sale.is_in_order(self) -> Bool {
   in_time_order(@scans, scan => scan.at)
     and in_time_order(@readings, reading => reading.at)

@@ -43,10 +43,17 @@ fn misreading(lane: [Weighing]) -> Fault? {
   :misreads(error, products_off, errors.size)
 }
 
-type Behavior { sales: Int = 0, drifting: Int = 0, slow: Int = 0, in_blank_runs: Size = 0 }
+// `judged` leaves out the sales that have nothing but named alerts.
+type Behavior {
+  sales: Int = 0,
+  judged: Int = 0,
+  drifting: Int = 0,
+  slow: Int = 0,
+  in_blank_runs: Size = 0,
+}
 
 fn Behavior.is_habit(self, sales_affected: Int) -> Bool {
-  sales_affected >= least_sales and sales_affected * 4 >= @sales
+  sales_affected >= least_sales and sales_affected * 4 >= @judged
 }
 
 // How each lane's scale has behaved in the sales so far.
@@ -70,6 +77,7 @@ pub fn ScaleWatch.add(edit self, rebuilt: Rebuilt, is_in_blank_run: Bool) {
   steps = rebuilt.books.steps[..]
   edit lane = @by_lane.get_or_insert(rebuilt.sale.lane, Behavior {})
   lane.sales += 1
+  if not rebuilt.sale.has_only_named_alerts() { lane.judged += 1 }
   if steps.any(step => step.change.grams != 0 and step.move == Move {}) { lane.drifting += 1 }
   if steps.any(step => step.change.settled - step.change.began >= slow_settling) { lane.slow += 1 }
   if is_in_blank_run { lane.in_blank_runs += 1 }

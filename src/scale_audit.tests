@@ -30,9 +30,9 @@ test "neither a wrong best seller nor light goods condemn a scale" {
   expect faults(weighed([44, 44, 44, 44, 44], listed: 40)) == []
 }
 
-fn faults_in(affected: Sale, count: Size, quiet: Size) -> List<Fault> {
+fn faults_in(affected: Sale, count: Size, quiet: Size, script: Str = "bump +80") -> List<Fault> {
   var watch = ScaleWatch.new()
-  for sale in List.filled(count, affected) + List.filled(quiet, sale_of("bump +80")) {
+  for sale in List.filled(count, affected) + List.filled(quiet, sale_of(script)) {
     watch.add(Rebuilt.new(sale, [], Steadiness {}), is_in_blank_run: false)
   }
 
@@ -43,6 +43,11 @@ test "a scale drifts if it does so in five sales, and a quarter of them" {
   expect faults_in(sale_of("+12"), 5, 15) == [:drifts(5, 20)]
   expect faults_in(sale_of("+12"), 5, 16) == []
   expect faults_in(sale_of("-12 -12"), 4, 0) == []
+}
+
+test "a sale of nothing but named alerts is counted, but doesn't clear a scale" {
+  expect faults_in(sale_of("+12"), 5, 16, "!AGE !AGE") == [:drifts(5, 21)]
+  expect faults_in(sale_of("+12"), 5, 16, "!AGE {each("!", "ok", "0", "void:milk")}") == []
 }
 
 test "a scale that shakes for ten seconds at a time is slow to settle" {
