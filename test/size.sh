@@ -112,3 +112,21 @@ awk '
   }' | "$PROGRAM" catalog.csv - --sale 1 > out
 expect_line 'Items 1,000,000 g + own bags 0 g + unexplained 0 g'
 [ "$(grep -c 'voided, not removed: ' out)" = 100000 ]
+
+# One stop has 200,000 age checks, with an alert about weight after every thousand.
+awk '
+  function row(event, grams, code) {
+    printf "2027-01-%02dT%02d:%02d:%02dZ,1,1,%s,,%s,%s\n", 1 + now / 86400, now / 3600 % 24,
+      now / 60 % 60, now % 60, event, grams, code
+  }
+  BEGIN {
+    print "time,lane,sale,event,sku,grams,code"
+    row("reading", 80)
+    while (now < 200000) {
+      row("alert", "", "AGE")
+      if (++now % 1000 == 0) row("alert")
+    }
+    row("override")
+  }' | "$PROGRAM" catalog.csv - --summary --not-weight AGE > out
+expect_line '1 sale on 1 lane raised 200,200 alerts, with 200 false alarms.'
+expect_line 'Shoppers waited 55:33:20 in all, and 55:16:40 of that on false alarms.'
