@@ -12,6 +12,7 @@ the false alarms, and the catalog weights and scales that look wrong.
     tmp/main examples/catalog.csv examples/log.csv --summary
     tmp/main examples/catalog.csv examples/log.csv --sale 505    # one sale, step by step
     tmp/main examples/catalog.csv - --json < examples/log.csv
+    tmp/main examples/catalog.csv examples/log.csv --not-weight AGE --not-weight COUPON
 
 The first prints, among other things:
 
@@ -104,8 +105,26 @@ sales." That counts the blank sales in all its runs. Their alerts are "scale not
 a false alarm and blames no product, though a sale with no readings keeps "no scale readings". In JSON
 the fault and the cause are both `not_responding`.
 
+## Alerts that aren't about weight
+
+Lanes also stop for age checks and coupons. `--not-weight CODE` names such an alert's code, by its exact
+spelling. It may be given several times, and with any other option. A code that's repeated, or isn't in
+the log, is no error, but an empty one is a wrong option.
+
+A *named alert* reads "not about weight: the lane stopped for another reason" (`not_weight` in JSON),
+whatever the scale shows, and even if it doesn't respond or the sale has no readings. It is no false
+alarm, blames no product, and is never a lane's main cause. Its wait ends as any alert's does. It counts
+among the alerts and the waiting, and comes last where causes tie.
+
+The other alerts' explanations and waits, the other rows of CAUSES, all of PRODUCTS, and the false alarms
+and the time waited on them, are what deleting the named alerts' rows would give. So in a stop that has
+both kinds, only the time before the first alert about weight counts as "not about weight". And though a
+named alert is part of its sale, it doesn't change that sale's place in a run, or join two sales across
+an hour's silence.
+
 ## Limits
 
+- An override for an age check, or any other named alert, also accepts the goods on the scale.
 - Weight can't tell repacking from a swap for other goods of the same weight.
 - Regrouped loads that end outside the leeway, and aren't a bag, may still be called unscanned.
 - The 2% allowed to a heavy load can hide light goods. Weight that goes on and off inside a repacking
@@ -131,15 +150,15 @@ packaging, and is blank for loose produce. The tolerance is in grams, and if it'
 at least 10 g.
 
 The **log** has `time`, `lane`, `sale`, `event`, `sku`, `grams` and, if you like, `code`. Times are
-like `2027-01-08T09:30:00.250+11:00`, and the rows may be in any order. It must hold only alerts about
-weight, and no age checks or the like, since every alert is explained by the scale.
+like `2027-01-08T09:30:00.250+11:00`, and the rows may be in any order. Every alert is explained by the
+scale, unless `--not-weight` names its code.
 
 | `event` | Also needs |
 |-|-|
 | `scan` | `sku`, and `grams` if the item was weighed at the scanner |
 | `void` | `sku`, and if you like the `grams` of the scan that it's for |
 | `reading` | `grams`: all that's on the bagging scale, which is zeroed as the sale starts |
-| `alert` | nothing. `code` is the lane's own name for it, and is only shown |
+| `alert` | nothing. `code` is the lane's own name for it, which is shown, and which `--not-weight` goes by |
 | `override` | nothing |
 
 ## What's proved
@@ -181,8 +200,8 @@ weight, and no age checks or the like, since every alert is explained by the sca
 **Scales that don't respond**
 - Taking the sales in the order that they're given, a lane with a run is found not to respond, and is
   never one of the lanes on which a catalog weight is questioned.
-- No alert in a run's blank sales blames a product. Each is the false alarm "scale not responding", or
-  is "no scale readings" if its sale has none.
+- No alert in a run's blank sales blames a product. Each but a named alert is the false alarm "scale
+  not responding", or is "no scale readings" if its sale has none.
 
 **Catalog weights**
 - A weight is questioned only on three or more different lanes, none of whose scales is reported as
@@ -198,6 +217,12 @@ weight, and no age checks or the like, since every alert is explained by the sca
 - The total wait, and that on false alarms, are the sums of what's counted. The causes' waits add up
   to the total, and so do the lanes'. The products' come to no more. That's before rounding, and for
   totals under 36,000 years.
+
+**Named alerts**
+- An alert that's been read as named is "not about weight", is no false alarm and blames no product.
+  That cause is never a main cause.
+- A named alert takes no waiting time from its sale's alerts about weight. Each of those counts in
+  full, unless an earlier one about weight waits for the same end.
 
 **Reading and printing**
 - Nothing is printed to standard output once a row of either file has been refused.
@@ -220,6 +245,8 @@ weight, and no age checks or the like, since every alert is explained by the sca
 - The rest of what a doubt takes: that an item was bagged by itself, the five weighings, that the lanes
   agree, and the weight that's suggested. Also which scales look wrong, and that wrong weights and
   scales do get found.
+- Which alerts `--not-weight` names, and that the figures for the others are what deleting those rows
+  gives. That's checked by deleting them, on drawn logs.
 - Which cause, lane and product a wait is listed under, the rankings, and turning the results into
   text and JSON.
 
