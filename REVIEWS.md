@@ -1,0 +1,84 @@
+# Reviews
+
+## 2027-01-08, of 9703b8f
+
+**Tried**, on the built program: about 130 sales by hand; 13,000 drawn shoppers whose true story was
+known; days with planted catalog and scale faults; odd CSV, times and options; a cut file, a link, and
+the report piped back in. 55,000 erratic sales at seven noise settings gave no panic, and with
+`--not-weight` they always agreed with deleting the rows. One erratic sale of 665,000 rows took 30 s.
+
+Sales are written as for `sale_of` in src/helpers.tests, with rows 2 s apart: a word is a scan, `+500` a
+change on the scale, `!` an alert and `ok` an override. The catalog has milk 2,000 g, rice 1,000, bread
+700, beans 500, soup 520, choc 200, nuts 160, tea 120, gum 40 and water 15,000, with blank tolerances.
+
+### Bugs, worst first
+
+**1. Goods are said to be on a scale that has been emptied, so honest shoppers are blamed.** Six items
+are packed into two bags, and both bags go to the trolley. The scale then reads 0. Call this START:
+
+    milk +2000 choc +200 rice +1000 tea +120 bread +700 nuts +160 -3700 -480
+
+| Input | Right answer | The program |
+|-|-|-|
+| `START void:rice !` | a false alarm | "voided, not removed: voided rice, but it is on the scale" |
+| `START void:rice rice +1000 !` | the new scan's rice is put down | "already on the scale", and then "unscanned weight" for the 1,000 g |
+| `START !` | a false alarm, and 0 g of items | "unknown weight lifted", not false; items 4,180 g, unexplained -4,180 g |
+| `+1200 -700 -500 milk +2000 +80 !` | "own bag", a false alarm | "unscanned weight", for 1,200 g that came off before the milk |
+
+An empty scale holds nothing. By README.md, goods are blamed, and a voided item is in doubt or taken
+over, only while on the scale. By NOTES.md, an alert is false if all the goods on the scale were scanned.
+Of 1,000 drawn sales of 6 to 14 items, with one voided and then all lifted in two loads, 138 were
+"voided, not removed" at a reading of 0.
+
+**2. Two scanned things that are bagged together are called unscanned, or misweighed.** SPEC.md allows
+for two things bagged together. In each sale here, everything is scanned and weighs just what's listed.
+So each alert should be a false alarm, "bagged together", with every scan matched.
+
+| Input | The program |
+|-|-|
+| `beans rice bread +700 choc +200 +1500 !` | "unscanned weight"; beans and rice are "never matched" |
+| `bread milk beans choc rice tea +2700 ! ok +700 +1120` | "weight doesn't fit scan", which blames milk; beans and choc are "never matched" |
+| `beans rice +1500 ! ok +500 beans` | "weight doesn't fit scan", which blames rice; the second beans are "never matched" |
+
+The first is right if beans and rice go down one at a time. Of 1,000 drawn sales that scan six items and
+then bag them in ones and twos, 12 ended with an alert that wasn't called false.
+
+**3. A scale that looks wrong can get a correct catalog weight questioned.** Lanes 1, 2 and 3 each have
+two sales of `water +80` (an own bag) and three of `water`. The water stays in the trolley, and rightly
+nothing is questioned. Now add four sales on lane 4:
+
+    milk +3200 rice +1600 bread +1120 beans +800 water +24000
+
+The report should only gain "Lane 4 reads 60.0% heavy", since by rule 4 of NOTES.md a weight is never
+questioned on the word of such a scale. It also gains "water (sku water) is listed at 15,000 g, but
+weighs about 80 g. From 6 weighings on lanes 1, 2 and 3."
+
+### For the owner to decide
+
+Each was seen, and could hurt, but is a stated limit or could be meant. The weightiest come first.
+
+- **Jitter of ±4 g makes every lane "drift"** at the usual `--noise 5`, and then no catalog weight is
+  questioned. Six such lanes hid a 190 g product that weighs 230 g, which ±2 g didn't. Nothing says
+  that `--noise` has to cover the whole swing.
+- **Unpaid goods can pass for an own bag,** with a false alarm: `milk +2000 gum void:gum +40 !`. So can a
+  voided item that was seen to come off: `milk +2000 tea +120 void:tea -120 rice +1000 -1000 +1120 !`.
+- **Other unpaid goods that go unseen:** `water +15000 -15000 +15300 !` is "lifted and put back", and
+  `milk +2000 +900 !AGE ok . +80 !` ends in a false alarm, since the age check accepted the 900 g.
+- **Honest loads that are called unscanned or misweighed:**
+  - two items in an own bag, `beans rice +1580 !`, which blames rice;
+  - three of four, `beans beans beans beans +1500 ! +500`;
+  - two that go back together after a scan, `rice +1000 beans +500 -1000 -500 choc +200 +1500 !`;
+  - a regrouping that ends 65 g light, `milk +2000 rice +1000 bread +700 choc +200 -3900 +2700 +1135 !`.
+- **The wrong twin is taken to have left:** `beans +500 soup +505 -505 void:beans !` is "voided, not
+  removed", and `beans +500 +505 -500 rice +1000 +80 !` is "unscanned weight".
+- **Faults that are put in the wrong place.** A scale stuck at 37 g is live, so milk took all 8 of its
+  false alarms. A common product listed at 200 g that weighs 20 g had all six lanes reported as
+  drifting, and wasn't questioned. Six sales of `rice +1080`, in an own bag, had rice questioned.
+- **The open question in NOTES.md.** An age check 30 s after a sale's last row, whose id is used again
+  just over an hour after that row, goes with the next shopper, and adds a wait of 59:50.
+- **A sale of nothing but named alerts lowers its lane's "false per 100",** from 100.0 to 50.0 in a log
+  of two sales. Deleting the rows wouldn't, and the lanes are ranked by that figure.
+- **Damage with no warning.** Lanes "1", "01" and "001" count as the three that question a weight. A log
+  that's given twice doubles its alerts and scans. A last reading of 2000 that's cut to 200 is accepted.
+- **README.md's "under a second, and about 80 MB"** for a million rows depends on the log. A million
+  rows in sales of ten, with two alerts each, took 2 s and 250 to 370 MB.
