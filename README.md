@@ -163,43 +163,52 @@ scale, unless `--not-weight` names its code.
 
 ## What's proved
 
+These rules are about the program's own account of each sale. They keep that account consistent, but
+don't prove that it's what the shopper did. In particular, what it takes to be on the scale can be wrong:
+a load that's lifted and can't be identified leaves its goods counted as on the scale, even at a reading
+of 0.
+
 **Matching**
-- A scanned item is matched to at most one placement, and its grams are counted at most once. The
-  things that are counted are just those that the steps put down, each of the kind and weight that it
-  had then. So what was booked as unscanned stays so.
+- A scanned item is matched to at most one placement, and its grams are counted at most once.
+- Only things that were put down are counted, and each keeps its kind and weight. So what was taken for
+  unscanned stays so.
 - Only things on the scale are lifted, and only by a loss. Only things off it are put back, and only
-  by a gain. No step lifts or puts back the same thing twice.
+  by a gain. No change lifts or puts back the same thing twice.
 - In each sale, the grams of items, own bags and unexplained weight add up to the final reading.
-  Unexplained weight takes in drift and jitter, and so may be negative. Outside repacking, new things
-  that go down with nothing put back weigh exactly what the scale gained.
+  Unexplained weight is whatever is left over. It may be negative, by kilograms after an unidentified
+  lift, and then the items' grams are too high.
+- Outside repacking, new things that go down with nothing put back weigh exactly what the scale gained.
 - The settled changes add up to the final reading, give or take the noise. Each is accounted for once,
   and each but a bump brings the total to a weight that the scale really read.
 
 **Repacking**
-- Lifting never adds an item. Nor does putting the same weight straight back, if nothing was scanned
-  in between.
+- Lifting never adds an item. Nor does putting the same weight straight back, to within twice the
+  noise, if nothing was scanned in between.
 - If weight comes off and the scale comes back with no scan, in any number of loads, no change in that
-  stretch adds anything. "Back" here is within twice the noise, and closer than at any time in between.
-- Each of those changes is in a stretch with no scan, after which every thing is just where and what
-  it was before. So is each change that's booked as part of a stretch with a new bag, and that stretch
-  adds one bag and ends at most 150 g heavier. Where one stretch lies inside another, this is about
-  the end of the outer one.
-- So is each change that's booked as repacking by the leeway. A stretch that has no new bag adds
-  nothing, and ends within twice the noise, or else within 24 g and 2% of the most that was off.
+  stretch adds anything. It has to end within twice the noise of its old weight. Until then, every
+  settled weight has to be lighter than the old one, and further from it than that end.
+- Those stretches, and all others that are taken for repacking, have no scan in them. They end with
+  every thing just where and what it was before. Where one lies inside another, that's at the end of
+  the outer one.
+- A repacking adds nothing but one own bag at most. With a new bag, it ends at most 150 g heavier.
+  Without, it ends within twice the noise, or else within 24 g and 2% of the most that was off.
 
 **Voids**
+
+A scan is "voided" here if the program found that a void cancels it. Finding that is only tested.
 - A void cancels at most one scan, and no scan is cancelled twice.
 - A voided scan is matched to no placement that settles after its void, and a scan that takes an item
   over is matched to none at all.
 - A voided item's grams are counted as items only if it's taken over by a scan that isn't voided too.
   A scan takes over at most one item.
-- No weighing comes from a voided scan, or from one that takes an item over. That's by the first
-  matching, with the listed weights, which is where the weighings come from.
+- A voided scan, or one that takes an item over, is never evidence of what a product weighs. That goes
+  by a matching with the catalog's own weights. The report matches again with the corrected ones, and
+  so could show another scan as the voided one.
 - A voided scan doesn't make its sale blank.
 
 **Scales that don't respond**
-- Taking the sales in the order that they're given, a lane with a run is found not to respond, and is
-  never one of the lanes on which a catalog weight is questioned.
+- A lane with a run is found not to respond, and is never one of the lanes on which a catalog weight is
+  questioned. Putting its sales in order, which a run depends on, is only tested.
 - No alert in a run's blank sales blames a product. Each but a named alert is the false alarm "scale
   not responding", or is "no scale readings" if its sale has none.
 
@@ -207,8 +216,9 @@ scale, unless `--not-weight` names its code.
 - A weight is questioned only on three or more different lanes, none of whose scales is reported as
   wrong. Each of those lanes has a sale in which the product was scanned, not by weight, and the scale
   gained a weight outside the catalog's tolerance before the next scan.
-- That holds of the sku, the listed weight and the lanes in each entry that's written as JSON, and of
-  those that each line of the report is made from.
+- That holds for the sku, listed weight and lanes that go into the report and the JSON.
+- That leaves a gap: the sales on a scale that's reported as wrong can still decide whether the other
+  lanes' weighings count, and so get a weight questioned.
 
 **Alerts and waits**
 - Each of a sale's alerts gets exactly one explanation.
@@ -219,15 +229,15 @@ scale, unless `--not-weight` names its code.
   totals under 36,000 years.
 
 **Named alerts**
-- An alert that's been read as named is "not about weight", is no false alarm and blames no product.
-  That cause is never a main cause.
+- A named alert is "not about weight", is no false alarm and blames no product. That cause is never a
+  main cause. Picking those alerts out by their codes is only tested.
 - A named alert takes no waiting time from its sale's alerts about weight. Each of those counts in
   full, unless an earlier one about weight waits for the same end.
 
 **Reading and printing**
 - Nothing is printed to standard output once a row of either file has been refused.
-- The sales have as many events as were added to them from the log, in time order, and each sale is
-  reviewed once.
+- Sorting the accepted rows into sales keeps their number, and puts each sale's rows in time order.
+  Each sale is reviewed once.
 
 ## What's only tested
 
@@ -238,15 +248,15 @@ scale, unless `--not-weight` names its code.
   Also that a repacking leaves the matching before and after it alone, and that a stretch which ends
   within the leeway does get taken for repacking, with no new bag.
 - Which scan a void cancels, which item a scan takes over, and that no alert is called false while a
-  voided item is on the scale unaccepted. Those are checked against plain searches, on drawn sales.
-  Also when a voided item is taken to be off the scale.
+  voided item is taken to be on the scale unaccepted. Those are checked against plain searches, on
+  drawn sales. Also when a voided item is taken to be off the scale.
 - That nothing but a run is called not responding, the count of its sales, and that its lane makes no
   difference to what other lanes show about the catalog.
-- The rest of what a doubt takes: that an item was bagged by itself, the five weighings, that the lanes
-  agree, and the weight that's suggested. Also which scales look wrong, and that wrong weights and
-  scales do get found.
-- Which alerts `--not-weight` names, and that the figures for the others are what deleting those rows
-  gives. That's checked by deleting them, on drawn logs.
+- The rest of what it takes to question a weight: that an item was bagged by itself, the five
+  weighings, that the lanes agree, and the weight that's suggested. Also which scales look wrong, and
+  that wrong weights and scales do get found.
+- That with `--not-weight`, the figures for the other alerts are what deleting the named ones gives.
+  That's checked by deleting them, on drawn logs.
 - Which cause, lane and product a wait is listed under, the rankings, and turning the results into
   text and JSON.
 
