@@ -82,3 +82,87 @@ Each was seen, and could hurt, but is a stated limit or could be meant. The weig
   that's given twice doubles its alerts and scans. A last reading of 2000 that's cut to 200 is accepted.
 - **README.md's "under a second, and about 80 MB"** for a million rows depends on the log. A million
   rows in sales of ten, with two alerts each, took 2 s and 250 to 370 MB.
+
+## 2027-01-08, a second review, of 26ba32e
+
+The code is as it was for the review above, whose findings aren't repeated. The notation is the same.
+
+**Tried**, on the built program: about 110 sales by hand; 31,500 drawn honest shoppers, with unlisted
+skus, weighed produce, corrected catalog weights and a heavy scale, alone and in pairs; 4,000 with
+bouncing readings, logged both on change and ten times a second; faults that begin part way through a
+log; other encodings, line ends and stray quotes; 8,000 lanes, a catalog of 300,000, and one sale id for
+a whole log. Shuffling the rows changed no answer, nothing panicked, and no run took over 13 s.
+
+### Bugs, worst first
+
+**1. A shopper who scans the next item as the last goes down is accused of unscanned goods.** Here
+everything is scanned first, is bagged by itself and in order, and weighs just what's listed.
+
+| Input | Right answer | The program |
+|-|-|-|
+| `milk water +2000 choc +15000 tea +200 +120 !` | a false alarm, and 17,320 g of items | "unscanned weight"; the 15,000 g is "water and choc", and the 200 g is unexplained |
+| `rice milk +1000 gum +2000 tea +40 ! +120` | the 40 g is the gum | "own bag"; the 2,000 g is "milk and gum" |
+
+By NOTES.md, an alert is false if all the goods on the scale had been scanned. The first sale goes just
+as wrong if each item lands 0.2 s *before* the next scan, and bounces until 0.2 s after it. Of 1,000
+drawn baskets of ten exact items (40 g to 2.5 kg), bagged one scan behind, 319 gained an own bag that
+wasn't there, and 49 ended in an alert that wasn't called false. Bagged after each scan, none did.
+
+**2. Once a catalog weight is corrected, weights that are far from both figures fit it.** Flour is listed
+at 100 g and ham at 5,000 g, with blank tolerances. Lanes 1, 2 and 3 each have two sales of `flour +1000`
+and two of `ham +500`, so the report rightly finds that they weigh 1,000 g and 500 g. Now add:
+
+| Input | Right answer | The program |
+|-|-|-|
+| `milk +2000 ham +700 !` | "weight doesn't fit scan", and no false alarm | a false alarm, "wrong catalog weight", though 200 g is unpaid |
+| `milk +2000 flour +60 +1000 !` | an own bag and then the flour, a false alarm | the 60 g is the flour, and the 1,000 g is "unscanned weight" |
+
+700 g is 40% over the ham's true weight, and 60 g is 40% under the flour's listed one, where README.md
+allows 5%. NOTES.md says that sales are matched again with the corrected weights. With those weights
+in the catalog file, the program gives both right answers.
+
+**3. Taking the extra weight off doesn't clear the shopper.** An item goes down with something else,
+which comes off again at the alert. The scale then holds just what was scanned, to the gram.
+
+| Input | The program, at the last alert |
+|-|-|
+| `milk +2000 rice +1300 ! -300 beans +500 +80 !` | "weight doesn't fit scan", which blames rice |
+| `milk +2000 rice +1900 ! -900 beans +500 +80 !` | the same, and rice is "never matched" |
+
+The last alert should be the false alarm "own bag", as it is in `milk +2000 rice +1000 +900 -900 beans
++500 +80 !`. A hand that rests on the rice for 0.6 s does the same harm. This is akin to the first
+review's bug 1, but no whole thing that the program knows of is lifted, so try a cure on both.
+
+**4. More sales that show a wrong catalog weight make the finding vanish.** Eggs are listed at 70 g.
+Lanes 1, 2 and 3 each have two sales of `milk +2000 eggs +700 ! ok`, and the report says that eggs weigh
+about 700 g, with 6 false alarms. Now give each lane two more, whose shoppers void the eggs and try again:
+
+    milk +2000 eggs +700 ! -700 void:eggs eggs +700 ! ok
+
+The finding should stand. By NOTES.md, such weights count unless the product's scans are followed by
+nothing at least as often, and here every scan is followed by 700 g. The program questions no weight,
+and calls none of the 18 alerts false.
+
+### For the owner to decide
+
+Each was seen, and could hurt, but is a stated limit or could be meant. The weightiest come first.
+
+- **A scale that goes wrong part way through a log isn't found** until that's most of the log. A lane
+  with 11 good sales, and then 10 that read 10% heavy, isn't reported. Its 50 alerts blame five products,
+  and none is false. With 10 and 11 it's found. So a week's log can hide a scale that broke on Friday.
+- **Light bags make every lane "drift".** Where shoppers start with a 20 g bag, all three lanes were
+  reported, and choc that weighed 240 g in all 15 sales wasn't questioned.
+- **An item with no catalog weight excuses any goods.** With `avo` as such an item, `milk +2000 avo rice
+  +1000 +5000 !` and `milk +2000 avo +200 -200 +900 !` are false alarms. A coupon that's logged as a scan
+  does the same. So does a catalog whose skus all have a leading 0 that the log's lack, with no warning.
+- **It also gets honest shoppers blamed.** `milk +2000 avo beans +700 !` blames beans, `milk +2000 avo
+  +500 ! ok beans` is "bagged before its scan", and `milk +2000 tea +120 void:tea -120 avo +125 !` is
+  "voided, not removed".
+- **A repeat alert after an override isn't false,** as in `milk +2000 +900 ! ok !`. One line of NOTES.md
+  allows that ("the last thing that happened"), but its definition of a false alarm counts accepted goods.
+- **Goods that are paid for afterward stay in doubt,** so later alerts aren't false. That's so for two
+  things bagged before their scans, `milk +2000 +500 +1000 beans rice . . +80 !`, and for produce that's
+  keyed wrongly and corrected on the scale, `milk +2000 pears=900 +900 void:pears apples=900 . !`, where
+  `=900` is the scanner's grams.
+- **`--not-weight` does nothing, with no warning, if the log has no `code` column,** as when that's
+  headed `alert_code`.
