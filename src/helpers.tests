@@ -33,6 +33,7 @@ pub const groceries = """
   nuts,Nuts,160
   tea,Tea,120
   gum,Gum,40
+  water,Water,15000
   card,Gift card,4
   figs,Figs,
   """

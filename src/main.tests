@@ -1097,3 +1097,53 @@ test "such a sale is still shown, and listed, as starting with that alert" with 
     expect with_age_named(rows).contains("another reason\n2027-01-08 09:00:10  lane 2")
   })
 }
+
+test "a shopper who scans ahead is accused of nothing" with scenarios {
+  expect_story(
+    "milk water +2000 choc +15000 tea +200 +120 ! ok",
+    """
+      Sale 7 on lane 1, 2027-01-08 09:00:02
+       0.0 s             scanned Milk (2,000 g)
+       2.0 s             scanned Water (15,000 g)
+       4.0 s   +2,000 g  put down Milk
+       6.0 s             scanned Choc (200 g)
+       8.0 s  +15,000 g  put down Water
+      10.0 s             scanned Tea (120 g)
+      12.0 s     +200 g  put down Choc
+      14.0 s     +120 g  put down Tea
+      16.0 s             ALERT
+      18.0 s             attendant's override
+      Items 17,320 g + own bags 0 g + unexplained 0 g = final reading 17,320 g
+
+      ALERTS
+      2027-01-08 09:00:18  lane 1  sale 7  waited 0:02 for an attendant
+        bagged out of order: put down Choc (+200 g); Tea had been scanned since
+
+      """,
+  )
+}
+
+test "nor does such a shopper gain an own bag" with scenarios {
+  expect_story(
+    "rice milk +1000 gum +2000 tea +40 +120 ! ok",
+    """
+      Sale 7 on lane 1, 2027-01-08 09:00:02
+       0.0 s            scanned Rice (1,000 g)
+       2.0 s            scanned Milk (2,000 g)
+       4.0 s  +1,000 g  put down Rice
+       6.0 s            scanned Gum (40 g)
+       8.0 s  +2,000 g  put down Milk
+      10.0 s            scanned Tea (120 g)
+      12.0 s     +40 g  put down Gum
+      14.0 s    +120 g  put down Tea
+      16.0 s            ALERT
+      18.0 s            attendant's override
+      Items 3,160 g + own bags 0 g + unexplained 0 g = final reading 3,160 g
+
+      ALERTS
+      2027-01-08 09:00:18  lane 1  sale 7  waited 0:02 for an attendant
+        bagged out of order: put down Gum (+40 g); Tea had been scanned since
+
+      """,
+  )
+}
