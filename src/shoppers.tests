@@ -1,0 +1,64 @@
+// Draws shoppers whose true story is known, and checks that the honest ones aren't blamed.
+
+import random { Rng }
+import ./bagging { Tally }
+import ./helpers { catalog_of, groceries, sale_of }
+import ./review { Explained, Review }
+import ./scale { Steadiness }
+
+fn explained(script: Str) -> Explained {
+  Review.new([sale_of(script)], catalog_of(groceries), Steadiness {}).sales[0]
+}
+
+// These hold twins, near twins, sums of others, and items that a heavy one's tolerance can hide.
+const shelf: List<Int> = [40, 120, 160, 200, 500, 520, 700, 1000, 1500, 2000, 15_000]
+
+fn any_basket(edit rng: Rng, most: Int) -> List<Int> {
+  List.filled_by(rng.between(1, most), _ => shelf[rng.below(shelf.size)])
+}
+
+// Scans the `listed` weights and puts down the `loads`, both in order, with the scans running
+// ahead.
+fn scanning_ahead(edit rng: Rng, listed: [Int], loads: [Int]) -> List<Text> {
+  var words = List<Text>(), scanned = 0, most_ahead = rng.between(1, 6)
+  for bagged, grams in loads {
+    scans = min(bagged + rng.between(1, most_ahead), listed.size)
+    while scanned < scans {
+      words.push("figs:{listed[scanned]}")
+      scanned += 1
+    }
+
+    words.push("+{grams}")
+  }
+
+  words
+}
+
+test "items that go down singly and in order each get a placement, however far the scans run ahead" (
+  seed: Int,
+  is_exact: Bool,
+) {
+  var rng = random.new(seed)
+  listed = any_basket(edit rng, 30)
+  loads = listed.map(grams => {
+    tolerance = if is_exact { 0 } else { max(10, grams / 20) }
+    grams + rng.between(-tolerance, tolerance)
+  })
+
+  found = explained(scanning_ahead(edit rng, listed, loads).join(" ! ") + " !")
+  expect found.rebuilt.books.steps.all(step => step.move.scans().size == 1)
+  expect found.rebuilt.tally == Tally { items: loads.sum(), bags: 0, unexplained: 0 }
+  expect found.interruptions.all(each => each.reason.cause.is_false_alarm)
+}
+
+test "nor does an own bag or unscanned weight among them take an item's place" (
+  seed: Int,
+  is_bag: Bool,
+) {
+  // The stray weight is like the tea or the water, but fits no group of so few goods.
+  var rng = random.new(seed)
+  listed = any_basket(edit rng, 5).map(grams => max(grams, 120))
+  var words = scanning_ahead(edit rng, listed, listed)
+  words.insert(rng.between(1, words.size), if is_bag { "+90" } else { "+12000" })
+  expect explained(words.join(" ")).rebuilt.tally.items == listed.sum()
+}
