@@ -27,6 +27,8 @@
 11. A named alert is never a false alarm, and never blames a product.
 12. The figures for alerts about weight are those that deleting the named alerts gives.
 13. Without `--not-weight`, every alert is taken to be about weight, whatever its code.
+14. Scanned goods that are bagged singly and in order, at their listed weights, are never called
+    unscanned or a bag.
 
 ## Other rules
 Reading
@@ -49,6 +51,10 @@ Matching
   item's weight and no closer one is left for it. Its grams count as matched, but its alert isn't
   false.
 - An item may be bagged just before its scan, unless a placement after the scan is left for it.
+- A weight goes to the earliest waiting scan that it fits, if more of the later placements then fit in
+  order. That's judged up to where the bagging catches up, or three placements in a row fit nothing.
+- If as many fit either way, a scan that's still waiting its turn beats a fresher one that's less close,
+  a group that's no closer, and a load that was lifted before that scan.
 - An own bag is 25 to 150 g, or up to 500 g before the first scan. Only a sale's first item can arrive
   inside one. A bag's grams count as matched, and are shown apart from items.
 - A change of up to 24 g that fits nothing is drift. An item of up to twice the noise is too light to

@@ -44,6 +44,11 @@ longer with more items.
 An explanation is the likeliest reading of the weights, and no proof of what a shopper did. A scale
 can't tell an 80 g bag from 80 g of unscanned chocolate. NOTES.md has the thresholds.
 
+## Bagging
+
+**Scanning ahead.** When scanned items go down singly and in order, each within its tolerance, each gets
+its own placement, though the scans run ahead. No own bag or unscanned weight appears.
+
 ## Repacking
 
 **Things that come off and go back.** When weight comes off, and the scale comes back to within twice
@@ -244,6 +249,8 @@ A scan is "voided" here if the program found that a void cancels it. Finding tha
 - Parsing the files, and so which rows are refused and that each of the others is added. Also where one
   sale ends and another begins, the order of the sales, and that of rows with the same time.
 - When a weight counts as settled, which item or cause is chosen, and so whether an alarm is false.
+- On drawn shoppers whose true story is known:
+  - items that go down singly and in order each get their own placement.
 - Which things a repacking moved, when a heavier stretch is taken for an own bag, and that bag's weight.
   Also that a repacking leaves the matching before and after it alone, and that a stretch which ends
   within the leeway does get taken for repacking, with no new bag.

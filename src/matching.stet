@@ -2,7 +2,7 @@
 // explanations from the likeliest down, looking ahead where a later change would fit a scan better.
 // A stretch of repacking is explained as a whole.
 
-part forecast, leeway, misfits, packing, voided, proofs/matching
+part ahead, forecast, leeway, misfits, packing, voided, proofs/matching
 
 import ./bagging {
   Bagging, Kind, Move, Step, Thing, are_placed, has_each_scan_once, heaviest_bag,
@@ -173,9 +173,13 @@ fn Scene.fits(self, scan: Size, grams: Int) -> Bool {
   @expected[scan] is some(expected) and expected.fits(grams)
 }
 
-// Such an item would fit any drift, so it is matched only straight after its scan.
 fn Scene.is_too_light(self, scan: Size) -> Bool {
   @expected[scan] is some(expected) and expected.is_too_light(@noise)
+}
+
+// Such an item would fit any drift, so that is matched to it only straight after its scan.
+fn Scene.could_be_drift(self, scan: Size, grams: Int) -> Bool {
+  grams <= largest_drift and @is_too_light(scan)
 }
 
 // A scan of no known weight is further from any weight than a scan that has one.
@@ -274,23 +278,33 @@ fn placing_together(parts: [Part], grams: Int) -> Move {
   Move { added }
 }
 
+// Whether one scan fits as closely as the group, and is as likely to be going down just now.
+fn Scene.has_close_rival(self, books: Bagging, turn: Turn, group: [Part]) -> Bool {
+  miss = total_of(group).miss(turn.grams)
+  turn.waiting.any(scan => {
+    @fits(scan, turn.grams)
+      and @miss(scan, turn.grams) <= miss
+      and (scan >= turn.burst_start
+        or group.any(part => part.scan == scan)
+        or @is_in_line(books, scan))
+  })
+}
+
 // One item or several, from those that were just scanned.
-fn Scene.fresh_items(self, turn: Turn) -> Move? {
+fn Scene.fresh_items(self, books: Bagging, turn: Turn) -> Move? {
   claim if result is some(move) { is_from(move, turn.waiting) and move.returned.is_empty() }
   claim if result is some(move) { move.added.sum(thing => thing.grams) == turn.grams }
 
-  single = @best_fit(turn.burst(), turn.grams)
-  single_miss = if single is some(scan) { @miss(scan, turn.grams) } else { Int.max_value() }
   if best_group(@spare_parts(turn), turn.grams) is some(group)
-      and total_of(group).miss(turn.grams) < single_miss {
+      and not @has_close_rival(books, turn, group) {
     return placing_together(group, turn.grams)
   }
 
-  placing(:item(try single), turn.grams)
+  placing(:item(try @best_fit(turn.burst(), turn.grams)), turn.grams)
 }
 
 // Many shoppers put their first item in their bag, and then put the bag down.
-fn Scene.item_in_bag(self, turn: Turn) -> Move? {
+fn Scene.item_in_bag(self, books: Bagging, turn: Turn) -> Move? {
   claim if result is some(move) { is_from(move, turn.waiting) and move.returned.is_empty() }
   claim if result is some(move) { move.added.sum(thing => thing.grams) == turn.grams }
 
@@ -300,6 +314,8 @@ fn Scene.item_in_bag(self, turn: Turn) -> Move? {
   if not (lightest_bag <= bag <= heaviest_bag) or turn.later_fits(scan, expected) > 0 {
     return none
   }
+
+  if @is_bagged_in_turn(books, turn, scan) { return none }
 
   Move {
     added: [Thing { kind: :item(scan), grams: expected.likely }, Thing { kind: :bag, grams: bag }],
@@ -333,7 +349,9 @@ fn Scene.late_scan(self, books: Bagging, turn: Turn) -> Size? {
 
   placements = @placements(next, scans)
     .count(index => @fits(scan, @changes[index].grams) and forecast.allows(scan, @changes[index]))
-  if placements < takers { scan } else { none }
+  is_left_over =
+    placements < takers and (placements > 0 or not @is_bagged_in_turn(books, turn, scan))
+  if is_left_over { scan } else { none }
 }
 
 fn weighs_like_a_bag(turn: Turn) -> Bool {
@@ -367,11 +385,14 @@ fn Scene.move_from(self, books: Bagging, turn: Turn, handfuls: [Handful]) -> Mov
   grams = turn.grams
   in_hand = handfuls.filter(handful => @scans_by(handful.lifted_at) == turn.scans)
   loose = repacking.loose_things(books, in_hand)
-  left_over = turn.waiting.filter(scan => not @is_too_light(scan))
+  left_over = turn.waiting.filter(scan => not @could_be_drift(scan, grams))
   if find_handful(in_hand, grams, @noise) is some(things) { return returning(things) }
   if find_group(books.things, loose, grams, @noise) is some(things) { return returning(things) }
-  if @fresh_items(turn) is some(move) { return move }
-  if find_handful(handfuls, grams, @noise) is some(things) { return returning(things) }
+  if @fresh_items(books, turn) is some(move) { return move }
+  if find_handful(@handfuls_first(books, turn, handfuls), grams, @noise) is some(things) {
+    return returning(things)
+  }
+
   if @best_fit(left_over, grams) is some(scan) { return placing(:item(scan), grams) }
   if @item_with_handful(turn, handfuls) is some(move) { return move }
   placing(:item(try @late_scan(books, turn)), grams)
@@ -400,10 +421,12 @@ fn Scene.explain_gain(self, books: Bagging, index: Int) -> Move {
 
   turn = @turn(books, index)
   grams = turn.grams
-  if @fitting_move(books, turn) is some(move) { return move }
+  if @fitting_move(books, turn) is some(move) {
+    return placing(:item(@scan_in_order(books, turn, move) else return move), grams)
+  }
 
   // The rest are guesses.
-  if books.things.is_empty() and @item_in_bag(turn) is some(move) { return move }
+  if books.things.is_empty() and @item_in_bag(books, turn) is some(move) { return move }
   is_last_bag = @stretches.last_bags.has(index) or @leeway.last_bags.has(index)
   if @misweighed_scan(books, turn) is some(scan) and (not is_last_bag or @expected[scan] is none) {
     return placing(:item(scan), grams)

@@ -488,3 +488,36 @@ test "in every short run of close weights, all that repacking lifts goes back" {
       == repacking.flat_map(move => move.returned).sorted()
   }
 }
+
+test "a later placement shows that a light item wasn't in with a heavy one" {
+  expect moves("water choc +15200 tea +200 +120") == "water choc tea"
+  expect moves("water choc +15200 tea +200 +120 beans rice +1000 +500")
+    == "water choc tea rice beans"
+  expect moves("water choc +15200 tea void:tea gum tea +200 +40 +120") == "water choc gum tea"
+  expect moves("milk water +2000 choc +15000") == "milk water"
+}
+
+test "but not if it's another scan's, or is out of order" {
+  expect moves("milk gum +2040 gum +40") == "milk&gum gum"
+  expect moves("water choc +15200 tea +120 +200") == "water&choc tea unscanned"
+  packing = each("+60 +40 +3300", "+60 +3300 +40")
+  expect moves("milk gum +2040 rice +1300 -3340 {packing}").starts_with("milk&gum rice ")
+}
+
+test "a scan that's in line comes before a fresh one that's less close, or an earlier lift" {
+  expect moves("milk beans +2000 soup +500 +520") == "milk beans soup"
+  expect moves("+700 -700 milk bread +2000 tea +700 +120") == "unscanned ^unscanned milk bread tea"
+  expect moves("milk +2000 soup +900 beans +515") == "milk unscanned beans"
+}
+
+test "a shopper may stay far ahead for longer than a search reaches" {
+  scans = "water choc {"tea choc ".repeat(10)}"
+  script = "{scans} +15200 {"tea +200 choc +120 ".repeat(80)} {"+200 +120 ".repeat(10)} +200"
+  expect books_of(sale_of(script)).steps.all(step => step.move.scans().size == 1)
+}
+
+test "an item that a noisy scale could hide is no bag if it does show" {
+  sale = sale_of("milk gum +2000 tea +40 +120")
+  expect rebuild(sale, as_listed(sale, catalog_of(groceries)), Steadiness { noise: 20 }).tally()
+    == bagging.Tally { items: 2160, bags: 0, unexplained: 0 }
+}

@@ -57,7 +57,12 @@ fn Scene.misweighed_scan(self, books: Bagging, turn: Turn) -> Size? {
   if not turn.burst().any(scan => @could_be(scan, turn)) { return none }
 
   misfits = @misfits(books, turn)
-  misfits.scans
+  closest = try misfits.scans
     .filter(scan => @could_be(scan, turn) and not @has_better_coming(scan, turn, misfits))
     .min_by(scan => @miss(scan, turn.grams))
+  if @expected[closest] is not none and @is_bagged_in_turn(books, turn, closest) {
+    none
+  } else {
+    closest
+  }
 }

@@ -50,7 +50,7 @@ fn Scene.extra_may_be_goods(self, books: Bagging, stretch: Stretch) -> Bool {
 fn Scene.change_may_be_goods(self, books: Bagging, stretch: Stretch, index: Int) -> Bool {
   if @changes[index].grams <= 0 { return false }
   turn = @turn_in(books, stretch, index)
-  @is_awaited(books, turn) or @fresh_items(turn) is not none
+  @is_awaited(books, turn) or @fresh_items(books, turn) is not none
 }
 
 // Returns the first of the stretch's changes that may be such goods.
