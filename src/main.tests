@@ -1147,3 +1147,26 @@ test "nor does such a shopper gain an own bag" with scenarios {
       """,
   )
 }
+
+// Six items go to the trolley in two bags, neither of which is a row of things or a pair.
+const emptied = "milk +2000 choc +200 rice +1000 tea +120 bread +700 nuts +160 -3700 -480"
+
+// Checks what the JSON says of a sale's grams, and of its first alert's cause.
+fn expect_grams_and_cause(script: Str, items: Int, bags: Int, cause: Str) {
+  with_tool(() => {
+    shown = run_command("catalog - --json", input: header + rows_of(script)).stdout
+    expect shown.contains(`"item_grams":` + "{items}," + `"bag_grams":` + "{bags},")
+    expect shown.contains(`"unexplained_grams":0,`) and shown.contains(`"cause":"` + cause + `"`)
+  })
+}
+
+test "an emptied scale holds nothing until it goes back" with scenarios {
+  (script, items, bags, cause) = each(
+    ("{emptied} !", 0, 0, "taken_off"),
+    ("{emptied} void:rice !", 0, 0, "taken_off"),
+    ("{emptied} void:rice rice +1000 +80 !", 1000, 80, "own_bag"),
+    ("+1200 -700 -500 milk +2000 +80 !", 2000, 80, "own_bag"),
+    ("{emptied} beans +500 +3700 +480 +80 !", 4680, 80, "own_bag"),
+  )
+  expect_grams_and_cause(script, items, bags, cause)
+}
