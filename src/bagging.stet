@@ -71,6 +71,10 @@ pub spec fn are_placed(things: [Thing], which: [Size], is_on_scale: Bool) -> Boo
   }
 }
 
+pub spec fn holds_nothing(things: [Thing]) -> Bool {
+  every thing in things { not thing.is_on_scale }
+}
+
 // Only things on the scale are lifted, and only things off it are put back.
 pub spec fn Move.is_possible(self, things: [Thing]) -> Bool {
   are_placed(things + @added, @lifted, is_on_scale: true)

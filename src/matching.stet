@@ -6,7 +6,7 @@ part ahead, forecast, leeway, misfits, packing, voided, proofs/matching
 
 import ./bagging {
   Bagging, Kind, Move, Step, Thing, are_placed, has_each_scan_once, heaviest_bag,
-  heaviest_opening_bag, lightest_bag, replayed, things_after,
+  heaviest_opening_bag, holds_nothing, lightest_bag, replayed, things_after,
 }
 import ./expected { Expected, together }
 import ./favor { Favor, insert_in_order }
@@ -546,9 +546,20 @@ spec fn Scene.has_real_stretches(self) -> Bool {
     }
 }
 
+// The last step is a lift that leaves the scale within twice the noise of 0, with something on it.
+spec fn overlooks_empty_scale(steps: [Step], noise: Int) -> Bool {
+  steps.last() is some(last)
+    and last.change.grams < 0
+    and steps.sum(step => step.change.grams).abs() <= 2 * noise
+    and not holds_nothing(things_after(steps))
+}
+
+// Only a repacking, which names just the latest things, may overlook that the scale is empty.
 spec fn Scene.is_repacking_finished(self, steps: [Step]) -> Bool {
   every index, step in steps {
-    if step.move.is_repacking or @stretches.is_repacking.get(index) == true {
+    if step.move.is_repacking
+        or @stretches.is_repacking.get(index) == true
+        or overlooks_empty_scale(steps[..index + 1], @noise) {
       ends_all_back(steps, index, @changes, @scan_times, @noise)
     }
   }
@@ -710,6 +721,14 @@ pub fn rebuild(sale: Sale, expected: [Expected?], steadiness: Steadiness) -> Bag
   // The same goes for whatever is reported as repacking, which may be into one own bag.
   claim every index, step in result.steps {
     if step.move.is_repacking {
+      settled = settled_changes(sale.readings, steadiness)
+      ends_all_back(result.steps, index, settled, sale.scans.map(scan => scan.at), steadiness.noise)
+    }
+  }
+
+  // An empty scale holds nothing, unless that's in the course of such a repacking.
+  claim every index in 0..result.steps.size {
+    if overlooks_empty_scale(result.steps[..index + 1], steadiness.noise) {
       settled = settled_changes(sale.readings, steadiness)
       ends_all_back(result.steps, index, settled, sale.scans.map(scan => scan.at), steadiness.noise)
     }

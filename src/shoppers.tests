@@ -62,3 +62,52 @@ test "nor does an own bag or unscanned weight among them take an item's place" (
   words.insert(rng.between(1, words.size), if is_bag { "+90" } else { "+12000" })
   expect explained(words.join(" ")).rebuilt.tally.items == listed.sum()
 }
+
+fn bagging_each(weights: [Int]) -> Text { weights.map(grams => "figs:{grams} +{grams}").join(" ") }
+
+test "once a lift empties the scale nothing is on it or in doubt, whatever the lifts weighed" (
+  seed: Int,
+  is_repacking: Bool,
+) {
+  var rng = random.new(seed)
+  basket =
+    any_basket(edit rng, if rng.chance(0.1) { 130 } else { 12 }).map(grams => min(grams, 3000))
+  total = 350 + basket.sum()
+  var script = "milk +2000 +350 {bagging_each(basket)} void:milk", level = 2000 + total
+  while level > 300 and rng.chance(0.6) {
+    lift = rng.between(30, level - 200)
+    script.add(" -{lift}")
+    level -= lift
+  }
+
+  left = rng.between(-10, 10)
+  script.add(" {left - level} . . . bump ! ok")
+  if is_repacking {
+    found = explained("{script} +{2000 + total - left} . . . bump !")
+    expect found.interruptions.map(each => each.reason.cause.is_false_alarm) == [true, false]
+  } else {
+    found = explained("{script} milk")
+    expect found.interruptions[0].reason.cause.is_false_alarm
+    expect found.rebuilt.tally == Tally { items: 0, bags: 0, unexplained: left }
+    expect found.rebuilt.books.receipt.takeovers.is_empty()
+  }
+}
+
+test "a load that goes back onto an emptied scale brings back just what was in it" (seed: Int) {
+  // No two groups of these weigh anything like the same. The first isn't scanned.
+  var rng = random.new(seed), weights = List.filled_by(5, n => 1000 << n)
+  rng.shuffle(edit weights)
+  unscanned = weights[0]
+  script = "+{unscanned} {bagging_each(weights[1..])}"
+  rng.shuffle(edit weights)
+  var loads: List<List<Int>> = weights.chunks(rng.between(1, 4)).map(load => copy load)
+  lifts = loads.map(load => "-{load.sum()}").join(" ")
+  rng.shuffle(edit loads)
+  back = loads[..rng.between(1, loads.size)]
+  returns = back.map(load => "+{load.sum()}").join(" ")
+  found = explained("{script} {lifts} ok choc +200 {returns} . . . bump !")
+  unexplained = if back.any(load => load.has(unscanned)) { unscanned } else { 0 }
+  expect found.rebuilt.tally
+    == Tally { items: 200 + back.sum(load => load.sum()) - unexplained, bags: 0, unexplained }
+  expect found.interruptions[0].reason.cause.is_false_alarm == (unexplained == 0)
+}
