@@ -1,6 +1,9 @@
 # Notes
 
 ## Open questions
+- What is on the scale if the load that emptied it goes straight back, and an earlier, unidentified one
+  doesn't? In `-3700 -480 +480`, the last two changes are a repacking, and by rule 2 that leaves the
+  sale as it was before them. So the goods in the 3,700 g count as on the scale again. We kept rule 2.
 - Which sale has a named alert (one whose code is given to `--not-weight`) if it's all that breaks an
   hour's silence? Rows at 9:00 and 10:20, with an age check at 9:40, are one sale without the option,
   and two once that row is deleted. By rule 12 we make them two. The alert goes with the later one, so
@@ -29,6 +32,7 @@
 13. Without `--not-weight`, every alert is taken to be about weight, whatever its code.
 14. Scanned goods that are bagged singly and in order, at their listed weights, are never called
     unscanned or a bag.
+15. An empty scale holds nothing.
 
 ## Other rules
 Reading
@@ -55,13 +59,15 @@ Matching
   order. That's judged up to where the bagging catches up, or three placements in a row fit nothing.
 - If as many fit either way, a scan that's still waiting its turn beats a fresher one that's less close,
   a group that's no closer, and a load that was lifted before that scan.
+- Goods that were only found to have left when the scale was emptied go back with the load that they
+  fit. An unidentified load that fits no group of them brings them all back, doubts included.
 - An own bag is 25 to 150 g, or up to 500 g before the first scan. Only a sale's first item can arrive
   inside one. A bag's grams count as matched, and are shown apart from items.
 - A change of up to 24 g that fits nothing is drift. An item of up to twice the noise is too light to
   weigh.
 - A search goes back over the last 100 scans, things or changes of a sale. A stretch of
-  repacking may be of any length, and goods stay in doubt for any length of time. A void, or a scan
-  that takes an item over, may reach back any distance.
+  repacking may be of any length, and goods stay in doubt for any length of time. A void, a scan that
+  takes an item over, or a lift that empties the scale, may reach back any distance.
 
 Repacking
 - A stretch ends where the scale comes closest to its old weight. A bump in it is still a bump. One

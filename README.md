@@ -49,6 +49,11 @@ can't tell an 80 g bag from 80 g of unscanned chocolate. NOTES.md has the thresh
 **Scanning ahead.** When scanned items go down singly and in order, each within its tolerance, each gets
 its own placement, though the scans run ahead. No own bag or unscanned weight appears.
 
+**An emptied scale.** When a lift leaves the scale within twice the noise of 0, everything is off it,
+whatever the lifts were taken for. None of it is in doubt, taken over or counted until it goes back. If
+it was all paid for, and stays off, an alert at that lift is "taken off the scale". Where the lift's
+weight doesn't fit it all, it reads "lifted all that was left".
+
 ## Repacking
 
 **Things that come off and go back.** When weight comes off, and the scale comes back to within twice
@@ -130,6 +135,8 @@ an hour's silence.
 ## Limits
 
 - An override for an age check, or any other named alert, also accepts the goods on the scale.
+- If the load that emptied the scale goes straight back, that's repacking, so goods that left earlier
+  in an unidentified load count as on the scale again.
 - Weight can't tell repacking from a swap for other goods of the same weight.
 - Regrouped loads that end outside the leeway, and aren't a bag, may still be called unscanned.
 - The 2% allowed to a heavy load can hide light goods. Weight that goes on and off inside a repacking
@@ -170,8 +177,8 @@ scale, unless `--not-weight` names its code.
 
 These rules are about the program's own account of each sale. They keep that account consistent, but
 don't prove that it's what the shopper did. In particular, what it takes to be on the scale can be wrong:
-a load that's lifted and can't be identified leaves its goods counted as on the scale, even at a reading
-of 0.
+a load that's lifted and can't be identified leaves its goods counted as on the scale, until the scale is
+emptied.
 
 **Matching**
 - A scanned item is matched to at most one placement, and its grams are counted at most once.
@@ -182,6 +189,7 @@ of 0.
 - In each sale, the grams of items, own bags and unexplained weight add up to the final reading.
   Unexplained weight is whatever is left over. It may be negative, by kilograms after an unidentified
   lift, and then the items' grams are too high.
+- Outside repacking, a lift that leaves the scale within twice the noise of 0 leaves nothing on it.
 - Outside repacking, new things that go down with nothing put back weigh exactly what the scale gained.
 - The settled changes add up to the final reading, give or take the noise. Each is accounted for once,
   and each but a bump brings the total to a weight that the scale really read.
@@ -250,7 +258,9 @@ A scan is "voided" here if the program found that a void cancels it. Finding tha
   sale ends and another begins, the order of the sales, and that of rows with the same time.
 - When a weight counts as settled, which item or cause is chosen, and so whether an alarm is false.
 - On drawn shoppers whose true story is known:
-  - items that go down singly and in order each get their own placement.
+  - items that go down singly and in order each get their own placement;
+  - nothing is in doubt on an emptied scale, even in a repacking, and a load that goes back brings what
+    was in it.
 - Which things a repacking moved, when a heavier stretch is taken for an own bag, and that bag's weight.
   Also that a repacking leaves the matching before and after it alone, and that a stretch which ends
   within the leeway does get taken for repacking, with no new bag.

@@ -25,6 +25,20 @@ pub data Move {
   is_repacking: Bool = false,
   // It is repacking that fits no group of things, so `lifted` and `returned` aren't all that moved.
   is_unidentified: Bool = false,
+  // It is a lift that empties the scale, other than in repacking.
+  is_emptying: Bool = false,
+  // The things that its weight fits, if it moves others too. Those were still in the books when the
+  // scale was emptied, and go back with the loads that they may have left in.
+  fitted: List<Size>? = none,
+}
+
+// What it lifts as one load, which may go back as one.
+pub fn Move.lifted_load(self) -> List<Size> {
+  claim if is_ascending(@lifted) { is_ascending(result) }
+  claim every thing in result { @lifted.has(thing) }
+
+  fitted = @fitted else return @lifted
+  @lifted.filter(thing => fitted.has(thing))
 }
 
 // The scans whose items it puts down.
@@ -129,7 +143,14 @@ pub type Bagging {
   pub readonly step_of_scan: Map<Int, Int> = Map(),
   pub readonly slack: Int = 0,
   pub readonly receipt: Receipt = Receipt.new(),
+  // What the scale reads, and what is on it. A long sale has too many things to search each time.
+  pub readonly level: Int = 0,
+  on_scale: Set<Size> = Set(),
 }
+  claim @level == @steps.sum(step => step.change.grams)
+  claim every index: Size {
+    @on_scale.has(index) == (index < @things.size and @things[index].is_on_scale)
+  }
   // Every gram of every change is in the books.
   claim @things.sum(thing => thing.load()) + @slack == @steps.sum(step => step.change.grams)
   // The things are those that the steps put down, each of the kind and weight that it had then.
@@ -174,6 +195,23 @@ pub fn Bagging.is_waiting(self, scan: Size) -> Bool {
 // Returns the scan of each of the things that is an item.
 pub fn Bagging.items_among(self, things: [Size]) -> List<Size> {
   things.filter_map(thing => if @things[thing].kind is :item(scan) { scan } else { none })
+}
+
+pub fn Bagging.things_on_scale(self) -> List<Size> {
+  claim are_placed(@things, result, is_on_scale: true)
+  claim every index, thing in @things {
+    if thing.is_on_scale { names(result, index) }
+  }
+
+  @on_scale.keys().sorted()
+}
+
+pub fn Bagging.is_unidentified(self, thing: Size) -> Bool { @things[thing].kind is :unidentified }
+
+// Returns the step that lifted a thing that's off the scale.
+pub fn Bagging.last_lift(self, thing: Size) -> Int {
+  @steps.find_last_where(step => step.move.lifted.has(thing))
+    else panic("it was put down, and is off")
 }
 
 // :other is anything that isn't a scanned item.
@@ -237,6 +275,24 @@ fn shift(edit things: List<Thing>, which: [Size], is_on_scale: Bool) -> Int {
   gained
 }
 
+// The positions of `count` things that come after the first `before`.
+pub fn positions(before: Size, count: Size) -> List<Size> {
+  claim is_ascending(result)
+  claim every index: Int { names(result, index) == (before <= index < before + count) }
+
+  List.filled_by(count, offset => Size(before + offset))
+}
+
+fn record_places(edit on_scale: Set<Size>, which: [Size], is_on_scale: Bool) {
+  claim every index: Size {
+    on_scale.has(index) == if names(which, index) { is_on_scale } else { (old on_scale).has(index) }
+  }
+
+  for index in which {
+    if is_on_scale { on_scale.add(index) } else { on_scale.swap_remove(index) }
+  }
+}
+
 pub fn Bagging.apply(edit self, change: Change, take move: Move) {
   proved require @can_add(move.added) and move.is_weighed_as(change.grams)
   proved require move.is_possible(@things) and move.goes_with(change.grams)
@@ -250,6 +306,10 @@ pub fn Bagging.apply(edit self, change: Change, take move: Move) {
   claim if move.added.is_empty() { @step_of_scan == old @step_of_scan }
 
   record_scans(edit @step_of_scan, move.added, @steps.size)
+  record_places(edit @on_scale, positions(@things.size, move.added.size), true)
+  record_places(edit @on_scale, move.lifted, false)
+  record_places(edit @on_scale, move.returned, true)
+  @level += change.grams
   @things.extend(move.added)
   lifted = shift(edit @things, move.lifted, false)
   returned = shift(edit @things, move.returned, true)
@@ -270,6 +330,10 @@ pub fn Bagging.undo(edit self) {
   returned = shift(edit @things, step.move.returned, false)
   lifted = shift(edit @things, step.move.lifted, true)
   added = @things.split_off(@things.size - step.move.added.size)
+  record_places(edit @on_scale, step.move.returned, false)
+  record_places(edit @on_scale, step.move.lifted, true)
+  record_places(edit @on_scale, positions(@things.size, added.size), false)
+  @level -= step.change.grams
   @slack += added.sum(thing => thing.load()) - (step.change.grams + returned + lifted)
 }
 

@@ -123,12 +123,20 @@ fn Context.unscanned_reason(self, step: Step) -> Reason {
 
 // `comes_back` says whether any of what the step lifts is put back later.
 fn Context.repacking_reason(self, step: Step, comes_back: Bool) -> Reason {
-  kinds = (step.move.lifted + step.move.returned).map(thing => @rebuilt.books.things[thing].kind)
   if step.change.grams > 0 { return @because(:repacked, step) }
   if step.move.is_repacking { return @because(:repacked, step, "it went back later") }
-  if kinds.all(kind => kind is :unscanned) { return @because(:unscanned, step) }
+
+  // Once the scale is empty, there's no doubt about what has left it.
+  books = @rebuilt.books
+  lifted =
+    step.move.lifted.filter(thing => not (step.move.is_emptying and books.is_unidentified(thing)))
+  kinds = lifted.map(thing => books.things[thing].kind)
+  if not kinds.is_empty() and kinds.all(kind => kind is :unscanned) {
+    return @because(:unscanned, step)
+  }
+
   if comes_back { return @because(:repacked, step, "it went back later") }
-  if step.move.lifted.all(thing => @rebuilt.books.standing(thing) == :voided) {
+  if not lifted.is_empty() and lifted.all(thing => books.standing(thing) == :voided) {
     return @because(:voided, step, "it stayed off")
   }
 

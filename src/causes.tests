@@ -57,3 +57,13 @@ test "a voided scan is blamed for no placement after its void" {
   expect reason("tea +900 void:tea").starts_with("wrong_weight [tea]")
   expect reason("rice rice void:rice +1000") == "none"
 }
+
+test "a lift that empties the scale is never unknown" {
+  expect reason("rice +1000 -300 -700")
+    == "taken_off [] lifted all that was left (-700 g); it stayed off"
+  expect reason("water +15000 -14800 -200").starts_with("taken_off []")
+  expect reason("rice +1000 void:rice -300 -700").starts_with("voided []")
+  expect reason("+900 -300 -600").starts_with("unscanned []")
+  expect reason("rice +1000 -300 -700 tea +120 +300")
+    == "repacked [] put back something unidentified (+300 g)"
+}

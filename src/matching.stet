@@ -2,7 +2,7 @@
 // explanations from the likeliest down, looking ahead where a later change would fit a scan better.
 // A stretch of repacking is explained as a whole.
 
-part ahead, forecast, leeway, misfits, packing, voided, proofs/matching
+part ahead, emptying, forecast, leeway, misfits, packing, voided, proofs/matching
 
 import ./bagging {
   Bagging, Kind, Move, Step, Thing, are_placed, has_each_scan_once, heaviest_bag,
@@ -10,13 +10,15 @@ import ./bagging {
 }
 import ./expected { Expected, together }
 import ./favor { Favor, insert_in_order }
-import ./regrouping { PendingVoid, adds_at_most_a_bag, can_be_booked, is_all_back, regroup }
+import ./regrouping {
+  PendingVoid, adds_at_most_a_bag, can_be_booked, closest_group, is_all_back, regroup,
+}
 import ./repacking {
   Handful, find_group, find_handful, find_one, reach, recent_things, weighs_the_same,
 }
 import ./sales { Sale }
 import ./scale {
-  Change, Noise, Steadiness, final_reading, in_time_order, largest_drift, settled_changes,
+  Change, Noise, Steadiness, empties, final_reading, in_time_order, largest_drift, settled_changes,
 }
 import ./stretches { Stretch, Stretches, comes_back, gained }
 import ./till { Till, heeds_voids, is_caught_up }
@@ -465,6 +467,10 @@ fn Scene.explain(self, books: Bagging, index: Int) -> Move {
   claim result.is_possible(books.things) and result.goes_with(@changes[index].grams)
   claim not result.is_repacking and result.is_weighed_as(@changes[index].grams)
   claim if @changes[index].grams <= 0 { adds_no_goods(result) }
+  claim if @changes[index].grams < 0 and (books.level + @changes[index].grams).abs() <= 2 * @noise {
+    holds_nothing(result.applied_to(books.things))
+  }
+
   claim if 0 < index < @changes.size
       and is_repacking(@scan_times, @changes[index - 1], @changes[index], @noise) {
     adds_no_goods(result)
@@ -472,14 +478,24 @@ fn Scene.explain(self, books: Bagging, index: Int) -> Move {
 
   grams = @changes[index].grams
   if grams == 0 { return Move {} }
-  if grams < 0 { return @explain_loss(books, -grams) }
-  if not @is_put_straight_back(index) { return @explain_gain(books, index) }
+  if grams < 0 {
+    move = @explain_loss(books, -grams)
+    return if empties(grams, books.level + grams, @noise) {
+      @emptying(books, move, -grams)
+    } else {
+      move
+    }
+  }
+
+  if not @is_put_straight_back(index) {
+    return @with_contents(books, @explain_gain(books, index), grams)
+  }
 
   // Repacking adds no new item, even where one would leave a voided item off the scale.
-  move = returning(books.steps[index - 1].move.lifted)
+  move = returning(books.steps[index - 1].move.lifted_load())
   is_back = (grams + @changes[index - 1].grams).abs() <= 2 * @noise
-  if is_back or not has_voided(books, move.returned) { return move }
-  @keeping_voided_off(books, @turn(books, index), move)
+  if is_back or not has_voided(books, move.returned) { return @with_contents(books, move, grams) }
+  @with_contents(books, @keeping_voided_off(books, @turn(books, index), move), grams)
 }
 
 spec fn adds_no_goods(move: Move) -> Bool {

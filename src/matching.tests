@@ -521,3 +521,14 @@ test "an item that a noisy scale could hide is no bag if it does show" {
   expect rebuild(sale, as_listed(sale, catalog_of(groceries)), Steadiness { noise: 20 }).tally()
     == bagging.Tally { items: 2160, bags: 0, unexplained: 0 }
 }
+
+test "a lift that leaves the scale within twice the noise of 0 takes everything" {
+  expect moves("milk +2000 gum +40 -2040") == "milk gum ^milk&^gum"
+  expect moves("milk +2000 -700 {each(-1290, -1310)}") == "milk ^? ^milk&^?"
+  expect moves("milk +2000 -700 {each(-1289, -1311)}") == "milk ^? ^?"
+  expect moves("milk +2000 -1985 -15") == "milk ^milk ~"
+}
+
+test "a load that fits none of what was missed may have any of it" {
+  expect moves("milk +2000 -700 -1300 tea +120 +700 +1300").ends_with(" tea vmilk&v? v?")
+}

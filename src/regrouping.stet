@@ -10,7 +10,7 @@ import ./bagging {
 import ./favor { Favor }
 import ./group { Group, capacity }
 import ./repacking { find_group, reach, recent_things, weighs_the_same }
-import ./scale { Change, Noise, largest_drift }
+import ./scale { Change, Noise, empties, largest_drift }
 import ./stretches { Stretch }
 
 // How many guesses are kept after each change, and how many groups are tried for it.
@@ -332,6 +332,18 @@ fn Round.put_all_back(edit self) {
   if not @fits(grams + leeway) { @best[0].miss = none }
 }
 
+// A lift that empties the scale takes all that's on it, whether or not that fits.
+fn Round.take_all_off(edit self) {
+  proved require @best.is_empty() and @grams < 0
+
+  for parent in 0..@before.size {
+    things = @movable(parent)
+    @offer(parent, Group.of(things), @pile.weight(things))
+  }
+
+  if not @fits(@pile.weight(@pile.members(@best[0].moved))) { @best[0].miss = none }
+}
+
 // For a change that fits nothing, and leaves `level` grams on the scale. A lift is still known to
 // have taken whatever is too heavy to have stayed.
 fn Round.carry_on(edit self, level: Int) {
@@ -381,7 +393,13 @@ fn Pile.best_account(self, loads: [Load], effort: Effort) -> List<Guess> {
     level += grams
     voided = rounds[index].map(guess => @voided_by(index, guess.off, voided[guess.parent]))
     var round = Round { pile: self, before: rounds[index], voided, grams, may_add_bag, effort }
-    if index == loads.size - 1 { round.put_all_back() } else if grams != 0 { round.try_groups() }
+    if index == loads.size - 1 {
+      round.put_all_back()
+    } else if empties(grams, level, @noise) {
+      round.take_all_off()
+    } else if grams != 0 {
+      round.try_groups()
+    }
 
     if round.best.is_empty() { round.carry_on(level) }
     rounds.push(round.best)
@@ -562,4 +580,27 @@ pub fn regroup(
 
   proof pile.ends_all_back(before, books.things, replayed(books.things, moves))
   moves
+}
+
+// Returns the likeliest group of the things to make up a load of `grams` that goes back, if any
+// fits.
+pub fn closest_group(books: Bagging, among: [Size], grams: Int, noise: Noise) -> List<Size>? {
+  if grams <= 0 { return none }
+  ids = among.last_items(reach)
+  pile = Pile {
+    things: ids.map(id => books.things[id]),
+    standings: ids.map(id => books.standing(id)),
+    voids: [],
+    ids,
+    start: 0,
+    difference: 0,
+    noise,
+  }
+
+  before = [Guess { off: Group.empty().others(), unseen: Group.empty() }]
+  voided: List<List<Size>> = [[]]
+  effort = Effort { ..thorough, guesses: 1 }
+  var round = Round { pile, before, voided, grams, may_add_bag: false, effort }
+  round.try_groups()
+  pile.members(try round.best.first()?.moved).map(thing => ids[thing])
 }

@@ -102,7 +102,8 @@ pub fn handfuls(books: Bagging, has_voided: Bool) -> List<Handful> {
 
   var found = List<Handful>()
   for step in reverse books.steps.last_items(reach) {
-    lifted = step.move.lifted
+    if step.move.lifted.is_empty() { continue }
+    lifted = step.move.lifted_load()
     things = lifted.filter(thing => {
       not books.things[thing].is_on_scale and (has_voided or books.standing(thing) != :voided)
     })

@@ -18,6 +18,11 @@ pub data Steadiness { noise: Noise = 5, hold: Duration = 500ms }
 // That is 0 if it was only bumped.
 pub data Change { began: Moment, settled: Moment, grams: Int }
 
+// Whether a change of `grams`, which leaves the scale at `level`, is a lift that empties it.
+pub fn empties(grams: Int, level: Int, noise: Noise) -> Bool {
+  grams < 0 and level.abs() <= 2 * noise
+}
+
 pub spec fn in_time_order<T: Exact>(events: [T], time: fn(T) -> Moment) -> Bool {
   every later, event in events {
     every earlier in 0..later { time(events[earlier]) <= time(event) }

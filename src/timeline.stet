@@ -19,6 +19,7 @@ fn names_of(things: [Size], rebuilt: Rebuilt, catalog: Catalog) -> Text {
 pub fn step_story(step: Step, rebuilt: Rebuilt, catalog: Catalog) -> Text {
   move = step.move
   if move.is_unidentified and step.change.grams < 0 { return "lifted something unidentified" }
+  if move.is_emptying and move.fitted is not none { return "lifted all that was left" }
   if not move.lifted.is_empty() { return "lifted {names_of(move.lifted, rebuilt, catalog)}" }
 
   var parts = List<Text>()
@@ -30,7 +31,7 @@ pub fn step_story(step: Step, rebuilt: Rebuilt, catalog: Catalog) -> Text {
   if move.is_unidentified {
     parts.push("put back something unidentified")
   } else if not move.returned.is_empty() {
-    parts.push("put back {names_of(move.returned, rebuilt, catalog)}")
+    parts.push("put back {names_of(move.fitted else move.returned, rebuilt, catalog)}")
   }
 
   if not parts.is_empty() { return parts.join(", and ") }

@@ -2,10 +2,11 @@
 // until they're scanned, or an override finds them on the scale. So is a voided item, from its
 // void.
 
-import ./bagging { Kind }
+import ./bagging { Kind, Step }
 import ./causes { Context, Reason }
 import ./rebuilt { Rebuilt }
 import ./sales { Alert }
+import ./scale { empties }
 
 // An item may be in doubt both for its weight and for its void, and each ends in its own way.
 type Doubt = thing(Size) | voided(item: Size)
@@ -20,6 +21,9 @@ pub type Unaccounted {
   voids: Size = 0,
   overrides: Size = 0,
   things: Size = 0,
+  level: Int = 0,
+  // A repacking names only the latest things, so older ones may seem to be on an empty scale.
+  is_empty: Bool = false,
   on_scale: Map<Size, Size> = Map(),
   off_scale: Map<Size, Size> = Map(),
   // The items that are in doubt for a void, and all the items that are off the scale.
@@ -53,7 +57,9 @@ fn Unaccounted.put_down_voided(edit self, item: Size) {
 }
 
 fn Unaccounted.take_step(edit self) {
-  move = @rebuilt.books.steps[@steps].move
+  Step { change, move } = @rebuilt.books.steps[@steps]
+  @level += change.grams
+  if change.grams != 0 { @is_empty = empties(change.grams, @level, @rebuilt.noise) }
   for added in move.added {
     if is_in_doubt(added.kind, @reasons[@steps]) { @put_down(@things, @steps) }
     @things += 1
@@ -121,8 +127,11 @@ fn Unaccounted.take_all_until(edit self, at: Moment) {
 pub fn Unaccounted.advance_to(edit self, alert: Alert) {
   while @overrides < alert.overrides_before {
     @take_all_until(@rebuilt.sale.overrides[@overrides])
-    @on_scale = Map()
-    @voided_on_scale = Set()
+    if not @is_empty {
+      @on_scale = Map()
+      @voided_on_scale = Set()
+    }
+
     @overrides += 1
   }
 
@@ -131,6 +140,7 @@ pub fn Unaccounted.advance_to(edit self, alert: Alert) {
 
 // Says what's wrong with the latest arrival that's still in doubt.
 pub fn Unaccounted.latest(edit self, context: Context) -> Reason? {
+  if @is_empty { return none }
   while @arrivals.last() is some(doubt) {
     match doubt {
       :voided(item) => if @voided_on_scale.has(item) { return context.not_removed_reason(item) }
