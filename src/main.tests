@@ -1170,3 +1170,63 @@ test "an emptied scale holds nothing until it goes back" with scenarios {
   )
   expect_grams_and_cause(script, items, bags, cause)
 }
+
+test "two things that were scanned a while ago can be bagged together" with scenarios {
+  expect_story(
+    "beans rice bread +700 choc +200 +1500 ! ok",
+    """
+      Sale 7 on lane 1, 2027-01-08 09:00:02
+       0.0 s            scanned Beans (500 g)
+       2.0 s            scanned Rice (1,000 g)
+       4.0 s            scanned Bread (700 g)
+       6.0 s    +700 g  put down Bread
+       8.0 s            scanned Choc (200 g)
+      10.0 s    +200 g  put down Choc
+      12.0 s  +1,500 g  put down Beans and Rice
+      14.0 s            ALERT
+      16.0 s            attendant's override
+      Items 2,400 g + own bags 0 g + unexplained 0 g = final reading 2,400 g
+
+      ALERTS
+      2027-01-08 09:00:16  lane 1  sale 7  waited 0:02 for an attendant
+        bagged together: put down Beans and Rice (+1,500 g); the weight is right for them together
+
+      """,
+  )
+}
+
+test "a pair isn't misweighed just because a later placement fits one of them" with scenarios {
+  scripts: List<Str> = [
+    "beans rice +1500 ! ok +500 beans",
+    "bread milk beans choc rice tea +2700 ! ok +700 +1120",
+    "{emptied} ! ok",
+  ]
+
+  expect_output(
+    day_of(scripts, lane: "1"),
+    "--summary",
+    """
+      3 sales on 1 lane raised 3 alerts, with 3 false alarms.
+      Shoppers waited 0:06 in all, and 0:06 of that on false alarms.
+
+      CATALOG WEIGHTS THAT LOOK WRONG
+      None.
+
+      SCALES THAT LOOK WRONG
+      None.
+
+      CAUSES
+      cause                alerts  waited  false alarm
+      bagged together           2    0:04  yes
+      taken off the scale       1    0:02  yes
+
+      PRODUCTS
+      None.
+
+      LANES
+      lane  sales  false per 100  alerts  false  waited  main cause
+      1         3          100.0       3      3    0:06  bagged together
+
+      """,
+  )
+}
