@@ -111,3 +111,43 @@ test "a load that goes back onto an emptied scale brings back just what was in i
     == Tally { items: 200 + back.sum(load => load.sum()) - unexplained, bags: 0, unexplained }
   expect found.interruptions[0].reason.cause.is_false_alarm == (unexplained == 0)
 }
+
+table Interlude | script: Str {
+  purchase      | "tea +120"
+  pair          | "beans bread +1200"
+  in_trolley    | "soup"
+  scanned_ahead | "choc nuts +200 gum +160 +40"
+  own_bag       | "+80"
+  accepted      | "+350 ok"
+  repacking     | "-2000 +2000"
+  voided        | "rice void:rice"
+  bump          | "bump"
+}
+
+type Interludes = List<Interlude> where it.size <= 8
+type Error = Int where -2500 <= it <= 2500
+
+// What follows two things that weigh 20 kg and 30 kg, and whether both go down by themselves in it.
+table Sequel    | script: Str                           | has_both: Bool {
+  nothing       | ""                                    | false
+  one           | "tea +120 +20000"                     | false
+  before_a_scan | "+20000 figs:20000"                   | false
+  both_again    | "figs:20000 +20000 figs:30000 +30000" | false
+  both          | "+30000 +20000"                       | true
+  both_later    | "tea +120 +20000 choc +200 +30000"    | true
+}
+
+test "two scans that fit a placement are bagged together, unless both go down later" (
+  between: Interludes,
+  before_bagging: Interludes,
+  error: Error,
+  sequel: Sequel,
+) {
+  first = between.map(each => each.script).join(" ")
+  second = before_bagging.map(each => each.script).join(" ")
+  script = "milk +2000 figs:20000 {first} figs:30000 {second} +{50_000 + error} ! {sequel.script}"
+  causes = explained("{script} . . . bump !").interruptions.map(each => each.reason.cause)
+
+  // If both do go down later, there's 50 kg on the scale that nobody paid for.
+  expect if sequel.has_both { not causes[1].is_false_alarm } else { causes[0] == :bagged_together }
+}
