@@ -54,6 +54,8 @@ Matching
 - A weight that fits nothing still goes to an item that was just scanned, if it's within half of that
   item's weight and no closer one is left for it. Its grams count as matched, but its alert isn't
   false.
+- A pair of older scans is a last resort. It doesn't displace an own bag, an item with no catalog weight
+  or a load that goes back, unless that load is unscanned and the pair was scanned after its lift.
 - An item may be bagged just before its scan, unless a placement after the scan is left for it.
 - A weight goes to the earliest waiting scan that it fits, if more of the later placements then fit in
   order. That's judged up to where the bagging catches up, or three placements in a row fit nothing.

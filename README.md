@@ -49,6 +49,9 @@ can't tell an 80 g bag from 80 g of unscanned chocolate. NOTES.md has the thresh
 **Scanning ahead.** When scanned items go down singly and in order, each within its tolerance, each gets
 its own placement, though the scans run ahead. No own bag or unscanned weight appears.
 
+**Two things together.** A placement that fits two scans, neither yet bagged nor voided, isn't called
+unscanned or misweighed, whatever came between, unless both items later go down by themselves.
+
 **An emptied scale.** When a lift leaves the scale within twice the noise of 0, everything is off it,
 whatever the lifts were taken for. None of it is in doubt, taken over or counted until it goes back. If
 it was all paid for, and stays off, an alert at that lift is "taken off the scale". Where the lift's
@@ -137,6 +140,8 @@ an hour's silence.
 - An override for an age check, or any other named alert, also accepts the goods on the scale.
 - If the load that emptied the scale goes straight back, that's repacking, so goods that left earlier
   in an unidentified load count as on the scale again.
+- A scanned item that's left in the trolley can excuse extra weight that goes down with a later item, if
+  that's about what it weighs.
 - Weight can't tell repacking from a swap for other goods of the same weight.
 - Regrouped loads that end outside the leeway, and aren't a bag, may still be called unscanned.
 - The 2% allowed to a heavy load can hide light goods. Weight that goes on and off inside a repacking
@@ -260,7 +265,8 @@ A scan is "voided" here if the program found that a void cancels it. Finding tha
 - On drawn shoppers whose true story is known:
   - items that go down singly and in order each get their own placement;
   - nothing is in doubt on an emptied scale, even in a repacking, and a load that goes back brings what
-    was in it.
+    was in it;
+  - two scans that fit a placement are bagged together.
 - Which things a repacking moved, when a heavier stretch is taken for an own bag, and that bag's weight.
   Also that a repacking leaves the matching before and after it alone, and that a stretch which ends
   within the leeway does get taken for repacking, with no new bag.

@@ -137,8 +137,8 @@ type Deeds = List<Deed> where it.size <= 30
 type Goods { grams: Int, is_in_doubt: Bool, is_on_scale: Bool = true, has_moved: Bool = false }
 
 // A sale's script, and what's really so. Each of the goods weighs twice the one before, so the
-// weights always tell what moved, and none is out by as little as a bag. `early` is the one that's
-// waiting for its scan.
+// weights always tell what moved, and none is out by as little as a bag, or by what another weighs.
+// `early` is the one that's waiting for its scan.
 type Visit { script: Text = "", goods: List<Goods> = [], early: Size? = none }
 
 fn Visit.scan_early(edit self) {
@@ -152,7 +152,7 @@ fn Visit.bring(edit self, arrival: Arrival) {
   grams = 1000 << @goods.size
   match arrival {
     :scanned => @script.add(" figs:{grams}")
-    :misweighed => @script.add(" figs:{grams * 4 / 5}")
+    :misweighed => @script.add(" figs:{grams * 82 / 100}")
     :early => @early = @goods.size
     :unscanned => {}
   }

@@ -2,7 +2,7 @@
 // explanations from the likeliest down, looking ahead where a later change would fit a scan better.
 // A stretch of repacking is explained as a whole.
 
-part ahead, emptying, forecast, leeway, misfits, packing, voided, proofs/matching
+part ahead, emptying, forecast, leeway, misfits, packing, pairs, voided, proofs/matching
 
 import ./bagging {
   Bagging, Kind, Move, Step, Thing, are_placed, has_each_scan_once, heaviest_bag,
@@ -215,7 +215,8 @@ fn Scene.is_spare(self, part: Part, turn: Turn) -> Bool {
     < turn.waiting.count(scan => @fits(scan, part.expected.likely))
 }
 
-// These come from the burst or the last three scans. With any older, some pair would fit by chance.
+// These come from the burst or the last three scans. With any older, some pair would fit by chance,
+// so those are left as a last resort.
 fn Scene.spare_parts(self, turn: Turn) -> List<Part> {
   claim every part in result { turn.waiting.has(part.scan) }
   claim result.all_distinct(part => part.scan)
@@ -232,26 +233,40 @@ fn Scene.spare_parts(self, turn: Turn) -> List<Part> {
 
 fn total_of(parts: [Part]) -> Expected { together(parts.map(part => part.expected)) }
 
-// Returns the two parts that fit the weight best, or all of them if that's closer.
-fn best_group(parts: [Part], grams: Int) -> List<Part>? {
+// Returns the two parts that fit the weight best, of the scans that `may_pair`.
+fn best_pair(parts: [Part], grams: Int, may_pair: fn(Size, Size) -> Bool) -> List<Part>? {
   proved require parts.all_distinct(part => part.scan)
-  claim if result is some(group) {
-    not group.is_empty()
-      and group.all_distinct(part => part.scan)
-      and every part in group { parts.has(part) }
-  }
+  claim if result is some(group) { is_group_of(group, parts) }
 
   var best: List<Part>? = none, best_miss = Int.max_value()
   for second in 1..parts.size {
     for first in 0..second {
       pair = parts[first].expected.plus(parts[second].expected)
-      if pair.fits(grams) and pair.miss(grams) < best_miss {
+      if pair.fits(grams)
+          and pair.miss(grams) < best_miss
+          and may_pair(parts[first].scan, parts[second].scan) {
         best = [parts[second], parts[first]]
         best_miss = pair.miss(grams)
       }
     }
   }
 
+  best
+}
+
+spec fn is_group_of(group: [Part], parts: [Part]) -> Bool {
+  not group.is_empty()
+    and group.all_distinct(part => part.scan)
+    and every part in group { parts.has(part) }
+}
+
+// Returns the two parts that fit the weight best, or all of them if that's closer.
+fn best_group(parts: [Part], grams: Int) -> List<Part>? {
+  proved require parts.all_distinct(part => part.scan)
+  claim if result is some(group) { is_group_of(group, parts) }
+
+  best = best_pair(parts, grams, (_, _) => true)
+  best_miss = if best is some(pair) { total_of(pair).miss(grams) } else { Int.max_value() }
   all = total_of(parts)
   if parts.size > 2 and all.fits(grams) and all.miss(grams) < best_miss { return parts.reversed() }
   best
@@ -417,19 +432,14 @@ spec fn can_explain_gain(move: Move, books: Bagging, grams: Int) -> Bool {
     and not move.is_repacking
 }
 
-fn Scene.explain_gain(self, books: Bagging, index: Int) -> Move {
-  require @changes[index].grams > 0
-  claim can_explain_gain(result, books, @changes[index].grams)
+// For a gain that fits nothing.
+fn Scene.guess(self, books: Bagging, turn: Turn) -> Move {
+  proved require turn.grams > 0 and every scan in turn.waiting { books.is_waiting(scan) }
+  claim can_explain_gain(result, books, turn.grams)
 
-  turn = @turn(books, index)
   grams = turn.grams
-  if @fitting_move(books, turn) is some(move) {
-    return placing(:item(@scan_in_order(books, turn, move) else return move), grams)
-  }
-
-  // The rest are guesses.
   if books.things.is_empty() and @item_in_bag(books, turn) is some(move) { return move }
-  is_last_bag = @stretches.last_bags.has(index) or @leeway.last_bags.has(index)
+  is_last_bag = @stretches.last_bags.has(turn.index) or @leeway.last_bags.has(turn.index)
   if @misweighed_scan(books, turn) is some(scan) and (not is_last_bag or @expected[scan] is none) {
     return placing(:item(scan), grams)
   }
@@ -438,6 +448,20 @@ fn Scene.explain_gain(self, books: Bagging, index: Int) -> Move {
   lifted = recent_things(books, is_on_scale: false)
   if find_one(books.things, lifted, grams, @noise) is some(things) { return returning(things) }
   if grams <= largest_drift { Move {} } else { placing(:unscanned, grams) }
+}
+
+fn Scene.explain_gain(self, books: Bagging, index: Int) -> Move {
+  require @changes[index].grams > 0
+  claim can_explain_gain(result, books, @changes[index].grams)
+
+  turn = @turn(books, index)
+  if @fitting_move(books, turn) is some(move) {
+    if @scan_in_order(books, turn, move) is some(scan) { return placing(:item(scan), turn.grams) }
+    return @pair_instead(books, turn, move) else move
+  }
+
+  guess = @guess(books, turn)
+  @pair_instead(books, turn, guess) else guess
 }
 
 fn Scene.explain_loss(self, books: Bagging, grams: Int) -> Move {

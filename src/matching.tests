@@ -532,3 +532,22 @@ test "a lift that leaves the scale within twice the noise of 0 takes everything"
 test "a load that fits none of what was missed may have any of it" {
   expect moves("milk +2000 -700 -1300 tea +120 +700 +1300").ends_with(" tea vmilk&v? v?")
 }
+
+const long_ago = "beans rice bread +700 choc +200"
+
+test "an older pair is taken only in place of blame, and has no voided scan" {
+  expect moves("{long_ago} soup +1500") == "bread choc beans&rice"
+  expect moves("{long_ago} void:rice +1500") == "bread choc unscanned"
+  expect moves("gum gum bread +700 choc +200 +80") == "bread choc bag"
+  expect moves("{long_ago} mystery +300 +1500") == "bread choc mystery beans&rice"
+}
+
+test "a pair is taken though one of its scans could have a later placement" {
+  expect moves("+1000 -1000 +2000 figs:1000 figs:3200 +4000 +1000")
+    .ends_with(" figs&figs vunscanned")
+}
+
+test "unscanned weight that was lifted is a pair only if that was scanned since" {
+  expect moves("+1500 -1500 {long_ago} +1500").ends_with(" beans&rice")
+  expect moves("+1500 beans rice -1500 bread +700 choc +200 +1500").ends_with(" vunscanned")
+}

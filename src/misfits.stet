@@ -12,7 +12,7 @@ fn Scene.misfits(self, books: Bagging, turn: Turn) -> Misfits {
   for index in turn.surely_new {
     var later = @turn(books, index)
     later.waiting.retain(scan => not placed.has(scan))
-    if @fitting_move(books, later) is some(move)
+    if (@fitting_move(books, later) else @any_pair(books, later)) is some(move)
         and not move.scans().any(scan => placed.has(scan))
         and not move.returned.any(thing => returned.has(thing)) {
       placed.extend(move.scans())
