@@ -1230,3 +1230,45 @@ test "a pair isn't misweighed just because a later placement fits one of them" w
       """,
   )
 }
+
+test "taking the extra weight off clears the shopper" with scenarios {
+  scripts: List<Str> = [
+    "milk +2000 rice +1300 ! -300 beans +500 +80 ! ok",
+    "milk +2000 rice +1900 ! -900 beans +500 +80 ! ok",
+    "milk +2000 +80 ! ok",
+  ]
+
+  expect_output(
+    day_of(scripts, lane: "1"),
+    "--summary",
+    """
+      3 sales on 1 lane raised 5 alerts, with 3 false alarms.
+      Shoppers waited 0:14 in all, and 0:06 of that on false alarms.
+
+      CATALOG WEIGHTS THAT LOOK WRONG
+      None.
+
+      SCALES THAT LOOK WRONG
+      None.
+
+      CAUSES
+      cause                    alerts  waited  false alarm
+      own bag                       3    0:06  yes
+      weight doesn't fit scan       2    0:08  no
+
+      PRODUCTS
+      product  sku   scans  alerts  false  waited  main cause
+      Rice     rice      2       2      0    0:08  weight doesn't fit scan
+
+      LANES
+      lane  sales  false per 100  alerts  false  waited  main cause
+      1         3          100.0       5      3    0:14  own bag
+
+      """,
+  )
+}
+
+test "the item is counted, and nothing is unexplained" with scenarios {
+  rice = each("+1300 -300", "+1900 -900")
+  expect_grams_and_cause("milk +2000 rice {rice} beans +500 +80 !", 3500, 80, "own_bag")
+}
