@@ -5,6 +5,7 @@ import ./bagging { Tally }
 import ./helpers { catalog_of, groceries, sale_of }
 import ./review { Explained, Review }
 import ./scale { Steadiness }
+import ./weighings { Evidence }
 
 fn explained(script: Str) -> Explained {
   Review.new([sale_of(script)], catalog_of(groceries), Steadiness {}).sales[0]
@@ -150,4 +151,43 @@ test "two scans that fit a placement are bagged together, unless both go down la
 
   // If both do go down later, there's 50 kg on the scale that nobody paid for.
   expect if sequel.has_both { not causes[1].is_false_alarm } else { causes[0] == :bagged_together }
+}
+
+type ItemWeight = Int where 30 <= it <= 3000
+type ExtraWeight = Int where 25 <= it <= 5000
+
+// What becomes of extra weight once it's lifted.
+table Fate          | is_back: Bool | is_in_doubt: Bool {
+  stays_off         | false         | false
+  goes_back         | true          | true
+  goes_back_at_once | true          | true
+  is_accepted       | true          | false
+}
+
+test "extra weight that comes off an item leaves just that item, and is in doubt if it goes back" (
+  grams: ItemWeight,
+  extra: ExtraWeight,
+  fate: Fate,
+) {
+  if extra <= max(10, grams / 20) { return }
+
+  placed = "water +15000 figs:{grams} +{grams + extra} !"
+  ending = match fate {
+    :stays_off => "figs:9000 +9000"
+    :goes_back => "figs:9000 +9000 +{extra}"
+    :goes_back_at_once => "+{extra} figs:9000 +9000"
+    :is_accepted => "figs:9000 +9000 +{extra} ok"
+  }
+
+  found = explained("{placed} -{extra} {ending} . . . bump !")
+  unexplained = if fate.is_back { extra } else { 0 }
+  expect found.rebuilt.tally == Tally { items: 24_000 + grams, bags: 0, unexplained }
+  expect found.interruptions[1].reason.cause.is_false_alarm == not fate.is_in_doubt
+
+  // The alert before the lift is as it would be with no lift, and the item isn't weighed.
+  (first, alone) = (found.interruptions[0].reason, explained(placed).interruptions[0].reason)
+  expect first.cause == alone.cause and first.sku == alone.sku
+  var evidence = Evidence.new()
+  evidence.add(found.rebuilt)
+  expect evidence.weighings().map(each => each.grams) == [15_000, 9000]
 }
