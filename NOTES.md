@@ -33,6 +33,7 @@
 14. Scanned goods that are bagged singly and in order, at their listed weights, are never called
     unscanned or a bag.
 15. An empty scale holds nothing.
+16. Extra weight that stays on the scale, or goes back, is in doubt until it's accepted.
 
 ## Other rules
 Reading
@@ -56,6 +57,8 @@ Matching
   false.
 - A pair of older scans is a last resort. It doesn't displace an own bag, an item with no catalog weight
   or a load that goes back, unless that load is unscanned and the pair was scanned after its lift.
+- Extra weight is looked for only in a placement that fits nothing else, and a bump or a repacking may
+  come before its lift. An alert at that lift is "unscanned weight", unless the lift is repacking.
 - An item may be bagged just before its scan, unless a placement after the scan is left for it.
 - A weight goes to the earliest waiting scan that it fits, if more of the later placements then fit in
   order. That's judged up to where the bagging catches up, or three placements in a row fit nothing.

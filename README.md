@@ -52,6 +52,11 @@ its own placement, though the scans run ahead. No own bag or unscanned weight ap
 **Two things together.** A placement that fits two scans, neither yet bagged nor voided, isn't called
 unscanned or misweighed, whatever came between, unless both items later go down by themselves.
 
+**Extra weight that's taken off.** Say a placement is too heavy for the item just scanned, and the next
+change, before any scan, lifts enough to make it fit. Unless that lift fits something else on the scale,
+the item is bagged, and the extra was unscanned weight that's now off. It's in doubt again if it goes
+back. An alert before the lift keeps its cause, and the placement is no evidence of the item's weight.
+
 **An emptied scale.** When a lift leaves the scale within twice the noise of 0, everything is off it,
 whatever the lifts were taken for. None of it is in doubt, taken over or counted until it goes back. If
 it was all paid for, and stays off, an alert at that lift is "taken off the scale". Where the lift's
@@ -266,7 +271,8 @@ A scan is "voided" here if the program found that a void cancels it. Finding tha
   - items that go down singly and in order each get their own placement;
   - nothing is in doubt on an emptied scale, even in a repacking, and a load that goes back brings what
     was in it;
-  - two scans that fit a placement are bagged together.
+  - two scans that fit a placement are bagged together;
+  - extra weight that comes off clears the shopper, is no weighing, and is in doubt if it goes back.
 - Which things a repacking moved, when a heavier stretch is taken for an own bag, and that bag's weight.
   Also that a repacking leaves the matching before and after it alone, and that a stretch which ends
   within the leeway does get taken for repacking, with no new bag.

@@ -30,6 +30,8 @@ pub data Move {
   // The things that its weight fits, if it moves others too. Those were still in the books when the
   // scale was emptied, and go back with the loads that they may have left in.
   fitted: List<Size>? = none,
+  // What all of its weight looked like, if it took the next lift to tell an item from extra weight.
+  looked_like: Kind? = none,
 }
 
 // What it lifts as one load, which may go back as one.

@@ -149,9 +149,15 @@ pub fn Context.step_reason(self, step: Step, comes_back: Bool) -> Reason? {
     return @because(:unscanned, step)
   }
 
+  // The lane can't know what a later lift will show.
+  if step.move.looked_like is some(:item(scan)) { return @items_reason(step, [scan]) }
+
   kinds = step.move.added.map(thing => thing.kind)
   scans = step.move.scans()
-  if kinds.has(:bag) { return @because(:own_bag, step, "it weighs what a bag does") }
+  if kinds.has(:bag) or step.move.looked_like == :bag {
+    return @because(:own_bag, step, "it weighs what a bag does")
+  }
+
   if kinds.has(:unscanned) { return @unscanned_reason(step) }
   if not scans.is_empty() { return @items_reason(step, scans) }
   if step.move.is_repacking

@@ -200,3 +200,10 @@ test "an alert at a bump is false just if all the goods are scanned or accepted"
   visit.scan_early()
   expect explained(sale_of(visit.script)).map(each => each.reason.cause.is_false_alarm) == truth
 }
+
+test "an alert before extra weight comes off keeps its cause" {
+  expect causes("milk +2000 rice +1900 ! -900 ! tea +120 +80 !") == "wrong_weight unscanned own_bag"
+  expect causes("milk +2000 rice beans +500 +1900 ! -900") == "unscanned"
+  expect causes("milk +2000 gum +140 ! -100") == "own_bag"
+  expect causes("milk +2000 +900 gum +140 ! -100") == "unscanned"
+}

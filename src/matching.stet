@@ -2,7 +2,7 @@
 // explanations from the likeliest down, looking ahead where a later change would fit a scan better.
 // A stretch of repacking is explained as a whole.
 
-part ahead, emptying, forecast, leeway, misfits, packing, pairs, voided, proofs/matching
+part ahead, emptying, extra, forecast, leeway, misfits, packing, pairs, voided, proofs/matching
 
 import ./bagging {
   Bagging, Kind, Move, Step, Thing, are_placed, has_each_scan_once, heaviest_bag,
@@ -461,7 +461,7 @@ fn Scene.explain_gain(self, books: Bagging, index: Int) -> Move {
   }
 
   guess = @guess(books, turn)
-  @pair_instead(books, turn, guess) else guess
+  @pair_instead(books, turn, guess) else @extra_instead(books, turn, guess) else guess
 }
 
 fn Scene.explain_loss(self, books: Bagging, grams: Int) -> Move {

@@ -551,3 +551,20 @@ test "unscanned weight that was lifted is a pair only if that was scanned since"
   expect moves("+1500 -1500 {long_ago} +1500").ends_with(" beans&rice")
   expect moves("+1500 beans rice -1500 bread +700 choc +200 +1500").ends_with(" vunscanned")
 }
+
+test "a lift takes the extra off an item, though a bump or a repacking comes first" {
+  expect moves("milk +2000 rice +1300 -300") == "milk rice&unscanned ^unscanned"
+  expect moves("milk +2000 rice +1300 bump -2000 +2000 -300")
+    == "milk rice&unscanned ~ ^milk vmilk ^unscanned"
+  expect moves("milk +2000 tea +80 +400 -280") == "milk bag tea&unscanned ^unscanned"
+}
+
+test "but not if it's too little, comes too late, or fits something else" {
+  expect moves("milk +2000 rice +1300 -200") == "milk rice ^?"
+  expect moves("milk +2000 rice +1300 tea -300") == "milk rice ^?"
+  expect moves("milk +2000 rice +1300 +80 -300") == "milk rice bag ^?"
+  expect moves("choc +200 rice +1200 -200") == "choc rice ^choc"
+  expect moves("milk +2000 beans +700 +1200 -700") == "milk beans unscanned ^beans"
+  expect moves("rice +1100 -100") == "rice&bag ^bag"
+  expect moves("milk +2000 card +900 -900") == "milk unscanned ^unscanned"
+}

@@ -12,7 +12,9 @@ fn Scene.misfits(self, books: Bagging, turn: Turn) -> Misfits {
   for index in turn.surely_new {
     var later = @turn(books, index)
     later.waiting.retain(scan => not placed.has(scan))
-    if (@fitting_move(books, later) else @any_pair(books, later)) is some(move)
+    found =
+      @fitting_move(books, later) else @any_pair(books, later) else @item_with_extra(books, later)
+    if found is some(move)
         and not move.scans().any(scan => placed.has(scan))
         and not move.returned.any(thing => returned.has(thing)) {
       placed.extend(move.scans())

@@ -2,7 +2,7 @@
 // until they're scanned, or an override finds them on the scale. So is a voided item, from its
 // void.
 
-import ./bagging { Kind, Step }
+import ./bagging { Kind, Move, Step }
 import ./causes { Context, Reason }
 import ./rebuilt { Rebuilt }
 import ./sales { Alert }
@@ -38,10 +38,12 @@ pub fn Unaccounted.new(rebuilt: Rebuilt, reasons: [Reason?]) -> Unaccounted {
   Unaccounted { rebuilt, reasons }
 }
 
-fn is_in_doubt(kind: Kind, reason: Reason?) -> Bool {
+// Of an item and the extra weight that went down with it, only the extra is.
+fn is_in_doubt(kind: Kind, move: Move, reason: Reason?) -> Bool {
   match kind {
     :unscanned => true
-    :item(_) => reason?.cause is some(:wrong_weight | :bagged_before_scan)
+    :item(_) =>
+      move.looked_like is none and reason?.cause is some(:wrong_weight | :bagged_before_scan)
     :bag | :unidentified => false
   }
 }
@@ -61,7 +63,7 @@ fn Unaccounted.take_step(edit self) {
   @level += change.grams
   if change.grams != 0 { @is_empty = empties(change.grams, @level, @rebuilt.noise) }
   for added in move.added {
-    if is_in_doubt(added.kind, @reasons[@steps]) { @put_down(@things, @steps) }
+    if is_in_doubt(added.kind, move, @reasons[@steps]) { @put_down(@things, @steps) }
     @things += 1
   }
 
@@ -148,7 +150,8 @@ pub fn Unaccounted.latest(edit self, context: Context) -> Reason? {
         is_scanned_now = @reasons[step]?.cause is some(:bagged_before_scan)
           and @rebuilt.books.things[thing].kind is :item(scan)
           and scan < @scans
-        if not is_scanned_now { return @reasons[step] }
+        passes_for_a_bag = @reasons[step]?.cause is some(:own_bag)
+        if not is_scanned_now and not passes_for_a_bag { return @reasons[step] }
       }
     }
 

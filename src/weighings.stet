@@ -112,7 +112,8 @@ fn outcome_of(rebuilt: Rebuilt, scan: Size) -> Outcome {
 
   for step in placements {
     items = step.move.added.filter(thing => thing.kind is :item(_))
-    if items.size == 1 and items[0].kind == :item(scan) and step.move.returned.is_empty() {
+    is_alone = step.move.returned.is_empty() and step.move.looked_like is none
+    if items.size == 1 and items[0].kind == :item(scan) and is_alone {
       return :matched(step.change.grams)
     }
   }

@@ -1,0 +1,71 @@
+// Finds the extra weight that went down with an item, and was then taken off.
+
+part of matching
+
+// Whether a lift fits something that was on the scale before the turn. In a look ahead, that may
+// not be in the books yet. Repacking may move any group of things.
+fn Scene.lifts_other_things(self, books: Bagging, turn: Turn, lift: Int) -> Bool {
+  grams = -@changes[lift].grams
+  on_scale = recent_things(books, is_on_scale: true)
+  unbooked = @changes[books.steps.size..turn.index]
+  if @lifting_voided(books, grams, find_group(books.things, on_scale, grams, @noise)) is not none
+      or unbooked.any(change => weighs_the_same(change.grams, grams, @noise)) {
+    return true
+  }
+
+  (not @is_lasting(lift) or @stretches.may_be_packing[lift])
+    and (not unbooked.is_empty() or closest_group(books, on_scale, grams, @noise) is not none)
+}
+
+// An item that was just scanned, and the extra weight that the next change lifts. A repacking that
+// doesn't begin by lifting that is passed over.
+fn Scene.item_with_extra(self, books: Bagging, turn: Turn) -> Move? {
+  claim if result is some(move) { is_from(move, turn.waiting) and move.returned.is_empty() }
+  claim if result is some(move) { move.added.sum(thing => thing.grams) == turn.grams }
+
+  var is_next = true
+  for index in turn.index + 1..min(turn.index + 1 + reach, @changes.size) {
+    if @scans_by(@changes[index].settled) > turn.scans { break }
+    extra = -@changes[index].grams
+    if extra == 0 { continue }
+    grams = turn.grams - extra
+    if (is_next or @is_lasting(index))
+        and extra > 0
+        and grams > @noise
+        and @best_fit(turn.burst(), grams) is some(scan)
+        and not @lifts_other_things(books, turn, index) {
+      return Move {
+        added: [Thing { kind: :item(scan), grams }, Thing { kind: :unscanned, grams: extra }],
+      }
+    }
+
+    if @is_lasting(index) { break }
+    is_next = false
+  }
+
+  none
+}
+
+// Returns an item with extra weight to take in place of the `guess`, which goes by the gain alone.
+// An item with no listed weight can't be too heavy, and the lift may fit a bag that's in the guess.
+fn Scene.extra_instead(self, books: Bagging, turn: Turn, guess: Move) -> Move? {
+  claim if result is some(move) { is_from(move, turn.waiting) and move.returned.is_empty() }
+  claim if result is some(move) { move.added.sum(thing => thing.grams) == turn.grams }
+
+  guessed = try guess.added.last()
+  if guessed.kind is :item(other) and @expected[other] is none { return none }
+  var move = try @item_with_extra(books, turn)
+  if guess.added.size > 1 and weighs_the_same(guessed.grams, move.added[1].grams, @noise) {
+    return none
+  }
+
+  // A weight that's far off is put down to the last scan, if that gets no other.
+  scan = move.scans()[0]
+  is_blamed = guessed.kind is :unscanned
+    and scan == turn.waiting[0]
+    and not books.things.last_items(reach).any(thing => thing.kind is :item(later) and later > scan)
+    and not @is_too_light(scan)
+    and not turn.later.any(change => @fits(scan, change.grams))
+  move.looked_like = if is_blamed { :item(scan) } else { guessed.kind }
+  move
+}
