@@ -34,6 +34,8 @@ pub const groceries = """
   tea,Tea,120
   gum,Gum,40
   water,Water,15000
+  ham,Ham,5000
+  flour,Flour,100
   card,Gift card,4
   figs,Figs,
   """

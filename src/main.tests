@@ -1272,3 +1272,40 @@ test "the item is counted, and nothing is unexplained" with scenarios {
   rice = each("+1300 -300", "+1900 -900")
   expect_grams_and_cause("milk +2000 rice {rice} beans +500 +80 !", 3500, 80, "own_bag")
 }
+
+test "a weight that's far from both the listed and the corrected figure fits neither"
+    with scenarios {
+  var log = copy header
+  for minute in 0..12 {
+    script = if minute % 4 < 2 { "flour +1000" } else { "ham +500" }
+    log.add(rows_of(script, "{minute / 4 + 1}", "{minute + 1}", minute))
+  }
+
+  log.add(rows_of("milk +2000 flour +60 +1000 ! ok ham +700 ! ok", "4", "13", 12))
+  expect_output(
+    log,
+    "--sale 13",
+    """
+      Sale 13 on lane 4, 2027-01-08 09:12:02
+       0.0 s            scanned Milk (2,000 g)
+       2.0 s  +2,000 g  put down Milk
+       4.0 s            scanned Flour (100 g)
+       6.0 s     +60 g  put down the shopper's own bag
+       8.0 s  +1,000 g  put down Flour
+      10.0 s            ALERT
+      12.0 s            attendant's override
+      14.0 s            scanned Ham (5,000 g)
+      16.0 s    +700 g  put down Ham
+      18.0 s            ALERT
+      20.0 s            attendant's override
+      Items 3,700 g + own bags 60 g + unexplained 0 g = final reading 3,760 g
+
+      ALERTS
+      2027-01-08 09:12:12  lane 4  sale 13  waited 0:02 for an attendant
+        wrong catalog weight: put down Flour (+1,000 g); listed at 100 g, but other sales show that Flour weighs 1,000 g
+      2027-01-08 09:12:20  lane 4  sale 13  waited 0:02 for an attendant
+        weight doesn't fit scan: put down Ham (+700 g); listed at 5,000 g
+
+      """,
+  )
+}
