@@ -191,3 +191,35 @@ test "extra weight that comes off an item leaves just that item, and is in doubt
   evidence.add(found.rebuilt)
   expect evidence.weighings().map(each => each.grams) == [15_000, 9000]
 }
+
+type CatalogWeight = Int where 200 <= it <= 20_000
+type GivenTolerance = Int where 0 <= it <= 60
+
+test "a corrected product fits just the weights within tolerance of one figure or the other" (
+  listed: CatalogWeight,
+  actual: CatalogWeight,
+  given: GivenTolerance?,
+) {
+  allowed = [listed, actual].map(grams => (grams, given else max(10, grams / 20)))
+  if (actual - listed).abs() <= allowed[0].1 { return }
+
+  // Each figure is tried at both ends of its own tolerance, and of the other's.
+  var weights = List<Int>()
+  for (grams, _) in allowed {
+    for (_, miss) in allowed {
+      weights.extend([grams - miss - 1, grams - miss, grams + miss, grams + miss + 1])
+    }
+  }
+
+  weights.retain(grams => grams > 150)
+  evidence = ["1", "1", "2", "2", "3", "3"].map(lane => sale_of("milk +2000 ham +{actual}", lane))
+  trials = weights.map(grams => sale_of("milk +2000 ham +{grams} !", "4"))
+  tolerance = given.map(grams => "{grams}") else ""
+  catalog = catalog_of("sku,name,grams,tolerance\nmilk,Milk,2000,\nham,Ham,{listed},{tolerance}")
+  review = Review.new(trials + evidence, catalog, Steadiness {})
+  expect review.audit.weights.map(doubt => doubt.likely) == [actual]
+  for index, grams in weights {
+    expect review.sales[index].interruptions[0].reason.cause.is_false_alarm
+      == allowed.any(((figure, miss)) => (grams - figure).abs() <= miss)
+  }
+}
