@@ -169,7 +169,8 @@ whole grams, up to a million.
 
 The **catalog** has `sku`, `name`, `grams` and, if you like, `tolerance`. `grams` includes the
 packaging, and is blank for loose produce. The tolerance is in grams, and if it's blank it is 5%, and
-at least 10 g.
+at least 10 g. If a weight is questioned, the product fits only what's within tolerance of the listed
+figure or of the corrected one, and a blank tolerance is worked out from each separately.
 
 The **log** has `time`, `lane`, `sale`, `event`, `sku`, `grams` and, if you like, `code`. Times are
 like `2027-01-08T09:30:00.250+11:00`, and the rows may be in any order. Every alert is explained by the
@@ -272,7 +273,8 @@ A scan is "voided" here if the program found that a void cancels it. Finding tha
   - nothing is in doubt on an emptied scale, even in a repacking, and a load that goes back brings what
     was in it;
   - two scans that fit a placement are bagged together;
-  - extra weight that comes off clears the shopper, is no weighing, and is in doubt if it goes back.
+  - extra weight that comes off clears the shopper, is no weighing, and is in doubt if it goes back;
+  - a corrected product fits just what's within tolerance of either figure.
 - Which things a repacking moved, when a heavier stretch is taken for an own bag, and that bag's weight.
   Also that a repacking leaves the matching before and after it alone, and that a stretch which ends
   within the leeway does get taken for repacking, with no new bag.

@@ -178,7 +178,7 @@ pub fn Audit.expected(self, sale: Sale, catalog: Catalog) -> List<Expected?> {
     var expected = Expected.as_listed(listed)
     if @likely_weight(scan) is some(likely) {
       expected.likely = likely
-      expected.tolerance = max(expected.tolerance, likely / 20)
+      expected.likely_tolerance = catalog.tolerance(scan.sku, likely)
     }
 
     // Items that are bagged together share their weight in proportion, so none may be zero.

@@ -30,6 +30,11 @@ pub fn Catalog.name(self, sku: Str) -> Text {
 // An item fits its listed weight if it is within `tolerance` grams of it.
 pub data Listed { grams: Weight, tolerance: Tolerance }
 
+// How far from `grams` an item of the product may be, if that's what it should weigh.
+pub fn Catalog.tolerance(self, sku: Str, grams: Int) -> Int {
+  @by_sku.get(sku)?.tolerance else max(10, grams / 20)
+}
+
 // `weighed` is what the scanner's own scale read, if the item was sold by weight. Returns none if
 // neither that nor the catalog gives a weight.
 pub fn Catalog.listed(self, sku: Str, weighed: Weight?) -> Listed? {
@@ -39,7 +44,6 @@ pub fn Catalog.listed(self, sku: Str, weighed: Weight?) -> Listed? {
       and listed.tolerance == (product.tolerance else max(listed.grams * 5 / 100, 10))
   }
 
-  product = @by_sku.get(sku)
-  grams = try (weighed else product?.grams)
-  Listed { grams, tolerance: product?.tolerance else max(10, grams / 20) }
+  grams = try (weighed else @by_sku.get(sku)?.grams)
+  Listed { grams, tolerance: @tolerance(sku, grams) }
 }

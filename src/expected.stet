@@ -5,10 +5,12 @@ import ./scale { Noise }
 
 // `listed` is the weight that the lane went by. `likely` differs from it if the catalog or the
 // scale is known to be wrong. Either may turn up, since old stock can sit beside a new pack size.
-pub data Expected { listed: Int, likely: Int, tolerance: Int }
+// Each has its own tolerance.
+pub data Expected { listed: Int, likely: Int, tolerance: Int, likely_tolerance: Int }
 
 pub fn Expected.as_listed(listed: Listed) -> Expected {
-  Expected { listed: listed.grams, likely: listed.grams, tolerance: listed.tolerance }
+  Listed { grams, tolerance } = listed
+  Expected { listed: grams, likely: grams, tolerance, likely_tolerance: tolerance }
 }
 
 pub fn Expected.plus(self, other: Expected) -> Expected {
@@ -16,13 +18,14 @@ pub fn Expected.plus(self, other: Expected) -> Expected {
     listed: @listed + other.listed,
     likely: @likely + other.likely,
     tolerance: @tolerance + other.tolerance,
+    likely_tolerance: @likely_tolerance + other.likely_tolerance,
   }
 }
 
 pub fn together(parts: [Expected]) -> Expected {
   claim result.likely == parts.sum(part => part.likely)
 
-  var total = Expected { listed: 0, likely: 0, tolerance: 0 }
+  var total = Expected { listed: 0, likely: 0, tolerance: 0, likely_tolerance: 0 }
   for part in parts { total = total.plus(part) }
   total
 }
@@ -31,7 +34,9 @@ pub fn Expected.miss(self, grams: Int) -> Int {
   min((grams - @listed).abs(), (grams - @likely).abs())
 }
 
-pub fn Expected.fits(self, grams: Int) -> Bool { @miss(grams) <= @tolerance }
+pub fn Expected.fits(self, grams: Int) -> Bool {
+  (grams - @listed).abs() <= @tolerance or (grams - @likely).abs() <= @likely_tolerance
+}
 
 // Whether the scale's jitter could hide it.
 pub fn Expected.is_too_light(self, noise: Noise) -> Bool { @likely <= 2 * noise }
