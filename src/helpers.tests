@@ -36,6 +36,7 @@ pub const groceries = """
   water,Water,15000
   ham,Ham,5000
   flour,Flour,100
+  oil,Oil,1500
   card,Gift card,4
   figs,Figs,
   """

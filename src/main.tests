@@ -1309,3 +1309,37 @@ test "a weight that's far from both the listed and the corrected figure fits nei
       """,
   )
 }
+
+test "goods that go back after a bag that weighs what the gum does aren't unscanned"
+    with scenarios {
+  scripts: List<Str> = [
+    "rice +1000 beans +500 oil +1500 gum +40 -1500 -40 -1000 -500 +1538 +40 +1000 +500 ! ok",
+  ]
+
+  expect_output(
+    day_of(scripts, lane: "1"),
+    "--summary",
+    """
+      1 sale on 1 lane raised 1 alert, with 1 false alarm.
+      Shoppers waited 0:02 in all, and 0:02 of that on false alarms.
+
+      CATALOG WEIGHTS THAT LOOK WRONG
+      None.
+
+      SCALES THAT LOOK WRONG
+      None.
+
+      CAUSES
+      cause                alerts  waited  false alarm
+      lifted and put back       1    0:02  yes
+
+      PRODUCTS
+      None.
+
+      LANES
+      lane  sales  false per 100  alerts  false  waited  main cause
+      1         1          100.0       1      1    0:02  lifted and put back
+
+      """,
+  )
+}
