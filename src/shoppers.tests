@@ -223,3 +223,40 @@ test "a corrected product fits just the weights within tolerance of one figure o
       == allowed.any(((figure, miss)) => (grams - figure).abs() <= miss)
   }
 }
+
+// Returns the weights in any order, with some of them taken together.
+fn any_loads(edit rng: Rng, take weights: List<Int>) -> List<Int> {
+  rng.shuffle(edit weights)
+  var loads = List<Int>()
+  for grams in weights {
+    loads.push(grams + if rng.chance(0.2) { loads.pop() else 0 } else { 0 })
+  }
+
+  loads
+}
+
+// It takes a coincidence of weights to go wrong, so each run tries many packings.
+test "a packing brings every item back and adds nothing unscanned, whether or not its bag is seen" {
+  var rng = random.new(each(0..10))
+  for _ in 0..500 {
+    basket = any_basket(edit rng, 7)
+    bag = if rng.chance(0.5) { rng.between(36, 44) } else { rng.between(25, 150) }
+    var returns = any_loads(edit rng, basket)
+    if rng.chance(0.7) {
+      returns[rng.below(returns.size)] += bag
+    } else {
+      returns.insert(rng.between(0, returns.size), bag)
+    }
+
+    var words =
+      any_loads(edit rng, basket).map(grams => "-{grams}") + returns.map(grams => "+{grams}")
+    if rng.chance(0.3) {
+      words.insert(rng.between(0, words.size), "void:figs:{basket[0]}")
+      words.push("figs:{basket[0]}")
+    }
+
+    books = explained("{bagging_each(basket)} {words.join(" ")}").rebuilt.books
+    expect books.tally().items == basket.sum()
+    expect books.things.all(thing => thing.kind is not :unscanned)
+  }
+}
