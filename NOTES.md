@@ -94,6 +94,8 @@ Repacking
   with the load that it fits, or else with the last.
 - A new bag that goes down by itself weighs what the scale gained. With goods in it, it weighs what
   the whole stretch gained.
+- A bag goes unseen only if everything then goes back. With a void in the stretch, it goes unseen only
+  if goods that were lifted earlier make up its weight.
 - Extra weight that fits an unscanned thing that was taken off earlier isn't a bag.
 - A load that goes back isn't a placement, so it takes no scan from an earlier one, and is no evidence
   of what an item weighs.

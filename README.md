@@ -83,7 +83,8 @@ own bag. An item that's too light to weigh doesn't deny it.
 one own bag, whether the bag goes down first, last or with goods in it. That doesn't apply if a
 scanned item that isn't bagged yet fits the extra weight or one of the changes, or if all of the
 weight can be things going back. A load may read 2% differently in another spot, so a light bag can
-go unseen around a heavy load.
+go unseen around a heavy load. Whether or not its bag is seen, a packing brings every item back, and
+adds nothing unscanned.
 
 If the scale doesn't come back, as when a full bag goes to the trolley, each change is judged by
 itself.
@@ -274,7 +275,8 @@ A scan is "voided" here if the program found that a void cancels it. Finding tha
     was in it;
   - two scans that fit a placement are bagged together;
   - extra weight that comes off clears the shopper, is no weighing, and is in doubt if it goes back;
-  - a corrected product fits just what's within tolerance of either figure.
+  - a corrected product fits just what's within tolerance of either figure;
+  - a packing brings every item back, and adds nothing unscanned.
 - Which things a repacking moved, when a heavier stretch is taken for an own bag, and that bag's weight.
   Also that a repacking leaves the matching before and after it alone, and that a stretch which ends
   within the leeway does get taken for repacking, with no new bag.

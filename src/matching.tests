@@ -568,3 +568,8 @@ test "but not if it's too little, comes too late, or fits something else" {
   expect moves("rice +1100 -100") == "rice&bag ^bag"
   expect moves("milk +2000 card +900 -900") == "milk unscanned ^unscanned"
 }
+
+test "a heavy load doesn't hide a bag if that would leave something off the scale" {
+  expect moves("gum +40 water +15000 -40 -15000 +15100") == "gum water ^gum ^water bag&vgum&vwater"
+  expect moves("gum +40 water +15000 -40 -15000 +15094 +40") == "gum water ^gum ^water vwater vgum"
+}

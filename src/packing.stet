@@ -62,23 +62,63 @@ fn Scene.find_goods(self, books: Bagging, stretch: Stretch) -> Int? {
   none
 }
 
-// Whether nothing is new if the changes are taken one at a time, as when a heavy load reads a
-// little more in another spot. It tries them on the books, and takes them back.
+spec fn adds_no_item(move: Move) -> Bool {
+  every thing in move.added { thing.kind is not :item(_) }
+}
+
+// Books the next change as it would be with no new bag, unless that adds something. A repacking
+// that begins with it is booked whole, since it puts back only what it lifts.
+fn Scene.try_putting_back(self, edit books: Bagging) -> Bool {
+  proved require @has_real_stretches()
+  claim (old books.steps).is_prefix_of(books.steps) and identical(books.receipt, old books.receipt)
+  claim every step in books.steps[old books.steps.size..] { adds_no_item(step.move) }
+
+  index = books.steps.size
+  if @stretches.starting[index] is some(inner) and @stretches.is_repacking[index] {
+    moves = @regroup(books, inner).moves
+    for offset, move in moves {
+      invariant books.steps.size == index + offset
+      invariant books.things == replayed(old books.things, moves[..offset])
+
+      books.apply(@changes[index + offset], move)
+    }
+
+    return true
+  }
+
+  move = if @leeway.changes.has(index) { Move {} } else { @explain(books, index) }
+  if not move.added.all(thing => thing.kind is :unidentified) { return false }
+  books.apply(@changes[index], move)
+  true
+}
+
+// Whether everything goes back and nothing is new if there's no bag, as when a heavy load reads a
+// little more in another spot. It tries that on the books, and takes it back.
 fn Scene.is_all_put_back(self, edit books: Bagging, stretch: Stretch) -> Bool {
+  proved require @has_real_stretches()
   claim books.steps == old books.steps and books.things == old books.things
   claim identical(books.receipt, old books.receipt)
 
   first = books.steps.size
-  for index in first..stretch.end {
-    move = @explain(books, index)
-    if not move.added.all(thing => thing.kind is :unidentified) { break }
-    books.apply(@changes[index], move)
+  on_scale = recent_things(books, is_on_scale: true)
+  off_scale = recent_things(books, is_on_scale: false)
+  has_voids = not @voids_in(books, stretch).is_empty()
+  end = @with_stragglers(books, stretch).end
+  while books.steps.size < end {
+    invariant books.steps.size >= first and books.steps[..first] == old books.steps
+    invariant every step in books.steps[first..] { adds_no_item(step.move) }
+
+    if not @try_putting_back(edit books) { break }
   }
 
-  is_put_back = books.steps.size == stretch.end
+  // The trial can't see what a void does to the later loads. So with one, it's trusted only where
+  // goods that were lifted earlier make up the weight.
+  is_put_back = books.steps.size >= stretch.end
+    and on_scale.all(thing => books.things[thing].is_on_scale)
+    and (not has_voids or off_scale.any(thing => books.things[thing].is_on_scale))
   while books.steps.size > first {
     invariant books.steps.size >= first and books.steps[..first] == old books.steps
-    invariant every step in books.steps[first..] { adds_no_goods(step.move) }
+    invariant every step in books.steps[first..] { adds_no_item(step.move) }
 
     books.undo()
   }
@@ -87,6 +127,8 @@ fn Scene.is_all_put_back(self, edit books: Bagging, stretch: Stretch) -> Bool {
 }
 
 fn Scene.needs_bag(self, edit books: Bagging, stretch: Stretch) -> Bool {
+  proved require @has_real_stretches()
+
   not @extra_may_be_goods(books, stretch)
     and @find_goods(books, stretch) is none
     and not @is_all_put_back(edit books, stretch)
@@ -100,6 +142,7 @@ fn Scene.could_be_packing(self, books: Bagging, stretch: Stretch) -> Bool {
 
 // Returns the stretch and any stragglers with their moves, or none if there's no new bag.
 fn Scene.packing(self, edit books: Bagging, stretch: Stretch) -> Regrouped? {
+  proved require @has_real_stretches()
   proved require stretch.bag is not none and is_real(stretch, @changes, @scan_times, @noise)
   claim books.steps == old books.steps and books.things == old books.things
   claim identical(books.receipt, old books.receipt)
