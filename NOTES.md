@@ -4,10 +4,6 @@
 - What is on the scale if the load that emptied it goes straight back, and an earlier, unidentified one
   doesn't? In `-3700 -480 +480`, the last two changes are a repacking, and by rule 2 that leaves the
   sale as it was before them. So the goods in the 3,700 g count as on the scale again. We kept rule 2.
-- Which sale has a named alert (one whose code is given to `--not-weight`) if it's all that breaks an
-  hour's silence? Rows at 9:00 and 10:20, with an age check at 9:40, are one sale without the option,
-  and two once that row is deleted. By rule 12 we make them two. The alert goes with the later one, so
-  that its wait still ends at the next override or scan.
 
 ## Rules that must always hold
 1. Each scanned item is matched to at most one placement.

@@ -144,6 +144,9 @@ an hour's silence.
 ## Limits
 
 - An override for an age check, or any other named alert, also accepts the goods on the scale.
+- A named alert that's all that breaks an hour's silence goes with the later sale. Rows at 9:00 and
+  10:20, with an age check at 9:40, are two sales, and the check waits for the next override or scan in
+  the second. Without `--not-weight` they're one sale.
 - If the load that emptied the scale goes straight back, that's repacking, so goods that left earlier
   in an unidentified load count as on the scale again.
 - A scanned item that's left in the trolley can excuse extra weight that goes down with a later item, if
