@@ -130,3 +130,28 @@ awk '
   }' | "$PROGRAM" catalog.csv - --summary --not-weight AGE > out
 expect_line '1 sale on 1 lane raised 200,200 alerts, with 200 false alarms.'
 expect_line 'Shoppers waited 55:33:20 in all, and 55:16:40 of that on false alarms.'
+
+# One sale stays a scan ahead for 30,000 items. Every tenth goes down with something that's taken
+# off again, and after every 150 the scale is emptied in two loads that fit nothing.
+awk '
+  function row(event, sku, grams) {
+    printf "2027-01-%02dT%02d:%02d:%02dZ,1,1,%s,%s,%s\n", 1 + now / 86400, now / 3600 % 24,
+      now / 60 % 60, now % 60, event, sku, grams
+    now++
+  }
+  function shift(grams) { row("reading", "", load += grams) }
+  function weight(item) { return item % 2 ? 1000 + item % 7 * 500 : 40 }
+  BEGIN {
+    print "time,lane,sale,event,sku,grams"
+    for (item = 1; item <= 30000; item++) {
+      if (item % 10 == 1) row("scan", 0, weight(item))
+      if (item % 10) row("scan", 0, weight(item + 1))
+      if (item % 10) shift(weight(item))
+      else { extra = item % 20 ? 330 : 600; shift(weight(item) + extra); shift(-extra) }
+      if (item % 150 == 0) { shift(777 - load); shift(-777); row("alert"); row("override") }
+    }
+  }' | "$PROGRAM" catalog.csv - --sale 1 > out
+expect_line 'Items 0 g + own bags 0 g + unexplained 0 g'
+[ "$(grep -c 'taken off the scale: ' out)" = 200 ]
+[ "$(grep -c 'put down Product 0$' out)" = 27000 ]
+[ "$(grep -c 'put down Product 0 and something unscanned$' out)" = 3000 ]
