@@ -39,7 +39,8 @@ about half a minute. That doubles with a voided item among them, and is five tim
 are voided. A sale that needs the leeway is matched twice or more: a million rows of short ones take
 3 s, and one sale of 300,000 rows of erratic repacking takes half a minute. Sales that scan 30 items
 before bagging any, with none that fits a listed weight, take about a minute for a million rows, and
-longer with more items.
+longer with more items. Emptying the scale takes time and memory for each thing on it: lifting and
+returning 5,000 things 2,000 times, with a scan each time, takes 7 s and 460 MB.
 
 An explanation is the likeliest reading of the weights, and no proof of what a shopper did. A scale
 can't tell an 80 g bag from 80 g of unscanned chocolate. NOTES.md has the thresholds.
