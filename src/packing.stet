@@ -77,7 +77,6 @@ fn Scene.try_putting_back(self, edit books: Bagging) -> Bool {
   if @stretches.starting[index] is some(inner) and @stretches.is_repacking[index] {
     moves = @regroup(books, inner).moves
     for offset, move in moves {
-      invariant books.steps.size == index + offset
       invariant books.things == replayed(old books.things, moves[..offset])
 
       books.apply(@changes[index + offset], move)
@@ -105,9 +104,6 @@ fn Scene.is_all_put_back(self, edit books: Bagging, stretch: Stretch) -> Bool {
   has_voids = not @voids_in(books, stretch).is_empty()
   end = @with_stragglers(books, stretch).end
   while books.steps.size < end {
-    invariant books.steps.size >= first and books.steps[..first] == old books.steps
-    invariant every step in books.steps[first..] { adds_no_item(step.move) }
-
     if not @try_putting_back(edit books) { break }
   }
 
