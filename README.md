@@ -150,6 +150,7 @@ an hour's silence.
   the second. Without `--not-weight` they're one sale.
 - If the load that emptied the scale goes straight back, that's repacking, so goods that left earlier
   in an unidentified load count as on the scale again.
+- An item that goes down more than 100 scans after its own isn't matched to it.
 - A scanned item that's left in the trolley can excuse extra weight that goes down with a later item, if
   that's about what it weighs.
 - Weight can't tell repacking from a swap for other goods of the same weight.
