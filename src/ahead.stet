@@ -126,11 +126,21 @@ fn Scene.scan_in_order(self, books: Bagging, turn: Turn, move: Move) -> Size? {
   if @miss(scan, turn.grams) < @miss(taken[0], turn.grams) { scan } else { none }
 }
 
+fn Scene.lifts_before(self, turn: Turn, end: Int) -> Bool {
+  for index in turn.index + 1..min(min(turn.index + 1 + reach, @changes.size), end) {
+    if @changes[index].grams < -largest_drift and @is_lasting(index) { return true }
+  }
+
+  false
+}
+
 // Whether the scan's item goes down later in its turn, in a placement that no other scan could
-// have. The next scan's item has to follow it, or that placement could be anything.
+// have. The next scan's item has to follow it, or that placement could be anything. After a lift,
+// it could be this same weight going back.
 fn Scene.is_bagged_in_turn(self, books: Bagging, turn: Turn, scan: Size) -> Bool {
   Outlook { bagged, end } = @look_ahead(books, turn, :in_order, _ => true)
   bagged.has(scan)
+    and not @lifts_before(turn, end)
     and bagged.any(next => next == max(scan + 1, turn.scans))
     and bagged.size > @look_ahead(books, turn, :any_order, other => other != scan, end).bagged.size
 }

@@ -573,3 +573,8 @@ test "a heavy load doesn't hide a bag if that would leave something off the scal
   expect moves("gum +40 water +15000 -40 -15000 +15100") == "gum water ^gum ^water bag&vgum&vwater"
   expect moves("gum +40 water +15000 -40 -15000 +15094 +40") == "gum water ^gum ^water vwater vgum"
 }
+
+test "an item that's lifted before its scan isn't waited for, though it goes back in its turn" {
+  expect moves("+1000 -1000 rice +2000 milk -2000 +1000 +2000")
+    == "rice ^rice milk ^milk vrice vmilk"
+}
