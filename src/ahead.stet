@@ -17,8 +17,9 @@ fn Scene.is_surely_new(self, index: Int) -> Bool {
 
   scans = @scans_by(@changes[index].settled)
   for earlier in reverse max(index - reach, 0)..index + 1 {
+    if not @is_lasting(earlier) { continue }
     if @stretches.may_be_packing[earlier] { return @scans_by(@changes[earlier].settled) != scans }
-    if not (0 <= @changes[earlier].grams <= heaviest_bag) { break }
+    if not (0 < @changes[earlier].grams <= heaviest_bag) { break }
   }
 
   true
@@ -141,7 +142,7 @@ fn Scene.is_bagged_in_turn(self, books: Bagging, turn: Turn, scan: Size) -> Bool
   Outlook { bagged, end } = @look_ahead(books, turn, :in_order, _ => true)
   bagged.has(scan)
     and not @lifts_before(turn, end)
-    and bagged.any(next => next == max(scan + 1, turn.scans))
+    and bagged.any(next => next == max(scan + 1, turn.scans) and @expected[next] is not none)
     and bagged.size > @look_ahead(books, turn, :any_order, other => other != scan, end).bagged.size
 }
 

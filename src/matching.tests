@@ -578,3 +578,9 @@ test "an item that's lifted before its scan isn't waited for, though it goes bac
   expect moves("+1000 -1000 rice +2000 milk -2000 +1000 +2000")
     == "rice ^rice milk ^milk vrice vmilk"
 }
+
+test "an item with no listed weight doesn't show that the one before it goes down later" {
+  repacking = each("", "-80 -700 +780", "-2000 -80 +2000 +80")
+  expect moves("milk +2000 +80 bread +500 mystery +700 {repacking} +80")
+    .starts_with("milk bag bread mystery ")
+}
