@@ -166,14 +166,22 @@ test "where the weights tell, each change names what moved, and its alert has th
 
 type Difference = Int where -24 <= it <= 24
 
+fn most_off(changes: [Int]) -> Int {
+  var most = 0
+  for count in 1..changes.size { most = max(most, -changes[..count].sum()) }
+  most
+}
+
 // Returns the changes with any one gain out by the difference, or by as much of it as is 2% of the
 // most that's off at once.
 fn with_difference(edit rng: Rng, take changes: List<Int>, difference: Difference) -> List<Int> {
-  var most_off = 0
-  for count in 1..changes.size { most_off = max(most_off, -changes[..count].sum()) }
-
   gains = List.filled_by(changes.size, index => index).filter(index => changes[index] > 0)
-  changes[gains[rng.below(gains.size)]] += difference.clamp(-most_off / 50, most_off / 50)
+  gain = gains[rng.below(gains.size)]
+  leeway = most_off(changes) / 50
+  changes[gain] += difference.clamp(-leeway, leeway)
+
+  // A gain that's heavier leaves less off the scale afterward, which can cost a gram of the leeway.
+  if changes.sum() > most_off(changes) / 50 { changes[gain] -= 1 }
   changes
 }
 
