@@ -131,7 +131,7 @@ test "--json prints JSON, and can't be mixed with another view" with scenarios {
 
 fn Sale.row_at(self, at: Moment, rest: Str, code: Str = "") -> Text {
   seconds = @started.seconds() + at.seconds()
-  clock = "09:{(seconds / 60).zero_pad(2)}:{(seconds % 60).zero_pad(2)}"
+  clock = [9 + seconds / 3600, seconds / 60 % 60, seconds % 60].map(n => n.zero_pad(2)).join(":")
   "2027-01-08T{clock}+11:00,{@lane},{@id},{rest},{code}\n"
 }
 
@@ -1148,8 +1148,10 @@ test "nor does such a shopper gain an own bag" with scenarios {
   )
 }
 
-// Six items go to the trolley in two bags, neither of which is a row of things or a pair.
-const emptied = "milk +2000 choc +200 rice +1000 tea +120 bread +700 nuts +160 -3700 -480"
+const six_items = "milk +2000 choc +200 rice +1000 tea +120 bread +700 nuts +160"
+
+// They go to the trolley in two bags, neither of which is a row of things or a pair.
+const emptied = "{six_items} -3700 -480"
 
 // Checks what the JSON says of a sale's grams, and of its first alert's cause.
 fn expect_grams_and_cause(script: Str, items: Int, bags: Int, cause: Str) {
@@ -1339,6 +1341,279 @@ test "goods that go back after a bag that weighs what the gum does aren't unscan
       LANES
       lane  sales  false per 100  alerts  false  waited  main cause
       1         1          100.0       1      1    0:02  lifted and put back
+
+      """,
+  )
+}
+
+test "a wrong catalog weight and a wrong scale each explain their own alerts" with scenarios {
+  heavy_beans = "milk +2000 beans +600 rice +1000 beans +600"
+  log = header
+    + rows_of(heavy_beans, "1", "1")
+    + rows_of(heavy_beans, "2", "2", minute: 1)
+    + rows_of("milk +2000 beans +600 ! ok", "3", "3", minute: 2)
+    + rows_of("milk +2200 rice +1100 soup +572 bread +770 tea +132 ! ok", "4", "4", minute: 3)
+  expect_output(
+    log,
+    "",
+    """
+      4 sales on 4 lanes raised 2 alerts, with 2 false alarms.
+      Shoppers waited 0:04 in all, and 0:04 of that on false alarms.
+
+      CATALOG WEIGHTS THAT LOOK WRONG
+      Beans (sku beans) is listed at 500 g, but weighs about 600 g.
+        From 5 weighings on lanes 1, 2 and 3.
+
+      SCALES THAT LOOK WRONG
+      Lane 4 reads 10.0% heavy, and is off on 5 of 5 products.
+
+      CAUSES
+      cause                 alerts  waited  false alarm
+      wrong catalog weight       1    0:02  yes
+      scale misreads             1    0:02  yes
+
+      PRODUCTS
+      product  sku    scans  alerts  false  waited  main cause
+      Beans    beans      5       1      1    0:02  wrong catalog weight
+
+      LANES
+      lane  sales  false per 100  alerts  false  waited  main cause
+      3         1          100.0       1      1    0:02  wrong catalog weight
+      4         1          100.0       1      1    0:02  scale misreads
+      1         1            0.0       0      0    0:00
+      2         1            0.0       0      0    0:00
+
+      ALERTS
+      2027-01-08 09:02:10  lane 3  sale 3  waited 0:02 for an attendant
+        wrong catalog weight: put down Beans (+600 g); listed at 500 g, but other sales show that Beans weighs 600 g
+      2027-01-08 09:03:22  lane 4  sale 4  waited 0:02 for an attendant
+        scale misreads: put down Tea (+132 g); listed at 120 g, but this scale reads 10.0% heavy
+
+      """,
+  )
+}
+
+test "a scale that creeps in five sales drifts, and one that does in four doesn't" with scenarios {
+  var log = day_of(["milk +2000 +12 ! ok"; 5], lane: "1")
+  for minute in 5..9 {
+    log.add(rows_of("milk +2000 +12", "2", "{minute + 1}", minute))
+  }
+
+  expect_output(
+    log,
+    "--summary",
+    """
+      9 sales on 2 lanes raised 5 alerts, with 5 false alarms.
+      Shoppers waited 0:10 in all, and 0:10 of that on false alarms.
+
+      CATALOG WEIGHTS THAT LOOK WRONG
+      None.
+
+      SCALES THAT LOOK WRONG
+      Lane 1 drifts, in 5 of 5 sales.
+
+      CAUSES
+      cause          alerts  waited  false alarm
+      scale drifted       5    0:10  yes
+
+      PRODUCTS
+      None.
+
+      LANES
+      lane  sales  false per 100  alerts  false  waited  main cause
+      1         5          100.0       5      5    0:10  scale drifted
+      2         4            0.0       0      0    0:00
+
+      """,
+  )
+}
+
+test "a bag, an unlisted item, a light one and an early one each have their cause" with scenarios {
+  script = "rice +1080 ! ok figs +300 ! ok card . ! ok +700 ! ok bread"
+  expect_story(script, """
+    Sale 7 on lane 1, 2027-01-08 09:00:02
+     0.0 s            scanned Rice (1,000 g)
+     2.0 s  +1,080 g  put down Rice and the shopper's own bag
+     4.0 s            ALERT
+     6.0 s            attendant's override
+     8.0 s            scanned Figs (no listed weight)
+    10.0 s    +300 g  put down Figs
+    12.0 s            ALERT
+    14.0 s            attendant's override
+    16.0 s            scanned Gift card (4 g), never matched
+    20.0 s            ALERT
+    22.0 s            attendant's override
+    24.0 s    +700 g  put down Bread
+    26.0 s            ALERT
+    28.0 s            attendant's override
+    30.0 s            scanned Bread (700 g)
+    Items 2,000 g + own bags 80 g + unexplained 0 g = final reading 2,080 g
+
+    ALERTS
+    2027-01-08 09:00:06  lane 1  sale 7  waited 0:02 for an attendant
+      own bag: put down Rice and the shopper's own bag (+1,080 g); it weighs what a bag does
+    2027-01-08 09:00:14  lane 1  sale 7  waited 0:02 for an attendant
+      no catalog weight: put down Figs (+300 g); the catalog has no weight for it
+    2027-01-08 09:00:22  lane 1  sale 7  waited 0:02 for an attendant
+      too light to weigh: scanned Gift card, whose 4 g the scale can't see
+    2027-01-08 09:00:28  lane 1  sale 7  waited 0:02 for an attendant
+      bagged before its scan: put down Bread (+700 g); it was scanned afterward
+
+    """)
+}
+
+test "the lift that empties the scale takes all that was left" with scenarios {
+  script = "{six_items} -3700 ! ok -480 ! ok"
+  expect_story(script, """
+    Sale 7 on lane 1, 2027-01-08 09:00:02
+     0.0 s            scanned Milk (2,000 g)
+     2.0 s  +2,000 g  put down Milk
+     4.0 s            scanned Choc (200 g)
+     6.0 s    +200 g  put down Choc
+     8.0 s            scanned Rice (1,000 g)
+    10.0 s  +1,000 g  put down Rice
+    12.0 s            scanned Tea (120 g)
+    14.0 s    +120 g  put down Tea
+    16.0 s            scanned Bread (700 g)
+    18.0 s    +700 g  put down Bread
+    20.0 s            scanned Nuts (160 g)
+    22.0 s    +160 g  put down Nuts
+    24.0 s  -3,700 g  lifted something unidentified
+    26.0 s            ALERT
+    28.0 s            attendant's override
+    30.0 s    -480 g  lifted all that was left
+    32.0 s            ALERT
+    34.0 s            attendant's override
+    Items 0 g + own bags 0 g + unexplained 0 g = final reading 0 g
+
+    ALERTS
+    2027-01-08 09:00:28  lane 1  sale 7  waited 0:02 for an attendant
+      unknown weight lifted: lifted something unidentified (-3,700 g); it stayed off
+    2027-01-08 09:00:34  lane 1  sale 7  waited 0:02 for an attendant
+      taken off the scale: lifted all that was left (-480 g); it stayed off
+
+    """)
+}
+
+test "if the load that emptied the scale goes straight back, earlier goods count again"
+    with scenarios {
+  script = "{emptied} +480 ! ok"
+  expect_story(script, """
+    Sale 7 on lane 1, 2027-01-08 09:00:02
+     0.0 s            scanned Milk (2,000 g)
+     2.0 s  +2,000 g  put down Milk
+     4.0 s            scanned Choc (200 g)
+     6.0 s    +200 g  put down Choc
+     8.0 s            scanned Rice (1,000 g)
+    10.0 s  +1,000 g  put down Rice
+    12.0 s            scanned Tea (120 g)
+    14.0 s    +120 g  put down Tea
+    16.0 s            scanned Bread (700 g)
+    18.0 s    +700 g  put down Bread
+    20.0 s            scanned Nuts (160 g)
+    22.0 s    +160 g  put down Nuts
+    24.0 s  -3,700 g  lifted something unidentified
+    26.0 s    -480 g  lifted something unidentified
+    28.0 s    +480 g  put back something unidentified
+    30.0 s            ALERT
+    32.0 s            attendant's override
+    Items 4,180 g + own bags 0 g + unexplained -3,700 g = final reading 480 g
+
+    ALERTS
+    2027-01-08 09:00:32  lane 1  sale 7  waited 0:02 for an attendant
+      lifted and put back: put back something unidentified (+480 g)
+
+    """)
+}
+
+test "extra weight is unscanned as it comes off, and again as it goes back" with scenarios {
+  script = "milk +2000 rice +1900 ! ok -900 ! ok beans +500 +900 ! ok"
+  expect_story(script, """
+    Sale 7 on lane 1, 2027-01-08 09:00:02
+     0.0 s            scanned Milk (2,000 g)
+     2.0 s  +2,000 g  put down Milk
+     4.0 s            scanned Rice (1,000 g)
+     6.0 s  +1,900 g  put down Rice and something unscanned
+     8.0 s            ALERT
+    10.0 s            attendant's override
+    12.0 s    -900 g  lifted something unscanned
+    14.0 s            ALERT
+    16.0 s            attendant's override
+    18.0 s            scanned Beans (500 g)
+    20.0 s    +500 g  put down Beans
+    22.0 s    +900 g  put back something unscanned
+    24.0 s            ALERT
+    26.0 s            attendant's override
+    Items 3,500 g + own bags 0 g + unexplained 900 g = final reading 4,400 g
+
+    ALERTS
+    2027-01-08 09:00:10  lane 1  sale 7  waited 0:02 for an attendant
+      weight doesn't fit scan: put down Rice and something unscanned (+1,900 g); listed at 1,000 g
+    2027-01-08 09:00:16  lane 1  sale 7  waited 0:02 for an attendant
+      unscanned weight: lifted something unscanned (-900 g)
+    2027-01-08 09:00:26  lane 1  sale 7  waited 0:02 for an attendant
+      unscanned weight: put back something unscanned (+900 g)
+
+    """)
+}
+
+test "a bag may follow a repacking that ends 15 g heavier" with scenarios {
+  script = "milk +2000 rice +1000 bread +700 tea -3700 +2700 +1015 +80 ! ok"
+  expect_story(script, """
+    Sale 7 on lane 1, 2027-01-08 09:00:02
+     0.0 s            scanned Milk (2,000 g)
+     2.0 s  +2,000 g  put down Milk
+     4.0 s            scanned Rice (1,000 g)
+     6.0 s  +1,000 g  put down Rice
+     8.0 s            scanned Bread (700 g)
+    10.0 s    +700 g  put down Bread
+    12.0 s            scanned Tea (120 g), never matched
+    14.0 s  -3,700 g  lifted Milk, Rice and Bread
+    16.0 s  +2,700 g  put back Milk and Bread
+    18.0 s  +1,015 g  put back Rice
+    20.0 s     +80 g  put down the shopper's own bag
+    22.0 s            ALERT
+    24.0 s            attendant's override
+    Items 3,700 g + own bags 80 g + unexplained 15 g = final reading 3,795 g
+
+    ALERTS
+    2027-01-08 09:00:24  lane 1  sale 7  waited 0:02 for an attendant
+      own bag: put down the shopper's own bag (+80 g); it weighs what a bag does
+
+    """)
+}
+
+test "--sale tells the story of each sale that has the id" with scenarios {
+  log = header
+    + rows_of("milk +2000 +15 +80 ! rice +1000")
+    + rows_of("beans +500 ! ok", minute: 120)
+  expect_output(
+    log,
+    "--sale 7 --noise 20",
+    """
+      Sale 7 on lane 1, 2027-01-08 09:00:02
+       0.0 s            scanned Milk (2,000 g)
+       2.0 s  +2,015 g  put down Milk
+       6.0 s     +80 g  put down the shopper's own bag
+       8.0 s            ALERT
+      10.0 s            scanned Rice (1,000 g)
+      12.0 s  +1,000 g  put down Rice
+      Items 3,015 g + own bags 80 g + unexplained 0 g = final reading 3,095 g
+
+      ALERTS
+      2027-01-08 09:00:10  lane 1  sale 7  carried on after 0:02
+        own bag: put down the shopper's own bag (+80 g); it weighs what a bag does
+
+      Sale 7 on lane 1, 2027-01-08 11:00:02
+      0.0 s          scanned Beans (500 g)
+      2.0 s  +500 g  put down Beans
+      4.0 s          ALERT
+      6.0 s          attendant's override
+      Items 500 g + own bags 0 g + unexplained 0 g = final reading 500 g
+
+      ALERTS
+      2027-01-08 11:00:06  lane 1  sale 7  waited 0:02 for an attendant
+        weights agreed: nothing on the scale was out of order just then
 
       """,
   )
