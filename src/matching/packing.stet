@@ -62,10 +62,6 @@ fn Scene.find_goods(self, books: Bagging, stretch: Stretch) -> Int? {
   none
 }
 
-spec fn adds_no_item(move: Move) -> Bool {
-  every thing in move.added { thing.kind is not :item(_) }
-}
-
 // Books the next change as it would be with no new bag, unless that adds something. A repacking
 // that begins with it is booked whole, since it puts back only what it lifts.
 fn Scene.try_putting_back(self, edit books: Bagging) -> Bool {

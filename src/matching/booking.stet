@@ -1,0 +1,89 @@
+// Goes through a sale's changes in order, and enters each one, or each whole stretch, in the books.
+
+part of matching
+
+// Returns the books of the whole sale, and the near stretches that were repacking.
+fn Scene.match_all(self) -> (Bagging, List<Stretch>) {
+  proved require @has_real_stretches()
+  claim result.0.steps.size == @changes.size and @are_real(result.1)
+  claim @accounts_for(result.0.steps) and @is_repacking_finished(result.0.steps)
+  claim if in_time_order(@sale.voids, void => void.at) { heeds_voids(result.0, @sale.voids) }
+
+  var books = Bagging.new(), bag_ruled_on = 0, rulings = Rulings {}, till = Till.new(@sale)
+  while books.steps.size < @changes.size {
+    // A stretch is booked whole, so none is ever left open here.
+    invariant @accounts_for(books.steps) and @is_repacking_finished(books.steps)
+
+    till.catch_up(edit books, @changes[books.steps.size].settled)
+    @advance(edit books, edit bag_ruled_on, edit rulings)
+  }
+
+  till.catch_up(edit books, none)
+  (books, rulings.taken)
+}
+
+// Takes the next change, or all of a stretch that begins with it. A stretch that turned out to have
+// no new bag lasts until `bag_ruled_on`, and there's none inside it either.
+fn Scene.advance(self, edit books: Bagging, edit bag_ruled_on: Int, edit rulings: Rulings) {
+  proved require @has_real_stretches()
+  proved require @accounts_for(books.steps) and @is_repacking_finished(books.steps)
+  claim @accounts_for(books.steps)
+  claim @is_repacking_finished(books.steps)
+  claim if @are_real(old rulings.taken) { @are_real(rulings.taken) }
+  claim if heeds_voids(old books, @sale.voids)
+      and is_caught_up(old books, @sale.voids, @changes[old books.steps.size].settled) {
+    heeds_voids(books, @sale.voids)
+  }
+
+  index = books.steps.size
+  if @stretches.is_repacking[index] {
+    stretch = @stretches.starting[index] else panic("stretches don't overlap")
+    return @book(edit books, @regroup(books, stretch))
+  }
+
+  if @stretches.heavier[index] is some(stretch)
+      and index >= bag_ruled_on
+      and @could_be_packing(books, stretch) {
+    bag_ruled_on = stretch.end
+    if @packing(edit books, stretch) is some(packed) { return @book(edit books, packed) }
+  }
+
+  if @near_repacking(books, edit rulings.goods_at) is some(stretch) {
+    rulings.taken.push(stretch)
+    return @book(edit books, @regroup(books, stretch))
+  }
+
+  books.apply(@changes[index], @explain(books, index))
+  proof stays_all_back(old books.steps, books.steps, @changes, @scan_times, @noise)
+}
+
+// A stretch, with a move for each of its changes.
+type Regrouped { stretch: Stretch, moves: List<Move> }
+
+fn Scene.regroup(self, books: Bagging, stretch: Stretch) -> Regrouped {
+  proved require is_real(stretch, @changes, @scan_times, @noise)
+  claim result.stretch == stretch and @can_book(books, result)
+
+  voids = @voids_in(books, stretch)
+  moves = regroup(books, stretch, @changes, @stretches.is_repacking, @noise, voids)
+  Regrouped { stretch, moves }
+}
+
+fn Scene.book(self, edit books: Bagging, regrouped: Regrouped) {
+  proved require @can_book(books, regrouped)
+  proved require @accounts_for(books.steps) and @is_repacking_finished(books.steps)
+  claim @accounts_for(books.steps)
+  claim @is_repacking_finished(books.steps)
+  claim if heeds_voids(old books, @sale.voids) { heeds_voids(books, @sale.voids) }
+
+  Regrouped { stretch, moves } = regrouped
+  for offset, move in moves {
+    invariant @accounts_for(books.steps) and books.steps.size == stretch.first + offset
+    invariant books.things == replayed(old books.things, moves[..offset])
+
+    books.apply(@changes[stretch.first + offset], move)
+  }
+
+  prove puts_all_back(books.steps, stretch)
+  proof stays_all_back(old books.steps, books.steps, @changes, @scan_times, @noise)
+}
