@@ -52,24 +52,10 @@ fn Scene.explain(self, books: Bagging, index: Int) -> Move {
 
   grams = @changes[index].grams
   if grams == 0 { return Move {} }
-  if grams < 0 {
-    move = @explain_loss(books, -grams)
-    return if empties(grams, books.level + grams, @noise) {
-      @emptying(books, move, -grams)
-    } else {
-      move
-    }
-  }
+  if grams > 0 { return @explain_gain(books, index) }
 
-  if not @is_put_straight_back(index) {
-    return @with_contents(books, @explain_gain(books, index), grams)
-  }
-
-  // Repacking adds no new item, even where one would leave a voided item off the scale.
-  move = returning(books.steps[index - 1].move.lifted_load())
-  is_back = (grams + @changes[index - 1].grams).abs() <= 2 * @noise
-  if is_back or not has_voided(books, move.returned) { return @with_contents(books, move, grams) }
-  @with_contents(books, @keeping_voided_off(books, @turn(books, index), move), grams)
+  move = @explain_loss(books, -grams)
+  if empties(grams, books.level + grams, @noise) { @emptying(books, move, -grams) } else { move }
 }
 
 // `expected` has an entry for each of the sale's scans.

@@ -93,7 +93,7 @@ fn Scene.is_in_line(self, books: Bagging, scan: Size) -> Bool {
 }
 
 // Returns the earliest scan that the weight fits, which is the one if items go down in order.
-fn Scene.first_fit(self, turn: Turn) -> Size? {
+fn Scene.earliest_fit(self, turn: Turn) -> Size? {
   claim if result is some(scan) { turn.waiting.has(scan) }
 
   turn.waiting.last_where(scan => @fits(scan, turn.grams) and not @could_be_drift(scan, turn.grams))
@@ -106,7 +106,7 @@ fn Scene.scan_in_order(self, books: Bagging, turn: Turn, move: Move) -> Size? {
 
   if not move.returned.is_empty() { return none }
   taken = move.scans()
-  scan = try @first_fit(turn)
+  scan = try @earliest_fit(turn)
   if taken == [scan] { return none }
 
   // A scan that's swapped for one like it has to leave the rest in order. A group needn't.
@@ -151,7 +151,7 @@ fn Scene.handfuls_first(self, books: Bagging, turn: Turn, handfuls: [Handful]) -
   claim every handful in result { handfuls.has(handful) }
 
   if handfuls.is_empty() { return [] }
-  scan = @first_fit(turn)
+  scan = @earliest_fit(turn)
   handfuls.filter(handful => {
     not (scan is some(next) and handful.lifted_at < @scan_times[next] and @is_in_line(books, next))
   })

@@ -47,25 +47,19 @@ fn Scene.item_with_extra(self, books: Bagging, turn: Turn) -> Move? {
 }
 
 // Returns an item with extra weight to take in place of the `guess`, which goes by the gain alone.
-// An item with no listed weight can't be too heavy, and the lift may fit a bag that's in the guess.
-fn Scene.extra_instead(self, books: Bagging, turn: Turn, guess: Move) -> Move? {
+fn Scene.extra_instead_of(self, books: Bagging, turn: Turn, guess: Kind) -> Move? {
   claim if result is some(move) { is_from(move, turn.waiting) and move.returned.is_empty() }
   claim if result is some(move) { move.added.sum(thing => thing.grams) == turn.grams }
 
-  guessed = try guess.added.last()
-  if guessed.kind is :item(other) and @expected[other] is none { return none }
   var move = try @item_with_extra(books, turn)
-  if guess.added.size > 1 and weighs_the_same(guessed.grams, move.added[1].grams, @noise) {
-    return none
-  }
 
   // A weight that's far off is put down to the last scan, if that gets no other.
   scan = move.scans()[0]
-  is_blamed = guessed.kind is :unscanned
+  is_blamed = guess is :unscanned
     and scan == turn.waiting[0]
     and not books.things.last_items(reach).any(thing => thing.kind is :item(later) and later > scan)
     and not @is_too_light(scan)
     and not turn.later.any(change => @fits(scan, change.grams))
-  move.looked_like = if is_blamed { :item(scan) } else { guessed.kind }
+  move.looked_like = if is_blamed { :item(scan) } else { guess }
   move
 }

@@ -12,9 +12,7 @@ fn Scene.misfits(self, books: Bagging, turn: Turn) -> Misfits {
   for index in turn.surely_new {
     var later = @turn(books, index)
     later.waiting.retain(scan => not placed.has(scan))
-    found =
-      @fitting_move(books, later) else @any_pair(books, later) else @item_with_extra(books, later)
-    if found is some(move)
+    if @foreseen_move(books, later) is some(move)
         and not move.scans().any(scan => placed.has(scan))
         and not move.returned.any(thing => returned.has(thing)) {
       placed.extend(move.scans())
@@ -25,6 +23,12 @@ fn Scene.misfits(self, books: Bagging, turn: Turn) -> Misfits {
   }
 
   Misfits { scans: turn.burst().filter(scan => not placed.has(scan)), changes }
+}
+
+// Whether the move adds just one item, whose listed weight it doesn't fit.
+fn Scene.is_misweighed(self, move: Move) -> Bool {
+  [thing] = move.added else return false
+  thing.kind is :item(scan) and @expected[scan] is some(expected) and not expected.fits(thing.grams)
 }
 
 // A scan of no known weight could be any weight.

@@ -125,23 +125,13 @@ fn Scene.any_pair(self, books: Bagging, turn: Turn, first: Int = 0) -> Move? {
   placing_together(pair, turn.grams)
 }
 
-// Returns a pair to take in place of a move that calls the gain unscanned or misweighed. Unscanned
-// weight that was lifted is still taken to go back, unless the pair was scanned since.
-fn Scene.pair_instead(self, books: Bagging, turn: Turn, move: Move) -> Move? {
+// If the things going back include unscanned weight, this returns a pair to take in their place. It
+// has to have been scanned since that weight was lifted.
+fn Scene.pair_scanned_since(self, books: Bagging, turn: Turn, returned: [Size]) -> Move? {
   claim if result is some(pair) { is_from(pair, turn.waiting) and pair.returned.is_empty() }
   claim if result is some(pair) { pair.added.sum(thing => thing.grams) == turn.grams }
 
-  if move.returned.first_where(thing => books.things[thing].kind is :unscanned) is some(thing) {
-    lift = books.steps[books.last_lift(thing)].change
-    return @any_pair(books, turn, first: @scans_by(lift.settled))
-  }
-
-  [thing] = move.added else return none
-  is_blamed = match thing.kind {
-    :unscanned => true
-    :item(scan) => @expected[scan] is some(expected) and not expected.fits(thing.grams)
-    :bag | :unidentified => false
-  }
-
-  if is_blamed { @any_pair(books, turn) } else { none }
+  unscanned = try returned.first_where(thing => books.things[thing].kind is :unscanned)
+  lift = books.steps[books.last_lift(unscanned)].change
+  @any_pair(books, turn, first: @scans_by(lift.settled))
 }

@@ -75,50 +75,3 @@ fn Scene.scanned_again(self, books: Bagging, turn: Turn, move: Move) -> Size? {
   if not move.added.is_empty() { return none }
   turn.waiting.first_where(scan => @sale.scans[scan].is_like(@sale.scans[item]))
 }
-
-// Like `fitting_move`, as if the voided items had been taken out of what was lifted.
-fn Scene.move_without_voided(self, books: Bagging, turn: Turn) -> Move? {
-  proved require every scan in turn.waiting { books.is_waiting(scan) }
-  claim if result is some(move) and turn.grams > 0 { can_explain_gain(move, books, turn.grams) }
-
-  @move_from(books, turn, repacking.handfuls(books, has_voided: false))
-}
-
-// `move` fits the gain, and puts a voided item back. This returns one that leaves it off, if that
-// fits too.
-fn Scene.keeping_voided_off(self, books: Bagging, turn: Turn, move: Move) -> Move {
-  proved require bagging.is_ascending(move.returned)
-  proved require every scan in turn.waiting { books.is_waiting(scan) }
-  claim if turn.grams > 0 and can_explain_gain(move, books, turn.grams) {
-    can_explain_gain(result, books, turn.grams)
-  }
-
-  if @move_without_voided(books, turn) is some(other) and @displaces(books, turn, other, move) {
-    return other
-  }
-
-  if @scanned_again(books, turn, move) is some(scan) { return placing(:item(scan), turn.grams) }
-
-  grams = turn.grams - move.added.sum(thing => thing.grams)
-  favor = favor_in(books, is_loss: false)
-  Move {
-    ..move,
-    returned: favor.swapped(
-      books.things,
-      move.returned,
-      total => weighs_the_same(total, grams, @noise),
-    ),
-  }
-}
-
-// What was lifted may have been split up, so as to take a voided item out. Either part can return.
-fn Scene.move_after_split(self, books: Bagging, turn: Turn) -> Move? {
-  proved require every scan in turn.waiting { books.is_waiting(scan) }
-  claim if result is some(move) and turn.grams > 0 { can_explain_gain(move, books, turn.grams) }
-
-  if books.receipt.void_of_scan.is_empty() { return none }
-  if @move_without_voided(books, turn) is some(move) { return move }
-
-  things = try find_one(books.things, recent_things(books, is_on_scale: false), turn.grams, @noise)
-  if has_voided(books, things) { returning(things) } else { none }
-}
