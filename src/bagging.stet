@@ -16,31 +16,46 @@ pub type Kind = item(scan: Size) | bag | unscanned | unidentified
 // `grams` is what the scale said that it weighs.
 pub data Thing { kind: Kind, grams: Int, is_on_scale: Bool = true }
 
+// What there is to say of a move, besides the things that it moved.
+pub type Form =
+  | plain
+  // It is part of a stretch that ends with all that it lifted back on the scale.
+  | repacking
+  // The same, but it fits no group of things, so more may have moved than it names.
+  | nameless_repacking
+  // It is a lift that empties the scale, outside repacking, and its weight fits all that it takes.
+  | emptying
+  // The same, but its weight fits only `weighed`. The rest were still in the books, having left in
+  // earlier loads.
+  | emptying_the_rest(weighed: List<Size>)
+  // It puts back `load`, and with that some things that were only found to have left when the scale
+  // was emptied.
+  | with_contents(load: List<Size>)
+  // It is an item and some extra weight, which it took the next lift to tell apart. Until then, all
+  // of it `looked_like` one thing.
+  | with_extra(looked_like: Kind)
+
 // What one change did. If it's just `Move {}`, the scale was bumped or it drifted.
 pub data Move {
   added: List<Thing> = [],
   lifted: List<Size> = [],
   returned: List<Size> = [],
-  // It is part of a stretch that ends with all that it lifted back on the scale.
-  is_repacking: Bool = false,
-  // It is repacking that fits no group of things, so `lifted` and `returned` aren't all that moved.
-  is_unidentified: Bool = false,
-  // It is a lift that empties the scale, other than in repacking.
-  is_emptying: Bool = false,
-  // The things that its weight fits, if it moves others too. Those were still in the books when the
-  // scale was emptied, and go back with the loads that they may have left in.
-  fitted: List<Size>? = none,
-  // What all of its weight looked like, if it took the next lift to tell an item from extra weight.
-  looked_like: Kind? = none,
+  form: Form = :plain,
 }
+
+pub fn Move.is_repacking(self) -> Bool { @form is :repacking | :nameless_repacking }
+
+pub fn Move.is_emptying(self) -> Bool { @form is :emptying | :emptying_the_rest(_) }
+
+pub fn Move.has_extra(self) -> Bool { @form is :with_extra(_) }
 
 // What it lifts as one load, which may go back as one.
 pub fn Move.lifted_load(self) -> List<Size> {
   claim if is_ascending(@lifted) { is_ascending(result) }
   claim every thing in result { @lifted.has(thing) }
 
-  fitted = @fitted else return @lifted
-  @lifted.filter(thing => fitted.has(thing))
+  :emptying_the_rest(weighed) = @form else return @lifted
+  @lifted.filter(thing => weighed.has(thing))
 }
 
 // The scans whose items it puts down.
@@ -104,7 +119,7 @@ pub spec fn Move.goes_with(self, grams: Int) -> Bool {
 
 // New things that move by themselves weigh just what the scale changed by, so none of it is slack.
 pub spec fn Move.is_weighed_as(self, grams: Int) -> Bool {
-  if not @added.is_empty() and @returned.is_empty() and not @is_repacking {
+  if not @added.is_empty() and @returned.is_empty() and not @is_repacking() {
     @added.sum(thing => thing.grams) == grams.abs()
   }
 }

@@ -109,6 +109,10 @@ fn Context.items_reason(self, step: Step, scans: [Size]) -> Reason? {
   @because(:bagged_late, step, "{@name(latest)} had been scanned since")
 }
 
+fn Context.bag_reason(self, step: Step) -> Reason {
+  @because(:own_bag, step, "it weighs what a bag does")
+}
+
 fn Context.unscanned_reason(self, step: Step) -> Reason {
   if @latest_scan(step) is some(scan)
       and not @rebuilt.is_bagged(scan)
@@ -124,12 +128,12 @@ fn Context.unscanned_reason(self, step: Step) -> Reason {
 // `comes_back` says whether any of what the step lifts is put back later.
 fn Context.repacking_reason(self, step: Step, comes_back: Bool) -> Reason {
   if step.change.grams > 0 { return @because(:repacked, step) }
-  if step.move.is_repacking { return @because(:repacked, step, "it went back later") }
+  if step.move.is_repacking() { return @because(:repacked, step, "it went back later") }
 
   // Once the scale is empty, there's no doubt about what has left it.
   books = @rebuilt.books
   lifted =
-    step.move.lifted.filter(thing => not (step.move.is_emptying and books.is_unidentified(thing)))
+    step.move.lifted.filter(thing => not (step.move.is_emptying() and books.is_unidentified(thing)))
   kinds = lifted.map(thing => books.things[thing].kind)
   if not kinds.is_empty() and kinds.all(kind => kind is :unscanned) {
     return @because(:unscanned, step)
@@ -150,17 +154,20 @@ pub fn Context.step_reason(self, step: Step, comes_back: Bool) -> Reason? {
   }
 
   // The lane can't know what a later lift will show.
-  if step.move.looked_like is some(:item(scan)) { return @items_reason(step, [scan]) }
+  if step.move.form is :with_extra(looked_like) {
+    return match looked_like {
+      :item(scan) => @items_reason(step, [scan])
+      :bag => @bag_reason(step)
+      :unscanned | :unidentified => @unscanned_reason(step)
+    }
+  }
 
   kinds = step.move.added.map(thing => thing.kind)
   scans = step.move.scans()
-  if kinds.has(:bag) or step.move.looked_like == :bag {
-    return @because(:own_bag, step, "it weighs what a bag does")
-  }
-
+  if kinds.has(:bag) { return @bag_reason(step) }
   if kinds.has(:unscanned) { return @unscanned_reason(step) }
   if not scans.is_empty() { return @items_reason(step, scans) }
-  if step.move.is_repacking
+  if step.move.is_repacking()
       or not step.move.lifted.is_empty()
       or not step.move.returned.is_empty() {
     return @repacking_reason(step, comes_back)

@@ -7,7 +7,7 @@ part matching/gains, matching/candidates, matching/together, matching/ahead, mat
 part matching/extra, matching/voided, matching/emptying, matching/specs, proofs/matching
 
 import ./bagging {
-  Bagging, Kind, Move, Step, Thing, are_placed, has_each_scan_once, heaviest_bag,
+  Bagging, Form, Kind, Move, Step, Thing, are_placed, has_each_scan_once, heaviest_bag,
   heaviest_opening_bag, holds_nothing, lightest_bag, replayed, things_after,
 }
 import ./expected { Expected, together }
@@ -27,7 +27,9 @@ import ./till { Till, heeds_voids, is_caught_up }
 
 fn Scene.explain_loss(self, books: Bagging, grams: Int) -> Move {
   claim every thing in result.added { thing.kind is :unidentified and thing.is_on_scale }
-  claim result.is_possible(books.things) and result.returned.is_empty() and not result.is_repacking
+  claim result.is_possible(books.things)
+    and result.returned.is_empty()
+    and not result.is_repacking()
 
   on_scale = recent_things(books, is_on_scale: true)
   closest = find_group(books.things, on_scale, grams, @noise)
@@ -39,7 +41,7 @@ fn Scene.explain(self, books: Bagging, index: Int) -> Move {
   proved require index == books.steps.size
   claim books.can_add(result.added)
   claim result.is_possible(books.things) and result.goes_with(@changes[index].grams)
-  claim not result.is_repacking and result.is_weighed_as(@changes[index].grams)
+  claim not result.is_repacking() and result.is_weighed_as(@changes[index].grams)
   claim if @changes[index].grams <= 0 { adds_no_goods(result) }
   claim if @changes[index].grams < 0 and (books.level + @changes[index].grams).abs() <= 2 * @noise {
     holds_nothing(result.applied_to(books.things))
@@ -108,7 +110,7 @@ pub fn rebuild(sale: Sale, expected: [Expected?], steadiness: Steadiness) -> Bag
 
   // The same goes for whatever is reported as repacking, which may be into one own bag.
   claim every index, step in result.steps {
-    if step.move.is_repacking {
+    if step.move.is_repacking() {
       settled = settled_changes(sale.readings, steadiness)
       ends_all_back(result.steps, index, settled, sale.scans.map(scan => scan.at), steadiness.noise)
     }

@@ -28,7 +28,7 @@ fn moves(script: Str) -> Text {
 
     parts.extend(step.move.lifted.map(thing => "^{names[thing]}"))
     parts.extend(step.move.returned.map(thing => "v{names[thing]}"))
-    if step.move.is_unidentified {
+    if step.move.form == :nameless_repacking {
       parts.push(if step.change.grams < 0 { "^?" } else { "v?" })
     }
 
@@ -453,8 +453,8 @@ test "whatever a shopper does, the books describe a real bagging area" (actions:
       is_on_scale.push(true)
     }
 
-    if step.move.is_unidentified {
-      expect step.move.is_repacking and step.move.added.all(thing => thing.kind is :bag)
+    if step.move.form == :nameless_repacking {
+      expect step.move.is_repacking() and step.move.added.all(thing => thing.kind is :bag)
     } else if step.move.lifted.is_empty()
         and step.move.returned.is_empty()
         and step.move != Move {} {
@@ -483,7 +483,7 @@ test "in every short run of close weights, all that repacking lifts goes back" {
     }
 
     books = rebuild(sale, [none, none], Steadiness { noise })
-    repacking = books.steps.map(step => step.move).filter(move => move.is_repacking)
+    repacking = books.steps.map(step => step.move).filter(move => move.is_repacking())
     expect repacking.flat_map(move => move.lifted).sorted()
       == repacking.flat_map(move => move.returned).sorted()
   }

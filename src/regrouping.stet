@@ -467,15 +467,15 @@ fn Pile.move(self, guess: Guess, grams: Int, unseen: Group) -> Move {
 
   known = guess.moved.without(unseen)
   things = @members(known).map(thing => @ids[thing])
+  is_named = guess.miss is not none and not guess.moved.is_empty()
   var move = Move {
     lifted: if grams < 0 { things } else { [] },
     returned: if grams > 0 { things } else { [] },
-    is_repacking: true,
-    is_unidentified: guess.miss is none or guess.moved.is_empty(),
+    form: if is_named { :repacking } else { :nameless_repacking },
   }
 
   if not guess.moved.without(known).is_empty() {
-    is_alone = guess.moved == unseen and not move.is_unidentified
+    is_alone = guess.moved == unseen and is_named
     move.added.push(Thing {
       kind: :bag,
       grams: if is_alone { grams } else { @weight(@members(unseen)) },

@@ -24,9 +24,9 @@ fn moved(weights: [Int], grams: [Int], difference: Int = 0) -> Text {
   var words = List<Text>()
   for index, move in regroup(books, stretch, changes, is_repacking, 5) {
     things = (move.lifted + move.returned).map(thing => "{thing}").join("&")
-    sign = if not move.is_repacking { "~" } else if grams[index] < 0 { "^" } else { "v" }
+    sign = if not move.is_repacking() { "~" } else if grams[index] < 0 { "^" } else { "v" }
     bags = move.added.map(thing => "+{thing.grams}").join("")
-    words.push(sign + things + bags + if move.is_unidentified { "?" } else { "" })
+    words.push(sign + things + bags + if move.form == :nameless_repacking { "?" } else { "" })
   }
 
   words.join(" ")

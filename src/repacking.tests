@@ -216,7 +216,7 @@ test "whichever load is a few grams out, it names what moved, and its alert has 
   found = explained(shop.script + changes.map(grams => " {grams} ! ok").join(""))
   moves = found.rebuilt.books.steps[shop.weights.size..].map(step => step.move)
   expect moves.map(move => move.lifted + move.returned) == loads.map(load => load.things)
-  expect moves.all(move => not move.is_unidentified)
+  expect moves.all(move => move.form != :nameless_repacking)
   expect found.interruptions.map(each => each.reason.cause) == loads.map(load => shop.cause(load))
 }
 

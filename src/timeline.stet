@@ -16,24 +16,29 @@ fn names_of(things: [Size], rebuilt: Rebuilt, catalog: Catalog) -> Text {
   )
 }
 
-pub fn step_story(step: Step, rebuilt: Rebuilt, catalog: Catalog) -> Text {
+// Says which things came off or went back, if any did.
+fn shift_story(step: Step, rebuilt: Rebuilt, catalog: Catalog) -> Text? {
   move = step.move
-  if move.is_unidentified and step.change.grams < 0 { return "lifted something unidentified" }
-  if move.is_emptying and move.fitted is not none { return "lifted all that was left" }
-  if not move.lifted.is_empty() { return "lifted {names_of(move.lifted, rebuilt, catalog)}" }
+  verb = if step.change.grams < 0 { "lifted" } else { "put back" }
+  match move.form {
+    :nameless_repacking => "{verb} something unidentified"
+    :emptying_the_rest(_) => "{verb} all that was left"
+    :with_contents(load) => "{verb} {names_of(load, rebuilt, catalog)}"
+    :plain | :repacking | :emptying | :with_extra(_) => {
+      things = if step.change.grams < 0 { move.lifted } else { move.returned }
+      if things.is_empty() { none } else { "{verb} {names_of(things, rebuilt, catalog)}" }
+    }
+  }
+}
 
+pub fn step_story(step: Step, rebuilt: Rebuilt, catalog: Catalog) -> Text {
   var parts = List<Text>()
-  if not move.added.is_empty() {
-    names = move.added.map(thing => thing_name(thing.kind, rebuilt.sale, catalog))
+  if step.change.grams > 0 and not step.move.added.is_empty() {
+    names = step.move.added.map(thing => thing_name(thing.kind, rebuilt.sale, catalog))
     parts.push("put down {in_a_list(names)}")
   }
 
-  if move.is_unidentified {
-    parts.push("put back something unidentified")
-  } else if not move.returned.is_empty() {
-    parts.push("put back {names_of(move.fitted else move.returned, rebuilt, catalog)}")
-  }
-
+  if shift_story(step, rebuilt, catalog) is some(story) { parts.push(story) }
   if not parts.is_empty() { return parts.join(", and ") }
   if step.change.grams == 0 { "the scale was bumped" } else { "the scale drifted" }
 }

@@ -42,8 +42,7 @@ pub fn Unaccounted.new(rebuilt: Rebuilt, reasons: [Reason?]) -> Unaccounted {
 fn is_in_doubt(kind: Kind, move: Move, reason: Reason?) -> Bool {
   match kind {
     :unscanned => true
-    :item(_) =>
-      move.looked_like is none and reason?.cause is some(:wrong_weight | :bagged_before_scan)
+    :item(_) => not move.has_extra() and reason?.cause is some(:wrong_weight | :bagged_before_scan)
     :bag | :unidentified => false
   }
 }

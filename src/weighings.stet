@@ -86,7 +86,7 @@ fn hands_full(rebuilt: Rebuilt) -> List<Bool> {
     found.push(is_full)
     if rebuilt.books.receipt.takeovers.has(scan) { continue }
     added = steps_after(rebuilt, scan)
-      .filter(step => not step.move.is_repacking)
+      .filter(step => not step.move.is_repacking())
       .flat_map(step => step.move.added)
     if added.first_where(thing => thing.kind == :item(scan)) is some(item) {
       if expected is some(weight) and weight.fits(item.grams) { is_full = false }
@@ -112,7 +112,7 @@ fn outcome_of(rebuilt: Rebuilt, scan: Size) -> Outcome {
 
   for step in placements {
     items = step.move.added.filter(thing => thing.kind is :item(_))
-    is_alone = step.move.returned.is_empty() and step.move.looked_like is none
+    is_alone = step.move.returned.is_empty() and not step.move.has_extra()
     if items.size == 1 and items[0].kind == :item(scan) and is_alone {
       return :matched(step.change.grams)
     }
@@ -122,8 +122,9 @@ fn outcome_of(rebuilt: Rebuilt, scan: Size) -> Outcome {
   match placements {
     [] => :nothing_put_down
     [only]
-      if not only.move.is_repacking and not only.move.added.any(thing => thing.kind is :item(_)) =>
-        :unmatched(only.change.grams)
+      if not only.move.is_repacking()
+        and not only.move.added.any(thing => thing.kind is :item(_)) =>
+          :unmatched(only.change.grams)
     else => :unclear
   }
 }

@@ -85,7 +85,7 @@ fn Scene.is_in_line(self, books: Bagging, scan: Size) -> Bool {
     if step.change.settled < @scan_times[scan] { break }
     for thing in step.move.added {
       is_ahead = thing.kind is :item(other) and (other < scan or @fits(scan, thing.grams))
-      if not is_ahead and step.change.grams > 0 and not step.move.is_repacking { return false }
+      if not is_ahead and step.change.grams > 0 and not step.move.is_repacking() { return false }
     }
   }
 

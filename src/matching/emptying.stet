@@ -6,19 +6,21 @@ part of matching
 fn Scene.emptying(self, books: Bagging, move: Move, grams: Int) -> Move {
   proved require move.is_possible(books.things) and move.returned.is_empty()
   proved require every thing in move.added { thing.is_on_scale }
-  claim result.is_possible(books.things) and result.returned.is_empty() and not result.is_repacking
+  claim result.is_possible(books.things)
+    and result.returned.is_empty()
+    and not result.is_repacking()
   claim result.added.is_empty() or result.added == move.added
   claim holds_nothing(result.applied_to(books.things))
 
   var lifted = books.things_on_scale()
   if weighs_the_same(known_weight(books, lifted), grams, @noise) and not lifted.is_empty() {
-    return Move { lifted, is_emptying: true }
+    return Move { lifted, form: :emptying }
   }
 
   lifted.extend(bagging.positions(books.things.size, move.added.size))
   if lifted.is_empty() { return Move {} }
-  fitted = if lifted == move.lifted { none } else { some(move.lifted) }
-  Move { added: move.added, lifted, fitted, is_emptying: true }
+  form: Form = if lifted == move.lifted { :emptying } else { :emptying_the_rest(move.lifted) }
+  Move { added: move.added, lifted, form }
 }
 
 // An unidentified load is made of other things, so it has no weight of its own.
@@ -31,10 +33,10 @@ fn known_weight(books: Bagging, things: [Size]) -> Int {
 fn missed_since_lift(books: Bagging, thing: Size) -> List<Size> {
   claim are_placed(books.things, result, is_on_scale: false)
 
-  emptying =
-    books.steps[books.last_lift(thing)..].first_where(step => step.move.is_emptying) else return []
-  fitted = emptying.move.fitted else return []
-  emptying.move.lifted.filter(each => not books.things[each].is_on_scale and not fitted.has(each))
+  emptying = books.steps[books.last_lift(thing)..].first_where(step => step.move.is_emptying())
+    else return []
+  :emptying_the_rest(weighed) = emptying.move.form else return []
+  emptying.move.lifted.filter(each => not books.things[each].is_on_scale and not weighed.has(each))
 }
 
 // Returns the things that must have been in a load that goes back after the scale was emptied. If
@@ -79,5 +81,5 @@ fn Scene.with_contents(self, books: Bagging, take move: Move, grams: Int) -> Mov
     insert_in_order(edit returned, thing)
   }
 
-  Move { ..move, returned, fitted: move.returned }
+  Move { added: move.added, returned, form: :with_contents(move.returned) }
 }

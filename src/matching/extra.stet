@@ -60,6 +60,6 @@ fn Scene.extra_instead_of(self, books: Bagging, turn: Turn, guess: Kind) -> Move
     and not books.things.last_items(reach).any(thing => thing.kind is :item(later) and later > scan)
     and not @is_too_light(scan)
     and not turn.later.any(change => @fits(scan, change.grams))
-  move.looked_like = if is_blamed { :item(scan) } else { guess }
+  move.form = :with_extra(if is_blamed { :item(scan) } else { guess })
   move
 }

@@ -44,7 +44,7 @@ fn Scene.needing_leeway(self, strict: Bagging) -> List<Stretch> {
   for index, step in strict.steps {
     move = step.move
     is_last_bag = @stretches.last_bags.has(index) and move.added.any(thing => thing.kind is :bag)
-    stands = move == Move {} or move.is_repacking or is_last_bag
+    stands = move == Move {} or move.is_repacking() or is_last_bag
     others_before.push(others_before[index] + if stands { 0 } else { 1 })
   }
 
@@ -80,7 +80,7 @@ fn Scene.outranks_leeway(self, packed: Regrouped, shorter: Stretch) -> Bool {
   extra = packed.stretch.bag else return false
   beginning_with(@stretches.near, shorter.first).any(near => near.end == shorter.end)
     and packed.moves.any(move => {
-      is_alone = move.returned.is_empty() and not move.is_unidentified
+      is_alone = move.returned.is_empty() and move.form != :nameless_repacking
       is_alone and move.added.any(bag => (bag.grams - extra).abs() <= 2 * @noise)
     })
 }

@@ -146,7 +146,8 @@ fn Scene.packing(self, edit books: Bagging, stretch: Stretch) -> Regrouped? {
   if longer != stretch and @needs_bag(edit books, longer) {
     packed = @regroup(books, longer)
     stragglers = packed.moves[stretch.end - stretch.first..]
-    if (@outranks_leeway(packed, stretch) or packed.moves.all(move => not move.is_unidentified))
+    if (@outranks_leeway(packed, stretch)
+          or packed.moves.all(move => move.form != :nameless_repacking))
         and stragglers.all(move => move.added.is_empty() and not move.returned.is_empty()) {
       return packed
     }

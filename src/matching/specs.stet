@@ -3,7 +3,7 @@
 part of matching
 
 spec fn is_from(move: Move, scans: [Size]) -> Bool {
-  not move.is_repacking
+  not move.is_repacking()
     and move.lifted.is_empty()
     and has_each_scan_once(move.added)
     and every thing in move.added {
@@ -22,7 +22,7 @@ spec fn can_explain_gain(move: Move, books: Bagging, grams: Int) -> Bool {
     and move.is_weighed_as(grams)
     and move.is_possible(books.things)
     and move.lifted.is_empty()
-    and not move.is_repacking
+    and not move.is_repacking()
 }
 
 spec fn adds_no_goods(move: Move) -> Bool {
@@ -100,7 +100,7 @@ spec fn overlooks_empty_scale(steps: [Step], noise: Int) -> Bool {
 // Only a repacking, which names just the latest things, may overlook that the scale is empty.
 spec fn Scene.is_repacking_finished(self, steps: [Step]) -> Bool {
   every index, step in steps {
-    if step.move.is_repacking
+    if step.move.is_repacking()
         or @stretches.is_repacking.get(index) == true
         or overlooks_empty_scale(steps[..index + 1], @noise) {
       ends_all_back(steps, index, @changes, @scan_times, @noise)
