@@ -32,8 +32,8 @@ pub type Form =
   // was emptied.
   | with_contents(load: List<Size>)
   // It is an item and some extra weight, which it took the next lift to tell apart. Until then, all
-  // of it `looked_like` one thing.
-  | with_extra(looked_like: Kind)
+  // of it `looked_like` one thing. That would have left the last scan `unbagged`, if it's given.
+  | with_extra(looked_like: Kind, unbagged: Size?)
 
 // What one change did. If it's just `Move {}`, the scale was bumped or it drifted.
 pub data Move {
@@ -47,7 +47,7 @@ pub fn Move.is_repacking(self) -> Bool { @form is :repacking | :nameless_repacki
 
 pub fn Move.is_emptying(self) -> Bool { @form is :emptying | :emptying_the_rest(_) }
 
-pub fn Move.has_extra(self) -> Bool { @form is :with_extra(_) }
+pub fn Move.has_extra(self) -> Bool { @form is :with_extra(_, _) }
 
 // What it lifts as one load, which may go back as one.
 pub fn Move.lifted_load(self) -> List<Size> {

@@ -113,12 +113,22 @@ fn Context.bag_reason(self, step: Step) -> Reason {
   @because(:own_bag, step, "it weighs what a bag does")
 }
 
+// Returns the last scan, if its item is never bagged, or wouldn't have been but for the next lift.
+fn Context.unbagged_last_scan(self, step: Step) -> Size? {
+  if step.move.form is :with_extra(_, some(scan)) { return scan }
+
+  scan = try @latest_scan(step)
+  if @rebuilt.is_bagged(scan) { none } else { scan }
+}
+
+// A weight that's far off is put down to that scan, if the scale could have seen its item.
 fn Context.unscanned_reason(self, step: Step) -> Reason {
-  if @latest_scan(step) is some(scan)
-      and not @rebuilt.is_bagged(scan)
+  if @unbagged_last_scan(step) is some(scan)
       and @rebuilt.expected[scan] is some(expected)
       and not expected.is_too_light(@rebuilt.noise) {
-    remark = "the last scan was {@name(scan)}, listed at {grams_text(expected.listed)}"
+    listed = "listed at {grams_text(expected.listed)}"
+    is_in_story = step.move.scans().has(scan)
+    remark = if is_in_story { listed } else { "the last scan was {@name(scan)}, {listed}" }
     return @blaming(scan, :wrong_weight, step, remark)
   }
 
@@ -154,7 +164,7 @@ pub fn Context.step_reason(self, step: Step, comes_back: Bool) -> Reason? {
   }
 
   // The lane can't know what a later lift will show.
-  if step.move.form is :with_extra(looked_like) {
+  if step.move.form is :with_extra(looked_like, _) {
     return match looked_like {
       :item(scan) => @items_reason(step, [scan])
       :bag => @bag_reason(step)

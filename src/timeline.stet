@@ -24,7 +24,7 @@ fn shift_story(step: Step, rebuilt: Rebuilt, catalog: Catalog) -> Text? {
     :nameless_repacking => "{verb} something unidentified"
     :emptying_the_rest(_) => "{verb} all that was left"
     :with_contents(load) => "{verb} {names_of(load, rebuilt, catalog)}"
-    :plain | :repacking | :emptying | :with_extra(_) => {
+    :plain | :repacking | :emptying | :with_extra(_, _) => {
       things = if step.change.grams < 0 { move.lifted } else { move.returned }
       if things.is_empty() { none } else { "{verb} {names_of(things, rebuilt, catalog)}" }
     }

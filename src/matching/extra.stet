@@ -52,14 +52,20 @@ fn Scene.extra_instead_of(self, books: Bagging, turn: Turn, guess: Kind) -> Move
   claim if result is some(move) { move.added.sum(thing => thing.grams) == turn.grams }
 
   var move = try @item_with_extra(books, turn)
-
-  // A weight that's far off is put down to the last scan, if that gets no other.
   scan = move.scans()[0]
-  is_blamed = guess is :unscanned
-    and scan == turn.waiting[0]
-    and not books.things.last_items(reach).any(thing => thing.kind is :item(later) and later > scan)
-    and not @is_too_light(scan)
-    and not turn.later.any(change => @fits(scan, change.grams))
-  move.form = :with_extra(if is_blamed { :item(scan) } else { guess })
+  unbagged = if guess is :unscanned and @is_last_chance(books, turn, scan) {
+    some(scan)
+  } else {
+    none
+  }
+
+  move.form = :with_extra(guess, unbagged)
   move
+}
+
+// Whether it's the last scan, and no later placement could be its item.
+fn Scene.is_last_chance(self, books: Bagging, turn: Turn, scan: Size) -> Bool {
+  scan == turn.waiting[0]
+    and not books.things.last_items(reach).any(thing => thing.kind is :item(later) and later > scan)
+    and not turn.later.any(change => @fits(scan, change.grams))
 }
