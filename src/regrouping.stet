@@ -58,7 +58,7 @@ spec fn Pile.is_from(self, things: [Thing]) -> Bool {
 
 fn Pile.new(books: Bagging, stretch: Stretch, voids: [PendingVoid], noise: Noise) -> Pile {
   claim result.is_from(books.things)
-  claim result.bag.is_empty() == (stretch.bag is none)
+  claim result.bag.is_empty() == not stretch.has_bag()
 
   ids = recent_things(books, is_on_scale: true)
   var pile = Pile {
@@ -67,13 +67,13 @@ fn Pile.new(books: Bagging, stretch: Stretch, voids: [PendingVoid], noise: Noise
     voids,
     ids,
     start: stretch.start,
-    difference: stretch.difference,
+    difference: if stretch.ending == :near { stretch.extra } else { 0 },
     noise,
   }
 
-  if stretch.bag is some(grams) {
+  if stretch.has_bag() {
     pile.bag = Group.only(pile.things.size)
-    pile.things.push(Thing { kind: :bag, grams })
+    pile.things.push(Thing { kind: :bag, grams: stretch.extra })
     pile.standings.push(:other)
     pile.ids.push(books.things.size)
   }
@@ -531,11 +531,11 @@ pub fn regroup(
 ) -> List<Move> {
   require stretch.first == books.steps.size
   require stretch.first < stretch.end <= changes.size and changes[stretch.end - 1].grams > 0
-  require stretch.bag is none or is_repacking.get(stretch.end - 1) == false
+  require not stretch.has_bag() or is_repacking.get(stretch.end - 1) == false
   claim adds_at_most_a_bag(result, books.steps.size, changes, is_repacking)
   claim result.size == stretch.end - stretch.first
   claim can_be_booked(result, books, changes)
-  claim is_all_back(books.things, replayed(books.things, result), has_bag: stretch.bag is not none)
+  claim is_all_back(books.things, replayed(books.things, result), has_bag: stretch.has_bag())
 
   pile = Pile.new(books, stretch, voids, noise)
   loads = List.filled_by(stretch.end - stretch.first, index => Load {

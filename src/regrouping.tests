@@ -1,8 +1,8 @@
-import ./stretches { Stretches }
+import ./stretches { Ending, Stretches }
 
 // Bags things of these weights, and returns what each change moved, as in "^0&2 v2 v0". A change
 // that fits no things has a "?", drift is "~", and a new bag is "+" and its weight.
-fn moved(weights: [Int], grams: [Int], difference: Int = 0) -> Text {
+fn moved(weights: [Int], grams: [Int], is_near: Bool = false) -> Text {
   at = Moment.epoch()
   var books = Bagging.new()
   for weight in weights {
@@ -11,13 +11,20 @@ fn moved(weights: [Int], grams: [Int], difference: Int = 0) -> Text {
   }
 
   changes = (weights + grams).map(each => Change { began: at, settled: at, grams: each })
-  bag = if grams.sum() >= lightest_bag { some(grams.sum()) } else { none }
+  ending: Ending = if is_near {
+    :near
+  } else if grams.sum() >= lightest_bag {
+    :heavier
+  } else {
+    :exact
+  }
+
   stretch = Stretch {
     first: weights.size,
     end: changes.size,
     start: weights.sum(),
-    bag,
-    difference,
+    extra: grams.sum(),
+    ending,
   }
 
   is_repacking = Stretches.new(changes, changes.map(_ => 0), 5).is_repacking
@@ -56,9 +63,9 @@ test "weight that fits nothing is still repacking, and everything ends up back" 
 }
 
 test "a light load may be out by as much as its near stretch is, and the same way" {
-  expect moved([2000, 200], [-2200, 224, 2000], difference: 24) == "^0&1 v1 v0"
-  expect moved([2000, 120], [-2120, 2000, 96], difference: -24) == "^0&1 v0 v1"
-  expect moved([2000, 200], [-2200, 176, 2048], difference: 24) == "^0&1 v? v0&1?"
+  expect moved([2000, 200], [-2200, 224, 2000], is_near: true) == "^0&1 v1 v0"
+  expect moved([2000, 120], [-2120, 2000, 96], is_near: true) == "^0&1 v0 v1"
+  expect moved([2000, 200], [-2200, 176, 2048], is_near: true) == "^0&1 v? v0&1?"
 }
 
 test "a small change is drift unless something is off the scale" {

@@ -4,10 +4,20 @@
 import ./bagging { heaviest_bag, lightest_bag }
 import ./scale { Change, Noise, largest_drift }
 
-// The changes from `first` up to `end`. The scale held `start` grams before them. `bag` is how much
-// more it holds after them, if that's too much to be noise. A near stretch has a `difference`
-// instead, which is too much to be noise, but is within the leeway.
-pub data Stretch { first: Size, end: Size, start: Int, bag: Int? = none, difference: Int = 0 }
+// How a stretch ends, compared with the weight that it began with.
+pub type Ending =
+  // It's within twice the noise, so the stretch is repacking.
+  | exact
+  // It's further out, but within the leeway. Whether that's repacking depends on the matching.
+  | near
+  // It's up to a bag heavier. Whether it is a bag depends on the matching too.
+  | heavier
+
+// The changes from `first` up to `end`. The scale held `start` grams before them, and holds `extra`
+// more after them, which may be negative.
+pub data Stretch { first: Size, end: Size, start: Int, extra: Int, ending: Ending }
+
+pub fn Stretch.has_bag(self) -> Bool { @ending == :heavier }
 
 // `most_off` is the most that was off the scale at once.
 fn is_within_leeway(difference: Int, most_off: Int) -> Bool {
@@ -90,15 +100,15 @@ fn Course.follow(self, first: Size, regained: [Size]) -> (Size, Size?) {
 }
 
 spec fn Course.is_near(self, stretch: Stretch) -> Bool {
-  Stretch { first, end, bag, difference, .. } = stretch
+  Stretch { first, end, extra, ending, .. } = stretch
   first < end < @levels.size
     and end <= @scans.size
     and @scans[first] == @scans[end - 1]
     and @levels[end] > @levels[end - 1]
-    and bag is none
-    and difference == @levels[end] - @levels[first]
-    and 0 < difference.abs() <= 24
-    and any at in first..end { 50 * difference.abs() <= @levels[first] - @levels[at] }
+    and ending == :near
+    and extra == @levels[end] - @levels[first]
+    and 0 < extra.abs() <= 24
+    and any at in first..end { 50 * extra.abs() <= @levels[first] - @levels[at] }
 }
 
 // Returns the near stretches in order, with the longest first of those that begin together. A
@@ -124,7 +134,7 @@ fn Course.near_stretches(self, regained: [Size]) -> List<Stretch> {
           and difference.abs() > 2 * @noise
           and is_within_leeway(difference, start - @levels[lowest[first]])
           and (difference.abs() < previous.abs() or difference - previous > largest_drift) {
-        found.push(Stretch { first, end: at, start, difference })
+        found.push(Stretch { first, end: at, start, extra: difference, ending: :near })
         previous = difference
       }
 
@@ -148,16 +158,15 @@ fn Course.last_bag(self, stretch: Stretch, changes: [Change]) -> Int? {
 // Each list but `near` has an entry for each change. One stretch may lie inside another, but they
 // don't overlap otherwise.
 pub type Stretches {
-  // The stretches that end at the weight they began with, and the changes that are in them.
+  // The exact stretches, under their first changes, and whether each change is in one.
   pub readonly starting: List<Stretch?>,
   pub readonly is_repacking: List<Bool>,
-  // The same for those that end up to a bag heavier. Whether it is a bag depends on the matching.
+  // The heavier ones, and whether each change is in one that has the look of a packing.
   pub readonly heavier: List<Stretch?>,
   pub readonly may_be_packing: List<Bool>,
   // The changes that make the scale a bag heavier just after everything has gone back.
   pub readonly last_bags: Set<Int>,
-  // Whether one of these is repacking depends on the matching too. They're in order, and the
-  // longest comes first of those that begin together.
+  // The near ones are in order, and the longest comes first of those that begin together.
   pub readonly near: List<Stretch>,
 }
 
@@ -175,26 +184,24 @@ pub spec fn gained(changes: [Change], first: Int, end: Int) -> Int {
   changes[..end].sum(change => change.grams) - changes[..first].sum(change => change.grams)
 }
 
-// The stretch ends with a gain, which leaves the scale as it began, or else heavier by `bag`, or
-// else out by at most 24 g and 2% of what was off at some point.
+// The stretch ends with a gain, which leaves the scale as it began, or else out by at most 24 g and
+// 2% of what was off at some point, or else up to a bag heavier.
 pub spec fn Stretch.describes(self, changes: [Change], noise: Int) -> Bool {
   @first < @end <= changes.size
     and changes[@end - 1].grams > 0
-    and if @bag is some(bag) {
-      bag == gained(changes, @first, @end) and 2 * noise < bag <= heaviest_bag
-    } else if @difference != 0 {
-      @difference == gained(changes, @first, @end)
-        and @difference.abs() <= 24
-        and any at in @first..@end { 100 * @difference.abs() <= -2 * gained(changes, @first, at) }
-    } else {
-      gained(changes, @first, @end).abs() <= 2 * noise
+    and @extra == gained(changes, @first, @end)
+    and match @ending {
+      :exact => @extra.abs() <= 2 * noise
+      :near => @extra.abs() <= 24
+        and any at in @first..@end { 100 * @extra.abs() <= -2 * gained(changes, @first, at) }
+      :heavier => 2 * noise < @extra <= heaviest_bag
     }
 }
 
 // Each stretch is listed under its first change, and has no scan in it.
 pub spec fn are_real(
   found: [Stretch?],
-  has_bag: Bool,
+  ending: Ending,
   changes: [Change],
   scans: [Int],
   noise: Int,
@@ -202,8 +209,7 @@ pub spec fn are_real(
   every first, entry in found {
     if entry is some(stretch) {
       stretch.first == first
-        and (stretch.bag is not none) == has_bag
-        and stretch.difference == 0
+        and stretch.ending == ending
         and stretch.describes(changes, noise)
         and scans.get(first) == scans.get(stretch.end - 1)
     }
@@ -249,8 +255,8 @@ pub fn Stretches.new(changes: [Change], scans: [Int], noise: Noise) -> Stretches
   }
 
   // And none is made up.
-  claim are_real(result.starting, false, changes, scans, noise)
-  claim are_real(result.heavier, true, changes, scans, noise)
+  claim are_real(result.starting, :exact, changes, scans, noise)
+  claim are_real(result.heavier, :heavier, changes, scans, noise)
   claim every stretch in result.near {
     stretch.describes(changes, noise) and scans.get(stretch.first) == scans.get(stretch.end - 1)
   }
@@ -261,8 +267,8 @@ pub fn Stretches.new(changes: [Change], scans: [Int], noise: Noise) -> Stretches
   var starting = List<Stretch?>.filled(changes.size, none)
   var heavier = List<Stretch?>.filled(changes.size, none)
   for first in reverse 0..changes.size {
-    invariant are_real(starting, false, changes, scans, noise)
-    invariant are_real(heavier, true, changes, scans, noise)
+    invariant are_real(starting, :exact, changes, scans, noise)
+    invariant are_real(heavier, :heavier, changes, scans, noise)
     invariant every later in first..levels.size { course.stays_below(later, regained[later]) }
     invariant every later in first..changes.size {
       every end in 0..levels.size {
@@ -272,10 +278,11 @@ pub fn Stretches.new(changes: [Change], scans: [Int], noise: Noise) -> Stretches
 
     (at, closest) = course.follow(first, regained)
     regained[first] = at
+    start = levels[first]
     if closest is some(end) {
-      starting[first] = Stretch { first, end, start: levels[first] }
+      starting[first] = Stretch { first, end, start, extra: levels[end] - start, ending: :exact }
     } else if at < levels.size and course.extra(first, at) is some(bag) and bag <= heaviest_bag {
-      heavier[first] = Stretch { first, end: at, start: levels[first], bag }
+      heavier[first] = Stretch { first, end: at, start, extra: bag, ending: :heavier }
     }
   }
 
@@ -297,7 +304,7 @@ pub fn Stretches.new(changes: [Change], scans: [Int], noise: Noise) -> Stretches
 
 // The bag may not show in full until one more light thing has gone back.
 fn looks_like_packing(stretch: Stretch, changes: [Change]) -> Bool {
-  bag = stretch.bag else 0
+  bag = stretch.extra
   next = changes.get(stretch.end)?.grams else 0
   changes[stretch.first].grams < -largest_drift
     and (bag >= lightest_bag or lightest_bag <= bag + next <= heaviest_bag)

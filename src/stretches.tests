@@ -34,7 +34,7 @@ test "a stretch goes on only if the scale then comes closer" {
 
 test "a stretch may end up to a bag heavier" {
   expect stretches_of("+900 -900 +80 +970").heavier[1]
-    == Stretch { first: 1, end: 4, start: 900, bag: 150 }
+    == Stretch { first: 1, end: 4, start: 900, extra: 150, ending: :heavier }
   expect stretches_of("+900 -900 +80 +900 +70").may_be_packing == [false, true, true, true, false]
   script = each("+900 -900 +1051", "+900 -900 +910", "+900 -900 tea +980", "+900 -900 +1200 -220")
   expect stretches_of(script).heavier.all(found => found is none)
@@ -46,7 +46,7 @@ fn near_ends(script: Str, noise: Noise = 5) -> List<Size> {
 
 test "a near stretch ends within 24 g, and within 2% of the most that was off at once" {
   expect stretches_of("+3900 -3900 +2700 +1215").near
-    == [Stretch { first: 1, end: 4, start: 3900, difference: 15 }]
+    == [Stretch { first: 1, end: 4, start: 3900, extra: 15, ending: :near }]
   expect near_ends("+3900 -3900 +2700 {each(1176, 1189, 1211, 1224)}") == [4]
   expect near_ends("+3900 -3900 +2700 {each(1175, 1190, 1210, 1225)}") == []
   expect near_ends("+3900 -400 -350 +300 {each(435, 465)}") == [5]

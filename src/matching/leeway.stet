@@ -14,8 +14,8 @@ type Leeway {
 // After a stretch that ends light, the scale hasn't been heavier yet, so `packing` rules on a bag.
 fn Scene.last_bag(self, stretch: Stretch) -> Int? {
   next = stretch.end + try @changes[stretch.end..].find_where(change => change.grams != 0)
-  is_bag = stretch.difference > 0
-    and lightest_bag <= @changes[next].grams <= heaviest_bag - stretch.difference
+  is_bag = stretch.extra > 0
+    and lightest_bag <= @changes[next].grams <= heaviest_bag - stretch.extra
     and @scans_by(@changes[next].settled) == @scans_by(@changes[stretch.first].settled)
   if is_bag { next } else { none }
 }
@@ -77,7 +77,7 @@ fn beginning_with(near: [Stretch], first: Size) -> [Stretch] {
 // `packed` is `shorter` and its stragglers. If `shorter` is a near stretch, they'd be taken for the
 // bag. So a bag that went down by itself, and weighs what was gained, settles it.
 fn Scene.outranks_leeway(self, packed: Regrouped, shorter: Stretch) -> Bool {
-  extra = packed.stretch.bag else return false
+  extra = packed.stretch.extra
   beginning_with(@stretches.near, shorter.first).any(near => near.end == shorter.end)
     and packed.moves.any(move => {
       is_alone = move.returned.is_empty() and move.form != :nameless_repacking
@@ -89,8 +89,8 @@ fn Scene.outranks_leeway(self, packed: Regrouped, shorter: Stretch) -> Bool {
 // after that, fits its things.
 fn Scene.goes_on(self, books: Bagging, shorter: Stretch, longer: Stretch) -> Bool {
   on_scale = recent_things(books, is_on_scale: true)
-  weights = [-shorter.difference, longer.difference - shorter.difference]
-  longer.difference.abs() < shorter.difference.abs()
+  weights = [-shorter.extra, longer.extra - shorter.extra]
+  longer.extra.abs() < shorter.extra.abs()
     or weights.any(grams => find_group(books.things, on_scale, grams, @noise) is not none)
 }
 

@@ -5,13 +5,13 @@ part of matching
 // A bag that goes down early makes the scale heavier before the lightest things are back. This
 // takes in the gains that could be those things.
 fn Scene.with_stragglers(self, books: Bagging, stretch: Stretch) -> Stretch {
-  claim if stretch.bag is not none and is_real(stretch, @changes, @scan_times, @noise) {
+  claim if stretch.has_bag() and is_real(stretch, @changes, @scan_times, @noise) {
     is_real(result, @changes, @scan_times, @noise)
   }
 
   on_scale = recent_things(books, is_on_scale: true)
   scans = @scans_by(@changes[stretch.first].settled)
-  var end = stretch.end, bag = stretch.bag else 0
+  var end = stretch.end, bag = stretch.extra
   while @changes.get(end) is some(change)
       and 0 < change.grams <= heaviest_bag - bag
       and @scans_by(change.settled) == scans
@@ -20,7 +20,7 @@ fn Scene.with_stragglers(self, books: Bagging, stretch: Stretch) -> Stretch {
     bag += change.grams
   }
 
-  Stretch { ..stretch, end, bag }
+  Stretch { ..stretch, end, extra: bag }
 }
 
 // Whether the weight fits an item that isn't bagged yet, which may be the next to be scanned.
@@ -32,13 +32,13 @@ fn Scene.is_awaited(self, books: Bagging, turn: Turn) -> Bool {
 // seen to be bagged, so it would otherwise deny the leeway for the rest of its sale.
 fn Scene.turn_in(self, books: Bagging, stretch: Stretch, index: Int) -> Turn {
   var turn = @turn(books, index)
-  if stretch.bag is none { turn.waiting.retain(scan => not @is_too_light(scan)) }
+  if stretch.ending == :near { turn.waiting.retain(scan => not @is_too_light(scan)) }
   turn
 }
 
 // Whether the extra weight may be goods that weren't on the scale before.
 fn Scene.extra_may_be_goods(self, books: Bagging, stretch: Stretch) -> Bool {
-  grams = stretch.bag else stretch.difference
+  grams = stretch.extra
   if grams <= 0 { return false }
 
   unscanned =
@@ -129,13 +129,13 @@ fn Scene.needs_bag(self, edit books: Bagging, stretch: Stretch) -> Bool {
 // Whether a stretch begins with a real lift, and its extra weight could be a bag.
 fn Scene.could_be_packing(self, books: Bagging, stretch: Stretch) -> Bool {
   @explain_loss(books, -@changes[stretch.first].grams) != Move {}
-    and (@with_stragglers(books, stretch).bag else 0) >= lightest_bag
+    and @with_stragglers(books, stretch).extra >= lightest_bag
 }
 
 // Returns the stretch and any stragglers with their moves, or none if there's no new bag.
 fn Scene.packing(self, edit books: Bagging, stretch: Stretch) -> Regrouped? {
   proved require @has_real_stretches()
-  proved require stretch.bag is not none and is_real(stretch, @changes, @scan_times, @noise)
+  proved require stretch.has_bag() and is_real(stretch, @changes, @scan_times, @noise)
   claim books.steps == old books.steps and books.things == old books.things
   claim identical(books.receipt, old books.receipt)
   claim if result is some(packed) { @can_book(books, packed) }
@@ -153,5 +153,5 @@ fn Scene.packing(self, edit books: Bagging, stretch: Stretch) -> Regrouped? {
     }
   }
 
-  if (stretch.bag else 0) < lightest_bag { none } else { @regroup(books, stretch) }
+  if stretch.extra < lightest_bag { none } else { @regroup(books, stretch) }
 }
