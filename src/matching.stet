@@ -139,7 +139,8 @@ pub fn rebuild(sale: Sale, expected: [Expected?], steadiness: Steadiness) -> Bag
     }
   }
 
-  scene = Scene { sale, scan_times, expected, changes, stretches, noise }
+  last_bags = stretches.last_bags([], changes, scans)
+  scene = Scene { sale, scan_times, expected, changes, scans, stretches, noise, last_bags }
   prove every last in 0..changes.size {
     every first in 0..=last {
       if scans[first] == scans[last] {

@@ -287,7 +287,7 @@ fn Round.movable(self, parent: Size) -> List<Size> {
 }
 
 // What the stretch gains is the bag's weight only roughly, since the goods may read differently
-// once they're back. So a bag that goes down by itself gets their leeway.
+// once they're back. So a bag that goes down by itself may be out by as much as they may.
 fn Round.try_bag_alone(edit self, parent: Size) {
   bag = @before[parent].unseen
   if bag.is_empty() or not @may_add_bag or not (lightest_bag <= @grams <= heaviest_bag) { return }
@@ -328,8 +328,8 @@ fn Round.put_all_back(edit self) {
 
   // Its weight was known only through the lift, so there are two weighings' errors to allow for.
   grams = @pile.weight(@pile.members(@best[0].moved))
-  leeway = (@grams - grams).clamp(-2 * @pile.noise, 2 * @pile.noise)
-  if not @fits(grams + leeway) { @best[0].miss = none }
+  lift_error = (@grams - grams).clamp(-2 * @pile.noise, 2 * @pile.noise)
+  if not @fits(grams + lift_error) { @best[0].miss = none }
 }
 
 // A lift that empties the scale takes all that's on it, whether or not that fits.

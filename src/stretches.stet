@@ -147,14 +147,6 @@ fn Course.near_stretches(self, regained: [Size]) -> List<Stretch> {
   found.reversed()
 }
 
-// Returns the next change after the stretch, if that leaves the scale a bag heavier than it began.
-fn Course.last_bag(self, stretch: Stretch, changes: [Change]) -> Int? {
-  next = stretch.end + try changes[stretch.end..].find_where(change => change.grams != 0)
-  extra = try @extra(stretch.first, next + 1)
-  is_more_than_drift = min(-changes[stretch.first].grams, changes[next].grams) > largest_drift
-  if is_more_than_drift and lightest_bag <= extra <= heaviest_bag { next } else { none }
-}
-
 // Each list but `near` has an entry for each change. One stretch may lie inside another, but they
 // don't overlap otherwise.
 pub type Stretches {
@@ -164,8 +156,6 @@ pub type Stretches {
   // The heavier ones, and whether each change is in one that has the look of a packing.
   pub readonly heavier: List<Stretch?>,
   pub readonly may_be_packing: List<Bool>,
-  // The changes that make the scale a bag heavier just after everything has gone back.
-  pub readonly last_bags: Set<Int>,
   // The near ones are in order, and the longest comes first of those that begin together.
   pub readonly near: List<Stretch>,
 }
@@ -297,9 +287,31 @@ pub fn Stretches.new(changes: [Change], scans: [Int], noise: Noise) -> Stretches
     is_repacking,
     heavier,
     may_be_packing: covered_by(heavier, stretch => looks_like_packing(stretch, changes)),
-    last_bags: Set.of(starting.filter_map(found => course.last_bag(try found, changes))),
     near,
   }
+}
+
+// Returns the next change after a stretch that has no bag, if that's one going down last. `scans`
+// has how many scans there had been by each change.
+fn Stretch.last_bag(self, changes: [Change], scans: [Int]) -> Int? {
+  // A scale that only crept down wasn't being packed. One that ends light hasn't been heavier yet,
+  // so a bag after that ends a heavier stretch, which is ruled on as a whole.
+  may_have_one = if @ending == :near { @extra > 0 } else { changes[@first].grams < -largest_drift }
+  if not may_have_one { return none }
+
+  next = @end + try changes[@end..].find_where(change => change.grams != 0)
+  is_bag = changes[next].grams > largest_drift
+    and lightest_bag <= @extra + changes[next].grams <= heaviest_bag
+    and scans[next] == scans[@first]
+  if is_bag { next } else { none }
+}
+
+// Returns the changes that make the scale a bag heavier just after everything has gone back, in an
+// exact stretch or in one of the `near` ones.
+pub fn Stretches.last_bags(self, near: [Stretch], changes: [Change], scans: [Int]) -> Set<Int> {
+  var found = Set.of(@starting.filter_map(exact => (try exact).last_bag(changes, scans)))
+  found.extend(near.filter_map(stretch => stretch.last_bag(changes, scans)))
+  found
 }
 
 // The bag may not show in full until one more light thing has gone back.

@@ -2,6 +2,17 @@
 
 part of matching
 
+// What a matching has decided about the stretches so far.
+type Rulings {
+  // The near stretches that were repacking.
+  taken: List<Stretch> = [],
+  // The change that last ruled a near stretch out, which may well rule out those inside it.
+  goods_at: Int? = none,
+  // The end of the last heavier stretch that was ruled on. If that had no new bag, nor has any
+  // that's inside it.
+  bag_ruled_until: Int = 0,
+}
+
 // Returns the books of the whole sale, and the near stretches that were repacking.
 fn Scene.match_all(self) -> (Bagging, List<Stretch>) {
   proved require @has_real_stretches()
@@ -9,22 +20,21 @@ fn Scene.match_all(self) -> (Bagging, List<Stretch>) {
   claim @accounts_for(result.0.steps) and @is_repacking_finished(result.0.steps)
   claim if in_time_order(@sale.voids, void => void.at) { heeds_voids(result.0, @sale.voids) }
 
-  var books = Bagging.new(), bag_ruled_on = 0, rulings = Rulings {}, till = Till.new(@sale)
+  var books = Bagging.new(), rulings = Rulings {}, till = Till.new(@sale)
   while books.steps.size < @changes.size {
     // A stretch is booked whole, so none is ever left open here.
     invariant @accounts_for(books.steps) and @is_repacking_finished(books.steps)
 
     till.catch_up(edit books, @changes[books.steps.size].settled)
-    @advance(edit books, edit bag_ruled_on, edit rulings)
+    @advance(edit books, edit rulings)
   }
 
   till.catch_up(edit books, none)
   (books, rulings.taken)
 }
 
-// Takes the next change, or all of a stretch that begins with it. A stretch that turned out to have
-// no new bag lasts until `bag_ruled_on`, and there's none inside it either.
-fn Scene.advance(self, edit books: Bagging, edit bag_ruled_on: Int, edit rulings: Rulings) {
+// Takes the next change, or all of a stretch that begins with it.
+fn Scene.advance(self, edit books: Bagging, edit rulings: Rulings) {
   proved require @has_real_stretches()
   proved require @accounts_for(books.steps) and @is_repacking_finished(books.steps)
   claim @accounts_for(books.steps)
@@ -42,9 +52,9 @@ fn Scene.advance(self, edit books: Bagging, edit bag_ruled_on: Int, edit rulings
   }
 
   if @stretches.heavier[index] is some(stretch)
-      and index >= bag_ruled_on
+      and index >= rulings.bag_ruled_until
       and @could_be_packing(books, stretch) {
-    bag_ruled_on = stretch.end
+    rulings.bag_ruled_until = stretch.end
     if @packing(edit books, stretch) is some(packed) { return @book(edit books, packed) }
   }
 

@@ -153,7 +153,7 @@ fn Scene.guess(self, books: Bagging, turn: Turn) -> Move {
     return if is_bag { in_bag } else { rival }
   }
 
-  is_last_bag = @stretches.last_bags.has(turn.index) or @leeway.last_bags.has(turn.index)
+  is_last_bag = @last_bags.has(turn.index)
   if @misweighed_scan(books, turn) is some(scan) {
     // An item with no listed weight can't be too heavy, so it has no rivals.
     if @expected[scan] is none { return placing(:item(scan), grams) }

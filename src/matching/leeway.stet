@@ -3,24 +3,10 @@
 part of matching
 
 // The near stretches that one matching may take for repacking, in the order of `Stretches.near`.
-// It looks ahead as if they all were, so it needs the changes that are in them, and those that add
-// a bag just after.
-type Leeway {
-  stretches: List<Stretch> = [],
-  changes: Set<Int> = Set(),
-  last_bags: Set<Int> = Set(),
-}
+// It looks ahead as if they all were, so it needs the changes that are in them.
+type Leeway { stretches: List<Stretch> = [], changes: Set<Int> = Set() }
 
-// After a stretch that ends light, the scale hasn't been heavier yet, so `packing` rules on a bag.
-fn Scene.last_bag(self, stretch: Stretch) -> Int? {
-  next = stretch.end + try @changes[stretch.end..].find_where(change => change.grams != 0)
-  is_bag = stretch.extra > 0
-    and lightest_bag <= @changes[next].grams <= heaviest_bag - stretch.extra
-    and @scans_by(@changes[next].settled) == @scans_by(@changes[stretch.first].settled)
-  if is_bag { next } else { none }
-}
-
-fn Scene.leeway_for(self, stretches: [Stretch]) -> Leeway {
+fn Leeway.new(stretches: [Stretch]) -> Leeway {
   claim result.stretches == stretches
 
   var changes = Set<Int>(), until = 0
@@ -29,8 +15,7 @@ fn Scene.leeway_for(self, stretches: [Stretch]) -> Leeway {
     until = max(until, stretch.end)
   }
 
-  last_bags = Set.of(stretches.filter_map(stretch => @last_bag(stretch)))
-  Leeway { stretches, changes, last_bags }
+  Leeway { stretches, changes }
 }
 
 // `strict` was matched with no leeway. Its answer stands for a stretch in which it has nothing but
@@ -43,17 +28,13 @@ fn Scene.needing_leeway(self, strict: Bagging) -> List<Stretch> {
   var others_before: List<Int> = [0]
   for index, step in strict.steps {
     move = step.move
-    is_last_bag = @stretches.last_bags.has(index) and move.added.any(thing => thing.kind is :bag)
+    is_last_bag = @last_bags.has(index) and move.added.any(thing => thing.kind is :bag)
     stands = move == Move {} or move.is_repacking() or is_last_bag
     others_before.push(others_before[index] + if stands { 0 } else { 1 })
   }
 
   @stretches.near.filter(stretch => others_before[stretch.first] < others_before[stretch.end])
 }
-
-// What a matching has decided so far. `taken` has the near stretches that were repacking.
-// `goods_at` is the change that last ruled one out, and that may well rule out those inside it.
-type Rulings { taken: List<Stretch> = [], goods_at: Int? = none }
 
 fn Scene.may_have_goods(self, books: Bagging, stretch: Stretch, edit goods_at: Int?) -> Bool {
   if @extra_may_be_goods(books, stretch) { return true }
@@ -120,7 +101,8 @@ fn Scene.match_with_leeway(self) -> Bagging {
   var near = @needing_leeway(books), supposed = List<Stretch>()
   while near != supposed {
     supposed = near
-    (books, near) = Scene { ..self, leeway: @leeway_for(supposed) }.match_all()
+    last_bags = @stretches.last_bags(supposed, @changes, @scans)
+    (books, near) = Scene { ..self, leeway: Leeway.new(supposed), last_bags }.match_all()
   }
 
   books

@@ -4,15 +4,19 @@ part of matching
 
 type Times = List<Moment> where it.is_sorted()
 
-// `expected` has an entry for each scan, which is none if its weight isn't known.
 type Scene {
   sale: read Sale,
   scan_times: Times,
+  // This has an entry for each scan, which is none if its weight isn't known.
   expected: [Expected?],
   changes: [Change],
+  // How many scans there had been by each change.
+  scans: [Int],
   stretches: read Stretches,
   noise: Noise,
   leeway: Leeway = Leeway {},
+  // The changes that are a bag going down last, after an exact stretch or one of the leeway's.
+  last_bags: Set<Int>,
 }
 
 fn scans_by(scan_times: Times, at: Moment) -> Int {
