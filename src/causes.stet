@@ -5,7 +5,7 @@ import ./bagging { Step }
 import ./catalog { Catalog }
 import ./expected { together }
 import ./rebuilt { Rebuilt }
-import ./repacking { reach }
+import ./searches { reach }
 import ./timeline { step_story }
 import ./wording { grams_text, in_a_list, percent_off, signed_grams }
 

@@ -2,8 +2,8 @@
 // scale afterward. So a loss favors voided items, and a gain favors paid ones.
 
 import ./bagging { Standing, Thing, is_ascending }
-import ./repacking { find_group, is_group_from }
 import ./scale { Noise }
+import ./searches { find_group, is_group_from }
 
 // Of the things that a change could move, these are the ones that it favors, and their rivals.
 pub type Favor { pub readonly favored: List<Size>, rivals: List<Size> }

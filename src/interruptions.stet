@@ -2,9 +2,9 @@
 
 import ./bagging { Step }
 import ./causes { Context, Reason }
-import ./repacking { reach }
 import ./sales { Alert, Sale }
 import ./scale { Change }
+import ./searches { reach }
 import ./unaccounted { Unaccounted }
 import ./waits { Wait, are_waits_of, waits }
 

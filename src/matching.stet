@@ -15,12 +15,13 @@ import ./favor { Favor, insert_in_order }
 import ./regrouping {
   PendingVoid, adds_at_most_a_bag, can_be_booked, closest_group, is_all_back, regroup,
 }
-import ./repacking {
-  Handful, find_group, find_handful, find_one, reach, recent_things, weighs_the_same,
-}
 import ./sales { Sale }
 import ./scale {
   Change, Noise, Steadiness, empties, final_reading, in_time_order, largest_drift, settled_changes,
+}
+import ./searches {
+  Handful, are_off, find_group, find_handful, find_one, loose_things, reach, recent_handfuls,
+  recent_things, weighs_the_same,
 }
 import ./stretches { Stretch, Stretches, comes_back, gained }
 import ./till { Till, heeds_voids, is_caught_up }
@@ -31,10 +32,20 @@ fn Scene.explain_loss(self, books: Bagging, grams: Int) -> Move {
     and result.returned.is_empty()
     and not result.is_repacking()
 
-  on_scale = recent_things(books, is_on_scale: true)
-  closest = find_group(books.things, on_scale, grams, @noise)
-  if @lifting_voided(books, grams, closest) is some(lifted) { return Move { lifted } }
-  if grams <= largest_drift { Move {} } else { repacking.lifting_unidentified(books, grams) }
+  if @fitting_lift(books, grams) is some(lifted) { return Move { lifted } }
+  if grams <= largest_drift { return Move {} }
+
+  // Weight that fits nothing becomes a thing of its own, so that it's known if it returns.
+  Move { added: [Thing { kind: :unidentified, grams }], lifted: [books.things.size] }
+}
+
+// Returns the things on the scale that a loss of `grams` fits.
+fn Scene.fitting_lift(self, books: Bagging, grams: Int) -> List<Size>? {
+  claim if result is some(lifted) { are_placed(books.things, lifted, is_on_scale: true) }
+
+  closest = find_group(books.things, recent_things(books, is_on_scale: true), grams, @noise)
+  if books.receipt.void_of_scan.is_empty() { return closest }
+  @favoring_voided(books, grams, closest)
 }
 
 fn Scene.explain(self, books: Bagging, index: Int) -> Move {
@@ -48,7 +59,7 @@ fn Scene.explain(self, books: Bagging, index: Int) -> Move {
   }
 
   claim if 0 < index < @changes.size
-      and is_repacking(@scan_times, @changes[index - 1], @changes[index], @noise) {
+      and goes_straight_back(@scan_times, @changes[index - 1], @changes[index], @noise) {
     adds_no_goods(result)
   }
 
@@ -76,7 +87,7 @@ pub fn rebuild(sale: Sale, expected: [Expected?], steadiness: Steadiness) -> Bag
   }
 
   claim every index in 1..result.steps.size {
-    if is_repacking(
+    if goes_straight_back(
       sale.scans.map(scan => scan.at),
       result.steps[index - 1].change,
       result.steps[index].change,

@@ -86,6 +86,10 @@ test "but it does wait for one that is left over" {
   expect moves("milk +2000 +700 bread bread +700 +700") == "milk unscanned bread bread"
 }
 
+test "a scan of no known weight waits for a light placement that follows a packing" {
+  expect moves("milk +2000 mystery +80 -2080 +2200 +130").ends_with(" bag&vmilk&vbag mystery")
+}
+
 test "bumps and drift are no things" { expect moves("beans bump +500 +12 -9") == "~ beans ~ ~" }
 
 test "drift isn't taken for a very light item from earlier or later in the sale" {

@@ -9,8 +9,8 @@ import ./bagging {
 }
 import ./favor { Favor }
 import ./group { Group, capacity }
-import ./repacking { find_group, reach, recent_things, weighs_the_same }
 import ./scale { Change, Noise, empties, largest_drift }
+import ./searches { find_group, reach, recent_things, weighs_the_same }
 import ./stretches { Stretch }
 
 // How many guesses are kept after each change, and how many groups are tried for it.
@@ -491,14 +491,14 @@ pub spec fn adds_at_most_a_bag(
   moves: [Move],
   first: Int,
   changes: [Change],
-  is_repacking: [Bool],
+  is_in_exact: [Bool],
 ) -> Bool {
   every offset, move in moves {
     every thing in move.added {
       thing.kind is :bag
         and thing.is_on_scale
         and (changes.get(first + offset) is some(change) and change.grams > 0)
-        and is_repacking.get(first + offset) == false
+        and is_in_exact.get(first + offset) == false
     }
   }
 }
@@ -519,20 +519,20 @@ pub spec fn is_all_back(before: [Thing], after: [Thing], has_bag: Bool) -> Bool 
     and every thing in after[before.size..] { thing.kind is :bag and thing.is_on_scale }
 }
 
-// Returns a move for each of the stretch's changes. `changes` and `is_repacking` are those of the
+// Returns a move for each of the stretch's changes. `changes` and `is_in_exact` are those of the
 // whole sale.
 pub fn regroup(
   books: Bagging,
   stretch: Stretch,
   changes: [Change],
-  is_repacking: [Bool],
+  is_in_exact: [Bool],
   noise: Noise,
   voids: [PendingVoid] = [],
 ) -> List<Move> {
   require stretch.first == books.steps.size
   require stretch.first < stretch.end <= changes.size and changes[stretch.end - 1].grams > 0
-  require not stretch.has_bag() or is_repacking.get(stretch.end - 1) == false
-  claim adds_at_most_a_bag(result, books.steps.size, changes, is_repacking)
+  require not stretch.has_bag() or is_in_exact.get(stretch.end - 1) == false
+  claim adds_at_most_a_bag(result, books.steps.size, changes, is_in_exact)
   claim result.size == stretch.end - stretch.first
   claim can_be_booked(result, books, changes)
   claim is_all_back(books.things, replayed(books.things, result), has_bag: stretch.has_bag())
@@ -541,7 +541,7 @@ pub fn regroup(
   loads = List.filled_by(stretch.end - stretch.first, index => Load {
     grams: changes[stretch.first + index].grams,
     may_add_bag: changes[stretch.first + index].grams > 0
-      and not is_repacking[stretch.first + index],
+      and not is_in_exact[stretch.first + index],
   })
 
   var moves = List<Move>(), level = stretch.start, is_anything_off = false, unseen = pile.bag

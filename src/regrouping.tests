@@ -27,9 +27,9 @@ fn moved(weights: [Int], grams: [Int], is_near: Bool = false) -> Text {
     ending,
   }
 
-  is_repacking = Stretches.new(changes, changes.map(_ => 0), 5).is_repacking
+  is_in_exact = Stretches.new(changes, changes.map(_ => 0), 5).is_in_exact
   var words = List<Text>()
-  for index, move in regroup(books, stretch, changes, is_repacking, 5) {
+  for index, move in regroup(books, stretch, changes, is_in_exact, 5) {
     things = (move.lifted + move.returned).map(thing => "{thing}").join("&")
     sign = if not move.is_repacking() { "~" } else if grams[index] < 0 { "^" } else { "v" }
     bags = move.added.map(thing => "+{thing.grams}").join("")

@@ -151,8 +151,8 @@ fn Course.near_stretches(self, regained: [Size]) -> List<Stretch> {
 // don't overlap otherwise.
 pub type Stretches {
   // The exact stretches, under their first changes, and whether each change is in one.
-  pub readonly starting: List<Stretch?>,
-  pub readonly is_repacking: List<Bool>,
+  pub readonly exact: List<Stretch?>,
+  pub readonly is_in_exact: List<Bool>,
   // The heavier ones, and whether each change is in one that has the look of a packing.
   pub readonly heavier: List<Stretch?>,
   pub readonly may_be_packing: List<Bool>,
@@ -230,7 +230,7 @@ pub fn Stretches.new(changes: [Change], scans: [Int], noise: Noise) -> Stretches
   claim every last in 0..changes.size {
     every first in 0..last {
       if scans[first] == scans[last] and comes_back(changes, first, last, noise) {
-        every index in first..last + 1 { result.is_repacking.get(index) == true }
+        every index in first..last + 1 { result.is_in_exact.get(index) == true }
       }
     }
   }
@@ -240,12 +240,12 @@ pub fn Stretches.new(changes: [Change], scans: [Int], noise: Noise) -> Stretches
     if scans[index - 1] == scans[index]
         and changes[index - 1].grams < 0 < changes[index].grams
         and (changes[index - 1].grams + changes[index].grams).abs() <= 2 * noise {
-      result.is_repacking.get(index) == true
+      result.is_in_exact.get(index) == true
     }
   }
 
   // And none is made up.
-  claim are_real(result.starting, :exact, changes, scans, noise)
+  claim are_real(result.exact, :exact, changes, scans, noise)
   claim are_real(result.heavier, :heavier, changes, scans, noise)
   claim every stretch in result.near {
     stretch.describes(changes, noise) and scans.get(stretch.first) == scans.get(stretch.end - 1)
@@ -254,15 +254,15 @@ pub fn Stretches.new(changes: [Change], scans: [Int], noise: Noise) -> Stretches
   levels = levels_of(changes)
   course = Course { levels, scans, noise }
   var regained = List.filled(levels.size, Size(levels.size))
-  var starting = List<Stretch?>.filled(changes.size, none)
+  var exact = List<Stretch?>.filled(changes.size, none)
   var heavier = List<Stretch?>.filled(changes.size, none)
   for first in reverse 0..changes.size {
-    invariant are_real(starting, :exact, changes, scans, noise)
+    invariant are_real(exact, :exact, changes, scans, noise)
     invariant are_real(heavier, :heavier, changes, scans, noise)
     invariant every later in first..levels.size { course.stays_below(later, regained[later]) }
     invariant every later in first..changes.size {
       every end in 0..levels.size {
-        if course.is_back(later, end) { starting[later] is some(stretch) and stretch.end >= end }
+        if course.is_back(later, end) { exact[later] is some(stretch) and stretch.end >= end }
       }
     }
 
@@ -270,21 +270,21 @@ pub fn Stretches.new(changes: [Change], scans: [Int], noise: Noise) -> Stretches
     regained[first] = at
     start = levels[first]
     if closest is some(end) {
-      starting[first] = Stretch { first, end, start, extra: levels[end] - start, ending: :exact }
+      exact[first] = Stretch { first, end, start, extra: levels[end] - start, ending: :exact }
     } else if at < levels.size and course.extra(first, at) is some(bag) and bag <= heaviest_bag {
       heavier[first] = Stretch { first, end: at, start, extra: bag, ending: :heavier }
     }
   }
 
-  is_repacking = covered_by(starting, _ => true)
-  near = course.near_stretches(regained).filter(stretch => not is_repacking[stretch.first])
+  is_in_exact = covered_by(exact, _ => true)
+  near = course.near_stretches(regained).filter(stretch => not is_in_exact[stretch.first])
   prove every stretch in near { stretch.describes(changes, noise) } by {
     course.near_describes(stretch, changes)
   }
 
   Stretches {
-    starting,
-    is_repacking,
+    exact,
+    is_in_exact,
     heavier,
     may_be_packing: covered_by(heavier, stretch => looks_like_packing(stretch, changes)),
     near,
@@ -309,7 +309,7 @@ fn Stretch.last_bag(self, changes: [Change], scans: [Int]) -> Int? {
 // Returns the changes that make the scale a bag heavier just after everything has gone back, in an
 // exact stretch or in one of the `near` ones.
 pub fn Stretches.last_bags(self, near: [Stretch], changes: [Change], scans: [Int]) -> Set<Int> {
-  var found = Set.of(@starting.filter_map(exact => (try exact).last_bag(changes, scans)))
+  var found = Set.of(@exact.filter_map(each => (try each).last_bag(changes, scans)))
   found.extend(near.filter_map(stretch => stretch.last_bag(changes, scans)))
   found
 }

@@ -10,7 +10,7 @@ fn stretches_of(script: Str, noise: Noise = 5) -> Stretches {
 
 // Returns "r" for each change that is repacking, and "." for any other.
 fn marks(script: Str, noise: Noise = 5) -> Text {
-  stretches_of(script, noise).is_repacking.map(is_in => if is_in { "r" } else { "." }).join("")
+  stretches_of(script, noise).is_in_exact.map(is_in => if is_in { "r" } else { "." }).join("")
 }
 
 test "a stretch runs from a lift until the scale is back, to within twice the noise" {
@@ -77,7 +77,7 @@ test "the stretches are those that a plain search finds" (steps: List<(Level, Bo
     levels.push(level)
   }
 
-  found = Stretches.new(changes, scans, 1).starting
+  found = Stretches.new(changes, scans, 1).exact
   for first in 0..changes.size {
     var end: Size? = none, least_miss = 3
     for last in first + 1..changes.size {
@@ -128,7 +128,7 @@ test "the near stretches cover the changes that a plain search finds" (rungs: Li
   for index, change in changes {
     is_near = found.near.any(stretch => stretch.first <= index < stretch.end)
     if change.grams != 0 {
-      expect (found.is_repacking[index] or is_near) == expected[index]
+      expect (found.is_in_exact[index] or is_near) == expected[index]
     }
   }
 }

@@ -11,7 +11,8 @@ type Manner = in_order | any_order
 const most_strays = 3
 
 // Whether the change puts down weight that wasn't just lifted. The lightest things may go back just
-// after a packing has made the scale heavier.
+// after a packing has made the scale heavier. Those are left out too, since what a look ahead
+// counts can overrule a weight that fits.
 fn Scene.is_surely_new(self, index: Int) -> Bool {
   if not @is_placement(index) or @undoes_last_lift(index) { return false }
 

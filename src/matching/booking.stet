@@ -17,13 +17,13 @@ type Rulings {
 fn Scene.match_all(self) -> (Bagging, List<Stretch>) {
   proved require @has_real_stretches()
   claim result.0.steps.size == @changes.size and @are_real(result.1)
-  claim @accounts_for(result.0.steps) and @is_repacking_finished(result.0.steps)
+  claim @accounts_for(result.0.steps) and @heeds_repacking_and_emptying(result.0.steps)
   claim if in_time_order(@sale.voids, void => void.at) { heeds_voids(result.0, @sale.voids) }
 
   var books = Bagging.new(), rulings = Rulings {}, till = Till.new(@sale)
   while books.steps.size < @changes.size {
     // A stretch is booked whole, so none is ever left open here.
-    invariant @accounts_for(books.steps) and @is_repacking_finished(books.steps)
+    invariant @accounts_for(books.steps) and @heeds_repacking_and_emptying(books.steps)
 
     till.catch_up(edit books, @changes[books.steps.size].settled)
     @advance(edit books, edit rulings)
@@ -36,9 +36,9 @@ fn Scene.match_all(self) -> (Bagging, List<Stretch>) {
 // Takes the next change, or all of a stretch that begins with it.
 fn Scene.advance(self, edit books: Bagging, edit rulings: Rulings) {
   proved require @has_real_stretches()
-  proved require @accounts_for(books.steps) and @is_repacking_finished(books.steps)
+  proved require @accounts_for(books.steps) and @heeds_repacking_and_emptying(books.steps)
   claim @accounts_for(books.steps)
-  claim @is_repacking_finished(books.steps)
+  claim @heeds_repacking_and_emptying(books.steps)
   claim if @are_real(old rulings.taken) { @are_real(rulings.taken) }
   claim if heeds_voids(old books, @sale.voids)
       and is_caught_up(old books, @sale.voids, @changes[old books.steps.size].settled) {
@@ -46,8 +46,8 @@ fn Scene.advance(self, edit books: Bagging, edit rulings: Rulings) {
   }
 
   index = books.steps.size
-  if @stretches.is_repacking[index] {
-    stretch = @stretches.starting[index] else panic("stretches don't overlap")
+  if @stretches.is_in_exact[index] {
+    stretch = @stretches.exact[index] else panic("stretches don't overlap")
     return @book(edit books, @regroup(books, stretch))
   }
 
@@ -75,15 +75,15 @@ fn Scene.regroup(self, books: Bagging, stretch: Stretch) -> Regrouped {
   claim result.stretch == stretch and @can_book(books, result)
 
   voids = @voids_in(books, stretch)
-  moves = regroup(books, stretch, @changes, @stretches.is_repacking, @noise, voids)
+  moves = regroup(books, stretch, @changes, @stretches.is_in_exact, @noise, voids)
   Regrouped { stretch, moves }
 }
 
 fn Scene.book(self, edit books: Bagging, regrouped: Regrouped) {
   proved require @can_book(books, regrouped)
-  proved require @accounts_for(books.steps) and @is_repacking_finished(books.steps)
+  proved require @accounts_for(books.steps) and @heeds_repacking_and_emptying(books.steps)
   claim @accounts_for(books.steps)
-  claim @is_repacking_finished(books.steps)
+  claim @heeds_repacking_and_emptying(books.steps)
   claim if heeds_voids(old books, @sale.voids) { heeds_voids(books, @sale.voids) }
 
   Regrouped { stretch, moves } = regrouped

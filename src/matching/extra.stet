@@ -6,15 +6,16 @@ part of matching
 // not be in the books yet. Repacking may move any group of things.
 fn Scene.lifts_other_things(self, books: Bagging, turn: Turn, lift: Int) -> Bool {
   grams = -@changes[lift].grams
-  on_scale = recent_things(books, is_on_scale: true)
   unbooked = @changes[books.steps.size..turn.index]
-  if @lifting_voided(books, grams, find_group(books.things, on_scale, grams, @noise)) is not none
+  if @fitting_lift(books, grams) is not none
       or unbooked.any(change => weighs_the_same(change.grams, grams, @noise)) {
     return true
   }
 
-  (not @is_lasting(lift) or @stretches.may_be_packing[lift])
-    and (not unbooked.is_empty() or closest_group(books, on_scale, grams, @noise) is not none)
+  if @is_lasting(lift) and not @stretches.may_be_packing[lift] { return false }
+
+  on_scale = recent_things(books, is_on_scale: true)
+  not unbooked.is_empty() or closest_group(books, on_scale, grams, @noise) is not none
 }
 
 // An item that was just scanned, and the extra weight that the next change lifts. A repacking that

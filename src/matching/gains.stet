@@ -16,7 +16,7 @@ fn Scene.explain_gain(self, books: Bagging, index: Int) -> Move {
   require @changes[index].grams > 0
   claim can_explain_gain(result, books, @changes[index].grams)
   claim if 0 < index < @changes.size
-      and is_repacking(@scan_times, @changes[index - 1], @changes[index], @noise) {
+      and goes_straight_back(@scan_times, @changes[index - 1], @changes[index], @noise) {
     adds_no_goods(result)
   }
 
@@ -51,14 +51,14 @@ fn Scene.straight_back(self, books: Bagging, index: Int) -> Move {
 
 // Starts with what happened most recently. `handfuls` are the loads that could be going back.
 fn Scene.first_that_fits(self, books: Bagging, turn: Turn, handfuls: [Handful]) -> Move? {
-  proved require repacking.are_off(handfuls, books.things)
+  proved require are_off(handfuls, books.things)
   proved require every handful in handfuls { not handful.things.is_empty() }
   proved require every scan in turn.waiting { books.is_waiting(scan) }
   claim if result is some(move) and turn.grams > 0 { can_explain_gain(move, books, turn.grams) }
 
   grams = turn.grams
   in_hand = handfuls.filter(handful => @scans_by(handful.lifted_at) == turn.scans)
-  loose = repacking.loose_things(books, in_hand)
+  loose = loose_things(books, in_hand)
   left_over = turn.waiting.filter(scan => not @could_be_drift(scan, grams))
   if find_handful(in_hand, grams, @noise) is some(things) { return returning(things) }
   if find_group(books.things, loose, grams, @noise) is some(things) { return returning(things) }
@@ -77,7 +77,7 @@ fn Scene.fit_without_voided(self, books: Bagging, turn: Turn) -> Move? {
   proved require every scan in turn.waiting { books.is_waiting(scan) }
   claim if result is some(move) and turn.grams > 0 { can_explain_gain(move, books, turn.grams) }
 
-  @first_that_fits(books, turn, repacking.handfuls(books, has_voided: false))
+  @first_that_fits(books, turn, recent_handfuls(books, with_voided: false))
 }
 
 // What was lifted may have been split up, so as to take a voided item out. Either part can return.
@@ -123,7 +123,7 @@ fn Scene.fitting_move(self, books: Bagging, turn: Turn) -> Move? {
   proved require every scan in turn.waiting { books.is_waiting(scan) }
   claim if result is some(move) and turn.grams > 0 { can_explain_gain(move, books, turn.grams) }
 
-  handfuls = repacking.handfuls(books, has_voided: true)
+  handfuls = recent_handfuls(books, with_voided: true)
   move = try (@first_that_fits(books, turn, handfuls) else @fit_after_split(books, turn))
   if has_voided(books, move.returned) { @keeping_voided_off(books, turn, move) } else { move }
 }

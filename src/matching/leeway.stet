@@ -94,7 +94,7 @@ fn Scene.near_repacking(self, books: Bagging, edit goods_at: Int?) -> Stretch? {
 fn Scene.match_with_leeway(self) -> Bagging {
   proved require @has_real_stretches()
   claim result.steps.size == @changes.size
-  claim @accounts_for(result.steps) and @is_repacking_finished(result.steps)
+  claim @accounts_for(result.steps) and @heeds_repacking_and_emptying(result.steps)
   claim if in_time_order(@sale.voids, void => void.at) { heeds_voids(result, @sale.voids) }
 
   var books = @match_all().0

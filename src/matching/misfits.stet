@@ -9,7 +9,10 @@ fn Scene.misfits(self, books: Bagging, turn: Turn) -> Misfits {
   claim every scan in result.scans { turn.waiting.has(scan) }
 
   var placed = Set<Size>(), returned = Set<Size>(), changes = List<Change>()
-  for index in turn.surely_new {
+  for index in @placements(turn.index + 1, turn.scans) {
+    // This keeps the light gains just after a packing, which `is_surely_new` leaves out. A scan
+    // that nothing has fitted yet should wait for any weight that may be its item.
+    if @stretches.may_be_packing[index] { continue }
     var later = @turn(books, index)
     later.waiting.retain(scan => not placed.has(scan))
     if @foreseen_move(books, later) is some(move)

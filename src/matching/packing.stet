@@ -70,7 +70,7 @@ fn Scene.try_putting_back(self, edit books: Bagging) -> Bool {
   claim every step in books.steps[old books.steps.size..] { adds_no_item(step.move) }
 
   index = books.steps.size
-  if @stretches.starting[index] is some(inner) and @stretches.is_repacking[index] {
+  if @stretches.exact[index] is some(inner) and @stretches.is_in_exact[index] {
     moves = @regroup(books, inner).moves
     for offset, move in moves {
       invariant books.things == replayed(old books.things, moves[..offset])

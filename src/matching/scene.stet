@@ -57,7 +57,7 @@ fn Scene.is_placement(self, index: Int) -> Bool { @changes[index].grams > 0 and 
 // Bumps and repacking leave the scale as it was, so a look ahead or back passes over them.
 fn Scene.is_lasting(self, index: Int) -> Bool {
   @changes[index].grams != 0
-    and not @stretches.is_repacking[index]
+    and not @stretches.is_in_exact[index]
     and not @leeway.changes.has(index)
 }
 
@@ -86,7 +86,7 @@ fn Scene.undoes_last_lift(self, index: Int) -> Bool {
 
 fn Scene.is_put_straight_back(self, index: Int) -> Bool {
   claim if 0 < index < @changes.size
-      and is_repacking(@scan_times, @changes[index - 1], @changes[index], @noise) {
+      and goes_straight_back(@scan_times, @changes[index - 1], @changes[index], @noise) {
     result
   }
 
@@ -131,8 +131,6 @@ type Turn {
   burst_start: Int,
   // What else is put down before the next scan.
   later: List<Change>,
-  // Which changes those are, without what may be goods going back with an own bag.
-  surely_new: List<Int>,
 }
   claim @waiting.all_distinct(scan => scan)
 
@@ -178,7 +176,6 @@ fn Scene.turn(self, books: Bagging, index: Int) -> Turn {
     forecast,
     burst_start: @burst_start(index, scans),
     later: later.map(each => @changes[each]),
-    surely_new: later.filter(each => not @stretches.may_be_packing[each]),
   }
 }
 

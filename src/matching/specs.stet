@@ -30,7 +30,7 @@ spec fn adds_no_goods(move: Move) -> Bool {
 }
 
 // A weight comes off and the same goes back on, to within the noise, with no scan in between.
-spec fn is_repacking(scan_times: [Moment], off: Change, on: Change, noise: Int) -> Bool {
+spec fn goes_straight_back(scan_times: [Moment], off: Change, on: Change, noise: Int) -> Bool {
   off.grams < 0
     and (off.grams + on.grams).abs() <= 2 * noise
     and no_scan_between(scan_times, off, on)
@@ -50,7 +50,7 @@ spec fn Scene.are_real(self, found: [Stretch]) -> Bool {
 }
 
 spec fn Scene.has_real_stretches(self) -> Bool {
-  (every found in @stretches.starting {
+  (every found in @stretches.exact {
     if found is some(stretch) { is_real(stretch, @changes, @scan_times, @noise) }
   })
     and @are_real(@stretches.near)
@@ -97,11 +97,12 @@ spec fn overlooks_empty_scale(steps: [Step], noise: Int) -> Bool {
     and not holds_nothing(things_after(steps))
 }
 
-// Only a repacking, which names just the latest things, may overlook that the scale is empty.
-spec fn Scene.is_repacking_finished(self, steps: [Step]) -> Bool {
+// Whatever is repacking ends with everything back. Only a repacking, which names just the latest
+// things, may overlook that the scale is empty.
+spec fn Scene.heeds_repacking_and_emptying(self, steps: [Step]) -> Bool {
   every index, step in steps {
     if step.move.is_repacking()
-        or @stretches.is_repacking.get(index) == true
+        or @stretches.is_in_exact.get(index) == true
         or overlooks_empty_scale(steps[..index + 1], @noise) {
       ends_all_back(steps, index, @changes, @scan_times, @noise)
     }
@@ -113,7 +114,7 @@ spec fn Scene.accounts_for(self, steps: [Step]) -> Bool {
   steps.size <= @changes.size and every index, step in steps {
     step.change == @changes[index]
       and (step.change.grams > 0 or adds_no_goods(step.move))
-      and (@stretches.is_repacking.get(index) != true or step.move.added.is_empty())
+      and (@stretches.is_in_exact.get(index) != true or step.move.added.is_empty())
   }
 }
 
@@ -123,7 +124,7 @@ spec fn Scene.can_book(self, books: Bagging, regrouped: Regrouped) -> Bool {
     and stretch.first == books.steps.size
     and stretch.end == books.steps.size + moves.size
     and can_be_booked(moves, books, @changes)
-    and adds_at_most_a_bag(moves, books.steps.size, @changes, @stretches.is_repacking)
+    and adds_at_most_a_bag(moves, books.steps.size, @changes, @stretches.is_in_exact)
     and is_all_back(books.things, replayed(books.things, moves), has_bag: stretch.has_bag())
 }
 

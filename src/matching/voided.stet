@@ -17,8 +17,9 @@ fn favor_in(books: Bagging, is_loss: Bool) -> Favor {
   Favor.new(movable, is_loss, thing => books.standing(thing))
 }
 
-// Returns what a loss of `grams` lifted, given the `closest` fit among all that's on the scale.
-fn Scene.lifting_voided(
+// `closest` is what a loss of `grams` fits best, of all that's on the scale. This returns a fit
+// that takes more voided items off, if there is one.
+fn Scene.favoring_voided(
   self,
   books: Bagging,
   grams: Int,
@@ -26,8 +27,6 @@ fn Scene.lifting_voided(
 ) -> List<Size>? {
   proved require if closest is some(group) { are_placed(books.things, group, is_on_scale: true) }
   claim if result is some(lifted) { are_placed(books.things, lifted, is_on_scale: true) }
-
-  if books.receipt.void_of_scan.is_empty() { return closest }
 
   favor = favor_in(books, is_loss: true)
   group = closest else return find_group(books.things, favor.favored, grams, @noise)

@@ -1,4 +1,4 @@
-// Works out which things came off the scale, and which went back on.
+// Searches the latest things and lifts of a sale for those that make up a weight.
 
 import ./bagging { Bagging, Move, Step, Thing, are_placed, is_ascending }
 import ./scale { Noise }
@@ -80,12 +80,6 @@ pub fn find_group(things: [Thing], among: [Size], grams: Int, noise: Noise) -> L
   search.best
 }
 
-// Weight that fits nothing on the scale becomes a thing of its own, so that it's known if it
-// returns.
-pub fn lifting_unidentified(books: Bagging, grams: Int) -> Move {
-  Move { added: [Thing { kind: :unidentified, grams }], lifted: [books.things.size] }
-}
-
 // What one change lifted, and is still off the scale.
 pub data Handful { things: List<Size>, grams: Int, lifted_at: Moment, is_bagful: Bool }
 
@@ -95,8 +89,8 @@ pub spec fn are_off(handfuls: [Handful], things: [Thing]) -> Bool {
   every handful in handfuls { are_placed(things, handful.things, is_on_scale: false) }
 }
 
-// The latest comes first. They leave out voided items, unless `has_voided`.
-pub fn handfuls(books: Bagging, has_voided: Bool) -> List<Handful> {
+// The latest comes first. They leave out voided items, unless `with_voided`.
+pub fn recent_handfuls(books: Bagging, with_voided: Bool) -> List<Handful> {
   claim are_off(result, books.things)
   claim every handful in result { not handful.things.is_empty() }
 
@@ -105,7 +99,7 @@ pub fn handfuls(books: Bagging, has_voided: Bool) -> List<Handful> {
     if step.move.lifted.is_empty() { continue }
     lifted = step.move.lifted_load()
     things = lifted.filter(thing => {
-      not books.things[thing].is_on_scale and (has_voided or books.standing(thing) != :voided)
+      not books.things[thing].is_on_scale and (with_voided or books.standing(thing) != :voided)
     })
 
     if things.is_empty() { continue }

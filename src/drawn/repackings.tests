@@ -1,11 +1,11 @@
 // Draws repackings of every shape, and checks what the whole program makes of them.
 
 import random { Rng }
-import ./bagging { Tally, Thing }
-import ./causes { Cause }
-import ./helpers { catalog_of, groceries, sale_of }
-import ./review { Explained, Review }
-import ./scale { Steadiness }
+import ../bagging { Tally, Thing }
+import ../causes { Cause }
+import ../helpers { catalog_of, groceries, sale_of }
+import ../review { Explained, Review }
+import ../scale { Steadiness }
 
 fn explained(script: Str) -> Explained {
   Review.new([sale_of(script)], catalog_of(groceries), Steadiness {}).sales[0]
