@@ -30,18 +30,28 @@ pub data PendingVoid { before: Int, things: List<Size> }
 // One thing is likelier than two, and a bagful that was packed in a row is as likely as two.
 fn untidiness(group: Group) -> Int { min(group.size(), group.runs() + 1) }
 
-// What is on the scale as a stretch begins, which weighs `start`, and then any new bag. `ids` has
-// each thing's position in the books. A group has room for them all, since `reach` limits the pile.
-// `difference` is that of a near stretch. `voids` are the stretch's own.
+// The things that a search chooses from. `ids` has each one's position in the books. A group has
+// room for them all, since `reach` limits the pile.
 type Pile {
   things: List<Thing>,
   standings: List<Standing>,
-  voids: List<PendingVoid>,
   ids: List<Size>,
-  start: Int,
-  difference: Int,
-  bag: Group = Group.empty(),
   noise: Noise,
+  // The rest are only for a stretch, whose pile is what's on the scale as it begins, and then any
+  // new bag. The scale holds `start` grams then, and a near stretch ends out by `difference`.
+  bag: Group = Group.empty(),
+  start: Int = 0,
+  difference: Int = 0,
+  voids: List<PendingVoid> = [],
+}
+
+fn Pile.of(books: Bagging, take ids: List<Size>, noise: Noise) -> Pile {
+  Pile {
+    things: ids.map(id => books.things[id]),
+    standings: ids.map(id => books.standing(id)),
+    ids,
+    noise,
+  }
 }
 
 // Each of the pile's things is one of these that's on the scale, or else the new bag.
@@ -56,21 +66,14 @@ spec fn Pile.is_from(self, things: [Thing]) -> Bool {
     }
 }
 
-fn Pile.new(books: Bagging, stretch: Stretch, voids: [PendingVoid], noise: Noise) -> Pile {
+fn Pile.for_stretch(books: Bagging, stretch: Stretch, voids: [PendingVoid], noise: Noise) -> Pile {
   claim result.is_from(books.things)
   claim result.bag.is_empty() == not stretch.has_bag()
 
-  ids = recent_things(books, is_on_scale: true)
-  var pile = Pile {
-    things: ids.map(id => books.things[id]),
-    standings: ids.map(id => books.standing(id)),
-    voids,
-    ids,
-    start: stretch.start,
-    difference: if stretch.ending == :near { stretch.extra } else { 0 },
-    noise,
-  }
-
+  var pile = Pile.of(books, recent_things(books, is_on_scale: true), noise)
+  pile.start = stretch.start
+  pile.voids = voids
+  if stretch.ending == :near { pile.difference = stretch.extra }
   if stretch.has_bag() {
     pile.bag = Group.only(pile.things.size)
     pile.things.push(Thing { kind: :bag, grams: stretch.extra })
@@ -537,7 +540,7 @@ pub fn regroup(
   claim can_be_booked(result, books, changes)
   claim is_all_back(books.things, replayed(books.things, result), has_bag: stretch.has_bag())
 
-  pile = Pile.new(books, stretch, voids, noise)
+  pile = Pile.for_stretch(books, stretch, voids, noise)
   loads = List.filled_by(stretch.end - stretch.first, index => Load {
     grams: changes[stretch.first + index].grams,
     may_add_bag: changes[stretch.first + index].grams > 0
@@ -586,21 +589,11 @@ pub fn regroup(
 // fits.
 pub fn closest_group(books: Bagging, among: [Size], grams: Int, noise: Noise) -> List<Size>? {
   if grams <= 0 { return none }
-  ids = among.last_items(reach)
-  pile = Pile {
-    things: ids.map(id => books.things[id]),
-    standings: ids.map(id => books.standing(id)),
-    voids: [],
-    ids,
-    start: 0,
-    difference: 0,
-    noise,
-  }
-
+  pile = Pile.of(books, among.last_items(reach), noise)
   before = [Guess { off: Group.empty().others(), unseen: Group.empty() }]
   voided: List<List<Size>> = [[]]
   effort = Effort { ..thorough, guesses: 1 }
   var round = Round { pile, before, voided, grams, may_add_bag: false, effort }
   round.try_groups()
-  pile.members(try round.best.first()?.moved).map(thing => ids[thing])
+  pile.members(try round.best.first()?.moved).map(thing => pile.ids[thing])
 }

@@ -16,10 +16,10 @@ const most_strays = 3
 fn Scene.is_surely_new(self, index: Int) -> Bool {
   if not @is_placement(index) or @undoes_last_lift(index) { return false }
 
-  scans = @scans_by(@changes[index].settled)
+  scans = @scans[index]
   for earlier in reverse max(index - reach, 0)..index + 1 {
     if not @is_lasting(earlier) { continue }
-    if @stretches.may_be_packing[earlier] { return @scans_by(@changes[earlier].settled) != scans }
+    if @stretches.may_be_packing[earlier] { return @scans[earlier] != scans }
     if not (0 < @changes[earlier].grams <= heaviest_bag) { break }
   }
 
@@ -39,21 +39,17 @@ fn Scene.look_ahead(
   free: fn(Size) -> Bool,
   end: Int = Int.max_value(),
 ) -> Outlook {
-  scans_by_end = if end <= @changes.size {
-    @scans_by(@changes[end - 1].settled)
-  } else {
-    @scan_times.size
-  }
+  scans_by_end = if end <= @changes.size { @scans[end - 1] } else { @scan_times.size }
 
   scans = min(turn.scans + reach, scans_by_end)
   coming = waiting_scans(books, scans).filter(scan => scan >= turn.scans)
   var left = (coming + turn.waiting).filter(free)
   forecast = @forecast(books, left, scans)
   var bagged = List<Size>(), strays = 0
-  for index in turn.index + 1..min(min(turn.index + 1 + reach, @changes.size), end) {
+  for index in @changes_from(turn.index + 1, end: end) {
     if not @is_surely_new(index) { continue }
     change = @changes[index]
-    scanned = @scans_by(change.settled) + if manner == :any_order { 1 } else { 0 }
+    scanned = @scans[index] + if manner == :any_order { 1 } else { 0 }
     open = left[left.partition_point(scan => scan >= scanned)..]
     fitting = open.filter(scan => @fits(scan, change.grams) and forecast.allows(scan, change))
     found = match manner {
@@ -129,11 +125,8 @@ fn Scene.scan_in_order(self, books: Bagging, turn: Turn, move: Move) -> Size? {
 }
 
 fn Scene.lifts_before(self, turn: Turn, end: Int) -> Bool {
-  for index in turn.index + 1..min(min(turn.index + 1 + reach, @changes.size), end) {
-    if @changes[index].grams < -largest_drift and @is_lasting(index) { return true }
-  }
-
-  false
+  @changes_from(turn.index + 1, end: end)
+    .any(index => @changes[index].grams < -largest_drift and @is_lasting(index))
 }
 
 // Whether the scan's item goes down later in its turn, in a placement that no other scan could

@@ -51,7 +51,7 @@ fn Scene.late_scan(self, books: Bagging, turn: Turn) -> Size? {
   if @will_take_over(books, turn) { return none }
 
   next = @next_lasting(scanned) else return scan
-  scans = @scans_by(@changes[next].settled)
+  scans = @scans[next]
   coming = waiting_scans(books, min(scans, scan + reach))
   forecast = @forecast(books, coming, scans)
 

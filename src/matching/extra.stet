@@ -25,8 +25,7 @@ fn Scene.item_with_extra(self, books: Bagging, turn: Turn) -> Move? {
   claim if result is some(move) { move.added.sum(thing => thing.grams) == turn.grams }
 
   var is_next = true
-  for index in turn.index + 1..min(turn.index + 1 + reach, @changes.size) {
-    if @scans_by(@changes[index].settled) > turn.scans { break }
+  for index in @changes_from(turn.index + 1, turn.scans) {
     extra = -@changes[index].grams
     if extra == 0 { continue }
     grams = turn.grams - extra

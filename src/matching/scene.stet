@@ -61,14 +61,37 @@ fn Scene.is_lasting(self, index: Int) -> Bool {
     and not @leeway.changes.has(index)
 }
 
+// Goes through the changes from `index` up to `end`, until one comes after more than `most_scans`.
+type Walk { scans: [Int], index: Int, end: Int, most_scans: Int }
+
+Walk is Iterator {
+  fn next(edit self) -> Int? {
+    if @index >= @end or @scans[@index] > @most_scans { return none }
+    @index += 1
+    @index - 1
+  }
+}
+
+// The changes from `first` on, as far as a search reaches. They stop before the change `end`, or
+// once there have been more than `scans` scans.
+fn Scene.changes_from(
+  self,
+  first: Int,
+  scans: Int = Int.max_value(),
+  end: Int = Int.max_value(),
+) -> Walk {
+  Walk {
+    scans: @scans,
+    index: first,
+    end: min(min(first + reach, @changes.size), end),
+    most_scans: scans,
+  }
+}
+
 // Returns the first lasting change from `at` on.
 fn Scene.next_lasting(self, at: Moment) -> Int? {
   first = @changes.partition_point(change => change.settled < at)
-  for index in first..min(first + reach, @changes.size) {
-    if @is_lasting(index) { return index }
-  }
-
-  none
+  @changes_from(first).first_where(index => @is_lasting(index))
 }
 
 // Whether the change puts back the weight that the change `lift` took off.
@@ -98,24 +121,13 @@ fn Scene.is_put_straight_back(self, index: Int) -> Bool {
 // Returns the changes that put down new weight from the change `first` on, while there have been no
 // more than `scans` scans.
 fn Scene.placements(self, first: Int, scans: Int) -> List<Int> {
-  var found = List<Int>()
-  for index in first..min(first + reach, @changes.size) {
-    if @scans_by(@changes[index].settled) > scans { break }
-    if @is_placement(index) and not @undoes_last_lift(index) { found.push(index) }
-  }
-
-  found
+  @changes_from(first, scans).filter(index => @is_placement(index) and not @undoes_last_lift(index))
 }
 
 // Counts the lasting lifts that fit the scan, over the same changes as `placements`.
 fn Scene.lifts_that_fit(self, scan: Size, first: Int, scans: Int) -> Int {
-  var count = 0
-  for index in first..min(first + reach, @changes.size) {
-    if @scans_by(@changes[index].settled) > scans { break }
-    if @is_lasting(index) and @fits(scan, -@changes[index].grams) { count += 1 }
-  }
-
-  count
+  @changes_from(first, scans)
+    .filter(index => @is_lasting(index) and @fits(scan, -@changes[index].grams)).size
 }
 
 // Where a sale stands as the scale gains `grams`, with the change `index`.
@@ -136,7 +148,7 @@ type Turn {
 
 fn Scene.burst_start(self, index: Int, scans: Int) -> Int {
   for earlier in reverse max(index - reach, 0)..index {
-    scans_then = @scans_by(@changes[earlier].settled)
+    scans_then = @scans[earlier]
     if @is_placement(earlier) and scans_then < scans { return scans_then }
   }
 
@@ -160,7 +172,7 @@ fn waiting_scans(books: Bagging, scans: Int) -> List<Size> {
 fn Scene.turn(self, books: Bagging, index: Int) -> Turn {
   claim every scan in result.waiting { books.is_waiting(scan) }
 
-  scans = @scans_by(@changes[index].settled)
+  scans = @scans[index]
   later = @placements(index + 1, scans)
   var waiting = waiting_scans(books, scans)
   forecast = @forecast(books, waiting, scans)

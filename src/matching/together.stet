@@ -11,19 +11,28 @@ fn Scene.is_spare(self, part: Part, turn: Turn) -> Bool {
     < turn.waiting.count(scan => @fits(scan, part.expected.likely))
 }
 
+// The waiting scans from `first` on that have a known weight, latest first.
+fn Scene.waiting_parts(self, turn: Turn, first: Int) -> List<Part> {
+  claim every part in result { turn.waiting.has(part.scan) }
+  claim result.all_distinct(part => part.scan)
+
+  var parts = List<Part>()
+  for scan in turn.waiting {
+    if scan < first { break }
+    parts.push(Part { scan, expected: @expected[scan] else continue })
+  }
+
+  parts
+}
+
 // These come from the burst or the last three scans. With any older, some pair would fit by chance,
 // so those are left as a last resort.
 fn Scene.spare_parts(self, turn: Turn) -> List<Part> {
   claim every part in result { turn.waiting.has(part.scan) }
   claim result.all_distinct(part => part.scan)
 
-  var parts = List<Part>()
-  for scan in turn.waiting {
-    if scan < min(turn.burst_start, turn.scans - 3) { break }
-    part = Part { scan, expected: @expected[scan] else continue }
-    if not part.expected.is_too_light(@noise) and @is_spare(part, turn) { parts.push(part) }
-  }
-
+  var parts = @waiting_parts(turn, min(turn.burst_start, turn.scans - 3))
+  parts.retain(part => not part.expected.is_too_light(@noise) and @is_spare(part, turn))
   parts
 }
 
@@ -95,19 +104,6 @@ fn Scene.has_close_rival(self, books: Bagging, turn: Turn, group: [Part]) -> Boo
         or group.any(part => part.scan == scan)
         or @is_in_line(books, scan))
   })
-}
-
-fn Scene.waiting_parts(self, turn: Turn, first: Int) -> List<Part> {
-  claim every part in result { turn.waiting.has(part.scan) }
-  claim result.all_distinct(part => part.scan)
-
-  var parts = List<Part>()
-  for scan in turn.waiting {
-    if scan < first { break }
-    parts.push(Part { scan, expected: @expected[scan] else continue })
-  }
-
-  parts
 }
 
 // Two of the scans from `first` on, unless both items go down by themselves later.
