@@ -43,7 +43,12 @@ pub data Move {
   form: Form = :plain,
 }
 
-pub fn Move.is_repacking(self) -> Bool { @form is :repacking | :nameless_repacking }
+pub fn Move.is_repacking(self) -> Bool {
+  // The claims about repacking go by this, so it mustn't change unnoticed.
+  claim result == (@form == :repacking or @form == :nameless_repacking)
+
+  @form is :repacking | :nameless_repacking
+}
 
 pub fn Move.is_emptying(self) -> Bool { @form is :emptying | :emptying_the_rest(_) }
 

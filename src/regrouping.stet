@@ -68,13 +68,13 @@ spec fn Pile.is_from(self, things: [Thing]) -> Bool {
 
 fn Pile.for_stretch(books: Bagging, stretch: Stretch, voids: [PendingVoid], noise: Noise) -> Pile {
   claim result.is_from(books.things)
-  claim result.bag.is_empty() == not stretch.has_bag()
+  claim result.bag.is_empty() == (stretch.ending != :heavier)
 
   var pile = Pile.of(books, recent_things(books, is_on_scale: true), noise)
   pile.start = stretch.start
   pile.voids = voids
   if stretch.ending == :near { pile.difference = stretch.extra }
-  if stretch.has_bag() {
+  if stretch.ending == :heavier {
     pile.bag = Group.only(pile.things.size)
     pile.things.push(Thing { kind: :bag, grams: stretch.extra })
     pile.standings.push(:other)
@@ -534,11 +534,15 @@ pub fn regroup(
 ) -> List<Move> {
   require stretch.first == books.steps.size
   require stretch.first < stretch.end <= changes.size and changes[stretch.end - 1].grams > 0
-  require not stretch.has_bag() or is_in_exact.get(stretch.end - 1) == false
+  require stretch.ending != :heavier or is_in_exact.get(stretch.end - 1) == false
   claim adds_at_most_a_bag(result, books.steps.size, changes, is_in_exact)
   claim result.size == stretch.end - stretch.first
   claim can_be_booked(result, books, changes)
-  claim is_all_back(books.things, replayed(books.things, result), has_bag: stretch.has_bag())
+  claim is_all_back(
+    books.things,
+    replayed(books.things, result),
+    has_bag: stretch.ending == :heavier,
+  )
 
   pile = Pile.for_stretch(books, stretch, voids, noise)
   loads = List.filled_by(stretch.end - stretch.first, index => Load {

@@ -17,8 +17,6 @@ pub type Ending =
 // more after them, which may be negative.
 pub data Stretch { first: Size, end: Size, start: Int, extra: Int, ending: Ending }
 
-pub fn Stretch.has_bag(self) -> Bool { @ending == :heavier }
-
 // `most_off` is the most that was off the scale at once.
 fn is_within_leeway(difference: Int, most_off: Int) -> Bool {
   difference.abs() <= min(largest_drift, most_off / 50)

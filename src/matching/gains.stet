@@ -131,7 +131,7 @@ fn Scene.fitting_move(self, books: Bagging, turn: Turn) -> Move? {
 // A fit stands unless the items are going down in order, or it blames a shopper whom a pair of
 // scans would clear. It can be misweighed only if it's a voided product that was scanned again.
 fn Scene.settle_fit(self, books: Bagging, turn: Turn, take fit: Move) -> Move {
-  proved require every scan in turn.waiting { books.is_waiting(scan) }
+  proved require turn.grams > 0 and every scan in turn.waiting { books.is_waiting(scan) }
   proved require can_explain_gain(fit, books, turn.grams)
   claim can_explain_gain(result, books, turn.grams)
 
@@ -174,7 +174,7 @@ fn Scene.guess(self, books: Bagging, turn: Turn) -> Move {
 
 // For the two guesses that blame the shopper: a misweighed item, and unscanned weight.
 fn Scene.unless_cleared(self, books: Bagging, turn: Turn, guess: Kind) -> Move {
-  proved require every scan in turn.waiting { books.is_waiting(scan) }
+  proved require turn.grams > 0 and every scan in turn.waiting { books.is_waiting(scan) }
   proved require if guess is :item(scan) { books.is_waiting(scan) }
   claim can_explain_gain(result, books, turn.grams)
 

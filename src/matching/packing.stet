@@ -5,7 +5,7 @@ part of matching
 // A bag that goes down early makes the scale heavier before the lightest things are back. This
 // takes in the gains that could be those things.
 fn Scene.with_stragglers(self, books: Bagging, stretch: Stretch) -> Stretch {
-  claim if stretch.has_bag() and is_real(stretch, @changes, @scan_times, @noise) {
+  claim if stretch.ending == :heavier and is_real(stretch, @changes, @scan_times, @noise) {
     is_real(result, @changes, @scan_times, @noise)
   }
 
@@ -135,7 +135,7 @@ fn Scene.could_be_packing(self, books: Bagging, stretch: Stretch) -> Bool {
 // Returns the stretch and any stragglers with their moves, or none if there's no new bag.
 fn Scene.packing(self, edit books: Bagging, stretch: Stretch) -> Regrouped? {
   proved require @has_real_stretches()
-  proved require stretch.has_bag() and is_real(stretch, @changes, @scan_times, @noise)
+  proved require stretch.ending == :heavier and is_real(stretch, @changes, @scan_times, @noise)
   claim books.steps == old books.steps and books.things == old books.things
   claim identical(books.receipt, old books.receipt)
   claim if result is some(packed) { @can_book(books, packed) }

@@ -57,7 +57,7 @@ spec fn Scene.has_real_stretches(self) -> Bool {
     and @are_real(@leeway.stretches)
     and every found in @stretches.heavier {
       if found is some(stretch) {
-        stretch.has_bag() and is_real(stretch, @changes, @scan_times, @noise)
+        stretch.ending == :heavier and is_real(stretch, @changes, @scan_times, @noise)
       }
     }
 }
@@ -69,7 +69,7 @@ spec fn puts_all_back(steps: [Step], stretch: Stretch) -> Bool {
     and is_all_back(
       things_after(steps[..stretch.first]),
       things_after(steps[..stretch.end]),
-      has_bag: stretch.has_bag(),
+      has_bag: stretch.ending == :heavier,
     )
 }
 
@@ -125,7 +125,11 @@ spec fn Scene.can_book(self, books: Bagging, regrouped: Regrouped) -> Bool {
     and stretch.end == books.steps.size + moves.size
     and can_be_booked(moves, books, @changes)
     and adds_at_most_a_bag(moves, books.steps.size, @changes, @stretches.is_in_exact)
-    and is_all_back(books.things, replayed(books.things, moves), has_bag: stretch.has_bag())
+    and is_all_back(
+      books.things,
+      replayed(books.things, moves),
+      has_bag: stretch.ending == :heavier,
+    )
 }
 
 spec fn adds_no_item(move: Move) -> Bool {
