@@ -1,10 +1,7 @@
-import ./helpers { catalog_of, groceries, sale_of, troubled_store }
-import ./scale { Steadiness }
+import ./helpers { review_of, sale_of, troubled_store }
 import ./scale_audit { Fault }
 
-fn exported(take sales: List<Sale>) -> Text {
-  to_json(Review.new(sales, catalog_of(groceries), Steadiness {}))
-}
+fn exported(take sales: List<Sale>) -> Text { to_json(review_of(sales)) }
 
 test "a sale has its grams and its alerts" {
   expect exported([Sale { ..sale_of("+80 ! ok rice +1300 ! +9"), offset: 570 }])

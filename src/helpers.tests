@@ -1,6 +1,9 @@
+import ./bagging { Bagging }
 import ./catalog { Catalog, Weight }
+import ./rebuilt { Rebuilt, as_listed }
+import ./review { Explained, Review }
 import ./sales { Alert, EventLog, Sale, Scan, Void }
-import ./scale { Reading }
+import ./scale { Reading, Steadiness }
 
 pub fn catalog_of(text: Str) -> Catalog {
   var products = Catalog {}, rows = catalog.new_rows()
@@ -89,3 +92,19 @@ pub fn troubled_store() -> List<Sale> {
   ["1", "2", "3"].map(lane => sale_of("milk +2000 beans +600 rice +1000 beans +601", lane))
     + [sale_of("milk +2200 rice +1100 soup +572 bread +770 tea +132 beans +660", "4")]
 }
+
+// Matches the sale to the groceries as they're listed, with no audit.
+pub fn rebuilt_of(sale: Sale, steadiness: Steadiness = Steadiness {}) -> Rebuilt {
+  Rebuilt.new(sale, as_listed(sale, catalog_of(groceries)), steadiness)
+}
+
+pub fn books_of(sale: Sale) -> Bagging { rebuilt_of(sale).books }
+
+// Reviews the sales as the program does, so with the audit's corrections.
+pub fn review_of(take sales: List<Sale>) -> Review {
+  Review.new(sales, catalog_of(groceries), Steadiness {})
+}
+
+pub fn explained(sale: Sale) -> Explained { review_of([sale]).sales[0] }
+
+pub fn explained_script(script: Str) -> Explained { explained(sale_of(script)) }

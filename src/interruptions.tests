@@ -1,18 +1,18 @@
 import ./audit { Audit }
-import ./helpers { catalog_of, groceries, sale_of }
-import ./rebuilt { Rebuilt, as_listed }
+import ./helpers { catalog_of, groceries, rebuilt_of, sale_of }
 import ./sales { Sale }
 import ./scale { Steadiness }
 
-fn explained(sale: Sale) -> List<Interruption> {
+// The audit has found nothing, so only the sale itself can explain its alerts.
+fn interruptions_in(sale: Sale) -> List<Interruption> {
   catalog = catalog_of(groceries)
   audit = Audit.new([], catalog, Steadiness {})
-  rebuilt = Rebuilt.new(sale, as_listed(sale, catalog), Steadiness {})
+  rebuilt = rebuilt_of(sale)
   interruptions(Context { rebuilt, catalog, audit, is_in_blank_run: false })
 }
 
 fn causes(script: Str) -> Text {
-  explained(sale_of(script)).map(each => each.reason.cause.name).join(" ")
+  interruptions_in(sale_of(script)).map(each => each.reason.cause.name).join(" ")
 }
 
 test "each alert is put down to what came just before it" {
@@ -27,7 +27,7 @@ test "each alert is put down to what came just before it" {
 
 test "a scan with nothing put down is a cause" {
   expect causes("+0 card . ! ok milk . . . . ! ok") == "too_light not_bagged"
-  expect explained(sale_of("milk . ! +2000"))[0].reason == Reason {
+  expect interruptions_in(sale_of("milk . ! +2000"))[0].reason == Reason {
     cause: :not_bagged,
     story: "scanned Milk, and bagged it only after the alert",
     sku: "milk",
@@ -84,12 +84,12 @@ test "unscanned weight isn't blamed for later alerts once it has gone, or has be
 test "an alert that comes as a good item lands is the scale's impatience" {
   sale = sale_of("milk +2000")
   early = Sale { ..sale, alerts: [Alert { at: sale.readings[0].at + 499ms, overrides_before: 0 }] }
-  expect explained(early)[0].reason.cause == :unsettled
+  expect interruptions_in(early)[0].reason.cause == :unsettled
 }
 
 test "a voided scan's alert blames no product, whether the void comes before it or after" {
   expect causes("+0 card . ! ok milk void:milk ! void:card") == "voided voided"
-  expect explained(sale_of("milk . ! +2000 void:milk"))[0].reason
+  expect interruptions_in(sale_of("milk . ! +2000 void:milk"))[0].reason
     == Reason { cause: :voided, story: "scanned Milk, and bagged it only after the alert" }
 }
 
@@ -122,10 +122,10 @@ test "a void and a new scan don't clear a weight that doesn't fit" {
 
 test "a void comes before the alerts and overrides that have its time, and ends no wait" {
   var sale = sale_of("milk +2000 ! void:milk ok !")
-  expect explained(sale)[0].wait?.length == 4s
+  expect interruptions_in(sale)[0].wait?.length == 4s
   sale.alerts[0].at = sale.voids[0].at
   sale.overrides[0] = sale.voids[0].at
-  expect explained(sale).map(each => each.reason.cause) == [:not_removed, :nothing_wrong]
+  expect interruptions_in(sale).map(each => each.reason.cause) == [:not_removed, :nothing_wrong]
 }
 
 // How goods get onto the scale: after their scan, with none, heavier than it, or before it.
@@ -198,7 +198,8 @@ test "an alert at a bump is false just if all the goods are scanned or accepted"
   }
 
   visit.scan_early()
-  expect explained(sale_of(visit.script)).map(each => each.reason.cause.is_false_alarm) == truth
+  expect interruptions_in(sale_of(visit.script)).map(each => each.reason.cause.is_false_alarm)
+    == truth
 }
 
 test "an alert before extra weight comes off keeps its cause" {

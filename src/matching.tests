@@ -1,10 +1,5 @@
 import random
-import ./helpers { catalog_of, groceries, sale_of }
-import ./rebuilt { as_listed }
-
-fn books_of(sale: Sale) -> Bagging {
-  rebuild(sale, as_listed(sale, catalog_of(groceries)), Steadiness {})
-}
+import ./helpers { books_of, rebuilt_of, sale_of }
 
 // Returns a word for each change: what was added, "^" before what was lifted, "v" before what was
 // put back, or "~" for none of those.
@@ -522,7 +517,7 @@ test "a shopper may stay far ahead for longer than a search reaches" {
 
 test "an item that a noisy scale could hide is no bag if it does show" {
   sale = sale_of("milk gum +2000 tea +40 +120")
-  expect rebuild(sale, as_listed(sale, catalog_of(groceries)), Steadiness { noise: 20 }).tally()
+  expect rebuilt_of(sale, Steadiness { noise: 20 }).books.tally()
     == bagging.Tally { items: 2160, bags: 0, unexplained: 0 }
 }
 

@@ -1,12 +1,11 @@
-import ./helpers { catalog_of, groceries, sale_of, troubled_store }
-import ./scale { Steadiness }
+import ./helpers { review_of, sale_of, troubled_store }
 
 fn sample() -> Review {
   sales = troubled_store() + [
     sale_of("tea +120 beans +600 ! . . ok +900 ! -900 card . !", "2"),
     sale_of("rice +1100 ! ok", "4"),
   ]
-  Review.new(sales, catalog_of(groceries), Steadiness {})
+  review_of(sales)
 }
 
 test "the summary" {

@@ -5,7 +5,7 @@ import random { Rng }
 import ./catalog { Product, Weight }
 import ./causes { Cause }
 import ./export
-import ./helpers { catalog_of, groceries, sale_of }
+import ./helpers { catalog_of, review_of, sale_of }
 import ./report
 import ./sales { Alert, Scan, Void }
 import ./scale { Grams, Noise, Reading }
@@ -260,10 +260,6 @@ fn is_among_five_blanks(visits: [(Text, Visit)], index: Int) -> Bool {
   rest = visits[first..]
   between = rest[..rest.find_where(each => each.0 == lane and each.1.is_live) else rest.size]
   own.is_blank and between.count(each => each.0 == lane and each.1.is_blank) >= 5
-}
-
-fn review_of(take sales: List<Sale>) -> Review {
-  Review.new(sales, catalog_of(groceries), Steadiness {})
 }
 
 test "the scale is blamed for just the blank sales of its runs, and no product is" (seed: Int) {

@@ -1,12 +1,5 @@
 import ./bagging { Tally }
-import ./helpers { catalog_of, groceries, sale_of }
-import ./matching { rebuild }
-import ./rebuilt { as_listed }
-import ./scale { Steadiness }
-
-fn books_of(sale: Sale) -> Bagging {
-  rebuild(sale, as_listed(sale, catalog_of(groceries)), Steadiness {})
-}
+import ./helpers { books_of, sale_of }
 
 fn cancelled(script: Str) -> List<Size?> { books_of(sale_of(script)).receipt.cancelled }
 

@@ -1,6 +1,5 @@
 import random { Rng }
-import ./helpers { catalog_of, groceries, sale_of, sales_in }
-import ./scale { Steadiness }
+import ./helpers { review_of, sale_of, sales_in }
 
 fn sample() -> Totals {
   sales = [
@@ -10,7 +9,7 @@ fn sample() -> Totals {
     sale_of("milk +2000", "9"),
   ]
 
-  Totals.new(Review.new(copy sales[..], catalog_of(groceries), Steadiness {}))
+  Totals.new(review_of(copy sales[..]))
 }
 
 test "false alarms, and their waits, are counted apart from the rest" {
@@ -36,26 +35,26 @@ test "causes, products and lanes are ranked" {
 
 test "a busy lane doesn't outrank a quiet one that stops every shopper" {
   busy = ["+80 !", "+80 !", "milk +2000"].map(script => sale_of(script, "1"))
-  review = Review.new(busy + [sale_of("+80 !", "2")], catalog_of(groceries), Steadiness {})
+  review = review_of(busy + [sale_of("+80 !", "2")])
   expect Totals.new(review).lanes.map(lane => lane.id) == ["2", "1"]
 }
 
 test "of causes that tie, a scale that doesn't respond comes just after one that hasn't settled" {
   scripts: List<Str> = ["+80 !", "0 milk . !", "milk", "milk", "milk", "milk", "bump !"]
-  review = Review.new(scripts.map(script => sale_of(script)), catalog_of(groceries), Steadiness {})
+  review = review_of(scripts.map(script => sale_of(script)))
   expect Totals.new(review).causes.map(each => each.0) == [:unsettled, :not_responding, :own_bag]
 }
 
 test "and the two for voids come last, but for the named alerts" {
   scripts: List<Str> = ["!AGE milk +2000 void:milk ! -2000 !", "milk !"]
-  review = Review.new(scripts.map(script => sale_of(script)), catalog_of(groceries), Steadiness {})
+  review = review_of(scripts.map(script => sale_of(script)))
   expect Totals.new(review).causes.map(each => each.0)
     == [:no_readings, :voided, :not_removed, :not_weight]
 }
 
 test "an age check takes no waiting from the false alarm that follows it, nor from its product" {
   sale = sale_of("0 card !AGE ! . ok")
-  totals = Totals.new(Review.new([sale], catalog_of(groceries), Steadiness {}))
+  totals = Totals.new(review_of([sale]))
   expect (totals.all.waited, totals.all.waited_on_false) == (6s, 4s)
   expect totals.causes.map(((cause, count)) => (cause.name, count.waited))
     == [("too_light", 4s), ("not_weight", 2s)]
@@ -90,9 +89,8 @@ fn any_log(seed: Int) -> List<Text> {
   lines
 }
 
-fn review_of(lines: [Text], named_codes: [Text] = []) -> Review {
-  all_sales = sales_in(lines.map(line => line[..]), named_codes)
-  Review.new(all_sales, catalog_of(groceries), Steadiness {})
+fn review_of_log(lines: [Text], named_codes: [Text] = []) -> Review {
+  review_of(sales_in(lines.map(line => line[..]), named_codes))
 }
 
 fn about_weight(review: Review) -> List<Interruption> {
@@ -102,8 +100,8 @@ fn about_weight(review: Review) -> List<Interruption> {
 test "the figures for alerts about weight are what deleting the named alerts gives" (seed: Int) {
   lines = any_log(seed)
   kept = lines.filter(line => not line.ends_with("AGE"))
-  named = review_of(lines, ["AGE"])
-  deleted = review_of(kept)
+  named = review_of_log(lines, ["AGE"])
+  deleted = review_of_log(kept)
   expect about_weight(named) == deleted.sales.flat_map(sale => sale.interruptions)
 
   found = Totals.new(named)

@@ -1,13 +1,8 @@
-import ./helpers { catalog_of, groceries, sale_of }
-import ./rebuilt { as_listed }
-import ./scale { Steadiness }
+import ./helpers { rebuilt_of, sale_of }
 
 fn weighed(scripts: [Str]) -> Text {
   var evidence = Evidence.new()
-  for script in scripts {
-    sale = sale_of(script)
-    evidence.add(Rebuilt.new(sale, as_listed(sale, catalog_of(groceries)), Steadiness {}))
-  }
+  for script in scripts { evidence.add(rebuilt_of(sale_of(script))) }
 
   evidence.weighings().map(each => "{each.sku}={each.grams}").join(" ")
 }

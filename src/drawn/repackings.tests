@@ -3,13 +3,7 @@
 import random { Rng }
 import ../bagging { Tally, Thing }
 import ../causes { Cause }
-import ../helpers { catalog_of, groceries, sale_of }
-import ../review { Explained, Review }
-import ../scale { Steadiness }
-
-fn explained(script: Str) -> Explained {
-  Review.new([sale_of(script)], catalog_of(groceries), Steadiness {}).sales[0]
-}
+import ../helpers { explained_script }
 
 // Some things, by their place in the order that they were bagged, come off or go back.
 type Load { things: List<Size>, is_lift: Bool }
@@ -72,8 +66,8 @@ test "a sale has the same things after any repacking as it had without it" (
   var rng = random.new(seed)
   (shopping, weights) = Purchase.all_of(purchases)
   changes = any_repacking(edit rng, weights.size).map(load => load.grams(weights))
-  plain = explained(shopping).rebuilt
-  repacked = explained(shopping + script_of(edit rng, changes)).rebuilt
+  plain = explained_script(shopping).rebuilt
+  repacked = explained_script(shopping + script_of(edit rng, changes)).rebuilt
   expect repacked.books.things == plain.books.things
   expect repacked.tally == plain.tally
 }
@@ -115,13 +109,13 @@ test "nor does a repacking or a bump in the middle of a sale change its things" 
     if deed != :lift_700 or weights_after(words).has(700) { words.push(deed.word) }
   }
 
-  plain = explained(words.join(" ")).rebuilt
+  plain = explained_script(words.join(" ")).rebuilt
   for place in 2..words.size {
     weights = weights_after(words[..place])
     changes = any_repacking(edit rng, weights.size).map(load => load.grams(weights))
     for interlude in [script_of(edit rng, changes), " bump"] {
       script = "{words[..place].join(" ")}{interlude} {words[place..].join(" ")}"
-      expect explained(script).rebuilt.books.things == plain.books.things
+      expect explained_script(script).rebuilt.books.things == plain.books.things
     }
   }
 }
@@ -152,7 +146,8 @@ test "where the weights tell, each change names what moved, and its alert has th
   var rng = random.new(seed)
   shop = TellingShop.new(edit rng)
   loads = any_repacking(edit rng, shop.weights.size)
-  found = explained(shop.script + script_of(edit rng, loads.map(load => load.grams(shop.weights))))
+  found =
+    explained_script(shop.script + script_of(edit rng, loads.map(load => load.grams(shop.weights))))
   for index, load in loads {
     move = found.rebuilt.books.steps[shop.weights.size + index].move
     expect (move.lifted, move.returned)
@@ -194,12 +189,12 @@ test "any repacking that ends within the leeway leaves the same things, and the 
   var rng = random.new(seed)
   exact = any_repacking(edit rng, weights.size).map(load => load.grams(weights))
   changes = with_difference(edit rng, exact, difference)
-  plain = explained(shopping).rebuilt
+  plain = explained_script(shopping).rebuilt
 
   // A scanned item that isn't matched may be one of the loads.
   if plain.books.step_of_scan.size < plain.sale.scans.size { return }
 
-  repacked = explained(shopping + changes.map(grams => " {grams}").join("")).rebuilt
+  repacked = explained_script(shopping + changes.map(grams => " {grams}").join("")).rebuilt
   expect repacked.books.things == plain.books.things
   expect repacked.tally
     == Tally { ..plain.tally, unexplained: plain.tally.unexplained + changes.sum() }
@@ -213,7 +208,7 @@ test "whichever load is a few grams out, it names what moved, and its alert has 
   shop = TellingShop.new(edit rng)
   loads = any_repacking(edit rng, shop.weights.size)
   changes = with_difference(edit rng, loads.map(load => load.grams(shop.weights)), difference)
-  found = explained(shop.script + changes.map(grams => " {grams} ! ok").join(""))
+  found = explained_script(shop.script + changes.map(grams => " {grams} ! ok").join(""))
   moves = found.rebuilt.books.steps[shop.weights.size..].map(step => step.move)
   expect moves.map(move => move.lifted + move.returned) == loads.map(load => load.things)
   expect moves.all(move => move.form != :nameless_repacking)
@@ -225,13 +220,13 @@ test "there is no limit on how many things are repacked, or in how many loads" {
   load = each(1, 2, 20)
   shopping = weights.map(grams => "figs:{grams} +{grams}").join(" ")
   loads = weights.chunks(load).map(things => "+{things.sum()} ! ok").join(" ")
-  found = explained("{shopping} -{weights.sum()} ! ok {loads}")
+  found = explained_script("{shopping} -{weights.sum()} ! ok {loads}")
   expect found.rebuilt.tally == Tally { items: weights.sum(), bags: 0, unexplained: 0 }
   expect found.interruptions.all(each => each.reason.cause == :repacked)
 }
 
 test "weight that fits nothing is told as unidentified, and an unscanned thing in it isn't lost" {
-  found = explained("milk +2000 +350 ok -2200 ! ok +1100 ! ok +1100 !")
+  found = explained_script("milk +2000 +350 ok -2200 ! ok +1100 ! ok +1100 !")
   expect found.interruptions.map(each => "{each.reason.cause.name}: {each.reason.story}") == [
     "repacked: lifted something unidentified (-2,200 g); it went back later",
     "repacked: put back something unidentified (+1,100 g)",
@@ -277,9 +272,9 @@ test "any repacking that ends a bag heavier is the same repacking, and one own b
     }
   }
 
-  found = explained(shop.script + changes.map(grams => " {grams} ! ok").join(""))
+  found = explained_script(shop.script + changes.map(grams => " {grams} ! ok").join(""))
   expect found.rebuilt.books.things
-    == explained(shop.script).rebuilt.books.things + [Thing { kind: :bag, grams: bag }]
+    == explained_script(shop.script).rebuilt.books.things + [Thing { kind: :bag, grams: bag }]
   expect found.interruptions.map(each => each.reason.cause) == causes
 }
 
@@ -290,7 +285,7 @@ test "packing into a bag doesn't take its placement from the item before" (
   var rng = random.new(seed)
   bagged = purchases.filter(each => each != :in_trolley) + [each(Purchase.unlisted, :misweighed)]
   (shopping, weights) = Purchase.all_of(bagged)
-  plain = explained(shopping).rebuilt
+  plain = explained_script(shopping).rebuilt
   var changes = any_repacking(edit rng, weights.size).map(load => load.grams(weights))
   changes.insert(1, 60)
 
@@ -307,7 +302,7 @@ test "packing into a bag doesn't take its placement from the item before" (
     if grams < 0 and changes[..index].sum() > 0 { return }
   }
 
-  packed = explained(shopping + changes.map(grams => " {grams}").join("")).rebuilt
+  packed = explained_script(shopping + changes.map(grams => " {grams}").join("")).rebuilt
   expect packed.books.things == plain.books.things + [Thing { kind: :bag, grams: 60 }]
 }
 
@@ -316,6 +311,6 @@ test "a bag that goes down first is found among too many things to search" {
     + " milk pair pair tea unscanned unscanned pair pair unlisted unlisted"
   (shopping, weights) = Purchase.all_of(names.words().filter_map(name => Purchase.from_name(name)))
   loads = "-29190 +60 +6470 +11540 +2350 +120 -8780 -2720 -10940 +9100 +6800 +10470 +2700 +2000"
-  things = explained("{shopping} {loads} +40 +40").rebuilt.books.things
+  things = explained_script("{shopping} {loads} +40 +40").rebuilt.books.things
   expect things[weights.size..] == [Thing { kind: :bag, grams: 60 }]
 }

@@ -1,16 +1,11 @@
 // Draws sales that are full of voids, and checks the whole program against plain searches.
 
 import random
-import ./bagging { Step }
-import ./helpers { catalog_of, groceries, sale_of }
-import ./rebuilt { Rebuilt }
-import ./review { Explained, Review }
-import ./sales { Sale, Void }
-import ./scale { Steadiness }
-
-fn explained(sale: Sale) -> Explained {
-  Review.new([sale], catalog_of(groceries), Steadiness {}).sales[0]
-}
+import ../bagging { Step }
+import ../helpers { explained, sale_of }
+import ../rebuilt { Rebuilt }
+import ../sales { Sale, Void }
+import ../scale { Reading }
 
 table Goods | word: Str   | grams: Int {
   beans     | "beans"     | 500
@@ -53,7 +48,7 @@ fn any_sale(seed: Int) -> Sale {
   for edit alert in sale.alerts { alert.at -= 2s * rng.below(2) }
   sale.readings = sale.readings.flat_map(reading => {
     wobble = List.filled_by(rng.below(2) * 4, tick => {
-      scale.Reading { at: reading.at - 1400ms + 400ms * tick, grams: 90_000 + 99 * tick }
+      Reading { at: reading.at - 1400ms + 400ms * tick, grams: 90_000 + 99 * tick }
     })
 
     wobble + [reading]

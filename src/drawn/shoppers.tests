@@ -1,15 +1,11 @@
 // Draws shoppers whose true story is known, and checks that the honest ones aren't blamed.
 
 import random { Rng }
-import ./bagging { Tally }
-import ./helpers { catalog_of, groceries, sale_of }
-import ./review { Explained, Review }
-import ./scale { Steadiness }
-import ./weighings { Evidence }
-
-fn explained(script: Str) -> Explained {
-  Review.new([sale_of(script)], catalog_of(groceries), Steadiness {}).sales[0]
-}
+import ../bagging { Tally }
+import ../helpers { catalog_of, explained_script, sale_of }
+import ../review { Review }
+import ../scale { Steadiness }
+import ../weighings { Evidence }
 
 // These hold twins, near twins, sums of others, and items that a heavy one's tolerance can hide.
 const shelf: List<Int> = [40, 120, 160, 200, 500, 520, 700, 1000, 1500, 2000, 15_000]
@@ -46,7 +42,7 @@ test "items that go down singly and in order each get a placement, however far t
     grams + rng.between(-tolerance, tolerance)
   })
 
-  found = explained(scanning_ahead(edit rng, listed, loads).join(" ! ") + " !")
+  found = explained_script(scanning_ahead(edit rng, listed, loads).join(" ! ") + " !")
   expect found.rebuilt.books.steps.all(step => step.move.scans().size == 1)
   expect found.rebuilt.tally == Tally { items: loads.sum(), bags: 0, unexplained: 0 }
   expect found.interruptions.all(each => each.reason.cause.is_false_alarm)
@@ -61,7 +57,7 @@ test "nor does an own bag or unscanned weight among them take an item's place" (
   listed = any_basket(edit rng, 5).map(grams => max(grams, 120))
   var words = scanning_ahead(edit rng, listed, listed)
   words.insert(rng.between(1, words.size), if is_bag { "+90" } else { "+12000" })
-  expect explained(words.join(" ")).rebuilt.tally.items == listed.sum()
+  expect explained_script(words.join(" ")).rebuilt.tally.items == listed.sum()
 }
 
 fn bagging_each(weights: [Int]) -> Text { weights.map(grams => "figs:{grams} +{grams}").join(" ") }
@@ -84,10 +80,10 @@ test "once a lift empties the scale nothing is on it or in doubt, whatever the l
   left = rng.between(-10, 10)
   script.add(" {left - level} . . . bump ! ok")
   if is_repacking {
-    found = explained("{script} +{2000 + total - left} . . . bump !")
+    found = explained_script("{script} +{2000 + total - left} . . . bump !")
     expect found.interruptions.map(each => each.reason.cause.is_false_alarm) == [true, false]
   } else {
-    found = explained("{script} milk")
+    found = explained_script("{script} milk")
     expect found.interruptions[0].reason.cause.is_false_alarm
     expect found.rebuilt.tally == Tally { items: 0, bags: 0, unexplained: left }
     expect found.rebuilt.books.receipt.takeovers.is_empty()
@@ -106,7 +102,7 @@ test "a load that goes back onto an emptied scale brings back just what was in i
   rng.shuffle(edit loads)
   back = loads[..rng.between(1, loads.size)]
   returns = back.map(load => "+{load.sum()}").join(" ")
-  found = explained("{script} {lifts} ok choc +200 {returns} . . . bump !")
+  found = explained_script("{script} {lifts} ok choc +200 {returns} . . . bump !")
   unexplained = if back.any(load => load.has(unscanned)) { unscanned } else { 0 }
   expect found.rebuilt.tally
     == Tally { items: 200 + back.sum(load => load.sum()) - unexplained, bags: 0, unexplained }
@@ -147,7 +143,7 @@ test "two scans that fit a placement are bagged together, unless both go down la
   first = between.map(each => each.script).join(" ")
   second = before_bagging.map(each => each.script).join(" ")
   script = "milk +2000 figs:20000 {first} figs:30000 {second} +{50_000 + error} ! {sequel.script}"
-  causes = explained("{script} . . . bump !").interruptions.map(each => each.reason.cause)
+  causes = explained_script("{script} . . . bump !").interruptions.map(each => each.reason.cause)
 
   // If both do go down later, there's 50 kg on the scale that nobody paid for.
   expect if sequel.has_both { not causes[1].is_false_alarm } else { causes[0] == :bagged_together }
@@ -179,13 +175,13 @@ test "extra weight that comes off an item leaves just that item, and is in doubt
     :is_accepted => "figs:9000 +9000 +{extra} ok"
   }
 
-  found = explained("{placed} -{extra} {ending} . . . bump !")
+  found = explained_script("{placed} -{extra} {ending} . . . bump !")
   unexplained = if fate.is_back { extra } else { 0 }
   expect found.rebuilt.tally == Tally { items: 24_000 + grams, bags: 0, unexplained }
   expect found.interruptions[1].reason.cause.is_false_alarm == not fate.is_in_doubt
 
   // The alert before the lift is as it would be with no lift, and the item isn't weighed.
-  (first, alone) = (found.interruptions[0].reason, explained(placed).interruptions[0].reason)
+  (first, alone) = (found.interruptions[0].reason, explained_script(placed).interruptions[0].reason)
   expect first.cause == alone.cause and first.sku == alone.sku
   var evidence = Evidence.new()
   evidence.add(found.rebuilt)
@@ -255,7 +251,7 @@ test "a packing brings every item back and adds nothing unscanned, whether or no
       words.push("figs:{basket[0]}")
     }
 
-    books = explained("{bagging_each(basket)} {words.join(" ")}").rebuilt.books
+    books = explained_script("{bagging_each(basket)} {words.join(" ")}").rebuilt.books
     expect books.tally().items == basket.sum()
     expect books.things.all(thing => thing.kind is not :unscanned)
   }
