@@ -33,6 +33,17 @@ fn moves(script: Str) -> Text {
   words.join(" ")
 }
 
+const three = "milk +2000 rice +1000 bread +700"
+
+// Returns the moves that follow once those three are bagged, the scans made, and the three lifted.
+fn moves_after_lift(script: Str, scans: Str = "") -> Text {
+  moves("{three} {scans} -3700 {script}").trim_prefix("milk rice bread ^milk&^rice&^bread ")
+}
+
+const long_ago = "beans rice bread +700 choc +200"
+
+// One scan and one placement
+
 test "each item is matched to the placement that fits it" {
   expect moves("milk +2010 beans +495 figs:300 +302") == "milk beans figs"
   expect moves("beans soup +521 +499") == "soup beans"
@@ -49,6 +60,40 @@ test "a fresh scan comes before one that was left in the trolley, which can stil
   expect moves("beans milk +2000 soup +503") == "milk soup"
   expect moves("beans milk +2000 rice +1000 +503") == "milk rice beans"
 }
+
+test "an item may be bagged just before it is scanned" {
+  expect moves("milk +2000 +700 bread beans +500") == "milk bread beans"
+  expect moves("milk +2000 +700 +700 bread") == "milk bread unscanned"
+  expect moves("milk +2000 +700 bread +700") == "milk unscanned bread"
+}
+
+test "an item that is bagged, taken out, scanned and bagged again is one item" {
+  expect moves("milk +2000 +700 -700 bread +700") == "milk bread ^bread vbread"
+}
+
+test "bumps and drift are no things" { expect moves("beans bump +500 +12 -9") == "~ beans ~ ~" }
+
+test "drift isn't taken for a very light item from earlier or later in the sale" {
+  expect moves("card beans +500 milk +2000 +12 card") == "beans milk ~"
+  expect moves("beans +500 card +8") == "beans card"
+}
+
+test "a shopper's own bag is told from a scan and from goods" {
+  expect moves("+80 beans +500") == "bag beans"
+  expect moves("+500 milk +2000") == "bag milk"
+  expect moves("+501 milk +2000") == "unscanned milk"
+  expect moves("milk +2000 +150 +151") == "milk bag unscanned"
+  expect moves("tea +80 +120") == "bag tea"
+  expect moves("+120 tea +120") == "bag tea"
+}
+
+test "only the first item can arrive inside a bag" {
+  expect moves("beans +580") == "beans&bag"
+  expect moves("milk +2000 beans +580") == "milk beans"
+  expect moves("+80 beans +580") == "bag beans"
+}
+
+// Weights that fit no scan
 
 test "a weight that is off goes to the latest scan, unless it's far off or a better one follows" {
   expect moves("milk +2000 rice +1300") == "milk rice"
@@ -85,12 +130,7 @@ test "a scan of no known weight waits for a light placement that follows a packi
   expect moves("milk +2000 mystery +80 -2080 +2200 +130").ends_with(" bag&vmilk&vbag mystery")
 }
 
-test "bumps and drift are no things" { expect moves("beans bump +500 +12 -9") == "~ beans ~ ~" }
-
-test "drift isn't taken for a very light item from earlier or later in the sale" {
-  expect moves("card beans +500 milk +2000 +12 card") == "beans milk ~"
-  expect moves("beans +500 card +8") == "beans card"
-}
+// Things that are bagged together
 
 test "things that are bagged together share one placement" {
   expect moves("beans bread +1195") == "beans&bread"
@@ -108,26 +148,89 @@ test "a light item goes in with a heavy one only if it isn't put down later" {
   expect moves("beans soup rice +1020 +500 +520") == "rice beans soup"
 }
 
-test "a shopper's own bag is told from a scan and from goods" {
-  expect moves("+80 beans +500") == "bag beans"
-  expect moves("+500 milk +2000") == "bag milk"
-  expect moves("+501 milk +2000") == "unscanned milk"
-  expect moves("milk +2000 +150 +151") == "milk bag unscanned"
-  expect moves("tea +80 +120") == "bag tea"
-  expect moves("+120 tea +120") == "bag tea"
+test "an older pair is taken only in place of blame, and has no voided scan" {
+  expect moves("{long_ago} soup +1500") == "bread choc beans&rice"
+  expect moves("{long_ago} void:rice +1500") == "bread choc unscanned"
+  expect moves("gum gum bread +700 choc +200 +80") == "bread choc bag"
+  expect moves("{long_ago} mystery +300 +1500") == "bread choc mystery beans&rice"
 }
 
-test "only the first item can arrive inside a bag" {
-  expect moves("beans +580") == "beans&bag"
-  expect moves("milk +2000 beans +580") == "milk beans"
-  expect moves("+80 beans +580") == "bag beans"
+test "a pair is taken though one of its scans could have a later placement" {
+  expect moves("+1000 -1000 +2000 figs:1000 figs:3200 +4000 +1000")
+    .ends_with(" figs&figs vunscanned")
 }
 
-test "an item may be bagged just before it is scanned" {
-  expect moves("milk +2000 +700 bread beans +500") == "milk bread beans"
-  expect moves("milk +2000 +700 +700 bread") == "milk bread unscanned"
-  expect moves("milk +2000 +700 bread +700") == "milk unscanned bread"
+test "unscanned weight that was lifted is a pair only if that was scanned since" {
+  expect moves("+1500 -1500 {long_ago} +1500").ends_with(" beans&rice")
+  expect moves("+1500 beans rice -1500 bread +700 choc +200 +1500").ends_with(" vunscanned")
 }
+
+// Scanning ahead
+
+test "a later placement shows that a light item wasn't in with a heavy one" {
+  expect moves("water choc +15200 tea +200 +120") == "water choc tea"
+  expect moves("water choc +15200 tea +200 +120 beans rice +1000 +500")
+    == "water choc tea rice beans"
+  expect moves("water choc +15200 tea void:tea gum tea +200 +40 +120") == "water choc gum tea"
+  expect moves("milk water +2000 choc +15000") == "milk water"
+}
+
+test "but not if it's another scan's, or is out of order" {
+  expect moves("milk gum +2040 gum +40") == "milk&gum gum"
+  expect moves("water choc +15200 tea +120 +200") == "water&choc tea unscanned"
+  packing = each("+60 +40 +3300", "+60 +3300 +40")
+  expect moves("milk gum +2040 rice +1300 -3340 {packing}").starts_with("milk&gum rice ")
+}
+
+test "a scan that's in line comes before a fresh one that's less close, or an earlier lift" {
+  expect moves("milk beans +2000 soup +500 +520") == "milk beans soup"
+  expect moves("+700 -700 milk bread +2000 tea +700 +120") == "unscanned ^unscanned milk bread tea"
+  expect moves("milk +2000 soup +900 beans +515") == "milk unscanned beans"
+}
+
+test "a shopper may stay far ahead for longer than a search reaches" {
+  scans = "water choc {"tea choc ".repeat(10)}"
+  script = "{scans} +15200 {"tea +200 choc +120 ".repeat(80)} {"+200 +120 ".repeat(10)} +200"
+  expect books_of(sale_of(script)).steps.all(step => step.move.scans().size == 1)
+}
+
+test "an item that a noisy scale could hide is no bag if it does show" {
+  sale = sale_of("milk gum +2000 tea +40 +120")
+  expect rebuilt_of(sale, Steadiness { noise: 20 }).books.tally()
+    == bagging.Tally { items: 2160, bags: 0, unexplained: 0 }
+}
+
+test "an item that's lifted before its scan isn't waited for, though it goes back in its turn" {
+  expect moves("+1000 -1000 rice +2000 milk -2000 +1000 +2000")
+    == "rice ^rice milk ^milk vrice vmilk"
+}
+
+test "an item with no listed weight doesn't show that the one before it goes down later" {
+  repacking = each("", "-80 -700 +780", "-2000 -80 +2000 +80")
+  expect moves("milk +2000 +80 bread +500 mystery +700 {repacking} +80")
+    .starts_with("milk bag bread mystery ")
+}
+
+// Extra weight that is taken off
+
+test "a lift takes the extra off an item, though a bump or a repacking comes first" {
+  expect moves("milk +2000 rice +1300 -300") == "milk rice&unscanned ^unscanned"
+  expect moves("milk +2000 rice +1300 bump -2000 +2000 -300")
+    == "milk rice&unscanned ~ ^milk vmilk ^unscanned"
+  expect moves("milk +2000 tea +80 +400 -280") == "milk bag tea&unscanned ^unscanned"
+}
+
+test "but not if it's too little, comes too late, or fits something else" {
+  expect moves("milk +2000 rice +1300 -200") == "milk rice ^?"
+  expect moves("milk +2000 rice +1300 tea -300") == "milk rice ^?"
+  expect moves("milk +2000 rice +1300 +80 -300") == "milk rice bag ^?"
+  expect moves("choc +200 rice +1200 -200") == "choc rice ^choc"
+  expect moves("milk +2000 beans +700 +1200 -700") == "milk beans unscanned ^beans"
+  expect moves("rice +1100 -100") == "rice&bag ^bag"
+  expect moves("milk +2000 card +900 -900") == "milk unscanned ^unscanned"
+}
+
+// Lifting, putting back and emptying the scale
 
 test "what is lifted and put back is the same thing" {
   expect moves("beans +500 -498 +503") == "beans ^beans vbeans"
@@ -136,6 +239,32 @@ test "what is lifted and put back is the same thing" {
   expect moves("beans bread +1200 -700 +700") == "beans&bread ^bread vbread"
   expect moves("milk +2000 rice +1300 -1300 +1298") == "milk rice ^rice vrice"
 }
+
+test "two things can be lifted together, or go back together" {
+  expect moves("beans +500 milk +2000 bread +700 -1200") == "beans milk bread ^beans&^bread"
+  expect moves("beans +500 bread +700 -500 -700 +1200") == "beans bread ^beans ^bread vbeans&vbread"
+  expect moves("bread +700 -700 beans +1200") == "bread ^bread beans&vbread"
+}
+
+test "a full bag can go to the trolley, and the shopper carries on" {
+  expect moves("+80 beans +500 milk +2000 -2580 +80 beans +500")
+    == "bag beans milk ^bag&^beans&^milk bag beans"
+  expect moves("beans +500 bread +700 rice +1000 -2200 beans +500")
+    == "beans bread rice ^beans&^bread&^rice beans"
+}
+
+test "a lift that leaves the scale within twice the noise of 0 takes everything" {
+  expect moves("milk +2000 gum +40 -2040") == "milk gum ^milk&^gum"
+  expect moves("milk +2000 -700 {each(-1290, -1310)}") == "milk ^? ^milk&^?"
+  expect moves("milk +2000 -700 {each(-1289, -1311)}") == "milk ^? ^?"
+  expect moves("milk +2000 -1985 -15") == "milk ^milk ~"
+}
+
+test "a load that fits none of what was missed may have any of it" {
+  expect moves("milk +2000 -700 -1300 tea +120 +700 +1300").ends_with(" tea vmilk&v? v?")
+}
+
+// Repacking
 
 test "repacking doesn't stand in for a scan of the same weight" {
   expect moves("beans +500 beans -500 +500") == "beans ^beans vbeans"
@@ -160,6 +289,12 @@ test "repacking or a bump after a scan doesn't turn unscanned weight into its it
     == "milk unscanned ^milk vmilk rice bread"
   expect moves("milk +2000 +700 bread bump rice +1000 +700") == "milk unscanned ~ rice bread"
 }
+
+test "drift around a repacking is still drift" {
+  expect moves("milk +2000 -20 -2000 +2000 +8") == "milk ~ ^milk vmilk ~"
+}
+
+// Packing into an own bag
 
 test "goods that come back 25 to 150 g heavier are in an own bag" {
   expect moves("beans +500 -500 {each("+525", "+650")}") == "beans ^beans bag&vbeans"
@@ -206,17 +341,17 @@ test "there's no new bag if all the weight can be things going back" {
   expect moves("tea +120 -120 rice +1000 -1000 +120 +1000") == "tea ^tea rice ^rice vtea vrice"
 }
 
+test "a heavy load doesn't hide a bag if that would leave something off the scale" {
+  expect moves("gum +40 water +15000 -40 -15000 +15100") == "gum water ^gum ^water bag&vgum&vwater"
+  expect moves("gum +40 water +15000 -40 -15000 +15094 +40") == "gum water ^gum ^water vwater vgum"
+}
+
 test "repacking is still found inside a stretch that has no new bag" {
   expect moves("milk +2000 rice +1000 bread +700 choc +200 tea -2000 -1900 +1200 +700 +2120")
     == "milk rice bread choc ^milk ^rice&^bread&^choc vrice&vchoc vbread tea&vmilk"
 }
 
-const three = "milk +2000 rice +1000 bread +700"
-
-// Returns the moves that follow once those three are bagged, the scans made, and the three lifted.
-fn moves_after_lift(script: Str, scans: Str = "") -> Text {
-  moves("{three} {scans} -3700 {script}").trim_prefix("milk rice bread ^milk&^rice&^bread ")
-}
+// Repacking that ends a few grams out
 
 test "regrouped goods have come back if they end within 24 g" {
   expect moves_after_lift("+2700 {each(976, 1024)}") == "vmilk&vbread vrice"
@@ -278,26 +413,7 @@ test "a bag may go down after a near stretch, though a scan is a bit like it" {
   expect moves_after_lift("+2700 +1015 +80", scans: "tea") == "vmilk&vbread vrice bag"
 }
 
-test "drift around a repacking is still drift" {
-  expect moves("milk +2000 -20 -2000 +2000 +8") == "milk ~ ^milk vmilk ~"
-}
-
-test "a full bag can go to the trolley, and the shopper carries on" {
-  expect moves("+80 beans +500 milk +2000 -2580 +80 beans +500")
-    == "bag beans milk ^bag&^beans&^milk bag beans"
-  expect moves("beans +500 bread +700 rice +1000 -2200 beans +500")
-    == "beans bread rice ^beans&^bread&^rice beans"
-}
-
-test "two things can be lifted together, or go back together" {
-  expect moves("beans +500 milk +2000 bread +700 -1200") == "beans milk bread ^beans&^bread"
-  expect moves("beans +500 bread +700 -500 -700 +1200") == "beans bread ^beans ^bread vbeans&vbread"
-  expect moves("bread +700 -700 beans +1200") == "bread ^bread beans&vbread"
-}
-
-test "an item that is bagged, taken out, scanned and bagged again is one item" {
-  expect moves("milk +2000 +700 -700 bread +700") == "milk bread ^bread vbread"
-}
+// Voids
 
 test "a voided scan is matched to no later placement, but its item keeps its name" {
   expect moves("milk void:milk +2000") == "unscanned"
@@ -390,6 +506,8 @@ test "unless the later loads show otherwise" {
   expect moves("{shopping} +1005").ends_with(" ^rice vrice")
   expect moves("{shopping} +500 +505").ends_with(" ^beans&^soup vbeans vsoup")
 }
+
+// Any sale at all
 
 // None of these weighs what a few of the others do.
 table Pick       | scan: Str    | grams: Int {
@@ -486,100 +604,4 @@ test "in every short run of close weights, all that repacking lifts goes back" {
     expect repacking.flat_map(move => move.lifted).sorted()
       == repacking.flat_map(move => move.returned).sorted()
   }
-}
-
-test "a later placement shows that a light item wasn't in with a heavy one" {
-  expect moves("water choc +15200 tea +200 +120") == "water choc tea"
-  expect moves("water choc +15200 tea +200 +120 beans rice +1000 +500")
-    == "water choc tea rice beans"
-  expect moves("water choc +15200 tea void:tea gum tea +200 +40 +120") == "water choc gum tea"
-  expect moves("milk water +2000 choc +15000") == "milk water"
-}
-
-test "but not if it's another scan's, or is out of order" {
-  expect moves("milk gum +2040 gum +40") == "milk&gum gum"
-  expect moves("water choc +15200 tea +120 +200") == "water&choc tea unscanned"
-  packing = each("+60 +40 +3300", "+60 +3300 +40")
-  expect moves("milk gum +2040 rice +1300 -3340 {packing}").starts_with("milk&gum rice ")
-}
-
-test "a scan that's in line comes before a fresh one that's less close, or an earlier lift" {
-  expect moves("milk beans +2000 soup +500 +520") == "milk beans soup"
-  expect moves("+700 -700 milk bread +2000 tea +700 +120") == "unscanned ^unscanned milk bread tea"
-  expect moves("milk +2000 soup +900 beans +515") == "milk unscanned beans"
-}
-
-test "a shopper may stay far ahead for longer than a search reaches" {
-  scans = "water choc {"tea choc ".repeat(10)}"
-  script = "{scans} +15200 {"tea +200 choc +120 ".repeat(80)} {"+200 +120 ".repeat(10)} +200"
-  expect books_of(sale_of(script)).steps.all(step => step.move.scans().size == 1)
-}
-
-test "an item that a noisy scale could hide is no bag if it does show" {
-  sale = sale_of("milk gum +2000 tea +40 +120")
-  expect rebuilt_of(sale, Steadiness { noise: 20 }).books.tally()
-    == bagging.Tally { items: 2160, bags: 0, unexplained: 0 }
-}
-
-test "a lift that leaves the scale within twice the noise of 0 takes everything" {
-  expect moves("milk +2000 gum +40 -2040") == "milk gum ^milk&^gum"
-  expect moves("milk +2000 -700 {each(-1290, -1310)}") == "milk ^? ^milk&^?"
-  expect moves("milk +2000 -700 {each(-1289, -1311)}") == "milk ^? ^?"
-  expect moves("milk +2000 -1985 -15") == "milk ^milk ~"
-}
-
-test "a load that fits none of what was missed may have any of it" {
-  expect moves("milk +2000 -700 -1300 tea +120 +700 +1300").ends_with(" tea vmilk&v? v?")
-}
-
-const long_ago = "beans rice bread +700 choc +200"
-
-test "an older pair is taken only in place of blame, and has no voided scan" {
-  expect moves("{long_ago} soup +1500") == "bread choc beans&rice"
-  expect moves("{long_ago} void:rice +1500") == "bread choc unscanned"
-  expect moves("gum gum bread +700 choc +200 +80") == "bread choc bag"
-  expect moves("{long_ago} mystery +300 +1500") == "bread choc mystery beans&rice"
-}
-
-test "a pair is taken though one of its scans could have a later placement" {
-  expect moves("+1000 -1000 +2000 figs:1000 figs:3200 +4000 +1000")
-    .ends_with(" figs&figs vunscanned")
-}
-
-test "unscanned weight that was lifted is a pair only if that was scanned since" {
-  expect moves("+1500 -1500 {long_ago} +1500").ends_with(" beans&rice")
-  expect moves("+1500 beans rice -1500 bread +700 choc +200 +1500").ends_with(" vunscanned")
-}
-
-test "a lift takes the extra off an item, though a bump or a repacking comes first" {
-  expect moves("milk +2000 rice +1300 -300") == "milk rice&unscanned ^unscanned"
-  expect moves("milk +2000 rice +1300 bump -2000 +2000 -300")
-    == "milk rice&unscanned ~ ^milk vmilk ^unscanned"
-  expect moves("milk +2000 tea +80 +400 -280") == "milk bag tea&unscanned ^unscanned"
-}
-
-test "but not if it's too little, comes too late, or fits something else" {
-  expect moves("milk +2000 rice +1300 -200") == "milk rice ^?"
-  expect moves("milk +2000 rice +1300 tea -300") == "milk rice ^?"
-  expect moves("milk +2000 rice +1300 +80 -300") == "milk rice bag ^?"
-  expect moves("choc +200 rice +1200 -200") == "choc rice ^choc"
-  expect moves("milk +2000 beans +700 +1200 -700") == "milk beans unscanned ^beans"
-  expect moves("rice +1100 -100") == "rice&bag ^bag"
-  expect moves("milk +2000 card +900 -900") == "milk unscanned ^unscanned"
-}
-
-test "a heavy load doesn't hide a bag if that would leave something off the scale" {
-  expect moves("gum +40 water +15000 -40 -15000 +15100") == "gum water ^gum ^water bag&vgum&vwater"
-  expect moves("gum +40 water +15000 -40 -15000 +15094 +40") == "gum water ^gum ^water vwater vgum"
-}
-
-test "an item that's lifted before its scan isn't waited for, though it goes back in its turn" {
-  expect moves("+1000 -1000 rice +2000 milk -2000 +1000 +2000")
-    == "rice ^rice milk ^milk vrice vmilk"
-}
-
-test "an item with no listed weight doesn't show that the one before it goes down later" {
-  repacking = each("", "-80 -700 +780", "-2000 -80 +2000 +80")
-  expect moves("milk +2000 +80 bread +500 mystery +700 {repacking} +80")
-    .starts_with("milk bag bread mystery ")
 }
