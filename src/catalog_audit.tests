@@ -26,7 +26,7 @@ test "three lanes and five weighings that agree question a weight" {
   expect likely([[3000, 3010], [3060, 3070], [2950]]) == 3000
 }
 
-test "less evidence than that doesn't" {
+test "too few lanes or weighings don't question a weight" {
   expect likely([]) is none
   expect likely([List.filled(100, 560), List.filled(100, 560)]) is none
   expect likely([[560, 560], [560], [560]]) is none

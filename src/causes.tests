@@ -31,7 +31,7 @@ test "a weight that's off is put down to the catalog, the scale or neither" {
   expect reason("figs +300").starts_with("no_listed_weight [figs]")
 }
 
-test "what the shopper did is named" {
+test "a bag, a pair, a late or early item, unscanned weight and drift each have a cause" {
   expect reason("+80").starts_with("own_bag []")
   expect reason("rice +1080").starts_with("own_bag [] put down Rice and the shopper's own bag")
   expect reason("rice tea +1120").starts_with("bagged_together []")

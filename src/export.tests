@@ -3,7 +3,7 @@ import ./scale_audit { Fault }
 
 fn exported(take sales: List<Sale>) -> Text { to_json(review_of(sales)) }
 
-test "a sale has its grams and its alerts" {
+test "a sale in the JSON has its grams and its alerts" {
   expect exported([Sale { ..sale_of("+80 ! ok rice +1300 ! +9"), offset: 570 }])
     == `{"catalog_weights":[],"scales":[],`
       + `"products":[{"id":"rice","uses":1,"alerts":1,"false_alarms":0,"waited_ms":0}],`
@@ -18,7 +18,7 @@ test "a sale has its grams and its alerts" {
       + "\n"
 }
 
-test "the findings come first" {
+test "the findings come first in the JSON" {
   expect exported(troubled_store()).starts_with(
     `{"catalog_weights":[{"sku":"beans","listed_grams":500,"likely_grams":600,`
       + `"lanes":["1","2","3"],"weighings":6}],"scales":[{"lane":"4","fault":"misreads",`

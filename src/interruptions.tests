@@ -54,7 +54,7 @@ test "no alert is a false alarm while unscanned weight that nobody accepted is o
   expect causes("milk +2000 +900 -900 tea +120 . . +80 !") == "own_bag"
 }
 
-test "nor is it one while an item that's on the scale has yet to be scanned" {
+test "no alert is a false alarm while an item that's on the scale has yet to be scanned" {
   since = each("+80", "+12", "-700 +700", "-2700 +2700")
   expect causes("milk +2000 +700 {since} ! ok bread") == "bagged_before_scan"
   expect causes("milk +2000 +700 bread . . . +80 !") == "own_bag"
@@ -111,7 +111,7 @@ test "a voided item is in doubt on the scale, until it's accepted there or taken
   expect causes("milk +2000 void:milk ok milk ! void:milk !") == "nothing_wrong not_removed"
 }
 
-test "among goods in doubt, it dates from its void or its latest return" {
+test "among goods in doubt, a voided item dates from its void or its latest return" {
   expect causes("milk +2000 +900 void:milk ! +350 ! -2000 +2000 !")
     == "not_removed unscanned not_removed"
 }

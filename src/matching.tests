@@ -118,7 +118,7 @@ test "a scan doesn't wait for a later placement that is something else's" {
   expect moves("+700 bread -700 +1000 +700 rice") == "bread ^bread rice vbread"
 }
 
-test "but it does wait for one that is left over" {
+test "a scan waits for a later placement that nothing else accounts for" {
   expect moves("milk +2000 beans mystery +300 +500 +500") == "milk unscanned beans mystery"
   expect moves("bread +700 -700 mystery +80 +700 +700") == "bread ^bread bag vbread mystery"
   expect moves("milk +2000 rice mystery +1400 +1060") == "milk mystery rice"
@@ -175,7 +175,7 @@ test "a later placement shows that a light item wasn't in with a heavy one" {
   expect moves("milk water +2000 choc +15000") == "milk water"
 }
 
-test "but not if it's another scan's, or is out of order" {
+test "a later placement doesn't split a pair if it's another scan's, or is out of order" {
   expect moves("milk gum +2040 gum +40") == "milk&gum gum"
   expect moves("water choc +15200 tea +120 +200") == "water&choc tea unscanned"
   packing = each("+60 +40 +3300", "+60 +3300 +40")
@@ -220,7 +220,7 @@ test "a lift takes the extra off an item, though a bump or a repacking comes fir
   expect moves("milk +2000 tea +80 +400 -280") == "milk bag tea&unscanned ^unscanned"
 }
 
-test "but not if it's too little, comes too late, or fits something else" {
+test "a lift takes no extra off an item if it's too little, too late, or fits something else" {
   expect moves("milk +2000 rice +1300 -200") == "milk rice ^?"
   expect moves("milk +2000 rice +1300 tea -300") == "milk rice ^?"
   expect moves("milk +2000 rice +1300 +80 -300") == "milk rice bag ^?"
@@ -260,7 +260,7 @@ test "a lift that leaves the scale within twice the noise of 0 takes everything"
   expect moves("milk +2000 -1985 -15") == "milk ^milk ~"
 }
 
-test "a load that fits none of what was missed may have any of it" {
+test "a load that goes back onto an emptied scale, and fits nothing, may have any of the goods" {
   expect moves("milk +2000 -700 -1300 tea +120 +700 +1300").ends_with(" tea vmilk&v? v?")
 }
 
@@ -304,7 +304,7 @@ test "goods that come back 25 to 150 g heavier are in an own bag" {
     == "beans unscanned ^beans&^unscanned bag&vbeans&vunscanned"
 }
 
-test "the bag may go down first, last or with goods, though a scan is a bit like it" {
+test "a new bag may go down first, last or with goods, though a scan is a bit like it" {
   expect moves("rice +1000 tea -1000 +80 +1000") == "rice ^rice bag vrice"
   expect moves("rice +1000 tea -1000 +1000 +80") == "rice ^rice vrice bag"
   expect moves("rice +1000 tea -1000 +1080") == "rice ^rice bag&vrice"
@@ -359,7 +359,7 @@ test "regrouped goods have come back if they end within 24 g" {
   expect moves_after_lift("+1850 +1825") == "unscanned unscanned"
 }
 
-test "the difference is unexplained, even if a thing that light could have stayed off" {
+test "what a repacking ends out by is unexplained, even if a thing that light could be off" {
   expect books_of(sale_of("milk +2000 figs:15 +15 {each("-2015", "-15 -2000")} +2000")).tally()
     == bagging.Tally { items: 2015, bags: 0, unexplained: -15 }
 }
@@ -379,7 +379,7 @@ test "there's no leeway if goods that aren't bagged yet fit the extra weight or 
   expect moves_after_lift("+3215 +500 beans") == "unscanned beans"
 }
 
-test "such goods don't spoil a near stretch that ends before them, or a later one" {
+test "new goods don't spoil a near stretch that ends before them, or a later one" {
   expect moves_after_lift("+1850 +1830 +40", scans: "gum") == "v? vmilk&vrice&vbread&v? gum"
   expect moves_after_lift("+20 +3700 -3700 +1850 +1870", scans: "figs:20")
     == "figs vmilk&vrice&vbread ^milk&^rice&^bread v? vmilk&vrice&vbread&v?"
@@ -450,7 +450,7 @@ test "a scan that will take an item over wasn't bagged early" {
   expect moves("milk +2000 void:milk +2030 -2000 milk") == "milk milk ^milk"
 }
 
-test "a lift that fits either takes the voided item, though a paid one is closer" {
+test "a lift that fits a voided item takes it, though a paid one is closer" {
   expect moves("beans +500 soup +505 void:beans -505") == "beans soup ^beans"
   expect moves("beans +500 soup +525 void:beans -525") == "beans soup ^soup"
   expect moves("beans +500 soup +505 rice +1000 void:beans -1505").ends_with(" ^beans&^rice")
@@ -458,14 +458,14 @@ test "a lift that fits either takes the voided item, though a paid one is closer
     .ends_with(" ^beans&^soup")
 }
 
-test "but not in place of other things, nor because it makes up the weight by chance" {
+test "a voided item isn't lifted in place of unscanned weight, nor to make up a load by chance" {
   expect moves("beans +500 +505 void:beans -505") == "beans unscanned ^unscanned"
   expect moves("beans +500 soup +505 rice +1000 void:beans -1000").ends_with(" ^rice")
   expect moves("milk +2000 gum +40 void:gum -2000") == "milk gum ^milk"
   expect moves("milk +2000 gum +40 void:gum -2040") == "milk gum ^milk&^gum"
 }
 
-test "a gain that fits either is the paid item, though the voided one is closer" {
+test "a gain that fits a paid item is that, though a voided one is closer" {
   expect moves("beans +500 soup +505 -1005 void:beans +500").ends_with(" vsoup")
   expect moves("soup +505 beans +500 rice +1000 -505 -1500 void:beans gum +1500")
     .ends_with(" vsoup&vrice")
@@ -473,7 +473,7 @@ test "a gain that fits either is the paid item, though the voided one is closer"
   expect moves("beans +500 void:beans -500 rice +1000 +500 soup").ends_with(" soup")
 }
 
-test "that holds of a weight that goes straight back, unless it's repacking" {
+test "a paid item is taken for a voided one going straight back, unless that's repacking" {
   expect moves("beans +500 soup void:beans -500 +511") == "beans ^beans soup"
   expect moves("beans +500 soup void:beans -500 +510") == "beans ^beans vbeans"
 }
@@ -491,7 +491,7 @@ test "an item that's voided, lifted and scanned again is paid for when it goes b
   expect moves("beans +500 void:beans -500 rice +1000 +500 beans") == "beans ^beans rice vbeans"
 }
 
-test "in a repacking too, a voided item comes off first and goes back last" {
+test "in a repacking, a voided item comes off first and goes back last" {
   both = "beans +500 soup {each("+500", "+505")}"
   expect moves("{both} void:beans -505 -500 +500 +505") == "beans soup ^beans ^soup vsoup vbeans"
   expect moves("{both} -1005 void:beans +500 +505").ends_with(" vsoup vbeans")
@@ -501,7 +501,7 @@ test "in a repacking too, a voided item comes off first and goes back last" {
   expect moves("{both} rice +1000 -2005 void:beans +1520 +505").ends_with(" vsoup&vrice vbeans")
 }
 
-test "unless the later loads show otherwise" {
+test "a repacking's later loads can show that paid items were lifted, and not a voided one" {
   shopping = "beans +500 soup +505 rice +1000 void:rice -1005"
   expect moves("{shopping} +1005").ends_with(" ^rice vrice")
   expect moves("{shopping} +500 +505").ends_with(" ^beans&^soup vbeans vsoup")

@@ -8,7 +8,7 @@ fn sample() -> Review {
   review_of(sales)
 }
 
-test "the summary" {
+test "the summary gives the totals, the findings and the three rankings" {
   expect summary(sample()) == """
     6 sales on 4 lanes raised 4 alerts, with 3 false alarms.
     Shoppers waited 0:12 in all, and 0:08 of that on false alarms.

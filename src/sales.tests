@@ -62,7 +62,7 @@ test "named alerts don't join two sales, and go with the later one" {
   expect split_up("0 50! 100! 150 151!") == [[0], [50, 100, 150, 151]]
 }
 
-test "otherwise they're part of a sale, as any row is" {
+test "named alerts that bridge no long silence are part of their sale, as any row is" {
   expect split_up("0 1! 62") == [[0, 1], [62]]
   expect split_up("0 50! 100! 200! 201") == [[0, 50, 100], [200, 201]]
   expect split_up("0 61! 122") == [[0], [61], [122]]

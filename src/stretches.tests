@@ -55,7 +55,7 @@ test "a near stretch ends within 24 g, and within 2% of the most that was off at
   expect near_ends("+3900 -3900 +2700 +1224", noise: 12) == []
 }
 
-test "a scan or a higher weight in between breaks a near stretch too" {
+test "a scan or a higher weight in between breaks a near stretch" {
   expect near_ends("+3900 -3900 +2700 tea +1215") == []
   expect near_ends("+3900 -3900 +4200 -600 +315") == []
 }

@@ -10,7 +10,7 @@ test "a void takes a scan that isn't bagged, or else one that's off the scale, o
   expect cancelled("rice rice void:rice void:rice void:rice") == [1, 0, none]
 }
 
-test "it takes only an earlier scan of its sku, with the same grams if it gives any" {
+test "a void takes only an earlier scan of its sku, with the same grams if it gives any" {
   expect cancelled("figs:300 figs:450 figs void:figs:300 void:figs:301") == [0, none]
   expect cancelled("figs figs:450 void:figs void:figs:450") == [1, none]
   expect cancelled("milk +2000 +1000 void:rice rice") == [none]
@@ -41,11 +41,11 @@ test "a scan takes over the item that was voided last, of those on the scale" {
   expect takeovers("rice void:rice +1000 rice") == []
 }
 
-test "it has to have the same sku and scanner grams" {
+test "a scan takes over only an item with the same sku and scanner grams" {
   expect takeovers("figs:300 +300 void:figs nuts:300 figs:301 figs figs:300") == [(4, 0)]
 }
 
-test "that scan pays for the item, expects no placement, and can be voided too" {
+test "a scan that takes an item over pays for it, expects no placement, and can be voided too" {
   again = "rice +1000 void:rice rice"
   expect books_of(sale_of("{again} +990")).tally()
     == Tally { items: 1000, bags: 0, unexplained: 990 }

@@ -45,7 +45,7 @@ test "of causes that tie, a scale that doesn't respond comes just after one that
   expect Totals.new(review).causes.map(each => each.0) == [:unsettled, :not_responding, :own_bag]
 }
 
-test "and the two for voids come last, but for the named alerts" {
+test "of causes that tie, the two for voids come last, but for the named alerts" {
   scripts: List<Str> = ["!AGE milk +2000 void:milk ! -2000 !", "milk !"]
   review = review_of(scripts.map(script => sale_of(script)))
   expect Totals.new(review).causes.map(each => each.0)

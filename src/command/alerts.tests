@@ -211,7 +211,7 @@ test "a live sale that opens with a named alert doesn't break the run before it"
   })
 }
 
-test "such a sale is still shown, and listed, as starting with that alert" with scenarios {
+test "a sale that opens with a named alert is shown, and listed, as starting then" with scenarios {
   rows = rows_of("!AGE . . milk !", "2") + rows_of(". milk . . !", "1")
   with_tool(() => {
     expect with_age_named(rows, "--sale 7")

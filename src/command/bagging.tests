@@ -76,7 +76,7 @@ test "a shopper who scans ahead is accused of nothing" with scenarios {
   )
 }
 
-test "nor does such a shopper gain an own bag" with scenarios {
+test "a shopper who scans ahead gains no own bag" with scenarios {
   expect_story(
     "rice milk +1000 gum +2000 tea +40 +120 ! ok",
     """
@@ -198,7 +198,7 @@ test "taking the extra weight off clears the shopper" with scenarios {
   )
 }
 
-test "the item is counted, and nothing is unexplained" with scenarios {
+test "once extra weight is off, its item is counted and nothing is unexplained" with scenarios {
   rice = each("+1300 -300", "+1900 -900")
   expect_grams_and_cause("milk +2000 rice {rice} beans +500 +80 !", 3500, 80, "own_bag")
 }

@@ -99,7 +99,7 @@ fn weights_after(words: [Text]) -> List<Int> {
   weights
 }
 
-test "nor does a repacking or a bump in the middle of a sale change its things" (
+test "a repacking or a bump in the middle of a sale doesn't change its things" (
   deeds: Deeds,
   seed: Int,
 ) {

@@ -48,7 +48,7 @@ test "items that go down singly and in order each get a placement, however far t
   expect found.interruptions.all(each => each.reason.cause.is_false_alarm)
 }
 
-test "nor does an own bag or unscanned weight among them take an item's place" (
+test "an own bag or unscanned weight takes no item's place when the scans run ahead" (
   seed: Int,
   is_bag: Bool,
 ) {
