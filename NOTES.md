@@ -67,8 +67,9 @@ README.md explains the terms that are used here, and gives the main rules and th
 - A placement that fits nothing else is an item with extra weight if it's too heavy for an item that
   was just scanned, and the next change, before any scan, lifts enough to make it fit. A bump or a
   repacking may come between, and the lift mustn't fit something else on the scale. The extra is
-  unscanned weight. An alert before the lift keeps the cause that the placement would have had, and
-  one at the lift is "unscanned weight", unless the lift is repacking.
+  unscanned weight. An alert before the lift keeps the cause that the placement would have had, except
+  that it still blames the item if a later scan has taken another over. One at the lift is "unscanned
+  weight", unless the lift is repacking.
 - A weight that fits nothing still goes to an item that was just scanned, if no closer one is left for
   it, and it's out by at most half of the item's weight, which is the corrected one if there is one.
   Its grams count as matched, but its alert isn't false.

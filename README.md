@@ -1,20 +1,18 @@
 # Unexpected Item, Explained
 
-Reads a self-checkout log, finds each settled change on the bagging scale, and matches it to the
-scans. It allows for things bagged together, a shopper's own bag, an item lifted and put back,
-and voids. You get an explanation and a waiting time for each alert, the products and lanes behind
-the false alarms, and the catalog weights and scales that look wrong.
+Self-checkouts keep stopping honest shoppers for help. This command reads the checkouts' log, matches
+each scan to the changes on the bagging scale, and says why each alert was raised and how long the
+shopper waited. It then ranks the products and lanes behind the false alarms, and lists the catalog
+weights and scales that look wrong, so that a store's team knows what to fix.
 
 ## Running it
 
-    stet build                                                   # writes tmp/main
-    tmp/main examples/catalog.csv examples/log.csv               # the summary, then every alert
-    tmp/main examples/catalog.csv examples/log.csv --summary
-    tmp/main examples/catalog.csv examples/log.csv --sale 505    # one sale, step by step
-    tmp/main examples/catalog.csv - --json < examples/log.csv
-    tmp/main examples/catalog.csv examples/log.csv --not-weight AGE --not-weight COUPON
+Build the program, and then give it a catalog and a log. There is a small pair in examples/.
 
-The first prints, among other things:
+    stet build
+    tmp/main examples/catalog.csv examples/log.csv
+
+The report begins like this:
 
     12 sales on 4 lanes raised 21 alerts, with 20 false alarms.
     Shoppers waited 5:45 in all, and 5:32 of that on false alarms.
@@ -26,176 +24,146 @@ The first prints, among other things:
     SCALES THAT LOOK WRONG
     Lane 4 reads 8.1% heavy, and is off on 8 of 8 products.
 
+It goes on to rank the causes, products and lanes, and then explains every alert, as in:
+
     2027-01-08 09:02:05  lane 2  sale 502  UNEXPECTED_ITEM  waited 0:12 for an attendant
       own bag: put down the shopper's own bag (+78 g); it weighs what a bag does
 
-A weight has settled once it holds for `--settle` (500ms) to within `--noise` (5) grams. If your
-scales report at a steady rate, `--settle` has to be longer than the gap between readings.
+| Option | What it does |
+|-|-|
+| `--summary` | Leaves out the list of alerts. |
+| `--sale ID` | Tells the story of a sale, step by step. Try `--sale 505`. |
+| `--json` | Prints everything as JSON. Give at most one of these first three options. |
+| `--not-weight CODE` | Sets apart the alerts that have exactly this code, such as age checks. It may be given several times, and with any other option. |
+| `--noise GRAMS` | Says how far a scale at rest may jitter. The default is 5. |
+| `--settle TIME` | Says how long a weight must hold to count. The default is 500ms. If your scales report at a steady rate, it has to be longer than the gap between readings. |
 
-The exit code is 1 for a damaged row or a sale that isn't there, 2 for a wrong option or a file that
-can't be read, and 3 if output was lost. A million rows take under a second, and about 80 MB. Working
-out what was regrouped is slower: a million rows of nothing else, in sales of 30 things or more, take
-about half a minute. That doubles with a voided item among them, and is five times as long if half
-are voided. A sale that needs the leeway is matched twice or more: a million rows of short ones take
-3 s, and one sale of 300,000 rows of erratic repacking takes half a minute. Sales that scan 30 items
-before bagging any, with none that fits a listed weight, take about a minute for a million rows, and
-longer with more items. Emptying the scale takes time and memory for each thing on it: lifting and
-returning 5,000 things 2,000 times, with a scan each time, takes 7 s and 460 MB.
+Give `-` as the log to read it from standard input. The exit code is 1 for a damaged row or a sale that
+isn't there, 2 for a wrong option or a file that can't be read, and 3 if output was lost.
 
-An explanation is the likeliest reading of the weights, and no proof of what a shopper did. A scale
-can't tell an 80 g bag from 80 g of unscanned chocolate. NOTES.md has the thresholds.
+A million rows from a simulated store took about 2.5 s and 300 MB, or half that when most of the rows
+were a scale's bounces.
 
-## Bagging
+## The input
 
-**Scanning ahead.** When scanned items go down singly and in order, each within its tolerance, each gets
-its own placement, though the scans run ahead. No own bag or unscanned weight appears.
+Both files are CSV, with a header in lower case. Other columns than these are ignored. Weights are whole
+grams, up to a million.
 
-**Two things together.** A placement that fits two scans, neither yet bagged nor voided, isn't called
-unscanned or misweighed, whatever came between, unless both items later go down by themselves.
+The **catalog** has `sku`, `name`, `grams` and, if you like, `tolerance`. `grams` includes the
+packaging, and is blank for loose produce. The tolerance is in grams, and if it's blank it is 5%, and at
+least 10 g.
 
-**Extra weight that's taken off.** Say a placement is too heavy for the item just scanned, and the next
-change, before any scan, lifts enough to make it fit. Unless that lift fits something else on the scale,
-the item is bagged, and the extra was unscanned weight that's now off. It's in doubt again if it goes
-back. An alert before the lift keeps its cause, and the placement is no evidence of the item's weight.
+    sku,name,grams,tolerance
+    1001,Full cream milk 2L,2110,
+    1009,Roast chicken,1150,250
 
-**An emptied scale.** When a lift leaves the scale within twice the noise of 0, everything is off it,
-whatever the lifts were taken for. None of it is in doubt, taken over or counted until it goes back. If
-it was all paid for, and stays off, an alert at that lift is "taken off the scale". Where the lift's
-weight doesn't fit it all, it reads "lifted all that was left".
+The **log** has `time`, `lane`, `sale`, `event`, `sku`, `grams` and, if you like, `code`. Its rows may
+be in any order.
 
-## Repacking
+    time,lane,sale,event,sku,grams,code
+    2027-01-08T09:00:09.400+11:00,1,501,scan,1001,,
+    2027-01-08T09:00:11.100+11:00,1,501,reading,,2096,
 
-**Things that come off and go back.** When weight comes off, and the scale comes back to within twice
-the noise of what it was, with no scan and no higher settled weight in between, every change in that
-stretch is repacking. However many things move, in whatever groups and order, nothing in it is a new
-item, bag or unscanned weight, and afterwards everything is on the scale again as what it was. The few
-grams of difference are unexplained. Each change names the things that moved, in the order that they
-were first put down. An alert at the return of an unscanned thing says "unscanned weight", and the
-others say "lifted and put back". But goods that fit no scan are blamed first, for as long as they are
-on the scale and no attendant has accepted them.
+| `event` | What else the row needs |
+|-|-|
+| `scan` | It needs `sku`, and `grams` if the item was weighed at the scanner. |
+| `void` | It needs `sku`, and may have the `grams` of the scan that it's for. |
+| `reading` | `grams` is all that's on the bagging scale, which is zeroed as the sale starts. |
+| `alert` | It may have a `code`, which is the lane's own name for the alert, and is shown in the report. |
+| `override` | It needs nothing else. An attendant has cleared the alert. |
 
-**Ending a few grams out.** The scale has also come back if it ends within 24 g of its old weight,
-either way, and that's at most 2% of the most that was off at once. The difference is unexplained, even
-where a thing that light could have stayed off. There's no such leeway if a scanned item that isn't
-bagged yet fits the extra weight or one of the changes, or if the loads are part of a packing into an
-own bag. An item that's too light to weigh doesn't deny it.
+## How it reads a sale
 
-**Packing into an own bag.** Such a stretch that ends 25 to 150 g heavier is the same repacking plus
-one own bag, whether the bag goes down first, last or with goods in it. That doesn't apply if a
-scanned item that isn't bagged yet fits the extra weight or one of the changes, or if all of the
-weight can be things going back. A load may read 2% differently in another spot, so a light bag can
-go unseen around a heavy load. Whether or not its bag is seen, a packing brings every item back, and
-adds nothing unscanned.
+This is the outline, with the terms that the rest of this page uses. NOTES.md has the detailed rules.
 
-If the scale doesn't come back, as when a full bag goes to the trolley, each change is judged by
-itself.
+**Matching.** Each time that the scale settles at a new weight, the program asks what went down or came
+off. New weight going down is a *placement*. It allows for items that are scanned ahead or bagged
+together, for a shopper's own bag of 25 to 150 g, and for extra weight that's taken off again. Goods
+that fit nothing are *unscanned*.
 
-## Voids
+**Repacking.** If weight comes off and the scale comes back to where it was, with no scan in between,
+that stretch of the sale is *repacking*, and nothing in it is new. Things may move in any groups and in
+any order. The scale has come back if it's within twice the noise, or within the *leeway*, which is 24 g
+and at most 2% of the most that was off at once. If it ends a bag heavier, the goods were packed into
+an own bag.
 
-A void looks at the sale's earlier scans of its sku that aren't voided yet, and that have its grams if
-it gives any. It cancels the latest that isn't bagged, or else the latest whose item is off the scale,
-or else the latest. If there's none, it cancels nothing. It ends no wait, and doesn't interrupt a
-repacking.
+**Voids.** A void cancels one earlier scan. If that scan's item stays on the scale, its grams are
+unexplained, and an alert is put down to "voided, not removed". A new scan of the same product *takes
+over* the item, which is then paid for again. An alert at a voided item that was never bagged, or is
+taken off, is the false alarm "item voided".
 
-A voided scan is matched to no later placement. If its item was bagged, that keeps its name, and can be
-lifted and put back. Where a change fits either a voided item or a paid one, the voided one is taken to
-be off the scale afterward, though a repacking still ends with everything back. If it ends the sale on
-the scale, its grams are unexplained. A scan with the same sku and scanner grams *takes over* the item
-voided last of those on the scale, which is then paid for again.
+**False alarms.** Goods on the scale are *in doubt* if they are unscanned, not scanned yet, voided or of
+the wrong weight, until an override accepts them. An alert is a *false alarm* if, as far as weight can
+tell, all the goods on the scale had been scanned or accepted. So an alert for a scanned item that's left
+in the trolley is one. The shopper's wait lasts until the next override or scan.
 
-There are two causes for voids, and neither blames a product.
-- "item voided" (`voided` in JSON) is a false alarm. It replaces "scanned, not bagged", "too light to
-  weigh" and "taken off the scale" where that scan, or all that was lifted, is voided before or after
-  the alert.
-- "voided, not removed" (`not_removed`) isn't one. From its void on, an item is in doubt whenever it's
-  on the scale, until an override accepts it there or a scan takes it over.
+**Findings.** A catalog weight is *questioned* when at least three lanes agree on another. A scale looks
+wrong if it misreads many products, drifts, is slow to settle or doesn't respond. A sale is *blank* if it
+scans something of 100 g or more and the scale shows nothing, and five or more of those in a row on one
+lane are a *run*. That lane doesn't respond, and the run's alerts are put down to its scale.
 
-Neither a voided scan nor one that takes an item over is a weighing, and a voided scan doesn't make its
-sale blank. Both count among the product's scans.
-
-## A scale that doesn't respond
-
-Each lane's sales are taken in the order that they started, with ties by sale id as text. A sale is
-*live* if any reading is further than the noise from 0. Otherwise, even with no readings, it is *blank*
-if it scans an item whose listed or scanner weight is at least 100 g. Other sales are passed over. Five
-or more blank sales with no live sale between them are a *run*.
-
-A lane with a run is among the scales that look wrong, as in "Lane 2 does not respond, in 5 of 8
-sales." That counts the blank sales in all its runs. Their alerts are "scale not responding", which is
-a false alarm and blames no product, though a sale with no readings keeps "no scale readings". In JSON
-the fault and the cause are both `not_responding`.
-
-## Alerts that aren't about weight
-
-Lanes also stop for age checks and coupons. `--not-weight CODE` names such an alert's code, by its exact
-spelling. It may be given several times, and with any other option. A code that's repeated, or isn't in
-the log, is no error, but an empty one is a wrong option.
-
-A *named alert* reads "not about weight: the lane stopped for another reason" (`not_weight` in JSON),
-whatever the scale shows, and even if it doesn't respond or the sale has no readings. It is no false
-alarm, blames no product, and is never a lane's main cause. Its wait ends as any alert's does. It counts
-among the alerts and the waiting, and comes last where causes tie.
-
-The other alerts' explanations and waits, the other rows of CAUSES, all of PRODUCTS, and the false alarms
-and the time waited on them, are what deleting the named alerts' rows would give. So in a stop that has
-both kinds, only the time before the first alert about weight counts as "not about weight". And though a
-named alert is part of its sale, it doesn't change that sale's place in a run, or join two sales across
-an hour's silence.
+**Alerts that aren't about weight.** Every alert is explained by the scale, unless `--not-weight` gives
+its code. Such a *named alert* reads "not about weight", whatever the scale shows. It counts among the
+alerts and the waiting, but is no false alarm and blames no product.
 
 ## Limits
 
-- An override for an age check, or any other named alert, also accepts the goods on the scale.
-- A named alert that's all that breaks an hour's silence goes with the later sale. Rows at 9:00 and
-  10:20, with an age check at 9:40, are two sales, and the check waits for the next override or scan in
-  the second. Without `--not-weight` they're one sale.
-- If the load that emptied the scale goes straight back, that's repacking, so goods that left earlier
-  in an unidentified load count as on the scale again.
-- An item that goes down more than 100 scans after its own isn't matched to it.
+An explanation is the likeliest reading of the weights, and no proof of what a shopper did. The program
+hasn't been tried on a real store's log.
+
+**Unpaid goods can be missed.**
+- A scale can't tell an 80 g bag from 80 g of unscanned chocolate, or from light goods that are bagged
+  after their void. Nor can it tell repacking from a swap for other goods of the same weight.
+- An item with no catalog weight can excuse any goods.
 - A scanned item that's left in the trolley can excuse extra weight that goes down with a later item, if
   that's about what it weighs.
-- Weight can't tell repacking from a swap for other goods of the same weight.
-- Regrouped loads that end outside the leeway, and aren't a bag, may still be called unscanned.
-- The 2% allowed to a heavy load can hide light goods. Weight that goes on and off inside a repacking
-  goes unnoticed.
-- Light goods that are bagged after their void can pass for an own bag.
+- A load may read 2% differently in another spot, so a heavy one can hide light goods. Weight that goes
+  on and off inside a repacking goes unnoticed.
+- An override for an age check, or any other named alert, also accepts the goods on the scale.
+
+**An honest shopper can be misread.**
+- Two items inside an own bag may be called misweighed.
+- Regrouped loads that end outside the leeway, and aren't a bag, may be called unscanned.
+- An item that goes down more than 100 scans after its own isn't matched to it.
+- A weight that fits nothing goes to the item just scanned if it's out by at most half of that item's
+  weight. For a questioned product, that half is of the corrected weight, even around the listed one.
+- If a load is lifted and can't be identified, its goods count as on the scale until that's emptied. The
+  items' grams are then too high, and the unexplained grams negative, perhaps by kilograms. If the load
+  that empties the scale goes straight back, that's repacking, so those goods count as on it again.
 - A lift doesn't favor an item that's voided only afterward. If beans (500 g) and soup (505 g) are
   bagged, 505 g comes off and the beans are then voided, the soup is taken to have been lifted, and the
   beans are "voided, not removed".
 - A swap for a voided item counts as repacking. If voided beans come off, and soup that was scanned
   earlier goes down within twice the noise of their weight, the beans are taken to have gone back.
-- Lanes, sales and skus are compared by spelling, so lanes "1" and "01" are two lanes.
-- Repeated rows count twice, and a log cut off in its last cell can't be detected.
+
+**A finding can be missed, or be wrong.**
+- A scale that goes wrong part way through a log may not be found until that's most of the log. One
+  that's stuck above 0 isn't found.
+- Jitter beyond `--noise`, 20 g bags or a product that's far lighter than listed can make lanes "drift",
+  and those lanes then question no weight.
+- Voiding and rescanning a far-off product in half its sales hides its finding.
+- Whether lanes agree on a new weight goes by the listed weight's tolerance, unless 5% of the new weight
+  is more. That is loose for a product that's far lighter than listed.
+- The sales on a scale that's reported as wrong can still decide whether the other lanes' weighings
+  count, and so get a weight questioned.
 - A product that's nearly always bought first, and put down inside an own bag, may have its weight
   questioned.
 
-## The input
+**The log is taken as it's written.**
+- `--not-weight` does nothing if the log has no `code` column.
+- Lanes, sales and skus are compared by spelling, so lanes "1" and "01" are two lanes.
+- Repeated rows count twice, and a log that's cut off in its last cell can't be detected.
+- A named alert that's all that breaks an hour's silence goes with the later sale. Rows at 9:00 and
+  10:20, with an age check at 9:40, are two sales, and the check waits for the next override or scan in
+  the second. Without `--not-weight` they're one sale.
 
-Both files are CSV with a header in lower case. Other columns than these are ignored. Weights are
-whole grams, up to a million.
-
-The **catalog** has `sku`, `name`, `grams` and, if you like, `tolerance`. `grams` includes the
-packaging, and is blank for loose produce. The tolerance is in grams, and if it's blank it is 5%, and
-at least 10 g. If a weight is questioned, the product fits only what's within tolerance of the listed
-figure or of the corrected one, and a blank tolerance is worked out from each separately.
-
-The **log** has `time`, `lane`, `sale`, `event`, `sku`, `grams` and, if you like, `code`. Times are
-like `2027-01-08T09:30:00.250+11:00`, and the rows may be in any order. Every alert is explained by the
-scale, unless `--not-weight` names its code.
-
-| `event` | Also needs |
-|-|-|
-| `scan` | `sku`, and `grams` if the item was weighed at the scanner |
-| `void` | `sku`, and if you like the `grams` of the scan that it's for |
-| `reading` | `grams`: all that's on the bagging scale, which is zeroed as the sale starts |
-| `alert` | nothing. `code` is the lane's own name for it, which is shown, and which `--not-weight` goes by |
-| `override` | nothing |
+**Unusual logs are slower.** 100,000 rows of nothing but regrouping 30 things took about 20 s, and voids
+among them make that longer. Lifting and returning 5,000 things 2,000 times took 5 s.
 
 ## What's proved
 
-These rules are about the program's own account of each sale. They keep that account consistent, but
-don't prove that it's what the shopper did. In particular, what it takes to be on the scale can be wrong:
-a load that's lifted and can't be identified leaves its goods counted as on the scale, until the scale is
-emptied.
+The compiler proves these rules for every input. They keep the program's own account of each sale
+consistent, but they don't prove that it's what the shopper did.
 
 **Matching**
 - A scanned item is matched to at most one placement, and its grams are counted at most once.
@@ -204,8 +172,7 @@ emptied.
 - Only things on the scale are lifted, and only by a loss. Only things off it are put back, and only
   by a gain. No change lifts or puts back the same thing twice.
 - In each sale, the grams of items, own bags and unexplained weight add up to the final reading.
-  Unexplained weight is whatever is left over. It may be negative, by kilograms after an unidentified
-  lift, and then the items' grams are too high.
+  Unexplained weight is whatever is left over, and may be negative.
 - Outside repacking, a lift that leaves the scale within twice the noise of 0 leaves nothing on it.
 - Outside repacking, new things that go down with nothing put back weigh exactly what the scale gained.
 - The settled changes add up to the final reading, give or take the noise. Each is accounted for once,
@@ -246,9 +213,8 @@ A scan is "voided" here if the program found that a void cancels it. Finding tha
 - A weight is questioned only on three or more different lanes, none of whose scales is reported as
   wrong. Each of those lanes has a sale in which the product was scanned, not by weight, and the scale
   gained a weight outside the catalog's tolerance before the next scan.
-- That holds for the sku, listed weight and lanes that go into the report and the JSON.
-- That leaves a gap: the sales on a scale that's reported as wrong can still decide whether the other
-  lanes' weighings count, and so get a weight questioned.
+- That holds for the sku, listed weight and lanes that go into the report and the JSON. It doesn't say
+  that a wrong scale has no influence at all: see [Limits](#limits).
 
 **Alerts and waits**
 - Each of a sale's alerts gets exactly one explanation.
@@ -271,10 +237,14 @@ A scan is "voided" here if the program found that a void cancels it. Finding tha
 
 ## What's only tested
 
-- Parsing the files, and so which rows are refused and that each of the others is added. Also where one
-  sale ends and another begins, the order of the sales, and that of rows with the same time.
-- When a weight counts as settled, which item or cause is chosen, and so whether an alarm is false.
-- On drawn shoppers whose true story is known:
+The program's judgments are tested, and not proved. On simulated days of 400 sales, it finds the planted
+faults and no others, and at least 19 alerts in 20 get their true cause.
+
+- **Reading.** Tests cover the parsing of both files, and so which rows are refused and that each of the
+  others is added. They also cover where one sale ends and another begins, the order of the sales, and
+  that of rows with the same time.
+- **Matching.** Tests cover when a weight counts as settled, which item or cause is chosen, and so
+  whether an alarm is false. On random shoppers whose true story is known, they check that:
   - items that go down singly and in order each get their own placement;
   - nothing is in doubt on an emptied scale, even in a repacking, and a load that goes back brings what
     was in it;
@@ -282,30 +252,29 @@ A scan is "voided" here if the program found that a void cancels it. Finding tha
   - extra weight that comes off clears the shopper, is no weighing, and is in doubt if it goes back;
   - a corrected product fits just what's within tolerance of either figure;
   - a packing brings every item back, and adds nothing unscanned.
-- Which things a repacking moved, when a heavier stretch is taken for an own bag, and that bag's weight.
-  Also that a repacking leaves the matching before and after it alone, and that a stretch which ends
-  within the leeway does get taken for repacking, with no new bag.
-- Which scan a void cancels, which item a scan takes over, and that no alert is called false while a
-  voided item is taken to be on the scale unaccepted. Those are checked against plain searches, on
-  drawn sales. Also when a voided item is taken to be off the scale.
-- That nothing but a run is called not responding, the count of its sales, and that its lane makes no
-  difference to what other lanes show about the catalog.
-- The rest of what it takes to question a weight: that an item was bagged by itself, the five
-  weighings, that the lanes agree, and the weight that's suggested. Also which scales look wrong, and
-  that wrong weights and scales do get found.
-- That with `--not-weight`, the figures for the other alerts are what deleting the named ones gives.
-  That's checked by deleting them, on drawn logs.
-- Which cause, lane and product a wait is listed under, the rankings, and turning the results into
-  text and JSON.
-
-On simulated days of 400 sales, the planted faults are found and no others, and at least 19 alerts in
-20 get their true cause. It hasn't been tried on a real store's log.
+- **Repacking.** Tests cover which things moved, when a heavier stretch is taken for an own bag, and
+  that bag's weight. They check that a repacking leaves the matching before and after it alone, and that
+  a stretch which ends within the leeway does get taken for repacking, with no new bag.
+- **Voids.** On random sales, plain searches check which scan a void cancels, which item a scan takes
+  over, and that no alert is called false while a voided item is taken to be on the scale unaccepted.
+  Examples cover when a voided item is taken to be off the scale.
+- **Scales.** Tests cover which scales look wrong, and that wrong ones do get found. They check that
+  nothing but a run is called not responding, that its sales are counted rightly, and that its lane
+  makes no difference to what other lanes show about the catalog.
+- **Catalog weights.** Tests cover the rest of what it takes to question a weight: that an item was
+  bagged by itself, that there are five weighings, and that the lanes agree. They also cover the weight
+  that's suggested, and that wrong weights do get found.
+- **Named alerts.** Tests delete them from random logs, and check that the figures for the other alerts
+  are the same as with `--not-weight`.
+- **The report.** Tests cover which cause, lane and product a wait is listed under, the rankings, and
+  the text and JSON that are printed.
 
 ## What's checked as it runs
 
-The proofs are about runs that finish. If one of these checks failed, the program would stop with no
-report. No log is known to do that.
+The proofs are about runs that finish. As it runs, the program checks that stretches of repacking don't
+overlap, that one with a new bag doesn't end in a change that's plain repacking, and that a product is
+blamed only if it was scanned. It also checks any index or arithmetic that the compiler can't prove safe.
+If one of these checks failed, it would stop with no report. No log is known to do that.
 
-- Stretches don't overlap, and one with a new bag doesn't end in a change that's plain repacking.
-- A product is blamed only if it was scanned.
-- Indexes and arithmetic that the compiler can't prove safe.
+To prove the rules and run the tests yourself, run `stet prove --thorough` and then
+`stet test --thorough --scripts`.

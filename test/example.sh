@@ -9,6 +9,8 @@ expect_line() {
 
 "$PROGRAM" "$examples/catalog.csv" "$examples/log.csv" > out
 expect_line '12 sales on 4 lanes raised 21 alerts, with 20 false alarms.'
+expect_line 'Shoppers waited 5:45 in all, and 5:32 of that on false alarms.'
+expect_line "  own bag: put down the shopper's own bag (+78 g); it weighs what a bag does"
 expect_line 'Muesli bars (sku 1008) is listed at 190 g, but weighs about 230 g.'
 expect_line 'Lane 4 reads 8.1% heavy, and is off on 8 of 8 products.'
 expect_line '  unscanned weight: put down something unscanned (+905 g); no scan accounts for it'
