@@ -55,6 +55,7 @@ fn Scene.first_that_fits(self, books: Bagging, turn: Turn, handfuls: [Handful]) 
   proved require every handful in handfuls { not handful.things.is_empty() }
   proved require every scan in turn.waiting { books.is_waiting(scan) }
   claim if result is some(move) and turn.grams > 0 { can_explain_gain(move, books, turn.grams) }
+  claim if result is some(move) { bagging.is_ascending(move.returned) }
 
   grams = turn.grams
   in_hand = handfuls.filter(handful => @scans_by(handful.lifted_at) == turn.scans)
@@ -76,6 +77,7 @@ fn Scene.first_that_fits(self, books: Bagging, turn: Turn, handfuls: [Handful]) 
 fn Scene.fit_without_voided(self, books: Bagging, turn: Turn) -> Move? {
   proved require every scan in turn.waiting { books.is_waiting(scan) }
   claim if result is some(move) and turn.grams > 0 { can_explain_gain(move, books, turn.grams) }
+  claim if result is some(move) { bagging.is_ascending(move.returned) }
 
   @first_that_fits(books, turn, recent_handfuls(books, with_voided: false))
 }
@@ -84,6 +86,7 @@ fn Scene.fit_without_voided(self, books: Bagging, turn: Turn) -> Move? {
 fn Scene.fit_after_split(self, books: Bagging, turn: Turn) -> Move? {
   proved require every scan in turn.waiting { books.is_waiting(scan) }
   claim if result is some(move) and turn.grams > 0 { can_explain_gain(move, books, turn.grams) }
+  claim if result is some(move) { bagging.is_ascending(move.returned) }
 
   if books.receipt.void_of_scan.is_empty() { return none }
   if @fit_without_voided(books, turn) is some(move) { return move }
